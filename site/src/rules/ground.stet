@@ -1,0 +1,30 @@
+// Positions on the ground, in whole meters east and south of the survey sheet's top left corner.
+// Whole numbers keep "on the page" and "off the page" exact, with no rounding between them.
+import json { Json }
+
+pub data Point { x: Int, y: Int }
+pub Point is Json
+
+// A rectangle of ground, which includes its edges.
+pub data Area { left: Int, top: Int, right: Int, bottom: Int }
+
+pub const sheet = Area { left: 0, top: 0, right: 27_000, bottom: 19_000 }
+
+pub fn Point.new(x: Int, y: Int) -> Point { Point { x, y } }
+
+pub fn Point.shifted(self, east: Int, south: Int) -> Point { Point(@x + east, @y + south) }
+
+pub fn Area.width(self) -> Int { @right - @left }
+
+pub fn Area.height(self) -> Int { @bottom - @top }
+
+pub fn Area.has(self, point: Point) -> Bool {
+  @left <= point.x <= @right and @top <= point.y <= @bottom
+}
+
+pub fn nearest_on_sheet(point: Point) -> Point {
+  claim sheet.has(result)
+  claim if sheet.has(point) { result == point }
+
+  Point(point.x.clamp(sheet.left, sheet.right), point.y.clamp(sheet.top, sheet.bottom))
+}

@@ -1,0 +1,89 @@
+// Everything that the editor decides, and each change that she can make to it.
+import json { Json }
+import ./ground { Point, nearest_on_sheet }
+import ./spread { Binding, Format, Orientation, Scale, Spread }
+
+// How many pages the book has for maps.
+pub type Allowance = Int where 2 <= it <= 96 and it % 2 == 0
+
+pub type Layout {
+  pub readonly format: Format,
+  pub allowance: Allowance,
+  pub readonly spreads: List<Spread>,
+}
+  // No two spreads share an id.
+  // allow(slow-guard): A book has a few dozen spreads.
+  claim every later in 0..@spreads.size {
+    every earlier in 0..later { @spreads[earlier].id < @spreads[later].id }
+  }
+
+pub Layout is Json
+
+pub fn Layout.new(format: Format, allowance: Allowance) -> Layout {
+  Layout { format, allowance, spreads: [] }
+}
+
+pub fn Layout.page_count(self) -> Int { 2 * @spreads.size }
+
+pub fn Layout.find(self, id: Int) -> Spread? { @spreads.first_where(spread => spread.id == id) }
+
+pub fn Layout.set_scale(edit self, scale: Scale) {
+  claim @format == Format { ..old @format, scale }
+
+  // Every spread keeps its center, and `Spread.frame` is centered on that at any scale.
+  claim @spreads == old @spreads
+
+  @format.scale = scale
+}
+
+pub fn Layout.set_binding(edit self, binding: Binding) {
+  claim @format == Format { ..old @format, binding }
+  claim @spreads == old @spreads
+
+  @format.binding = binding
+}
+
+// Returns the new spread's id.
+pub fn Layout.add(edit self, center: Point, orientation: Orientation) -> ignorable Int {
+  claim @spreads
+    == old @spreads + [Spread { id: result, center: nearest_on_sheet(center), orientation }]
+
+  id = (@spreads.last()?.id else 0) + 1
+  @spreads.push(Spread { id, center: nearest_on_sheet(center), orientation })
+  id
+}
+
+// The center stops at the edge of the sheet, so that a spread can't be lost.
+pub fn Layout.move(edit self, id: Int, to: Point) {
+  claim @spreads.size == old @spreads.size
+  claim every i, was in old @spreads {
+    @spreads[i] == if was.id == id { Spread { ..was, center: nearest_on_sheet(to) } } else { was }
+  }
+
+  index = @spreads.find_where(spread => spread.id == id) else return
+  @spreads[index].center = nearest_on_sheet(to)
+}
+
+pub fn Layout.turn(edit self, id: Int) {
+  claim @spreads.size == old @spreads.size
+  claim every i, was in old @spreads {
+    @spreads[i].center == was.center
+      and (@spreads[i].orientation != was.orientation) == (was.id == id)
+  }
+
+  index = @spreads.find_where(spread => spread.id == id) else return
+  @spreads[index].orientation = match @spreads[index].orientation {
+    :upright => :sideways
+    :sideways => :upright
+  }
+}
+
+pub fn Layout.remove(edit self, id: Int) {
+  claim every spread in @spreads { spread.id != id }
+  claim every was in old @spreads { was.id == id or @spreads.has(was) }
+
+  index = @spreads.find_where(spread => spread.id == id) else return
+  _ = @spreads.remove(index)
+}
+
+pub fn Layout.clear(edit self) { @spreads.clear() }

@@ -1,0 +1,28 @@
+fn two_spreads() -> Layout {
+  var layout = Layout(Format { scale: 25, binding: :glued }, 24)
+  layout.add(Point(1000, 2000), :upright)
+  layout.add(Point(5000, 6000), :sideways)
+  layout
+}
+
+test "a spread that's moved off the sheet stops at its edge" {
+  var layout = two_spreads()
+  layout.move(2, Point(-40, 99_000))
+  expect layout.spreads.map(spread => spread.center) == [Point(1000, 2000), Point(0, 19_000)]
+}
+
+test "a change to a spread that has gone does nothing" {
+  var layout = two_spreads()
+  layout.move(3, Point(0, 0))
+  layout.turn(3)
+  layout.remove(3)
+  expect layout == two_spreads()
+}
+
+test "a saved layout reads back, unless it breaks a rule" {
+  saved = json.encode(two_spreads())
+  expect json.try_decode<Layout>(saved) == two_spreads()
+
+  (good, bad) = each((`"id":2`, `"id":1`), (`"scale":25`, `"scale":0`), (`"x":1000`, `"x":-1`))
+  expect json.try_decode<Layout>(saved.replace(good, bad)) is none
+}

@@ -1,0 +1,89 @@
+// A two-page spread, and the ground that it shows.
+import json { Json }
+import ./ground { Area, Point, sheet }
+
+// The pages are A6, and the map runs to their edges.
+pub const page_width_mm = 105
+pub const page_height_mm = 148
+
+pub const closest_scale = 15
+pub const widest_scale = 40
+
+// Meters of ground to a millimeter of paper, so 25 is 1:25,000.
+pub type Scale = Int where closest_scale <= it <= widest_scale
+
+// `lost_mm` is how much of each page the binding swallows.
+pub table Binding | label: Str | lost_mm: Int {
+  sewn            | "Sewn"     | 3
+  glued           | "Glued"    | 6
+  wire            | "Wire"     | 10
+}
+
+pub Binding is Json
+
+// What all the spreads of a book have in common.
+pub data Format { scale: Scale, binding: Binding }
+pub Format is Json
+
+// An upright spread has its pages side by side. A sideways one has one above the other.
+pub type Orientation = upright | sideways
+pub Orientation is Json
+
+// The first page is the western one of an upright spread, and the northern one of a sideways one.
+pub type Side = first | second
+
+pub data Spread { key id: Int, center: Point, orientation: Orientation } where sheet.has(center)
+pub Spread is Json
+
+// The ground between two lines that are parallel to the fold, and these distances from it on paper.
+fn Spread.band(self, scale: Scale, from_mm: Int, to_mm: Int) -> Area {
+  (from, to, reach) = (from_mm * scale, to_mm * scale, page_height_mm / 2 * scale)
+  Point { x, y } = @center
+  match @orientation {
+    :upright => Area { left: x + from, right: x + to, top: y - reach, bottom: y + reach }
+    :sideways => Area { left: x - reach, right: x + reach, top: y + from, bottom: y + to }
+  }
+}
+
+// Both pages, and the binding strip between them.
+pub fn Spread.frame(self, format: Format) -> Area {
+  spec long = 210 * format.scale
+  spec short = 148 * format.scale
+  claim result.left + result.right == 2 * @center.x and result.top + result.bottom == 2 * @center.y
+  claim result.right - result.left == if @orientation == :upright { long } else { short }
+  claim result.bottom - result.top == if @orientation == :upright { short } else { long }
+
+  @band(format.scale, -page_width_mm, page_width_mm)
+}
+
+pub fn Spread.strip(self, format: Format) -> Area {
+  @band(format.scale, -format.binding.lost_mm, format.binding.lost_mm)
+}
+
+// The part of one page that can be read.
+pub fn Spread.page(self, format: Format, side: Side) -> Area {
+  match side {
+    :first => @band(format.scale, -page_width_mm, -format.binding.lost_mm)
+    :second => @band(format.scale, format.binding.lost_mm, page_width_mm)
+  }
+}
+
+// The very edge of the strip can still be read.
+pub spec fn is_swallowed(spread: Spread, format: Format, point: Point) -> Bool {
+  from_fold = match spread.orientation {
+    :upright => point.x - spread.center.x
+    :sideways => point.y - spread.center.y
+  }
+
+  lost = format.binding.lost_mm * format.scale
+  -lost < from_fold < lost
+}
+
+pub fn Spread.shows(self, format: Format, point: Point) -> Bool {
+  claim result == (@frame(format).has(point) and not is_swallowed(self, format, point))
+
+  // Nothing is lost from a frame except under the strip that's shaded.
+  claim if @frame(format).has(point) and not result { @strip(format).has(point) }
+
+  @page(format, :first).has(point) or @page(format, :second).has(point)
+}
