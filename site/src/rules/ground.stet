@@ -14,6 +14,10 @@ pub fn Point.new(x: Int, y: Int) -> Point { Point { x, y } }
 
 pub fn Point.shifted(self, east: Int, south: Int) -> Point { Point(@x + east, @y + south) }
 
+pub fn Point.distance_to(self, other: Point) -> Size {
+  F64(other.x - @x).hypot(F64(other.y - @y)).round().to_int() else panic("a distance is finite")
+}
+
 pub fn Area.width(self) -> Int { @right - @left }
 
 pub fn Area.height(self) -> Int { @bottom - @top }

@@ -1,0 +1,110 @@
+// A trail, and which of its meters lie in a rectangle. A meter is wherever its middle is.
+import ./coverage { Span, is_in }
+import ./ground { Area, Point }
+
+// A straight piece of trail. `span` says which of the trail's meters it has.
+pub data Leg { start: Point, end: Point, span: Span } where span.from < span.to
+
+pub type Trail { pub readonly legs: List<Leg>, pub readonly length: Size }
+
+// Each leg's length is rounded to a whole meter.
+pub fn Trail.through(points: [Point]) -> Trail {
+  var legs = List<Leg>(), length = 0
+  for i in 1..points.size {
+    (start, end) = (points[i - 1], points[i])
+    meters = start.distance_to(end)
+    if meters == 0 { continue }
+    legs.push(Leg { start, end, span: Span(length, length + meters) })
+    length += meters
+  }
+
+  Trail { legs, length }
+}
+
+// Both sides of each comparison are multiplied by `halves`, which keeps them whole.
+pub spec fn is_leg_inside(leg: Leg, meter: Int, area: Area) -> Bool {
+  halves = 2 * (leg.span.to - leg.span.from)
+  walked = 2 * (meter - leg.span.from) + 1
+  x = leg.start.x * halves + (leg.end.x - leg.start.x) * walked
+  y = leg.start.y * halves + (leg.end.y - leg.start.y) * walked
+  leg.span.from <= meter < leg.span.to
+    and area.left * halves <= x <= area.right * halves
+    and area.top * halves <= y <= area.bottom * halves
+}
+
+pub spec fn is_inside(trail: Trail, meter: Int, area: Area) -> Bool {
+  any leg in trail.legs { is_leg_inside(leg, meter, area) }
+}
+
+// One span for each time that the trail passes through the area, in walking order.
+pub fn Trail.within(self, area: Area) -> List<Span> {
+  claim every meter in 0..@length { is_in(result, meter) == is_inside(self, meter, area) }
+
+  var visits = List<Span>()
+  for leg in @legs { extend(edit visits, leg.within(area)) }
+
+  visits
+}
+
+fn extend(edit visits: List<Span>, span: Span) {
+  claim every meter: Int {
+    is_in(visits, meter) == (is_in(old visits, meter) or span.has(meter))
+  }
+
+  if span.from >= span.to { return }
+  if visits.last() is some(last) and last.from < last.to and last.to == span.from {
+    visits[visits.size - 1].to = span.to
+  } else {
+    visits.push(span)
+  }
+}
+
+fn Leg.within(self, area: Area) -> Span {
+  claim every meter: Int { result.has(meter) == is_leg_inside(self, meter, area) }
+
+  left = past(@span, @start.x, @end.x, area.left)
+  top = past(@span, @start.y, @end.y, area.top)
+  right = past(@span, -@start.x, -@end.x, -area.right)
+  bottom = past(@span, -@start.y, -@end.y, -area.bottom)
+  left.shared_with(right).shared_with(top).shared_with(bottom)
+}
+
+// A coordinate goes evenly from `start` to `end` along `span`. Returns the meters at which it's at
+// least `edge`.
+fn past(span: Span, start: Int, end: Int, edge: Int) -> Span {
+  spec halves = 2 * (span.to - span.from)
+  claim every meter: Int {
+    result.has(meter)
+      == (span.has(meter)
+        and edge * halves <= start * halves + (end - start) * (2 * (meter - span.from) + 1))
+  }
+
+  // After n meters, the coordinate is at least `edge` if `n * rate >= needed`.
+  rate = 2 * (end - start)
+  needed = 2 * span.length() * (edge - start) - (end - start)
+  if rate > 0 {
+    Span(span.from + max(needed.ceil_div(rate), 0), span.to)
+  } else if rate < 0 {
+    Span(span.from, min(span.from + (1 - needed).ceil_div(-rate), span.to))
+  } else {
+    Span(span.from, if needed <= 0 { span.to } else { span.from })
+  }
+}
+
+// Where a walker is after this many meters, to within a meter each way.
+pub fn Trail.point_at(self, distance: Int) -> Point {
+  require 0 <= distance <= @length
+
+  leg = @legs[@legs.partition_point(leg => leg.span.to < distance)]
+  (walked, whole) = (distance - leg.span.from, leg.span.length())
+  leg.start.shifted(
+    (leg.end.x - leg.start.x) * walked / whole,
+    (leg.end.y - leg.start.y) * walked / whole,
+  )
+}
+
+// The ends of a span, and every bend between them.
+pub fn Trail.points_along(self, span: Span) -> List<Point> {
+  bends = @legs.filter(leg => span.from < leg.span.to < span.to).map(leg => leg.end)
+  [@point_at(span.from)] + bends + [@point_at(span.to)]
+}
