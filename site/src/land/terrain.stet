@@ -24,12 +24,12 @@ const islands: List<List<Mark>> = [
 ]
 
 const river_courses: List<List<Mark>> = [
-  [(150, -5), (141, 12), (129, 24), (128, 40), (120, 52), (120, 63), (119, 70)],
+  [(150, -5), (141, 12), (129, 24), (128, 40), (120, 52), (120, 63), (118, 73)],
   [(98, 20), (110, 30), (118, 33), (128, 40)],
-  [(193, 32), (199, 50), (193, 66), (199, 82), (196, 95), (197, 106)],
-  [(74, 58), (62, 64), (52, 71), (42, 72)],
-  [(66, 16), (56, 20), (48, 23), (39, 25)],
-  [(232, 38), (240, 52), (248, 60), (254, 67)],
+  [(193, 32), (199, 50), (193, 66), (199, 82), (196, 95), (197, 108)],
+  [(74, 58), (62, 64), (52, 71), (40, 72)],
+  [(66, 16), (56, 20), (48, 23), (37, 28)],
+  [(232, 38), (240, 52), (248, 60), (255, 69)],
   [(158, 76), (145, 88), (132, 97), (115, 104)],
 ]
 
@@ -56,7 +56,7 @@ pub fn Terrain.new() -> Terrain {
   var inland = Grid.distances(shores.flat_map(line => line), water_reach)
   inland.negate_outside(shores)
 
-  rivers = river_courses.map(course => line_through(course, :rocky))
+  rivers = river_courses.map(course => line_through(course, :winding))
   from_river = Grid.distances(rivers.flat_map(line => line), water_reach)
   heights = Grid.of(
     spot => upland(spot) * eased(inland.at(spot)) * (0.3 + 0.7 * eased(from_river.at(spot)))

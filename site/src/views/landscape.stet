@@ -1,6 +1,8 @@
 // The map that the spreads are laid over.
 import ../land/engraving
 import ../land/marram_way { route }
+import ../land/names
+import ../land/terrain { hills }
 import ../paths
 import ../rules/coverage { Span }
 
@@ -9,6 +11,16 @@ const trail_path = paths.through(route.trail.points_along(Span(0, route.trail.le
 pub view Landscape() {
   <g id="landscape">
     for layer in engraving.layers { <path class="ink-{layer.ink.name}" d={layer.path}/> }
+    for name in names.scenery {
+      <g transform="translate({name.mark.0 * 100} {name.mark.1 * 100}) rotate({name.slant})">
+        <text class="pixels lettering-{name.lettering.name}">{name.text}</text>
+      </g>
+    }
+    for hill in hills {
+      <g transform="translate({hill.mark.0 * 100} {hill.mark.1 * 100})">
+        <text class="pixels haloed lettering-hill">{hill.name}</text>
+      </g>
+    }
     <path class="trail-bed" d={trail_path}/>
     <path class="trail" d={trail_path}/>
   </g>

@@ -1,0 +1,37 @@
+// The lettering on the map.
+import ./curves { Mark }
+
+pub type Lettering = sea | water | land
+
+// `slant` is in degrees, clockwise.
+pub data Name { key text: Text, mark: Mark, lettering: Lettering, slant: Int = 0 }
+
+pub const scenery: List<Name> = [
+  Name { text: "THE SLEEVE", mark: (135, 177), lettering: :sea },
+  Name { text: "Marram Bay", mark: (200, 124), lettering: :water },
+  Name { text: "Withy Roads", mark: (80, 134), lettering: :water },
+  Name { text: "Kitter Sound", mark: (29, 81), lettering: :water, slant: -58 },
+  Name { text: "The Ebb", mark: (111, 112), lettering: :water, slant: -80 },
+  Name { text: "Ansel Pool", mark: (21, 30), lettering: :water },
+  Name { text: "Farthing Deep", mark: (255, 94), lettering: :water, slant: -56 },
+  Name { text: "Lantern Head", mark: (28, 144), lettering: :land },
+  Name { text: "Orrin Ness", mark: (157, 165), lettering: :land },
+  Name { text: "Gannet Holm", mark: (97, 167), lettering: :land },
+  Name { text: "The Calf", mark: (14, 66), lettering: :land },
+  Name { text: "Halfpenny Rock", mark: (249, 131), lettering: :land },
+  Name { text: "Prior’s Wood", mark: (151, 75), lettering: :land },
+  Name { text: "Hollin Chase", mark: (221, 52), lettering: :land },
+  Name { text: "Snipe Moss", mark: (181, 74), lettering: :land },
+  Name { text: "River Ebb", mark: (133, 40), lettering: :land, slant: -72 },
+]
+
+pub type Bearing = north | east | south | west
+
+// Which side of a place its name goes on, to keep clear of the trail.
+pub table bearing_of(place: Str) -> Bearing {
+  "Ebbing Bridge" or "Withy Haven" or "Marram" => :north
+  "Ferry Fork" or "Gallows Cross" or "Three Stiles" => :west
+  "Saltcote" or "Pedlar’s Gate"                => :south
+  "Farthing Quay"                              => :north
+  else                                         => :east
+}

@@ -1,0 +1,15 @@
+.place { color: var(--ink); fill: currentColor; pointer-events: none; }
+.lost { color: var(--red); }
+
+.mark { fill: var(--paper); stroke: currentColor; stroke-width: 1.5; }
+.lost .mark { fill: currentColor; }
+.alarm { fill-opacity: 0.14; stroke: currentColor; }
+
+.village text { font-size: 12.5px; font-weight: 700; }
+.junction text { font-size: 11.5px; font-style: italic; }
+.lost text { font-weight: 700; }
+
+.name-north { translate: 0 -14px; text-anchor: middle; }
+.name-east { translate: 15px 4px; }
+.name-south { translate: 0 22px; text-anchor: middle; }
+.name-west { translate: -13px 0; text-anchor: end; }
