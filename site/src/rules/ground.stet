@@ -18,12 +18,36 @@ pub fn Point.distance_to(self, other: Point) -> Size {
   F64(other.x - @x).hypot(F64(other.y - @y)).round().to_int() else panic("a distance is finite")
 }
 
+// The smallest area that has `margin` to spare on every side of the points.
+pub fn Area.around(points: [Point], margin: Int) -> Area {
+  require not points.is_empty()
+
+  var low = points[0], high = points[0]
+  for point in points {
+    low = Point(min(low.x, point.x), min(low.y, point.y))
+    high = Point(max(high.x, point.x), max(high.y, point.y))
+  }
+
+  Area {
+    left: low.x - margin,
+    top: low.y - margin,
+    right: high.x + margin,
+    bottom: high.y + margin,
+  }
+}
+
+pub fn Area.center(self) -> Point { Point((@left + @right) / 2, (@top + @bottom) / 2) }
+
 pub fn Area.width(self) -> Int { @right - @left }
 
 pub fn Area.height(self) -> Int { @bottom - @top }
 
 pub fn Area.has(self, point: Point) -> Bool {
   @left <= point.x <= @right and @top <= point.y <= @bottom
+}
+
+pub fn Area.contains(self, other: Area) -> Bool {
+  @left <= other.left and other.right <= @right and @top <= other.top and other.bottom <= @bottom
 }
 
 pub fn nearest_on_sheet(point: Point) -> Point {

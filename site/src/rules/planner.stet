@@ -1,0 +1,145 @@
+// Adds spreads to a layout until nothing is lost. It's a beam search along the trail, so it finds a
+// short book, but not always the shortest.
+import ./coverage { Span }
+import ./findings { Route, standing, trail_coverage }
+import ./ground { Area, Point, nearest_on_sheet }
+import ./layout { Layout }
+import ./spread { Format, Orientation, Spread, page_height_mm, page_width_mm }
+
+// How many unfinished books are kept after each spread.
+const beam_width = 10
+
+// How far apart the positions that are tried for a spread are, on paper.
+const stride_mm = 10
+
+// How much map there has to be on each side of the trail, and of a place.
+const trail_margin_mm = 2
+const place_margin_mm = 6
+
+// Some ground that has to fit on one page, and how far along the trail it is.
+data Target { area: Area, distance: Int }
+
+// An unfinished book: the spreads so far, and what they leave, in walking order.
+data Draft { spreads: List<Spread>, targets: List<Target> }
+
+// A spread that could be added to a draft. It would leave `remaining` targets, the first of which
+// is at the distance `reached`.
+data Step { draft: Size, spread: Spread, remaining: Int, reached: Int }
+
+pub fn fill_gaps(edit layout: Layout, route: Route) {
+  claim layout.format == old layout.format
+  claim layout.spreads.size >= old layout.spreads.size
+  claim every i, was in old layout.spreads { layout.spreads[i] == was }
+
+  for spread in cover(targets(layout, route), layout.format) {
+    layout.add(spread.center, spread.orientation)
+  }
+}
+
+// The trail is cut into targets of this many meters.
+const piece_length = 150
+
+fn targets(layout: Layout, route: Route) -> List<Target> {
+  scale = layout.format.scale
+  var found = List<Target>()
+  for gap in trail_coverage(layout, route.trail).gaps {
+    for distance in gap.from..gap.to by piece_length {
+      points = route.trail.points_along(gap.shared_with(Span(distance, distance + piece_length)))
+      found.push(Target { area: Area.around(points, trail_margin_mm * scale), distance })
+    }
+  }
+
+  for place in route.places {
+    if standing(layout, place.point) == :covered { continue }
+    found.push(Target {
+      area: Area.around([place.point], place_margin_mm * scale),
+      distance: place.distance,
+    })
+  }
+
+  found.sorted_by(target => target.distance)
+}
+
+fn cover(targets: List<Target>, format: Format) -> List<Spread> {
+  var drafts: List<Draft> = [Draft { spreads: [], targets }]
+  loop {
+    if drafts.first_where(draft => draft.targets.is_empty()) is some(done) { return done.spreads }
+
+    var steps = List<Step>()
+    for index, draft in drafts { steps.extend(steps_from(draft, index, format)) }
+
+    if steps.is_empty() { panic("any one target fits on a page") }
+    drafts = most_promising(steps).map(step => Draft {
+      spreads: drafts[step.draft].spreads + [step.spread],
+      targets: drafts[step.draft].targets.filter(
+        target => not fits(target, pages_of(step.spread, format))
+      ),
+    })
+  }
+}
+
+// Every step takes in the draft's first target, so the search always ends.
+fn steps_from(draft: Draft, index: Size, format: Format) -> List<Step> {
+  first = draft.targets[0]
+  reach = Area.around([first.area.center()], 2 * page_width_mm * format.scale)
+  nearby = draft.targets.filter(target => reach.contains(target.area))
+
+  var steps = List<Step>()
+  for spread in spreads_over(first.area.center(), format) {
+    pages = pages_of(spread, format)
+    if not fits(first, pages) { continue }
+
+    remaining = draft.targets.size - nearby.count(target => fits(target, pages))
+    next = draft.targets.find_where(target => not fits(target, pages)) else (draft.targets.size - 1)
+    steps.push(Step { draft: index, spread, remaining, reached: draft.targets[next].distance })
+  }
+
+  steps
+}
+
+// Trail that's printed beyond a gap counts, but less, since a later spread has to go back for the
+// gap. Steps that get about as far as a better one are left out, to keep the beam varied.
+fn most_promising(steps: [Step]) -> List<Step> {
+  var chosen = List<Step>()
+  for step in steps.sorted_by(step => 3 * step.remaining * piece_length - step.reached) {
+    is_repeat = chosen.any(
+      other => (other.remaining - step.remaining).abs() <= 2
+        and (other.reached - step.reached).abs() <= 2 * piece_length
+    )
+    if not is_repeat { chosen.push(step) }
+    if chosen.size == beam_width { break }
+  }
+
+  chosen
+}
+
+// Their ids mean nothing until they're added to a layout.
+fn spreads_over(point: Point, format: Format) -> List<Spread> {
+  var spreads = List<Spread>()
+  for across_mm in -page_width_mm..=page_width_mm by stride_mm {
+    for along_mm in -page_height_mm / 2..=page_height_mm / 2 by stride_mm {
+      (across, along) = (across_mm * format.scale, along_mm * format.scale)
+      spreads.push(Spread {
+        id: 0,
+        center: nearest_on_sheet(point.shifted(across, along)),
+        orientation: :upright,
+      })
+
+      spreads.push(Spread {
+        id: 0,
+        center: nearest_on_sheet(point.shifted(along, across)),
+        orientation: :sideways,
+      })
+    }
+  }
+
+  spreads
+}
+
+fn pages_of(spread: Spread, format: Format) -> (Area, Area) {
+  (spread.page(format, :first), spread.page(format, :second))
+}
+
+fn fits(target: Target, pages: (Area, Area)) -> Bool {
+  pages.0.contains(target.area) or pages.1.contains(target.area)
+}
