@@ -1,4 +1,12 @@
-.place { color: var(--ink); fill: currentColor; pointer-events: none; }
+.gap {
+  fill: none;
+  stroke: var(--red);
+  stroke-width: calc(var(--dot) * 4.5px);
+  stroke-linecap: round;
+  stroke-linejoin: round;
+}
+
+.place { color: var(--ink); fill: currentColor; }
 .lost { color: var(--red); }
 
 .mark { fill: var(--paper); stroke: currentColor; stroke-width: 1.5; }

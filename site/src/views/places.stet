@@ -1,8 +1,23 @@
-// The villages and junctions, which turn red when they can't be read.
+// What turns red when it can't be read: the villages, the junctions and the trail.
+import ../desk
+import ../land/marram_way { route }
 import ../land/names { bearing_of }
+import ../paths
 import ../rules/findings { Place, Standing }
 
-pub view PlaceMark(place: Place, standing: Standing) {
+pub view Gaps() {
+  for i, gap in desk.coverage.gaps key i {
+    <path class="gap" d={paths.through(route.trail.points_along(gap))}/>
+  }
+}
+
+pub view Places() {
+  for place in route.places {
+    <PlaceMark place={place} standing={findings.standing(desk.layout, place.point)}/>
+  }
+}
+
+view PlaceMark(place: Place, standing: Standing) {
   <g
     class="place {place.kind.name}"
     class.lost={standing != :covered}

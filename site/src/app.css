@@ -1,0 +1,22 @@
+.planner {
+  display: grid;
+  grid-template: auto minmax(0, 1fr) / minmax(0, 1fr) 21rem;
+  height: 100dvh;
+  background: var(--paper);
+}
+
+header {
+  grid-column: 1 / -1;
+  display: flex;
+  flex-wrap: wrap;
+  align-items: center;
+  gap: 0.5rem 1.5rem;
+  padding: 0.5rem 1rem;
+  border-bottom: 1px solid var(--ink);
+}
+
+h1 { margin: 0; font-size: 1.35rem; }
+h1 span { font-style: italic; font-weight: 400; }
+
+main { background: var(--desk); }
+aside { overflow-y: auto; border-left: 1px solid var(--border); }

@@ -1,0 +1,23 @@
+.outline {
+  fill: currentColor;
+  fill-opacity: var(--tint, 0.06);
+  stroke: currentColor;
+  stroke-width: calc(var(--dot) * var(--edge, 1.1px));
+}
+
+.strip { fill: currentColor; fill-opacity: 0.3; }
+
+rect, path { fill: currentColor; }
+.folios line { stroke: white; stroke-opacity: 0.5; }
+
+text {
+  font: 700 10px var(--font-sans);
+  fill: white;
+  text-anchor: middle;
+  dominant-baseline: central;
+}
+
+.continuation path { fill: white; stroke: currentColor; stroke-linejoin: round; }
+.continuation text { fill: currentColor; font-size: 9.5px; }
+.over-gap { color: var(--red); }
+.over-gap path { stroke-dasharray: 2.5 1.5; }

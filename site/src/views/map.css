@@ -1,0 +1,16 @@
+.map { container-type: size; }
+.map :global(.zoomable-frame) { background: var(--desk); border: 0; border-radius: 0; }
+
+.sheet {
+  --dot: calc(var(--shrink) * 29);
+  position: relative;
+  width: min(100cqw - 24px, (100cqh - 24px) * 27 / 19);
+  margin: 12px;
+  user-select: none;
+}
+
+svg { display: block; width: 100%; }
+.land { background: var(--sea); box-shadow: 0 1px 8px #0003; }
+
+#tracing { position: absolute; inset: 0; overflow: visible; color: var(--blue); will-change: opacity; }
+.markings { pointer-events: none; }

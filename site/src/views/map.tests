@@ -1,0 +1,38 @@
+import test_tabs { css }
+import ../editor { open_with, rectangle }
+
+with test_tabs
+
+test "a frame and its strip are drawn at their size on the ground" {
+  tab = open_with([(5000, 7000, :upright)])
+  expect rectangle(tab, ".frame .outline") == [2900, 5520, 4200, 2960]
+  expect rectangle(tab, ".frame .strip") == [4880, 5520, 240, 2960]
+}
+
+test "only a place that's on a page isn't red" {
+  // Kittering is at (4906, 7575), so the second spread has it 94 m from the fold.
+  tab = open_with([(4000, 4000, :upright), (5000, 7000, :upright)])
+  expect tab.texts(css("#tracing .place:not(.lost)")) == ["Port Ansel", "Wreckers’ Stile"]
+  expect tab.count(css("#tracing .lost")) == 14
+}
+
+test "with no spreads, the red line is the whole trail" {
+  tab = open_with([])
+  expect tab.attribute(css(".trail"), "d")?.starts_with("M4554 2744l") == true
+  expect tab.attribute(css("#tracing .gap"), "d") == tab.attribute(css(".trail"), "d")
+}
+
+test "frames show their page numbers, and where the trail goes on" {
+  // The trail runs south down the western pages, and the frames overlap from y = 5,320 to 5,480.
+  tab = open_with([(5200, 6800, :upright), (5000, 4000, :upright)])
+  expect tab.texts(css(".folios text")) == ["2", "3", "4", "5"]
+  expect tab.texts(css(`.folios[transform="translate(5200 5320)"] text`)) == ["4", "5"]
+  expect tab.texts(css(`.continuation[transform$=" 5480) rotate(90)"]`)) == ["4"]
+  expect tab.texts(css(`.continuation[transform$="rotate(270)"]`)) == ["2"]
+  expect tab.count(css(".over-gap")) == 0
+}
+
+test "a continuation is red if trail is missing before its page" {
+  tab = open_with([(5200, 7200, :upright), (5000, 4000, :upright)])
+  expect tab.texts(css(".over-gap")) == ["4", "2"]
+}
