@@ -8,6 +8,7 @@
   --sea: #f3f2e9;
   --red: #cc1f1a;
   --blue: #1f5f8b;
+  --ocher: #9a6700;
   --desk: #ddd7c8;
   --font-heading: "Iowan Old Style", "Palatino Linotype", Palatino, Georgia, "Liberation Serif", serif;
 }

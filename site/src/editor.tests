@@ -18,3 +18,32 @@ pub fn rectangle(tab: BrowserTab, selector: Str) -> List<Int> {
     name => tab.attribute(css(selector), name)?.to_int() else panic("no {name}")
   )
 }
+
+pub const map = css("#tracing")
+
+// Where a spread's frame is drawn.
+pub fn center_of(tab: BrowserTab, id: Int) -> (Int, Int) {
+  [x, y, width, height] = rectangle(tab, "#spread-{id} .outline") else panic("not a rectangle")
+  (x + width / 2, y + height / 2)
+}
+
+// A pointer can only say which pixel it's on, and a pixel is about 30 m.
+pub fn is_near(found: (Int, Int), wanted: (Int, Int)) -> Bool {
+  (found.0 - wanted.0).abs() <= 35 and (found.1 - wanted.1).abs() <= 35
+}
+
+pub fn selected_pages(tab: BrowserTab) -> Text? {
+  frame = css(".frame.selected")
+  if tab.count(frame) == 0 { none } else { tab.name_of(frame) }
+}
+
+pub fn start_drag(tab: BrowserTab, from: (Int, Int), to: (Int, Int)) {
+  tab.point_at(map, F64(from.0), F64(from.1))
+  tab.pointer_down()
+  tab.point_at(map, F64(to.0), F64(to.1))
+}
+
+pub fn click_map(tab: BrowserTab, at: (Int, Int)) {
+  start_drag(tab, at, at)
+  tab.pointer_up()
+}

@@ -12,5 +12,11 @@
 svg { display: block; width: 100%; }
 .land { background: var(--sea); box-shadow: 0 1px 8px #0003; }
 
-#tracing { position: absolute; inset: 0; overflow: visible; color: var(--blue); will-change: opacity; }
+#tracing { position: absolute; inset: 0; overflow: visible; color: var(--blue); will-change: opacity; touch-action: none; }
 .markings { pointer-events: none; }
+
+.frames { cursor: grab; }
+.frames.carrying { cursor: grabbing; }
+.frames :global(.frame) { outline: none; }
+.hovered { --tint: 0.13; --edge: 1.8px; }
+.selected { --tint: 0.13; --edge: 2.4px; color: var(--ocher); }

@@ -1,6 +1,7 @@
 // The survey sheet, with the spreads on it.
 import extra/zoomable { Zoom, Zoomable }
 import ../desk
+import ../hand
 import ../rules/ground { sheet }
 import ./frames { Continuations, Folios, Frame }
 import ./landscape { Landscape }
@@ -12,7 +13,11 @@ pub view MapTable() {
 
   // Lines and lettering grow less than the land does, so zooming in makes room between them.
   <Zoomable label="Map" class="map" zoom={edit @zoom} most={6.0} fills wheel_zooms>
-    <div class="sheet" style.--shrink={@zoom.scale.pow(-0.7)}>
+    <div
+      class="sheet"
+      style.--shrink={@zoom.scale.pow(-0.7)}
+      on.pointerdown={if not desk.is_carrying { desk.select(none) }}
+    >
       <svg class="land" viewBox="0 0 {sheet.width()} {sheet.height()}" aria-hidden="true">
         <Landscape/>
         <Margins/>
@@ -30,10 +35,10 @@ view Tracing() {
     role="group"
     aria-label="Spreads"
   >
-    for opening in desk.openings key opening.spread.id { <Frame opening={opening}/> }
+    <Frames/>
     <g class="markings">
-      for opening in desk.openings key opening.spread.id {
-        <g class="tags">
+      for opening in desk.openings.sorted_by(it => it == desk.selected) key opening.spread.id {
+        <g class.selected={opening == desk.selected} aria-hidden="true">
           <Continuations opening={opening}/>
           <Folios opening={opening}/>
         </g>
@@ -42,4 +47,33 @@ view Tracing() {
       <Places/>
     </g>
   </svg>
+}
+
+view Frames() {
+  // The browser would give the focus to the frame on top, which may not be the one that's picked.
+  <g
+    class="frames"
+    class.carrying={desk.is_carrying}
+    on.mousedown={event.prevent_default()}
+    on.pointerdown={hand.press(event)}
+    on.pointermove={hand.move(event)}
+    on.pointerup={hand.release(event)}
+    on.pointercancel={hand.cancel(event)}
+    on.pointerleave={hand.leave()}
+  >
+    // These stay in one order as they're renumbered, since a frame that's moved loses the focus.
+    for opening in desk.openings.sorted_by(it => it.spread.id) key opening.spread.id {
+      id = opening.spread.id
+      <Frame
+        opening={opening}
+        id="spread-{id}"
+        class.selected={opening == desk.selected}
+        class.hovered={id == hand.hovered_id}
+        role="button"
+        tabindex="0"
+        on.focus={desk.select(id)}
+        on.keydown={hand.nudge(event, id)}
+      />
+    }
+  </g>
 }

@@ -1,0 +1,88 @@
+import test_tabs { css, wait }
+import ./editor { center_of, click_map, is_near, map, open_with, selected_pages, start_drag }
+
+with test_tabs
+
+test "a spread follows the pointer from where it was gripped, and stays there after a reload" {
+  tab = open_with([(5000, 7000, :upright)])
+  start_drag(tab, (6000, 8000), (9000, 6000))
+  expect is_near(center_of(tab, 1), (8000, 5000))
+  tab.pointer_up()
+  tab.point_at(map, 8000.0, 5000.0)
+  tab.reload()
+  expect is_near(center_of(tab, 1), (8000, 5000))
+}
+
+test "a village stops being red, and the pages are renumbered, while the drag is going on" {
+  tab = open_with([(5000, 7000, :upright), (20_000, 10_000, :upright)])
+  expect tab.texts(css("#tracing .place:not(.lost)")) == ["Marram", "Pedlar’s Gate"]
+  start_drag(tab, (20_000, 10_000), (6000, 6500))
+  expect tab.texts(css("#tracing .place:not(.lost)")) == ["Kittering"]
+  expect selected_pages(tab) == "Pages 4–5, upright"
+  tab.point_at(map, 6000.0, 3000.0)
+  expect selected_pages(tab) == "Pages 2–3, upright"
+}
+
+test "a drag is still true to the ground when the map is zoomed in" {
+  tab = open_with([(13_000, 9000, :upright)])
+  tab.click("Zoom in")
+  wait(1s)
+  start_drag(tab, (14_000, 9000), (16_000, 10_000))
+  tab.pointer_up()
+  expect is_near(center_of(tab, 1), (15_000, 10_000))
+}
+
+test "a spread can't be dragged off the sheet" {
+  tab = open_with([(5000, 7000, :upright)])
+  start_drag(tab, (5000, 7000), (31_000, -900))
+  tab.pointer_up()
+  expect center_of(tab, 1) == (27_000, 0)
+}
+
+test "an interrupted touch puts the spread back" {
+  tab = open_with([(5000, 7000, :upright)])
+  tab.finger_down(map, 5000.0, 7000.0)
+  tab.finger_move(map, 9000.0, 9000.0)
+  expect is_near(center_of(tab, 1), (9000, 9000))
+  tab.cancel_touch()
+  expect center_of(tab, 1) == (5000, 7000)
+}
+
+test "a second finger neither takes over a drag nor ends it" {
+  tab = open_with([(5000, 7000, :upright), (20_000, 7000, :upright)])
+  tab.finger_down(map, 5000.0, 7000.0)
+  tab.finger_down(map, 20_000.0, 7000.0, finger: 2)
+  tab.finger_move(map, 20_000.0, 12_000.0, finger: 2)
+  tab.finger_up(finger: 2)
+  expect center_of(tab, 1) == (5000, 7000)
+  tab.finger_move(map, 9000.0, 9000.0)
+  tab.finger_up()
+  expect is_near(center_of(tab, 1), (9000, 9000))
+  expect center_of(tab, 2) == (20_000, 7000)
+}
+
+test "clicks go through a pile from the nearest center, and one on bare map lets go" {
+  tab = open_with([(5000, 7000, :upright), (5000, 8000, :sideways)])
+  for pages in ["Pages 2–3, upright", "Pages 4–5, sideways", "Pages 2–3, upright"] {
+    click_map(tab, (5500, 7200))
+    expect selected_pages(tab) == pages
+  }
+
+  click_map(tab, (20_000, 3000))
+  expect selected_pages(tab) is none
+}
+
+test "a shaky click doesn't move a spread" {
+  tab = open_with([(5000, 7000, :upright)])
+  start_drag(tab, (5500, 7200), (5550, 7200))
+  tab.pointer_up()
+  expect center_of(tab, 1) == (5000, 7000)
+}
+
+test "after a click, the arrows move a spread by a millimeter of paper, or ten with Shift" {
+  tab = open_with([(5000, 7000, :upright), (5000, 8000, :sideways)])
+  click_map(tab, (5500, 7200))
+  for key in ["right", "right", "left", "shift+down", "up"] { tab.press(key) }
+
+  expect center_of(tab, 1) == (5020, 7180)
+}
