@@ -1,6 +1,7 @@
 // The layout that's being worked on, and all that follows from it. It's saved in the browser, and
 // other files can change it only by calling the functions here.
 import storage
+import extra/undo { History }
 import ./land/first_draft { first_draft }
 import ./land/marram_way { route }
 import ./rules/book
@@ -8,12 +9,18 @@ import ./rules/continuations
 import ./rules/findings
 import ./rules/ground { Point }
 import ./rules/layout { Layout }
+import ./rules/planner
 
-live store = storage.slot("layout", first_draft(), on.outside_change: put_back())
+live store = storage.slot("layout", first_draft(), on.outside_change: follow_other_tab())
 
 // A spread that's being dragged. It isn't saved until it's dropped, so a drag can be called off.
 data Carried { id: Int, center: Point }
 
+// Changes that come in quick runs. A run of the same one is a single step to undo.
+type Burst = nudging(id: Int)
+
+var history = History<Layout>.new()
+var last_burst: Burst? = none
 var carried: Carried? = none
 var selected_id: Int? = none
 
@@ -23,6 +30,13 @@ pub live openings = book.bind(@layout, route.trail)
 pub live runs = continuations.runs(@openings, @format, route.trail)
 pub live coverage = findings.trail_coverage(@layout, route.trail)
 
+pub live lost_places =
+  route.places.filter(place => findings.standing(@layout, place.point) != :covered)
+
+pub live loses_nothing = @coverage.missing == 0 and @lost_places.is_empty()
+
+pub live can_undo = @history.can_undo()
+pub live can_redo = @history.can_redo()
 pub live selected = @openings.first_where(opening => opening.spread.id == @selected_id)
 pub live is_carrying = @carried is not none
 
@@ -31,11 +45,41 @@ fn with_carried(take saved: Layout, moved: Carried?) -> Layout {
   saved
 }
 
-fn change(make_change: fn(edit Layout)) {
+fn change(make_change: fn(edit Layout), burst: Burst? = none) {
   @store.read_again()
   var changed = copy @store.value
   make_change(edit changed)
-  if changed != @store.value { @store.set(changed) }
+  if changed == @store.value { return }
+
+  if burst is none or burst != @last_burst { @history.record(@store.value) }
+  save(changed, burst)
+}
+
+fn save(changed: Layout, burst: Burst?) {
+  @store.set(changed)
+  @last_burst = burst
+
+  // A later spread may be given the id of one that has gone.
+  if @selected is none { @selected_id = none }
+}
+
+pub fn undo() {
+  @store.read_again()
+  var earlier = copy @store.value
+  if @history.undo(edit earlier) { save(earlier, none) }
+}
+
+pub fn redo() {
+  @store.read_again()
+  var later = copy @store.value
+  if @history.redo(edit later) { save(later, none) }
+}
+
+// This tab's history no longer leads to what's saved, so undoing would erase the other's work.
+fn follow_other_tab() {
+  put_back()
+  @history.clear()
+  @last_burst = none
 }
 
 pub fn select(id: Int?) { @selected_id = id }
@@ -58,5 +102,38 @@ pub fn drop() {
 pub fn put_back() { @carried = none }
 
 pub fn nudge(id: Int, east: Int, south: Int) {
-  change(it => if it.find(id) is some(spread) { it.move(id, spread.center.shifted(east, south)) })
+  spread = @layout.find(id) else return
+  change(it => it.move(id, spread.center.shifted(east, south)), burst: :nudging(id))
+}
+
+// Returns the new spread's id.
+pub fn add() -> Int {
+  var id = 0
+  change(it => id = planner.add_one(edit it, route))
+  id
+}
+
+pub fn turn_selected() {
+  if @selected_id is some(id) { change(it => it.turn(id)) }
+}
+
+pub fn remove_selected() {
+  if @selected_id is some(id) { change(it => it.remove(id)) }
+}
+
+pub fn fill_gaps() { change(it => planner.fill_gaps(edit it, route)) }
+
+pub fn clear() { change(it => it.clear()) }
+
+pub fn lay_out_afresh() {
+  select(none)
+  change(it => {
+    it.clear()
+    planner.fill_gaps(edit it, route)
+  })
+}
+
+pub fn restore_first_draft() {
+  select(none)
+  change(it => it = first_draft())
 }

@@ -19,7 +19,7 @@ pub fn rectangle(tab: BrowserTab, selector: Str) -> List<Int> {
   )
 }
 
-pub const map = css("#tracing")
+pub const tracing = css("#tracing")
 
 // Where a spread's frame is drawn.
 pub fn center_of(tab: BrowserTab, id: Int) -> (Int, Int) {
@@ -38,9 +38,9 @@ pub fn selected_pages(tab: BrowserTab) -> Text? {
 }
 
 pub fn start_drag(tab: BrowserTab, from: (Int, Int), to: (Int, Int)) {
-  tab.point_at(map, F64(from.0), F64(from.1))
+  tab.point_at(tracing, F64(from.0), F64(from.1))
   tab.pointer_down()
-  tab.point_at(map, F64(to.0), F64(to.1))
+  tab.point_at(tracing, F64(to.0), F64(to.1))
 }
 
 pub fn click_map(tab: BrowserTab, at: (Int, Int)) {

@@ -1,5 +1,5 @@
 import test_tabs { css, wait }
-import ./editor { center_of, click_map, is_near, map, open_with, selected_pages, start_drag }
+import ./editor { center_of, click_map, is_near, tracing, open_with, selected_pages, start_drag }
 
 with test_tabs
 
@@ -8,7 +8,7 @@ test "a spread follows the pointer from where it was gripped, and stays there af
   start_drag(tab, (6000, 8000), (9000, 6000))
   expect is_near(center_of(tab, 1), (8000, 5000))
   tab.pointer_up()
-  tab.point_at(map, 8000.0, 5000.0)
+  tab.point_at(tracing, 8000.0, 5000.0)
   tab.reload()
   expect is_near(center_of(tab, 1), (8000, 5000))
 }
@@ -19,7 +19,7 @@ test "a village stops being red, and the pages are renumbered, while the drag is
   start_drag(tab, (20_000, 10_000), (6000, 6500))
   expect tab.texts(css("#tracing .place:not(.lost)")) == ["Kittering"]
   expect selected_pages(tab) == "Pages 4–5, upright"
-  tab.point_at(map, 6000.0, 3000.0)
+  tab.point_at(tracing, 6000.0, 3000.0)
   expect selected_pages(tab) == "Pages 2–3, upright"
 }
 
@@ -41,8 +41,8 @@ test "a spread can't be dragged off the sheet" {
 
 test "an interrupted touch puts the spread back" {
   tab = open_with([(5000, 7000, :upright)])
-  tab.finger_down(map, 5000.0, 7000.0)
-  tab.finger_move(map, 9000.0, 9000.0)
+  tab.finger_down(tracing, 5000.0, 7000.0)
+  tab.finger_move(tracing, 9000.0, 9000.0)
   expect is_near(center_of(tab, 1), (9000, 9000))
   tab.cancel_touch()
   expect center_of(tab, 1) == (5000, 7000)
@@ -50,12 +50,12 @@ test "an interrupted touch puts the spread back" {
 
 test "a second finger neither takes over a drag nor ends it" {
   tab = open_with([(5000, 7000, :upright), (20_000, 7000, :upright)])
-  tab.finger_down(map, 5000.0, 7000.0)
-  tab.finger_down(map, 20_000.0, 7000.0, finger: 2)
-  tab.finger_move(map, 20_000.0, 12_000.0, finger: 2)
+  tab.finger_down(tracing, 5000.0, 7000.0)
+  tab.finger_down(tracing, 20_000.0, 7000.0, finger: 2)
+  tab.finger_move(tracing, 20_000.0, 12_000.0, finger: 2)
   tab.finger_up(finger: 2)
   expect center_of(tab, 1) == (5000, 7000)
-  tab.finger_move(map, 9000.0, 9000.0)
+  tab.finger_move(tracing, 9000.0, 9000.0)
   tab.finger_up()
   expect is_near(center_of(tab, 1), (9000, 9000))
   expect center_of(tab, 2) == (20_000, 7000)

@@ -2,7 +2,7 @@
 // short book, but not always the shortest.
 import ./coverage { Span }
 import ./findings { Route, standing, trail_coverage }
-import ./ground { Area, Point, nearest_on_sheet }
+import ./ground { Area, Point, nearest_on_sheet, sheet }
 import ./layout { Layout }
 import ./spread { Format, Orientation, Spread, page_height_mm, page_width_mm }
 
@@ -11,6 +11,9 @@ const beam_width = 10
 
 // How far apart the positions that are tried for a spread are, on paper.
 const stride_mm = 10
+
+// The trail is cut into targets of this many meters.
+const piece_length = 150
 
 // How much map there has to be on each side of the trail, and of a place.
 const trail_margin_mm = 2
@@ -36,8 +39,15 @@ pub fn fill_gaps(edit layout: Layout, route: Route) {
   }
 }
 
-// The trail is cut into targets of this many meters.
-const piece_length = 150
+// Adds a spread over the first thing that's lost, or else in the middle of the sheet. Returns its
+// id.
+pub fn add_one(edit layout: Layout, route: Route) -> Int {
+  draft = Draft { spreads: [], targets: targets(layout, route) }
+  if draft.targets.is_empty() { return layout.add(sheet.center(), :upright) }
+
+  best = most_promising(steps_from(draft, 0, layout.format))[0].spread
+  layout.add(best.center, best.orientation)
+}
 
 fn targets(layout: Layout, route: Route) -> List<Target> {
   scale = layout.format.scale

@@ -2,15 +2,24 @@
 import extra/zoomable { Zoom, Zoomable }
 import ../desk
 import ../hand
-import ../rules/ground { sheet }
+import ../rules/ground { Point, sheet }
 import ./frames { Continuations, Folios, Frame }
 import ./landscape { Landscape }
 import ./margins { Margins }
 import ./places { Gaps, Places }
 
-pub view MapTable() {
-  var zoom = Zoom()
+var zoom = Zoom()
 
+// This makes no difference while the whole sheet shows.
+pub fn pan_to(point: Point) {
+  @zoom = Zoom(
+    scale: @zoom.scale,
+    x: F64(point.x) / F64(sheet.width()),
+    y: F64(point.y) / F64(sheet.height()),
+  )
+}
+
+pub view MapTable() {
   // Lines and lettering grow less than the land does, so zooming in makes room between them.
   <Zoomable label="Map" class="map" zoom={edit @zoom} most={6.0} fills wheel_zooms>
     <div

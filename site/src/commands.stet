@@ -1,0 +1,88 @@
+// What the buttons and the keyboard can ask for.
+import widgets/shortcuts
+import widgets/toasts
+import ./desk
+import ./hand
+import ./views/map
+
+pub table Command | label: Str                | keys: Str {
+  add             | "Add a spread"            | "a"
+  turn            | "Turn"                    | "t"
+  remove          | "Remove"                  | "delete"
+  next            | "Next spread"             | "n"
+  previous        | "Previous spread"         | "p"
+  let_go          | "Put back, or deselect"   | "escape"
+  fill_gaps       | "Fill the gaps"           | "f"
+  lay_out         | "Lay out afresh"          | ""
+  clear           | "Remove every spread"     | ""
+  restore         | "Restore the first draft" | ""
+  undo            | "Undo"                    | "mod+z"
+  redo            | "Redo"                    | "mod+shift+z"
+}
+
+fn shortcut(command: Command) -> shortcuts.Command<Command> {
+  shortcuts.Command { id: command, label: command.label, keys: command.keys }
+}
+
+pub const listed = Command.all.map(shortcut)
+
+// The key that's marked "delete" on a Mac sends Backspace.
+pub live available = (
+  listed + [shortcuts.Command { ..shortcut(:remove), keys: "backspace" }]
+).filter(entry => can_run(entry.id))
+
+pub fn can_run(command: Command) -> Bool {
+  match command {
+    :add | :lay_out | :restore => true
+    :turn | :remove | :let_go => desk.selected is not none
+    :next | :previous | :clear => not desk.openings.is_empty()
+    :fill_gaps => not desk.loses_nothing
+    :undo => desk.can_undo
+    :redo => desk.can_redo
+  }
+}
+
+pub fn run(command: Command) {
+  // A spread can be turned while it's carried. Anything else calls the drag off, and for Escape
+  // and Undo that's all there is to do.
+  if desk.is_carrying and command != :turn {
+    desk.put_back()
+    if command is :let_go | :undo { return }
+  }
+
+  match command {
+    :add => go_to(desk.add())
+    :turn => desk.turn_selected()
+    :remove => desk.remove_selected()
+    :next => leaf(1)
+    :previous => leaf(-1)
+    :let_go => desk.select(none)
+    :fill_gaps => fill_gaps()
+    :lay_out => desk.lay_out_afresh()
+    :clear => desk.clear()
+    :restore => desk.restore_first_draft()
+    :undo => desk.undo()
+    :redo => desk.redo()
+  }
+}
+
+fn fill_gaps() {
+  before = desk.openings.size
+  desk.fill_gaps()
+  toasts.show(
+    "Added {(desk.openings.size - before).with_noun("spread", "spreads")}, and moved none."
+  )
+}
+
+// Selects the next spread or the one before, and goes round at the ends.
+fn leaf(step: Int) {
+  count = desk.openings.size
+  from = desk.selected?.number else (if step > 0 { 0 } else { count + 1 })
+  go_to(desk.openings[(from - 1 + step).floor_mod(count)].spread.id)
+}
+
+pub fn go_to(id: Int) {
+  spread = desk.layout.find(id) else return
+  map.pan_to(spread.center)
+  hand.focus(id)
+}

@@ -1,0 +1,24 @@
+// What the marks on the map mean, and the keyboard's shortcuts.
+import widgets/dialog
+import widgets/shortcuts
+import ../commands
+
+pub view Help(on.close) {
+  <dialog.Dialog aria-label="Legend and keys" on.close={on.close()}>
+    <div class="stack">
+      <h2 tabindex="-1" autofocus>"Legend and keys"</h2>
+      <ul>
+        <li>"A blue frame is two A6 pages. The binding swallows the shaded strip between them."</li>
+        <li>"A village ○, a junction ◇ or a stretch of trail is red if no page shows it."</li>
+        <li>
+          "An arrow at an edge gives the page that carries on, in red if there’s a gap first."
+        </li>
+        <li>"Where spreads overlap, click again to reach the next one."</li>
+        <li>"The arrow keys move a spread by a millimeter of paper, or by ten with Shift."</li>
+        <li>"Scroll or pinch to zoom, and drag bare map to pan."</li>
+      </ul>
+      <shortcuts.Sheet commands={commands.listed}/>
+      <button on.click={on.close()}>"Close"</button>
+    </div>
+  </dialog.Dialog>
+}
