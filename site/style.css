@@ -9,6 +9,7 @@
   --red: #cc1f1a;
   --blue: #1f5f8b;
   --ocher: #9a6700;
+  --green: #2c6e3f;
   --desk: #ddd7c8;
   --font-heading: "Iowan Old Style", "Palatino Linotype", Palatino, Georgia, "Liberation Serif", serif;
 }

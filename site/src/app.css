@@ -20,3 +20,13 @@ h1 span { font-style: italic; font-weight: 400; }
 
 main { background: var(--desk); }
 aside { overflow-y: auto; border-left: 1px solid var(--border); }
+
+aside :global(section) {
+  display: grid;
+  gap: 0.5rem;
+  padding: 0.8rem 1rem;
+}
+
+aside :global(section + section) { border-top: 1px solid var(--border); }
+aside :global(h2) { margin: 0; font: 700 1.05rem var(--font-heading); }
+aside :global(p) { margin: 0; font-size: 0.8rem; }

@@ -3,6 +3,7 @@ import widgets/toasts
 import widgets/tooltips
 import ./commands
 import ./views/map { MapTable }
+import ./views/report { FaultList, Summary }
 import ./views/toolbar { Toolbar }
 
 view Page() {
@@ -19,7 +20,10 @@ view Page() {
       <Toolbar/>
     </header>
     <main><MapTable/></main>
-    <aside aria-label="The book"></aside>
+    <aside aria-label="The book">
+      <Summary/>
+      <FaultList/>
+    </aside>
     <toasts.ToastList/>
     <tooltips.Tooltips/>
   </div>

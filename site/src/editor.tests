@@ -47,3 +47,5 @@ pub fn click_map(tab: BrowserTab, at: (Int, Int)) {
   start_drag(tab, at, at)
   tab.pointer_up()
 }
+
+pub fn figures(tab: BrowserTab) -> List<Text> { tab.texts(css(".figures > div")) }

@@ -1,4 +1,6 @@
-import ./samples { laid, straight }
+import ../land/marram_way { route }
+import ./samples { laid, meters_missing, straight }
+import ./spread { Orientation }
 
 test "a place in one spread's binding is saved by another spread's page" {
   place = Point(3050, 5000)
@@ -27,4 +29,14 @@ test "trail that runs down the binding isn't printed at all" {
 
 test "one missing meter still shows" {
   expect in_kilometers(9999, 1) == Totals { covered: 9.99, missing: 0.01, whole: 10.00 }
+}
+
+// Each spread is centered somewhere near the trail.
+test "the Marram Way's gaps agree with a walk along it" (drawn: List<(u8, i8, i8, Orientation)>) {
+  spreads = drawn.map(((along, east, south, orientation)) => {
+    point = route.trail.point_at(route.trail.length * along / 255)
+    (point.x + Int(east) * 10, point.y + Int(south) * 10, orientation)
+  })
+
+  expect trail_coverage(laid(spreads), route.trail).missing == meters_missing(route.trail, spreads)
 }

@@ -14,3 +14,24 @@ pub fn laid(spreads: [(Int, Int, Orientation)]) -> Layout {
 
   layout
 }
+
+// Walks the trail a meter at a time in floats, and shares no geometry with the rules.
+pub fn meters_missing(trail: Trail, spreads: [(Int, Int, Orientation)]) -> Int {
+  var missing = 0
+  for leg in trail.legs {
+    for meter in 0..leg.span.length() {
+      share = (F64(meter) + 0.5) / F64(leg.span.length())
+      x = F64(leg.start.x) + F64(leg.end.x - leg.start.x) * share
+      y = F64(leg.start.y) + F64(leg.end.y - leg.start.y) * share
+      is_printed = spreads.any(((center_x, center_y, orientation)) => {
+        (east, south) = ((x - F64(center_x)).abs(), (y - F64(center_y)).abs())
+        (across, along) = if orientation == :upright { (east, south) } else { (south, east) }
+        120.0 <= across <= 2100.0 and along <= 1480.0
+      })
+
+      if not is_printed { missing += 1 }
+    }
+  }
+
+  missing
+}

@@ -19,6 +19,11 @@ pub fn pan_to(point: Point) {
   )
 }
 
+pub fn zoom_to(point: Point) {
+  @zoom = Zoom(scale: max(@zoom.scale, 2.0))
+  pan_to(point)
+}
+
 pub view MapTable() {
   // Lines and lettering grow less than the land does, so zooming in makes room between them.
   <Zoomable label="Map" class="map" zoom={edit @zoom} most={6.0} fills wheel_zooms>

@@ -1,0 +1,47 @@
+// The list of things to mend, in the editor's words.
+import ./book { Opening }
+import ./coverage { Span }
+import ./findings { Place, Route }
+import ./ground { Point }
+import ./spread { Format }
+
+// `distance` is how far along the trail the fault begins.
+pub data Fault { title: Text, detail: Text, point: Point, distance: Int }
+
+pub fn of_lost_place(place: Place, openings: [Opening], format: Format) -> Fault {
+  // No page shows the place, so a frame that has it has it in the binding.
+  detail = match openings.first_where(opening => opening.spread.frame(format).has(place.point)) {
+    some(opening) => "in the binding of {opening.pages()}"
+    none => "on no spread"
+  }
+
+  Fault { title: place.name, detail, point: place.point, distance: place.distance }
+}
+
+pub fn of_gap(gap: Span, route: Route) -> Fault {
+  (first, last) = (nearest_place(route, gap.from), nearest_place(route, gap.to))
+  Fault {
+    title: "{gap.length().with_commas()} m of trail",
+    detail: if first == last { "near {first}" } else { "{first} to {last}" },
+    point: route.trail.point_at((gap.from + gap.to) / 2),
+    distance: gap.from,
+  }
+}
+
+fn nearest_place(route: Route, distance: Int) -> Text {
+  route.places.min_by(place => (place.distance - distance).abs())?.name
+    else panic("a route has places")
+}
+
+// `spare_pages` is negative if the book has too many.
+pub fn verdict(loses_nothing: Bool, spare_pages: Int) -> Text {
+  if spare_pages < 0 {
+    if loses_nothing {
+      "All there, but {-spare_pages} pages over"
+    } else {
+      "Gaps, and {-spare_pages} pages over"
+    }
+  } else {
+    if loses_nothing { "Ready for the printer" } else { "Not ready to print" }
+  }
+}

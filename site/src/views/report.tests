@@ -1,0 +1,83 @@
+import test_tabs { BrowserTab, css, open_tab, wait }
+import ../editor { figures, open_with }
+import ../rules/samples { meters_missing }
+import ../rules/spread { Orientation }
+
+with test_tabs
+
+fn as_km(tens_of_meters: Int) -> Text {
+  "{tens_of_meters / 100}.{(tens_of_meters % 100).zero_pad(2)} km"
+}
+
+fn listed_gaps(tab: BrowserTab) -> List<Int> {
+  tab.texts(css(".faults strong"))
+    .filter_map(title => title.replace(",", "").strip_suffix(" m of trail")?.to_int())
+}
+
+test "the distances agree with a walk along the trail" {
+  overlapping: List<(Int, Int, Orientation)> = [
+    (5000, 7000, :upright), (4500, 6000, :sideways), (11_000, 9000, :upright),
+    (11_000, 9000, :sideways),
+  ]
+
+  spreads = overlapping[..each(1..=4)]
+  tab = open_with(spreads)
+  missing = meters_missing(route.trail, spreads)
+  tens = (missing + 9) / 10
+  expect figures(tab)[..3]
+    == ["Covered {as_km(5455 - tens)}", "Missing {as_km(tens)}", "Whole trail 54.55 km"]
+  expect listed_gaps(tab).sum() == missing
+}
+
+test "with no spreads, everything is missing" {
+  tab = open_with([])
+  expect figures(tab) == [
+    "Covered 0.00 km",
+    "Missing 54.55 km",
+    "Whole trail 54.55 km",
+    "Places 0 of 16",
+    "Spreads 0",
+    "Pages 0 of 24",
+  ]
+  expect tab.texts(css(".faults li"))[..2]
+    == ["Port Ansel on no spread", "54,550 m of trail Port Ansel to Farthing Quay"]
+}
+
+test "the list says whose binding a place is in" {
+  tab = open_with([(5000, 7000, :upright), (4000, 4000, :upright)])
+  expect tab.texts(css(".faults li", showing: "binding")) == ["Kittering in the binding of 4–5"]
+  expect tab.count(css(".faults li"), showing: "on no spread") == 13
+  expect figures(tab)[3..] == ["Places 2 of 16", "Spreads 2", "Pages 4 of 24"]
+}
+
+test "choosing a fault zooms in on it" {
+  tab = open_with([(12_000, 7000, :upright)])
+  tab.click(css(".faults button", showing: "binding"))
+  wait(1s)
+  (mark, frame) = (
+    tab.bounding_box(css(`.place[transform="translate(11963 6364)"] .mark`)),
+    tab.bounding_box(css(".map")),
+  )
+  expect (mark.x + mark.width / 2.0).is_near(frame.x + frame.width / 2.0, 20.0)
+  expect (mark.y + mark.height / 2.0).is_near(frame.y + frame.height / 2.0, 20.0)
+}
+
+test "the book is ready only when nothing is lost and it fits its pages" {
+  tab = open_tab("/")
+  verdict = css(".verdict")
+  expect tab.texts(verdict) == ["Not ready to print"]
+  tab.click("More")
+  tab.click("Lay out afresh")
+  tab.click("Add a spread")
+  expect figures(tab) == [
+    "Covered 54.55 km",
+    "Missing 0.00 km",
+    "Whole trail 54.55 km",
+    "Places 16 of 16",
+    "Spreads 11",
+    "Pages 22 of 22",
+  ]
+  expect tab.texts(verdict) == ["Ready for the printer"] and tab.count(css(".faults li")) == 0
+  tab.click("Add a spread")
+  expect tab.texts(verdict) == ["All there, but 2 pages over"]
+}
