@@ -3,6 +3,7 @@ import widgets/toasts
 import widgets/tooltips
 import ./commands
 import ./views/map { MapTable }
+import ./views/paper { PaperSettings }
 import ./views/report { FaultList, Summary }
 import ./views/toolbar { Toolbar }
 
@@ -22,6 +23,7 @@ view Page() {
     <main><MapTable/></main>
     <aside aria-label="The book">
       <Summary/>
+      <PaperSettings/>
       <FaultList/>
     </aside>
     <toasts.ToastList/>

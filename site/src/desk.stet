@@ -8,8 +8,9 @@ import ./rules/book
 import ./rules/continuations
 import ./rules/findings
 import ./rules/ground { Point }
-import ./rules/layout { Layout }
+import ./rules/layout { Allowance, Layout }
 import ./rules/planner
+import ./rules/spread { Binding, Scale }
 
 live store = storage.slot("layout", first_draft(), on.outside_change: follow_other_tab())
 
@@ -17,7 +18,7 @@ live store = storage.slot("layout", first_draft(), on.outside_change: follow_oth
 data Carried { id: Int, center: Point }
 
 // Changes that come in quick runs. A run of the same one is a single step to undo.
-type Burst = nudging(id: Int)
+type Burst = nudging(id: Int) | scaling
 
 var history = History<Layout>.new()
 var last_burst: Burst? = none
@@ -81,6 +82,12 @@ fn follow_other_tab() {
   @history.clear()
   @last_burst = none
 }
+
+pub fn set_scale(scale: Scale) { change(it => it.set_scale(scale), burst: :scaling) }
+
+pub fn set_binding(binding: Binding) { change(it => it.set_binding(binding)) }
+
+pub fn set_allowance(pages: Allowance) { change(it => it.allowance = pages) }
 
 pub fn select(id: Int?) { @selected_id = id }
 

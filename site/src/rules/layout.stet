@@ -3,8 +3,10 @@ import json { Json }
 import ./ground { Point, nearest_on_sheet }
 import ./spread { Binding, Format, Orientation, Scale, Spread }
 
+pub const max_allowance = 48
+
 // How many pages the book has for maps.
-pub type Allowance = Int where 2 <= it <= 96 and it % 2 == 0
+pub type Allowance = Int where 2 <= it <= max_allowance and it % 2 == 0
 
 pub type Layout {
   pub readonly format: Format,

@@ -25,6 +25,8 @@ pub Binding is Json
 pub data Format { scale: Scale, binding: Binding }
 pub Format is Json
 
+pub fn Format.ratio(self) -> Text { "1:{(@scale * 1000).with_commas()}" }
+
 // An upright spread has its pages side by side. A sideways one has one above the other.
 pub type Orientation = upright | sideways
 pub Orientation is Json
