@@ -19,3 +19,6 @@
 
 svg { font-family: var(--font-heading); }
 .haloed { paint-order: stroke; stroke: var(--paper); stroke-width: 3; stroke-linejoin: round; }
+
+@page wide { size: landscape; margin: 12mm; }
+@page tall { size: portrait; margin: 12mm; }

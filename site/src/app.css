@@ -19,6 +19,7 @@ h1 { margin: 0; font-size: 1.35rem; }
 h1 span { font-style: italic; font-weight: 400; }
 
 main { background: var(--desk); }
+.panel { height: 100%; margin: 0; padding: 0; overflow-y: auto; }
 aside { overflow-y: auto; border-left: 1px solid var(--border); }
 
 aside :global(section) {
@@ -30,3 +31,8 @@ aside :global(section) {
 aside :global(section + section) { border-top: 1px solid var(--border); }
 aside :global(h2) { margin: 0; font: 700 1.05rem var(--font-heading); }
 aside :global(p) { margin: 0; font-size: 0.8rem; }
+
+@media print {
+  .planner, main, .panel { display: block; height: auto; overflow: visible; background: none; }
+  header, aside { display: none; }
+}

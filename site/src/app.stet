@@ -1,13 +1,22 @@
 import widgets/shortcuts
+import widgets/tabs
 import widgets/toasts
 import widgets/tooltips
 import ./commands
+import ./views/landscape { Landscape }
 import ./views/map { MapTable }
 import ./views/paper { PaperSettings }
+import ./views/proofs { Proofs, SelectedSpread }
 import ./views/report { FaultList, Summary }
 import ./views/toolbar { Toolbar }
 
+table Tab | label: Str {
+  map     | "Map"
+  proofs  | "Proofs"
+}
+
 view Page() {
+  var showing = Tab.map
   var keyboard = shortcuts.Listener()
 
   <div
@@ -18,13 +27,41 @@ view Page() {
   >
     <header>
       <h1>"Trail Atlas " <span>"Page Planner"</span></h1>
+      <tabs.Tabs
+        id="views"
+        aria-label="Views"
+        items={Tab.all}
+        selected={@showing}
+        on.select={@showing = value}
+      >
+        view label(tab) { {tab.label} }
+      </tabs.Tabs>
       <Toolbar/>
     </header>
-    <main><MapTable/></main>
+    <main>
+      <Landscape/>
+      <tabs.Panel id="views" class="panel">
+        match @showing {
+          :map => <MapTable/>
+          :proofs => <Proofs
+            on.choose={
+              @showing = :map
+              commands.go_to(value)
+            }
+          />
+        }
+      </tabs.Panel>
+    </main>
     <aside aria-label="The book">
       <Summary/>
       <PaperSettings/>
-      <FaultList/>
+      <SelectedSpread/>
+      <FaultList
+        on.choose={
+          @showing = :map
+          map.zoom_to(value)
+        }
+      />
     </aside>
     <toasts.ToastList/>
     <tooltips.Tooltips/>

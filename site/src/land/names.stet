@@ -1,4 +1,6 @@
 // The lettering on the map.
+import ../rules/findings { Place }
+import ../rules/ground { Area }
 import ./curves { Mark }
 
 pub type Lettering = sea | water | land
@@ -28,10 +30,18 @@ pub const scenery: List<Name> = [
 pub type Bearing = north | east | south | west
 
 // Which side of a place its name goes on, to keep clear of the trail.
-pub table bearing_of(place: Str) -> Bearing {
-  "Ebbing Bridge" or "Withy Haven" or "Marram" => :north
-  "Ferry Fork" or "Gallows Cross" or "Three Stiles" => :west
-  "Saltcote" or "Pedlar’s Gate"                => :south
-  "Farthing Quay"                              => :north
-  else                                         => :east
+table usual_bearing(place: Str) -> Bearing {
+  "Ebbing Bridge" or "Farthing Quay" or "Marram" => :north
+  "Ferry Fork" or "Gallows Cross" or "Keeper’s Turn" or "Mussel Hythe" => :west
+  "Saltcote" or "Pedlar’s Gate" or "Withy Haven" => :south
+  else => :east
+}
+
+// A name changes sides if it would run off the area.
+pub fn bearing_inside(place: Place, area: Area, name_length: Int) -> Bearing {
+  if area.right - place.point.x < name_length { return :west }
+  if place.point.x - area.left < name_length { return :east }
+  if place.point.y - area.top < name_length / 4 { return :south }
+  if area.bottom - place.point.y < name_length / 4 { return :north }
+  usual_bearing(place.name)
 }

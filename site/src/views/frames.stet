@@ -50,7 +50,7 @@ pub view Folios(opening: Opening) {
 pub view Continuations(opening: Opening) {
   live notes = continuations.around(opening, desk.runs, desk.format, route.trail)
 
-  for i, note in @notes key i { <Arrow note={note}/> }
+  for i, note in @notes key i { <Arrow note={note} center={opening.spread.center}/> }
 }
 
 table degrees_from_east(edge: Edge) -> Int {
@@ -60,9 +60,20 @@ table degrees_from_east(edge: Edge) -> Int {
   :north => 270
 }
 
-// It points out of the frame, from beside the trail so as not to hide that.
-view Arrow(note: Continuation) {
+// Whether someone who's leaving the frame has its center on their right.
+fn has_center_on_right(note: Continuation, center: Point) -> Bool {
+  match note.edge {
+    :east => center.y > note.point.y
+    :south => center.x < note.point.x
+    :west => center.y < note.point.y
+    :north => center.x > note.point.x
+  }
+}
+
+// It points out of the frame from beside the trail, on the side that's away from the corner.
+view Arrow(note: Continuation, center: Point) {
   turn = degrees_from_east(note.edge)
+  aside = if has_center_on_right(note, center) { 15 } else { -15 }
 
   <g
     class="continuation"
@@ -70,8 +81,8 @@ view Arrow(note: Continuation) {
     transform="translate({note.point.x} {note.point.y}) rotate({turn})"
   >
     <g class="pixels">
-      <path d="M-1 16l-6 -7h-15v14h15z"/>
-      <text transform="translate(-13.5 16) rotate({-turn})">{note.page}</text>
+      <path d="M-1 {aside}l-6 -7h-15v14h15z"/>
+      <text transform="translate(-13.5 {aside}) rotate({-turn})">{note.page}</text>
     </g>
   </g>
 }

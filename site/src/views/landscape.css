@@ -1,3 +1,5 @@
+svg { position: absolute; }
+
 path {
   fill: none;
   stroke: var(--ink);

@@ -8,7 +8,12 @@ import ../rules/coverage { Span }
 
 const trail_path = paths.through(route.trail.points_along(Span(0, route.trail.length)))
 
+// This shows nothing itself. The map and each proof draw it with <use href="#landscape"/>.
 pub view Landscape() {
+  <svg width="0" height="0" aria-hidden="true"><defs><Drawing/></defs></svg>
+}
+
+view Drawing() {
   <g id="landscape">
     for layer in engraving.layers { <path class="ink-{layer.ink.name}" d={layer.path}/> }
     for name in names.scenery {

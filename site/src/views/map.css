@@ -20,3 +20,9 @@ svg { display: block; width: 100%; }
 .frames :global(.frame) { outline: none; }
 .hovered { --tint: 0.13; --edge: 1.8px; }
 .selected { --tint: 0.13; --edge: 2.4px; color: var(--ocher); }
+
+@media print {
+  .map { page: wide; height: 180mm; print-color-adjust: exact; }
+  .map :global(.zoomable-frame) { background: none; }
+  .map :global(button) { display: none; }
+}

@@ -4,7 +4,6 @@ import ../desk
 import ../hand
 import ../rules/ground { Point, sheet }
 import ./frames { Continuations, Folios, Frame }
-import ./landscape { Landscape }
 import ./margins { Margins }
 import ./places { Gaps, Places }
 
@@ -33,7 +32,7 @@ pub view MapTable() {
       on.pointerdown={if not desk.is_carrying { desk.select(none) }}
     >
       <svg class="land" viewBox="0 0 {sheet.width()} {sheet.height()}" aria-hidden="true">
-        <Landscape/>
+        <use href="#landscape"/>
         <Margins/>
       </svg>
       <Tracing/>
@@ -58,7 +57,7 @@ view Tracing() {
         </g>
       }
       <Gaps/>
-      <Places/>
+      <Places within={sheet} name_length={2500}/>
     </g>
   </svg>
 }

@@ -1,9 +1,10 @@
 // What turns red when it can't be read: the villages, the junctions and the trail.
 import ../desk
 import ../land/marram_way { route }
-import ../land/names { bearing_of }
+import ../land/names { Bearing, bearing_inside }
 import ../paths
 import ../rules/findings { Place, Standing }
+import ../rules/ground { Area }
 
 pub view Gaps() {
   for i, gap in desk.coverage.gaps key i {
@@ -11,13 +12,18 @@ pub view Gaps() {
   }
 }
 
-pub view Places() {
-  for place in route.places {
-    <PlaceMark place={place} standing={findings.standing(desk.layout, place.point)}/>
+// `name_length` is about how much ground a name takes up.
+pub view Places(within: Area, name_length: Int) {
+  for place in route.places if within.has(place.point) {
+    <PlaceMark
+      place={place}
+      bearing={bearing_inside(place, within, name_length)}
+      standing={findings.standing(desk.layout, place.point)}
+    />
   }
 }
 
-view PlaceMark(place: Place, standing: Standing) {
+view PlaceMark(place: Place, bearing: Bearing, standing: Standing) {
   <g
     class="place {place.kind.name}"
     class.lost={standing != :covered}
@@ -29,7 +35,7 @@ view PlaceMark(place: Place, standing: Standing) {
         :village => <circle class="mark" r="3.6"/>
         :junction => <path class="mark" d="M0 -4.2L4.2 0L0 4.2L-4.2 0Z"/>
       }
-      <text class="haloed name-{bearing_of(place.name).name}">{place.name}</text>
+      <text class="haloed name-{bearing.name}">{place.name}</text>
     </g>
   </g>
 }

@@ -4,7 +4,7 @@ import ../desk
 import ../land/marram_way { route }
 import ../rules/faults
 import ../rules/findings { in_kilometers }
-import ./map
+import ../rules/ground { Point }
 
 pub view Summary() {
   live km = in_kilometers(desk.coverage.covered, desk.coverage.missing)
@@ -37,7 +37,7 @@ view Figure(label: Str, children: view(), ...div) {
   <div ...><dt>{label}</dt><dd>children()</dd></div>
 }
 
-pub view FaultList() {
+pub view FaultList(on.choose: Point) {
   live places =
     desk.lost_places.map(place => faults.of_lost_place(place, desk.openings, desk.format))
   live gaps = desk.coverage.gaps.map(gap => faults.of_gap(gap, route))
@@ -50,7 +50,7 @@ pub view FaultList() {
     <ul class="faults">
       for i, fault in (@places + @gaps).sorted_by(it => it.distance) key i {
         <li>
-          <button class="plain" on.click={map.zoom_to(fault.point)}>
+          <button class="plain" on.click={on.choose(fault.point)}>
             <strong>{fault.title}</strong>" "<span>{fault.detail}</span>
           </button>
         </li>

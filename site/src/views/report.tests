@@ -1,4 +1,4 @@
-import test_tabs { BrowserTab, css, open_tab, wait }
+import test_tabs { BrowserTab, css, open_tab, role, wait }
 import ../editor { figures, open_with }
 import ../rules/samples { meters_missing }
 import ../rules/spread { Orientation }
@@ -50,8 +50,9 @@ test "the list says whose binding a place is in" {
   expect figures(tab)[3..] == ["Places 2 of 16", "Spreads 2", "Pages 4 of 24"]
 }
 
-test "choosing a fault zooms in on it" {
+test "choosing a fault zooms in on it, from either view" {
   tab = open_with([(12_000, 7000, :upright)])
+  tab.click(role(:tab, each("Map", "Proofs")))
   tab.click(css(".faults button", showing: "binding"))
   wait(1s)
   (mark, frame) = (
