@@ -18,7 +18,7 @@ header {
 h1 { margin: 0; font-size: 1.35rem; }
 h1 span { font-style: italic; font-weight: 400; }
 
-main { background: var(--desk); }
+main { display: grid; grid-template: minmax(0, 1fr) auto / minmax(0, 1fr); background: var(--desk); }
 .panel { height: 100%; margin: 0; padding: 0; overflow-y: auto; }
 aside { overflow-y: auto; border-left: 1px solid var(--border); }
 

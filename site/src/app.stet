@@ -8,6 +8,7 @@ import ./views/map { MapTable }
 import ./views/paper { PaperSettings }
 import ./views/proofs { Proofs, SelectedSpread }
 import ./views/report { FaultList, Summary }
+import ./views/ribbon { Ribbon }
 import ./views/toolbar { Toolbar }
 
 table Tab | label: Str {
@@ -51,6 +52,7 @@ view Page() {
           />
         }
       </tabs.Panel>
+      <Ribbon/>
     </main>
     <aside aria-label="The book">
       <Summary/>

@@ -1,0 +1,37 @@
+import test_tabs { BrowserTab, css }
+import ../editor { open_with, selected_pages }
+import ../rules/samples { meters_missing }
+import ../rules/spread { Orientation }
+
+with test_tabs
+
+// The first has the start of the trail on page 2. The second has Marram on page 4, and Pedlar's
+// Gate on page 5.
+const far_apart: List<(Int, Int, Orientation)> = [
+  (5000, 4000, :upright), (20_000, 10_000, :upright),
+]
+
+fn meters_drawn(tab: BrowserTab, selector: Str) -> F64 {
+  var pixels = 0.0
+  for box in tab.bounding_boxes(css(selector)) { pixels += box.width }
+
+  54_550.0 * pixels / tab.bounding_box(css(".ribbon .line")).width
+}
+
+test "the ribbon's pages and gaps are as long as they are on the ground" {
+  tab = open_with(far_apart)
+  missing = F64(meters_missing(route.trail, far_apart))
+  expect meters_drawn(tab, ".missing").is_near(missing, 20.0)
+  expect meters_drawn(tab, ".run").is_near(54_550.0 - missing, 20.0)
+  expect tab.count(css(".stop.lost")) == 12
+}
+
+test "a page lies over the places that it has, and a click selects its spread" {
+  tab = open_with(far_apart)
+  expect tab.texts(css(".run")) == ["2", "4", "5"]
+  (run, marram) =
+    (tab.bounding_box(css(".run", text: "4")), tab.bounding_box(css("[data-tip=Marram]")))
+  expect run.x < marram.x < run.x + run.width
+  tab.click(css(".run", text: "5"))
+  expect selected_pages(tab) == "Pages 4–5, upright"
+}
