@@ -9,13 +9,12 @@ import ./places { Gaps, Places }
 
 var zoom = Zoom()
 
-// This makes no difference while the whole sheet shows.
+// It stops at the sheet's edges, so nothing moves while the whole sheet shows.
 pub fn pan_to(point: Point) {
-  @zoom = Zoom(
-    scale: @zoom.scale,
-    x: F64(point.x) / F64(sheet.width()),
-    y: F64(point.y) / F64(sheet.height()),
-  )
+  half_view = 0.5 / @zoom.scale
+  x = (F64(point.x) / F64(sheet.width())).clamp(half_view, 1.0 - half_view)
+  y = (F64(point.y) / F64(sheet.height())).clamp(half_view, 1.0 - half_view)
+  @zoom = Zoom(scale: @zoom.scale, x: x, y: y)
 }
 
 pub fn zoom_to(point: Point) {

@@ -1,4 +1,4 @@
-import test_tabs { css }
+import test_tabs { css, wait }
 import ../editor { open_with, rectangle }
 
 with test_tabs
@@ -35,4 +35,19 @@ test "frames show their page numbers, and where the trail goes on" {
 test "a continuation is red if trail is missing before its page" {
   tab = open_with([(5200, 7200, :upright), (5000, 4000, :upright)])
   expect tab.texts(css(".over-gap")) == ["4", "2"]
+}
+
+test "going to a spread pans the map only if it's zoomed in" {
+  tab = open_with([(3000, 3000, :upright)])
+  whole = tab.bounding_box(css("#tracing"))
+  tab.press("n")
+  wait(1s)
+  expect tab.bounding_box(css("#tracing")) == whole
+
+  tab.click("Zoom in")
+  wait(1s)
+  expect not tab.bounding_box(css(".outline")).overlaps(whole)
+  tab.press("n")
+  wait(1s)
+  expect tab.bounding_box(css(".outline")).overlaps(whole)
 }
