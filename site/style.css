@@ -17,7 +17,7 @@
 /* Lengths on a map are meters, and its --dot is the length that looks about a pixel long. */
 .pixels { scale: var(--dot); }
 
-svg { font-family: var(--font-heading); }
+h2, svg { font-family: var(--font-heading); }
 .haloed { paint-order: stroke; stroke: var(--paper); stroke-width: 3; stroke-linejoin: round; }
 
 @page wide { size: landscape; margin: 12mm; }

@@ -32,6 +32,18 @@ aside :global(section + section) { border-top: 1px solid var(--border); }
 aside :global(h2) { margin: 0; font: 700 1.05rem var(--font-heading); }
 aside :global(p) { margin: 0; font-size: 0.8rem; }
 
+@media screen and (max-width: 54rem) {
+  .planner { display: block; height: auto; }
+  header { justify-content: space-between; gap: 0.25rem 1rem; }
+  .panel { height: auto; }
+  .panel :global(.map) { height: min(90vw, 80dvh); }
+
+  /* The selected spread's buttons go straight under the map. */
+  aside { display: grid; grid-template-columns: repeat(auto-fit, minmax(19rem, 1fr)); align-items: start; border: 0; }
+  aside :global(.selection) { order: -1; }
+  aside :global(section) { border-top: 1px solid var(--border); }
+}
+
 @media print {
   .planner, main, .panel { display: block; height: auto; overflow: visible; background: none; }
   header, aside { display: none; }

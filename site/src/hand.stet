@@ -29,13 +29,9 @@ fn ground_under(event: PointerEvent) -> Point? {
   Point(x, y)
 }
 
-fn spreads_at(point: Point) -> List<Spread> {
-  desk.layout.spreads.filter(spread => spread.frame(desk.format).has(point))
-}
-
 // Spreads overlap a lot, so none is on top. The selected one wins, and then the nearest center.
 fn spread_to_pick(point: Point) -> Spread? {
-  spreads_at(point)
+  desk.layout.spreads_at(point)
     .min_by(spread => (spread.id != desk.selected?.spread.id, spread.center.distance_to(point)))
 }
 
@@ -83,7 +79,7 @@ pub fn release(event: PointerEvent) {
   desk.drop()
 
   // A second click reaches the next spread in a pile.
-  pile = spreads_at(held.pressed_at).map(spread => spread.id)
+  pile = desk.layout.spreads_at(held.pressed_at).map(spread => spread.id)
   if held.was_selected and not held.has_moved and pile.find(held.spread.id) is some(index) {
     focus(pile[(index + 1) % pile.size])
   } else {

@@ -10,13 +10,13 @@ pub data Name { key text: Text, mark: Mark, lettering: Lettering, slant: Int = 0
 
 pub const scenery: List<Name> = [
   Name { text: "THE SLEEVE", mark: (135, 177), lettering: :sea },
-  Name { text: "Marram Bay", mark: (200, 124), lettering: :water },
+  Name { text: "Marram Bay", mark: (206, 126), lettering: :water },
   Name { text: "Withy Roads", mark: (80, 134), lettering: :water },
   Name { text: "Kitter Sound", mark: (29, 81), lettering: :water, slant: -58 },
   Name { text: "The Ebb", mark: (111, 112), lettering: :water, slant: -80 },
   Name { text: "Ansel Pool", mark: (21, 30), lettering: :water },
   Name { text: "Farthing Deep", mark: (255, 94), lettering: :water, slant: -56 },
-  Name { text: "Lantern Head", mark: (28, 144), lettering: :land },
+  Name { text: "Lantern Head", mark: (22, 151), lettering: :land },
   Name { text: "Orrin Ness", mark: (157, 165), lettering: :land },
   Name { text: "Gannet Holm", mark: (97, 167), lettering: :land },
   Name { text: "The Calf", mark: (14, 66), lettering: :land },
@@ -30,7 +30,7 @@ pub const scenery: List<Name> = [
 pub type Bearing = north | east | south | west
 
 // Which side of a place its name goes on, to keep clear of the trail.
-table usual_bearing(place: Str) -> Bearing {
+pub table usual_bearing(place: Str) -> Bearing {
   "Ebbing Bridge" or "Farthing Quay" or "Marram" => :north
   "Ferry Fork" or "Gallows Cross" or "Keeper’s Turn" or "Mussel Hythe" => :west
   "Saltcote" or "Pedlar’s Gate" or "Withy Haven" => :south

@@ -17,7 +17,7 @@ pub fn Opening.page_number(self, side: Side) -> Int {
 
 pub fn Opening.pages(self) -> Text { "{@page_number(:first)}–{@page_number(:second)}" }
 
-// Spreads go in the order in which a walker first steps into their frames. If she enters two at
+// Spreads go in the order in which a walker first visits their frames. If she enters two at
 // once, the one that she leaves sooner comes first. Those that she never enters come last.
 pub fn bind(layout: Layout, trail: Trail) -> List<Opening> {
   claim is_permutation(result.map(opening => opening.spread), layout.spreads)
@@ -35,6 +35,10 @@ pub fn bind(layout: Layout, trail: Trail) -> List<Opening> {
   List.filled_by(in_order.size, i => Opening { number: i + 1, spread: in_order[i] })
 }
 
+// A frame may clip the trail long before the stretch that it's there for. So a visit doesn't count
+// if another is more than three times as long.
 fn first_visit(spread: Spread, format: Format, trail: Trail) -> Span {
-  trail.within(spread.frame(format)).first() else Span(trail.length, trail.length)
+  visits = trail.within(spread.frame(format))
+  visits.first_where(visit => visits.all(other => other.length() <= 3 * visit.length()))
+    else Span(trail.length, trail.length)
 }

@@ -23,3 +23,12 @@ test "it's the walk that sets the order, and a second visit doesn't change it" {
   loop_back = Trail.through([Point(9000, 0), Point(0, 0), Point(0, 900), Point(9000, 900)])
   expect ids_in_order(laid([(2000, 500, :upright), (8000, 500, :upright)]), loop_back) == [2, 1]
 }
+
+test "a frame that clips the trail early is numbered by the stretch that it's there for" {
+  // The eastern frame starts at x = 5,900, and has the last 3,000 m of the walk.
+  layout = laid([(2000, 500, :upright), (8000, 500, :upright)])
+  for (clipped, order) in [(999, [1, 2]), (1000, [2, 1])] {
+    walk = Trail.through([Point(5900 + clipped, 0), Point(0, 0), Point(0, 900), Point(8900, 900)])
+    expect ids_in_order(layout, walk) == order
+  }
+}

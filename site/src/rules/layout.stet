@@ -29,6 +29,10 @@ pub fn Layout.page_count(self) -> Int { 2 * @spreads.size }
 
 pub fn Layout.find(self, id: Int) -> Spread? { @spreads.first_where(spread => spread.id == id) }
 
+pub fn Layout.spreads_at(self, point: Point) -> List<Spread> {
+  @spreads.filter(spread => spread.frame(@format).has(point))
+}
+
 pub fn Layout.set_scale(edit self, scale: Scale) {
   claim @format == Format { ..old @format, scale }
 

@@ -1,5 +1,6 @@
 // A spread as it lies on the map, like a piece of tracing paper.
 import ../desk
+import ../land/clearance { room_at }
 import ../land/marram_way { route }
 import ../rules/book { Opening }
 import ../rules/continuations { Continuation, Edge }
@@ -17,7 +18,7 @@ pub view Frame(opening: Opening, ...g) {
   </g>
 }
 
-// The end of the fold that's further from the trail, where a label hides less.
+// The end of the fold where a label hides less.
 fn quiet_end(spread: Spread, format: Format) -> Point {
   (center, frame) = (spread.center, spread.frame(format))
   (first, second) = match spread.orientation {
@@ -25,11 +26,7 @@ fn quiet_end(spread: Spread, format: Format) -> Point {
     :sideways => (Point(frame.left, center.y), Point(frame.right, center.y))
   }
 
-  if distance_from_trail(first) >= distance_from_trail(second) { first } else { second }
-}
-
-fn distance_from_trail(point: Point) -> Int {
-  route.trail.legs.map(leg => leg.end.distance_to(point)).min() else panic("the trail has legs")
+  if room_at(first) >= room_at(second) { first } else { second }
 }
 
 // Each page's number is on its own side of the fold.
@@ -50,7 +47,9 @@ pub view Folios(opening: Opening) {
 pub view Continuations(opening: Opening) {
   live notes = continuations.around(opening, desk.runs, desk.format, route.trail)
 
-  for i, note in @notes key i { <Arrow note={note} center={opening.spread.center}/> }
+  for i, note in @notes key i {
+    <Arrow note={note} frame={opening.spread.frame(desk.format)}/>
+  }
 }
 
 table degrees_from_east(edge: Edge) -> Int {
@@ -60,20 +59,26 @@ table degrees_from_east(edge: Edge) -> Int {
   :north => 270
 }
 
-// Whether someone who's leaving the frame has its center on their right.
-fn has_center_on_right(note: Continuation, center: Point) -> Bool {
+// Roughly where an arrow is, if it's this many meters to the right of someone who's leaving.
+fn beside(note: Continuation, right: Int) -> Point {
+  back = 400
   match note.edge {
-    :east => center.y > note.point.y
-    :south => center.x < note.point.x
-    :west => center.y < note.point.y
-    :north => center.x > note.point.x
+    :east => note.point.shifted(-back, right)
+    :south => note.point.shifted(-right, -back)
+    :west => note.point.shifted(back, -right)
+    :north => note.point.shifted(right, back)
   }
 }
 
-// It points out of the frame from beside the trail, on the side that's away from the corner.
-view Arrow(note: Continuation, center: Point) {
+// An arrow stays inside its frame, and otherwise takes the side of the trail that has more room.
+fn goes_on_right(note: Continuation, frame: Area) -> Bool {
+  (left, right) = (beside(note, -450), beside(note, 450))
+  (frame.has(right), room_at(right)) >= (frame.has(left), room_at(left))
+}
+
+view Arrow(note: Continuation, frame: Area) {
   turn = degrees_from_east(note.edge)
-  aside = if has_center_on_right(note, center) { 15 } else { -15 }
+  aside = if goes_on_right(note, frame) { 15 } else { -15 }
 
   <g
     class="continuation"

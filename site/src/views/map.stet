@@ -2,7 +2,8 @@
 import extra/zoomable { Zoom, Zoomable }
 import ../desk
 import ../hand
-import ../rules/ground { Point, sheet }
+import ../rules/book { Opening }
+import ../rules/ground { Area, Point, sheet }
 import ./frames { Continuations, Folios, Frame }
 import ./margins { Margins }
 import ./places { Gaps, Places }
@@ -27,6 +28,7 @@ pub view MapTable() {
   <Zoomable label="Map" class="map" zoom={edit @zoom} most={6.0} fills wheel_zooms>
     <div
       class="sheet"
+      class.whole={@zoom.scale < 1.5}
       style.--shrink={@zoom.scale.pow(-0.7)}
       on.pointerdown={if not desk.is_carrying { desk.select(none) }}
     >
@@ -49,16 +51,38 @@ view Tracing() {
   >
     <Frames/>
     <g class="markings">
-      for opening in desk.openings.sorted_by(it => it == desk.selected) key opening.spread.id {
-        <g class.selected={opening == desk.selected} aria-hidden="true">
-          <Continuations opening={opening}/>
-          <Folios opening={opening}/>
-        </g>
+      for opening in desk.openings if opening != desk.selected key opening.spread.id {
+        <Labels opening={opening}/>
       }
       <Gaps/>
       <Places within={sheet} name_length={2500}/>
+      if desk.selected is some(opening) { <Labels opening={opening} class="selected"/> }
     </g>
+    if desk.selected is some(opening) { <TurnHandle frame={opening.spread.frame(desk.format)}/> }
   </svg>
+}
+
+view Labels(opening: Opening, ...g) {
+  <g class="labels" aria-hidden="true" ...>
+    <Continuations opening={opening}/>
+    <Folios opening={opening}/>
+  </g>
+}
+
+// This is for the pointer. The keyboard has T, and the button in the side panel.
+view TurnHandle(frame: Area) {
+  <g
+    class="turn-handle selected"
+    transform="translate({frame.right} {frame.top})"
+    aria-hidden="true"
+    data-tip="Turn"
+    on.mousedown={event.prevent_default()}
+    on.pointerdown={event.stop_propagation()}
+    on.click={desk.turn_selected()}
+  >
+    <circle class="pixels" r="12"/>
+    <path class="pixels" d="M5.6 1.5A5.8 5.8 0 1 1 4.6 -3.5M5.6 -6.5v4h-4"/>
+  </g>
 }
 
 view Frames() {

@@ -26,7 +26,7 @@ test "frames show their page numbers, and where the trail goes on" {
   // The trail runs south down the western pages, and the frames overlap from y = 5,320 to 5,480.
   tab = open_with([(5200, 6800, :upright), (5000, 4000, :upright)])
   expect tab.texts(css(".folios text")) == ["2", "3", "4", "5"]
-  expect tab.texts(css(`.folios[transform="translate(5200 5320)"] text`)) == ["4", "5"]
+  expect tab.texts(css(`.folios[transform="translate(5200 8280)"] text`)) == ["4", "5"]
   expect tab.texts(css(`.continuation[transform$=" 5480) rotate(90)"]`)) == ["4"]
   expect tab.texts(css(`.continuation[transform$="rotate(270)"]`)) == ["2"]
   expect tab.count(css(".over-gap")) == 0
@@ -50,4 +50,18 @@ test "going to a spread pans the map only if it's zoomed in" {
   tab.press("n")
   wait(1s)
   expect tab.bounding_box(css(".outline")).overlaps(whole)
+}
+
+test "the handle on the selected frame turns it, and two quick clicks don't zoom the map" {
+  tab = open_with([(5000, 7000, :upright)])
+  tab.press("n")
+  for outline in [[3520, 4900, 2960, 4200], [2900, 5520, 4200, 2960]] {
+    tab.hover(css(".turn-handle"))
+    tab.pointer_down()
+    tab.pointer_up()
+    expect rectangle(tab, ".frame.selected .outline") == outline
+  }
+
+  wait(1s)
+  expect tab.bounding_box(css("#tracing")).width < tab.bounding_box(css(".map")).width
 }

@@ -16,7 +16,7 @@
 }
 
 .run:hover { color: white; background: var(--blue); }
-.run.selected { color: white; background: var(--ocher); }
+.run.selected { z-index: 1; color: white; background: var(--ocher); }
 .row-1 { top: 14px; }
 .row-2 { top: 28px; }
 

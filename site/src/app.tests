@@ -1,0 +1,39 @@
+import test_tabs { css, open_blank_tab, open_tab }
+import ./editor { center_of, figures }
+
+with test_tabs
+
+test "the first draft has a junction and a village to rescue from the binding" {
+  tab = open_tab("/")
+  expect tab.texts(css("#tracing .lost")) == ["Wreckers’ Stile", "Saltcote"]
+  expect tab.count(css(".faults li"), showing: "in the binding") == 2
+}
+
+test "both views fit a phone" {
+  tab = open_tab("/")
+  tab.resize(each(360, 800), 800)
+  tab.press("n")
+  expect not tab.overflows_horizontally(css("html"))
+  tab.click("Proofs")
+  expect not tab.overflows_horizontally(css("html"))
+}
+
+test "a save that can't be read gives way to the first draft" {
+  tab = open_blank_tab()
+  tab.store(:local, "layout", `{"spreads": 7}`)
+  tab.visit("/")
+  expect figures(tab)[5] == "Pages 20 of 22"
+}
+
+test "the planner still works when the browser won't save" {
+  tab = open_tab("/")
+  tab.set_storage_full(true)
+  for key in ["n", "right", "right", "t", "down", "ctrl+z"] { tab.press(key) }
+
+  expect center_of(tab, 1) == (3350, 5250)
+}
+
+test "nothing that's done at random breaks the page" {
+  set_time_limit(120s)
+  open_tab("/").run_random_steps(40)
+}
