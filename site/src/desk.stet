@@ -94,7 +94,6 @@ pub fn select(id: Int?) { @selected_id = id }
 pub fn pick_up(id: Int) {
   spread = @store.value.find(id) else return
   @carried = Carried { id, center: spread.center }
-  @selected_id = id
 }
 
 pub fn carry_to(center: Point) {

@@ -56,6 +56,7 @@ pub fn press(event: PointerEvent) {
   }
 
   desk.pick_up(spread.id)
+  focus(spread.id)
 }
 
 pub fn move(event: PointerEvent) {
@@ -82,8 +83,6 @@ pub fn release(event: PointerEvent) {
   pile = desk.layout.spreads_at(held.pressed_at).map(spread => spread.id)
   if held.was_selected and not held.has_moved and pile.find(held.spread.id) is some(index) {
     focus(pile[(index + 1) % pile.size])
-  } else {
-    focus(held.spread.id)
   }
 }
 
@@ -106,13 +105,18 @@ table heading_of(key: Str) -> (Int, Int)? {
   else         => none
 }
 
-// An arrow moves a spread by a millimeter of paper, or by ten with Shift.
-pub fn nudge(event: KeyEvent, id: Int) {
-  if event.ctrl or event.alt or event.meta { return }
-  (east, south) = heading_of(event.key) else return
-  event.prevent_default()
+// Enter or Space turns a spread. An arrow moves it by a millimeter of paper, or by ten with Shift.
+pub fn press_key(event: KeyEvent, id: Int) {
+  if event.ctrl or event.alt or event.meta or desk.is_carrying { return }
 
-  meters = desk.format.scale * (if event.shift { 10 } else { 1 })
-  desk.select(id)
-  desk.nudge(id, east * meters, south * meters)
+  if event.key is "Enter" | " " {
+    event.prevent_default()
+    desk.select(id)
+    desk.turn_selected()
+  } else if heading_of(event.key) is some((east, south)) {
+    event.prevent_default()
+    meters = desk.format.scale * (if event.shift { 10 } else { 1 })
+    desk.select(id)
+    desk.nudge(id, east * meters, south * meters)
+  }
 }

@@ -86,3 +86,39 @@ test "after a click, the arrows move a spread by a millimeter of paper, or ten w
 
   expect center_of(tab, 1) == (5020, 7180)
 }
+
+test "the arrows do nothing during a drag, and belong to its spread once it's called off" {
+  tab = open_with([(5000, 7000, :upright), (20_000, 7000, :upright)])
+  click_map(tab, (5000, 7000))
+  start_drag(tab, (20_000, 7000), (20_000, 9000))
+  for key in ["down", "escape"] { tab.press(key) }
+
+  tab.pointer_up()
+  tab.press("right")
+  expect (center_of(tab, 1), center_of(tab, 2)) == ((5000, 7000), (20_020, 7000))
+}
+
+test "picking a spread that's half out of view doesn't shift the map" {
+  tab = open_with([(20_500, 14_500, :upright)])
+  tab.click("Zoom in")
+  wait(1s)
+  before = tab.bounding_box(tracing)
+  click_map(tab, (18_600, 13_200))
+  wait(1s)
+  expect selected_pages(tab) is not none and tab.bounding_box(tracing) == before
+}
+
+test "tabbing to a spread brings it into view, and Enter turns it" {
+  tab = open_with([(24_000, 17_000, :upright)])
+  whole = tab.bounding_box(tracing)
+  tab.press_in(css(".zoomable-frame"), "+")
+  tab.press("+")
+  tab.press("tab")
+  tab.press("enter")
+  wait(1s)
+  expect selected_pages(tab) == "Pages 2–3, sideways"
+  expect tab.bounding_box(css(".strip")).overlaps(whole)
+  tab.click("Show all")
+  wait(1s)
+  expect tab.bounding_box(tracing) == whole
+}

@@ -29,7 +29,7 @@ svg { display: block; width: 100%; }
 .frames { cursor: grab; }
 .frames.carrying { cursor: grabbing; }
 .frames :global(.frame) { outline: none; }
-.hovered { --tint: 0.13; --edge: 1.8px; }
+.hovered, .frames :global(:focus-visible:not(.selected)) { --tint: 0.13; --edge: 1.8px; }
 .selected { --tint: 0.13; --edge: 2.4px; color: var(--ocher); }
 
 .turn-handle { fill: currentColor; cursor: pointer; }

@@ -108,7 +108,8 @@ view Frames() {
         role="button"
         tabindex="0"
         on.focus={desk.select(id)}
-        on.keydown={hand.nudge(event, id)}
+        on.keydown={hand.press_key(event, id)}
+        on.keyup={if event.key == "Tab" { pan_to(opening.spread.center) }}
       />
     }
   </g>

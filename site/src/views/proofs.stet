@@ -80,6 +80,7 @@ pub view Proofs(on.choose: Int) {
       >
         <button
           class="plain"
+          id="spread-{opening.spread.id}"
           aria-label="Find pages {opening.pages()} on the map"
           on.click={on.choose(opening.spread.id)}
         >
