@@ -3,6 +3,7 @@
 import storage
 import extra/undo { History }
 import ./land/first_draft { first_draft }
+import ./land/labels
 import ./land/marram_way { route }
 import ./rules/book
 import ./rules/continuations
@@ -29,6 +30,7 @@ pub live layout = with_carried(@store.value, @carried)
 pub live format = @store.value.format
 pub live openings = book.bind(@layout, route.trail)
 pub live runs = continuations.runs(@openings, @format, route.trail)
+pub live labeled = labels.place_all(@openings, @runs, @format)
 pub live coverage = findings.trail_coverage(@layout, route.trail)
 
 pub live lost_places =
@@ -39,6 +41,7 @@ pub live loses_nothing = @coverage.missing == 0 and @lost_places.is_empty()
 pub live can_undo = @history.can_undo()
 pub live can_redo = @history.can_redo()
 pub live selected = @openings.first_where(opening => opening.spread.id == @selected_id)
+pub live selected_labels = @labeled.first_where(it => it.opening == @selected)
 pub live is_carrying = @carried is not none
 
 fn with_carried(take saved: Layout, moved: Carried?) -> Layout {

@@ -1,11 +1,9 @@
 // A spread as it lies on the map, like a piece of tracing paper.
 import ../desk
-import ../land/clearance { room_at }
-import ../land/marram_way { route }
+import ../land/labels { Arrow, Labels }
 import ../rules/book { Opening }
-import ../rules/continuations { Continuation, Edge }
+import ../rules/continuations { Edge }
 import ../rules/ground { Area, Point }
-import ../rules/spread { Format, Spread }
 
 pub view Rectangle(area: Area, ...rect) {
   <rect x={area.left} y={area.top} width={area.width()} height={area.height()} .../>
@@ -18,20 +16,10 @@ pub view Frame(opening: Opening, ...g) {
   </g>
 }
 
-// The end of the fold where a label hides less.
-fn quiet_end(spread: Spread, format: Format) -> Point {
-  (center, frame) = (spread.center, spread.frame(format))
-  (first, second) = match spread.orientation {
-    :upright => (Point(center.x, frame.top), Point(center.x, frame.bottom))
-    :sideways => (Point(frame.left, center.y), Point(frame.right, center.y))
-  }
-
-  if room_at(first) >= room_at(second) { first } else { second }
-}
-
 // Each page's number is on its own side of the fold.
-pub view Folios(opening: Opening) {
-  Point { x, y } = quiet_end(opening.spread, desk.format)
+pub view Folios(labels: Labels) {
+  opening = labels.opening
+  Point { x, y } = labels.folios_at
   (across, down) = if opening.spread.orientation == :upright { (8, 0) } else { (0, 7) }
 
   <g class="folios" transform="translate({x} {y})">
@@ -44,12 +32,8 @@ pub view Folios(opening: Opening) {
   </g>
 }
 
-pub view Continuations(opening: Opening) {
-  live notes = continuations.around(opening, desk.runs, desk.format, route.trail)
-
-  for i, note in @notes key i {
-    <Arrow note={note} frame={opening.spread.frame(desk.format)}/>
-  }
+pub view Continuations(labels: Labels) {
+  for i, arrow in labels.arrows key i { <Continuation arrow={arrow}/> }
 }
 
 table degrees_from_east(edge: Edge) -> Int {
@@ -59,26 +43,10 @@ table degrees_from_east(edge: Edge) -> Int {
   :north => 270
 }
 
-// Roughly where an arrow is, if it's this many meters to the right of someone who's leaving.
-fn beside(note: Continuation, right: Int) -> Point {
-  back = 400
-  match note.edge {
-    :east => note.point.shifted(-back, right)
-    :south => note.point.shifted(-right, -back)
-    :west => note.point.shifted(back, -right)
-    :north => note.point.shifted(right, back)
-  }
-}
-
-// An arrow stays inside its frame, and otherwise takes the side of the trail that has more room.
-fn goes_on_right(note: Continuation, frame: Area) -> Bool {
-  (left, right) = (beside(note, -450), beside(note, 450))
-  (frame.has(right), room_at(right)) >= (frame.has(left), room_at(left))
-}
-
-view Arrow(note: Continuation, frame: Area) {
+view Continuation(arrow: Arrow) {
+  note = arrow.note
   turn = degrees_from_east(note.edge)
-  aside = if goes_on_right(note, frame) { 15 } else { -15 }
+  aside = if arrow.is_on_right { 15 } else { -15 }
 
   <g
     class="continuation"

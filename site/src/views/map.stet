@@ -2,7 +2,7 @@
 import extra/zoomable { Zoom, Zoomable }
 import ../desk
 import ../hand
-import ../rules/book { Opening }
+import ../land/labels { Labels }
 import ../rules/ground { Area, Point, sheet }
 import ./frames { Continuations, Folios, Frame }
 import ./margins { Margins }
@@ -51,21 +51,21 @@ view Tracing() {
   >
     <Frames/>
     <g class="markings">
-      for opening in desk.openings if opening != desk.selected key opening.spread.id {
-        <Labels opening={opening}/>
+      for labels in desk.labeled if labels.opening != desk.selected key labels.opening.spread.id {
+        <FrameLabels labels={labels}/>
       }
       <Gaps/>
       <Places within={sheet} name_length={2500}/>
-      if desk.selected is some(opening) { <Labels opening={opening} class="selected"/> }
+      if desk.selected_labels is some(labels) { <FrameLabels labels={labels} class="selected"/> }
     </g>
     if desk.selected is some(opening) { <TurnHandle frame={opening.spread.frame(desk.format)}/> }
   </svg>
 }
 
-view Labels(opening: Opening, ...g) {
+view FrameLabels(labels: Labels, ...g) {
   <g class="labels" aria-hidden="true" ...>
-    <Continuations opening={opening}/>
-    <Folios opening={opening}/>
+    <Continuations labels={labels}/>
+    <Folios labels={labels}/>
   </g>
 }
 
@@ -75,6 +75,7 @@ view TurnHandle(frame: Area) {
     class="turn-handle selected"
     transform="translate({frame.right} {frame.top})"
     aria-hidden="true"
+    role="presentation"
     data-tip="Turn"
     on.mousedown={event.prevent_default()}
     on.pointerdown={event.stop_propagation()}

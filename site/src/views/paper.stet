@@ -60,6 +60,7 @@ view CostChart() {
       (x, height) = ((scale - closest_scale) * bar_spacing, F64(pages) * height_of_a_page)
       <rect
         class="bar"
+        role="presentation"
         class.too-many={pages > @allowance}
         class.current={scale == desk.format.scale}
         x={x + 1}

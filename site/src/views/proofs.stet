@@ -1,6 +1,7 @@
 // The spreads as they'll look in the bound book.
 import icons { Icon }
 import ../desk
+import ../land/labels { Labels }
 import ../land/marram_way { route }
 import ../rules/book { Opening }
 import ../rules/ground { sheet }
@@ -8,7 +9,8 @@ import ./frames { Continuations, Rectangle }
 import ./places { Gaps, Places }
 import ./toolbar { CommandButton }
 
-view Proof(opening: Opening) {
+view Proof(labels: Labels) {
+  opening = labels.opening
   frame = opening.spread.frame(desk.format)
 
   <div class="proof {opening.spread.orientation.name}" style.--scale={desk.format.scale}>
@@ -21,7 +23,7 @@ view Proof(opening: Opening) {
       <Gaps/>
       <Places within={frame} name_length={50 * desk.format.scale}/>
       <Rectangle class="swallowed" area={opening.spread.strip(desk.format)}/>
-      <Continuations opening={opening}/>
+      <Continuations labels={labels}/>
     </svg>
     <span class="folio first">{opening.page_number(:first)}</span>
     <span class="folio second">{opening.page_number(:second)}</span>
@@ -41,8 +43,9 @@ view Contents(opening: Opening) {
 
 pub view SelectedSpread() {
   <section class="selection">
-    if desk.selected is some(opening) {
-      <Proof opening={opening}/>
+    if desk.selected_labels is some(labels) {
+      opening = labels.opening
+      <Proof labels={labels}/>
       <div class="details">
         <h2>"Pages {opening.pages()}"</h2>
         <CommandButton command={:turn} class="small"><Icon name={icons.rotate_cw}/></CommandButton>
@@ -73,7 +76,8 @@ pub view Proofs(on.choose: Int) {
         <button on.click={Window.print()}><Icon name={icons.printer}/>"Print"</button>
       }
     </header>
-    for opening in desk.openings key opening.spread.id {
+    for labels in desk.labeled key labels.opening.spread.id {
+      opening = labels.opening
       <figure
         class="leaf-{opening.spread.orientation.name}"
         class.selected={opening == desk.selected}
@@ -84,7 +88,7 @@ pub view Proofs(on.choose: Int) {
           aria-label="Find pages {opening.pages()} on the map"
           on.click={on.choose(opening.spread.id)}
         >
-          <Proof opening={opening}/>
+          <Proof labels={labels}/>
         </button>
         <figcaption>
           <h2>"Pages {opening.pages()}" <small>" · {desk.format.ratio()}"</small></h2>

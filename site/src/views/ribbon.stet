@@ -13,7 +13,12 @@ const shortest_labeled = 900
 fn percent(meters: Int) -> F64 { (100.0 * F64(meters) / F64(route.trail.length)).round_to(2) }
 
 view Stretch(span: Span, children: view(), ...div) {
-  <div style.left="{percent(span.from)}%" style.width="{percent(span.length())}%" ...>
+  <div
+    role="presentation"
+    style.left="{percent(span.from)}%"
+    style.width="{percent(span.length())}%"
+    ...
+  >
     children()
   </div>
 }

@@ -1,0 +1,91 @@
+// Places each spread's page numbers and continuation arrows, so that they hide as little as they
+// can of the trail, the place names and each other.
+import ../rules/book { Opening }
+import ../rules/continuations { Continuation, Run }
+import ../rules/findings { Place }
+import ../rules/ground { Area, Point }
+import ../rules/spread { Format, Spread }
+import ./marram_way { route }
+import ./names { usual_bearing }
+
+// `is_on_right` is from the point of view of someone who's leaving the frame.
+pub data Arrow { note: Continuation, is_on_right: Bool }
+
+pub data Labels { opening: Opening, folios_at: Point, arrows: List<Arrow> }
+
+// The lengths here are meters, and suit the size that labels have while the whole sheet shows.
+const ample_room = 900
+const arrow_setback = 400
+const arrow_offset = 450
+
+const always_busy =
+  route.trail.legs.chunks(4).map(legs => legs[0].start) + route.places.flat_map(under_name)
+
+pub fn place_all(openings: [Opening], runs: [Run], format: Format) -> List<Labels> {
+  var busy = copy always_busy, placed = List<Labels>()
+
+  // The arrows go first, since they have less choice.
+  for opening in openings {
+    notes = continuations.around(opening, runs, format, route.trail)
+    arrows = notes.map(note => place_arrow(edit busy, note, opening.spread.frame(format)))
+    placed.push(Labels { opening, folios_at: opening.spread.center, arrows })
+  }
+
+  for edit labels in placed {
+    labels.folios_at = place_folios(edit busy, labels.opening.spread, format)
+  }
+
+  placed
+}
+
+// An arrow stays inside its frame, and otherwise takes the side of the trail that has more room.
+fn place_arrow(edit busy: List<Point>, note: Continuation, frame: Area) -> Arrow {
+  (left, right) = (beside(note, -arrow_offset), beside(note, arrow_offset))
+  is_on_right = (frame.has(right), room_at(right, busy)) >= (frame.has(left), room_at(left, busy))
+  busy.push(if is_on_right { right } else { left })
+  Arrow { note, is_on_right }
+}
+
+fn beside(note: Continuation, right: Int) -> Point {
+  match note.edge {
+    :east => note.point.shifted(-arrow_setback, right)
+    :south => note.point.shifted(-right, -arrow_setback)
+    :west => note.point.shifted(arrow_setback, -right)
+    :north => note.point.shifted(right, arrow_setback)
+  }
+}
+
+// The page numbers sit on the fold, and at one of its ends if there's room.
+fn place_folios(edit busy: List<Point>, spread: Spread, format: Format) -> Point {
+  frame = spread.frame(format)
+  choices = [0, 4, 1, 3, 2].map(quarters => match spread.orientation {
+    :upright => Point(spread.center.x, frame.top + frame.height() * quarters / 4)
+    :sideways => Point(frame.left + frame.width() * quarters / 4, spread.center.y)
+  })
+
+  chosen = choices.sorted_by(point => -room_at(point, busy))[0]
+  busy.push(chosen)
+  chosen
+}
+
+fn room_at(point: Point, busy: [Point]) -> Int {
+  nearby = Area.around([point], ample_room)
+  var room = ample_room
+  for other in busy {
+    if nearby.has(other) { room = min(room, point.distance_to(other)) }
+  }
+
+  room
+}
+
+// A few of the points that a place and its name cover.
+fn under_name(place: Place) -> List<Point> {
+  offsets = match usual_bearing(place.name) {
+    :north => [(0, 0), (-700, -550), (0, -550), (700, -550)]
+    :south => [(0, 0), (-700, 550), (0, 550), (700, 550)]
+    :east => [(0, 0), (700, 0), (1300, 0), (1900, 0)]
+    :west => [(0, 0), (-700, -100), (-1300, -100), (-1900, -100)]
+  }
+
+  offsets.map(((east, south)) => place.point.shifted(east, south))
+}
