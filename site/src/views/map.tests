@@ -65,3 +65,21 @@ test "the handle on the selected frame turns it, and two quick clicks don't zoom
   wait(1s)
   expect tab.bounding_box(css("#tracing")).width < tab.bounding_box(css(".map")).width
 }
+
+test "each red line starts where the trail leaves a page" {
+  // The trail comes south into the strip at y = 3,880, and leaves the frame at y = 6,100.
+  tab = open_with([(4000, 4000, :sideways)])
+  expect tab.count(css("#tracing .gap")) == 2
+  for (nth, y) in [(1, 3880), (2, 6100)] {
+    path = tab.attribute(css("#tracing .gap:nth-of-type({nth})"), "d") else panic("no path")
+    start_y = path.cut('l').0.cut(' ').1?.to_int() else panic("no y")
+    expect (start_y - y).abs() <= 1
+  }
+}
+
+test "each page's number is on its own side of the fold" {
+  tab = open_with([(5000, 4000, :upright), (20_000, 10_000, :sideways)])
+  [two, three, four, five] = tab.bounding_boxes(css(".folios text")) else panic("not four pages")
+  expect two.x < three.x and two.y == three.y
+  expect four.y < five.y and four.x.is_near(five.x, 1.0)
+}

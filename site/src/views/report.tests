@@ -67,6 +67,7 @@ test "the book is ready only when nothing is lost and it fits its pages" {
   tab = open_tab("/")
   verdict = css(".verdict")
   expect tab.texts(verdict) == ["Not ready to print"]
+  expect tab.texts(css(".bad dt")) == ["Missing", "Places"]
   tab.click("More")
   tab.click("Lay out afresh")
   tab.click("Add a spread")
@@ -81,4 +82,5 @@ test "the book is ready only when nothing is lost and it fits its pages" {
   expect tab.texts(verdict) == ["Ready for the printer"] and tab.count(css(".faults li")) == 0
   tab.click("Add a spread")
   expect tab.texts(verdict) == ["All there, but 2 pages over"]
+  expect tab.texts(css(".bad dt")) == ["Pages"]
 }
