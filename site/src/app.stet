@@ -3,6 +3,7 @@ import widgets/tabs
 import widgets/toasts
 import widgets/tooltips
 import ./commands
+import ./desk
 import ./views/landscape { Landscape }
 import ./views/map { MapTable }
 import ./views/paper { PaperSettings }
@@ -20,6 +21,12 @@ view Page() {
   var showing = Tab.map
   var keyboard = shortcuts.Listener()
 
+  // A finger that's still on the map when it goes is never heard from again.
+  fn show(tab: Tab) {
+    desk.put_back()
+    @showing = tab
+  }
+
   <div
     class="planner light"
     on.keydown={
@@ -33,7 +40,7 @@ view Page() {
         aria-label="Views"
         items={Tab.all}
         selected={@showing}
-        on.select={@showing = value}
+        on.select={show(value)}
       >
         view label(tab) { {tab.label} }
       </tabs.Tabs>
@@ -46,7 +53,7 @@ view Page() {
           :map => <MapTable/>
           :proofs => <Proofs
             on.choose={
-              @showing = :map
+              show(:map)
               commands.go_to(value)
             }
           />
@@ -60,7 +67,7 @@ view Page() {
       <SelectedSpread/>
       <FaultList
         on.choose={
-          @showing = :map
+          show(:map)
           map.zoom_to(value)
         }
       />

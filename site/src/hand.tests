@@ -1,4 +1,4 @@
-import test_tabs { css, wait }
+import test_tabs { css, role, wait }
 import ./editor { center_of, click_map, is_near, tracing, open_with, selected_pages, start_drag }
 
 with test_tabs
@@ -121,4 +121,21 @@ test "tabbing to a spread brings it into view, and Enter turns it" {
   tab.click("Show all")
   wait(1s)
   expect tab.bounding_box(tracing) == whole
+}
+
+test "a spread can be dragged by its page numbers" {
+  tab = open_with([(20_000, 3000, :upright)])
+  (numbers, frame) = (tab.bounding_box(css(".folios rect")), tab.bounding_box(css(".outline")))
+  expect frame.y <= numbers.y
+  start_drag(tab, (20_000, 1600), (20_000, 2600))
+  expect is_near(center_of(tab, 1), (20_000, 4000))
+}
+
+test "leaving the map in the middle of a drag calls it off" {
+  tab = open_with([(5000, 7000, :upright)])
+  start_drag(tab, (5000, 7000), (9000, 9000))
+  tab.press_in(role(:tab, "Map"), "right")
+  tab.pointer_up()
+  tab.click(role(:tab, "Map"))
+  expect center_of(tab, 1) == (5000, 7000)
 }

@@ -17,6 +17,7 @@ pub data Labels { opening: Opening, folios_at: Point, arrows: List<Arrow> }
 const ample_room = 900
 const arrow_setback = 400
 const arrow_offset = 450
+const folio_setback = 260
 
 const always_busy =
   route.trail.legs.chunks(4).map(legs => legs[0].start) + route.places.flat_map(under_name)
@@ -55,9 +56,10 @@ fn beside(note: Continuation, right: Int) -> Point {
   }
 }
 
-// The page numbers sit on the fold, and at one of its ends if there's room.
+// The page numbers sit on the fold, and at one of its ends if there's room. They stay inside the
+// frame, since people try to drag it by them.
 fn place_folios(edit busy: List<Point>, spread: Spread, format: Format) -> Point {
-  frame = spread.frame(format)
+  frame = spread.frame(format).grown(-folio_setback)
   choices = [0, 4, 1, 3, 2].map(quarters => match spread.orientation {
     :upright => Point(spread.center.x, frame.top + frame.height() * quarters / 4)
     :sideways => Point(frame.left + frame.width() * quarters / 4, spread.center.y)

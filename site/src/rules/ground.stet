@@ -28,11 +28,15 @@ pub fn Area.around(points: [Point], margin: Int) -> Area {
     high = Point(max(high.x, point.x), max(high.y, point.y))
   }
 
+  Area { left: low.x, top: low.y, right: high.x, bottom: high.y }.grown(margin)
+}
+
+pub fn Area.grown(self, margin: Int) -> Area {
   Area {
-    left: low.x - margin,
-    top: low.y - margin,
-    right: high.x + margin,
-    bottom: high.y + margin,
+    left: @left - margin,
+    top: @top - margin,
+    right: @right + margin,
+    bottom: @bottom + margin,
   }
 }
 

@@ -26,7 +26,7 @@ test "frames show their page numbers, and where the trail goes on" {
   // The trail runs south down the western pages, and the frames overlap from y = 5,320 to 5,480.
   tab = open_with([(5200, 6800, :upright), (5000, 4000, :upright)])
   expect tab.texts(css(".folios text")) == ["2", "3", "4", "5"]
-  expect tab.texts(css(`.folios[transform="translate(5200 6060)"] text`)) == ["4", "5"]
+  expect tab.texts(css(`.folios[transform="translate(5200 6190)"] text`)) == ["4", "5"]
   expect tab.texts(css(`.continuation[transform$=" 5480) rotate(90)"]`)) == ["4"]
   expect tab.texts(css(`.continuation[transform$="rotate(270)"]`)) == ["2"]
   expect tab.count(css(".over-gap")) == 0
