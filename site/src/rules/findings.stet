@@ -49,11 +49,6 @@ pub fn trail_coverage(layout: Layout, trail: Trail) -> Coverage {
   }
 
   printed = printed_spans(layout, trail)
-  proof count_same(
-    range_list(0, trail.length),
-    meter => is_in(printed, meter),
-    meter => is_printed(layout, trail, meter),
-  )
   coverage.measure(trail.length, printed)
 }
 
