@@ -2,15 +2,40 @@
 import ./book { Opening }
 import ./coverage { Span }
 import ./ground { Area, Point }
-import ./spread { Format, Side }
+import ./spread { Format, Scale, Side }
 import ./trail { Trail }
+
+// How far apart on paper two crossings can be, and still share a note.
+const shared_within_mm = 20
 
 pub type Edge = north | east | south | west
 
+// The coordinate of a point that changes along this edge.
+pub fn Edge.position_of(self, point: Point) -> Int {
+  if self is :north | :south { point.x } else { point.y }
+}
+
 pub type Direction = back | onward
 
-// `has_gap` means that some trail is missing between this edge and that page.
-pub data Continuation { point: Point, edge: Edge, direction: Direction, page: Int, has_gap: Bool }
+// The trail crosses `edge` of the page on `side` of the fold, and carries on at `page`. `has_gap`
+// means that some trail is missing in between.
+pub data Continuation {
+  point: Point,
+  edge: Edge,
+  side: Side,
+  direction: Direction,
+  page: Int,
+  has_gap: Bool,
+}
+
+// Whether this note tells a walker at `crossing` what she needs. Notes look alike in both
+// directions.
+spec fn serves(note: Continuation, crossing: Continuation, scale: Scale) -> Bool {
+  apart = note.edge.position_of(note.point) - note.edge.position_of(crossing.point)
+  (note.edge, note.side) == (crossing.edge, crossing.side)
+    and (note.page, note.has_gap) == (crossing.page, crossing.has_gap)
+    and -shared_within_mm * scale <= apart <= shared_within_mm * scale
+}
 
 // A stretch of trail that can be followed on one page.
 pub data Run { opening: Opening, side: Side, span: Span }
@@ -29,32 +54,58 @@ pub fn runs(openings: [Opening], format: Format, trail: Trail) -> List<Run> {
   found
 }
 
-// There's a note wherever the trail crosses the frame, unless no other spread takes it up before
-// it comes back or ends.
 pub fn around(opening: Opening, runs: [Run], format: Format, trail: Trail) -> List<Continuation> {
-  frame = opening.spread.frame(format)
+  without_repeats(crossings_of(opening, runs, format, trail), format.scale)
+}
+
+// A trail that wanders along an edge would otherwise repeat one note many times.
+fn without_repeats(crossings: [Continuation], scale: Scale) -> List<Continuation> {
+  // No walker reaches an edge without a note nearby, for her crossing or an earlier one.
+  claim every i, crossing in crossings {
+    any j in 0..=i {
+      result.has(crossings[j]) and serves(crossings[j], crossing, scale)
+    }
+  }
+
+  claim every note in result { crossings.has(note) }
+  claim every later in 0..result.size {
+    every earlier in 0..later { not serves(result[earlier], result[later], scale) }
+  }
+
   var notes = List<Continuation>()
+  for crossing in crossings {
+    is_repeat = notes.any(
+      note => Continuation { ..note, point: crossing.point, side: crossing.side } == crossing
+    )
+    if not is_repeat { notes.push(crossing) }
+  }
+
+  notes
+}
+
+// Wherever the trail crosses the frame, in walking order, unless no other spread takes it up before
+// it comes back or ends.
+fn crossings_of(opening: Opening, runs: [Run], format: Format, trail: Trail) -> List<Continuation> {
+  frame = opening.spread.frame(format)
+  var found = List<Continuation>()
   for visit in trail.within(frame) {
     for (direction, crossing) in [(Direction.back, visit.from), (Direction.onward, visit.to)] {
       run = next_run(runs, crossing, direction) else continue
       if run.opening == opening { continue }
 
       point = trail.point_at(crossing)
-      has_gap = ahead(run.span, crossing, direction).from > 0
-      note = Continuation {
+      found.push(Continuation {
         point,
         edge: nearest_edge(frame, point),
+        side: opening.spread.side_of(point),
         direction,
         page: run.page(),
-        has_gap,
-      }
-
-      // A trail that wanders along an edge would otherwise repeat one note many times.
-      if not notes.any(other => Continuation { ..other, point } == note) { notes.push(note) }
+        has_gap: ahead(run.span, crossing, direction).from > 0,
+      })
     }
   }
 
-  notes
+  found
 }
 
 // The run that a walker at `crossing` comes to first. If she's on several already, it's the one

@@ -70,6 +70,16 @@ pub fn Spread.page(self, format: Format, side: Side) -> Area {
   }
 }
 
+// A point that's exactly on the fold belongs to the first page.
+pub fn Spread.side_of(self, point: Point) -> Side {
+  claim every format: Format {
+    if @shows(format, point) { @page(format, result).has(point) }
+  }
+
+  is_past_fold = if @orientation == :upright { point.x > @center.x } else { point.y > @center.y }
+  if is_past_fold { :second } else { :first }
+}
+
 // The very edge of the strip can still be read.
 pub spec fn is_swallowed(spread: Spread, format: Format, point: Point) -> Bool {
   from_fold = match spread.orientation {
