@@ -17,6 +17,12 @@ Lay a pocket atlas's two-page spreads along the Marram Way, an invented coast pa
 
 The layout is saved in the browser, and changes can be undone until the page is reloaded.
 
+## Continuation arrows
+
+An arrow at a frame's edge names the page that carries on, in red if some trail is missing first. The map and the proofs show the same arrows.
+
+**Which crossings get one.** A spread's crossings are taken in walking order, leaving out those that no other spread takes up. Each gets its own arrow, unless an earlier crossing that got one is no more than 20 mm of paper away, is on the same edge of the same page, and names the same page in the same color. Whether the trail is coming or going makes no difference. A crossing inside the strip belongs to the page on its side of the fold, and one exactly on the fold to the lower-numbered page.
+
 ## Its rules
 
 These are proved for every layout, in site/src/rules.
@@ -29,6 +35,7 @@ These are proved for every layout, in site/src/rules.
 | Changing the scale changes no spread's center, and a frame is centered there, at its paper's size, at every scale. | `Layout.set_scale`, `Spread.frame` |
 | Moving or turning a spread changes no other, and turning keeps its center. | `Layout.move`, `Layout.turn` |
 | Every spread gets one number, counting from 1, in the order of the trail's visits to them. Choosing each spread's visit is only tested. | `book.bind` |
+| Every crossing that's found has an arrow with its page and color, for it or for an earlier one within 20 mm on the same edge of the same page, and no arrow repeats another in that way. Finding the crossings, and comparing two of them, are only tested. | `continuations.without_repeats` |
 | Filling the gaps leaves the spreads that were there as they were. | `planner.fill_gaps` |
 
 These are only tested.

@@ -30,7 +30,7 @@ pub data Continuation {
 
 // Whether this note tells a walker at `crossing` what she needs. Notes look alike in both
 // directions.
-spec fn serves(note: Continuation, crossing: Continuation, scale: Scale) -> Bool {
+fn serves(note: Continuation, crossing: Continuation, scale: Scale) -> Bool {
   apart = note.edge.position_of(note.point) - note.edge.position_of(crossing.point)
   (note.edge, note.side) == (crossing.edge, crossing.side)
     and (note.page, note.has_gap) == (crossing.page, crossing.has_gap)
@@ -74,10 +74,7 @@ fn without_repeats(crossings: [Continuation], scale: Scale) -> List<Continuation
 
   var notes = List<Continuation>()
   for crossing in crossings {
-    is_repeat = notes.any(
-      note => Continuation { ..note, point: crossing.point, side: crossing.side } == crossing
-    )
-    if not is_repeat { notes.push(crossing) }
+    if not notes.any(note => serves(note, crossing, scale)) { notes.push(crossing) }
   }
 
   notes

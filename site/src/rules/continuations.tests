@@ -1,5 +1,6 @@
 import ./layout { Layout }
 import ./samples { laid, straight }
+import ./spread { Orientation }
 
 // Each spread's notes, in words.
 fn notes(layout: Layout, trail: Trail) -> List<Text> {
@@ -44,5 +45,55 @@ test "a trail that weaves over an edge gets each note once, and none to its own 
   weave = Trail.through([3000, 5000, 3000, 5000].map(x => Point(x, 5000)))
   expect notes(laid([(2000, 5000, :upright)]), weave) == [""]
   expect notes(laid([(2000, 5000, :upright), (6000, 5000, :upright)]), weave)[0]
-    == "east onward to 4, east back to 4"
+    == "east onward to 4"
+}
+
+// The x of each note on a spread whose southern edge the trail crosses, to and fro, at each of
+// `xs`. Its fold is at x = 5,000, and 20 mm is 400 m.
+fn noted_along_edge(xs: [Int], neighbors: [(Int, Int, Orientation)]) -> List<Int> {
+  var points = List<Point>()
+  for i, x in xs {
+    (from, to) = if i % 2 == 0 { (6400, 6600) } else { (6600, 6400) }
+    points.extend([Point(x, from), Point(x, to)])
+  }
+
+  (trail, layout) = (Trail.through(points), laid([(5000, 5000, Orientation.upright)] + neighbors))
+  openings = book.bind(layout, trail)
+  crossed = openings.first_where(opening => opening.spread.id == 1) else panic("not bound")
+  around(crossed, runs(openings, layout.format, trail), layout.format, trail)
+    .map(note => note.point.x)
+}
+
+// Its northern page has all of that edge from x = 3,520 to 6,480.
+const below = (5000, 8000, Orientation.sideways)
+
+test "a note serves the crossings within 20 mm of it, and no further" {
+  expect noted_along_edge([4000, 4400, 3600], [below]) == [4000]
+  expect noted_along_edge([4000, 4401, 3599], [below]) == [4000, 4401, 3599]
+}
+
+test "a crossing that got no note doesn't stand in for the next" {
+  expect noted_along_edge([4000, 4300, 4600], [below]) == [4000, 4600]
+}
+
+test "each page has its own notes, and the fold itself belongs to the first" {
+  expect noted_along_edge([4950, 5000, 5001, 5050], [below]) == [4950, 5001]
+  sideways = laid([below]).spreads[0]
+  expect [8000, 8001].map(y => sideways.side_of(Point(6480, y))) == [:first, :second]
+}
+
+test "crossings that name different pages don't share a note" {
+  expect noted_along_edge([4300, 4700], [(4500, 7900, :upright)]) == [4300, 4700]
+}
+
+test "a red note doesn't serve a blue crossing" {
+  // The first crossing is in the neighbor's binding, and both name its eastern page.
+  expect noted_along_edge([4500, 4700], [(4500, 7900, :upright)]) == [4500, 4700]
+}
+
+test "crossings on either side of a corner don't share a note" {
+  corner =
+    Trail.through([Point(7000, 5000), Point(7000, 6600), Point(7300, 6400), Point(7050, 6400)])
+  expect notes(laid([(5000, 5000, :upright), (8000, 7000, :upright)]), corner)[0]
+    == "south onward to 4, east back to 4"
 }
