@@ -47,3 +47,18 @@ test "crossings that are far apart on one edge each get an arrow, on the map too
 test "crossings within 20 mm share an arrow, whether the trail is coming or going" {
   expect arrows(fresh_proofs(24, :wire), 10) == ["9", "12"]
 }
+
+test "an arrow whose crossing is in the binding is printed on that crossing's page" {
+  tab = fresh_proofs(25, :wire)
+  tab.set_printing(each(false, true))
+
+  // The trail crosses 3 mm left of the fold.
+  expect arrows_on(tab, 6, :north) == ["5"]
+  five = tab.bounding_box(css("{proof_of(6)} {pointing(:north)}"))
+  expect five.x + five.width < tab.bounding_box(css("{proof_of(6)} .swallowed")).x
+
+  expect arrows_on(tab, 10, :north) == ["13", "13"]
+  strip = tab.bounding_box(css("{proof_of(10)} .swallowed"))
+  [left, right] = tab.bounding_boxes(css("{proof_of(10)} {pointing(:north)}")) else panic("not two")
+  expect left.x + left.width < strip.x and strip.x + strip.width < right.x
+}
