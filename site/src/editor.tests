@@ -1,13 +1,16 @@
 // Steps and questions that the page tests share.
 import json
 import test_tabs { BrowserTab, css, open_blank_tab }
+import ./rules/layout { Layout }
 import ./rules/samples { laid }
 import ./rules/spread { Orientation }
 
 // Opens the page with these spreads saved, at 1:20,000. Their ids count from 1.
-pub fn open_with(spreads: [(Int, Int, Orientation)]) -> BrowserTab {
+pub fn open_with(spreads: [(Int, Int, Orientation)]) -> BrowserTab { open_saved(laid(spreads)) }
+
+pub fn open_saved(layout: Layout) -> BrowserTab {
   tab = open_blank_tab()
-  tab.store(:local, "layout", json.encode(laid(spreads)))
+  tab.store(:local, "layout", json.encode(layout))
   tab.visit("/")
   tab
 }

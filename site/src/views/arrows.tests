@@ -1,8 +1,14 @@
 // Where the continuation arrows are drawn on the proofs.
+import random
 import test_tabs { BrowserTab, css }
-import ../editor { open_with }
+import ../editor { open_saved, open_with }
+import ../land/marram_way { route }
+import ../rules/book
 import ../rules/continuations { Edge }
-import ../rules/spread { Binding, Scale }
+import ../rules/ground { Area, Point }
+import ../rules/layout { Layout }
+import ../rules/planner
+import ../rules/spread { Binding, Format, Orientation, Scale, closest_scale, widest_scale }
 
 with test_tabs
 
@@ -61,4 +67,87 @@ test "an arrow whose crossing is in the binding is printed on that crossing's pa
   strip = tab.bounding_box(css("{proof_of(10)} .swallowed"))
   [left, right] = tab.bounding_boxes(css("{proof_of(10)} {pointing(:north)}")) else panic("not two")
   expect left.x + left.width < strip.x and strip.x + strip.width < right.x
+}
+
+// The ground under each `part` that's drawn on the proof of `frame`.
+fn measure(tab: BrowserTab, proof: Str, frame: Area, part: Str) -> List<Area> {
+  target = css("{proof} {part}")
+  if tab.count(target) == 0 { return [] }
+
+  paper = tab.bounding_box(css(proof))
+  tab.bounding_boxes(target).map(box => {
+    (x, y) = (box.x - paper.x, box.y - paper.y)
+    meters = [x, y, x + box.width, y + box.height].filter_map(
+      pixels => (pixels * F64(frame.width()) / paper.width).round().to_int()
+    )
+
+    corner = Point(frame.left, frame.top)
+    Area.around([corner.shifted(meters[0], meters[1]), corner.shifted(meters[2], meters[3])], 0)
+  })
+}
+
+fn gap_to(edge: Edge, inner: Area, outer: Area) -> Int {
+  match edge {
+    :north => inner.top - outer.top
+    :east => outer.right - inner.right
+    :south => outer.bottom - inner.bottom
+    :west => inner.left - outer.left
+  }
+}
+
+// Measures every arrow as the browser draws it, and says what's wrong with any of them.
+fn misplaced(tab: BrowserTab, layout: Layout) -> List<Text> {
+  (format, openings) = (layout.format, book.bind(layout, route.trail))
+  runs = continuations.runs(openings, format, route.trail)
+  var faults = List<Text>()
+  for opening in openings {
+    (frame, proof) = (opening.spread.frame(format), proof_of(opening.page_number(:first)))
+    drawn = measure(tab, proof, frame, ".continuation")
+    notes = continuations.around(opening, runs, format, route.trail)
+    expect drawn.size == notes.size
+    for i, note in notes {
+      arrow = drawn[i]
+      for (is_right, fault) in [
+        (opening.spread.page(format, note.side).contains(arrow), "isn't wholly on its page"),
+        (gap_to(note.edge, arrow, frame) <= format.scale, "isn't at its edge"),
+      ] {
+        if not is_right { faults.push("{note.page} on {opening.pages()} {fault}") }
+      }
+    }
+  }
+
+  faults
+}
+
+fn expect_well_placed(layout: Layout) {
+  tab = open_saved(layout)
+  tab.click("Proofs")
+  expect misplaced(tab, layout) == []
+  tab.set_printing(true)
+  expect misplaced(tab, layout) == []
+}
+
+test "every arrow can be read, in every fresh book" {
+  set_time_limit(10m)
+  format = Format { scale: each(closest_scale..=widest_scale), binding: each(Binding.all) }
+  var layout = Layout(format, 24)
+  planner.fill_gaps(edit layout, route)
+  expect_well_placed(layout)
+}
+
+test "every arrow can be read, in spreads that are strewn along the trail" {
+  set_time_limit(120s)
+  var chance = random.new(each(1, 2, 3, 4, 5, 6))
+  scale = closest_scale + chance.below(widest_scale - closest_scale + 1)
+  var layout = Layout(Format { scale, binding: Binding.all[chance.below(3)] }, 24)
+  for _ in 0..20 {
+    (east, south) = (chance.below(200 * scale), chance.below(200 * scale))
+    near = route.trail.point_at(chance.below(route.trail.length))
+    layout.add(
+      near.shifted(east - 100 * scale, south - 100 * scale),
+      Orientation.all[chance.below(2)],
+    )
+  }
+
+  expect_well_placed(layout)
 }
