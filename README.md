@@ -23,6 +23,14 @@ An arrow at a frame's edge names the page that carries on, in red if some trail 
 
 **Which crossings get one.** A spread's crossings are taken in walking order, leaving out those that no other spread takes up. Each gets its own arrow, unless an earlier crossing that got one is no more than 20 mm of paper away, is on the same edge of the same page, and names the same page in the same color. Whether the trail is coming or going makes no difference. A crossing inside the strip belongs to the page on its side of the fold, and one exactly on the fold to the lower-numbered page.
 
+**Where it goes on a proof,** both under Proofs and in print:
+
+- It stays on the edge that the trail crosses, and points out through it.
+- The whole arrow is on its crossing's page, and outside the binding strip.
+- It stays beside the trail, on either side, where there's room. Otherwise it slides along its edge no further than it needs to. Arrows take less paper in print than on the screen, so one may have to move on the screen alone.
+
+On the map, and on the small proof in the side panel, arrows are drawn too large for this, and simply sit beside the trail.
+
 ## Its rules
 
 These are proved for every layout, in site/src/rules.

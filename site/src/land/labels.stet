@@ -1,5 +1,6 @@
 // Places each spread's page numbers and continuation arrows, so that they hide as little as they
 // can of the trail, the place names and each other.
+import ../rules/arrows { Arrow }
 import ../rules/book { Opening }
 import ../rules/continuations { Continuation, Run }
 import ../rules/findings { Place }
@@ -7,9 +8,6 @@ import ../rules/ground { Area, Point }
 import ../rules/spread { Format, Spread }
 import ./marram_way { route }
 import ./names { usual_bearing }
-
-// `is_on_right` is from the point of view of someone who's leaving the frame.
-pub data Arrow { note: Continuation, is_on_right: Bool }
 
 pub data Labels { opening: Opening, folios_at: Point, arrows: List<Arrow> }
 

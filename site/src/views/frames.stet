@@ -1,6 +1,7 @@
 // A spread as it lies on the map, like a piece of tracing paper.
 import ../desk
-import ../land/labels { Arrow, Labels }
+import ../land/labels { Labels }
+import ../rules/arrows { beside_trail }
 import ../rules/book { Opening }
 import ../rules/continuations { Edge }
 import ../rules/ground { Area, Point }
@@ -32,8 +33,11 @@ pub view Folios(labels: Labels) {
   </g>
 }
 
+// These are too large to be fitted to their pages, so they stay beside the trail.
 pub view Continuations(labels: Labels) {
-  for i, arrow in labels.arrows key i { <Continuation arrow={arrow}/> }
+  for i, arrow in labels.arrows key i {
+    <Continuation note={arrow.note} aside={if arrow.is_on_right { beside_trail } else { -beside_trail }}/>
+  }
 }
 
 table degrees_from_east(edge: Edge) -> Int {
@@ -43,10 +47,9 @@ table degrees_from_east(edge: Edge) -> Int {
   :north => 270
 }
 
-view Continuation(arrow: Arrow) {
-  note = arrow.note
+// `aside` is how many dots it's drawn to the right of its crossing.
+pub view Continuation(note: continuations.Continuation, aside: Int = 0) {
   turn = degrees_from_east(note.edge)
-  aside = if arrow.is_on_right { 15 } else { -15 }
 
   <g
     class="continuation"

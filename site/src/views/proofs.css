@@ -11,6 +11,7 @@
 .sideways { --across: to bottom; width: calc(var(--length) * 148 / 210); }
 .proof > svg { display: block; width: 100%; height: auto; }
 .proof .swallowed { fill: #4a4031; opacity: 0.38; }
+.fitted { translate: var(--on-screen); }
 
 /* The pages curve down into the binding. */
 .proof::after {
@@ -32,7 +33,7 @@
 
 .proofs {
   --length: 100%;
-  --dot-mm: 0.48;
+  --dot-mm: calc(var(--screen-dot-microns) / 1000);
   display: grid;
   grid-template-columns: repeat(auto-fill, minmax(min(22rem, 100%), 1fr));
   gap: 2rem 2.5rem;
@@ -49,7 +50,15 @@ figcaption small { font-weight: 400; }
 figcaption .contents { margin: 0; color: #4a463f; }
 
 @media print {
-  .proofs { --length: 210mm; --dot-mm: 0.3; display: block; padding: 0; print-color-adjust: exact; }
+  .proofs {
+    --length: 210mm;
+    --dot-mm: calc(var(--print-dot-microns) / 1000);
+    display: block;
+    padding: 0;
+    print-color-adjust: exact;
+  }
+
+  .fitted { translate: var(--in-print); }
   header { display: none; }
   figure { break-inside: avoid; }
   figure + figure { break-before: page; }

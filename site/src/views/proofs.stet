@@ -3,14 +3,15 @@ import icons { Icon }
 import ../desk
 import ../land/labels { Labels }
 import ../land/marram_way { route }
+import ../rules/arrows { Leaf, Medium }
 import ../rules/book { Opening }
-import ../rules/ground { sheet }
-import ./frames { Continuations, Rectangle }
+import ../rules/ground { Point, sheet }
+import ./frames { Continuation, Continuations, Rectangle }
 import ./places { Gaps, Places }
 import ./toolbar { CommandButton }
 
-view Proof(labels: Labels) {
-  opening = labels.opening
+// Its children are the arrows.
+view Proof(opening: Opening, children: view()) {
   frame = opening.spread.frame(desk.format)
 
   <div class="proof {opening.spread.orientation.name}" style.--scale={desk.format.scale}>
@@ -23,11 +24,29 @@ view Proof(labels: Labels) {
       <Gaps/>
       <Places within={frame} name_length={50 * desk.format.scale}/>
       <Rectangle class="swallowed" area={opening.spread.strip(desk.format)}/>
-      <Continuations labels={labels}/>
+      children()
     </svg>
     <span class="folio first">{opening.page_number(:first)}</span>
     <span class="folio second">{opening.page_number(:second)}</span>
   </div>
+}
+
+// Each arrow is given its shift from its crossing in both media, and the style sheet picks one.
+view FittedArrows(labels: Labels) {
+  leaf = Leaf { spread: labels.opening.spread, format: desk.format, medium: :screen }
+  on_screen = leaf.place(labels.arrows)
+  in_print = Leaf { ..leaf, medium: :print }.place(labels.arrows)
+
+  for i, arrow in labels.arrows key i {
+    Point { x, y } = arrow.note.point
+    <g
+      class="fitted"
+      style.--on-screen="{on_screen[i].x - x}px {on_screen[i].y - y}px"
+      style.--in-print="{in_print[i].x - x}px {in_print[i].y - y}px"
+    >
+      <Continuation note={arrow.note}/>
+    </g>
+  }
 }
 
 // The places that can be read on a spread.
@@ -45,7 +64,7 @@ pub view SelectedSpread() {
   <section class="selection">
     if desk.selected_labels is some(labels) {
       opening = labels.opening
-      <Proof labels={labels}/>
+      <Proof opening={opening}><Continuations labels={labels}/></Proof>
       <div class="details">
         <h2>"Pages {opening.pages()}"</h2>
         <CommandButton command={:turn} class="small"><Icon name={icons.rotate_cw}/></CommandButton>
@@ -65,7 +84,7 @@ pub view SelectedSpread() {
 }
 
 pub view Proofs(on.choose: Int) {
-  <div class="proofs">
+  <div class="proofs" style.--screen-dot-microns={Medium.screen.dot_microns} style.--print-dot-microns={Medium.print.dot_microns}>
     <header>
       if desk.openings.is_empty() {
         <p>"There are no spreads to print yet."</p>
@@ -88,7 +107,7 @@ pub view Proofs(on.choose: Int) {
           aria-label="Find pages {opening.pages()} on the map"
           on.click={on.choose(opening.spread.id)}
         >
-          <Proof labels={labels}/>
+          <Proof opening={opening}><FittedArrows labels={labels}/></Proof>
         </button>
         <figcaption>
           <h2>"Pages {opening.pages()}" <small>" · {desk.format.ratio()}"</small></h2>
