@@ -69,6 +69,48 @@ test "an arrow whose crossing is in the binding is printed on that crossing's pa
   expect left.x + left.width < strip.x and strip.x + strip.width < right.x
 }
 
+// Whether any arrow touches another, or a `part`, on the spread that has this page.
+fn has_clash(tab: BrowserTab, page: Int, part: Str) -> Bool {
+  drawn = tab.bounding_boxes(css("{proof_of(page)} .continuation"))
+  everything = drawn + tab.bounding_boxes(css("{proof_of(page)} {part}"))
+  drawn.any(arrow => everything.count(box => box.overlaps(arrow)) > 1)
+}
+
+test "an arrow at the top right corner is clear of the page number" {
+  tab = fresh_proofs(20, :glued)
+  tab.set_printing(each(false, true))
+  expect arrows(tab, 20) == ["18", "19", "19", "23"]
+  expect not has_clash(tab, 20, ".folio")
+}
+
+test "an arrow at a sideways spread's bottom left corner is clear of the page number" {
+  tab = fresh_proofs(21, :glued)
+  (width, is_printing) = each((320, false), (1280, false), (1280, true))
+  tab.resize(width, 800)
+  tab.set_printing(is_printing)
+  expect arrows(tab, 20).first() == "18"
+  expect not has_clash(tab, 20, ".folio")
+}
+
+test "of four crossings along one edge, two get arrows, and no arrows touch" {
+  // The later three are 11, 16 and 26 mm from the first.
+  tab = fresh_proofs(22, :glued)
+  tab.set_printing(each(false, true))
+  expect arrows(tab, 6) == ["5", "8", "8", "9"]
+  expect not has_clash(tab, 6, ".folio")
+}
+
+test "an arrow is clear of a place's mark" {
+  // These are beside Ferry Fork and Marram.
+  (scale, binding, page, edge, named) =
+    each((29, Binding.wire, 8, Edge.east, "5"), (20, Binding.sewn, 24, Edge.west, "23"))
+
+  tab = fresh_proofs(scale, binding)
+  tab.set_printing(each(false, true))
+  expect arrows_on(tab, page, edge).has(named)
+  expect not has_clash(tab, page, ".mark")
+}
+
 // The ground under each `part` that's drawn on the proof of `frame`.
 fn measure(tab: BrowserTab, proof: Str, frame: Area, part: Str) -> List<Area> {
   target = css("{proof} {part}")
