@@ -1,6 +1,6 @@
 // Where the continuation arrows are drawn on the proofs.
 import random
-import test_tabs { BrowserTab, css }
+import test_tabs { BoundingBox, BrowserTab, css }
 import ../editor { open_saved, open_with }
 import ../land/marram_way { route }
 import ../rules/book
@@ -111,20 +111,25 @@ test "an arrow is clear of a place's mark" {
   expect not has_clash(tab, page, ".mark")
 }
 
-// The ground under each `part` that's drawn on the proof of `frame`.
-fn measure(tab: BrowserTab, proof: Str, frame: Area, part: Str) -> List<Area> {
-  target = css("{proof} {part}")
-  if tab.count(target) == 0 { return [] }
+fn boxes_of(tab: BrowserTab, part: Str) -> List<BoundingBox> {
+  tab.bounding_boxes(css("figure {part}"))
+}
 
-  paper = tab.bounding_box(css(proof))
-  tab.bounding_boxes(target).map(box => {
+// The ground under those of the boxes that are drawn on `paper`, which shows `frame`.
+fn ground_under(boxes: [BoundingBox], paper: BoundingBox, frame: Area) -> List<Area> {
+  boxes.filter(box => box.overlaps(paper)).map(box => {
     (x, y) = (box.x - paper.x, box.y - paper.y)
-    meters = [x, y, x + box.width, y + box.height].filter_map(
-      pixels => (pixels * F64(frame.width()) / paper.width).round().to_int()
-    )
-
+    sides = [x, y, x + box.width, y + box.height]
+    meters = sides.filter_map(side => (side * F64(frame.width()) / paper.width).round().to_int())
     corner = Point(frame.left, frame.top)
     Area.around([corner.shifted(meters[0], meters[1]), corner.shifted(meters[2], meters[3])], 0)
+  })
+}
+
+fn is_clear(arrow: Area, others: [Area]) -> Bool {
+  others.all(other => {
+    max(arrow.left, other.left) > min(arrow.right, other.right)
+      or max(arrow.top, other.top) > min(arrow.bottom, other.bottom)
   })
 }
 
@@ -141,10 +146,12 @@ fn gap_to(edge: Edge, inner: Area, outer: Area) -> Int {
 fn misplaced(tab: BrowserTab, layout: Layout) -> List<Text> {
   (format, openings) = (layout.format, book.bind(layout, route.trail))
   runs = continuations.runs(openings, format, route.trail)
+  (papers, arrow_boxes) = (boxes_of(tab, ".proof"), boxes_of(tab, ".continuation"))
+  (folios, marks) = (boxes_of(tab, ".folio"), boxes_of(tab, ":is(.mark, .alarm)"))
   var faults = List<Text>()
   for opening in openings {
-    (frame, proof) = (opening.spread.frame(format), proof_of(opening.page_number(:first)))
-    drawn = measure(tab, proof, frame, ".continuation")
+    (frame, paper) = (opening.spread.frame(format), papers[opening.number - 1])
+    drawn = ground_under(arrow_boxes, paper, frame)
     notes = continuations.around(opening, runs, format, route.trail)
     expect drawn.size == notes.size
     for i, note in notes {
@@ -152,6 +159,10 @@ fn misplaced(tab: BrowserTab, layout: Layout) -> List<Text> {
       for (is_right, fault) in [
         (opening.spread.page(format, note.side).contains(arrow), "isn't wholly on its page"),
         (gap_to(note.edge, arrow, frame) <= format.scale, "isn't at its edge"),
+        (Area.around([note.point], 30 * format.scale).contains(arrow), "is far from its crossing"),
+        (is_clear(arrow, ground_under(folios, paper, frame)), "touches a page number"),
+        (is_clear(arrow, ground_under(marks, paper, frame)), "touches a mark"),
+        (is_clear(arrow, drawn[..i]), "touches another arrow"),
       ] {
         if not is_right { faults.push("{note.page} on {opening.pages()} {fault}") }
       }
@@ -165,6 +176,9 @@ fn expect_well_placed(layout: Layout) {
   tab = open_saved(layout)
   tab.click("Proofs")
   expect misplaced(tab, layout) == []
+  tab.resize(320, 800)
+  expect misplaced(tab, layout) == []
+  tab.resize(1280, 800)
   tab.set_printing(true)
   expect misplaced(tab, layout) == []
 }
