@@ -27,7 +27,10 @@ An arrow at a frame's edge names the page that carries on, in red if some trail 
 
 - It stays on the edge that the trail crosses, and points out through it.
 - The whole arrow is on its crossing's page, and outside the binding strip.
-- It stays beside the trail, on either side, where there's room. Otherwise it slides along its edge no further than it needs to. Arrows take less paper in print than on the screen, so one may have to move on the screen alone.
+- It overlaps no page number, no other arrow, and no village's or junction's mark, counting the ring around a lost one. It may cover part of a name.
+- It stays beside the trail, on either side, where there's room. Otherwise it slides along its edge no further than it needs to, which in the 78 fresh books is always within 30 mm of its crossing. Earlier arrows choose first. Arrows take less paper in print than on the screen, so one may have to move on the screen alone.
+
+If a layout made by hand leaves an edge too crowded for all that, the arrow may overlap another arrow or a mark. It's never dropped, and still keeps clear of the strip and the page number.
 
 On the map, and on the small proof in the side panel, arrows are drawn too large for this, and simply sit beside the trail.
 
@@ -44,11 +47,14 @@ These are proved for every layout, in site/src/rules.
 | Moving or turning a spread changes no other, and turning keeps its center. | `Layout.move`, `Layout.turn` |
 | Every spread gets one number, counting from 1, in the order of the trail's visits to them. Choosing each spread's visit is only tested. | `book.bind` |
 | Every crossing that's found has an arrow with its page and color, for it or for an earlier one within 20 mm on the same edge of the same page, and no arrow repeats another in that way. Finding the crossings, and comparing two of them, are only tested. | `continuations.without_repeats` |
+| Every arrow is given a place on its proof, wholly on its crossing's page, outside the binding strip and clear of the page numbers. | `Leaf.place` |
+| Given what's already on a proof, an arrow overlaps none of it if there's room anywhere on its edge, and slides no further than it needs to. Listing the marks and arrows that are there is only tested. | `Leaf.position_for` |
 | Filling the gaps leaves the spreads that were there as they were. | `planner.fill_gaps` |
 
 These are only tested.
 
-- Where the continuation arrows go, and which pages they name. One step is proved: given the stretches that the pages have, one with the very next meter is chosen if there is one.
+- That the browser draws arrows, marks and page numbers within the room that the rules give them, that arrows are on their edges, and the 30 mm. These are measured in all 78 fresh books and some random ones, on a wide screen, on a phone and with the print styles.
+- Which pages the continuation arrows name. One step is proved: given the stretches that the pages have, one with the very next meter is chosen if there is one.
 - That the planner leaves nothing red, and that the chart's costs are what it takes. Both are tried at every scale, in every binding. The planner finds a short book and not always the shortest, so you may beat the chart by hand.
 - The landscape and the trail's length.
 - All that the page draws, and what its controls do, including undo and saving.

@@ -1,7 +1,8 @@
 // Where the continuation arrows go on a proof, so that each can be read in the bound book.
 import ./continuations { Continuation, Edge }
+import ./findings { Place }
 import ./ground { Area, Point }
-import ./spread { Format, Spread }
+import ./spread { Format, Side, Spread }
 
 // `is_on_right` is the side of the trail that suits it, as seen by someone who's leaving the frame.
 pub data Arrow { note: Continuation, is_on_right: Bool }
@@ -12,15 +13,21 @@ pub table Medium | dot_microns: Int {
   print          | 300
 }
 
-// These are in dots. An arrow's size includes its outline, and a little air.
+// These are in dots. The sizes include outlines, and leave a little air around an arrow.
 pub const beside_trail = 15
 const arrow_length = 23
 const arrow_half_width = 8
+const mark_radius = 5
+const ring_radius = 12
+pub const folio_width = 24
+pub const folio_height = 19
 
 // A spread's proof, as it's drawn in one medium.
 pub data Leaf { spread: Spread, format: Format, medium: Medium }
 
-fn Leaf.meters(self, dots: Int) -> Int { (dots * @medium.dot_microns * @format.scale).ceil_div(1000) }
+fn Leaf.meters(self, dots: Int) -> Int {
+  (dots * @medium.dot_microns * @format.scale).ceil_div(1000)
+}
 
 fn Leaf.under_arrow(self, tip: Point, edge: Edge) -> Area {
   (length, half) = (@meters(arrow_length), @meters(arrow_half_width))
@@ -33,30 +40,103 @@ fn Leaf.under_arrow(self, tip: Point, edge: Edge) -> Area {
   }
 }
 
-// Returns the tip of each arrow.
-pub fn Leaf.place(self, arrows: [Arrow]) -> List<Point> {
+// The first page's number is at the top left, and the second's is in the corner across the fold.
+fn Leaf.under_folio(self, side: Side) -> Area {
+  page = @spread.page(@format, side)
+  (width, height) = (@meters(folio_width), @meters(folio_height))
+  match (side, @spread.orientation) {
+    (:first, _) => Area { ..page, right: page.left + width, bottom: page.top + height }
+    (:second, :upright) => Area { ..page, left: page.right - width, bottom: page.top + height }
+    (:second, :sideways) => Area { ..page, right: page.left + width, top: page.bottom - height }
+  }
+}
+
+// The marks that are drawn on this proof. Those of the `lost` places have a ring around them.
+pub fn Leaf.marks(self, places: [Place], lost: [Place]) -> List<Area> {
+  places.filter(place => @spread.frame(@format).has(place.point)).map(place => {
+    Area.around([place.point], @meters(if lost.has(place) { ring_radius } else { mark_radius }))
+  })
+}
+
+// Returns the tip of each arrow. Each keeps clear of the marks, and of the arrows before it.
+pub fn Leaf.place(self, arrows: [Arrow], marks: [Area]) -> List<Point> {
   claim result.size == arrows.size
 
-  // No arrow is in the binding strip or off its page.
+  // However crowded it is, no arrow is in the binding strip, off its page or under a page number.
   claim every i, arrow in arrows {
-    @spread.page(@format, arrow.note.side).contains(@under_arrow(result[i], arrow.note.edge))
+    under = @under_arrow(result[i], arrow.note.edge)
+    @spread.page(@format, arrow.note.side).contains(under)
+      and not under.overlaps(@spread.strip(@format))
+      and not under.overlaps(@under_folio(:first))
+      and not under.overlaps(@under_folio(:second))
   }
 
-  arrows.map(arrow => @nearest_room(arrow) else panic("a page is wider than an arrow"))
+  var tips = List<Point>(), taken: List<Area> = marks
+  for arrow in arrows {
+    tip = @tip_at(arrow.note, @position_for(arrow, taken))
+    tips.push(tip)
+    taken.push(@under_arrow(tip, arrow.note.edge))
+  }
+
+  tips
+}
+
+fn Leaf.position_for(self, arrow: Arrow, taken: [Area]) -> Int {
+  spec ends = @ends(arrow.note)
+  claim @has_room(arrow.note, result, [])
+
+  // It overlaps what's taken only if there's no room anywhere on its edge, and otherwise slides no
+  // further than it needs to.
+  claim every position in ends.0..=ends.1 {
+    if @has_room(arrow.note, position, taken) {
+      @has_room(arrow.note, result, taken)
+        and slide_to(result, @starts(arrow)) <= slide_to(position, @starts(arrow))
+    }
+  }
+
+  // This is why the second search can't fail.
+  prove @has_room(arrow.note, (ends.0 + ends.1) / 2, [])
+
+  @nearest_room(arrow, taken)
+    else @nearest_room(arrow, [])
+    else panic("the middle of an edge is clear of the page number")
 }
 
 // An arrow starts beside the trail, on either side, and slides until there's room for it.
-fn Leaf.nearest_room(self, arrow: Arrow) -> Point? {
-  (edge, page) = (arrow.note.edge, @spread.page(@format, arrow.note.side))
+fn Leaf.nearest_room(self, arrow: Arrow, taken: [Area]) -> Int? {
+  spec ends = @ends(arrow.note)
+  claim if result is some(found) { @has_room(arrow.note, found, taken) }
+  claim every position in ends.0..=ends.1 {
+    if @has_room(arrow.note, position, taken) {
+      result is some(found)
+        and slide_to(found, @starts(arrow)) <= slide_to(position, @starts(arrow))
+    }
+  }
+
   (best, other) = @starts(arrow)
-  for slide in 0..=page.width() + page.height() {
+  (low, high) = @ends(arrow.note)
+  for slide in 0..=max(best - low, high - best) {
+    invariant every tried in low..=high {
+      slide_to(tried, (best, other)) >= slide or not @has_room(arrow.note, tried, taken)
+    }
+
     for position in [best - slide, best + slide, other - slide, other + slide] {
-      tip = point_on(page, edge, position)
-      if page.contains(@under_arrow(tip, edge)) { return tip }
+      if @has_room(arrow.note, position, taken) { return position }
     }
   }
 
   none
+}
+
+spec fn slide_to(position: Int, starts: (Int, Int)) -> Int {
+  min((position - starts.0).abs(), (position - starts.1).abs())
+}
+
+fn Leaf.has_room(self, note: Continuation, position: Int, taken: [Area]) -> Bool {
+  under = @under_arrow(@tip_at(note, position), note.edge)
+  @spread.page(@format, note.side).contains(under)
+    and not under.overlaps(@under_folio(note.side))
+    and not taken.any(area => under.overlaps(area))
 }
 
 // The positions on each side of the trail, with the one that suits the arrow first.
@@ -67,11 +147,18 @@ fn Leaf.starts(self, arrow: Arrow) -> (Int, Int) {
   if arrow.is_on_right == is_right_after { (after, before) } else { (before, after) }
 }
 
-fn point_on(area: Area, edge: Edge, position: Int) -> Point {
-  match edge {
-    :north => Point(position, area.top)
-    :south => Point(position, area.bottom)
-    :west => Point(area.left, position)
-    :east => Point(area.right, position)
+// The lowest and highest positions on the edge of the page that a note is for.
+fn Leaf.ends(self, note: Continuation) -> (Int, Int) {
+  page = @spread.page(@format, note.side)
+  if note.edge is :north | :south { (page.left, page.right) } else { (page.top, page.bottom) }
+}
+
+fn Leaf.tip_at(self, note: Continuation, position: Int) -> Point {
+  page = @spread.page(@format, note.side)
+  match note.edge {
+    :north => Point(position, page.top)
+    :south => Point(position, page.bottom)
+    :west => Point(page.left, position)
+    :east => Point(page.right, position)
   }
 }

@@ -54,6 +54,11 @@ pub fn Area.contains(self, other: Area) -> Bool {
   @left <= other.left and other.right <= @right and @top <= other.top and other.bottom <= @bottom
 }
 
+// Two areas that only share an edge don't overlap.
+pub fn Area.overlaps(self, other: Area) -> Bool {
+  @left < other.right and other.left < @right and @top < other.bottom and other.top < @bottom
+}
+
 pub fn nearest_on_sheet(point: Point) -> Point {
   claim sheet.has(result)
   claim if sheet.has(point) { result == point }

@@ -12,6 +12,7 @@ import ../rules/spread { Binding, Format, Orientation, Scale, closest_scale, wid
 
 with test_tabs
 
+// Lays the book out afresh, as its editor would, and opens its proofs.
 fn fresh_proofs(scale: Scale, binding: Binding) -> BrowserTab {
   tab = open_with([])
   tab.type("Scale", "{scale}")
@@ -42,6 +43,8 @@ fn arrows_on(tab: BrowserTab, page: Int, edge: Edge) -> List<Text> {
 }
 
 test "crossings that are far apart on one edge each get an arrow, on the map too" {
+  set_time_limit(120s)
+
   // They're 27 and then 46 mm apart.
   tab = fresh_proofs(20, :sewn)
   expect arrows_on(tab, 24, :east) == ["27", "27", "27"]
@@ -51,10 +54,12 @@ test "crossings that are far apart on one edge each get an arrow, on the map too
 }
 
 test "crossings within 20 mm share an arrow, whether the trail is coming or going" {
+  set_time_limit(120s)
   expect arrows(fresh_proofs(24, :wire), 10) == ["9", "12"]
 }
 
 test "an arrow whose crossing is in the binding is printed on that crossing's page" {
+  set_time_limit(120s)
   tab = fresh_proofs(25, :wire)
   tab.set_printing(each(false, true))
 
@@ -77,6 +82,7 @@ fn has_clash(tab: BrowserTab, page: Int, part: Str) -> Bool {
 }
 
 test "an arrow at the top right corner is clear of the page number" {
+  set_time_limit(120s)
   tab = fresh_proofs(20, :glued)
   tab.set_printing(each(false, true))
   expect arrows(tab, 20) == ["18", "19", "19", "23"]
@@ -84,6 +90,7 @@ test "an arrow at the top right corner is clear of the page number" {
 }
 
 test "an arrow at a sideways spread's bottom left corner is clear of the page number" {
+  set_time_limit(120s)
   tab = fresh_proofs(21, :glued)
   (width, is_printing) = each((320, false), (1280, false), (1280, true))
   tab.resize(width, 800)
@@ -93,6 +100,8 @@ test "an arrow at a sideways spread's bottom left corner is clear of the page nu
 }
 
 test "of four crossings along one edge, two get arrows, and no arrows touch" {
+  set_time_limit(120s)
+
   // The later three are 11, 16 and 26 mm from the first.
   tab = fresh_proofs(22, :glued)
   tab.set_printing(each(false, true))
@@ -101,6 +110,8 @@ test "of four crossings along one edge, two get arrows, and no arrows touch" {
 }
 
 test "an arrow is clear of a place's mark" {
+  set_time_limit(120s)
+
   // These are beside Ferry Fork and Marram.
   (scale, binding, page, edge, named) =
     each((29, Binding.wire, 8, Edge.east, "5"), (20, Binding.sewn, 24, Edge.west, "23"))

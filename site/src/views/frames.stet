@@ -36,7 +36,10 @@ pub view Folios(labels: Labels) {
 // These are too large to be fitted to their pages, so they stay beside the trail.
 pub view Continuations(labels: Labels) {
   for i, arrow in labels.arrows key i {
-    <Continuation note={arrow.note} aside={if arrow.is_on_right { beside_trail } else { -beside_trail }}/>
+    <Continuation
+      note={arrow.note}
+      aside={if arrow.is_on_right { beside_trail } else { -beside_trail }}
+    />
   }
 }
 

@@ -7,8 +7,8 @@
   box-shadow: 0 0 0 1px #0003, 1px 2px 0 1px var(--paper), 2px 4px 10px #0005;
 }
 
-.upright { --across: to right; width: var(--length); }
-.sideways { --across: to bottom; width: calc(var(--length) * 148 / 210); }
+.upright { --width-mm: 210; --across: to right; width: var(--length); }
+.sideways { --width-mm: 148; --across: to bottom; width: calc(var(--length) * 148 / 210); }
 .proof > svg { display: block; width: 100%; height: auto; }
 .proof .swallowed { fill: #4a4031; opacity: 0.38; }
 .fitted { translate: var(--on-screen); }
@@ -38,6 +38,19 @@
   grid-template-columns: repeat(auto-fill, minmax(min(22rem, 100%), 1fr));
   gap: 2rem 2.5rem;
   padding: 1.25rem 2rem 2.5rem;
+}
+
+/* A page number shrinks with its proof, so that it stays in the corner that the arrows leave it. */
+.proofs .proof { container-type: inline-size; }
+
+.proofs .folio {
+  --dot-length: calc(100cqw * var(--dot-mm) / var(--width-mm));
+  width: calc(var(--folio-width) * var(--dot-length));
+  height: calc(var(--folio-height) * var(--dot-length));
+  padding: 0;
+  overflow: hidden;
+  font-size: calc(12.5 * var(--dot-length));
+  text-align: center;
 }
 
 header { grid-column: 1 / -1; display: flex; align-items: center; justify-content: space-between; gap: 1rem; }

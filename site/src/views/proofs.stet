@@ -3,7 +3,7 @@ import icons { Icon }
 import ../desk
 import ../land/labels { Labels }
 import ../land/marram_way { route }
-import ../rules/arrows { Leaf, Medium }
+import ../rules/arrows { Leaf, Medium, folio_height, folio_width }
 import ../rules/book { Opening }
 import ../rules/ground { Point, sheet }
 import ./frames { Continuation, Continuations, Rectangle }
@@ -31,11 +31,14 @@ view Proof(opening: Opening, children: view()) {
   </div>
 }
 
+fn arrow_tips(labels: Labels, medium: Medium) -> List<Point> {
+  leaf = Leaf { spread: labels.opening.spread, format: desk.format, medium }
+  leaf.place(labels.arrows, leaf.marks(route.places, desk.lost_places))
+}
+
 // Each arrow is given its shift from its crossing in both media, and the style sheet picks one.
 view FittedArrows(labels: Labels) {
-  leaf = Leaf { spread: labels.opening.spread, format: desk.format, medium: :screen }
-  on_screen = leaf.place(labels.arrows)
-  in_print = Leaf { ..leaf, medium: :print }.place(labels.arrows)
+  (on_screen, in_print) = (arrow_tips(labels, :screen), arrow_tips(labels, :print))
 
   for i, arrow in labels.arrows key i {
     Point { x, y } = arrow.note.point
@@ -84,7 +87,13 @@ pub view SelectedSpread() {
 }
 
 pub view Proofs(on.choose: Int) {
-  <div class="proofs" style.--screen-dot-microns={Medium.screen.dot_microns} style.--print-dot-microns={Medium.print.dot_microns}>
+  <div
+    class="proofs"
+    style.--screen-dot-microns={Medium.screen.dot_microns}
+    style.--print-dot-microns={Medium.print.dot_microns}
+    style.--folio-width={folio_width}
+    style.--folio-height={folio_height}
+  >
     <header>
       if desk.openings.is_empty() {
         <p>"There are no spreads to print yet."</p>

@@ -1,0 +1,57 @@
+import ./samples { laid }
+
+// The frame runs from (2900, 3520) to (7100, 6480), and the strip from x = 4,880 to 5,120. A dot is
+// 6 m, so an arrow is 96 m wide, and starts 90 m from the trail.
+const leaf = Leaf {
+  spread: Spread { id: 1, center: Point(5000, 5000), orientation: :upright },
+  format: laid([]).format,
+  medium: :print,
+}
+
+fn crossing(edge: Edge, point: Point, is_on_right: Bool = true) -> Arrow {
+  side = leaf.spread.side_of(point)
+  note = Continuation { point, edge, side, direction: :onward, page: 4, has_gap: false }
+  Arrow { note, is_on_right }
+}
+
+// Where the arrows go for crossings of the top edge, if each would rather be east of the trail.
+fn along_top(xs: [Int], marks: [Area] = []) -> List<Int> {
+  leaf.place(xs.map(x => crossing(:north, Point(x, 3520))), marks).map(tip => tip.x)
+}
+
+test "where there's room, an arrow is beside the trail, on the side that suits it" {
+  (edge, point, right, left) = each(
+    (Edge.north, Point(4000, 3520), Point(4090, 3520), Point(3910, 3520)),
+    (Edge.east, Point(7100, 5000), Point(7100, 5090), Point(7100, 4910)),
+    (Edge.south, Point(4000, 6480), Point(3910, 6480), Point(4090, 6480)),
+    (Edge.west, Point(2900, 5000), Point(2900, 4910), Point(2900, 5090)),
+  )
+
+  arrows = [crossing(edge, point), crossing(edge, point, is_on_right: false)]
+  expect leaf.place(arrows, []) == [right, left]
+}
+
+test "an arrow changes sides before it slides" { expect along_top([4800]) == [4710] }
+
+test "an arrow slides just clear of the strip, the page number or another arrow" {
+  expect along_top([5000, 5001]) == [4832, 5168]
+  expect along_top([7090, 2910]) == [6908, 3092]
+  expect along_top([5000, 5000]) == [4832, 4736]
+}
+
+test "arrows on two edges keep apart at the corner" {
+  arrows = [crossing(:east, Point(7100, 6330)), crossing(:south, Point(7090, 6480))]
+  expect leaf.place(arrows, []) == [Point(7100, 6420), Point(6914, 6480)]
+}
+
+test "an arrow clears a mark, and a lost place's ring, but not a place that isn't drawn" {
+  place = Place { name: "Stile", kind: :junction, point: Point(4890, 3530), distance: 0 }
+  expect along_top([5000], leaf.marks([place], [])) == [4812]
+  expect along_top([5000], leaf.marks([place], [place])) == [4770]
+  expect along_top([5000], leaf.marks([Place { ..place, point: Point(4890, 3510) }], [])) == [4832]
+}
+
+test "on an edge that's too crowded, every arrow is still between the page number and the strip" {
+  xs = along_top(List.filled(30, each(2910, 4000, 5000)))
+  expect xs.size == 30 and xs.all(x => 3092 <= x <= 4832)
+}
