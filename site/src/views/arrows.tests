@@ -159,6 +159,7 @@ fn misplaced(tab: BrowserTab, layout: Layout) -> List<Text> {
   runs = continuations.runs(openings, format, route.trail)
   (papers, arrow_boxes) = (boxes_of(tab, ".proof"), boxes_of(tab, ".continuation"))
   (folios, marks) = (boxes_of(tab, ".folio"), boxes_of(tab, ":is(.mark, .alarm)"))
+  outlines = boxes_of(tab, ".continuation path")
   var faults = List<Text>()
   for opening in openings {
     (frame, paper) = (opening.spread.frame(format), papers[opening.number - 1])
@@ -171,6 +172,7 @@ fn misplaced(tab: BrowserTab, layout: Layout) -> List<Text> {
         (opening.spread.page(format, note.side).contains(arrow), "isn't wholly on its page"),
         (gap_to(note.edge, arrow, frame) <= format.scale, "isn't at its edge"),
         (Area.around([note.point], 30 * format.scale).contains(arrow), "is far from its crossing"),
+        (ground_under(outlines, paper, frame)[i].grown(1).contains(arrow), "spills its number"),
         (is_clear(arrow, ground_under(folios, paper, frame)), "touches a page number"),
         (is_clear(arrow, ground_under(marks, paper, frame)), "touches a mark"),
         (is_clear(arrow, drawn[..i]), "touches another arrow"),
@@ -202,12 +204,11 @@ test "every arrow can be read, in every fresh book" {
   expect_well_placed(layout)
 }
 
-test "every arrow can be read, in spreads that are strewn along the trail" {
-  set_time_limit(120s)
-  var chance = random.new(each(1, 2, 3, 4, 5, 6))
+fn strewn(seed: u64, spreads: Int) -> Layout {
+  var chance = random.new(seed)
   scale = closest_scale + chance.below(widest_scale - closest_scale + 1)
   var layout = Layout(Format { scale, binding: Binding.all[chance.below(3)] }, 24)
-  for _ in 0..20 {
+  for _ in 0..spreads {
     (east, south) = (chance.below(200 * scale), chance.below(200 * scale))
     near = route.trail.point_at(chance.below(route.trail.length))
     layout.add(
@@ -216,5 +217,15 @@ test "every arrow can be read, in spreads that are strewn along the trail" {
     )
   }
 
-  expect_well_placed(layout)
+  layout
+}
+
+test "every arrow can be read, in spreads that are strewn along the trail" {
+  set_time_limit(120s)
+  expect_well_placed(strewn(each(1, 2, 3, 4, 5, 6), 20))
+}
+
+test "every arrow can be read, in a book of over a hundred pages" {
+  set_time_limit(5m)
+  expect_well_placed(strewn(7, 100))
 }
