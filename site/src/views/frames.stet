@@ -61,7 +61,14 @@ pub view Continuation(note: continuations.Continuation, aside: Int = 0) {
   >
     <g class="pixels">
       <path d="M-1 {aside}l-6 -7h-15v14h15z"/>
-      <text transform="translate(-13.5 {aside}) rotate({-turn})">{note.page}</text>
+      // A longer number is squeezed to the width of two digits.
+      <text
+        transform="translate(-13.5 {aside}) rotate({-turn})"
+        textLength={if note.page > 99 { some(11) } else { none }}
+        lengthAdjust="spacingAndGlyphs"
+      >
+        {note.page}
+      </text>
     </g>
   </g>
 }
