@@ -63,10 +63,11 @@ test "an arrow whose crossing is in the binding is printed on that crossing's pa
   tab = fresh_proofs(25, :wire)
   tab.set_printing(each(false, true))
 
-  // The trail crosses 3 mm left of the fold.
+  // The trail crosses 3 mm left of the fold. Its arrow clears the strip by under a millimeter.
   expect arrows_on(tab, 6, :north) == ["5"]
   five = tab.bounding_box(css("{proof_of(6)} {pointing(:north)}"))
-  expect five.x + five.width < tab.bounding_box(css("{proof_of(6)} .swallowed")).x
+  wire = tab.bounding_box(css("{proof_of(6)} .swallowed"))
+  expect 0.0 < wire.x - (five.x + five.width) < wire.width / 20.0
 
   expect arrows_on(tab, 10, :north) == ["13", "13"]
   strip = tab.bounding_box(css("{proof_of(10)} .swallowed"))
