@@ -53,7 +53,7 @@ These are proved for every layout, in site/src/rules.
 
 These are only tested.
 
-- That the browser draws arrows, marks and page numbers within the room that the rules give them, that arrows are on their edges, and the 30 mm. These are measured in all 78 fresh books and some random ones, on a wide screen, on a phone and with the print styles.
+- That the browser draws arrows, marks and page numbers where the rules expect, and that each arrow is on its edge and within 30 mm of its crossing. These are measured in all 78 fresh books and some random ones, on a wide screen, on a phone and with the print styles.
 - Which pages the continuation arrows name. One step is proved: given the stretches that the pages have, one with the very next meter is chosen if there is one.
 - That the planner leaves nothing red, and that the chart's costs are what it takes. Both are tried at every scale, in every binding. The planner finds a short book and not always the shortest, so you may beat the chart by hand.
 - The landscape and the trail's length.

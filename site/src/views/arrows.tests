@@ -230,3 +230,15 @@ test "every arrow can be read, in a book of over a hundred pages" {
   set_time_limit(5m)
   expect_well_placed(strewn(7, 100))
 }
+
+test "the arrows follow a change of scale while the proofs are open" {
+  set_time_limit(120s)
+  var layout = strewn(1, 20)
+  tab = open_saved(layout)
+  tab.click("Proofs")
+  for scale in [widest_scale, closest_scale] {
+    tab.type("Scale", "{scale}")
+    layout.set_scale(scale)
+    expect misplaced(tab, layout) == []
+  }
+}

@@ -50,7 +50,7 @@ table degrees_from_east(edge: Edge) -> Int {
   :north => 270
 }
 
-// `aside` is how many dots it's drawn to the right of its crossing.
+// `aside` is how many dots it's drawn to the right of its crossing. rules/arrows has its size.
 pub view Continuation(note: continuations.Continuation, aside: Int = 0) {
   turn = degrees_from_east(note.edge)
 

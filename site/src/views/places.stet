@@ -23,6 +23,7 @@ pub view Places(within: Area, name_length: Int) {
   }
 }
 
+// rules/arrows has the sizes of the mark and its ring, to keep the arrows off them.
 view PlaceMark(place: Place, bearing: Bearing, standing: Standing) {
   <g
     class="place {place.kind.name}"
