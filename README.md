@@ -48,7 +48,7 @@ These are proved for every layout, in site/src/rules.
 | Every spread gets one number, counting from 1, in the order of the trail's visits to them. Choosing each spread's visit is only tested. | `book.bind` |
 | Every crossing that's found has an arrow with its page and color, for it or for an earlier one within 20 mm on the same edge of the same page, and no arrow repeats another in that way. Finding the crossings, and comparing two of them, are only tested. | `continuations.without_repeats` |
 | Every arrow is given a place on its proof, wholly on its crossing's page, outside the binding strip and clear of the page numbers. | `Leaf.place` |
-| Given what's already on a proof, an arrow overlaps none of it if there's room anywhere on its edge, and slides no further than it needs to. Listing the marks and arrows that are there is only tested. | `Leaf.position_for` |
+| Given what's already on a proof, an arrow overlaps none of it if there's room anywhere on its edge, and slides no further than it needs to. Listing the marks and arrows that are there, judging whether one spot has room, and where an arrow starts are only tested. | `Leaf.position_for` |
 | Filling the gaps leaves the spreads that were there as they were. | `planner.fill_gaps` |
 
 These are only tested.
