@@ -90,7 +90,7 @@ pub fn set_scale(scale: Scale) { change(it => it.set_scale(scale), burst: :scali
 
 pub fn set_binding(binding: Binding) { change(it => it.set_binding(binding)) }
 
-pub fn set_allowance(pages: Allowance) { change(it => it.allowance = pages) }
+pub fn set_allowance(pages: Allowance) { change(it => it.set_allowance(pages)) }
 
 pub fn select(id: Int?) { @selected_id = id }
 

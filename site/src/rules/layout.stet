@@ -1,4 +1,5 @@
-// Everything that the editor decides, and each change that she can make to it.
+// Everything that the editor decides, and each change that she can make to it. Each change's claims
+// give the whole layout that it leaves, so none can alter something else unnoticed.
 import json { Json }
 import ./ground { Point, nearest_on_sheet }
 import ./spread { Binding, Format, Orientation, Scale, Spread }
@@ -10,7 +11,7 @@ pub type Allowance = Int where 2 <= it <= max_allowance and it % 2 == 0
 
 pub type Layout {
   pub readonly format: Format,
-  pub allowance: Allowance,
+  pub readonly allowance: Allowance,
   pub readonly spreads: List<Spread>,
 }
   // No two spreads share an id.
@@ -22,6 +23,8 @@ pub type Layout {
 pub Layout is Json
 
 pub fn Layout.new(format: Format, allowance: Allowance) -> Layout {
+  claim result.format == format and result.allowance == allowance and result.spreads.is_empty()
+
   Layout { format, allowance, spreads: [] }
 }
 
@@ -34,23 +37,31 @@ pub fn Layout.spreads_at(self, point: Point) -> List<Spread> {
 }
 
 pub fn Layout.set_scale(edit self, scale: Scale) {
-  claim @format == Format { ..old @format, scale }
-
   // Every spread keeps its center, and `Spread.frame` is centered on that at any scale.
-  claim @spreads == old @spreads
+  claim self == Layout { ..old self, format: Format { ..old @format, scale } }
 
   @format.scale = scale
 }
 
 pub fn Layout.set_binding(edit self, binding: Binding) {
-  claim @format == Format { ..old @format, binding }
-  claim @spreads == old @spreads
+  claim self == Layout { ..old self, format: Format { ..old @format, binding } }
 
   @format.binding = binding
 }
 
+pub fn Layout.set_allowance(edit self, allowance: Allowance) {
+  claim self == Layout { ..old self, allowance }
+
+  @allowance = allowance
+}
+
+pub spec fn differs_only_in_spreads(now: Layout, was: Layout) -> Bool {
+  now == Layout { ..was, spreads: now.spreads }
+}
+
 // Returns the new spread's id.
 pub fn Layout.add(edit self, center: Point, orientation: Orientation) -> ignorable Int {
+  claim differs_only_in_spreads(self, old self)
   claim @spreads
     == old @spreads + [Spread { id: result, center: nearest_on_sheet(center), orientation }]
 
@@ -61,6 +72,7 @@ pub fn Layout.add(edit self, center: Point, orientation: Orientation) -> ignorab
 
 // The center stops at the edge of the sheet, so that a spread can't be lost.
 pub fn Layout.move(edit self, id: Int, to: Point) {
+  claim differs_only_in_spreads(self, old self)
   claim @spreads.size == old @spreads.size
   claim every i, was in old @spreads {
     @spreads[i] == if was.id == id { Spread { ..was, center: nearest_on_sheet(to) } } else { was }
@@ -71,9 +83,10 @@ pub fn Layout.move(edit self, id: Int, to: Point) {
 }
 
 pub fn Layout.turn(edit self, id: Int) {
+  claim differs_only_in_spreads(self, old self)
   claim @spreads.size == old @spreads.size
   claim every i, was in old @spreads {
-    @spreads[i].center == was.center
+    @spreads[i] == Spread { ..was, orientation: @spreads[i].orientation }
       and (@spreads[i].orientation != was.orientation) == (was.id == id)
   }
 
@@ -85,11 +98,16 @@ pub fn Layout.turn(edit self, id: Int) {
 }
 
 pub fn Layout.remove(edit self, id: Int) {
-  claim every spread in @spreads { spread.id != id }
-  claim every was in old @spreads { was.id == id or @spreads.has(was) }
+  claim differs_only_in_spreads(self, old self)
+  claim @spreads == (old @spreads).filter(spread => spread.id != id)
 
   index = @spreads.find_where(spread => spread.id == id) else return
   _ = @spreads.remove(index)
 }
 
-pub fn Layout.clear(edit self) { @spreads.clear() }
+pub fn Layout.clear(edit self) {
+  claim differs_only_in_spreads(self, old self)
+  claim @spreads.is_empty()
+
+  @spreads.clear()
+}

@@ -3,7 +3,7 @@
 import ./coverage { Span }
 import ./findings { Route, standing, trail_coverage }
 import ./ground { Area, Point, nearest_on_sheet, sheet }
-import ./layout { Layout }
+import ./layout { Layout, differs_only_in_spreads }
 import ./spread { Format, Orientation, Spread, page_height_mm, page_width_mm }
 
 // How many unfinished books are kept after each spread.
@@ -30,7 +30,7 @@ data Draft { spreads: List<Spread>, targets: List<Target> }
 data Step { draft: Size, spread: Spread, remaining: Int, reached: Int }
 
 pub fn fill_gaps(edit layout: Layout, route: Route) {
-  claim layout.format == old layout.format
+  claim differs_only_in_spreads(layout, old layout)
   claim layout.spreads.size >= old layout.spreads.size
   claim every i, was in old layout.spreads { layout.spreads[i] == was }
 
@@ -42,6 +42,11 @@ pub fn fill_gaps(edit layout: Layout, route: Route) {
 // Adds a spread over the first thing that's lost, or else in the middle of the sheet. Returns its
 // id.
 pub fn add_one(edit layout: Layout, route: Route) -> Int {
+  claim differs_only_in_spreads(layout, old layout)
+  claim layout.spreads.last() is some(added)
+    and added.id == result
+    and layout.spreads == old layout.spreads + [added]
+
   draft = Draft { spreads: [], targets: targets(layout, route) }
   if draft.targets.is_empty() { return layout.add(sheet.center(), :upright) }
 
