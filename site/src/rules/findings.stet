@@ -1,5 +1,5 @@
 // What a layout prints of a route, and what it loses.
-import ./coverage { Coverage, Span, is_in }
+import ./coverage { Coverage, Span, are_stretches, is_in }
 import ./ground { Point }
 import ./layout { Layout }
 import ./spread { Format, Spread, is_swallowed }
@@ -42,6 +42,7 @@ pub fn trail_coverage(layout: Layout, trail: Trail) -> Coverage {
   claim result.covered
     == range_list(0, trail.length).count(meter => is_printed(layout, trail, meter))
   claim result.missing == result.gaps.sum(gap => gap.to - gap.from)
+  claim are_stretches(result.gaps, trail.length)
 
   // A walker never runs off the map at a spot that the editor wasn't shown, and no alarm is false.
   claim every meter in 0..trail.length {
