@@ -1,19 +1,42 @@
 // A trail, and which of its meters lie in a rectangle. A meter is wherever its middle is.
-import ./coverage { Span, is_in }
+import ./coverage { Span, are_stretches, is_in }
 import ./ground { Area, Point }
 
 // A straight piece of trail. `span` says which of the trail's meters it has.
 pub data Leg { start: Point, end: Point, span: Span } where span.from < span.to
 
 pub type Trail { pub readonly legs: List<Leg>, pub readonly length: Size }
+  // The legs tile the trail's length, in walking order: each of its meters is on exactly one.
+  claim every meter in 0..@length {
+    any leg in @legs { leg.span.has(meter) }
+  }
+  claim every later, leg in @legs {
+    0 <= leg.span.from
+      and leg.span.to <= @length
+      and every earlier in 0..later { @legs[earlier].span.to <= leg.span.from }
+  }
+  // The trail never jumps.
+  claim every i in 1..@legs.size {
+    @legs[i - 1].end == @legs[i].start and @legs[i - 1].span.to == @legs[i].span.from
+  }
+
+// Each point with the next, unless they're the same.
+spec fn moves(points: [Point]) -> [(Point, Point)] {
+  if points.size < 2 { return [] }
+  (start, end) = (points[points.size - 2], points[points.size - 1])
+  moves(points[..points.size - 1]) + if start == end { [] } else { [(start, end)] }
+}
 
 // Each leg's length is rounded to a whole meter.
 pub fn Trail.through(points: [Point]) -> Trail {
+  claim result.legs.map(leg => (leg.start, leg.end)) == moves(points)
+  claim every leg in result.legs { leg.span.length() == leg.start.distance_to(leg.end) }
+
   var legs = List<Leg>(), length = 0
   for i in 1..points.size {
     (start, end) = (points[i - 1], points[i])
+    if start == end { continue }
     meters = start.distance_to(end)
-    if meters == 0 { continue }
     legs.push(Leg { start, end, span: Span(length, length + meters) })
     length += meters
   }
@@ -39,9 +62,14 @@ pub spec fn is_inside(trail: Trail, meter: Int, area: Area) -> Bool {
 // One span for each time that the trail passes through the area, in walking order.
 pub fn Trail.within(self, area: Area) -> List<Span> {
   claim every meter in 0..@length { is_in(result, meter) == is_inside(self, meter, area) }
+  claim are_stretches(result, @length)
 
   var visits = List<Span>()
-  for leg in @legs { extend(edit visits, leg.within(area)) }
+  for done, leg in @legs {
+    invariant are_stretches(visits, if done == 0 { 0 } else { @legs[done - 1].span.to })
+
+    extend(edit visits, leg.within(area))
+  }
 
   visits
 }
@@ -49,6 +77,12 @@ pub fn Trail.within(self, area: Area) -> List<Span> {
 fn extend(edit visits: List<Span>, span: Span) {
   claim every meter: Int {
     is_in(visits, meter) == (is_in(old visits, meter) or span.has(meter))
+  }
+
+  claim if span.from >= span.to {
+    visits == old visits
+  } else if 0 <= span.from and are_stretches(old visits, span.from) {
+    are_stretches(visits, span.to)
   }
 
   if span.from >= span.to { return }
@@ -61,6 +95,7 @@ fn extend(edit visits: List<Span>, span: Span) {
 
 fn Leg.within(self, area: Area) -> Span {
   claim every meter: Int { result.has(meter) == is_leg_inside(self, meter, area) }
+  claim @span.from <= result.from and result.to <= @span.to
 
   left = past(@span, @start.x, @end.x, area.left)
   top = past(@span, @start.y, @end.y, area.top)
@@ -91,9 +126,19 @@ fn past(span: Span, start: Int, end: Int, edge: Int) -> Span {
   }
 }
 
+// The point is less than a meter, each way, from where a walker on this leg is at `distance`.
+spec fn is_reached_at(leg: Leg, distance: Int, point: Point) -> Bool {
+  (walked, whole) = (distance - leg.span.from, leg.span.to - leg.span.from)
+  -whole < (point.x - leg.start.x) * whole - (leg.end.x - leg.start.x) * walked < whole
+    and -whole < (point.y - leg.start.y) * whole - (leg.end.y - leg.start.y) * walked < whole
+}
+
 // Where a walker is after this many meters, to within a meter each way.
 pub fn Trail.point_at(self, distance: Int) -> Point {
   require 0 <= distance <= @length
+  claim every leg in @legs {
+    if leg.span.from <= distance <= leg.span.to { is_reached_at(leg, distance, result) }
+  }
 
   leg = @legs[@legs.partition_point(leg => leg.span.to < distance)]
   (walked, whole) = (distance - leg.span.from, leg.span.length())

@@ -28,3 +28,9 @@ test "areas that meet lose nothing between them" (points: List<(u8, u8)>, seam: 
   east = trail.within(Area { left: seam, top: 0, right: 255, bottom: 255 })
   expect coverage.measure(trail.length, west + east).missing == 0
 }
+
+test "a leg's length is rounded to the nearest meter" (start: (i16, i16), end: (i16, i16)) {
+  length = Trail.through([Point(start.0, start.1), Point(end.0, end.1)]).length
+  squared = (Int(end.0) - start.0).pow(2) + (Int(end.1) - start.1).pow(2)
+  expect max(2 * length - 1, 0).pow(2) <= 4 * squared < (2 * length + 1).pow(2)
+}
