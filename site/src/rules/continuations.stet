@@ -3,7 +3,11 @@ import ./book { Opening }
 import ./coverage { Span }
 import ./ground { Area, Point }
 import ./spread { Format, Scale, Side }
-import ./trail { Trail }
+import ./trail { Trail, is_inside }
+import ./wayfinding {
+  are_runs_of, comes_next, depth, is_right, leaves, meters_to_pass, needs_note, next_meter,
+  stands_for,
+}
 
 // How far apart on paper two crossings can be, and still share a note.
 const shared_within_mm = 20
@@ -31,6 +35,8 @@ pub data Continuation {
 // Whether this note tells a walker at `crossing` what she needs. Notes look alike in both
 // directions.
 fn serves(note: Continuation, crossing: Continuation, scale: Scale) -> Bool {
+  claim result == stands_for(note, crossing, scale)
+
   apart = note.edge.position_of(note.point) - note.edge.position_of(crossing.point)
   (note.edge, note.side) == (crossing.edge, crossing.side)
     and (note.page, note.has_gap) == (crossing.page, crossing.has_gap)
@@ -43,18 +49,51 @@ pub data Run { opening: Opening, side: Side, span: Span }
 pub fn Run.page(self) -> Int { @opening.page_number(@side) }
 
 pub fn runs(openings: [Opening], format: Format, trail: Trail) -> List<Run> {
+  claim are_runs_of(result, openings, format, trail)
+
+  // Each is the whole of one visit to its page.
+  claim every run in result {
+    trail.within(run.opening.spread.page(format, run.side)).has(run.span)
+  }
+
   var found = List<Run>()
-  for opening in openings {
-    for side in Side.all {
-      spans = trail.within(opening.spread.page(format, side))
-      found.extend(spans.map(span => Run { opening, side, span }))
-    }
+  for done, opening in openings {
+    invariant are_runs_of(found, openings[..done], format, trail)
+
+    found.extend(runs_on(opening, :first, format, trail))
+    found.extend(runs_on(opening, :second, format, trail))
   }
 
   found
 }
 
+fn runs_on(opening: Opening, side: Side, format: Format, trail: Trail) -> List<Run> {
+  claim every run in result { run.opening == opening and run.side == side }
+  claim every meter in 0..trail.length {
+    is_inside(trail, meter, opening.spread.page(format, side))
+      == any run in result { run.span.has(meter) }
+  }
+
+  trail.within(opening.spread.page(format, side)).map(span => Run { opening, side, span })
+}
+
 pub fn around(opening: Opening, runs: [Run], format: Format, trail: Trail) -> List<Continuation> {
+  claim every note in result {
+    any crossing in 0..=trail.length { is_right(note, crossing, opening, runs, format, trail) }
+  }
+
+  // A crossing gets its own note, or else one that stands for it.
+  claim every crossing in 0..=trail.length {
+    every direction: Direction {
+      if needs_note(crossing, direction, opening, runs, format, trail) {
+        any own: Continuation {
+          is_right(own, crossing, opening, runs, format, trail)
+            and any note in result { stands_for(note, own, format.scale) }
+        }
+      }
+    }
+  }
+
   without_repeats(crossings_of(opening, runs, format, trail), format.scale)
 }
 
@@ -63,13 +102,13 @@ fn without_repeats(crossings: [Continuation], scale: Scale) -> List<Continuation
   // No walker reaches an edge without a note nearby, for her crossing or an earlier one.
   claim every i, crossing in crossings {
     any j in 0..=i {
-      result.has(crossings[j]) and serves(crossings[j], crossing, scale)
+      result.has(crossings[j]) and stands_for(crossings[j], crossing, scale)
     }
   }
 
   claim every note in result { crossings.has(note) }
   claim every later in 0..result.size {
-    every earlier in 0..later { not serves(result[earlier], result[later], scale) }
+    every earlier in 0..later { not stands_for(result[earlier], result[later], scale) }
   }
 
   var notes = List<Continuation>()
@@ -83,36 +122,117 @@ fn without_repeats(crossings: [Continuation], scale: Scale) -> List<Continuation
 // Wherever the trail crosses the frame, in walking order, unless no other spread takes it up before
 // it comes back or ends.
 fn crossings_of(opening: Opening, runs: [Run], format: Format, trail: Trail) -> List<Continuation> {
-  frame = opening.spread.frame(format)
-  var found = List<Continuation>()
-  for visit in trail.within(frame) {
-    for (direction, crossing) in [(Direction.back, visit.from), (Direction.onward, visit.to)] {
-      run = next_run(runs, crossing, direction) else continue
-      if run.opening == opening { continue }
+  claim every note in result {
+    any crossing in 0..=trail.length { is_right(note, crossing, opening, runs, format, trail) }
+  }
 
-      point = trail.point_at(crossing)
-      found.push(Continuation {
-        point,
-        edge: nearest_edge(frame, point),
-        side: opening.spread.side_of(point),
-        direction,
-        page: run.page(),
-        has_gap: ahead(run.span, crossing, direction).from > 0,
-      })
+  claim every crossing in 0..=trail.length {
+    every direction: Direction {
+      if needs_note(crossing, direction, opening, runs, format, trail) {
+        any note in result { is_right(note, crossing, opening, runs, format, trail) }
+      }
+    }
+  }
+
+  ways_out = exits(trail, opening.spread.frame(format))
+  var found = List<Continuation>()
+  for done, (crossing, direction) in ways_out {
+    invariant every exit in ways_out[..done] {
+      if needs_note(exit.0, exit.1, opening, runs, format, trail) {
+        any note in found { is_right(note, exit.0, opening, runs, format, trail) }
+      }
+    }
+
+    if note_at(crossing, direction, opening, runs, format, trail) is some(note) { found.push(note) }
+  }
+
+  found
+}
+
+// Both ends of each of the trail's visits to a frame, with the direction that leads out.
+fn exits(trail: Trail, frame: Area) -> List<(Int, Direction)> {
+  claim every exit in result {
+    0 <= exit.0 <= trail.length and leaves(trail, frame, exit.0, exit.1)
+  }
+
+  claim every crossing in 0..=trail.length {
+    every direction: Direction {
+      if leaves(trail, frame, crossing, direction) { result.has((crossing, direction)) }
+    }
+  }
+
+  visits = trail.within(frame)
+  var found = List<(Int, Direction)>()
+  for visit in visits {
+    found.push((visit.from, :back))
+    found.push((visit.to, :onward))
+  }
+
+  prove every visit in visits {
+    found.has((visit.from, :back)) and found.has((visit.to, :onward))
+  }
+
+  prove every crossing in 0..=trail.length {
+    if leaves(trail, frame, crossing, :back) {
+      any visit in visits { visit.from == crossing }
+    }
+  }
+
+  prove every crossing in 0..=trail.length {
+    if leaves(trail, frame, crossing, :onward) {
+      any visit in visits { visit.to == crossing }
     }
   }
 
   found
 }
 
+fn note_at(
+  crossing: Int,
+  direction: Direction,
+  opening: Opening,
+  runs: [Run],
+  format: Format,
+  trail: Trail,
+) -> Continuation? {
+  proved require leaves(trail, opening.spread.frame(format), crossing, direction)
+  claim match result {
+    some(note) => is_right(note, crossing, opening, runs, format, trail)
+    none => not needs_note(crossing, direction, opening, runs, format, trail)
+  }
+
+  // A note's edge is never the one that its page has in the binding.
+  claim if result is some(note) {
+    depth(opening.spread.page(format, note.side), note.edge, note.point)
+      == depth(opening.spread.frame(format), note.edge, note.point)
+  }
+
+  run = try next_run(runs, crossing, direction)
+  if run.opening == opening { return none }
+
+  point = trail.point_at(crossing)
+  Continuation {
+    point,
+    edge: nearest_edge(opening.spread.frame(format), point),
+    side: opening.spread.side_of(point),
+    direction,
+    page: run.page(),
+    has_gap: ahead(run.span, crossing, direction).from > 0,
+  }
+}
+
 // The run that a walker at `crossing` comes to first. If she's on several already, it's the one
 // that takes her furthest.
 fn next_run(runs: [Run], crossing: Int, direction: Direction) -> Run? {
-  spec next_meter = if direction == :onward { crossing } else { crossing - 1 }
+  spec next = next_meter(crossing, direction)
+  claim match result {
+    some(chosen) => runs.has(chosen) and comes_next(chosen, runs, crossing, direction)
+    none => every run in runs { meters_to_pass(run.span, crossing, direction) <= 0 }
+  }
 
   // If any page has the very next meter, the reader is sent to one that does.
-  claim if any run in runs { run.span.from <= next_meter < run.span.to } {
-    result is some(chosen) and runs.has(chosen) and chosen.span.from <= next_meter < chosen.span.to
+  claim if any run in runs { run.span.from <= next < run.span.to } {
+    result is some(chosen) and runs.has(chosen) and chosen.span.from <= next < chosen.span.to
   }
 
   runs.filter(run => ahead(run.span, crossing, direction).to > 0).min_by(run => {
@@ -130,6 +250,8 @@ fn ahead(span: Span, crossing: Int, direction: Direction) -> Span {
 }
 
 fn nearest_edge(frame: Area, point: Point) -> Edge {
+  claim every edge: Edge { depth(frame, result, point) <= depth(frame, edge, point) }
+
   (west, east) = (point.x - frame.left, frame.right - point.x)
   (north, south) = (point.y - frame.top, frame.bottom - point.y)
   if min(west, east) < min(north, south) {

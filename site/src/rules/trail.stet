@@ -59,6 +59,13 @@ pub spec fn is_inside(trail: Trail, meter: Int, area: Area) -> Bool {
   any leg in trail.legs { is_leg_inside(leg, meter, area) }
 }
 
+pub proof fn is_inside_larger(trail: Trail, inner: Area, outer: Area) {
+  require outer.contains(inner)
+  claim every meter in 0..trail.length {
+    if is_inside(trail, meter, inner) { is_inside(trail, meter, outer) }
+  }
+}
+
 // One span for each time that the trail passes through the area, in walking order.
 pub fn Trail.within(self, area: Area) -> List<Span> {
   claim every meter in 0..@length { is_in(result, meter) == is_inside(self, meter, area) }
@@ -126,19 +133,21 @@ fn past(span: Span, start: Int, end: Int, edge: Int) -> Span {
   }
 }
 
-// The point is less than a meter, each way, from where a walker on this leg is at `distance`.
-spec fn is_reached_at(leg: Leg, distance: Int, point: Point) -> Bool {
-  (walked, whole) = (distance - leg.span.from, leg.span.to - leg.span.from)
-  -whole < (point.x - leg.start.x) * whole - (leg.end.x - leg.start.x) * walked < whole
-    and -whole < (point.y - leg.start.y) * whole - (leg.end.y - leg.start.y) * walked < whole
+// The point is less than a meter, each way, from where a walker is at `distance`.
+pub spec fn is_reached_at(trail: Trail, distance: Int, point: Point) -> Bool {
+  every leg in trail.legs {
+    (walked, whole) = (distance - leg.span.from, leg.span.to - leg.span.from)
+    if 0 <= walked <= whole {
+      -whole < (point.x - leg.start.x) * whole - (leg.end.x - leg.start.x) * walked < whole
+        and -whole < (point.y - leg.start.y) * whole - (leg.end.y - leg.start.y) * walked < whole
+    }
+  }
 }
 
 // Where a walker is after this many meters, to within a meter each way.
 pub fn Trail.point_at(self, distance: Int) -> Point {
   require 0 <= distance <= @length
-  claim every leg in @legs {
-    if leg.span.from <= distance <= leg.span.to { is_reached_at(leg, distance, result) }
-  }
+  claim is_reached_at(self, distance, result)
 
   leg = @legs[@legs.partition_point(leg => leg.span.to < distance)]
   (walked, whole) = (distance - leg.span.from, leg.span.length())
