@@ -21,7 +21,7 @@ The layout is saved in the browser, and changes can be undone until the page is 
 
 An arrow at a frame's edge names the page that carries on, in red if some trail is missing first. The map and the proofs show the same arrows.
 
-**Which crossings get one.** A spread's crossings are taken in walking order, leaving out those that no other spread takes up. Each gets its own arrow, unless an earlier crossing that got one is no more than 20 mm of paper away, is on the same edge of the same page, and names the same page in the same color. Whether the trail is coming or going makes no difference. A crossing inside the strip belongs to the page on its side of the fold, and one exactly on the fold to the lower-numbered page.
+**Which crossings get one.** A spread's crossings are taken in walking order, leaving out those that no other spread takes up. Each gets its own arrow, unless an earlier crossing that got one is no more than 20 mm of paper away, is on the same edge of the same page, and names the same page in the same color. Whether the trail is coming or going makes no difference. A crossing inside the strip belongs to the page on its side of the fold, and one exactly on the fold to the lower-numbered page. One that passes both edges of a corner in the same meter belongs to the top or the bottom.
 
 **Where it goes on a proof,** both under Proofs and in print:
 

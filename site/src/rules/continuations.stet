@@ -3,10 +3,10 @@ import ./book { Opening }
 import ./coverage { Span }
 import ./ground { Area, Point }
 import ./spread { Format, Scale, Side }
-import ./trail { Trail, is_inside }
+import ./trail { Trail, is_inside, is_reached_at }
 import ./wayfinding {
-  are_runs_of, comes_next, depth, is_right, leaves, meters_to_pass, needs_note, next_meter,
-  stands_for,
+  are_runs_of, comes_next, depth, is_beyond, is_right, leaves, meters_to_pass, needs_note,
+  next_meter, stands_for,
 }
 
 // How far apart on paper two crossings can be, and still share a note.
@@ -213,7 +213,7 @@ fn note_at(
   point = trail.point_at(crossing)
   Continuation {
     point,
-    edge: nearest_edge(opening.spread.frame(format), point),
+    edge: edge_crossed(trail, opening.spread.frame(format), crossing, direction),
     side: opening.spread.side_of(point),
     direction,
     page: run.page(),
@@ -249,14 +249,17 @@ fn ahead(span: Span, crossing: Int, direction: Direction) -> Span {
   }
 }
 
-fn nearest_edge(frame: Area, point: Point) -> Edge {
-  claim every edge: Edge { depth(frame, result, point) <= depth(frame, edge, point) }
-
-  (west, east) = (point.x - frame.left, frame.right - point.x)
-  (north, south) = (point.y - frame.top, frame.bottom - point.y)
-  if min(west, east) < min(north, south) {
-    if west < east { :west } else { :east }
-  } else {
-    if north < south { :north } else { :south }
+// The edge that the trail goes out by. If that's right through a corner, it's the top or the
+// bottom.
+fn edge_crossed(trail: Trail, frame: Area, crossing: Int, direction: Direction) -> Edge {
+  proved require leaves(trail, frame, crossing, direction)
+  claim is_beyond(trail, next_meter(crossing, direction), frame, result)
+  claim every point: Point {
+    if is_reached_at(trail, crossing, point) { depth(frame, result, point) <= 1 }
   }
+
+  outside = trail.ground_under(if direction == :onward { crossing } else { crossing - 1 })
+  if outside.top < frame.top { return :north }
+  if outside.bottom > frame.bottom { return :south }
+  if outside.left < frame.left { :west } else { :east }
 }

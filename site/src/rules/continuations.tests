@@ -97,3 +97,12 @@ test "crossings on either side of a corner don't share a note" {
   expect notes(laid([(5000, 5000, :upright), (8000, 7000, :upright)]), corner)[0]
     == "south onward to 4, east back to 4"
 }
+
+test "a crossing within a meter of a corner is on the edge that the trail goes through" {
+  // The frames' top or bottom edges are less than a meter from this trail, which never crosses
+  // them.
+  eastward = Trail.through([Point(0, 5000), Point(10_000, 5001)])
+  y = each(6480, 3521)
+  expect notes(laid([(2000, y, :upright), (6200, y, :upright)]), eastward)
+    == ["east onward to 4", "west back to 3"]
+}

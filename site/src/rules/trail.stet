@@ -2,8 +2,11 @@
 import ./coverage { Span, are_stretches, is_in }
 import ./ground { Area, Point }
 
-// A straight piece of trail. `span` says which of the trail's meters it has.
-pub data Leg { start: Point, end: Point, span: Span } where span.from < span.to
+// A straight piece of trail. `span` says which of the trail's meters it has, and there are enough
+// of them to get from its start to its end.
+pub data Leg { start: Point, end: Point, span: Span }
+  where span.from < span.to
+    and max((end.x - start.x).abs(), (end.y - start.y).abs()) <= span.to - span.from
 
 pub type Trail { pub readonly legs: List<Leg>, pub readonly length: Size }
   // The legs tile the trail's length, in walking order: each of its meters is on exactly one.
@@ -136,12 +139,17 @@ fn past(span: Span, start: Int, end: Int, edge: Int) -> Span {
 // The point is less than a meter, each way, from where a walker is at `distance`.
 pub spec fn is_reached_at(trail: Trail, distance: Int, point: Point) -> Bool {
   every leg in trail.legs {
-    (walked, whole) = (distance - leg.span.from, leg.span.to - leg.span.from)
-    if 0 <= walked <= whole {
-      -whole < (point.x - leg.start.x) * whole - (leg.end.x - leg.start.x) * walked < whole
-        and -whole < (point.y - leg.start.y) * whole - (leg.end.y - leg.start.y) * walked < whole
+    if leg.span.from <= distance <= leg.span.to {
+      is_about(point.x, leg.span, leg.start.x, leg.end.x, distance)
+        and is_about(point.y, leg.span, leg.start.y, leg.end.y, distance)
     }
   }
+}
+
+// The same, for one coordinate that goes evenly from `start` to `end` along `span`.
+spec fn is_about(value: Int, span: Span, start: Int, end: Int, distance: Int) -> Bool {
+  whole = span.to - span.from
+  -whole < (value - start) * whole - (end - start) * (distance - span.from) < whole
 }
 
 // Where a walker is after this many meters, to within a meter each way.
@@ -155,6 +163,50 @@ pub fn Trail.point_at(self, distance: Int) -> Point {
     (leg.end.x - leg.start.x) * walked / whole,
     (leg.end.y - leg.start.y) * walked / whole,
   )
+}
+
+// The smallest area that has this meter, whose middle may lie between whole positions.
+pub fn Trail.ground_under(self, meter: Int) -> Area {
+  require 0 <= meter < @length
+  claim every area: Area { is_inside(self, meter, area) == area.contains(result) }
+
+  // It's within two meters of a walker who's at either end of the meter.
+  claim every point: Point {
+    if is_reached_at(self, meter, point) or is_reached_at(self, meter + 1, point) {
+      result.right - 2 <= point.x <= result.left + 2
+        and result.bottom - 2 <= point.y <= result.top + 2
+    }
+  }
+
+  leg = @legs[@legs.partition_point(leg => leg.span.to <= meter)]
+  prove leg.span.has(meter)
+  prove every area: Area {
+    is_inside(self, meter, area) == is_leg_inside(leg, meter, area)
+  }
+
+  (left, right) = rounded_both_ways(leg.span, leg.start.x, leg.end.x, meter)
+  (top, bottom) = rounded_both_ways(leg.span, leg.start.y, leg.end.y, meter)
+  Area { left, top, right, bottom }
+}
+
+// A coordinate goes evenly from `start` to `end` along `span`. Returns its value at the middle of
+// a meter, rounded down and up.
+fn rounded_both_ways(span: Span, start: Int, end: Int, meter: Int) -> (Int, Int) {
+  proved require span.from < span.to and (end - start).abs() <= span.to - span.from
+  spec exact = start * (2 * (span.to - span.from)) + (end - start) * (2 * (meter - span.from) + 1)
+  claim every edge: Int {
+    (edge <= result.0) == (edge * (2 * (span.to - span.from)) <= exact)
+      and (result.1 <= edge) == (exact <= edge * (2 * (span.to - span.from)))
+  }
+
+  claim every value: Int {
+    if is_about(value, span, start, end, meter) or is_about(value, span, start, end, meter + 1) {
+      result.1 - 2 <= value <= result.0 + 2
+    }
+  }
+
+  (halves, moved) = (2 * span.length(), (end - start) * (2 * (meter - span.from) + 1))
+  (start + moved.floor_div(halves), start + moved.ceil_div(halves))
 }
 
 // The ends of a span, and every bend between them.

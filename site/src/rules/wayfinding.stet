@@ -36,9 +36,7 @@ pub spec fn is_right(
   (frame, next) = (opening.spread.frame(format), next_meter(crossing, note.direction))
   leaves(trail, frame, crossing, note.direction)
     and is_reached_at(trail, crossing, note.point)
-    and (every edge: Edge {
-      depth(frame, note.edge, note.point) <= depth(frame, edge, note.point)
-    })
+    and is_beyond(trail, next, frame, note.edge)
     and note.side == opening.spread.side_of(note.point)
     and note.has_gap != (any run in runs { run.span.from <= next < run.span.to })
     and any run in runs {
@@ -66,6 +64,20 @@ pub spec fn leaves(trail: Trail, frame: Area, crossing: Int, direction: Directio
     is_in_before and not is_in_after
   } else {
     is_in_after and not is_in_before
+  }
+}
+
+// The meter is past this edge of the frame, so any area that has it sticks out through that edge.
+pub spec fn is_beyond(trail: Trail, meter: Int, frame: Area, edge: Edge) -> Bool {
+  every area: Area {
+    if is_inside(trail, meter, area) {
+      match edge {
+        :north => area.top < frame.top
+        :east => area.right > frame.right
+        :south => area.bottom > frame.bottom
+        :west => area.left < frame.left
+      }
+    }
   }
 }
 
