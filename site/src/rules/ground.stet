@@ -21,6 +21,15 @@ pub fn Point.distance_to(self, other: Point) -> Size {
 // The smallest area that has `margin` to spare on every side of the points.
 pub fn Area.around(points: [Point], margin: Int) -> Area {
   require not points.is_empty()
+  claim every point in points {
+    result.left + margin <= point.x <= result.right - margin
+      and result.top + margin <= point.y <= result.bottom - margin
+  }
+
+  claim any point in points { point.x == result.left + margin }
+  claim any point in points { point.y == result.top + margin }
+  claim any point in points { point.x == result.right - margin }
+  claim any point in points { point.y == result.bottom - margin }
 
   var low = points[0], high = points[0]
   for point in points {
@@ -51,11 +60,21 @@ pub fn Area.has(self, point: Point) -> Bool {
 }
 
 pub fn Area.contains(self, other: Area) -> Bool {
+  claim if other.left <= other.right and other.top <= other.bottom {
+    result == (@has(Point(other.left, other.top)) and @has(Point(other.right, other.bottom)))
+  }
+
   @left <= other.left and other.right <= @right and @top <= other.top and other.bottom <= @bottom
 }
 
 // Two areas that only share an edge don't overlap.
 pub fn Area.overlaps(self, other: Area) -> Bool {
+  claim if every area in [self, other] { area.left < area.right and area.top < area.bottom } {
+    result
+      == (max(@left, other.left) < min(@right, other.right)
+        and max(@top, other.top) < min(@bottom, other.bottom))
+  }
+
   @left < other.right and other.left < @right and @top < other.bottom and other.top < @bottom
 }
 

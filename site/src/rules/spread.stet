@@ -58,12 +58,32 @@ pub fn Spread.frame(self, format: Format) -> Area {
   @band(format.scale, -page_width_mm, page_width_mm)
 }
 
+// How far east of an upright spread's fold a point is, or how far south of a sideways one's.
+spec fn past_fold(spread: Spread, point: Point) -> Int {
+  match spread.orientation {
+    :upright => point.x - spread.center.x
+    :sideways => point.y - spread.center.y
+  }
+}
+
+spec fn meters_lost(format: Format) -> Int { format.binding.lost_mm * format.scale }
+
 pub fn Spread.strip(self, format: Format) -> Area {
+  claim every point: Point {
+    result.has(point)
+      == (@frame(format).has(point) and past_fold(self, point).abs() <= meters_lost(format))
+  }
+
   @band(format.scale, -format.binding.lost_mm, format.binding.lost_mm)
 }
 
 // The part of one page that can be read.
 pub fn Spread.page(self, format: Format, side: Side) -> Area {
+  claim every point: Point {
+    from_fold = if side == :first { -past_fold(self, point) } else { past_fold(self, point) }
+    result.has(point) == (@frame(format).has(point) and from_fold >= meters_lost(format))
+  }
+
   match side {
     :first => @band(format.scale, -page_width_mm, -format.binding.lost_mm)
     :second => @band(format.scale, format.binding.lost_mm, page_width_mm)
@@ -72,6 +92,7 @@ pub fn Spread.page(self, format: Format, side: Side) -> Area {
 
 // A point that's exactly on the fold belongs to the first page.
 pub fn Spread.side_of(self, point: Point) -> Side {
+  claim (result == :first) == (past_fold(self, point) <= 0)
   claim every format: Format {
     if @shows(format, point) { @page(format, result).has(point) }
   }
@@ -82,13 +103,7 @@ pub fn Spread.side_of(self, point: Point) -> Side {
 
 // The very edge of the strip can still be read.
 pub spec fn is_swallowed(spread: Spread, format: Format, point: Point) -> Bool {
-  from_fold = match spread.orientation {
-    :upright => point.x - spread.center.x
-    :sideways => point.y - spread.center.y
-  }
-
-  lost = format.binding.lost_mm * format.scale
-  -lost < from_fold < lost
+  past_fold(spread, point).abs() < meters_lost(format)
 }
 
 pub fn Spread.shows(self, format: Format, point: Point) -> Bool {
