@@ -3,6 +3,7 @@ import ./continuations { Continuation, Edge }
 import ./findings { Place }
 import ./ground { Area, Point }
 import ./spread { Format, Side, Spread }
+import ./wayfinding { depth }
 
 // `is_on_right` is the side of the trail that suits it, as seen by someone who's leaving the frame.
 pub data Arrow { note: Continuation, is_on_right: Bool }
@@ -26,6 +27,8 @@ pub const folio_height = 19
 pub data Leaf { spread: Spread, format: Format, medium: Medium }
 
 fn Leaf.meters(self, dots: Int) -> Int {
+  claim 0 <= 1000 * result - dots * @medium.dot_microns * @format.scale < 1000
+
   (dots * @medium.dot_microns * @format.scale).ceil_div(1000)
 }
 
@@ -53,6 +56,13 @@ fn Leaf.under_folio(self, side: Side) -> Area {
 
 // The marks that are drawn on this proof. Those of the `lost` places have a ring around them.
 pub fn Leaf.marks(self, places: [Place], lost: [Place]) -> List<Area> {
+  spec drawn = places.filter(place => @spread.frame(@format).has(place.point))
+  claim result.size == drawn.size
+  claim every i, place in drawn {
+    radius = if lost.has(place) { @meters(ring_radius) } else { @meters(mark_radius) }
+    every edge: Edge { depth(result[i], edge, place.point) == radius }
+  }
+
   places.filter(place => @spread.frame(@format).has(place.point)).map(place => {
     Area.around([place.point], @meters(if lost.has(place) { ring_radius } else { mark_radius }))
   })
@@ -61,6 +71,13 @@ pub fn Leaf.marks(self, places: [Place], lost: [Place]) -> List<Area> {
 // Returns the tip of each arrow. Each keeps clear of the marks, and of the arrows before it.
 pub fn Leaf.place(self, arrows: [Arrow], marks: [Area]) -> List<Point> {
   claim result.size == arrows.size
+
+  // Each is on its crossing's edge, with its tip outward.
+  claim every i, arrow in arrows {
+    edge = arrow.note.edge
+    depth(@spread.page(@format, arrow.note.side), edge, result[i]) == 0
+      and depth(@under_arrow(result[i], edge), edge, result[i]) == 0
+  }
 
   // However crowded it is, no arrow is in the binding strip, off its page or under a page number.
   claim every i, arrow in arrows {
@@ -71,8 +88,27 @@ pub fn Leaf.place(self, arrows: [Arrow], marks: [Area]) -> List<Point> {
       and not under.overlaps(@under_folio(:second))
   }
 
+  claim every i, arrow in arrows {
+    is_best_position(
+      self,
+      arrow,
+      arrow.note.edge.position_of(result[i]),
+      marks + under_arrows(self, arrows, result[..i]),
+    )
+  }
+
   var tips = List<Point>(), taken: List<Area> = marks
-  for arrow in arrows {
+  for done, arrow in arrows {
+    invariant tips.size == done and taken == marks + under_arrows(self, arrows, tips)
+    invariant every i in 0..done {
+      is_best_position(
+        self,
+        arrows[i],
+        arrows[i].note.edge.position_of(tips[i]),
+        marks + under_arrows(self, arrows, tips[..i]),
+      )
+    }
+
     tip = @tip_at(arrow.note, @position_for(arrow, taken))
     tips.push(tip)
     taken.push(@under_arrow(tip, arrow.note.edge))
@@ -81,18 +117,40 @@ pub fn Leaf.place(self, arrows: [Arrow], marks: [Area]) -> List<Point> {
   tips
 }
 
+// The ground under the first few arrows, given their tips.
+spec fn under_arrows(leaf: Leaf, arrows: [Arrow], tips: [Point]) -> [Area] {
+  last = tips.size - 1
+  arrow = arrows.get(last) else return []
+  under_arrows(leaf, arrows, tips[..last]) + [leaf.under_arrow(tips[last], arrow.note.edge)]
+}
+
+// It overlaps what's taken only if there's no room anywhere on its edge, and otherwise slides no
+// further than it needs to.
+spec fn is_best_position(leaf: Leaf, arrow: Arrow, chosen: Int, taken: [Area]) -> Bool {
+  opaque
+  (ends, starts) = (leaf.ends(arrow.note), leaf.starts(arrow))
+  every position in ends.0..=ends.1 {
+    if is_clear(leaf, arrow.note, position, taken) {
+      is_clear(leaf, arrow.note, chosen, taken)
+        and slide_to(chosen, starts) <= slide_to(position, starts)
+    }
+  }
+}
+
+spec fn is_clear(leaf: Leaf, note: Continuation, position: Int, taken: [Area]) -> Bool {
+  under = leaf.under_arrow(leaf.tip_at(note, position), note.edge)
+  leaf.spread.page(leaf.format, note.side).contains(under)
+    and not under.overlaps(leaf.under_folio(note.side))
+    and every area in taken { not under.overlaps(area) }
+}
+
 fn Leaf.position_for(self, arrow: Arrow, taken: [Area]) -> Int {
   spec ends = @ends(arrow.note)
   claim @has_room(arrow.note, result, [])
+  claim is_best_position(self, arrow, result, taken)
 
-  // It overlaps what's taken only if there's no room anywhere on its edge, and otherwise slides no
-  // further than it needs to.
-  claim every position in ends.0..=ends.1 {
-    if @has_room(arrow.note, position, taken) {
-      @has_room(arrow.note, result, taken)
-        and slide_to(result, @starts(arrow)) <= slide_to(position, @starts(arrow))
-    }
-  }
+  // Where there's room on the side of the trail that suits it, it goes there.
+  claim if @has_room(arrow.note, @starts(arrow).0, taken) { result == @starts(arrow).0 }
 
   // This is why the second search can't fail.
   prove @has_room(arrow.note, (ends.0 + ends.1) / 2, [])
@@ -106,6 +164,7 @@ fn Leaf.position_for(self, arrow: Arrow, taken: [Area]) -> Int {
 fn Leaf.nearest_room(self, arrow: Arrow, taken: [Area]) -> Int? {
   spec ends = @ends(arrow.note)
   claim if result is some(found) { @has_room(arrow.note, found, taken) }
+  claim if @has_room(arrow.note, @starts(arrow).0, taken) { result == @starts(arrow).0 }
   claim every position in ends.0..=ends.1 {
     if @has_room(arrow.note, position, taken) {
       result is some(found)
@@ -133,6 +192,11 @@ spec fn slide_to(position: Int, starts: (Int, Int)) -> Int {
 }
 
 fn Leaf.has_room(self, note: Continuation, position: Int, taken: [Area]) -> Bool {
+  claim result == is_clear(self, note, position, taken)
+
+  // So a search between the ends misses no room.
+  claim if result { @ends(note).0 <= position <= @ends(note).1 }
+
   under = @under_arrow(@tip_at(note, position), note.edge)
   @spread.page(@format, note.side).contains(under)
     and not under.overlaps(@under_folio(note.side))
@@ -141,6 +205,15 @@ fn Leaf.has_room(self, note: Continuation, position: Int, taken: [Area]) -> Bool
 
 // The positions on each side of the trail, with the one that suits the arrow first.
 fn Leaf.starts(self, arrow: Arrow) -> (Int, Int) {
+  spec aside = if arrow.is_on_right { @meters(beside_trail) } else { -@meters(beside_trail) }
+  spec point = arrow.note.point
+  claim result == match arrow.note.edge {
+    :north => (point.x + aside, point.x - aside)
+    :east => (point.y + aside, point.y - aside)
+    :south => (point.x - aside, point.x + aside)
+    :west => (point.y - aside, point.y + aside)
+  }
+
   crossing = arrow.note.edge.position_of(arrow.note.point)
   (before, after) = (crossing - @meters(beside_trail), crossing + @meters(beside_trail))
   is_right_after = arrow.note.edge is :north | :east
