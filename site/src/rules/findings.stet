@@ -33,7 +33,7 @@ spec fn prints(spread: Spread, format: Format, trail: Trail, meter: Int) -> Bool
     or is_inside(trail, meter, spread.page(format, :second))
 }
 
-spec fn is_printed(layout: Layout, trail: Trail, meter: Int) -> Bool {
+pub spec fn is_printed(layout: Layout, trail: Trail, meter: Int) -> Bool {
   any spread in layout.spreads { prints(spread, layout.format, trail, meter) }
 }
 

@@ -1,10 +1,11 @@
 // Adds spreads to a layout until nothing is lost. It's a beam search along the trail, so it finds a
 // short book, but not always the shortest.
 import ./coverage { Span }
-import ./findings { Route, standing, trail_coverage }
+import ./findings { Route, is_printed, standing, trail_coverage }
 import ./ground { Area, Point, nearest_on_sheet, sheet }
 import ./layout { Layout, differs_only_in_spreads }
-import ./spread { Format, Orientation, Spread, page_height_mm, page_width_mm }
+import ./spread { Format, Orientation, Scale, Spread, page_height_mm, page_width_mm }
+import ./trail { Trail, is_inside, is_inside_larger }
 
 // How many unfinished books are kept after each spread.
 const beam_width = 10
@@ -34,8 +35,49 @@ pub fn fill_gaps(edit layout: Layout, route: Route) {
   claim layout.spreads.size >= old layout.spreads.size
   claim every i, was in old layout.spreads { layout.spreads[i] == was }
 
-  for spread in cover(targets(layout, route), layout.format) {
-    layout.add(spread.center, spread.orientation)
+  // Nothing is left red.
+  claim every meter in 0..route.trail.length { is_printed(layout, route.trail, meter) }
+  claim every place in route.places { is_shown(layout, place.point) }
+
+  lost = targets(layout, route)
+  add_all(edit layout, cover(lost, layout.format))
+
+  prove every target in lost { is_on_a_page(target.area, layout.spreads, layout.format) }
+  prove every target in lost {
+    every meter in 0..route.trail.length {
+      if is_inside(route.trail, meter, target.area) { is_printed(layout, route.trail, meter) }
+    }
+  } by {
+    prints_all_of(layout, route.trail, target.area)
+  }
+}
+
+fn add_all(edit layout: Layout, spreads: [Spread]) {
+  claim differs_only_in_spreads(layout, old layout)
+  claim layout.spreads.size == old layout.spreads.size + spreads.size
+  claim every i, was in old layout.spreads { layout.spreads[i] == was }
+  claim every i, spread in spreads {
+    added = layout.spreads[old layout.spreads.size + i]
+    added.center == spread.center and added.orientation == spread.orientation
+  }
+
+  for spread in spreads { layout.add(spread.center, spread.orientation) }
+}
+
+proof fn prints_all_of(layout: Layout, trail: Trail, area: Area) {
+  require is_on_a_page(area, layout.spreads, layout.format)
+  claim every meter in 0..trail.length {
+    if is_inside(trail, meter, area) { is_printed(layout, trail, meter) }
+  }
+
+  if layout.spreads.first_where(spread => spread.page(layout.format, :first).contains(area))
+      is some(spread) {
+    is_inside_larger(trail, area, spread.page(layout.format, :first))
+  }
+
+  if layout.spreads.first_where(spread => spread.page(layout.format, :second).contains(area))
+      is some(spread) {
+    is_inside_larger(trail, area, spread.page(layout.format, :second))
   }
 }
 
@@ -54,17 +96,45 @@ pub fn add_one(edit layout: Layout, route: Route) -> Int {
   layout.add(best.center, best.orientation)
 }
 
+spec fn is_shown(layout: Layout, point: Point) -> Bool {
+  any spread in layout.spreads { spread.shows(layout.format, point) }
+}
+
+spec fn is_on_a_page(area: Area, spreads: [Spread], format: Format) -> Bool {
+  any spread in spreads {
+    spread.page(format, :first).contains(area) or spread.page(format, :second).contains(area)
+  }
+}
+
+spec fn is_targeted(targets: [Target], trail: Trail, meter: Int) -> Bool {
+  any target in targets { is_inside(trail, meter, target.area) }
+}
+
 fn targets(layout: Layout, route: Route) -> List<Target> {
+  claim every meter in 0..route.trail.length {
+    is_printed(layout, route.trail, meter) or is_targeted(result, route.trail, meter)
+  }
+
+  claim every place in route.places {
+    is_shown(layout, place.point) or any target in result { target.area.has(place.point) }
+  }
+
   scale = layout.format.scale
   var found = List<Target>()
-  for gap in trail_coverage(layout, route.trail).gaps {
-    for distance in gap.from..gap.to by piece_length {
-      points = route.trail.points_along(gap.shared_with(Span(distance, distance + piece_length)))
-      found.push(Target { area: Area.around(points, trail_margin_mm * scale), distance })
+  gaps = trail_coverage(layout, route.trail).gaps
+  for done, gap in gaps {
+    invariant every earlier in gaps[..done] {
+      every meter in earlier.from..earlier.to { is_targeted(found, route.trail, meter) }
     }
+
+    found.extend(targets_along(gap, route.trail, scale))
   }
 
   for place in route.places {
+    invariant every meter in 0..route.trail.length {
+      is_printed(layout, route.trail, meter) or is_targeted(found, route.trail, meter)
+    }
+
     if standing(layout, place.point) == :covered { continue }
     found.push(Target {
       area: Area.around([place.point], place_margin_mm * scale),
@@ -75,9 +145,34 @@ fn targets(layout: Layout, route: Route) -> List<Target> {
   found.sorted_by(target => target.distance)
 }
 
+fn targets_along(gap: Span, trail: Trail, scale: Scale) -> List<Target> {
+  claim every meter in gap.from..gap.to { is_targeted(result, trail, meter) }
+
+  var found = List<Target>(), distance = gap.from
+  while distance < gap.to {
+    invariant every meter in gap.from..distance { is_targeted(found, trail, meter) }
+
+    piece = Span(distance, min(distance + piece_length, gap.to))
+    area = Area.around(trail.points_along(piece), trail_margin_mm * scale)
+    prove every meter in piece.from..piece.to { is_inside(trail, meter, area) }
+    found.push(Target { area, distance })
+    distance = piece.to
+  }
+
+  found
+}
+
 fn cover(targets: List<Target>, format: Format) -> List<Spread> {
+  claim every target in targets { is_on_a_page(target.area, result, format) }
+
   var drafts: List<Draft> = [Draft { spreads: [], targets }]
   loop {
+    invariant every draft in drafts {
+      every target in targets {
+        draft.targets.has(target) or is_on_a_page(target.area, draft.spreads, format)
+      }
+    }
+
     if drafts.first_where(draft => draft.targets.is_empty()) is some(done) { return done.spreads }
 
     var steps = List<Step>()

@@ -139,11 +139,13 @@ fn past(span: Span, start: Int, end: Int, edge: Int) -> Span {
 // The point is less than a meter, each way, from where a walker is at `distance`.
 pub spec fn is_reached_at(trail: Trail, distance: Int, point: Point) -> Bool {
   every leg in trail.legs {
-    if leg.span.from <= distance <= leg.span.to {
-      is_about(point.x, leg.span, leg.start.x, leg.end.x, distance)
-        and is_about(point.y, leg.span, leg.start.y, leg.end.y, distance)
-    }
+    if leg.span.from <= distance <= leg.span.to { is_on_leg(leg, distance, point) }
   }
+}
+
+spec fn is_on_leg(leg: Leg, distance: Int, point: Point) -> Bool {
+  is_about(point.x, leg.span, leg.start.x, leg.end.x, distance)
+    and is_about(point.y, leg.span, leg.start.y, leg.end.y, distance)
 }
 
 // The same, for one coordinate that goes evenly from `start` to `end` along `span`.
@@ -211,6 +213,59 @@ fn rounded_both_ways(span: Span, start: Int, end: Int, meter: Int) -> (Int, Int)
 
 // The ends of a span, and every bend between them.
 pub fn Trail.points_along(self, span: Span) -> List<Point> {
+  // An area that has them all, with a meter to spare, has the whole span.
+  claim every area: Area {
+    if every point in result { is_well_inside(point, area) } {
+      every meter in span.from..span.to { is_inside(self, meter, area) }
+    }
+  }
+
   bends = @legs.filter(leg => span.from < leg.span.to < span.to).map(leg => leg.end)
-  [@point_at(span.from)] + bends + [@point_at(span.to)]
+  points = [@point_at(span.from)] + bends + [@point_at(span.to)]
+
+  prove every leg in @legs {
+    if span.from < leg.span.to < span.to { points.has(leg.end) }
+  }
+
+  prove every i, leg in @legs {
+    if span.from < leg.span.from < span.to {
+      i > 0 and points.has(@legs[i - 1].end) and points.has(leg.start)
+    }
+  }
+
+  prove every area: Area {
+    if every point in points { is_well_inside(point, area) } {
+      every meter in span.from..span.to { is_inside(self, meter, area) }
+    }
+  } by {
+    prove every leg in @legs {
+      if span.from < leg.span.to and leg.span.from < span.to {
+        every meter in max(span.from, leg.span.from)..min(span.to, leg.span.to) {
+          is_leg_inside(leg, meter, area)
+        }
+      }
+    } by {
+      stays_between(
+        leg,
+        span.shared_with(leg.span),
+        if span.from < leg.span.from { leg.start } else { points[0] },
+        if leg.span.to < span.to { leg.end } else { points[points.size - 1] },
+        area,
+      )
+    }
+  }
+
+  points
+}
+
+pub spec fn is_well_inside(point: Point, area: Area) -> Bool {
+  area.left < point.x < area.right and area.top < point.y < area.bottom
+}
+
+// A leg is straight, so an area that has both ends of a part of it has all of that part.
+proof fn stays_between(leg: Leg, part: Span, first: Point, last: Point, area: Area) {
+  require leg.span.from <= part.from and part.to <= leg.span.to
+  require is_on_leg(leg, part.from, first) and is_well_inside(first, area)
+  require is_on_leg(leg, part.to, last) and is_well_inside(last, area)
+  claim every meter in part.from..part.to { is_leg_inside(leg, meter, area) }
 }
