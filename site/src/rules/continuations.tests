@@ -1,4 +1,7 @@
+import ../land/marram_way { route }
+import ./findings { standing, trail_coverage }
 import ./layout { Layout }
+import ./model
 import ./samples { laid, straight }
 import ./spread { Orientation }
 
@@ -105,4 +108,60 @@ test "a crossing within a meter of a corner is on the edge that the trail goes t
   y = each(6480, 3521)
   expect notes(laid([(2000, y, :upright), (6200, y, :upright)]), eastward)
     == ["east onward to 4", "west back to 3"]
+}
+
+// Mistakes hide at the lines on a spread, so the trail passes within two meters of where two meet.
+type Across = first_edge | first_lip | fold | second_lip | second_edge
+type Nudge = Int where -2 <= it <= 2
+
+data Placing {
+  along_trail: u8,
+  across: Across,
+  is_at_top: Bool,
+  nudge: (Nudge, Nudge),
+  orientation: Orientation,
+}
+
+type Placings = List<Placing> where it.size <= 6
+
+fn placed(format: Format, start: u8, placings: [Placing]) -> Layout {
+  var layout = Layout(format, 24)
+  for placing in placings {
+    lost = format.binding.lost_mm
+    across = [-105, -lost, 0, lost, 105][Int(placing.across)] * format.scale + placing.nudge.0
+    along = (if placing.is_at_top { -74 } else { 74 }) * format.scale + placing.nudge.1
+    (east, south) = if placing.orientation == :upright { (across, along) } else { (along, across) }
+    point = route.trail.point_at(173 * Int(start) + 40 * Int(placing.along_trail))
+    layout.add(point.shifted(-east, -south), placing.orientation)
+  }
+
+  layout
+}
+
+test "the order, the losses and the notes agree with a walk" (
+  format: Format,
+  start: u8,
+  placings: Placings,
+) {
+  set_time_limit(120s)
+  layout = placed(format, start, placings)
+  (walked, openings) = (model.atlas(layout.spreads, format), book.bind(layout, route.trail))
+  expect openings.map(opening => opening.spread) == walked.spreads
+  expect trail_coverage(layout, route.trail).gaps == walked.gaps
+  for place in route.places {
+    expect (standing(layout, place.point) != :covered) == walked.lost.has(place.name)
+  }
+
+  all_runs = runs(openings, format, route.trail)
+  for i, opening in openings {
+    found = around(opening, all_runs, format, route.trail).map(note => model.Note {
+      point: note.point,
+      edge: note.edge,
+      is_past_fold: note.side == :second,
+      page: note.page,
+      is_red: note.has_gap,
+    })
+
+    expect found == walked.notes[i]
+  }
 }

@@ -1,0 +1,157 @@
+// A slow, plain version of README.md's rules, which walks the Marram Way a meter at a time in
+// floats. Of the real rules it uses only the trail's legs, and `point_at` for where an arrow is.
+import ../land/marram_way { route }
+import ./continuations { Edge }
+import ./coverage { Span }
+import ./ground { Point }
+import ./spread { Binding, Format, Spread }
+
+pub data Note { point: Point, edge: Edge, is_past_fold: Bool, page: Int, is_red: Bool }
+
+// `spreads` are in walking order, and `notes` has a list for each.
+pub data Atlas {
+  spreads: List<Spread>,
+  gaps: List<Span>,
+  lost: List<Text>,
+  notes: List<List<Note>>,
+}
+
+// Where a spot is, as one spread sees it. Its pages are 0 and 1.
+type Whereabouts = beyond(Edge) | in_strip | on_page(Int)
+
+table half_strip_mm(binding: Binding) -> Int {
+  :sewn  => 3
+  :glued => 6
+  :wire  => 10
+}
+
+fn whereabouts(spread: Spread, format: Format, x: F64, y: F64) -> Whereabouts {
+  (east, south) = (x - F64(spread.center.x), y - F64(spread.center.y))
+  (long, short) = (F64(105 * format.scale), F64(74 * format.scale))
+  (wide, tall, across) = if spread.orientation == :upright {
+    (long, short, east)
+  } else {
+    (short, long, south)
+  }
+
+  if south.abs() > tall {
+    return :beyond(if south < 0.0 { :north } else { :south })
+  }
+
+  if east.abs() > wide {
+    return :beyond(if east < 0.0 { :west } else { :east })
+  }
+
+  if across.abs() < F64(half_strip_mm(format.binding) * format.scale) { return :in_strip }
+  :on_page(if across < 0.0 { 0 } else { 1 })
+}
+
+// Where each meter of the trail is.
+fn walk(spread: Spread, format: Format) -> List<Whereabouts> {
+  var seen = List<Whereabouts>()
+  for leg in route.trail.legs {
+    length = leg.span.to - leg.span.from
+    for meter in 0..length {
+      x = F64(leg.start.x) + F64(leg.end.x - leg.start.x) * (F64(meter) + 0.5) / F64(length)
+      y = F64(leg.start.y) + F64(leg.end.y - leg.start.y) * (F64(meter) + 0.5) / F64(length)
+      seen.push(whereabouts(spread, format, x, y))
+    }
+  }
+
+  seen
+}
+
+fn stretches(has: fn(Int) -> Bool) -> List<Span> {
+  var found = List<Span>(), from = 0
+  for meter in 0..=route.trail.length {
+    if meter < route.trail.length and has(meter) { continue }
+    if from < meter { found.push(Span { from, to: meter }) }
+    from = meter + 1
+  }
+
+  found
+}
+
+fn numbered_by(seen: [Whereabouts]) -> (Int, Int) {
+  visits = stretches(meter => seen[meter] is not :beyond(_))
+  longest = visits.map(visit => visit.to - visit.from).max() else return (Int.max_value(), 0)
+  first = visits.filter(visit => 3 * (visit.to - visit.from) >= longest)[0]
+  (first.from, first.to)
+}
+
+// Walks from meter `start` until some pages have the trail. Returns the one that keeps it longest,
+// and whether any trail was missing first.
+fn page_ahead(walks: [List<Whereabouts>], start: Int, step: Int) -> (Int, Bool)? {
+  var meter = start
+  while 0 <= meter < route.trail.length {
+    var pages = List<(Int, Int)>()
+    for i, seen in walks {
+      :on_page(side) = seen[meter] else continue
+      var kept = 0
+      while seen.get(meter + kept * step) == seen[meter] { kept += 1 }
+
+      pages.push((-kept, 2 + 2 * i + side))
+    }
+
+    if pages.min() is some((_, page)) { return (page, meter != start) }
+    meter += step
+  }
+
+  none
+}
+
+fn notes_of(index: Int, spread: Spread, walks: [List<Whereabouts>], scale: Int) -> List<Note> {
+  var notes = List<Note>()
+  for meter in 1..route.trail.length {
+    (edge, start, step) = match (walks[index][meter - 1], walks[index][meter]) {
+      (:beyond(_), :beyond(_)) => continue
+      (_, :beyond(edge)) => (edge, meter, 1)
+      (:beyond(edge), _) => (edge, meter - 1, -1)
+      else => continue
+    }
+
+    (page, is_red) = page_ahead(walks, start, step) else continue
+    if page / 2 == index + 1 { continue }
+
+    point = route.trail.point_at(meter)
+    is_past_fold = if spread.orientation == :upright {
+      point.x > spread.center.x
+    } else {
+      point.y > spread.center.y
+    }
+
+    is_repeat = notes.any(note => {
+      apart = if edge is :north | :south { note.point.x - point.x } else { note.point.y - point.y }
+      apart.abs() <= 20 * scale
+        and note == Note { point: note.point, edge, is_past_fold, page, is_red }
+    })
+
+    if not is_repeat { notes.push(Note { point, edge, is_past_fold, page, is_red }) }
+  }
+
+  notes
+}
+
+pub fn atlas(laid: [Spread], format: Format) -> Atlas {
+  in_order = laid
+    .map(spread => {
+      seen = walk(spread, format)
+      (numbered_by(seen), spread, seen)
+    })
+    .sorted_by(it => it.0)
+
+  (spreads, walks) = (in_order.map(it => it.1), in_order.map(it => it.2))
+  lost = route.places.filter(
+    place => spreads.all(
+      spread => whereabouts(spread, format, F64(place.point.x), F64(place.point.y))
+        is not :on_page(_)
+    )
+  )
+
+  Atlas {
+    spreads,
+    gaps: stretches(meter => walks.all(seen => seen[meter] is not :on_page(_))),
+    lost: lost.map(place => place.name),
+    notes: List.filled_by(spreads.size, i => notes_of(i, spreads[i], walks, format.scale)),
+  }
+}
