@@ -8,6 +8,7 @@ import ../rules/continuations { Edge }
 import ../rules/ground { Area, Point }
 import ../rules/layout { Layout }
 import ../rules/planner
+import ../rules/samples { laid }
 import ../rules/spread { Binding, Format, Orientation, Scale, closest_scale, widest_scale }
 
 with test_tabs
@@ -195,6 +196,13 @@ fn expect_well_placed(layout: Layout) {
   tab.resize(1280, 800)
   tab.set_printing(true)
   expect misplaced(tab, layout) == []
+}
+
+test "an arrow is clear of the ring around a lost place" {
+  set_time_limit(120s)
+
+  // Kittering is in both bindings, and 5 m inside the second frame's top edge.
+  expect_well_placed(laid([(5000, 6200, :upright), (5000, 9050, :upright)]))
 }
 
 test "every arrow can be read, in every fresh book" {

@@ -60,3 +60,15 @@ test "the chart's line is at the pages allowed, and only taller bars are gray" {
   expect tab.count(css(".current.too-many")) == 1
   expect tab.is_visible("Gaps, and 2 pages over") and figures(tab)[5] == "Pages 20 of 18"
 }
+
+test "each bar has its own scale's cost in this binding, and a click goes to that scale" {
+  tab = open_with([])
+  tab.type("Binding", "Wire, 20 mm")
+  for scale in 15..=40 {
+    bar = css(".bar:nth-of-type({scale - 14})")
+    expect tab.name_of(bar) == "{pages_needed(Format { scale, binding: :wire })} pages"
+  }
+
+  tab.click(css(".bar:nth-of-type(19)"))
+  expect tab.is_visible("Scale 1:33,000")
+}

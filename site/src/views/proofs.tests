@@ -1,5 +1,7 @@
-import test_tabs { css }
+import test_tabs { BrowserTab, css, open_tab }
 import ../editor { open_with, rectangle, selected_pages }
+import ../land/first_draft { first_draft }
+import ../rules/model
 
 with test_tabs
 
@@ -25,6 +27,35 @@ test "the proofs are in walking order, and each leads back to its frame" {
   expect tab.texts(css("figure .contents")) == ["Port Ansel, Wreckers’ Stile", "Kittering"]
   tab.click("Find pages 4–5 on the map")
   expect selected_pages(tab) == "Pages 4–5, upright" and tab.is_focused(css("#spread-1"))
+}
+
+// `index` is the proof's place in the first draft.
+fn expect_proof(tab: BrowserTab, proof: Str, walked: model.Atlas, index: Int) {
+  frame = walked.spreads[index].frame(first_draft().format)
+  names = route.places.filter(place => frame.has(place.point)).map(place => place.name)
+  expect tab.attribute(css("{proof} use"), "href") == "#landscape"
+  expect tab.texts(css("{proof} .place")) == names
+  expect tab.texts(css("{proof} .lost")) == names.filter(name => walked.lost.has(name))
+  expect tab.count(css("{proof} .gap")) == walked.gaps.size
+
+  notes = walked.notes[index]
+  expect tab.texts(css("{proof} .continuation")) == notes.map(note => "{note.page}")
+  expect tab.texts(css("{proof} .over-gap"))
+    == notes.filter(note => note.is_red).map(note => "{note.page}")
+}
+
+test "each proof, large or small, has its places and arrows, and is red where the map is" {
+  set_time_limit(120s)
+  walked = model.atlas(first_draft().spreads, first_draft().format)
+  expect walked.notes.any(notes => notes.any(note => note.is_red))
+
+  tab = open_tab("/")
+  tab.click("Proofs")
+  for index in 0..walked.spreads.size {
+    tab.press("n")
+    expect_proof(tab, "figure:nth-of-type({index + 1}) .proof", walked, index)
+    expect_proof(tab, ".selection .proof", walked, index)
+  }
 }
 
 test "an empty book has no proofs" {

@@ -1,5 +1,7 @@
 import test_tabs { BrowserTab, css, open_tab, role, wait }
 import ../editor { figures, open_with }
+import ../land/first_draft { first_draft }
+import ../rules/model
 import ../rules/samples { meters_missing }
 import ../rules/spread { Orientation }
 
@@ -48,6 +50,20 @@ test "the list says whose binding a place is in" {
   expect tab.texts(css(".faults li", showing: "binding")) == ["Kittering in the binding of 4–5"]
   expect tab.count(css(".faults li"), showing: "on no spread") == 13
   expect figures(tab)[3..] == ["Places 2 of 16", "Spreads 2", "Pages 4 of 24"]
+}
+
+test "places and gaps are listed together, in walking order" {
+  // A lost place is on the trail, so it's in a gap, and comes straight after that.
+  walked = model.atlas(first_draft().spreads, first_draft().format)
+  var titles = List<Text>()
+  for gap in walked.gaps {
+    titles.push("{gap.length().with_commas()} m of trail")
+    for place in route.places {
+      if gap.has(place.distance) { titles.push(place.name) }
+    }
+  }
+
+  expect open_tab("/").texts(css(".faults strong")) == titles
 }
 
 test "choosing a fault zooms in on it, from either view" {

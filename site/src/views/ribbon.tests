@@ -1,6 +1,7 @@
 import test_tabs { BrowserTab, css }
 import ../editor { open_with, selected_pages }
-import ../rules/samples { meters_missing }
+import ../rules/model
+import ../rules/samples { laid, meters_missing }
 import ../rules/spread { Orientation }
 
 with test_tabs
@@ -24,6 +25,16 @@ test "the ribbon's pages and gaps are as long as they are on the ground" {
   expect meters_drawn(tab, ".missing").is_near(missing, 20.0)
   expect meters_drawn(tab, ".run").is_near(54_550.0 - missing, 20.0)
   expect tab.count(css(".stop.lost")) == 12
+}
+
+test "each gap is as far along the ribbon as it is along the trail" {
+  (tab, layout) = (open_with(far_apart), laid(far_apart))
+  gaps = model.atlas(layout.spreads, layout.format).gaps
+  (line, drawn) = (tab.bounding_box(css(".ribbon .line")), tab.bounding_boxes(css(".missing")))
+  expect drawn.size == gaps.size
+  for i, gap in gaps {
+    expect (54_550.0 * (drawn[i].x - line.x) / line.width).is_near(F64(gap.from), 20.0)
+  }
 }
 
 test "a page lies over the places that it has, and a click selects its spread" {
