@@ -1,5 +1,7 @@
+import json
 import test_tabs { css, open_tab, role }
 import ./editor { center_of, is_near, tracing, open_with, rectangle, selected_pages, start_drag }
+import ./rules/samples { laid }
 
 with test_tabs
 
@@ -60,6 +62,23 @@ test "a run of nudges is one step to undo, and one after an undo is another" {
   expect center_of(tab, 1) == (5040, 7000)
 }
 
+test "nudges to two spreads are two steps to undo, and a new change leaves nothing to redo" {
+  tab = open_with([(5000, 7000, :upright), (12_000, 7000, :upright)])
+  for key in ["n", "right", "n", "right", "ctrl+z"] { tab.press(key) }
+
+  expect (center_of(tab, 1), center_of(tab, 2)) == ((5020, 7000), (12_000, 7000))
+  expect tab.is_enabled("Redo")
+  tab.press("t")
+  expect tab.is_disabled("Redo")
+}
+
+test "a spread that's removed is no longer selected, even if it comes back" {
+  tab = open_with([(5000, 7000, :upright)])
+  for key in ["n", "delete", "ctrl+z"] { tab.press(key) }
+
+  expect tab.count(frames) == 1 and selected_pages(tab) is none
+}
+
 test "Escape or Undo calls off a drag, and undoes nothing else" {
   tab = open_with([(5000, 7000, :upright)])
   tab.press_in(frames, "t")
@@ -100,6 +119,17 @@ test "a change in another tab ends this one's drag, and can't be undone from her
   first.pointer_up()
   expect first.count(frames) == 2 and first.is_disabled("Undo")
   expect rectangle(second, "#spread-1 .outline") == [3520, 4900, 2960, 4200]
+}
+
+test "nothing erases another tab's save that this one hasn't heard of yet" {
+  tab = open_with([(5000, 7000, :upright)])
+  for key in ["n", "t", "right", "ctrl+z"] { tab.press(key) }
+
+  theirs = laid([(5000, 7000, :upright), (12_000, 7000, :upright)])
+  tab.store(:local, "layout", json.encode(theirs), is_heard: false)
+  tab.press(each("t", "ctrl+z", "ctrl+shift+z"))
+  tab.reload()
+  expect center_of(tab, 2) == (12_000, 7000)
 }
 
 test "the keys do nothing behind the help" {
