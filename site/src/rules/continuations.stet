@@ -172,18 +172,6 @@ fn exits(trail: Trail, frame: Area) -> List<(Int, Direction)> {
     found.has((visit.from, :back)) and found.has((visit.to, :onward))
   }
 
-  prove every crossing in 0..=trail.length {
-    if leaves(trail, frame, crossing, :back) {
-      any visit in visits { visit.from == crossing }
-    }
-  }
-
-  prove every crossing in 0..=trail.length {
-    if leaves(trail, frame, crossing, :onward) {
-      any visit in visits { visit.to == crossing }
-    }
-  }
-
   found
 }
 

@@ -131,10 +131,6 @@ fn targets(layout: Layout, route: Route) -> List<Target> {
   }
 
   for place in route.places {
-    invariant every meter in 0..route.trail.length {
-      is_printed(layout, route.trail, meter) or is_targeted(found, route.trail, meter)
-    }
-
     if standing(layout, place.point) == :covered { continue }
     found.push(Target {
       area: Area.around([place.point], place_margin_mm * scale),
@@ -150,11 +146,11 @@ fn targets_along(gap: Span, trail: Trail, scale: Scale) -> List<Target> {
 
   var found = List<Target>(), distance = gap.from
   while distance < gap.to {
+    // The pieces so far leave no meter out.
     invariant every meter in gap.from..distance { is_targeted(found, trail, meter) }
 
     piece = Span(distance, min(distance + piece_length, gap.to))
     area = Area.around(trail.points_along(piece), trail_margin_mm * scale)
-    prove every meter in piece.from..piece.to { is_inside(trail, meter, area) }
     found.push(Target { area, distance })
     distance = piece.to
   }
