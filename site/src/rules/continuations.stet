@@ -94,6 +94,10 @@ pub fn around(opening: Opening, runs: [Run], format: Format, trail: Trail) -> Li
     }
   }
 
+  claim every later in 0..result.size {
+    every earlier in 0..later { not stands_for(result[earlier], result[later], format.scale) }
+  }
+
   without_repeats(crossings_of(opening, runs, format, trail), format.scale)
 }
 
