@@ -15,13 +15,13 @@ Lay a pocket atlas's two-page spreads along the Marram Way, an invented coast pa
 - **Fill the gaps** adds spreads without moving yours. The ⋯ menu can lay the book out afresh, and lists the keys.
 - **Proofs** shows the whole book, and prints it at true size.
 
-The layout is saved in the browser, and changes can be undone until the page is reloaded.
+The layout is saved in the browser, and the last 1,000 changes can be undone, until the page is reloaded or another tab changes the layout.
 
 ## Continuation arrows
 
 An arrow at a frame's edge names the page that carries on, in red if some trail is missing first. The map and the proofs show the same arrows.
 
-**Which crossings get one.** A spread's crossings are taken in walking order, leaving out those that no other spread takes up. Each gets its own arrow, unless an earlier crossing that got one is no more than 20 mm of paper away, is on the same edge of the same page, and names the same page in the same color. Whether the trail is coming or going makes no difference. A crossing inside the strip belongs to the page on its side of the fold, and one exactly on the fold to the lower-numbered page. One that passes both edges of a corner in the same meter belongs to the top or the bottom.
+**Which crossings get one.** A spread's crossings are taken in walking order, leaving out those that no other spread takes up before the trail comes back or ends. Each gets its own arrow, unless an earlier crossing that got one is no more than 20 mm of paper away, is on the same edge of the same page, and names the same page in the same color. Whether the trail is coming or going makes no difference. A crossing inside the strip belongs to the page on its side of the fold, and one exactly on the fold to the lower-numbered page. One that passes both edges of a corner in the same meter belongs to the top or the bottom.
 
 **Where it goes on a proof,** both under Proofs and in print:
 
@@ -36,28 +36,36 @@ On the map, and on the small proof in the side panel, arrows are drawn too large
 
 ## Its rules
 
-These are proved for every layout, in site/src/rules.
+These are proved for every layout, in site/src/rules. Each is about what a function returns, so none says that a call finishes, or what a view draws.
 
 | Rule | Claimed on |
 |-|-|
 | A place is covered exactly when it's in some spread's frame and outside that spread's binding strip. | `findings.standing` |
-| Covered and missing distance add up to the whole trail. A meter counts once, however many pages have it, and the gaps are exactly the meters that no page has. | `findings.trail_coverage` |
-| The distances still add up once they're rounded to kilometers with two decimals, and no gap rounds to nothing. | `findings.in_kilometers` |
-| Changing the scale changes no spread's center, and a frame is centered there, at its paper's size, at every scale. | `Layout.set_scale`, `Spread.frame` |
-| Moving or turning a spread changes no other, and turning keeps its center. | `Layout.move`, `Layout.turn` |
-| Every spread gets one number, counting from 1, in the order of the trail's visits to them. Choosing each spread's visit is only tested. | `book.bind` |
-| Every crossing that's found has an arrow with its page and color, for it or for an earlier one within 20 mm on the same edge of the same page, and no arrow repeats another in that way. Finding the crossings, and comparing two of them, are only tested. | `continuations.without_repeats` |
-| Every arrow is given a place on its proof, wholly on its crossing's page, outside the binding strip and clear of the page numbers. | `Leaf.place` |
-| Given what's already on a proof, an arrow overlaps none of it if there's room anywhere on its edge, and slides no further than it needs to. Listing the marks and arrows that are there, judging whether one spot has room, and where an arrow starts are only tested. | `Leaf.position_for` |
-| Filling the gaps leaves the spreads that were there as they were. | `planner.fill_gaps` |
+| A trail's legs join up, go through its points in order, and have each of its meters exactly once. | `Trail`, `Trail.through` |
+| Covered and missing distance add up to the whole trail. A meter counts once, however many pages have it. The gaps are exactly the meters that no page has, in walking order, and none is split in two. | `findings.trail_coverage` |
+| The distances still add up once they're rounded to kilometers with two decimals, and a missing distance never rounds to nothing. | `findings.in_kilometers` |
+| Changing the scale, the binding or the pages allowed changes nothing else, so every spread keeps its center. A frame is centered there, at its paper's size, at every scale. | `Layout.set_scale`, `set_binding`, `set_allowance`, `Spread.frame` |
+| Adding, moving, turning or removing a spread changes no other spread, nor the scale, the binding or the pages allowed. Moving changes only its center, and turning only which way it lies. Removing them all keeps those settings too. | `Layout.add`, `move`, `turn`, `remove`, `clear`, `planner.add_one` |
+| Every spread gets one pair of pages, running on from 2–3. They go in the order of the trail's visits, chosen as below, and those that the trail misses come last. | `book.bind`, `first_visit` |
+| Wherever the trail leaves a frame and comes next to another spread's page, there's an arrow for it within 20 mm, on the same page and on the edge that it crosses. No arrow repeats another in that way. That earlier crossings are taken first is only tested. | `continuations.around` |
+| Every arrow is at a real crossing. It names the page that the trail comes to first, or of several the one that keeps it longest, and is red exactly when no page has the next meter. So a blue arrow never leads to a page that doesn't carry on. | `continuations.around`, `runs`, `wayfinding.no_walker_is_misled` |
+| Every arrow is given a place on its proof: on its edge, wholly on its crossing's page, outside the binding strip and clear of the page numbers. | `Leaf.place` |
+| An arrow overlaps no mark, ring or earlier arrow if there's room anywhere on its edge, and slides no further from beside the trail than it needs to. | `Leaf.place`, `marks`, `starts` |
+| Filling the gaps leaves no trail missing and no place lost, and keeps the settings and the spreads that were there. | `planner.fill_gaps` |
+
+These are checked as the program runs or is built.
+
+- A saved layout gives way to the first draft if a setting is out of range, a center is off the sheet, or the spreads' ids repeat or are out of order.
+- No leg of the trail has fewer meters than it moves east or west, or north or south. The proofs about crossings rely on that.
 
 These are only tested.
 
-- That the browser draws arrows, marks and page numbers where the rules expect, and that each arrow is on its edge and within 30 mm of its crossing. These are measured in all 78 fresh books and some random ones, on a wide screen, on a phone and with the print styles.
-- Which pages the continuation arrows name. One step is proved: given the stretches that the pages have, one with the very next meter is chosen if there is one.
-- That the planner leaves nothing red, and that the chart's costs are what it takes. Both are tried at every scale, in every binding. The planner finds a short book and not always the shortest, so you may beat the chart by hand.
-- The landscape and the trail's length.
-- All that the page draws, and what its controls do, including undo and saving.
+- That each control makes just its own change, that it's saved and can be undone, and that the page shows what the rules found. The pages' order, the gaps, the lost places and the arrows are compared with a plain model, rules/model.tests, which walks the trail a meter at a time.
+- The room that the rules allow for an arrow, a mark and a page number, that the browser draws them there, and that each arrow is within 30 mm of its crossing. These are measured in all 78 fresh books and some random ones, on a wide screen, on a phone and with the print styles.
+- That the planner finishes, and that the chart's costs are what it takes. Both are tried at every scale, in every binding. The planner finds a short book and not always the shortest, so you may beat the chart by hand.
+- The landscape, and that each leg's length is right to the nearest meter.
+
+No test sees colors, or where a printer breaks the pages. They check the classes that turn things red, and a proof's size with the print styles.
 
 ## Where the brief was silent
 
@@ -69,6 +77,6 @@ These are only tested.
 
 ## The code
 
-In site/src, rules/ has the geometry, the paging and the planner, and land/ has the invented coast. Neither has vars or views. desk.stet holds the layout, hand.stet and commands.stet change it, and views/ draws it.
+In site/src, rules/ has the geometry, the paging and the planner, and land/ has the invented coast. Neither has vars or views. rules/wayfinding.stet says what makes an arrow right, for the claims alone. desk.stet holds the layout, hand.stet and commands.stet change it, and views/ draws it.
 
 It uses Stet's look, icons, extra/zoomable and extra/undo, and the widgets for tabs, menus, dialogs, toasts, tooltips and shortcuts. It leaves extra/data_table, since the list of faults is a few buttons that are always in walking order, and extra/panes, since the side panel gains nothing from being wider and the map has its own zoom.
