@@ -47,10 +47,10 @@ These are proved for every layout, in site/src/rules. Each is about what a funct
 | Changing the scale, the binding or the pages allowed changes nothing else, so every spread keeps its center. A frame is centered there, at its paper's size, at every scale. | `Layout.set_scale`, `set_binding`, `set_allowance`, `Spread.frame` |
 | Adding, moving, turning or removing a spread changes no other spread, nor the scale, the binding or the pages allowed. Moving changes only its center, and turning only which way it lies. Removing them all keeps those settings too. | `Layout.add`, `move`, `turn`, `remove`, `clear`, `planner.add_one` |
 | Every spread gets one pair of pages, running on from 2–3. They go in the order of the trail's visits, chosen as below, and those that the trail misses come last. | `book.bind`, `first_visit` |
-| Wherever the trail leaves a frame and comes next to another spread's page, there's an arrow for it within 20 mm, on the same page and on the edge that it crosses. No arrow repeats another in that way. That earlier crossings are taken first is only tested. | `continuations.around` |
+| Wherever the trail leaves a frame and comes next to another spread's page, there's an arrow for that crossing or one within 20 mm of it, on the same page and on the edge that's crossed. No arrow repeats another in that way. That earlier crossings are taken first is only tested. | `continuations.around` |
 | Every arrow is at a real crossing. It names the page that the trail comes to first, or of several the one that keeps it longest, and is red exactly when no page has the next meter. So a blue arrow never leads to a page that doesn't carry on. | `continuations.around`, `runs`, `wayfinding.no_walker_is_misled` |
 | Every arrow is given a place on its proof: on its edge, wholly on its crossing's page, outside the binding strip and clear of the page numbers. | `Leaf.place` |
-| An arrow overlaps no mark, ring or earlier arrow if there's room anywhere on its edge, and slides no further from beside the trail than it needs to. | `Leaf.place`, `marks`, `starts` |
+| If there's room anywhere on its edge, an arrow overlaps no mark, ring or earlier arrow, and slides no further from beside the trail than it needs to. | `Leaf.place`, `marks`, `starts` |
 | Filling the gaps leaves no trail missing and no place lost, and keeps the settings and the spreads that were there. | `planner.fill_gaps` |
 
 These are checked as the program runs or is built.
