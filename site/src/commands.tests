@@ -141,3 +141,11 @@ test "the keys do nothing behind the help" {
   tab.press("a")
   expect tab.count(frames) == 1
 }
+
+test "an arrow key doesn't take back a move that this tab hasn't heard of yet" {
+  tab = open_with([(5000, 7000, :upright)])
+  tab.press("n")
+  tab.store(:local, "layout", json.encode(laid([(12_000, 9000, :upright)])), is_heard: false)
+  tab.press("right")
+  expect center_of(tab, 1) == (12_000, 9000)
+}
