@@ -1,7 +1,10 @@
 import json
 import test_tabs { css, open_tab, role }
-import ./editor { center_of, is_near, tracing, open_with, rectangle, selected_pages, start_drag }
+import ./editor {
+  center_of, click_map, is_near, tracing, open_with, rectangle, selected_pages, start_drag,
+}
 import ./rules/samples { laid }
+import ./rules/spread { Orientation }
 
 with test_tabs
 
@@ -148,4 +151,46 @@ test "an arrow key doesn't take back a move that this tab hasn't heard of yet" {
   tab.store(:local, "layout", json.encode(laid([(12_000, 9000, :upright)])), is_heard: false)
   tab.press("right")
   expect center_of(tab, 1) == (12_000, 9000)
+}
+
+test "whatever is done to a spread, it's dropped if another tab has changed that spread unheard" {
+  tab = open_with([(5000, 7000, :upright)])
+  tab.press("n")
+
+  // It has been moved, or turned, or its id has gone to another spread.
+  theirs = laid([
+    each(
+      (5000, 7400, Orientation.upright),
+      (5000, 7000, Orientation.sideways),
+      (20_000, 9000, Orientation.sideways),
+    ),
+  ])
+
+  tab.store(:local, "layout", json.encode(theirs), is_heard: false)
+  match each("click", "drag", "right", "t", "enter", "delete") {
+    "click" => click_map(tab, (5500, 7200))
+    "drag" => {
+      start_drag(tab, (5500, 7200), (9000, 9000))
+      tab.pointer_up()
+    }
+    key => tab.press(key)
+  }
+
+  expect tab.stored(:local, "layout") == json.encode(theirs)
+  expect center_of(tab, 1) == (theirs.spreads[0].center.x, theirs.spreads[0].center.y)
+}
+
+test "filling the gaps counts only its own spreads, after another tab's unheard change" {
+  tab = open_tab("/")
+  tab.store(:local, "layout", json.encode(laid([(5000, 7000, :upright)])), is_heard: false)
+  tab.click("Fill the gaps")
+  expect tab.is_visible("Added {tab.count(frames) - 1} spreads, and moved none.")
+}
+
+test "a spread that another tab removes doesn't pass its selection on to a new one" {
+  tab = open_with([(5000, 7000, :upright)])
+  tab.press("n")
+  tab.store(:local, "layout", json.encode(laid([])), is_heard: each(true, false))
+  tab.click("Fill the gaps")
+  expect selected_pages(tab) is none
 }
