@@ -67,11 +67,8 @@ pub fn run(command: Command) {
 }
 
 fn fill_gaps() {
-  before = desk.openings.size
-  desk.fill_gaps()
-  toasts.show(
-    "Added {(desk.openings.size - before).with_noun("spread", "spreads")}, and moved none."
-  )
+  added = desk.fill_gaps()
+  toasts.show("Added {added.with_noun("spread", "spreads")}, and moved none.")
 }
 
 // Selects the next spread or the one before, and goes round at the ends.

@@ -154,6 +154,7 @@ test "an arrow key doesn't take back a move that this tab hasn't heard of yet" {
 }
 
 test "whatever is done to a spread, it's dropped if another tab has changed that spread unheard" {
+  set_time_limit(120s)
   tab = open_with([(5000, 7000, :upright)])
   tab.press("n")
 

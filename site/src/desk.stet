@@ -59,11 +59,22 @@ fn change(make_change: fn(edit Layout), burst: Burst? = none) {
   save(changed, burst)
 }
 
+// This is meant for the spread as it's shown, so it's dropped if another tab turns out to have
+// changed that spread.
+fn change_spread(id: Int, make_change: fn(edit Layout), burst: Burst? = none) {
+  shown = @store.value.find(id)
+  @store.read_again()
+  if @store.value.find(id) == shown { change(make_change, burst: burst) }
+}
+
 fn save(changed: Layout, burst: Burst?) {
   @store.set(changed)
   @last_burst = burst
+  deselect_if_gone()
+}
 
-  // A later spread may be given the id of one that has gone.
+// A later spread may be given the id of one that has gone.
+fn deselect_if_gone() {
   if @selected is none { @selected_id = none }
 }
 
@@ -84,6 +95,7 @@ fn follow_other_tab() {
   put_back()
   @history.clear()
   @last_burst = none
+  deselect_if_gone()
 }
 
 pub fn set_scale(scale: Scale) { change(it => it.set_scale(scale), burst: :scaling) }
@@ -105,14 +117,14 @@ pub fn carry_to(center: Point) {
 
 pub fn drop() {
   Carried { id, center } = replace(edit @carried, none) else return
-  change(it => it.move(id, center))
+  change_spread(id, it => it.move(id, center))
 }
 
 pub fn put_back() { @carried = none }
 
 pub fn nudge(id: Int, east: Int, south: Int) {
   spread = @layout.find(id) else return
-  change(it => it.move(id, spread.center.shifted(east, south)), burst: :nudging(id))
+  change_spread(id, it => it.move(id, spread.center.shifted(east, south)), burst: :nudging(id))
 }
 
 // Returns the new spread's id.
@@ -123,14 +135,24 @@ pub fn add() -> Int {
 }
 
 pub fn turn_selected() {
-  if @selected_id is some(id) { change(it => it.turn(id)) }
+  if @selected_id is some(id) { change_spread(id, it => it.turn(id)) }
 }
 
 pub fn remove_selected() {
-  if @selected_id is some(id) { change(it => it.remove(id)) }
+  if @selected_id is some(id) { change_spread(id, it => it.remove(id)) }
 }
 
-pub fn fill_gaps() { change(it => planner.fill_gaps(edit it, route)) }
+// Returns how many spreads it added.
+pub fn fill_gaps() -> Int {
+  var added = 0
+  change(it => {
+    before = it.spreads.size
+    planner.fill_gaps(edit it, route)
+    added = it.spreads.size - before
+  })
+
+  added
+}
 
 pub fn clear() { change(it => it.clear()) }
 
