@@ -1,5 +1,7 @@
+import json
 import test_tabs { css, open_blank_tab, open_tab }
 import ./editor { center_of, figures }
+import ./rules/layout { Layout }
 
 with test_tabs
 
@@ -47,4 +49,12 @@ test "the planner still works when the browser won't save" {
 test "nothing that's done at random breaks the page" {
   set_time_limit(120s)
   open_tab("/").run_random_steps(40)
+}
+
+// A test can't kill the browser, so this looks at where the layout is kept.
+test "the layout is saved in the area that outlasts a crash" {
+  tab = open_tab("/")
+  tab.click("Add a spread")
+  saved = tab.stored(:unsent, "layout") else ""
+  expect json.try_decode<Layout>(saved)?.spreads.size == 11
 }
