@@ -15,7 +15,7 @@ Lay a pocket atlas's two-page spreads along the Marram Way, an invented coast pa
 - **Fill the gaps** adds spreads without moving yours. The ⋯ menu can lay the book out afresh, and lists the keys.
 - **Proofs** shows the whole book, and prints it at true size.
 
-The layout is saved in the browser, and the last 1,000 changes can be undone, until the page is reloaded or another tab changes the layout.
+The layout is saved in the browser, where it outlasts a crash. The last 1,000 changes can be undone, until the page is reloaded or another tab changes the layout.
 
 ## Continuation arrows
 

@@ -1,6 +1,7 @@
 import json
-import test_tabs { css, open_blank_tab, open_tab }
+import test_tabs { TabStorageArea, css, open_blank_tab, open_tab }
 import ./editor { center_of, figures }
+import ./rules/samples { laid }
 import ./rules/layout { Layout }
 
 with test_tabs
@@ -32,9 +33,9 @@ test "both views fit a phone" {
 }
 
 test "a save that can't be read gives way to the first draft" {
-  tab = open_blank_tab()
-  tab.store(:local, "layout", `{"spreads": 7}`)
-  tab.visit("/")
+  tab = open_tab("/")
+  tab.store(each(TabStorageArea.unsent, TabStorageArea.local), "layout", `{"spreads": 7}`)
+  tab.reload()
   expect figures(tab)[5] == "Pages 20 of 22"
 }
 
@@ -57,4 +58,15 @@ test "the layout is saved in the area that outlasts a crash" {
   tab.click("Add a spread")
   saved = tab.stored(:unsent, "layout") else ""
   expect json.try_decode<Layout>(saved)?.spreads.size == 11
+}
+
+test "a layout that an earlier version saved is opened, and changes to it are kept" {
+  tab = open_blank_tab()
+  tab.store(:local, "layout", json.encode(laid([(5000, 7000, :upright)])))
+  tab.visit("/")
+  expect center_of(tab, 1) == (5000, 7000)
+  for key in ["n", "right", "right"] { tab.press(key) }
+
+  tab.reload()
+  expect center_of(tab, 1) == (5040, 7000) and tab.browser_messages().is_empty()
 }

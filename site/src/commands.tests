@@ -129,7 +129,7 @@ test "nothing erases another tab's save that this one hasn't heard of yet" {
   for key in ["n", "t", "right", "ctrl+z"] { tab.press(key) }
 
   theirs = laid([(5000, 7000, :upright), (12_000, 7000, :upright)])
-  tab.store(:local, "layout", json.encode(theirs), is_heard: false)
+  tab.store(:unsent, "layout", json.encode(theirs), is_heard: false)
   tab.press(each("t", "ctrl+z", "ctrl+shift+z"))
   tab.reload()
   expect center_of(tab, 2) == (12_000, 7000)
@@ -148,7 +148,7 @@ test "the keys do nothing behind the help" {
 test "an arrow key doesn't take back a move that this tab hasn't heard of yet" {
   tab = open_with([(5000, 7000, :upright)])
   tab.press("n")
-  tab.store(:local, "layout", json.encode(laid([(12_000, 9000, :upright)])), is_heard: false)
+  tab.store(:unsent, "layout", json.encode(laid([(12_000, 9000, :upright)])), is_heard: false)
   tab.press("right")
   expect center_of(tab, 1) == (12_000, 9000)
 }
@@ -167,7 +167,7 @@ test "whatever is done to a spread, it's dropped if another tab has changed that
     ),
   ])
 
-  tab.store(:local, "layout", json.encode(theirs), is_heard: false)
+  tab.store(:unsent, "layout", json.encode(theirs), is_heard: false)
   match each("click", "drag", "right", "t", "enter", "delete") {
     "click" => click_map(tab, (5500, 7200))
     "drag" => {
@@ -177,13 +177,13 @@ test "whatever is done to a spread, it's dropped if another tab has changed that
     key => tab.press(key)
   }
 
-  expect tab.stored(:local, "layout") == json.encode(theirs)
+  expect tab.stored(:unsent, "layout") == json.encode(theirs)
   expect center_of(tab, 1) == (theirs.spreads[0].center.x, theirs.spreads[0].center.y)
 }
 
 test "filling the gaps counts only its own spreads, after another tab's unheard change" {
   tab = open_tab("/")
-  tab.store(:local, "layout", json.encode(laid([(5000, 7000, :upright)])), is_heard: false)
+  tab.store(:unsent, "layout", json.encode(laid([(5000, 7000, :upright)])), is_heard: false)
   tab.click("Fill the gaps")
   expect tab.is_visible("Added {tab.count(frames) - 1} spreads, and moved none.")
 }
@@ -191,7 +191,7 @@ test "filling the gaps counts only its own spreads, after another tab's unheard 
 test "a spread that another tab removes doesn't pass its selection on to a new one" {
   tab = open_with([(5000, 7000, :upright)])
   tab.press("n")
-  tab.store(:local, "layout", json.encode(laid([])), is_heard: each(true, false))
+  tab.store(:unsent, "layout", json.encode(laid([])), is_heard: each(true, false))
   tab.click("Fill the gaps")
   expect selected_pages(tab) is none
 }

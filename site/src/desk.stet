@@ -13,7 +13,12 @@ import ./rules/layout { Allowance, Layout }
 import ./rules/planner
 import ./rules/spread { Binding, Scale }
 
-live store = storage.slot("layout", first_draft(), on.outside_change: follow_other_tab())
+// The area `:unsent` outlasts a crash. Until something is saved there, a layout that an earlier
+// version of the page saved stands in.
+live earlier_store = storage.slot("layout", first_draft())
+
+live store =
+  storage.slot("layout", @earlier_store.value, area: :unsent, on.outside_change: follow_other_tab())
 
 // A spread that's being dragged. It isn't saved until it's dropped, so a drag can be called off.
 data Carried { id: Int, center: Point }

@@ -32,7 +32,7 @@ fn plan_of(layout: Layout) -> Plan {
 }
 
 fn saved_plan(tab: BrowserTab) -> Plan {
-  text = tab.stored(:local, "layout") else panic("nothing is saved")
+  text = tab.stored(:unsent, "layout") else panic("nothing is saved")
   plan_of(json.try_decode<Layout>(text) else panic("the save can't be read"))
 }
 

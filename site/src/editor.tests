@@ -1,6 +1,6 @@
 // Steps and questions that the page tests share.
 import json
-import test_tabs { BrowserTab, css, open_blank_tab }
+import test_tabs { BrowserTab, css, open_tab }
 import ./rules/layout { Layout }
 import ./rules/samples { laid }
 import ./rules/spread { Orientation }
@@ -9,9 +9,8 @@ import ./rules/spread { Orientation }
 pub fn open_with(spreads: [(Int, Int, Orientation)]) -> BrowserTab { open_saved(laid(spreads)) }
 
 pub fn open_saved(layout: Layout) -> BrowserTab {
-  tab = open_blank_tab()
-  tab.store(:local, "layout", json.encode(layout))
-  tab.visit("/")
+  tab = open_tab("/")
+  tab.store(:unsent, "layout", json.encode(layout))
   tab
 }
 
