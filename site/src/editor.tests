@@ -1,6 +1,7 @@
 // Steps and questions that the page tests share.
 import json
-import test_tabs { BrowserTab, css, open_tab }
+import test_tabs { BoundingBox, BrowserTab, css, open_tab }
+import ./rules/ground { Area, Point }
 import ./rules/layout { Layout }
 import ./rules/samples { laid }
 import ./rules/spread { Orientation }
@@ -19,6 +20,15 @@ pub fn rectangle(tab: BrowserTab, selector: Str) -> List<Int> {
   ["x", "y", "width", "height"].map(
     name => tab.attribute(css(selector), name)?.to_int() else panic("no {name}")
   )
+}
+
+// The ground under a box that's drawn on `paper`, which shows `frame`.
+pub fn on_ground(box: BoundingBox, paper: BoundingBox, frame: Area) -> Area {
+  (x, y) = (box.x - paper.x, box.y - paper.y)
+  sides = [x, y, x + box.width, y + box.height]
+  meters = sides.filter_map(side => (side * F64(frame.width()) / paper.width).round().to_int())
+  corner = Point(frame.left, frame.top)
+  Area.around([corner.shifted(meters[0], meters[1]), corner.shifted(meters[2], meters[3])], 0)
 }
 
 pub const tracing = css("#tracing")

@@ -1,11 +1,11 @@
 // Where the continuation arrows are drawn on the proofs.
 import random
 import test_tabs { BoundingBox, BrowserTab, css }
-import ../editor { open_saved, open_with }
+import ../editor { on_ground, open_saved, open_with }
 import ../land/marram_way { route }
 import ../rules/book
 import ../rules/continuations { Edge }
-import ../rules/ground { Area, Point }
+import ../rules/ground { Area }
 import ../rules/layout { Layout }
 import ../rules/planner
 import ../rules/samples { laid }
@@ -130,13 +130,7 @@ fn boxes_of(tab: BrowserTab, part: Str) -> List<BoundingBox> {
 
 // The ground under those of the boxes that are drawn on `paper`, which shows `frame`.
 fn ground_under(boxes: [BoundingBox], paper: BoundingBox, frame: Area) -> List<Area> {
-  boxes.filter(box => box.overlaps(paper)).map(box => {
-    (x, y) = (box.x - paper.x, box.y - paper.y)
-    sides = [x, y, x + box.width, y + box.height]
-    meters = sides.filter_map(side => (side * F64(frame.width()) / paper.width).round().to_int())
-    corner = Point(frame.left, frame.top)
-    Area.around([corner.shifted(meters[0], meters[1]), corner.shifted(meters[2], meters[3])], 0)
-  })
+  boxes.filter(box => box.overlaps(paper)).map(box => on_ground(box, paper, frame))
 }
 
 fn is_clear(arrow: Area, others: [Area]) -> Bool {

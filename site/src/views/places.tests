@@ -1,9 +1,10 @@
 // Whether the places that count as covered can be read on the proofs.
-import test_tabs { css }
-import ../editor { open_saved }
+import test_tabs { BrowserTab, css }
+import ../editor { on_ground, open_saved }
+import ../rules/book
 import ../rules/layout { Layout }
 import ../rules/planner
-import ../rules/spread { Format }
+import ../rules/spread { Format, Orientation }
 
 with test_tabs
 
@@ -19,4 +20,56 @@ test "in a book that's ready for the printer, a junction's name isn't in the bin
   // Only pages 10–11 have it.
   name = tab.bounding_box(css("figure .place text", text: "Three Stiles"))
   expect not name.overlaps(tab.bounding_box(css("figure:nth-of-type(5) .swallowed")))
+}
+
+// Spreads that have one place after another beside the strip, along the edges, in the corners and
+// in the middle of a page.
+fn awkward(format: Format, orientation: Orientation) -> Layout {
+  var layout = Layout(format, 24)
+  lost = format.binding.lost_mm
+  for from_fold in [lost, lost + 8, 40, 57, 75, 97, 105] {
+    for across_mm in [-from_fold, from_fold] {
+      for along_mm in [-74, -66, 0, 70, 74] {
+        point = route.places[layout.spreads.size % route.places.size].point
+        (across, along) = (across_mm * format.scale, along_mm * format.scale)
+        (east, south) = if orientation == :upright { (across, along) } else { (along, across) }
+        layout.add(point.shifted(-east, -south), orientation)
+      }
+    }
+  }
+
+  layout
+}
+
+// Measures the name of each place that a page shows, and says what's wrong with any of them.
+fn unreadable_names(tab: BrowserTab, layout: Layout) -> List<Text> {
+  papers = tab.bounding_boxes(css("figure .proof"))
+  var names = tab.bounding_boxes(css("figure .place text")).reversed(), faults = List<Text>()
+  for i, opening in book.bind(layout, route.trail) {
+    (spread, frame) = (opening.spread, opening.spread.frame(layout.format))
+    for place in route.places.filter(it => frame.has(it.point)) {
+      name = on_ground(names.pop() else panic("a name is missing"), papers[i], frame)
+      if not spread.shows(layout.format, place.point) { continue }
+      if not spread.page(layout.format, spread.side_of(place.point)).contains(name) {
+        faults.push("{place.name} on {opening.pages()} isn't wholly on its page")
+      }
+    }
+  }
+
+  expect names.is_empty()
+  faults
+}
+
+test "wherever a place is on a page, its whole name is on that page" {
+  set_time_limit(5m)
+  format = each(Format { scale: 15, binding: :sewn }, Format { scale: 33, binding: :wire })
+  layout = awkward(format, each(Orientation.all))
+  tab = open_saved(layout)
+  tab.click("Proofs")
+  expect unreadable_names(tab, layout) == []
+  tab.resize(320, 800)
+  expect unreadable_names(tab, layout) == []
+  tab.resize(1280, 800)
+  tab.set_printing(true)
+  expect unreadable_names(tab, layout) == []
 }
