@@ -51,6 +51,7 @@ These are proved for every layout, in site/src/rules. Each is about what a funct
 | Every arrow is at a real crossing. It names the page that the trail comes to first, or of several the one that keeps it longest, and is red exactly when no page has the next meter. So a blue arrow never leads to a page that doesn't carry on. | `continuations.around`, `runs`, `wayfinding.no_walker_is_misled` |
 | Every arrow is given a place on its proof: on its edge, wholly on its crossing's page, outside the binding strip and clear of the page numbers. | `Leaf.place` |
 | If there's room anywhere on its edge, an arrow overlaps no mark, ring or earlier arrow, and slides no further from beside the trail than it needs to. | `Leaf.place`, `marks`, `starts` |
+| If a page shows a place, the room for its name is wholly on that page and outside the binding strip, on the screen and in print. It's clear of the page numbers too, if any side of the mark is. | `lettering.bearing_on` |
 | Filling the gaps leaves no trail missing and no place lost, and keeps the settings and the spreads that were there. | `planner.fill_gaps` |
 
 These are checked as the program runs or is built.
@@ -62,6 +63,7 @@ These are only tested.
 
 - That each control makes just its own change, that it's saved and can be undone, and that the page shows what the rules found. The pages' order, the gaps, the lost places and the arrows are compared with a plain model, rules/model.tests, which walks the trail a meter at a time.
 - The room that the rules allow for an arrow, a mark and a page number, that the browser draws them there, and that each arrow is within 30 mm of its crossing. These are measured in all 78 fresh books and some random ones, on a wide screen, on a phone and with the print styles.
+- That each name fits the room that the rules allow it, in the test machine's fonts. This is measured beside the strip, along the edges and in the corners.
 - That the planner finishes, and that the chart's costs are what it takes. Both are tried at every scale, in every binding. The planner finds a short book and not always the shortest, so you may beat the chart by hand.
 - The landscape, and that each leg's length is right to the nearest meter.
 
@@ -71,7 +73,7 @@ No test sees colors, or where a printer breaks the pages. They check the classes
 
 - Pages are A6, so a spread is 210 by 148 mm. North is always up. Page 1 is the title page, and isn't counted among the pages allowed. You can go over the allowance, and the page says so.
 - Trail in a binding strip is missing, just as a place is, unless another spread prints it.
-- A place is a point, so its name may still be cut. The edges of a frame and of its strip count as readable. The trail is measured in whole meters, each of which is wherever its middle is.
+- A place is a point. On a proof its name moves around the mark to stay on its page, though the small proof in the side panel may cut it. The edges of a frame and of its strip count as readable. The trail is measured in whole meters, each of which is wherever its middle is.
 - A spread is numbered by the trail's first visit to its frame, ignoring a visit that's under a third as long as its longest. Spreads that the trail misses come last.
 - A spread's center stays on the sheet, though its frame may hang over the edge.
 

@@ -83,8 +83,8 @@ fn under_name(place: Place) -> List<Point> {
   offsets = match usual_bearing(place.name) {
     :north => [(0, 0), (-700, -550), (0, -550), (700, -550)]
     :south => [(0, 0), (-700, 550), (0, 550), (700, 550)]
-    :east => [(0, 0), (700, 0), (1300, 0), (1900, 0)]
-    :west => [(0, 0), (-700, -100), (-1300, -100), (-1900, -100)]
+    :east | :north_east | :south_east => [(0, 0), (700, 0), (1300, 0), (1900, 0)]
+    :west | :north_west | :south_west => [(0, 0), (-700, -100), (-1300, -100), (-1900, -100)]
   }
 
   offsets.map(((east, south)) => place.point.shifted(east, south))

@@ -1,6 +1,5 @@
 // The lettering on the map.
-import ../rules/findings { Place }
-import ../rules/ground { Area }
+import ../rules/lettering { Bearing }
 import ./curves { Mark }
 
 pub type Lettering = sea | water | land
@@ -27,21 +26,10 @@ pub const scenery: List<Name> = [
   Name { text: "River Ebb", mark: (133, 40), lettering: :land, slant: -72 },
 ]
 
-pub type Bearing = north | east | south | west
-
 // Which side of a place its name goes on, to keep clear of the trail.
 pub table usual_bearing(place: Str) -> Bearing {
   "Ebbing Bridge" or "Farthing Quay" or "Marram" => :north
   "Ferry Fork" or "Gallows Cross" or "Keeper’s Turn" or "Mussel Hythe" => :west
   "Saltcote" or "Pedlar’s Gate" or "Withy Haven" => :south
   else => :east
-}
-
-// A name changes sides if it would run off the area.
-pub fn bearing_inside(place: Place, area: Area, name_length: Int) -> Bearing {
-  if area.right - place.point.x < name_length { return :west }
-  if place.point.x - area.left < name_length { return :east }
-  if place.point.y - area.top < name_length / 4 { return :south }
-  if area.bottom - place.point.y < name_length / 4 { return :north }
-  usual_bearing(place.name)
 }

@@ -26,7 +26,7 @@ pub const folio_height = 19
 // A spread's proof, as it's drawn in one medium.
 pub data Leaf { spread: Spread, format: Format, medium: Medium }
 
-fn Leaf.meters(self, dots: Int) -> Int {
+pub fn Leaf.meters(self, dots: Int) -> Int {
   claim 0 <= 1000 * result - dots * @medium.dot_microns * @format.scale < 1000
 
   (dots * @medium.dot_microns * @format.scale).ceil_div(1000)
@@ -44,7 +44,7 @@ fn Leaf.under_arrow(self, tip: Point, edge: Edge) -> Area {
 }
 
 // The first page's number is at the top left, and the second's is in the corner across the fold.
-fn Leaf.under_folio(self, side: Side) -> Area {
+pub fn Leaf.under_folio(self, side: Side) -> Area {
   page = @spread.page(@format, side)
   (width, height) = (@meters(folio_width), @meters(folio_height))
   match (side, @spread.orientation) {

@@ -55,7 +55,7 @@ view Tracing() {
         <FrameLabels labels={labels}/>
       }
       <Gaps/>
-      <Places within={sheet} name_length={2500}/>
+      <Places/>
       if desk.selected_labels is some(labels) { <FrameLabels labels={labels} class="selected"/> }
     </g>
     if desk.selected is some(opening) { <TurnHandle frame={opening.spread.frame(desk.format)}/> }

@@ -21,3 +21,7 @@
 .name-east { translate: 15px 4px; }
 .name-south { translate: 0 22px; text-anchor: middle; }
 .name-west { translate: -13px 0; text-anchor: end; }
+.name-north_east { translate: 3px -14px; }
+.name-north_west { translate: -3px -14px; text-anchor: end; }
+.name-south_east { translate: 3px 22px; }
+.name-south_west { translate: -3px 22px; text-anchor: end; }

@@ -1,10 +1,11 @@
 // What turns red when it can't be read: the villages, the junctions and the trail.
 import ../desk
 import ../land/marram_way { route }
-import ../land/names { Bearing, bearing_inside }
+import ../land/names { usual_bearing }
 import ../paths
-import ../rules/findings { Place, Standing }
-import ../rules/ground { Area }
+import ../rules/findings { Place }
+import ../rules/lettering { Bearing, bearing_on }
+import ../rules/spread { Spread }
 
 pub view Gaps() {
   for i, gap in desk.coverage.gaps key i {
@@ -12,19 +13,25 @@ pub view Gaps() {
   }
 }
 
-// `name_length` is about how much ground a name takes up.
-pub view Places(within: Area, name_length: Int) {
-  for place in route.places if within.has(place.point) {
+pub view Places() {
+  for place in route.places {
+    <PlaceMark place={place} bearing={usual_bearing(place.name)}/>
+  }
+}
+
+pub view PlacesOn(spread: Spread) {
+  for place in route.places if spread.frame(desk.format).has(place.point) {
     <PlaceMark
       place={place}
-      bearing={bearing_inside(place, within, name_length)}
-      standing={findings.standing(desk.layout, place.point)}
+      bearing={bearing_on(spread, desk.format, place.point, usual_bearing(place.name))}
     />
   }
 }
 
-// rules/arrows has the sizes of the mark and its ring, to keep the arrows off them.
-view PlaceMark(place: Place, bearing: Bearing, standing: Standing) {
+// rules/arrows has the sizes of the mark and its ring, and rules/lettering the room for the name.
+view PlaceMark(place: Place, bearing: Bearing) {
+  standing = findings.standing(desk.layout, place.point)
+
   <g
     class="place {place.kind.name}"
     class.lost={standing != :covered}

@@ -1,8 +1,10 @@
 // Whether the places that count as covered can be read on the proofs.
 import test_tabs { BrowserTab, css }
 import ../editor { on_ground, open_saved }
+import ../rules/arrows { Leaf, Medium }
 import ../rules/book
 import ../rules/layout { Layout }
+import ../rules/lettering { under_name }
 import ../rules/planner
 import ../rules/spread { Format, Orientation }
 
@@ -42,7 +44,7 @@ fn awkward(format: Format, orientation: Orientation) -> Layout {
 }
 
 // Measures the name of each place that a page shows, and says what's wrong with any of them.
-fn unreadable_names(tab: BrowserTab, layout: Layout) -> List<Text> {
+fn unreadable_names(tab: BrowserTab, layout: Layout, medium: Medium) -> List<Text> {
   papers = tab.bounding_boxes(css("figure .proof"))
   var names = tab.bounding_boxes(css("figure .place text")).reversed(), faults = List<Text>()
   for i, opening in book.bind(layout, route.trail) {
@@ -52,6 +54,12 @@ fn unreadable_names(tab: BrowserTab, layout: Layout) -> List<Text> {
       if not spread.shows(layout.format, place.point) { continue }
       if not spread.page(layout.format, spread.side_of(place.point)).contains(name) {
         faults.push("{place.name} on {opening.pages()} isn't wholly on its page")
+      }
+
+      bearing = bearing_on(spread, layout.format, place.point, usual_bearing(place.name))
+      room = under_name(Leaf { spread, format: layout.format, medium }, place.point, bearing)
+      if not room.contains(name) {
+        faults.push("{place.name} on {opening.pages()} spills out of its room")
       }
     }
   }
@@ -66,10 +74,10 @@ test "wherever a place is on a page, its whole name is on that page" {
   layout = awkward(format, each(Orientation.all))
   tab = open_saved(layout)
   tab.click("Proofs")
-  expect unreadable_names(tab, layout) == []
+  expect unreadable_names(tab, layout, :screen) == []
   tab.resize(320, 800)
-  expect unreadable_names(tab, layout) == []
+  expect unreadable_names(tab, layout, :screen) == []
   tab.resize(1280, 800)
   tab.set_printing(true)
-  expect unreadable_names(tab, layout) == []
+  expect unreadable_names(tab, layout, :print) == []
 }

@@ -7,7 +7,7 @@ import ../rules/arrows { Leaf, Medium, folio_height, folio_width }
 import ../rules/book { Opening }
 import ../rules/ground { Point, sheet }
 import ./frames { Continuation, Continuations, Rectangle }
-import ./places { Gaps, Places }
+import ./places { Gaps, PlacesOn }
 import ./toolbar { CommandButton }
 
 // Its children are the arrows.
@@ -22,7 +22,7 @@ view Proof(opening: Opening, children: view()) {
     >
       <svg width={sheet.width()} height={sheet.height()}><use href="#landscape"/></svg>
       <Gaps/>
-      <Places within={frame} name_length={50 * desk.format.scale}/>
+      <PlacesOn spread={opening.spread}/>
       <Rectangle class="swallowed" area={opening.spread.strip(desk.format)}/>
       children()
     </svg>
