@@ -1,6 +1,6 @@
 // Whether the places that count as covered can be read on the proofs.
 import test_tabs { BrowserTab, css }
-import ../editor { on_ground, open_saved }
+import ../editor { on_ground, open_saved, open_with }
 import ../rules/arrows { Leaf, Medium }
 import ../rules/book
 import ../rules/layout { Layout }
@@ -80,4 +80,18 @@ test "wherever a place is on a page, its whole name is on that page" {
   tab.resize(1280, 800)
   tab.set_printing(true)
   expect unreadable_names(tab, layout, :print) == []
+}
+
+// `point_at` fails if anything else is drawn on top at that point.
+fn expect_on_top(tab: BrowserTab, selector: Str) {
+  box = tab.bounding_box(css(selector))
+  tab.point_at(css(selector), box.width / 2.0, box.height / 2.0)
+}
+
+test "a village that counts as covered isn't hidden by the page number" {
+  // Kittering is in the middle of page 2, or 3 mm from its top left corner.
+  tab = open_with([each((6000, 7500, Orientation.upright), (6946, 9005, Orientation.upright))])
+  tab.click("Proofs")
+  expect tab.texts(css("figure .contents")) == ["Kittering"]
+  expect_on_top(tab, "figure .mark")
 }

@@ -18,6 +18,7 @@
   content: "";
   position: absolute;
   inset: 0;
+  pointer-events: none;
   background: linear-gradient(var(--across), #0000 38%, #2b20101f 47%, #2b201090 50%, #2b20101f 53%, #0000 62%);
 }
 
