@@ -3,6 +3,7 @@ import test_tabs { BrowserTab, css }
 import ../editor { on_ground, open_saved, open_with }
 import ../rules/arrows { Leaf, Medium }
 import ../rules/book
+import ../rules/ground { Point }
 import ../rules/layout { Layout }
 import ../rules/lettering { under_name }
 import ../rules/planner
@@ -94,4 +95,23 @@ test "a village that counts as covered isn't hidden by the page number" {
   tab.click("Proofs")
   expect tab.texts(css("figure .contents")) == ["Kittering"]
   expect_on_top(tab, "figure .mark")
+}
+
+test "nothing is drawn over a mark in any corner of a proof, large or small" {
+  set_time_limit(5m)
+  orientation = each(Orientation.all)
+
+  // Pedlar's Gate is 3 mm from each edge.
+  (across, along) = (each(-2040, 2040), each(-1420, 1420))
+  (east, south) = if orientation == :upright { (across, along) } else { (along, across) }
+  Point { x, y } = route.places[14].point
+  tab = open_with([(x + east, y + south, orientation)])
+  tab.press("n")
+  tab.click("Proofs")
+
+  mark = `.place[transform="translate(` + "{x} {y}" + `)"] .mark`
+  for proof in [".selection", "figure"] { expect_on_top(tab, "{proof} {mark}") }
+
+  tab.set_printing(true)
+  expect_on_top(tab, "figure {mark}")
 }
