@@ -108,6 +108,7 @@ test "nothing is drawn over a mark in any corner of a proof, large or small" {
   tab = open_with([(x + east, y + south, orientation)])
   tab.press("n")
   tab.click("Proofs")
+  expect tab.has_text(css("figure .contents"), "Pedlar’s Gate")
 
   mark = `.place[transform="translate(` + "{x} {y}" + `)"] .mark`
   for proof in [".selection", "figure"] { expect_on_top(tab, "{proof} {mark}") }

@@ -7,8 +7,8 @@
   box-shadow: 0 0 0 1px #0003, 1px 2px 0 1px var(--paper), 2px 4px 10px #0005;
 }
 
-.upright { --width-mm: 210; --across: to right; width: var(--length); }
-.sideways { --width-mm: 148; --across: to bottom; width: calc(var(--length) * 148 / 210); }
+.upright { --across: to right; width: var(--length); }
+.sideways { --across: to bottom; width: calc(var(--length) * 148 / 210); }
 .proof > svg { display: block; width: 100%; height: auto; }
 .proof .swallowed { fill: #4a4031; opacity: 0.38; }
 .fitted { translate: var(--on-screen); }
@@ -22,10 +22,8 @@
   background: linear-gradient(var(--across), #0000 38%, #2b20101f 47%, #2b201090 50%, #2b20101f 53%, #0000 62%);
 }
 
-.folio { position: absolute; padding: 0 0.4em; font: 700 0.8rem/1.5 var(--font-heading); color: var(--ink); background: var(--paper); }
-.first { top: 0; left: 0; }
-.upright .second { top: 0; right: 0; }
-.sideways .second { bottom: 0; left: 0; }
+.folio rect { fill: var(--paper); fill-opacity: 0.4; }
+.folio text { font-size: 12.5px; font-weight: 700; fill: var(--ink); text-anchor: middle; dominant-baseline: central; }
 
 .selection { --length: 11rem; --dot-mm: 0.9; grid-template-columns: 11rem 1fr; }
 .selection .proof { place-self: start center; }
@@ -39,19 +37,6 @@
   grid-template-columns: repeat(auto-fill, minmax(min(22rem, 100%), 1fr));
   gap: 2rem 2.5rem;
   padding: 1.25rem 2rem 2.5rem;
-}
-
-/* A page number shrinks with its proof, so that it stays in the corner that the arrows leave it. */
-.proofs .proof { container-type: inline-size; }
-
-.proofs .folio {
-  --dot-length: calc(100cqw * var(--dot-mm) / var(--width-mm));
-  width: calc(var(--folio-width) * var(--dot-length));
-  height: calc(var(--folio-height) * var(--dot-length));
-  padding: 0;
-  overflow: hidden;
-  font-size: calc(12.5 * var(--dot-length));
-  text-align: center;
 }
 
 header { grid-column: 1 / -1; display: flex; align-items: center; justify-content: space-between; gap: 1rem; }

@@ -6,6 +6,7 @@ import ../land/marram_way { route }
 import ../rules/arrows { Leaf, Medium, folio_height, folio_width }
 import ../rules/book { Opening }
 import ../rules/ground { Point, sheet }
+import ../rules/spread { Side }
 import ./frames { Continuation, Continuations, Rectangle }
 import ./places { Gaps, PlacesOn }
 import ./toolbar { CommandButton }
@@ -21,14 +22,33 @@ view Proof(opening: Opening, children: view()) {
       aria-label="Proof of pages {opening.pages()}"
     >
       <svg width={sheet.width()} height={sheet.height()}><use href="#landscape"/></svg>
+      for side in Side.all { <Folio opening={opening} side={side}/> }
       <Gaps/>
       <PlacesOn spread={opening.spread}/>
       <Rectangle class="swallowed" area={opening.spread.strip(desk.format)}/>
       children()
     </svg>
-    <span class="folio first">{opening.page_number(:first)}</span>
-    <span class="folio second">{opening.page_number(:second)}</span>
   </div>
+}
+
+// A page's number, in the corner that rules/arrows leaves it. The trail shows through its plate,
+// and places are drawn over it.
+view Folio(opening: Opening, side: Side) {
+  frame = opening.spread.frame(desk.format)
+  (corner, x, y) = match (side, opening.spread.orientation) {
+    (:first, _) => (Point(frame.left, frame.top), 0, 0)
+    (:second, :upright) => (Point(frame.right, frame.top), -folio_width, 0)
+    (:second, :sideways) => (Point(frame.left, frame.bottom), 0, -folio_height)
+  }
+
+  <g class="folio" transform="translate({corner.x} {corner.y})">
+    <g class="pixels">
+      <rect x={x} y={y} width={folio_width} height={folio_height}/>
+      <text class="haloed" x={x + folio_width / 2} y={y + folio_height / 2}>
+        {opening.page_number(side)}
+      </text>
+    </g>
+  </g>
 }
 
 fn arrow_tips(labels: Labels, medium: Medium) -> List<Point> {
@@ -91,8 +111,6 @@ pub view Proofs(on.choose: Int) {
     class="proofs"
     style.--screen-dot-microns={Medium.screen.dot_microns}
     style.--print-dot-microns={Medium.print.dot_microns}
-    style.--folio-width={folio_width}
-    style.--folio-height={folio_height}
   >
     <header>
       if desk.openings.is_empty() {
