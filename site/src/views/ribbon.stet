@@ -3,9 +3,7 @@ import ../commands
 import ../desk
 import ../land/marram_way { route }
 import ../rules/coverage { Span }
-
-// Neighboring spreads overlap, so they take turns among this many rows.
-const rows = 3
+import ../rules/shelving
 
 // A page's number doesn't fit on a run that's shorter than this many meters.
 const shortest_labeled = 900
@@ -24,6 +22,8 @@ view Stretch(span: Span, children: view(), ...div) {
 }
 
 pub view Ribbon() {
+  rows = shelving.rows(desk.runs)
+
   <div
     class="ribbon"
     role="img"
@@ -33,7 +33,7 @@ pub view Ribbon() {
       for i, run in desk.runs key i {
         <Stretch
           span={run.span}
-          class="run row-{(run.opening.number - 1) % rows}"
+          class="run row-{rows[i]}"
           class.selected={run.opening == desk.selected}
           data-tip="Page {run.page()}"
           on.click={commands.go_to(run.opening.spread.id)}
