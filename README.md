@@ -52,6 +52,7 @@ These are proved for every layout, in site/src/rules. Each is about what a funct
 | Every arrow is given a place on its proof: on its edge, wholly on its crossing's page, outside the binding strip and clear of the page numbers. | `Leaf.place` |
 | If there's room anywhere on its edge, an arrow overlaps no mark, ring or earlier arrow, and slides no further from beside the trail than it needs to. | `Leaf.place`, `marks`, `starts` |
 | If a page shows a place, the room for its name is wholly on that page and outside the binding strip, on the screen and in print. It's clear of the page numbers too, if any side of the mark is. | `lettering.bearing_on` |
+| Two pages that have the same meter of trail never share a row of the ribbon. | `shelving.rows` |
 | Filling the gaps leaves no trail missing and no place lost, and keeps the settings and the spreads that were there. | `planner.fill_gaps` |
 
 These are checked as the program runs or is built.

@@ -2,13 +2,15 @@
 .ribbon > * { position: relative; }
 .ribbon > * > * { position: absolute; }
 
-.runs { height: 47px; }
+/* More rows get thinner, since a taller ribbon would resize the map in the middle of a drag. */
+.runs { --pitch: calc(42px / var(--rows)); height: 47px; }
 
 .run {
-  height: 13px;
+  top: calc(var(--pitch) * var(--row));
+  height: calc(var(--pitch) * 13 / 14);
   overflow: hidden;
   border-radius: 2px;
-  font: 700 10px/13px var(--font-sans);
+  font: 700 min(10px, var(--pitch))/calc(var(--pitch) * 13 / 14) var(--font-sans);
   text-align: center;
   color: var(--blue);
   background: color-mix(in srgb, var(--blue) 20%, var(--paper));
@@ -17,8 +19,6 @@
 
 .run:hover { color: white; background: var(--blue); }
 .run.selected { z-index: 1; color: white; background: var(--ocher); }
-.row-1 { top: 14px; }
-.row-2 { top: 28px; }
 
 .line { height: 2px; margin-top: 2px; background: var(--ink); }
 .missing { top: -7px; height: 16px; min-width: 2px; background: var(--red); }

@@ -29,11 +29,12 @@ pub view Ribbon() {
     role="img"
     aria-label="The trail from end to end, with the pages that have it"
   >
-    <div class="runs">
+    <div class="runs" style.--rows={max((rows.max() else 0) + 1, shelving.usual_rows)}>
       for i, run in desk.runs key i {
         <Stretch
           span={run.span}
-          class="run row-{rows[i]}"
+          class="run"
+          style.--row={rows[i]}
           class.selected={run.opening == desk.selected}
           data-tip="Page {run.page()}"
           on.click={commands.go_to(run.opening.spread.id)}

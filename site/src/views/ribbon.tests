@@ -57,3 +57,14 @@ test "page 3's piece of the estuary isn't hidden under page 8's" {
   eights = tab.bounding_boxes(css(`.run[data-tip="Page 8"]`))
   expect not threes.any(three => eights.any(eight => eight.overlaps(three)))
 }
+
+test "each spread in a pile has a row to itself, and the ribbon grows no taller" {
+  pile = each(1, 3, 4, 7)
+  tab = open_with(List.filled(pile, far_apart[0]))
+  (runs, room) = (tab.bounding_boxes(css(".run")), tab.bounding_box(css(".runs")))
+  expect runs.size == pile and room.height == 47.0
+  for i, run in runs {
+    expect (run.y - room.y).is_near(42.0 * F64(i) / F64(max(pile, 3)), 0.1)
+    expect runs.count(other => other.overlaps(run)) == 1
+  }
+}
