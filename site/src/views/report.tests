@@ -100,3 +100,16 @@ test "the book is ready only when nothing is lost and it fits its pages" {
   expect tab.texts(verdict) == ["All there, but 2 pages over"]
   expect tab.texts(css(".bad dt")) == ["Pages"]
 }
+
+fn is_map_in_view(tab: BrowserTab, window_height: Int) -> Bool {
+  map = tab.bounding_box(css(".map"))
+  -1.0 < map.y and map.y + map.height < F64(window_height) + 1.0
+}
+
+test "on a phone, choosing a fault scrolls back up to the map" {
+  tab = open_tab("/")
+  tab.resize(390, 800)
+  tab.click("Saltcote in the binding of 6–7")
+  wait(1s)
+  expect is_map_in_view(tab, 800)
+}
