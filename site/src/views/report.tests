@@ -113,3 +113,23 @@ test "on a phone, choosing a fault scrolls back up to the map" {
   wait(1s)
   expect is_map_in_view(tab, 800)
 }
+
+test "whatever leads to a spot on the map brings that spot into the window, at any size" {
+  set_time_limit(5m)
+  (width, height) = each((360, 640), (800, 380), (1280, 800))
+  (view, control, spot) = each(
+    ("Map", css(".faults li:last-child button"), "#tracing .gap:last-of-type"),
+    ("Proofs", css(".faults li:last-child button"), "#tracing .gap:last-of-type"),
+    ("Proofs", css("figure:last-of-type button"), ".frame.selected .strip"),
+    ("Map", css(".run", text: "21"), ".frame.selected .strip"),
+    ("Map", css(".tools .primary"), ".frame.selected .strip"),
+  )
+
+  tab = open_tab("/")
+  tab.resize(width, height)
+  tab.click(role(:tab, view))
+  tab.click(control)
+  wait(1s)
+  box = tab.bounding_box(css(spot))
+  expect 0.0 < box.y + box.height / 2.0 < F64(height)
+}
