@@ -21,11 +21,14 @@ pub fn pan_to(point: Point) {
 pub fn zoom_to(point: Point) {
   @zoom = Zoom(scale: max(@zoom.scale, 2.0))
   pan_to(point)
+
+  // On a phone, the map may have been scrolled away.
+  Window.scroll_into_view("map")
 }
 
 pub view MapTable() {
   // Lines and lettering grow less than the land does, so zooming in makes room between them.
-  <Zoomable label="Map" class="map" zoom={edit @zoom} most={6.0} fills wheel_zooms>
+  <Zoomable id="map" label="Map" class="map" zoom={edit @zoom} most={6.0} fills wheel_zooms>
     <div
       class="sheet"
       class.whole={@zoom.scale < 1.5}
