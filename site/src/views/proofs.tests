@@ -74,4 +74,15 @@ test "a proof prints at its true size, with none of the controls" {
   expect sizes == [(210.0, 148.0), (148.0, 210.0)]
 }
 
+// Each figure starts a sheet, so anything above its top is printed on the sheet before.
+test "in print, each proof has room above it for its outline" {
+  tab = open_with([(5000, 4000, :upright), (5000, 7000, :sideways), (5000, 10_000, :sideways)])
+  tab.click("Proofs")
+  tab.set_printing(true)
+  sheets = tab.bounding_boxes(css("figure"))
+  for i, proof in tab.bounding_boxes(css("figure .proof")) {
+    expect in_mm(proof.y - sheets[i].y) >= 1.0
+  }
+}
+
 fn in_mm(pixels: F64) -> F64 { (pixels * 25.4 / 96.0).round() }
