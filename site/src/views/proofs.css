@@ -59,7 +59,9 @@ figcaption .contents { margin: 0; color: #4a463f; }
 
   .fitted { translate: var(--in-print); }
   header { display: none; }
-  figure { break-inside: avoid; }
+
+  /* The padding keeps a proof's outline off the sheet before. */
+  figure { padding-top: 1mm; break-inside: avoid; }
   figure + figure { break-before: page; }
   .proofs figure .proof { box-shadow: none; outline: 0.2mm solid var(--ink); outline-offset: 0; }
   .leaf-upright { page: wide; }
