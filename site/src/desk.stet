@@ -23,7 +23,7 @@ live store =
 // A spread that's being dragged. It isn't saved until it's dropped, so a drag can be called off.
 data Carried { id: Int, center: Point }
 
-// Changes that come in quick runs. A run of the same one is a single step to undo.
+// Changes that come in runs. A run of the same one is a single step to undo, however long it takes.
 type Burst = nudging(id: Int) | scaling
 
 var history = History<Layout>.new()

@@ -32,7 +32,8 @@ pub fn bind(layout: Layout, trail: Trail) -> List<Opening> {
     earlier.from < later.from or (earlier.from == later.from and earlier.to <= later.to)
   }
 
-  // A walker never has to leaf past a spread that has none of the trail.
+  // A walker never has to leaf past a spread whose frame has none of the trail. Trail that's only
+  // in its binding strip still counts.
   claim every i in 1..result.size {
     if is_entered(result[i].spread, layout.format, trail) {
       is_entered(result[i - 1].spread, layout.format, trail)

@@ -1,7 +1,7 @@
 // Which side of its mark a place's name goes on a proof, so that it can be read in the bound book.
 import ./arrows { Leaf, Medium }
 import ./ground { Area, Point }
-import ./spread { Format, Side, Spread }
+import ./spread { Format, Spread }
 
 // The room for the longest name, in dots, with a little at each end for an italic to lean out.
 const name_width = 96
@@ -43,14 +43,24 @@ pub fn bearing_on(spread: Spread, format: Format, point: Point, usual: Bearing) 
 
   // It's clear of the page numbers if it can be, and it changes sides only if it has to.
   claim every bearing: Bearing {
-    if is_clear(spread, format, point, bearing) { is_clear(spread, format, point, result) }
+    if is_readable(spread, format, point, bearing) { is_readable(spread, format, point, result) }
   }
 
-  claim if is_clear(spread, format, point, usual) { result == usual }
+  claim if is_readable(spread, format, point, usual) { result == usual }
 
   if is_clear(spread, format, point, usual) { return usual }
   Bearing.all.first_where(bearing => is_clear(spread, format, point, bearing))
     else toward_middle(room_for(spread, format, point), point)
+}
+
+spec fn is_readable(spread: Spread, format: Format, point: Point, bearing: Bearing) -> Bool {
+  spread.shows(format, point) and every medium: Medium {
+    leaf = Leaf { spread, format, medium }
+    name = under_name(leaf, point, bearing)
+    spread.page(format, spread.side_of(point)).contains(name)
+      and not name.overlaps(leaf.under_folio(:first))
+      and not name.overlaps(leaf.under_folio(:second))
+  }
 }
 
 // A place that's in the strip has no page, and its name just stays in the frame.
@@ -63,11 +73,13 @@ fn room_for(spread: Spread, format: Format, point: Point) -> Area {
 }
 
 fn is_clear(spread: Spread, format: Format, point: Point, bearing: Bearing) -> Bool {
+  claim is_readable(spread, format, point, bearing) == (result and spread.shows(format, point))
+
   Medium.all.all(medium => {
     leaf = Leaf { spread, format, medium }
     name = under_name(leaf, point, bearing)
     room_for(spread, format, point).contains(name)
-      and Side.all.all(side => not name.overlaps(leaf.under_folio(side)))
+      and not (name.overlaps(leaf.under_folio(:first)) or name.overlaps(leaf.under_folio(:second)))
   })
 }
 
