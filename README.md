@@ -7,6 +7,17 @@ Lay a pocket atlas's two-page spreads along the Marram Way, an invented coast pa
     stet prove          # proves the claims
     stet release        # writes the site to site/dist
 
+## Questions for the owner
+
+Each says what the page does today, and what it could do instead.
+
+1. **May an arrow cover the trail?** It keeps off marks, but not off the trail. In 22 of the 78 fresh books, a printed arrow lies on trail that no other page has, for up to about 110 m, or 5 mm of paper. That trail counts as covered. Arrows could avoid it, and would then sit further from their crossings.
+2. **Should there be an arrow at the binding?** Where the trail goes into a strip, as it does in every fresh book, nothing says which spread prints that piece. Arrows are only at a frame's outer edges.
+3. **Should the planner give up its margins to save paper?** It wants 2 mm of map beside the trail and 6 mm around a place. So in four fresh books, such as 1:20,000 sewn, the other spreads have all of the last one's trail, and the chart quotes two pages more than the rules need.
+4. **Should a spread be numbered by where the walker needs it?** It goes by the trail's visit to its frame, even if that's all in the strip. In 18 fresh books, a spread comes before one that she needs sooner. At 1:17,000 glued, the arrows lead her through pages 18, 21, 19, 17 and 22. Numbering by need would make a spread's pages depend on how its neighbors overlap it.
+5. **Should a pause end a step of Undo?** Changes of scale with nothing else between them are one step, however far apart in time, and so are one spread's nudges.
+6. **Should the page say when a save can't be read?** It just opens the first draft. Only an edit by hand, or another version of the page, could cause that.
+
 ## Using it
 
 - **Drag the blue spreads until nothing is red.** Click one to see it as it will be bound, and to turn or remove it. Where several overlap, click again for the next.
@@ -15,11 +26,11 @@ Lay a pocket atlas's two-page spreads along the Marram Way, an invented coast pa
 - **Fill the gaps** adds spreads without moving yours. The ⋯ menu can lay the book out afresh, and lists the keys.
 - **Proofs** shows the whole book, and prints it at true size.
 
-The layout is saved in the browser, where it outlasts a crash. The last 1,000 changes can be undone, until the page is reloaded or another tab changes the layout.
+The layout is saved in the browser, where it outlasts a crash. The last 1,000 changes can be undone, until the page is reloaded or another tab changes the layout. A change to a spread is dropped if another tab turns out to have changed that spread first.
 
 ## Continuation arrows
 
-An arrow at a frame's edge names the page that carries on, in red if some trail is missing first. The map and the proofs show the same arrows.
+An arrow at a frame's edge names the page that carries on, in red if some trail is missing first. The map and the proofs show the same arrows, though a phone's map shows only the selected spread's until it's zoomed in.
 
 **Which crossings get one.** A spread's crossings are taken in walking order, leaving out those that no other spread takes up before the trail comes back or ends. Each gets its own arrow, unless an earlier crossing that got one is no more than 20 mm of paper away, is on the same edge of the same page, and names the same page in the same color. Whether the trail is coming or going makes no difference. A crossing inside the strip belongs to the page on its side of the fold, and one exactly on the fold to the lower-numbered page. One that passes both edges of a corner in the same meter belongs to the top or the bottom.
 
@@ -32,7 +43,7 @@ An arrow at a frame's edge names the page that carries on, in red if some trail 
 
 If a layout made by hand leaves an edge too crowded for all that, the arrow may overlap another arrow or a mark. It's never dropped, and still keeps clear of the strip and the page number.
 
-On the map, and on the small proof in the side panel, arrows are drawn too large for this, and simply sit beside the trail.
+On the map, and on the small proof in the side panel, arrows are drawn too large for this, and simply sit beside the trail, even if that's in the strip or on a page number.
 
 ## Its rules
 
@@ -57,7 +68,7 @@ These are proved for every layout, in site/src/rules. Each is about what a funct
 
 These are checked as the program runs or is built.
 
-- A saved layout gives way to the first draft if a setting is out of range, a center is off the sheet, or the spreads' ids repeat or are out of order.
+- A saved layout gives way to the first draft, or to one that an earlier version of the page saved, if a setting is out of range, a center is off the sheet, or the spreads' ids repeat or are out of order.
 - No leg of the trail has fewer meters than it moves east or west, or north or south. The proofs about crossings rely on that.
 
 These are only tested.
@@ -66,9 +77,10 @@ These are only tested.
 - The room that the rules allow for an arrow, a mark and a page number, that the browser draws them there, and that each arrow is within 30 mm of its crossing. These are measured in all 78 fresh books and some random ones, on a wide screen, on a phone and with the print styles.
 - That each name fits the room that the rules allow it, in the test machine's fonts. This is measured beside the strip, along the edges and in the corners.
 - That the planner finishes, and that the chart's costs are what it takes. Both are tried at every scale, in every binding. The planner finds a short book and not always the shortest, so you may beat the chart by hand.
+- That Add a spread puts it on the first thing that's lost, and that "Ready for the printer" shows only when nothing is lost and the pages fit.
 - The landscape, and that each leg's length is right to the nearest meter.
 
-No test sees colors, or where a printer breaks the pages. They check the classes that turn things red, and a proof's size with the print styles.
+No test sees colors, or where a printer breaks the pages, and none crashes the browser. They check the classes that turn things red, a proof's size with the print styles, and which area of storage has the layout.
 
 ## Where the brief was silent
 
