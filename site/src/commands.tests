@@ -195,3 +195,15 @@ test "a spread that another tab removes doesn't pass its selection on to a new o
   tab.click("Fill the gaps")
   expect selected_pages(tab) is none
 }
+
+test "a spread can be added to a save whose id is the largest there is" {
+  tab = open_tab("/")
+  saved = json.encode(laid([(5000, 7000, :upright)]))
+  tab.store(:unsent, "layout", saved.replace(`"id":1`, `"id":9223372036854775807`))
+  tab.reload()
+  expect tab.count(frames) == 1
+  tab.click("Add a spread")
+  expect tab.count(frames) == 2
+  tab.reload()
+  expect tab.count(frames) == 2
+}
