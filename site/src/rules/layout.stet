@@ -61,6 +61,8 @@ pub spec fn differs_only_in_spreads(now: Layout, was: Layout) -> Bool {
 
 // Returns the new spread's id.
 pub fn Layout.add(edit self, center: Point, orientation: Orientation) -> ignorable Int {
+  // A saved layout may have any ids.
+  claim never panics
   claim differs_only_in_spreads(self, old self)
   claim @spreads
     == old @spreads + [Spread { id: result, center: nearest_on_sheet(center), orientation }]

@@ -26,3 +26,20 @@ test "a saved layout reads back, unless it breaks a rule" {
   (good, bad) = each((`"id":2`, `"id":1`), (`"scale":25`, `"scale":0`), (`"x":1000`, `"x":-1`))
   expect json.try_decode<Layout>(saved.replace(good, bad)) is none
 }
+
+test "whatever ids a layout has, spreads can be added to it, and it still reads back" {
+  (lowest, highest) = (Int.min_value(), Int.max_value())
+  ids = [lowest, -1, 1, highest - 3, highest - 1, highest].filter(_ => each(true, false))
+  var layout = Layout {
+    ..two_spreads(),
+    spreads: ids.map(id => Spread { id, center: Point(1000, 2000), orientation: :upright }),
+  }
+
+  for _ in 0..5 {
+    before = copy layout.spreads
+    id = layout.add(Point(7000, 8000), :sideways)
+    expect layout.find(id) == Spread { id, center: Point(7000, 8000), orientation: :sideways }
+    expect layout.spreads.filter(spread => spread.id != id) == before
+    expect json.try_decode<Layout>(json.encode(layout)) == layout
+  }
+}
