@@ -59,16 +59,28 @@ pub spec fn differs_only_in_spreads(now: Layout, was: Layout) -> Bool {
   now == Layout { ..was, spreads: now.spreads }
 }
 
-// Returns the new spread's id.
+pub spec fn has_largest_id(layout: Layout) -> Bool { layout.spreads.last()?.id == Int.max_value() }
+
+// Returns the new spread's id. It comes after the others if it can, and is otherwise the highest
+// that's free.
 pub fn Layout.add(edit self, center: Point, orientation: Orientation) -> ignorable Int {
   // A saved layout may have any ids.
   claim never panics
   claim differs_only_in_spreads(self, old self)
-  claim @spreads
-    == old @spreads + [Spread { id: result, center: nearest_on_sheet(center), orientation }]
+  claim {
+    wanted = old @spreads + [Spread { id: result, center: nearest_on_sheet(center), orientation }]
+    if has_largest_id(old self) { is_permutation(@spreads, wanted) } else { @spreads == wanted }
+  }
 
-  id = (@spreads.last()?.id else 0) + 1
-  @spreads.push(Spread { id, center: nearest_on_sheet(center), orientation })
+  var id = (@spreads.last()?.id else 0).checked_add(1) else Int.max_value(), at = @spreads.size
+  while at > 0 and @spreads[at - 1].id == id {
+    invariant id >= Int.max_value() - (@spreads.size - at) or not has_largest_id(self)
+
+    id -= 1
+    at -= 1
+  }
+
+  @spreads.insert(at, Spread { id, center: nearest_on_sheet(center), orientation })
   id
 }
 

@@ -3,7 +3,7 @@
 import ./coverage { Span }
 import ./findings { Route, is_printed, standing, trail_coverage }
 import ./ground { Area, Point, nearest_on_sheet, sheet }
-import ./layout { Layout, differs_only_in_spreads }
+import ./layout { Layout, differs_only_in_spreads, has_largest_id }
 import ./spread { Format, Orientation, Scale, Spread, page_height_mm, page_width_mm }
 import ./trail { Trail, is_inside, is_inside_larger }
 
@@ -33,7 +33,7 @@ data Step { draft: Size, spread: Spread, remaining: Int, reached: Int }
 pub fn fill_gaps(edit layout: Layout, route: Route) {
   claim differs_only_in_spreads(layout, old layout)
   claim layout.spreads.size >= old layout.spreads.size
-  claim every i, was in old layout.spreads { layout.spreads[i] == was }
+  claim keeps_spreads(layout, old layout)
 
   // Nothing is left red.
   claim every meter in 0..route.trail.length { is_printed(layout, route.trail, meter) }
@@ -55,10 +55,11 @@ pub fn fill_gaps(edit layout: Layout, route: Route) {
 fn add_all(edit layout: Layout, spreads: [Spread]) {
   claim differs_only_in_spreads(layout, old layout)
   claim layout.spreads.size == old layout.spreads.size + spreads.size
-  claim every i, was in old layout.spreads { layout.spreads[i] == was }
-  claim every i, spread in spreads {
-    added = layout.spreads[old layout.spreads.size + i]
-    added.center == spread.center and added.orientation == spread.orientation
+  claim keeps_spreads(layout, old layout)
+  claim every spread in spreads {
+    any added in layout.spreads {
+      added.center == spread.center and added.orientation == spread.orientation
+    }
   }
 
   for spread in spreads { layout.add(spread.center, spread.orientation) }
@@ -85,15 +86,21 @@ proof fn prints_all_of(layout: Layout, trail: Trail, area: Area) {
 // id.
 pub fn add_one(edit layout: Layout, route: Route) -> Int {
   claim differs_only_in_spreads(layout, old layout)
-  claim layout.spreads.last() is some(added)
-    and added.id == result
-    and layout.spreads == old layout.spreads + [added]
+  claim keeps_spreads(layout, old layout) and layout.spreads.size == old layout.spreads.size + 1
+  claim layout.find(result) is not none and (old layout).find(result) is none
 
   draft = Draft { spreads: [], targets: targets(layout, route) }
   if draft.targets.is_empty() { return layout.add(sheet.center(), :upright) }
 
   best = most_promising(steps_from(draft, 0, layout.format))[0].spread
   layout.add(best.center, best.orientation)
+}
+
+// Each spread that was there still is, and they come before the new ones while the ids last.
+spec fn keeps_spreads(now: Layout, was: Layout) -> Bool {
+  every i, spread in was.spreads {
+    if has_largest_id(now) { now.spreads.has(spread) } else { now.spreads.get(i) == spread }
+  }
 }
 
 spec fn is_shown(layout: Layout, point: Point) -> Bool {
