@@ -1,5 +1,5 @@
 import json
-import test_tabs { css, open_tab, role }
+import test_tabs { css, open_tab, role, wait }
 import ./editor {
   center_of, click_map, is_near, tracing, open_with, rectangle, selected_pages, start_drag,
 }
@@ -63,6 +63,16 @@ test "a run of nudges is one step to undo, and one after an undo is another" {
   for key in ["ctrl+shift+z", "down", "ctrl+z"] { tab.press(key) }
 
   expect center_of(tab, 1) == (5040, 7000)
+}
+
+test "a nudge after a pause is another step to undo" {
+  tab = open_tab("/")
+  for key in ["n", "right", "right"] { tab.press(key) }
+
+  wait(3s)
+  for key in ["right", "ctrl+z"] { tab.press(key) }
+
+  expect center_of(tab, 1) == (3350, 5250)
 }
 
 test "nudges to two spreads are two steps to undo, and a new change leaves nothing to redo" {

@@ -1,4 +1,4 @@
-import test_tabs { css, open_tab }
+import test_tabs { css, open_tab, wait }
 import ../editor { center_of, figures, open_with, rectangle }
 
 with test_tabs
@@ -21,6 +21,18 @@ test "a slide through several scales is one step to undo" {
 
   tab.click("Undo")
   expect tab.value("Scale") == "20" and tab.is_disabled("Undo")
+}
+
+test "a change of scale after a pause is another step to undo" {
+  tab = open_tab("/")
+  tab.type("Scale", "20")
+  wait(3s)
+  for scale in ["21", "22"] { tab.type("Scale", scale) }
+
+  for scale in ["20", "25"] {
+    tab.click("Undo")
+    expect tab.value("Scale") == scale
+  }
 }
 
 test "a thinner binding, or a more generous scale, can free a village" {
