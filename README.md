@@ -15,8 +15,7 @@ Each says what the page does today, and what it could do instead.
 2. **Should there be an arrow at the binding?** Where the trail goes into a strip, as it does in every fresh book, nothing says which spread prints that piece. Arrows are only at a frame's outer edges.
 3. **Should the planner give up its margins to save paper?** It wants 2 mm of map beside the trail and 6 mm around a place. So in four fresh books, such as 1:20,000 sewn, the other spreads have all of the last one's trail, and the chart quotes two pages more than the rules need.
 4. **Should a spread be numbered by where the walker needs it?** It goes by the trail's visit to its frame, even if that's all in the strip. In 18 fresh books, a spread comes before one that she needs sooner. At 1:17,000 glued, the arrows lead her through pages 18, 21, 19, 17 and 22. Numbering by need would make a spread's pages depend on how its neighbors overlap it.
-5. **Should a pause end a step of Undo?** Changes of scale with nothing else between them are one step, however far apart in time, and so are one spread's nudges.
-6. **Should the page say when a save can't be read?** It just opens the first draft. Only an edit by hand, or another version of the page, could cause that.
+5. **Should the page say when a save can't be read?** It just opens the first draft. Only an edit by hand, or another version of the page, could cause that.
 
 ## Using it
 
@@ -26,7 +25,7 @@ Each says what the page does today, and what it could do instead.
 - **Fill the gaps** adds spreads without moving yours. The ⋯ menu can lay the book out afresh, and lists the keys.
 - **Proofs** shows the whole book, and prints it at true size.
 
-The layout is saved in the browser, where it outlasts a crash. The last 1,000 changes can be undone, until the page is reloaded or another tab changes the layout. A change to a spread is dropped if another tab turns out to have changed that spread first.
+The layout is saved in the browser, where it outlasts a crash. The last 1,000 changes can be undone, until the page is reloaded or another tab changes the layout. A run of scale changes, or of one spread's nudges, is one step, which ends after two seconds without a change. A change to a spread is dropped if another tab turns out to have changed that spread first.
 
 ## Continuation arrows
 

@@ -23,11 +23,14 @@ live store =
 // A spread that's being dragged. It isn't saved until it's dropped, so a drag can be called off.
 data Carried { id: Int, center: Point }
 
-// Changes that come in runs. A run of the same one is a single step to undo, however long it takes.
+// Changes that come in runs. A run of the same one is a single step to undo, until there's a pause.
 type Burst = nudging(id: Int) | scaling
+
+const shortest_pause = 2s
 
 var history = History<Layout>.new()
 var last_burst: Burst? = none
+var last_saved_at = Clock.monotonic()
 var carried: Carried? = none
 var selected_id: Int? = none
 
@@ -60,7 +63,8 @@ fn change(make_change: fn(edit Layout), burst: Burst? = none) {
   make_change(edit changed)
   if changed == @store.value { return }
 
-  if burst is none or burst != @last_burst { @history.record(@store.value) }
+  has_paused = Clock.monotonic() - @last_saved_at >= shortest_pause
+  if burst is none or burst != @last_burst or has_paused { @history.record(@store.value) }
   save(changed, burst)
 }
 
@@ -75,6 +79,7 @@ fn change_spread(id: Int, make_change: fn(edit Layout), burst: Burst? = none) {
 fn save(changed: Layout, burst: Burst?) {
   @store.set(changed)
   @last_burst = burst
+  @last_saved_at = Clock.monotonic()
   deselect_if_gone()
 }
 
