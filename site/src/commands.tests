@@ -155,6 +155,18 @@ test "the keys do nothing behind the help" {
   expect tab.count(frames) == 1
 }
 
+test "Delete does nothing behind the menu, and Escape only closes it" {
+  tab = open_tab("/")
+  tab.press("n")
+  tab.click("More")
+  tab.press("delete")
+  expect tab.count(frames) == 10
+  tab.press("escape")
+  expect tab.count(role(:menu)) == 0 and selected_pages(tab) == "Pages 2–3, sideways"
+  tab.press("delete")
+  expect tab.count(frames) == 9
+}
+
 test "an arrow key doesn't take back a move that this tab hasn't heard of yet" {
   tab = open_with([(5000, 7000, :upright)])
   tab.press("n")
