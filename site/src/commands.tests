@@ -167,6 +167,28 @@ test "Delete does nothing behind the menu, and Escape only closes it" {
   expect tab.count(frames) == 9
 }
 
+test "no key changes the layout or the selection while the menu is open, wherever the focus is" {
+  set_time_limit(120s)
+
+  // This leaves something for every command to do.
+  tab = open_with([(5000, 7000, :upright), (12_000, 7000, :upright)])
+  for key in ["n", "t", "right", "ctrl+z"] { tab.press(key) }
+
+  before = (tab.stored(:unsent, "layout"), selected_pages(tab))
+  tab.click("More")
+  tab.focus(each(role(:menu), role(:button, "More"), css("#spread-1")))
+  shortcut_keys = listed.map(it => it.keys.replace("mod", "ctrl")).filter(it => it != "escape")
+  for key in shortcut_keys.filter(it => it != "") + ["backspace", "left", "shift+right"] {
+    tab.press(key)
+    expect (tab.stored(:unsent, "layout"), selected_pages(tab)) == before
+    expect tab.count(role(:menu)) == 1
+  }
+
+  tab.press("escape")
+  expect (tab.stored(:unsent, "layout"), selected_pages(tab)) == before
+  expect tab.count(role(:menu)) == 0
+}
+
 test "an arrow key doesn't take back a move that this tab hasn't heard of yet" {
   tab = open_with([(5000, 7000, :upright)])
   tab.press("n")
