@@ -22,7 +22,7 @@ Each says what the page does today, and what it could do instead.
 - **Drag the blue spreads until nothing is red.** Click one to see it as it will be bound, and to turn or remove it. Where several overlap, click again for the next.
 - **Slide the scale** to resize them all. The bars above the slider show how many pages the trail takes at each scale, against the pages that you're allowed.
 - **To mend** lists what's lost, and a click zooms in on it. The ribbon under the map is the trail pulled straight, with each page's share.
-- **Fill the gaps** adds spreads without moving yours. The ⋯ menu can lay the book out afresh, and lists the keys.
+- **Fill the gaps** adds spreads without moving yours. The ⋯ menu can lay the book out afresh, and lists the keys. They do nothing while it's open, and Escape only closes it.
 - **Proofs** shows the whole book, and prints it at true size.
 
 The layout is saved in the browser, where it outlasts a crash. The last 1,000 changes can be undone, until the page is reloaded or another tab changes the layout. A run of scale changes, or of one spread's nudges, is one step, which ends after two seconds without a change. A change to a spread is dropped if another tab turns out to have changed that spread first.

@@ -1,9 +1,11 @@
+import widgets/menus
 import widgets/shortcuts
 import widgets/tabs
 import widgets/toasts
 import widgets/tooltips
 import ./commands
 import ./desk
+import ./hand
 import ./views/landscape { Landscape }
 import ./views/map { MapTable }
 import ./views/paper { PaperSettings }
@@ -27,12 +29,15 @@ view Page() {
     @showing = tab
   }
 
-  <div
-    class="planner light"
-    on.keydown={
-      if @keyboard.press(event, commands.available) is some(command) { commands.run(command) }
+  fn press_key(event: KeyEvent) {
+    if hand.is_menu_open() {
+      if event.key == "Escape" { menus.close_menu() }
+    } else if @keyboard.press(event, commands.available) is some(command) {
+      commands.run(command)
     }
-  >
+  }
+
+  <div class="planner light" on.keydown={press_key(event)}>
     <header>
       <h1>"Trail Atlas " <span>"Page Planner"</span></h1>
       <tabs.Tabs

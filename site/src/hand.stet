@@ -97,6 +97,9 @@ fn let_go(event: PointerEvent) -> Grip? {
   if @grip?.press.id == event.id { replace(edit @grip, none) } else { none }
 }
 
+// An open menu has the keyboard to itself, even if it doesn't have the focus.
+pub fn is_menu_open() -> Bool { page.exists("[role=menu]") }
+
 table heading_of(key: Str) -> (Int, Int)? {
   "ArrowLeft"  => (-1, 0)
   "ArrowRight" => (1, 0)
@@ -107,7 +110,7 @@ table heading_of(key: Str) -> (Int, Int)? {
 
 // Enter or Space turns a spread. An arrow moves it by a millimeter of paper, or by ten with Shift.
 pub fn press_key(event: KeyEvent, id: Int) {
-  if event.ctrl or event.alt or event.meta or desk.is_carrying { return }
+  if event.ctrl or event.alt or event.meta or desk.is_carrying or is_menu_open() { return }
 
   if event.key is "Enter" | " " {
     event.prevent_default()
