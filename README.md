@@ -3,7 +3,7 @@
 Lay a pocket atlas's two-page spreads along the Marram Way, an invented coast path of 54.55 km, so that every stretch is printed and no village or junction disappears into the binding. It's a web page with no server, written in Stet. Stet's pages are experimental, and this one has been tried only in Chromium.
 
     stet run --watch    # serves it, and prints its address
-    stet test           # needs Node 22.15 or later, and Chromium
+    stet test --scripts # needs Node 22.15 or later, and Chromium
     stet prove          # proves the claims
     stet release        # writes the site to site/dist
 
@@ -79,7 +79,7 @@ These are only tested.
 - That Add a spread puts it on the first thing that's lost, and that "Ready for the printer" shows only when nothing is lost and the pages fit.
 - The landscape, and that each leg's length is right to the nearest meter.
 
-No test sees colors, or where a printer breaks the pages, and none crashes the browser. They check the classes that turn things red, a proof's size with the print styles, and which area of storage has the layout.
+Colors are seen only on the first draft's map, where test/colors.mjs reads the pixels of what's lost and of each strip. No test sees where a printer breaks the pages, and none crashes the browser. They check a proof's size with the print styles, and which area of storage has the layout.
 
 ## Where the brief was silent
 
