@@ -1,6 +1,6 @@
 // Where the continuation arrows are drawn on the proofs.
 import random
-import test_tabs { BoundingBox, BrowserTab, css }
+import test_tabs { BoundingBox, BrowserTab, css, open_tab }
 import ../editor { on_ground, open_saved, open_with }
 import ../land/marram_way { route }
 import ../rules/book
@@ -74,6 +74,69 @@ test "an arrow whose crossing is in the binding is printed on that crossing's pa
   strip = tab.bounding_box(css("{proof_of(10)} .swallowed"))
   [left, right] = tab.bounding_boxes(css("{proof_of(10)} {pointing(:north)}")) else panic("not two")
   expect left.x + left.width < strip.x and strip.x + strip.width < right.x
+}
+
+// The arrows that stand on this page, within a millimeter of the strip, and point into it.
+fn arrows_at_strip(tab: BrowserTab, page: Int) -> List<Text> {
+  strip = tab.bounding_box(css("{proof_of(page)} .swallowed"))
+  edges = if strip.width < strip.height { [Edge.east, :west] } else { [Edge.south, :north] }
+  (edge, millimeter) = (edges[page % 2], max(strip.width, strip.height) / 148.0)
+  var found = List<Text>()
+  for i, named in arrows_on(tab, page, edge) {
+    box = tab.bounding_boxes(css("{proof_of(page)} {pointing(edge)}"))[i]
+    apart = match edge {
+      :east => strip.x - (box.x + box.width)
+      :west => box.x - (strip.x + strip.width)
+      :south => strip.y - (box.y + box.height)
+      :north => box.y - (strip.y + strip.height)
+    }
+
+    if 0.0 <= apart <= millimeter { found.push(named) }
+  }
+
+  found
+}
+
+test "where the trail sinks into the binding, each page has an arrow, but not on the map" {
+  set_time_limit(120s)
+  tab = fresh_proofs(25, :glued)
+  tab.set_printing(each(false, true))
+  expect [2, 3].map(page => arrows_at_strip(tab, page)) == [["4"], ["4"]]
+  expect arrows(tab, 2) == ["5", "4", "4"] and arrows_on(tab, 2, :south) == ["5", "4"]
+  expect tab.count(css("figure .over-gap")) == 0
+  expect [10, 11].map(page => arrows_at_strip(tab, page)) == [["13", "13"], ["13", "13"]]
+  expect [20, 21].map(page => arrows_at_strip(tab, page)) == [[], []]
+
+  tab.set_printing(false)
+  tab.click("Find pages 2–3 on the map")
+  expect tab.texts(css(".labels.selected .continuation")) == ["5"]
+  expect tab.texts(css(".selection .continuation")) == ["5"]
+}
+
+test "crossings into the binding share an arrow only within 20 mm" {
+  set_time_limit(120s)
+
+  // They're 4 mm apart on page 16, and 42 mm apart on page 17.
+  tab = fresh_proofs(21, :glued)
+  tab.set_printing(each(false, true))
+  expect [16, 17].map(page => arrows_at_strip(tab, page)) == [["14"], ["14", "14"]]
+}
+
+test "at the binding, there's no arrow to the facing page, and a red one over a gap" {
+  set_time_limit(120s)
+  is_printing = each(false, true)
+  tab = open_tab("/")
+  tab.click("Proofs")
+  tab.set_printing(is_printing)
+  expect [2, 3].map(page => arrows_at_strip(tab, page)) == [[], []]
+
+  tab.set_printing(false)
+  tab.type("Scale", "29")
+  tab.set_printing(is_printing)
+  expect [6, 7].map(page => arrows_at_strip(tab, page)) == [["8"], ["8"]]
+  expect tab.texts(css("{proof_of(6)} .over-gap")) == ["8"]
+  red = tab.bounding_box(css("{proof_of(6)} .over-gap"))
+  expect red.x < tab.bounding_box(css("{proof_of(6)} .swallowed")).x
 }
 
 // Whether any arrow touches another, or a `part`, on the spread that has this page.
