@@ -8,12 +8,14 @@ import ./spread { Binding, Format, Spread }
 
 pub data Note { point: Point, edge: Edge, is_past_fold: Bool, page: Int, is_red: Bool }
 
-// `spreads` are in walking order, and `notes` has a list for each.
+// `spreads` are in walking order. Each has a list of `notes` at its outer edges, and one of
+// `strip_notes` at its binding, with the first page's first.
 pub data Atlas {
   spreads: List<Spread>,
   gaps: List<Span>,
   lost: List<Text>,
   notes: List<List<Note>>,
+  strip_notes: List<List<Note>>,
 }
 
 // Where a spot is, as one spread sees it. Its pages are 0 and 1.
@@ -100,13 +102,22 @@ fn page_ahead(walks: [List<Whereabouts>], start: Int, step: Int) -> (Int, Bool)?
   none
 }
 
-fn notes_of(index: Int, spread: Spread, walks: [List<Whereabouts>], scale: Int) -> List<Note> {
+fn notes_of(
+  index: Int,
+  spread: Spread,
+  walks: [List<Whereabouts>],
+  scale: Int,
+  at_strip: Bool = false,
+) -> List<Note> {
+  into_strip = if spread.orientation == :upright { [Edge.east, :west] } else { [Edge.south, :north] }
   var notes = List<Note>()
   for meter in 1..route.trail.length {
-    (edge, start, step) = match (walks[index][meter - 1], walks[index][meter]) {
-      (:beyond(_), :beyond(_)) => continue
-      (_, :beyond(edge)) => (edge, meter, 1)
-      (:beyond(edge), _) => (edge, meter - 1, -1)
+    (edge, start, step) = match (at_strip, walks[index][meter - 1], walks[index][meter]) {
+      (_, :beyond(_), :beyond(_)) => continue
+      (false, _, :beyond(edge)) => (edge, meter, 1)
+      (false, :beyond(edge), _) => (edge, meter - 1, -1)
+      (true, :on_page(side), :in_strip) => (into_strip[side], meter, 1)
+      (true, :in_strip, :on_page(side)) => (into_strip[side], meter - 1, -1)
       else => continue
     }
 
@@ -153,5 +164,8 @@ pub fn atlas(laid: [Spread], format: Format) -> Atlas {
     gaps: stretches(meter => walks.all(seen => seen[meter] is not :on_page(_))),
     lost: lost.map(place => place.name),
     notes: List.filled_by(spreads.size, i => notes_of(i, spreads[i], walks, format.scale)),
+    strip_notes: List.filled_by(spreads.size, i => {
+      notes_of(i, spreads[i], walks, format.scale, at_strip: true).sorted_by(it => it.is_past_fold)
+    }),
   }
 }

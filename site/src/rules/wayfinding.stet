@@ -1,7 +1,7 @@
 // What a walker needs of the continuation notes. This is never run: continuations.stet is proved to
 // meet it.
 import ./book { Opening }
-import ./continuations { Continuation, Direction, Edge, Run }
+import ./continuations { Continuation, Direction, Edge, Run, around }
 import ./ground { Area, Point }
 import ./spread { Format, Scale, Side }
 import ./trail { Trail, is_inside, is_inside_larger, is_reached_at }
@@ -180,4 +180,49 @@ pub proof fn no_walker_is_misled(
 
   is_inside_larger(trail, opening.spread.page(format, :first), opening.spread.frame(format))
   is_inside_larger(trail, opening.spread.page(format, :second), opening.spread.frame(format))
+}
+
+// A blue note that's on the edge by which she leaves her page, within 20 mm of her, and names a
+// page that has her next meter.
+spec fn leads_on(
+  note: Continuation,
+  crossing: Int,
+  direction: Direction,
+  page: Area,
+  openings: [Opening],
+  format: Format,
+  trail: Trail,
+) -> Bool {
+  next = next_meter(crossing, direction)
+  not note.has_gap
+    and is_on_page(next, note.page, openings, format, trail)
+    and is_beyond(trail, next, page, note.edge)
+    and any point: Point {
+      is_reached_at(trail, crossing, point)
+        and stands_for(note, Continuation { ..note, point }, format.scale)
+    }
+}
+
+// Wherever the trail runs off a page, by any of its four edges, a note on that page leads her on,
+// so long as some page has her next meter.
+pub proof fn no_walker_is_stranded(
+  crossing: Int,
+  direction: Direction,
+  opening: Opening,
+  side: Side,
+  openings: [Opening],
+  runs: [Run],
+  format: Format,
+  trail: Trail,
+) {
+  spec page = opening.spread.page(format, side)
+  require are_runs_of(runs, openings, format, trail)
+  require 0 < crossing < trail.length and leaves(trail, page, crossing, direction)
+  require any number: Int {
+    is_on_page(next_meter(crossing, direction), number, openings, format, trail)
+  }
+
+  claim any note in around(opening, runs, format, trail) {
+    note.side == side and leads_on(note, crossing, direction, page, openings, format, trail)
+  }
 }

@@ -1,7 +1,9 @@
 import test_tabs { BrowserTab, css, open_tab }
 import ../editor { open_with, rectangle, selected_pages }
 import ../land/first_draft { first_draft }
+import ../rules/ground { Area }
 import ../rules/model
+import ../rules/spread { Format }
 
 with test_tabs
 
@@ -29,16 +31,18 @@ test "the proofs are in walking order, and each leads back to its frame" {
   expect selected_pages(tab) == "Pages 4–5, upright" and tab.is_focused(css("#spread-1"))
 }
 
-// `index` is the proof's place in the first draft.
-fn expect_proof(tab: BrowserTab, proof: Str, walked: model.Atlas, index: Int) {
-  frame = walked.spreads[index].frame(first_draft().format)
+fn expect_proof(
+  tab: BrowserTab,
+  proof: Str,
+  walked: model.Atlas,
+  frame: Area,
+  notes: [model.Note],
+) {
   names = route.places.filter(place => frame.has(place.point)).map(place => place.name)
   expect tab.attribute(css("{proof} use"), "href") == "#landscape"
   expect tab.texts(css("{proof} .place")) == names
   expect tab.texts(css("{proof} .lost")) == names.filter(name => walked.lost.has(name))
   expect tab.count(css("{proof} .gap")) == walked.gaps.size
-
-  notes = walked.notes[index]
   expect tab.texts(css("{proof} .continuation")) == notes.map(note => "{note.page}")
   expect tab.texts(css("{proof} .over-gap"))
     == notes.filter(note => note.is_red).map(note => "{note.page}")
@@ -46,15 +50,19 @@ fn expect_proof(tab: BrowserTab, proof: Str, walked: model.Atlas, index: Int) {
 
 test "each proof, large or small, has its places and arrows, and is red where the map is" {
   set_time_limit(120s)
-  walked = model.atlas(first_draft().spreads, first_draft().format)
+  format = Format { ..first_draft().format, scale: each(25, 29) }
+  walked = model.atlas(first_draft().spreads, format)
   expect walked.notes.any(notes => notes.any(note => note.is_red))
 
   tab = open_tab("/")
+  tab.type("Scale", "{format.scale}")
   tab.click("Proofs")
-  for index in 0..walked.spreads.size {
+  for index, spread in walked.spreads {
     tab.press("n")
-    expect_proof(tab, "figure:nth-of-type({index + 1}) .proof", walked, index)
-    expect_proof(tab, ".selection .proof", walked, index)
+    (frame, outer) = (spread.frame(format), walked.notes[index])
+    large = "figure:nth-of-type({index + 1}) .proof"
+    expect_proof(tab, large, walked, frame, outer + walked.strip_notes[index])
+    expect_proof(tab, ".selection .proof", walked, frame, outer)
   }
 }
 
