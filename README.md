@@ -12,10 +12,9 @@ Lay a pocket atlas's two-page spreads along the Marram Way, an invented coast pa
 Each says what the page does today, and what it could do instead.
 
 1. **May an arrow cover the trail?** It keeps off marks, but not off the trail. In 22 of the 78 fresh books, a printed arrow lies on trail that no other page has, for up to about 110 m, or 5 mm of paper. That trail counts as covered. Arrows could avoid it, and would then sit further from their crossings.
-2. **Should there be an arrow at the binding?** Where the trail goes into a strip, as it does in every fresh book, nothing says which spread prints that piece. Arrows are only at a frame's outer edges.
-3. **Should the planner give up its margins to save paper?** It wants 2 mm of map beside the trail and 6 mm around a place. So in four fresh books, such as 1:20,000 sewn, the other spreads have all of the last one's trail, and the chart quotes two pages more than the rules need.
-4. **Should a spread be numbered by where the walker needs it?** It goes by the trail's visit to its frame, even if that's all in the strip. In 18 fresh books, a spread comes before one that she needs sooner. At 1:17,000 glued, the arrows lead her through pages 18, 21, 19, 17 and 22. Numbering by need would make a spread's pages depend on how its neighbors overlap it.
-5. **Should the page say when a save can't be read?** It just opens the first draft. Only an edit by hand, or another version of the page, could cause that.
+2. **Should the planner give up its margins to save paper?** It wants 2 mm of map beside the trail and 6 mm around a place. So in four fresh books, such as 1:20,000 sewn, the other spreads have all of the last one's trail, and the chart quotes two pages more than the rules need.
+3. **Should a spread be numbered by where the walker needs it?** It goes by the trail's visit to its frame, even if that's all in the strip. In 18 fresh books, a spread comes before one that she needs sooner. At 1:17,000 glued, the arrows lead her through pages 18, 21, 19, 17 and 22. Numbering by need would make a spread's pages depend on how its neighbors overlap it.
+4. **Should the page say when a save can't be read?** It just opens the first draft. Only an edit by hand, or another version of the page, could cause that.
 
 ## Using it
 
@@ -29,16 +28,16 @@ The layout is saved in the browser, where it outlasts a crash. The last 1,000 ch
 
 ## Continuation arrows
 
-An arrow at a frame's edge names the page that carries on, in red if some trail is missing first. The map and the proofs show the same arrows, though a phone's map shows only the selected spread's until it's zoomed in.
+An arrow at a page's edge names the page that carries on, in red if some trail is missing first. The strip's border is a page's fourth edge, and its arrows show under Proofs and in print. The map and the small proof have only those at a frame's outer edges, and a phone's map shows only the selected spread's until it's zoomed in.
 
-**Which crossings get one.** A spread's crossings are taken in walking order, leaving out those that no other spread takes up before the trail comes back or ends. Each gets its own arrow, unless an earlier crossing that got one is no more than 20 mm of paper away, is on the same edge of the same page, and names the same page in the same color. Whether the trail is coming or going makes no difference. A crossing inside the strip belongs to the page on its side of the fold, and one exactly on the fold to the lower-numbered page. One that passes both edges of a corner in the same meter belongs to the top or the bottom.
+**Which crossings get one.** A crossing is where the trail leaves a frame, or where a page has one meter and its own strip has the next, in either direction. A spread's crossings are taken in walking order, leaving out those that no other spread takes up before the trail ends or comes back to either of its pages. If it comes to both spreads at the same meter, the page that keeps it longest decides, and then the lower number. Each gets its own arrow, unless an earlier crossing that got one is no more than 20 mm of paper away, is on the same edge of the same page, and names the same page in the same color. Whether the trail is coming or going makes no difference. A crossing of an outer edge inside the strip belongs to the page on its side of the fold, and one exactly on the fold to the lower-numbered page. One that passes both edges of a corner in the same meter belongs to the top or the bottom.
 
 **Where it goes on a proof,** both under Proofs and in print:
 
-- It stays on the edge that the trail crosses, and points out through it.
+- It stays on the edge that the trail crosses, and points out through it. At the binding, it stands against the strip and points into it.
 - The whole arrow is on its crossing's page, and outside the binding strip.
 - It overlaps no page number, no other arrow, and no village's or junction's mark, counting the ring around a lost one. It may cover part of a name.
-- It stays beside the trail, on either side, where there's room. Otherwise it slides along its edge no further than it needs to, which in the 78 fresh books is always within 30 mm of its crossing. Earlier arrows choose first. Arrows take less paper in print than on the screen, so one may have to move on the screen alone.
+- It stays beside the trail, on either side, where there's room. Otherwise it slides along its edge no further than it needs to, which in the 78 fresh books is always within 30 mm of its crossing. Arrows at the outer edges choose first, and otherwise earlier ones do. Arrows take less paper in print than on the screen, so one may have to move on the screen alone.
 
 If a layout made by hand leaves an edge too crowded for all that, the arrow may overlap another arrow or a mark. It's never dropped, and still keeps clear of the strip and the page number.
 
@@ -57,8 +56,9 @@ These are proved for every layout, in site/src/rules. Each is about what a funct
 | Changing the scale, the binding or the pages allowed changes nothing else, so every spread keeps its center. A frame is centered there, at its paper's size, at every scale. | `Layout.set_scale`, `set_binding`, `set_allowance`, `Spread.frame` |
 | Adding, moving, turning or removing a spread changes no other spread, nor the scale, the binding or the pages allowed. Moving changes only its center, and turning only which way it lies. Removing them all keeps those settings too. | `Layout.add`, `move`, `turn`, `remove`, `clear`, `planner.add_one` |
 | Every spread gets one pair of pages, running on from 2–3. They go in the order of the trail's visits, chosen as below, and those that the trail misses come last. | `book.bind`, `first_visit` |
-| Wherever the trail leaves a frame and comes next to another spread's page, there's an arrow for that crossing or one within 20 mm of it, on the same page and on the edge that's crossed. No arrow repeats another in that way. That earlier crossings are taken first is only tested. | `continuations.around` |
-| Every arrow is at a real crossing. It names the page that the trail comes to first, or of several the one that keeps it longest, and is red exactly when no page has the next meter. So a blue arrow never leads to a page that doesn't carry on. | `continuations.around`, `runs`, `wayfinding.no_walker_is_misled` |
+| Wherever the trail leaves a frame, or runs from a page into its strip, and comes next to another spread's page, there's an arrow for that crossing or one within 20 mm of it, on the same page and on the edge that's crossed. No arrow repeats another in that way. That earlier crossings are taken first is only tested. | `continuations.along` |
+| Every arrow is at a real crossing. It names the page that the trail comes to first, or of several the one that keeps it longest, and is red exactly when no page has the next meter. So a blue arrow never leads to a page that doesn't carry on. | `continuations.along`, `runs`, `wayfinding.no_walker_is_misled` |
+| Wherever the trail runs off a page, by any of its four edges, and some page has the next meter, a blue arrow on that edge, for a crossing within 20 mm, names a page that has that meter. In a book with no trail missing, that's every such spot. | `wayfinding.no_walker_is_stranded` |
 | Every arrow is given a place on its proof: on its edge, wholly on its crossing's page, outside the binding strip and clear of the page numbers. | `Leaf.place` |
 | If there's room anywhere on its edge, an arrow overlaps no mark, ring or earlier arrow, and slides no further from beside the trail than it needs to. | `Leaf.place`, `marks`, `starts` |
 | If a page shows a place, the room for its name is wholly on that page and outside the binding strip, on the screen and in print. It's clear of the page numbers too, if any side of the mark is. | `lettering.bearing_on` |

@@ -5,7 +5,7 @@ import ../rules/book { Opening }
 import ../rules/continuations { Continuation, Run }
 import ../rules/findings { Place }
 import ../rules/ground { Area, Point }
-import ../rules/spread { Format, Spread }
+import ../rules/spread { Format, Side, Spread }
 import ./marram_way { route }
 import ./names { usual_bearing }
 
@@ -25,7 +25,7 @@ pub fn place_all(openings: [Opening], runs: [Run], format: Format) -> List<Label
 
   // The arrows go first, since they have less choice.
   for opening in openings {
-    notes = continuations.around(opening, runs, format, route.trail)
+    notes = continuations.along(:outer, opening, runs, format, route.trail)
     arrows = notes.map(note => place_arrow(edit busy, note, opening.spread.frame(format)))
     placed.push(Labels { opening, folios_at: opening.spread.center, arrows })
   }
@@ -35,6 +35,14 @@ pub fn place_all(openings: [Opening], runs: [Run], format: Format) -> List<Label
   }
 
   placed
+}
+
+// Only the full-size proofs have these, so they take no room from the labels on the map.
+pub fn binding_arrows(opening: Opening, runs: [Run], format: Format) -> List<Arrow> {
+  var busy = copy always_busy
+  Side.all
+    .flat_map(side => continuations.along(:binding(side), opening, runs, format, route.trail))
+    .map(note => place_arrow(edit busy, note, opening.spread.frame(format)))
 }
 
 // An arrow stays inside its frame, and otherwise takes the side of the trail that has more room.

@@ -2,7 +2,7 @@
 import ./book { Opening }
 import ./coverage { Span }
 import ./ground { Area, Point }
-import ./spread { Format, Scale, Side }
+import ./spread { Format, Scale, Side, Spread }
 import ./trail { Trail, is_inside, is_reached_at }
 import ./wayfinding {
   are_runs_of, comes_next, depth, is_beyond, is_right, leaves, meters_to_pass, needs_note,
@@ -20,6 +20,17 @@ pub fn Edge.position_of(self, point: Point) -> Int {
 }
 
 pub type Direction = back | onward
+
+// The outer edges of a spread's frame, or the edge that one of its pages has in the binding.
+pub type Border = outer | binding(Side)
+
+// The ground that a walker leaves when she crosses it.
+pub fn Border.area(self, spread: Spread, format: Format) -> Area {
+  match self {
+    :outer => spread.frame(format)
+    :binding(side) => spread.page(format, side)
+  }
+}
 
 // The trail crosses `edge` of the page on `side` of the fold, and carries on at `page`. `has_gap`
 // means that some trail is missing in between.
@@ -77,17 +88,25 @@ fn runs_on(opening: Opening, side: Side, format: Format, trail: Trail) -> List<R
   trail.within(opening.spread.page(format, side)).map(span => Run { opening, side, span })
 }
 
-pub fn around(opening: Opening, runs: [Run], format: Format, trail: Trail) -> List<Continuation> {
+pub fn along(
+  border: Border,
+  opening: Opening,
+  runs: [Run],
+  format: Format,
+  trail: Trail,
+) -> List<Continuation> {
   claim every note in result {
-    any crossing in 0..=trail.length { is_right(note, crossing, opening, runs, format, trail) }
+    any crossing in 0..=trail.length {
+      is_right(note, crossing, border, opening, runs, format, trail)
+    }
   }
 
   // A crossing gets its own note, or else one that stands for it.
   claim every crossing in 0..=trail.length {
     every direction: Direction {
-      if needs_note(crossing, direction, opening, runs, format, trail) {
+      if needs_note(crossing, direction, border, opening, runs, format, trail) {
         any own: Continuation {
-          is_right(own, crossing, opening, runs, format, trail)
+          is_right(own, crossing, border, opening, runs, format, trail)
             and any note in result { stands_for(note, own, format.scale) }
         }
       }
@@ -98,7 +117,7 @@ pub fn around(opening: Opening, runs: [Run], format: Format, trail: Trail) -> Li
     every earlier in 0..later { not stands_for(result[earlier], result[later], format.scale) }
   }
 
-  without_repeats(crossings_of(opening, runs, format, trail), format.scale)
+  without_repeats(crossings_of(border, opening, runs, format, trail), format.scale)
 }
 
 // A trail that wanders along an edge would otherwise repeat one note many times.
@@ -123,49 +142,61 @@ fn without_repeats(crossings: [Continuation], scale: Scale) -> List<Continuation
   notes
 }
 
-// Wherever the trail crosses the frame, in walking order, unless no other spread takes it up before
-// it comes back or ends.
-fn crossings_of(opening: Opening, runs: [Run], format: Format, trail: Trail) -> List<Continuation> {
+// Wherever the trail crosses the border, in walking order, unless no other spread takes it up
+// before it comes back or ends.
+fn crossings_of(
+  border: Border,
+  opening: Opening,
+  runs: [Run],
+  format: Format,
+  trail: Trail,
+) -> List<Continuation> {
   claim every note in result {
-    any crossing in 0..=trail.length { is_right(note, crossing, opening, runs, format, trail) }
+    any crossing in 0..=trail.length {
+      is_right(note, crossing, border, opening, runs, format, trail)
+    }
   }
 
   claim every crossing in 0..=trail.length {
     every direction: Direction {
-      if needs_note(crossing, direction, opening, runs, format, trail) {
-        any note in result { is_right(note, crossing, opening, runs, format, trail) }
+      if needs_note(crossing, direction, border, opening, runs, format, trail) {
+        any note in result {
+          is_right(note, crossing, border, opening, runs, format, trail)
+        }
       }
     }
   }
 
-  ways_out = exits(trail, opening.spread.frame(format))
+  ways_out = exits(trail, border.area(opening.spread, format))
   var found = List<Continuation>()
   for done, (crossing, direction) in ways_out {
     invariant every exit in ways_out[..done] {
-      if needs_note(exit.0, exit.1, opening, runs, format, trail) {
-        any note in found { is_right(note, exit.0, opening, runs, format, trail) }
+      if needs_note(exit.0, exit.1, border, opening, runs, format, trail) {
+        any note in found { is_right(note, exit.0, border, opening, runs, format, trail) }
       }
     }
 
-    if note_at(crossing, direction, opening, runs, format, trail) is some(note) { found.push(note) }
+    if note_at(crossing, direction, border, opening, runs, format, trail) is some(note) {
+      found.push(note)
+    }
   }
 
   found
 }
 
-// Both ends of each of the trail's visits to a frame, with the direction that leads out.
-fn exits(trail: Trail, frame: Area) -> List<(Int, Direction)> {
+// Both ends of each of the trail's visits to an area, with the direction that leads out.
+fn exits(trail: Trail, area: Area) -> List<(Int, Direction)> {
   claim every exit in result {
-    0 <= exit.0 <= trail.length and leaves(trail, frame, exit.0, exit.1)
+    0 <= exit.0 <= trail.length and leaves(trail, area, exit.0, exit.1)
   }
 
   claim every crossing in 0..=trail.length {
     every direction: Direction {
-      if leaves(trail, frame, crossing, direction) { result.has((crossing, direction)) }
+      if leaves(trail, area, crossing, direction) { result.has((crossing, direction)) }
     }
   }
 
-  visits = trail.within(frame)
+  visits = trail.within(area)
   var found = List<(Int, Direction)>()
   for visit in visits {
     found.push((visit.from, :back))
@@ -182,19 +213,20 @@ fn exits(trail: Trail, frame: Area) -> List<(Int, Direction)> {
 fn note_at(
   crossing: Int,
   direction: Direction,
+  border: Border,
   opening: Opening,
   runs: [Run],
   format: Format,
   trail: Trail,
 ) -> Continuation? {
-  proved require leaves(trail, opening.spread.frame(format), crossing, direction)
+  proved require leaves(trail, border.area(opening.spread, format), crossing, direction)
   claim match result {
-    some(note) => is_right(note, crossing, opening, runs, format, trail)
-    none => not needs_note(crossing, direction, opening, runs, format, trail)
+    some(note) => is_right(note, crossing, border, opening, runs, format, trail)
+    none => not needs_note(crossing, direction, border, opening, runs, format, trail)
   }
 
-  // A note's edge is never the one that its page has in the binding.
-  claim if result is some(note) {
+  // At the outer border, a note's edge is never the one that its page has in the binding.
+  claim if border == :outer and result is some(note) {
     depth(opening.spread.page(format, note.side), note.edge, note.point)
       == depth(opening.spread.frame(format), note.edge, note.point)
   }
@@ -202,10 +234,14 @@ fn note_at(
   run = try next_run(runs, crossing, direction)
   if run.opening == opening { return none }
 
+  // A page's other edges are part of the outer border.
+  next = trail.ground_under(if direction == :onward { crossing } else { crossing - 1 })
+  if border != :outer and not opening.spread.strip(format).contains(next) { return none }
+
   point = trail.point_at(crossing)
   Continuation {
     point,
-    edge: edge_crossed(trail, opening.spread.frame(format), crossing, direction),
+    edge: edge_crossed(trail, border.area(opening.spread, format), crossing, direction),
     side: opening.spread.side_of(point),
     direction,
     page: run.page(),
@@ -243,15 +279,15 @@ fn ahead(span: Span, crossing: Int, direction: Direction) -> Span {
 
 // The edge that the trail goes out by. If that's right through a corner, it's the top or the
 // bottom.
-fn edge_crossed(trail: Trail, frame: Area, crossing: Int, direction: Direction) -> Edge {
-  proved require leaves(trail, frame, crossing, direction)
-  claim is_beyond(trail, next_meter(crossing, direction), frame, result)
+fn edge_crossed(trail: Trail, area: Area, crossing: Int, direction: Direction) -> Edge {
+  proved require leaves(trail, area, crossing, direction)
+  claim is_beyond(trail, next_meter(crossing, direction), area, result)
   claim every point: Point {
-    if is_reached_at(trail, crossing, point) { depth(frame, result, point) <= 1 }
+    if is_reached_at(trail, crossing, point) { depth(area, result, point) <= 1 }
   }
 
   outside = trail.ground_under(if direction == :onward { crossing } else { crossing - 1 })
-  if outside.top < frame.top { return :north }
-  if outside.bottom > frame.bottom { return :south }
-  if outside.left < frame.left { :west } else { :east }
+  if outside.top < area.top { return :north }
+  if outside.bottom > area.bottom { return :south }
+  if outside.left < area.left { :west } else { :east }
 }

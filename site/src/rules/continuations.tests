@@ -6,10 +6,12 @@ import ./samples { laid, straight }
 import ./spread { Orientation }
 
 // Each spread's notes, in words.
-fn notes(layout: Layout, trail: Trail) -> List<Text> {
+fn notes(layout: Layout, trail: Trail, border: Border = :outer) -> List<Text> {
   openings = book.bind(layout, trail)
   all_runs = runs(openings, layout.format, trail)
-  openings.map(opening => around(opening, all_runs, layout.format, trail).map(describe).join(", "))
+  openings.map(
+    opening => along(border, opening, all_runs, layout.format, trail).map(describe).join(", ")
+  )
 }
 
 fn describe(note: Continuation) -> Text {
@@ -51,6 +53,33 @@ test "a trail that weaves over an edge gets each note once, and none to its own 
     == "east onward to 4"
 }
 
+// The notes at the first spread's binding, for each of its pages.
+fn at_binding(spreads: [(Int, Int, Orientation)], trail: Trail = straight) -> List<Text> {
+  Side.all.map(side => notes(laid(spreads), trail, border: :binding(side))[0])
+}
+
+test "a note at the binding names the page that has the trail in the strip" {
+  // The first strip is from 1,880 to 2,120. The second frame starts at 1,000, 2,000 or 2,200.
+  expect at_binding([(2000, 5000, :upright), (3100, 5000, :upright)])
+    == ["east onward to 4", "west back to 4"]
+  expect at_binding([(2000, 5000, :upright), (4100, 5000, :upright)])
+    == ["east onward to 4 over a gap", "west back to 4"]
+  expect at_binding([(2000, 5000, :upright), (4300, 5000, :upright)]) == ["", ""]
+}
+
+test "there's no note at the binding if the trail ends there, or comes back to its own page" {
+  xs: List<Int> = each([0, 1950], [0, 1950, 0])
+  trail = Trail.through(xs.map(x => Point(x, 5000)))
+  expect at_binding([(2000, 5000, :upright), (4100, 5000, :upright)], trail: trail) == ["", ""]
+}
+
+test "trail that leaves the frame by the strip has a note at the binding, and one at the edge" {
+  trail = Trail.through([Point(0, 5000), Point(2000, 5000), Point(2000, 9000)])
+  spreads = [(2000, 5000, Orientation.upright), (3000, 8000, Orientation.upright)]
+  expect at_binding(spreads, trail: trail) == ["east onward to 4 over a gap", ""]
+  expect notes(laid(spreads), trail)[0] == "south onward to 4 over a gap"
+}
+
 // The x of each note on a spread whose southern edge the trail crosses, to and fro, at each of
 // `xs`. Its fold is at x = 5,000, and 20 mm is 400 m.
 fn noted_along_edge(xs: [Int], neighbors: [(Int, Int, Orientation)]) -> List<Int> {
@@ -63,7 +92,7 @@ fn noted_along_edge(xs: [Int], neighbors: [(Int, Int, Orientation)]) -> List<Int
   (trail, layout) = (Trail.through(points), laid([(5000, 5000, Orientation.upright)] + neighbors))
   openings = book.bind(layout, trail)
   crossed = openings.first_where(opening => opening.spread.id == 1) else panic("not bound")
-  around(crossed, runs(openings, layout.format, trail), layout.format, trail)
+  along(:outer, crossed, runs(openings, layout.format, trail), layout.format, trail)
     .map(note => note.point.x)
 }
 
@@ -154,14 +183,17 @@ test "the order, the losses and the notes agree with a walk" (
 
   all_runs = runs(openings, format, route.trail)
   for i, opening in openings {
-    found = around(opening, all_runs, format, route.trail).map(note => model.Note {
-      point: note.point,
-      edge: note.edge,
-      is_past_fold: note.side == :second,
-      page: note.page,
-      is_red: note.has_gap,
+    found = [Border.outer, :binding(:first), :binding(:second)].map(border => {
+      along(border, opening, all_runs, format, route.trail).map(note => model.Note {
+        point: note.point,
+        edge: note.edge,
+        is_past_fold: note.side == :second,
+        page: note.page,
+        is_red: note.has_gap,
+      })
     })
 
-    expect found == walked.notes[i]
+    expect found[0] == walked.notes[i]
+    expect found[1] + found[2] == walked.strip_notes[i]
   }
 }

@@ -109,7 +109,12 @@ fn notes_of(
   scale: Int,
   at_strip: Bool = false,
 ) -> List<Note> {
-  into_strip = if spread.orientation == :upright { [Edge.east, :west] } else { [Edge.south, :north] }
+  into_strip = if spread.orientation == :upright {
+    [Edge.east, :west]
+  } else {
+    [Edge.south, :north]
+  }
+
   var notes = List<Note>()
   for meter in 1..route.trail.length {
     (edge, start, step) = match (at_strip, walks[index][meter - 1], walks[index][meter]) {

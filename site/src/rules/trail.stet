@@ -2,6 +2,8 @@
 import ./coverage { Span, are_stretches, is_in }
 import ./ground { Area, Point }
 
+part proofs/trail
+
 // A straight piece of trail. `span` says which of the trail's meters it has, and there are enough
 // of them to get from its start to its end.
 pub data Leg { start: Point, end: Point, span: Span }

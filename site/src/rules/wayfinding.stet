@@ -1,42 +1,46 @@
 // What a walker needs of the continuation notes. This is never run: continuations.stet is proved to
 // meet it.
 import ./book { Opening }
-import ./continuations { Continuation, Direction, Edge, Run, around }
+import ./continuations { Border, Continuation, Direction, Edge, Run, along }
 import ./ground { Area, Point }
-import ./spread { Format, Scale, Side }
-import ./trail { Trail, is_inside, is_inside_larger, is_reached_at }
+import ./spread { Format, Scale, Side, Spread }
+import ./trail {
+  Trail, is_in_one_of, is_in_one_place, is_inside, is_inside_larger, is_reached_at, stays_near,
+}
 import ./coverage { Span }
 
-// A walker leaves this opening's frame, and the page that she comes to next is another spread's.
+// A walker crosses this opening's border, and the page that she comes to next is another spread's.
 pub spec fn needs_note(
   crossing: Int,
   direction: Direction,
+  border: Border,
   opening: Opening,
   runs: [Run],
   format: Format,
   trail: Trail,
 ) -> Bool {
-  leaves(trail, opening.spread.frame(format), crossing, direction)
+  crosses(crossing, direction, border, opening.spread, format, trail)
     and (any run in runs { meters_to_pass(run.span, crossing, direction) > 0 })
     and every run in runs {
       run.opening != opening or not comes_next(run, runs, crossing, direction)
     }
 }
 
-// All that the note says is true, for a walker who leaves this opening's frame at `crossing`.
+// All that the note says is true, for a walker who crosses this opening's border at `crossing`.
 pub spec fn is_right(
   note: Continuation,
   crossing: Int,
+  border: Border,
   opening: Opening,
   runs: [Run],
   format: Format,
   trail: Trail,
 ) -> Bool {
   opaque
-  (frame, next) = (opening.spread.frame(format), next_meter(crossing, note.direction))
-  leaves(trail, frame, crossing, note.direction)
+  next = next_meter(crossing, note.direction)
+  crosses(crossing, note.direction, border, opening.spread, format, trail)
     and is_reached_at(trail, crossing, note.point)
-    and is_beyond(trail, next, frame, note.edge)
+    and is_beyond(trail, next, border.area(opening.spread, format), note.edge)
     and note.side == opening.spread.side_of(note.point)
     and note.has_gap != (any run in runs { run.span.from <= next < run.span.to })
     and any run in runs {
@@ -55,6 +59,22 @@ pub spec fn stands_for(note: Continuation, crossing: Continuation, scale: Scale)
 
   meters_apart <= 20 * scale
     and note == Continuation { ..crossing, point: note.point, direction: note.direction }
+}
+
+// She leaves the frame, or she leaves a page and its own strip has her next meter.
+spec fn crosses(
+  crossing: Int,
+  direction: Direction,
+  border: Border,
+  spread: Spread,
+  format: Format,
+  trail: Trail,
+) -> Bool {
+  match border {
+    :outer => leaves(trail, spread.frame(format), crossing, direction)
+    :binding(side) => leaves(trail, spread.page(format, side), crossing, direction)
+      and is_inside(trail, next_meter(crossing, direction), spread.strip(format))
+  }
 }
 
 pub spec fn leaves(trail: Trail, frame: Area, crossing: Int, direction: Direction) -> Bool {
@@ -153,11 +173,12 @@ spec fn is_on_page(
   }
 }
 
-// A walker who leaves a frame gets a note if any page has her next meter, and it's blue. A blue
+// A walker who crosses a border gets a note if any page has her next meter, and it's blue. A blue
 // note never sends her to a page that doesn't have that meter.
 pub proof fn no_walker_is_misled(
   note: Continuation,
   crossing: Int,
+  border: Border,
   opening: Opening,
   openings: [Opening],
   runs: [Run],
@@ -166,20 +187,78 @@ pub proof fn no_walker_is_misled(
 ) {
   require are_runs_of(runs, openings, format, trail)
   require 0 < crossing < trail.length
-    and leaves(trail, opening.spread.frame(format), crossing, note.direction)
+    and crosses(crossing, note.direction, border, opening.spread, format, trail)
 
   spec next = next_meter(crossing, note.direction)
   spec is_printed = any page: Int { is_on_page(next, page, openings, format, trail) }
   claim if is_printed {
-    needs_note(crossing, note.direction, opening, runs, format, trail)
+    needs_note(crossing, note.direction, border, opening, runs, format, trail)
   }
 
-  claim if is_right(note, crossing, opening, runs, format, trail) {
+  claim if is_right(note, crossing, border, opening, runs, format, trail) {
     if note.has_gap { not is_printed } else { is_on_page(next, note.page, openings, format, trail) }
   }
 
   is_inside_larger(trail, opening.spread.page(format, :first), opening.spread.frame(format))
   is_inside_larger(trail, opening.spread.page(format, :second), opening.spread.frame(format))
+  if border is :binding(side) {
+    steps_off_page(crossing, note.direction, opening.spread, side, format, trail)
+  }
+
+  prove not is_inside(trail, next, opening.spread.page(format, :first))
+  prove not is_inside(trail, next, opening.spread.page(format, :second))
+  prove every run in runs {
+    if run.span.has(next) { run.opening != opening }
+  }
+
+  prove every run in runs {
+    if run.span.has(next) {
+      is_on_page(next, 2 * run.opening.number + Int(run.side), openings, format, trail)
+    }
+  }
+
+  prove if is_printed {
+    any run in runs { run.span.has(next) }
+  }
+}
+
+// A walker who steps off a page is still on its side of the fold, and either beyond the frame or in
+// the strip, which is too wide to step over.
+proof fn steps_off_page(
+  crossing: Int,
+  direction: Direction,
+  spread: Spread,
+  side: Side,
+  format: Format,
+  trail: Trail,
+) {
+  require 0 < crossing < trail.length
+    and leaves(trail, spread.page(format, side), crossing, direction)
+
+  claim every point: Point {
+    if is_reached_at(trail, crossing, point) { spread.side_of(point) == side }
+  }
+
+  claim not is_inside(trail, next_meter(crossing, direction), spread.page(format, :first))
+  claim not is_inside(trail, next_meter(crossing, direction), spread.page(format, :second))
+  claim crosses(crossing, direction, :outer, spread, format, trail)
+    or crosses(crossing, direction, :binding(side), spread, format, trail)
+
+  (page, frame) = (spread.page(format, side), spread.frame(format))
+  (near, next) = (page.grown(2), next_meter(crossing, direction))
+  stays_near(trail, crossing, page, near)
+  is_inside_larger(trail, page, frame)
+  prove is_inside(trail, next, near)
+  is_in_one_place(trail, next, near, spread.page(format, :first))
+  is_in_one_place(trail, next, near, spread.page(format, :second))
+  is_in_one_of(
+    trail,
+    next,
+    frame,
+    spread.page(format, :first),
+    spread.strip(format),
+    spread.page(format, :second),
+  )
 }
 
 // A blue note that's on the edge by which she leaves her page, within 20 mm of her, and names a
@@ -216,13 +295,63 @@ pub proof fn no_walker_is_stranded(
   trail: Trail,
 ) {
   spec page = opening.spread.page(format, side)
+
   require are_runs_of(runs, openings, format, trail)
   require 0 < crossing < trail.length and leaves(trail, page, crossing, direction)
   require any number: Int {
     is_on_page(next_meter(crossing, direction), number, openings, format, trail)
   }
 
-  claim any note in around(opening, runs, format, trail) {
-    note.side == side and leads_on(note, crossing, direction, page, openings, format, trail)
+  spec is_outer = leaves(trail, opening.spread.frame(format), crossing, direction)
+  spec border = if is_outer { Border.outer } else { :binding(side) }
+  claim if along(border, opening, runs, format, trail) returns notes {
+    any note in notes {
+      note.side == side and leads_on(note, crossing, direction, page, openings, format, trail)
+    }
+  }
+
+  steps_off_page(crossing, direction, opening.spread, side, format, trail)
+
+  // Whether a note is needed depends only on this one's direction.
+  sample = Continuation {
+    point: Point(0, 0),
+    edge: :north,
+    side,
+    direction,
+    page: 0,
+    has_gap: false,
+  }
+
+  no_walker_is_misled(sample, crossing, border, opening, openings, runs, format, trail)
+  prove needs_note(crossing, direction, border, opening, runs, format, trail)
+  prove every own: Continuation {
+    if is_right(own, crossing, border, opening, runs, format, trail) {
+      own.side == side and every note: Continuation {
+        if stands_for(note, own, format.scale) {
+          note.side == side and leads_on(note, crossing, direction, page, openings, format, trail)
+        }
+      }
+    }
+  } by {
+    prove crosses(crossing, own.direction, border, opening.spread, format, trail)
+    prove own.direction == direction
+    no_walker_is_misled(own, crossing, border, opening, openings, runs, format, trail)
+    prove is_reached_at(trail, crossing, own.point) and own.side == side
+    prove is_beyond(
+      trail,
+      next_meter(crossing, direction),
+      border.area(opening.spread, format),
+      own.edge,
+    )
+    prove is_beyond(trail, next_meter(crossing, direction), page, own.edge)
+    prove not own.has_gap
+      and is_on_page(next_meter(crossing, direction), own.page, openings, format, trail)
+  }
+
+  prove if along(border, opening, runs, format, trail) returns notes {
+    any own: Continuation {
+      is_right(own, crossing, border, opening, runs, format, trail)
+        and any note in notes { stands_for(note, own, format.scale) }
+    }
   }
 }

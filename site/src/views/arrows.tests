@@ -4,7 +4,7 @@ import test_tabs { BoundingBox, BrowserTab, css, open_tab }
 import ../editor { on_ground, open_saved, open_with }
 import ../land/marram_way { route }
 import ../rules/book
-import ../rules/continuations { Edge }
+import ../rules/continuations { Border, Edge }
 import ../rules/ground { Area }
 import ../rules/layout { Layout }
 import ../rules/planner
@@ -48,15 +48,26 @@ test "crossings that are far apart on one edge each get an arrow, on the map too
 
   // They're 27 and then 46 mm apart.
   tab = fresh_proofs(20, :sewn)
-  expect arrows_on(tab, 24, :east) == ["27", "27", "27"]
-  on_proofs = tab.texts(css("figure .continuation"))
+  expect arrows_on(tab, 24, :east) == ["27", "27", "27", "26"]
+  expect arrows_at_strip(tab, 24) == ["26"]
+
+  // Each proof's arrows at the binding come last.
+  on_proofs = List.filled_by(tab.count(css("figure")), i => {
+    (page, drawn) = (2 * i + 2, arrows(tab, 2 * i + 2))
+    drawn[
+      ..drawn.size - arrows_at_strip(tab, page).size - arrows_at_strip(tab, page + 1).size
+    ].list()
+  })
+
   tab.click("Map")
-  expect tab.texts(css("#tracing .continuation")) == on_proofs
+  expect tab.texts(css("#tracing .continuation")) == on_proofs.flat_map(it => it)
 }
 
 test "crossings within 20 mm share an arrow, whether the trail is coming or going" {
   set_time_limit(120s)
-  expect arrows(fresh_proofs(24, :wire), 10) == ["9", "12"]
+  tab = fresh_proofs(24, :wire)
+  expect arrows(tab, 10) == ["9", "12", "13", "14"]
+  expect arrows_at_strip(tab, 10) + arrows_at_strip(tab, 11) == ["13", "14"]
 }
 
 test "an arrow whose crossing is in the binding is printed on that crossing's page" {
@@ -134,8 +145,7 @@ test "at the binding, there's no arrow to the facing page, and a red one over a 
   tab.type("Scale", "29")
   tab.set_printing(is_printing)
   expect [6, 7].map(page => arrows_at_strip(tab, page)) == [["8"], ["8"]]
-  expect tab.texts(css("{proof_of(6)} .over-gap")) == ["8"]
-  red = tab.bounding_box(css("{proof_of(6)} .over-gap"))
+  red = tab.bounding_box(css("{proof_of(6)} .over-gap", text: "8"))
   expect red.x < tab.bounding_box(css("{proof_of(6)} .swallowed")).x
 }
 
@@ -170,7 +180,8 @@ test "of four crossings along one edge, two get arrows, and no arrows touch" {
   // The later three are 11, 16 and 26 mm from the first.
   tab = fresh_proofs(22, :glued)
   tab.set_printing(each(false, true))
-  expect arrows(tab, 6) == ["5", "8", "8", "9"]
+  expect arrows(tab, 6) == ["5", "8", "8", "9", "8", "8"]
+  expect arrows_at_strip(tab, 6) + arrows_at_strip(tab, 7) == ["8", "8"]
   expect not has_clash(tab, 6, ".folio")
 }
 
@@ -223,13 +234,16 @@ fn misplaced(tab: BrowserTab, layout: Layout) -> List<Text> {
   for opening in openings {
     (frame, paper) = (opening.spread.frame(format), papers[opening.number - 1])
     drawn = ground_under(arrow_boxes, paper, frame)
-    notes = continuations.around(opening, runs, format, route.trail)
+    notes = [Border.outer, :binding(:first), :binding(:second)].flat_map(
+      border => continuations.along(border, opening, runs, format, route.trail)
+    )
+
     expect drawn.size == notes.size
     for i, note in notes {
-      arrow = drawn[i]
+      (arrow, page) = (drawn[i], opening.spread.page(format, note.side))
       for (is_right, fault) in [
-        (opening.spread.page(format, note.side).contains(arrow), "isn't wholly on its page"),
-        (gap_to(note.edge, arrow, frame) <= format.scale, "isn't at its edge"),
+        (page.contains(arrow), "isn't wholly on its page"),
+        (gap_to(note.edge, arrow, page) <= format.scale, "isn't at its edge"),
         (Area.around([note.point], 30 * format.scale).contains(arrow), "is far from its crossing"),
         (ground_under(outlines, paper, frame)[i].grown(1).contains(arrow), "spills its number"),
         (is_clear(arrow, ground_under(folios, paper, frame)), "touches a page number"),

@@ -11,7 +11,7 @@ pub view Help(on.close) {
         <li>"A blue frame is two A6 pages. The binding swallows the shaded strip between them."</li>
         <li>"A village ○, a junction ◇ or a stretch of trail is red if no page shows it."</li>
         <li>
-          "An arrow at an edge gives the page that carries on, in red if there’s a gap first."
+          "An arrow at an edge gives the page that carries on, in red if there’s a gap first. The proofs have them at the binding too."
         </li>
         <li>"Where spreads overlap, click again to reach the next one."</li>
         <li>"The arrow keys move a spread by a millimeter of paper, or by ten with Shift."</li>

@@ -1,9 +1,9 @@
 // The spreads as they'll look in the bound book.
 import icons { Icon }
 import ../desk
-import ../land/labels { Labels }
+import ../land/labels { Labels, binding_arrows }
 import ../land/marram_way { route }
-import ../rules/arrows { Leaf, Medium, folio_height, folio_width }
+import ../rules/arrows { Arrow, Leaf, Medium, folio_height, folio_width }
 import ../rules/book { Opening }
 import ../rules/ground { Point, sheet }
 import ../rules/spread { Side }
@@ -51,16 +51,21 @@ view Folio(opening: Opening, side: Side) {
   </g>
 }
 
-fn arrow_tips(labels: Labels, medium: Medium) -> List<Point> {
-  leaf = Leaf { spread: labels.opening.spread, format: desk.format, medium }
-  leaf.place(labels.arrows, leaf.marks(route.places, desk.lost_places))
+fn arrow_tips(opening: Opening, fitted: [Arrow], medium: Medium) -> List<Point> {
+  leaf = Leaf { spread: opening.spread, format: desk.format, medium }
+  leaf.place(fitted, leaf.marks(route.places, desk.lost_places))
 }
 
 // Each arrow is given its shift from its crossing in both media, and the style sheet picks one.
 view FittedArrows(labels: Labels) {
-  (on_screen, in_print) = (arrow_tips(labels, :screen), arrow_tips(labels, :print))
+  opening = labels.opening
 
-  for i, arrow in labels.arrows key i {
+  // Those at the outer edges choose their spots first.
+  fitted = labels.arrows + binding_arrows(opening, desk.runs, desk.format)
+  (on_screen, in_print) =
+    (arrow_tips(opening, fitted, :screen), arrow_tips(opening, fitted, :print))
+
+  for i, arrow in fitted key i {
     Point { x, y } = arrow.note.point
     <g
       class="fitted"
