@@ -9,7 +9,7 @@ import ../rules/ground { Area }
 import ../rules/layout { Layout }
 import ../rules/planner
 import ../rules/samples { laid }
-import ../rules/spread { Binding, Format, Orientation, Scale, closest_scale, widest_scale }
+import ../rules/spread { Binding, Format, Orientation, Scale, Side, closest_scale, widest_scale }
 
 with test_tabs
 
@@ -207,6 +207,39 @@ fn ground_under(boxes: [BoundingBox], paper: BoundingBox, frame: Area) -> List<A
   boxes.filter(box => box.overlaps(paper)).map(box => on_ground(box, paper, frame))
 }
 
+fn fresh(format: Format) -> Layout {
+  var layout = Layout(format, 24)
+  planner.fill_gaps(edit layout, route)
+  layout
+}
+
+// In print the trail's line is 1.35 mm wide, with its white bed or where it's red.
+fn covers_trail(arrow: Area, scale: Scale) -> Bool {
+  not route.trail.within(arrow.grown(675 * scale / 1000)).is_empty()
+}
+
+test "a printed arrow doesn't hide the trail" {
+  set_time_limit(120s)
+
+  // The first is on the way into St Orrin.
+  (scale, binding, page, named) =
+    each((20, Binding.wire, 21, "19"), (23, Binding.glued, 8, "5"), (23, Binding.glued, 9, "7"))
+
+  tab = fresh_proofs(scale, binding)
+  tab.set_printing(true)
+  format = Format { scale, binding }
+  spread = book.bind(fresh(format), route.trail)[page / 2 - 1].spread
+  drawn = ground_under(
+    tab.bounding_boxes(css("{proof_of(page)} .continuation", text: named)),
+    tab.bounding_box(css(proof_of(page))),
+    spread.frame(format),
+  ).filter(arrow => spread.page(format, Side.all[page % 2]).contains(arrow))
+
+  expect not drawn.is_empty() and drawn.all(arrow => not covers_trail(arrow, scale))
+  expect not has_clash(tab, page, ":is(.mark, .swallowed)")
+  if page == 21 { expect arrows_on(tab, page, :south).has(named) }
+}
+
 fn is_clear(arrow: Area, others: [Area]) -> Bool {
   others.all(other => {
     max(arrow.left, other.left) > min(arrow.right, other.right)
@@ -279,9 +312,7 @@ test "an arrow is clear of the ring around a lost place" {
 test "every arrow can be read, in every fresh book" {
   set_time_limit(10m)
   format = Format { scale: each(closest_scale..=widest_scale), binding: each(Binding.all) }
-  var layout = Layout(format, 24)
-  planner.fill_gaps(edit layout, route)
-  expect_well_placed(layout)
+  expect_well_placed(fresh(format))
 }
 
 fn strewn(seed: u64, spreads: Int) -> Layout {
