@@ -3,6 +3,7 @@ import random
 import test_tabs { BoundingBox, BrowserTab, css, open_tab }
 import ../editor { on_ground, open_saved, open_with }
 import ../land/marram_way { route }
+import ../rules/arrows { Medium }
 import ../rules/book
 import ../rules/continuations { Border, Edge }
 import ../rules/ground { Area }
@@ -213,9 +214,10 @@ fn fresh(format: Format) -> Layout {
   layout
 }
 
-// In print the trail's line is 1.35 mm wide, with its white bed or where it's red.
+// In print the trail's line is 1.35 mm wide, with its white bed or where it's red. An arrow's box
+// leaves out 0.15 mm of its outline.
 fn covers_trail(arrow: Area, scale: Scale) -> Bool {
-  not route.trail.within(arrow.grown(675 * scale / 1000)).is_empty()
+  not route.trail.within(arrow.grown(825 * scale / 1000)).is_empty()
 }
 
 test "a printed arrow doesn't hide the trail" {
@@ -257,12 +259,13 @@ fn gap_to(edge: Edge, inner: Area, outer: Area) -> Int {
 }
 
 // Measures every arrow as the browser draws it, and says what's wrong with any of them.
-fn misplaced(tab: BrowserTab, layout: Layout) -> List<Text> {
+fn misplaced(tab: BrowserTab, layout: Layout, medium: Medium = :screen) -> List<Text> {
   (format, openings) = (layout.format, book.bind(layout, route.trail))
   runs = continuations.runs(openings, format, route.trail)
   (papers, arrow_boxes) = (boxes_of(tab, ".proof"), boxes_of(tab, ".continuation"))
   (folios, marks) = (boxes_of(tab, ".folio"), boxes_of(tab, ":is(.mark, .alarm)"))
   outlines = boxes_of(tab, ".continuation path")
+  reach = format.scale * (if medium == :print { 55 } else { 30 })
   var faults = List<Text>()
   for opening in openings {
     (frame, paper) = (opening.spread.frame(format), papers[opening.number - 1])
@@ -277,7 +280,8 @@ fn misplaced(tab: BrowserTab, layout: Layout) -> List<Text> {
       for (is_right, fault) in [
         (page.contains(arrow), "isn't wholly on its page"),
         (gap_to(note.edge, arrow, page) <= format.scale, "isn't at its edge"),
-        (Area.around([note.point], 30 * format.scale).contains(arrow), "is far from its crossing"),
+        (Area.around([note.point], reach).contains(arrow), "is far from its crossing"),
+        (medium == :screen or not covers_trail(arrow, format.scale), "covers the trail"),
         (ground_under(outlines, paper, frame)[i].grown(1).contains(arrow), "spills its number"),
         (is_clear(arrow, ground_under(folios, paper, frame)), "touches a page number"),
         (is_clear(arrow, ground_under(marks, paper, frame)), "touches a mark"),
@@ -299,7 +303,7 @@ fn expect_well_placed(layout: Layout) {
   expect misplaced(tab, layout) == []
   tab.resize(1280, 800)
   tab.set_printing(true)
-  expect misplaced(tab, layout) == []
+  expect misplaced(tab, layout, medium: :print) == []
 }
 
 test "an arrow is clear of the ring around a lost place" {
