@@ -11,10 +11,9 @@ Lay a pocket atlas's two-page spreads along the Marram Way, an invented coast pa
 
 Each says what the page does today, and what it could do instead.
 
-1. **May an arrow cover the trail?** It keeps off marks, but not off the trail. In 22 of the 78 fresh books, a printed arrow lies on trail that no other page has, for up to about 110 m, or 5 mm of paper. That trail counts as covered. Arrows could avoid it, and would then sit further from their crossings.
-2. **Should the planner give up its margins to save paper?** It wants 2 mm of map beside the trail and 6 mm around a place. So in four fresh books, such as 1:20,000 sewn, the other spreads have all of the last one's trail, and the chart quotes two pages more than the rules need.
-3. **Should a spread be numbered by where the walker needs it?** It goes by the trail's visit to its frame, even if that's all in the strip. In 18 fresh books, a spread comes before one that she needs sooner. At 1:17,000 glued, the arrows lead her through pages 18, 21, 19, 17 and 22. Numbering by need would make a spread's pages depend on how its neighbors overlap it.
-4. **Should the page say when a save can't be read?** It just opens the first draft. Only an edit by hand, or another version of the page, could cause that.
+1. **Should the planner give up its margins to save paper?** It wants 2 mm of map beside the trail and 6 mm around a place. So in four fresh books, such as 1:20,000 sewn, the other spreads have all of the last one's trail, and the chart quotes two pages more than the rules need.
+2. **Should a spread be numbered by where the walker needs it?** It goes by the trail's visit to its frame, even if that's all in the strip. In 18 fresh books, a spread comes before one that she needs sooner. At 1:17,000 glued, the arrows lead her through pages 18, 21, 19, 17 and 22. Numbering by need would make a spread's pages depend on how its neighbors overlap it.
+3. **Should the page say when a save can't be read?** It just opens the first draft. Only an edit by hand, or another version of the page, could cause that.
 
 ## Using it
 
@@ -37,7 +36,8 @@ An arrow at a page's edge names the page that carries on, in red if some trail i
 - It stays on the edge that the trail crosses, and points out through it. At the binding, it stands against the strip and points into it.
 - The whole arrow is on its crossing's page, and outside the binding strip.
 - It overlaps no page number, no other arrow, and no village's or junction's mark, counting the ring around a lost one. It may cover part of a name.
-- It stays beside the trail, on either side, where there's room. Otherwise it slides along its edge no further than it needs to, which in the 78 fresh books is always within 30 mm of its crossing. Arrows at the outer edges choose first, and otherwise earlier ones do. Arrows take less paper in print than on the screen, so one may have to move on the screen alone.
+- In print it also keeps clear of the trail's line. If its edge has no room that's clear of the trail, it may cover the trail, and follows the other rules. That happens in none of the 78 fresh books. On the screen it may cover the trail.
+- It stays beside the trail, on either side, where there's room. Otherwise it slides along its edge no further than it needs to, which in the 78 fresh books is always within 55 mm of its crossing in print, and 30 mm on the screen. Arrows at the outer edges choose first, and otherwise earlier ones do. Arrows take less paper in print than on the screen, so one may be in different spots in the two.
 
 If a layout made by hand leaves an edge too crowded for all that, the arrow may overlap another arrow or a mark. It's never dropped, and still keeps clear of the strip and the page number.
 
@@ -60,7 +60,7 @@ These are proved for every layout, in site/src/rules. Each is about what a funct
 | Every arrow is at a real crossing. It names the page that the trail comes to first, or of several the one that keeps it longest, and is red exactly when no page has the next meter. So a blue arrow never leads to a page that doesn't carry on. | `continuations.along`, `runs`, `wayfinding.no_walker_is_misled` |
 | Wherever the trail runs off a page, by any of its four edges, and some page has the next meter, a blue arrow on that edge, for a crossing within 20 mm, names a page that has that meter. In a book with no trail missing, that's every such spot. | `wayfinding.no_walker_is_stranded` |
 | Every arrow is given a place on its proof: on its edge, wholly on its crossing's page, outside the binding strip and clear of the page numbers. | `Leaf.place` |
-| If there's room anywhere on its edge, an arrow overlaps no mark, ring or earlier arrow, and slides no further from beside the trail than it needs to. | `Leaf.place`, `marks`, `starts` |
+| If there's room anywhere on its edge, an arrow overlaps no mark, ring or earlier arrow, and slides no further from beside the trail than it needs to. In print it covers the trail only if none of that room is clear of the trail, and otherwise takes the nearest that is. | `Leaf.place`, `marks`, `starts` |
 | If a page shows a place, the room for its name is wholly on that page and outside the binding strip, on the screen and in print. It's clear of the page numbers too, if any side of the mark is. | `lettering.bearing_on` |
 | Two pages that have the same meter of trail never share a row of the ribbon. | `shelving.rows` |
 | Filling the gaps leaves no trail missing and no place lost, and keeps the settings and the spreads that were there. | `planner.fill_gaps` |
@@ -73,7 +73,7 @@ These are checked as the program runs or is built.
 These are only tested.
 
 - That each control makes just its own change, that it's saved and can be undone, and that the page shows what the rules found. The pages' order, the gaps, the lost places and the arrows are compared with a plain model, rules/model.tests, which walks the trail a meter at a time.
-- The room that the rules allow for an arrow, a mark and a page number, that the browser draws them there, and that each arrow is within 30 mm of its crossing. These are measured in all 78 fresh books and some random ones, on a wide screen, on a phone and with the print styles.
+- The room that the rules allow for an arrow, a mark, a page number and the trail's line, that the browser draws them there, and how far each arrow is from its crossing. These are measured in all 78 fresh books and some random ones, on a wide screen, on a phone and with the print styles.
 - That each name fits the room that the rules allow it, in the test machine's fonts. This is measured beside the strip, along the edges and in the corners.
 - That the planner finishes, and that the chart's costs are what it takes. Both are tried at every scale, in every binding. The planner finds a short book and not always the shortest, so you may beat the chart by hand.
 - That Add a spread puts it on the first thing that's lost, and that "Ready for the printer" shows only when nothing is lost and the pages fit.

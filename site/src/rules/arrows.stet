@@ -3,6 +3,7 @@ import ./continuations { Continuation, Edge }
 import ./findings { Place }
 import ./ground { Area, Point }
 import ./spread { Format, Side, Spread }
+import ./trail { Leg, Trail, passes_through }
 import ./wayfinding { depth }
 
 // `is_on_right` is the side of the trail that suits it, as seen by someone who's leaving the frame.
@@ -23,6 +24,9 @@ const ring_radius = 12
 pub const folio_width = 24
 pub const folio_height = 19
 
+// This is half the width of the trail's line and its bed, less the air that an arrow has already.
+const trail_clearance_quarter_dots = 7
+
 // A spread's proof, as it's drawn in one medium.
 pub data Leaf { spread: Spread, format: Format, medium: Medium }
 
@@ -41,6 +45,11 @@ fn Leaf.under_arrow(self, tip: Point, edge: Edge) -> Area {
     :west => Area { left: x, right: x + length, top: y - half, bottom: y + half }
     :east => Area { left: x - length, right: x, top: y - half, bottom: y + half }
   }
+}
+
+// The trail's line would touch the arrow if its middle came in here.
+fn Leaf.near_arrow(self, tip: Point, edge: Edge) -> Area {
+  @under_arrow(tip, edge).grown(@meters(trail_clearance_quarter_dots).ceil_div(4))
 }
 
 // The first page's number is at the top left, and the second's is in the corner across the fold.
@@ -68,8 +77,9 @@ pub fn Leaf.marks(self, places: [Place], lost: [Place]) -> List<Area> {
   })
 }
 
-// Returns the tip of each arrow. Each keeps clear of the marks, and of the arrows before it.
-pub fn Leaf.place(self, arrows: [Arrow], marks: [Area]) -> List<Point> {
+// Returns the tip of each arrow. Each keeps clear of the marks and the arrows before it, and in
+// print of the trail too.
+pub fn Leaf.place(self, arrows: [Arrow], marks: [Area], trail: Trail) -> List<Point> {
   claim result.size == arrows.size
 
   // Each is on its crossing's edge, with its tip outward.
@@ -94,6 +104,7 @@ pub fn Leaf.place(self, arrows: [Arrow], marks: [Area]) -> List<Point> {
       arrow,
       arrow.note.edge.position_of(result[i]),
       marks + under_arrows(self, arrows, result[..i]),
+      trail,
     )
   }
 
@@ -101,15 +112,22 @@ pub fn Leaf.place(self, arrows: [Arrow], marks: [Area]) -> List<Point> {
   for done, arrow in arrows {
     invariant tips.size == done and taken == marks + under_arrows(self, arrows, tips)
     invariant every i in 0..done {
+      under = @under_arrow(tips[i], arrows[i].note.edge)
+      @spread.page(@format, arrows[i].note.side).contains(under)
+        and not under.overlaps(@under_folio(arrows[i].note.side))
+    }
+
+    invariant every i in 0..done {
       is_best_position(
         self,
         arrows[i],
         arrows[i].note.edge.position_of(tips[i]),
         marks + under_arrows(self, arrows, tips[..i]),
+        trail,
       )
     }
 
-    tip = @tip_at(arrow.note, @position_for(arrow, taken))
+    tip = @tip_at(arrow.note, @position_for(arrow, taken, trail))
     tips.push(tip)
     taken.push(@under_arrow(tip, arrow.note.edge))
   }
@@ -124,63 +142,163 @@ spec fn under_arrows(leaf: Leaf, arrows: [Arrow], tips: [Point]) -> [Area] {
   under_arrows(leaf, arrows, tips[..last]) + [leaf.under_arrow(tips[last], arrow.note.edge)]
 }
 
-// It overlaps what's taken only if there's no room anywhere on its edge, and otherwise slides no
-// further than it needs to.
-spec fn is_best_position(leaf: Leaf, arrow: Arrow, chosen: Int, taken: [Area]) -> Bool {
+// In print it covers the trail only if its edge has no room that's clear of it, and it's then
+// placed as if there were no trail.
+spec fn is_best_position(
+  leaf: Leaf,
+  arrow: Arrow,
+  chosen: Int,
+  taken: [Area],
+  trail: Trail,
+) -> Bool {
+  opaque
+  legs = avoided(leaf, trail)
+  is_nearest_room(leaf, arrow, chosen, taken, legs)
+    and (is_clear(leaf, arrow.note, chosen, taken, legs)
+      or is_nearest_room(leaf, arrow, chosen, taken, []))
+}
+
+spec fn avoided(leaf: Leaf, trail: Trail) -> [Leg] {
+  if leaf.medium == :print { trail.legs[..] } else { [] }
+}
+
+// It overlaps what's taken, or one of the legs, only if there's no room anywhere on its edge, and
+// otherwise slides no further than it needs to.
+spec fn is_nearest_room(leaf: Leaf, arrow: Arrow, chosen: Int, taken: [Area], legs: [Leg]) -> Bool {
   opaque
   (ends, starts) = (leaf.ends(arrow.note), leaf.starts(arrow))
   every position in ends.0..=ends.1 {
-    if is_clear(leaf, arrow.note, position, taken) {
-      is_clear(leaf, arrow.note, chosen, taken)
+    if is_clear(leaf, arrow.note, position, taken, legs) {
+      is_clear(leaf, arrow.note, chosen, taken, legs)
         and slide_to(chosen, starts) <= slide_to(position, starts)
     }
   }
 }
 
-spec fn is_clear(leaf: Leaf, note: Continuation, position: Int, taken: [Area]) -> Bool {
+spec fn is_clear(
+  leaf: Leaf,
+  note: Continuation,
+  position: Int,
+  taken: [Area],
+  legs: [Leg],
+) -> Bool {
   under = leaf.under_arrow(leaf.tip_at(note, position), note.edge)
   leaf.spread.page(leaf.format, note.side).contains(under)
     and not under.overlaps(leaf.under_folio(note.side))
-    and every area in taken { not under.overlaps(area) }
+    and (every area in taken { not under.overlaps(area) })
+    and not covers(leaf, note, position, legs)
 }
 
-fn Leaf.position_for(self, arrow: Arrow, taken: [Area]) -> Int {
+spec fn covers(leaf: Leaf, note: Continuation, position: Int, legs: [Leg]) -> Bool {
+  opaque
+
+  claim if legs.is_empty() { not result }
+
+  any leg in legs {
+    passes_through(leg, leaf.near_arrow(leaf.tip_at(note, position), note.edge))
+  }
+}
+
+fn Leaf.position_for(self, arrow: Arrow, taken: [Area], trail: Trail) -> Int {
   spec ends = @ends(arrow.note)
-  claim @has_room(arrow.note, result, [])
-  claim is_best_position(self, arrow, result, taken)
+  spec all_legs = avoided(self, trail)
+  claim is_clear(self, arrow.note, result, [], [])
+  claim is_best_position(self, arrow, result, taken, trail)
 
   // Where there's room on the side of the trail that suits it, it goes there.
-  claim if @has_room(arrow.note, @starts(arrow).0, taken) { result == @starts(arrow).0 }
+  claim if @has_room(arrow.note, @starts(arrow).0, taken, all_legs) { result == @starts(arrow).0 }
 
-  // This is why the second search can't fail.
-  prove @has_room(arrow.note, (ends.0 + ends.1) / 2, [])
+  // This is why the last search can't fail.
+  prove is_clear(self, arrow.note, (ends.0 + ends.1) / 2, [], [])
 
-  @nearest_room(arrow, taken)
-    else @nearest_room(arrow, [])
+  (starts, legs) = (@starts(arrow), @legs_to_avoid(arrow.note, trail))
+  prove every position in ends.0..=ends.1 {
+    is_clear(self, arrow.note, position, taken, legs)
+      == is_clear(self, arrow.note, position, taken, all_legs)
+  }
+
+  if @nearest_room(arrow.note, starts, taken, legs) is some(found) {
+    prove ends.0 <= found <= ends.1 and is_clear(self, arrow.note, found, taken, all_legs)
+    prove is_nearest_room(self, arrow, found, taken, all_legs)
+    prove is_best_position(self, arrow, found, taken, trail)
+    return found
+  }
+
+  prove every position in ends.0..=ends.1 {
+    not is_clear(self, arrow.note, position, taken, all_legs)
+  }
+
+  if @nearest_room(arrow.note, starts, taken, []) is some(found) {
+    prove is_nearest_room(self, arrow, found, taken, all_legs)
+    prove is_nearest_room(self, arrow, found, taken, [])
+    return found
+  }
+
+  prove every position in ends.0..=ends.1 { not is_clear(self, arrow.note, position, taken, []) }
+
+  found = @nearest_room(arrow.note, starts, [], [])
     else panic("the middle of an edge is clear of the page number")
+
+  prove is_nearest_room(self, arrow, found, taken, all_legs)
+  prove is_nearest_room(self, arrow, found, taken, [])
+  found
+}
+
+// In print, the few legs that an arrow on this note's edge could touch.
+fn Leaf.legs_to_avoid(self, note: Continuation, trail: Trail) -> List<Leg> {
+  claim every position in @ends(note).0..=@ends(note).1 {
+    covers(self, note, position, result) == covers(self, note, position, avoided(self, trail))
+  }
+
+  if @medium == :screen { return [] }
+
+  (low, high) = @ends(note)
+  first = @near_arrow(@tip_at(note, low), note.edge)
+  last = @near_arrow(@tip_at(note, high), note.edge)
+  swept = Area { ..first, right: last.right, bottom: last.bottom }
+  legs = trail.legs_through(swept)
+
+  prove every position in low..=high {
+    covers(self, note, position, legs) == covers(self, note, position, trail.legs)
+  } by {
+    near = @near_arrow(@tip_at(note, position), note.edge)
+    prove swept.contains(near)
+    prove (any leg in legs { passes_through(leg, near) })
+      == any leg in trail.legs { passes_through(leg, near) }
+  }
+
+  legs
 }
 
 // An arrow starts beside the trail, on either side, and slides until there's room for it.
-fn Leaf.nearest_room(self, arrow: Arrow, taken: [Area]) -> Int? {
-  spec ends = @ends(arrow.note)
-  claim if result is some(found) { @has_room(arrow.note, found, taken) }
-  claim if @has_room(arrow.note, @starts(arrow).0, taken) { result == @starts(arrow).0 }
+fn Leaf.nearest_room(
+  self,
+  note: Continuation,
+  starts: (Int, Int),
+  taken: [Area],
+  legs: [Leg],
+) -> Int? {
+  spec ends = @ends(note)
+  claim if result is some(found) {
+    ends.0 <= found <= ends.1 and is_clear(self, note, found, taken, legs)
+  }
+
+  claim if is_clear(self, note, starts.0, taken, legs) { result == starts.0 }
   claim every position in ends.0..=ends.1 {
-    if @has_room(arrow.note, position, taken) {
-      result is some(found)
-        and slide_to(found, @starts(arrow)) <= slide_to(position, @starts(arrow))
+    if is_clear(self, note, position, taken, legs) {
+      result is some(found) and slide_to(found, starts) <= slide_to(position, starts)
     }
   }
 
-  (best, other) = @starts(arrow)
-  (low, high) = @ends(arrow.note)
+  (best, other) = starts
+  (low, high) = @ends(note)
   for slide in 0..=max(best - low, high - best) {
     invariant every tried in low..=high {
-      slide_to(tried, (best, other)) >= slide or not @has_room(arrow.note, tried, taken)
+      slide_to(tried, (best, other)) >= slide or not is_clear(self, note, tried, taken, legs)
     }
 
     for position in [best - slide, best + slide, other - slide, other + slide] {
-      if @has_room(arrow.note, position, taken) { return position }
+      if @has_room(note, position, taken, legs) { return position }
     }
   }
 
@@ -191,16 +309,18 @@ spec fn slide_to(position: Int, starts: (Int, Int)) -> Int {
   min((position - starts.0).abs(), (position - starts.1).abs())
 }
 
-fn Leaf.has_room(self, note: Continuation, position: Int, taken: [Area]) -> Bool {
-  claim result == is_clear(self, note, position, taken)
+fn Leaf.has_room(self, note: Continuation, position: Int, taken: [Area], legs: [Leg]) -> Bool {
+  claim result == is_clear(self, note, position, taken, legs)
 
   // So a search between the ends misses no room.
   claim if result { @ends(note).0 <= position <= @ends(note).1 }
 
-  under = @under_arrow(@tip_at(note, position), note.edge)
+  tip = @tip_at(note, position)
+  (under, near) = (@under_arrow(tip, note.edge), @near_arrow(tip, note.edge))
   @spread.page(@format, note.side).contains(under)
     and not under.overlaps(@under_folio(note.side))
     and not taken.any(area => under.overlaps(area))
+    and not legs.any(leg => leg.enters(near))
 }
 
 // The positions on each side of the trail, with the one that suits the arrow first.

@@ -105,6 +105,46 @@ fn extend(edit visits: List<Span>, span: Span) {
   }
 }
 
+pub spec fn passes_through(leg: Leg, area: Area) -> Bool {
+  opaque
+  any meter in leg.span.from..leg.span.to { is_leg_inside(leg, meter, area) }
+}
+
+proof fn passes_through_larger(leg: Leg, inner: Area, outer: Area) {
+  claim if outer.contains(inner) and passes_through(leg, inner) { passes_through(leg, outer) }
+}
+
+// A search inside the area needs only these legs.
+pub fn Trail.legs_through(self, area: Area) -> List<Leg> {
+  claim every inner: Area {
+    if area.contains(inner) {
+      (any leg in result { passes_through(leg, inner) })
+        == any leg in @legs { passes_through(leg, inner) }
+    }
+  }
+
+  found = @legs.filter(leg => leg.enters(area))
+  prove every leg in @legs {
+    if passes_through(leg, area) { found.has(leg) }
+  }
+
+  prove every inner: Area {
+    every leg in @legs {
+      if area.contains(inner) and passes_through(leg, inner) { found.has(leg) }
+    }
+  } by {
+    passes_through_larger(leg, inner, area)
+  }
+
+  found
+}
+
+pub fn Leg.enters(self, area: Area) -> Bool {
+  claim result == passes_through(self, area)
+
+  @within(area).length() > 0
+}
+
 fn Leg.within(self, area: Area) -> Span {
   claim every meter: Int { result.has(meter) == is_leg_inside(self, meter, area) }
   claim @span.from <= result.from and result.to <= @span.to

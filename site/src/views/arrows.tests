@@ -73,14 +73,23 @@ test "crossings within 20 mm share an arrow, whether the trail is coming or goin
 
 test "an arrow whose crossing is in the binding is printed on that crossing's page" {
   set_time_limit(120s)
-  tab = fresh_proofs(25, :wire)
-  tab.set_printing(each(false, true))
+  (tab, is_printing) = (fresh_proofs(25, :wire), each(false, true))
+  tab.set_printing(is_printing)
 
-  // The trail crosses 3 mm left of the fold. Its arrow clears the strip by under a millimeter.
+  // The trail crosses 3 mm left of the fold. Its arrow clears the strip by under a millimeter, and
+  // in print it clears the trail by as little.
   expect arrows_on(tab, 6, :north) == ["5"]
   five = tab.bounding_box(css("{proof_of(6)} {pointing(:north)}"))
   wire = tab.bounding_box(css("{proof_of(6)} .swallowed"))
-  expect 0.0 < wire.x - (five.x + five.width) < wire.width / 20.0
+  if is_printing {
+    layout = fresh(Format { scale: 25, binding: :wire })
+    frame = book.bind(layout, route.trail)[2].spread.frame(layout.format)
+    under = on_ground(five, tab.bounding_box(css(proof_of(6))), frame)
+    expect five.x + five.width < wire.x and not covers_trail(under, 25)
+    expect covers_trail(Area { ..under, right: under.right + 25 }, 25)
+  } else {
+    expect 0.0 < wire.x - (five.x + five.width) < wire.width / 20.0
+  }
 
   expect arrows_on(tab, 10, :north) == ["13", "13"]
   strip = tab.bounding_box(css("{proof_of(10)} .swallowed"))
@@ -215,9 +224,9 @@ fn fresh(format: Format) -> Layout {
 }
 
 // In print the trail's line is 1.35 mm wide, with its white bed or where it's red. An arrow's box
-// leaves out 0.15 mm of its outline.
+// leaves out 0.15 mm of its outline, and is rounded to a meter.
 fn covers_trail(arrow: Area, scale: Scale) -> Bool {
-  not route.trail.within(arrow.grown(825 * scale / 1000)).is_empty()
+  not route.trail.within(arrow.grown(825 * scale / 1000 - 1)).is_empty()
 }
 
 test "a printed arrow doesn't hide the trail" {
@@ -258,8 +267,35 @@ fn gap_to(edge: Edge, inner: Area, outer: Area) -> Int {
   }
 }
 
-// Measures every arrow as the browser draws it, and says what's wrong with any of them.
-fn misplaced(tab: BrowserTab, layout: Layout, medium: Medium = :screen) -> List<Text> {
+// Whether an arrow could slide along its edge to somewhere in `room`, with a millimeter between it
+// and the trail, and all that's `taken`.
+fn has_room(arrow: Area, edge: Edge, room: [Area], taken: [Area], scale: Scale) -> Bool {
+  for slide in -148 * scale..=148 * scale by scale {
+    (from, to) = (slide - scale, slide + scale)
+    moved = if edge is :north | :south {
+      Area { ..arrow, left: arrow.left + from, right: arrow.right + to }
+    } else {
+      Area { ..arrow, top: arrow.top + from, bottom: arrow.bottom + to }
+    }
+
+    if room.all(area => area.contains(moved))
+        and is_clear(moved.grown(scale), taken)
+        and not covers_trail(moved.grown(scale), scale) {
+      return true
+    }
+  }
+
+  false
+}
+
+// Measures every arrow as the browser draws it, and says what's wrong with any of them. Only in a
+// layout that's made by hand may a lack of room leave a printed one on the trail, or far away.
+fn misplaced(
+  tab: BrowserTab,
+  layout: Layout,
+  medium: Medium = :screen,
+  is_fresh: Bool = false,
+) -> List<Text> {
   (format, openings) = (layout.format, book.bind(layout, route.trail))
   runs = continuations.runs(openings, format, route.trail)
   (papers, arrow_boxes) = (boxes_of(tab, ".proof"), boxes_of(tab, ".continuation"))
@@ -277,11 +313,20 @@ fn misplaced(tab: BrowserTab, layout: Layout, medium: Medium = :screen) -> List<
     expect drawn.size == notes.size
     for i, note in notes {
       (arrow, page) = (drawn[i], opening.spread.page(format, note.side))
+      nearby = Area.around([note.point], reach)
+      taken = ground_under(folios + marks, paper, frame) + drawn[..i]
+      is_excused = medium == :print and not is_fresh
+      is_near = nearby.contains(arrow)
+        or (is_excused and not has_room(arrow, note.edge, [page, nearby], taken, format.scale))
+      spares_trail = medium == :screen
+        or not covers_trail(arrow, format.scale)
+        or (is_excused and not has_room(arrow, note.edge, [page], taken, format.scale))
+
       for (is_right, fault) in [
         (page.contains(arrow), "isn't wholly on its page"),
         (gap_to(note.edge, arrow, page) <= format.scale, "isn't at its edge"),
-        (Area.around([note.point], reach).contains(arrow), "is far from its crossing"),
-        (medium == :screen or not covers_trail(arrow, format.scale), "covers the trail"),
+        (is_near, "is far from its crossing"),
+        (spares_trail, "covers the trail"),
         (ground_under(outlines, paper, frame)[i].grown(1).contains(arrow), "spills its number"),
         (is_clear(arrow, ground_under(folios, paper, frame)), "touches a page number"),
         (is_clear(arrow, ground_under(marks, paper, frame)), "touches a mark"),
@@ -295,7 +340,7 @@ fn misplaced(tab: BrowserTab, layout: Layout, medium: Medium = :screen) -> List<
   faults
 }
 
-fn expect_well_placed(layout: Layout) {
+fn expect_well_placed(layout: Layout, is_fresh: Bool = false) {
   tab = open_saved(layout)
   tab.click("Proofs")
   expect misplaced(tab, layout) == []
@@ -303,7 +348,7 @@ fn expect_well_placed(layout: Layout) {
   expect misplaced(tab, layout) == []
   tab.resize(1280, 800)
   tab.set_printing(true)
-  expect misplaced(tab, layout, medium: :print) == []
+  expect misplaced(tab, layout, medium: :print, is_fresh: is_fresh) == []
 }
 
 test "an arrow is clear of the ring around a lost place" {
@@ -316,7 +361,7 @@ test "an arrow is clear of the ring around a lost place" {
 test "every arrow can be read, in every fresh book" {
   set_time_limit(10m)
   format = Format { scale: each(closest_scale..=widest_scale), binding: each(Binding.all) }
-  expect_well_placed(fresh(format))
+  expect_well_placed(fresh(format), is_fresh: true)
 }
 
 fn strewn(seed: u64, spreads: Int) -> Layout {

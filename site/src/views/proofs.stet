@@ -53,7 +53,7 @@ view Folio(opening: Opening, side: Side) {
 
 fn arrow_tips(opening: Opening, fitted: [Arrow], medium: Medium) -> List<Point> {
   leaf = Leaf { spread: opening.spread, format: desk.format, medium }
-  leaf.place(fitted, leaf.marks(route.places, desk.lost_places))
+  leaf.place(fitted, leaf.marks(route.places, desk.lost_places), route.trail)
 }
 
 // Each arrow is given its shift from its crossing in both media, and the style sheet picks one.
