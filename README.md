@@ -7,14 +7,6 @@ Lay a pocket atlas's two-page spreads along the Marram Way, an invented coast pa
     stet prove          # proves the claims
     stet release        # writes the site to site/dist
 
-## Questions for the owner
-
-Each says what the page does today, and what it could do instead.
-
-1. **Should the planner give up its margins to save paper?** It wants 2 mm of map beside the trail and 6 mm around a place. So in four fresh books, such as 1:20,000 sewn, the other spreads have all of the last one's trail, and the chart quotes two pages more than the rules need.
-2. **Should a spread be numbered by where the walker needs it?** It goes by the trail's visit to its frame, even if that's all in the strip. In 18 fresh books, a spread comes before one that she needs sooner. At 1:17,000 glued, the arrows lead her through pages 18, 21, 19, 17 and 22. Numbering by need would make a spread's pages depend on how its neighbors overlap it.
-3. **Should the page say when a save can't be read?** It just opens the first draft. Only an edit by hand, or another version of the page, could cause that.
-
 ## Using it
 
 - **Drag the blue spreads until nothing is red.** Click one to see it as it will be bound, and to turn or remove it. Where several overlap, click again for the next.
@@ -54,7 +46,7 @@ These are proved for every layout, in site/src/rules. Each is about what a funct
 | Covered and missing distance add up to the whole trail. A meter counts once, however many pages have it. The gaps are exactly the meters that no page has, in walking order, and none is split in two. | `findings.trail_coverage` |
 | The distances still add up once they're rounded to kilometers with two decimals, and a missing distance never rounds to nothing. | `findings.in_kilometers` |
 | Changing the scale, the binding or the pages allowed changes nothing else, so every spread keeps its center. A frame is centered there, at its paper's size, at every scale. | `Layout.set_scale`, `set_binding`, `set_allowance`, `Spread.frame` |
-| Adding, moving, turning or removing a spread changes no other spread, nor the scale, the binding or the pages allowed. Moving changes only its center, and turning only which way it lies. Removing them all keeps those settings too. | `Layout.add`, `move`, `turn`, `remove`, `clear`, `planner.add_one` |
+| Adding, moving, turning or removing a spread changes no other spread, nor the scale, the binding or the pages allowed. Moving changes only its center, and turning only which way it lies. Removing them all keeps those settings too. `Layout.add` never panics, whatever ids were saved. | `Layout.add`, `move`, `turn`, `remove`, `clear`, `planner.add_one` |
 | Every spread gets one pair of pages, running on from 2–3. They go in the order of the trail's visits, chosen as below, and those that the trail misses come last. | `book.bind`, `first_visit` |
 | Wherever the trail leaves a frame, or runs from a page into its strip, and comes next to another spread's page, there's an arrow for that crossing or one within 20 mm of it, on the same page and on the edge that's crossed. No arrow repeats another in that way. That earlier crossings are taken first is only tested. | `continuations.along` |
 | Every arrow is at a real crossing. It names the page that the trail comes to first, or of several the one that keeps it longest, and is red exactly when no page has the next meter. So a blue arrow never leads to a page that doesn't carry on. | `continuations.along`, `runs`, `wayfinding.no_walker_is_misled` |
@@ -72,7 +64,7 @@ These are checked as the program runs or is built.
 
 These are only tested.
 
-- That each control makes just its own change, that it's saved and can be undone, and that the page shows what the rules found. The pages' order, the gaps, the lost places and the arrows are compared with a plain model, rules/model.tests, which walks the trail a meter at a time.
+- That each control makes just its own change, that it's saved and can be undone, where a step of Undo ends, that the keys wait for the menu, and that the page shows what the rules found. The pages' order, the gaps, the lost places and the arrows are compared with a plain model, rules/model.tests, which walks the trail a meter at a time.
 - The room that the rules allow for an arrow, a mark, a page number and the trail's line, that the browser draws them there, and how far each arrow is from its crossing. These are measured in all 78 fresh books and some random ones, on a wide screen, on a phone and with the print styles.
 - That each name fits the room that the rules allow it, in the test machine's fonts. This is measured beside the strip, along the edges and in the corners.
 - That the planner finishes, and that the chart's costs are what it takes. Both are tried at every scale, in every binding. The planner finds a short book and not always the shortest, so you may beat the chart by hand.
@@ -87,11 +79,13 @@ Colors are seen only on the first draft's map, where test/colors.mjs reads the p
 - A page's number doesn't take its corner out of the map. The trail shows through around its digits, and places are drawn over it.
 - Trail in a binding strip is missing, just as a place is, unless another spread prints it.
 - A place is a point. On a proof its name moves around the mark to stay on its page, though the small proof in the side panel may cut it. The edges of a frame and of its strip count as readable. The trail is measured in whole meters, each of which is wherever its middle is.
-- A spread is numbered by the trail's first visit to its frame, ignoring a visit that's under a third as long as its longest. Spreads that the trail misses come last.
+- A spread is numbered by the trail's first visit to its frame, ignoring a visit that's under a third as long as its longest. Spreads that the trail misses come last. Trail in its strip counts, so that the order doesn't depend on overlaps, and a spread may come before one that the walker needs sooner.
+- The planner keeps 2 mm of map beside the trail and 6 mm around a place, since trail on the very edge is hard to follow. So a fresh book may have two pages more than the rules need.
+- A save that can't be read gives way to the first draft, and the page says nothing of it.
 - A spread's center stays on the sheet, though its frame may hang over the edge.
 
 ## The code
 
-In site/src, rules/ has the geometry, the paging and the planner, and land/ has the invented coast. Neither has vars or views. rules/wayfinding.stet says what makes an arrow right, for the claims alone. desk.stet holds the layout, hand.stet and commands.stet change it, and views/ draws it.
+In site/src, rules/ has the geometry, the paging and the planner, and land/ has the invented coast. Neither has vars or views. rules/wayfinding.stet says what makes an arrow right, for the claims alone, and rules/proofs has lemmas for it. desk.stet holds the layout, hand.stet and commands.stet change it, and views/ draws it.
 
 It uses Stet's look, icons, extra/zoomable and extra/undo, and the widgets for tabs, menus, dialogs, toasts, tooltips and shortcuts. It leaves extra/data_table, since the list of faults is a few buttons that are always in walking order, and extra/panes, since the side panel gains nothing from being wider and the map has its own zoom.
