@@ -123,7 +123,16 @@ pub fn Trail.legs_through(self, area: Area) -> List<Leg> {
     }
   }
 
-  found = @legs.filter(leg => leg.enters(area))
+  var found = List<Leg>()
+  for done, leg in @legs {
+    invariant every kept in found { @legs.has(kept) }
+    invariant every earlier in @legs[..done] {
+      if passes_through(earlier, area) { found.has(earlier) }
+    }
+
+    if leg.enters(area) { found.push(leg) }
+  }
+
   prove every leg in @legs {
     if passes_through(leg, area) { found.has(leg) }
   }
@@ -148,6 +157,14 @@ pub fn Leg.enters(self, area: Area) -> Bool {
 fn Leg.within(self, area: Area) -> Span {
   claim every meter: Int { result.has(meter) == is_leg_inside(self, meter, area) }
   claim @span.from <= result.from and result.to <= @span.to
+
+  // Most legs are nowhere near, and this spares them the divisions.
+  if max(@start.x, @end.x) < area.left
+      or min(@start.x, @end.x) > area.right
+      or max(@start.y, @end.y) < area.top
+      or min(@start.y, @end.y) > area.bottom {
+    return Span(@span.from, @span.from)
+  }
 
   left = past(@span, @start.x, @end.x, area.left)
   top = past(@span, @start.y, @end.y, area.top)
