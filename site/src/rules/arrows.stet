@@ -117,6 +117,7 @@ pub fn Leaf.place(self, arrows: [Arrow], marks: [Area], trail: Trail) -> List<Po
         and not under.overlaps(@under_folio(arrows[i].note.side))
     }
 
+    // Each arrow so far had the best spot that was left for it.
     invariant every i in 0..done {
       is_best_position(
         self,
@@ -229,6 +230,14 @@ fn Leaf.position_for(self, arrow: Arrow, taken: [Area], trail: Trail) -> Int {
   }
 
   if @nearest_room(arrow.note, starts, taken, []) is some(found) {
+    // No spot is nearer, now that the trail doesn't count.
+    prove every position in ends.0..=ends.1 {
+      if is_clear(self, arrow.note, position, taken, []) {
+        slide_to(found, starts) <= slide_to(position, starts)
+      }
+    }
+
+    prove is_clear(self, arrow.note, found, taken, [])
     prove is_nearest_room(self, arrow, found, taken, all_legs)
     prove is_nearest_room(self, arrow, found, taken, [])
     return found

@@ -124,17 +124,10 @@ pub fn Trail.legs_through(self, area: Area) -> List<Leg> {
   }
 
   var found = List<Leg>()
-  for done, leg in @legs {
+  for leg in @legs {
     invariant every kept in found { @legs.has(kept) }
-    invariant every earlier in @legs[..done] {
-      if passes_through(earlier, area) { found.has(earlier) }
-    }
 
     if leg.enters(area) { found.push(leg) }
-  }
-
-  prove every leg in @legs {
-    if passes_through(leg, area) { found.has(leg) }
   }
 
   prove every inner: Area {

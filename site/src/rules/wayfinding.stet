@@ -333,7 +333,6 @@ pub proof fn no_walker_is_stranded(
       }
     }
   } by {
-    prove crosses(crossing, own.direction, border, opening.spread, format, trail)
     prove own.direction == direction
     no_walker_is_misled(own, crossing, border, opening, openings, runs, format, trail)
     prove is_reached_at(trail, crossing, own.point) and own.side == side
@@ -346,12 +345,5 @@ pub proof fn no_walker_is_stranded(
     prove is_beyond(trail, next_meter(crossing, direction), page, own.edge)
     prove not own.has_gap
       and is_on_page(next_meter(crossing, direction), own.page, openings, format, trail)
-  }
-
-  prove if along(border, opening, runs, format, trail) returns notes {
-    any own: Continuation {
-      is_right(own, crossing, border, opening, runs, format, trail)
-        and any note in notes { stands_for(note, own, format.scale) }
-    }
   }
 }

@@ -50,14 +50,8 @@ pub proof fn stays_near(trail: Trail, distance: Int, area: Area, near: Area) {
   if trail.legs.find_where(leg => leg.span.has(distance)) is some(i) {
     leg = trail.legs[i]
     before = if leg.span.from == distance { trail.legs[i - 1] } else { leg }
-    prove before.span.has(distance - 1)
     prove is_leg_inside(before, distance - 1, area) or is_leg_inside(leg, distance, area)
     legs_stay_near(before, leg, distance, area, near)
-    prove every point: Point {
-      if is_reached_at(trail, distance, point) {
-        is_on_leg(before, distance, point) and is_on_leg(leg, distance, point)
-      }
-    }
   }
 }
 
