@@ -64,7 +64,7 @@ These are checked as the program runs or is built.
 
 These are only tested.
 
-- That each control makes just its own change, that it's saved and can be undone, where a step of Undo ends, that the keys wait for the menu, and that the page shows what the rules found. The pages' order, the gaps, the lost places and the arrows are compared with a plain model, rules/model.tests, which walks the trail a meter at a time.
+- That each control makes just its own change, that it's saved and can be undone, where a step of Undo ends, that the keys wait for the menu, and that the page shows what the rules found. The pages' order, the gaps, the lost places and the arrows are compared with a plain model, rules/model.tests, which walks the trail a meter at a time. That covers which arrows each view has, and that the outer ones come first.
 - The room that the rules allow for an arrow, a mark, a page number and the trail's line, that the browser draws them there, and how far each arrow is from its crossing. These are measured in all 78 fresh books and some random ones, on a wide screen, on a phone and with the print styles.
 - That each name fits the room that the rules allow it, in the test machine's fonts. This is measured beside the strip, along the edges and in the corners.
 - That the planner finishes, and that the chart's costs are what it takes. Both are tried at every scale, in every binding. The planner finds a short book and not always the shortest, so you may beat the chart by hand.
