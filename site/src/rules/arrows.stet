@@ -153,10 +153,10 @@ spec fn is_best_position(
   trail: Trail,
 ) -> Bool {
   opaque
-  legs = avoided(leaf, trail)
-  is_nearest_room(leaf, arrow, chosen, taken, legs)
+  (starts, legs) = (leaf.starts(arrow), avoided(leaf, trail))
+  is_nearest_room(leaf, arrow.note, starts, chosen, taken, legs)
     and (is_clear(leaf, arrow.note, chosen, taken, legs)
-      or is_nearest_room(leaf, arrow, chosen, taken, []))
+      or is_nearest_room(leaf, arrow.note, starts, chosen, taken, []))
 }
 
 spec fn avoided(leaf: Leaf, trail: Trail) -> [Leg] {
@@ -165,12 +165,19 @@ spec fn avoided(leaf: Leaf, trail: Trail) -> [Leg] {
 
 // It overlaps what's taken, or one of the legs, only if there's no room anywhere on its edge, and
 // otherwise slides no further than it needs to.
-spec fn is_nearest_room(leaf: Leaf, arrow: Arrow, chosen: Int, taken: [Area], legs: [Leg]) -> Bool {
+spec fn is_nearest_room(
+  leaf: Leaf,
+  note: Continuation,
+  starts: (Int, Int),
+  chosen: Int,
+  taken: [Area],
+  legs: [Leg],
+) -> Bool {
   opaque
-  (ends, starts) = (leaf.ends(arrow.note), leaf.starts(arrow))
+  ends = leaf.ends(note)
   every position in ends.0..=ends.1 {
-    if is_clear(leaf, arrow.note, position, taken, legs) {
-      is_clear(leaf, arrow.note, chosen, taken, legs)
+    if is_clear(leaf, note, position, taken, legs) {
+      is_clear(leaf, note, chosen, taken, legs)
         and slide_to(chosen, starts) <= slide_to(position, starts)
     }
   }
@@ -220,7 +227,7 @@ fn Leaf.position_for(self, arrow: Arrow, taken: [Area], trail: Trail) -> Int {
 
   if @nearest_room(arrow.note, starts, taken, legs) is some(found) {
     prove ends.0 <= found <= ends.1 and is_clear(self, arrow.note, found, taken, all_legs)
-    prove is_nearest_room(self, arrow, found, taken, all_legs)
+    prove is_nearest_room(self, arrow.note, starts, found, taken, all_legs)
     prove is_best_position(self, arrow, found, taken, trail)
     return found
   }
@@ -230,16 +237,7 @@ fn Leaf.position_for(self, arrow: Arrow, taken: [Area], trail: Trail) -> Int {
   }
 
   if @nearest_room(arrow.note, starts, taken, []) is some(found) {
-    // No spot is nearer, now that the trail doesn't count.
-    prove every position in ends.0..=ends.1 {
-      if is_clear(self, arrow.note, position, taken, []) {
-        slide_to(found, starts) <= slide_to(position, starts)
-      }
-    }
-
-    prove is_clear(self, arrow.note, found, taken, [])
-    prove is_nearest_room(self, arrow, found, taken, all_legs)
-    prove is_nearest_room(self, arrow, found, taken, [])
+    prove is_nearest_room(self, arrow.note, starts, found, taken, all_legs)
     return found
   }
 
@@ -248,8 +246,8 @@ fn Leaf.position_for(self, arrow: Arrow, taken: [Area], trail: Trail) -> Int {
   found = @nearest_room(arrow.note, starts, [], [])
     else panic("the middle of an edge is clear of the page number")
 
-  prove is_nearest_room(self, arrow, found, taken, all_legs)
-  prove is_nearest_room(self, arrow, found, taken, [])
+  prove is_nearest_room(self, arrow.note, starts, found, taken, all_legs)
+  prove is_nearest_room(self, arrow.note, starts, found, taken, [])
   found
 }
 
@@ -292,6 +290,7 @@ fn Leaf.nearest_room(
     ends.0 <= found <= ends.1 and is_clear(self, note, found, taken, legs)
   }
 
+  claim if result is some(found) { is_nearest_room(self, note, starts, found, taken, legs) }
   claim if is_clear(self, note, starts.0, taken, legs) { result == starts.0 }
   claim every position in ends.0..=ends.1 {
     if is_clear(self, note, position, taken, legs) {
