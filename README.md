@@ -9,13 +9,40 @@ Lay a pocket atlas's two-page spreads along the Marram Way, an invented coast pa
 
 ## Using it
 
-- **Drag the blue spreads until nothing is red.** Click one to see it as it will be bound, and to turn or remove it. Where several overlap, click again for the next.
+- **Drag the blue spreads until nothing is red.** Click one to see it as it will be bound, and to turn, pin or remove it. Where several overlap, click again for the next.
 - **Slide the scale** to resize them all. The bars above the slider show how many pages the trail takes at each scale, against the pages that you're allowed.
 - **To mend** lists what's lost, and a click zooms in on it. The ribbon under the map is the trail pulled straight, with each page's share.
 - **Fill the gaps** adds spreads without moving yours. The ⋯ menu can lay the book out afresh, and lists the keys. They do nothing while it's open, and Escape only closes it.
+- **Fit the book** makes it ready for the printer in the pages allowed, and keeps as many of your spreads as it can.
 - **Proofs** shows the whole book, and prints it at true size.
 
 The layout is saved in the browser, where it outlasts a crash. The last 1,000 changes can be undone, until the page is reloaded or another tab changes the layout. A run of scale changes, or of one spread's nudges, is one step, which ends after two seconds without a change. A change to a spread is dropped if another tab turns out to have changed that spread first.
+
+## Fit the book
+
+It leaves the book Ready for the printer, with the same scale, binding and pages allowed, or else it changes nothing, not even Undo. It removes some of your spreads, and adds new ones, with the planner's margins, for whatever is then lost. It never moves or turns one. Success is one step of Undo.
+
+**It doesn't always find the best answer.** You may be able to keep more spreads by hand, or to fit a book that it can't. But:
+
+- If Fill the gaps would fit, it does just that. If Lay out afresh would fit, it succeeds.
+- If it removes any spread, the book fills its allowance.
+- If nothing is lost, and removing one unpinned spare spread is enough, it does only that. Of several, the highest-numbered goes.
+- If it fails, it gives the length of the shortest book that it found. That's no more than Lay out afresh or Fill the gaps would take, and allowing that many pages is enough. With many pins it can be over 48, the most that can be allowed, and then some have to be unpinned.
+- The same layout always gives the same answer, within ten seconds for up to 24 spreads.
+
+The page says that it's working, and can still be used. If the layout changes meanwhile, here or in another tab, the answer is dropped and the page says so. A drag that's still going on when it succeeds is called off.
+
+## Pins
+
+Pin, or K, keeps a spread where it is. It stays, with its center and the way it lies, through everything but Undo, Redo and Restore the first draft, which clears every pin. It can be selected, but not dragged, nudged, turned or removed. Scale and binding still apply to it, and it's numbered like any other.
+
+Fit the book and Remove every spread leave it, and Lay out afresh fills the gaps around it. The chart ignores pins, and says so while there are any. Pinning and unpinning are steps of Undo, and pins are saved. New spreads have none, and nor do saves from before there were pins.
+
+## What a spread is worth
+
+The side panel says what only the selected spread prints, which is exactly what removing it would lose: whole meters of trail, and then places in walking order. Anything in another spread's binding strip isn't printed there. A spread with neither is spare, even if it's pinned. Two identical spreads are both spare, until one goes. A fresh book may have a spare, because of the planner's margins.
+
+The map and Proofs show pins and label spares, but neither is printed.
 
 ## Continuation arrows
 
