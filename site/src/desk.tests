@@ -90,7 +90,7 @@ fn take_step(tab: BrowserTab, step: Step, take plan: Plan, roll: Size) -> Plan {
 }
 
 fn handle_spread(tab: BrowserTab, step: Step, edit plan: Plan, index: Int) {
-  Spread { id, center, orientation } = copy plan.spreads[index]
+  Spread { id, center, orientation, is_pinned: _ } = copy plan.spreads[index]
   tab.focus(css("#spread-{id}"))
   match step {
     :drag => {

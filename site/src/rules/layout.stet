@@ -19,6 +19,8 @@ pub type Layout {
   claim every later in 0..@spreads.size {
     every earlier in 0..later { @spreads[earlier].id < @spreads[later].id }
   }
+  // Nothing removes, moves or turns a pinned spread, until it's unpinned.
+  claim every method except [set_pinned] { keeps_pins(self, old self) }
 
 pub Layout is Json
 
@@ -31,6 +33,8 @@ pub fn Layout.new(format: Format, allowance: Allowance) -> Layout {
 pub fn Layout.page_count(self) -> Int { 2 * @spreads.size }
 
 pub fn Layout.find(self, id: Int) -> Spread? { @spreads.first_where(spread => spread.id == id) }
+
+pub fn Layout.has_pins(self) -> Bool { @spreads.any(spread => spread.is_pinned) }
 
 pub fn Layout.spreads_at(self, point: Point) -> List<Spread> {
   @spreads.filter(spread => spread.frame(@format).has(point))
@@ -59,6 +63,12 @@ pub spec fn differs_only_in_spreads(now: Layout, was: Layout) -> Bool {
   now == Layout { ..was, spreads: now.spreads }
 }
 
+pub spec fn keeps_pins(now: Layout, was: Layout) -> Bool {
+  every spread in was.spreads {
+    if spread.is_pinned { now.spreads.has(spread) }
+  }
+}
+
 pub spec fn has_largest_id(layout: Layout) -> Bool { layout.spreads.last()?.id == Int.max_value() }
 
 // Returns the new spread's id. It comes after the others if it can, and is otherwise the highest
@@ -84,15 +94,20 @@ pub fn Layout.add(edit self, center: Point, orientation: Orientation) -> ignorab
   id
 }
 
+fn Layout.find_unpinned(self, id: Int) -> Size? {
+  @spreads.find_where(spread => spread.id == id and not spread.is_pinned)
+}
+
 // The center stops at the edge of the sheet, so that a spread can't be lost.
 pub fn Layout.move(edit self, id: Int, to: Point) {
   claim differs_only_in_spreads(self, old self)
   claim @spreads.size == old @spreads.size
   claim every i, was in old @spreads {
-    @spreads[i] == if was.id == id { Spread { ..was, center: nearest_on_sheet(to) } } else { was }
+    is_moved = was.id == id and not was.is_pinned
+    @spreads[i] == if is_moved { Spread { ..was, center: nearest_on_sheet(to) } } else { was }
   }
 
-  index = @spreads.find_where(spread => spread.id == id) else return
+  index = @find_unpinned(id) else return
   @spreads[index].center = nearest_on_sheet(to)
 }
 
@@ -101,10 +116,10 @@ pub fn Layout.turn(edit self, id: Int) {
   claim @spreads.size == old @spreads.size
   claim every i, was in old @spreads {
     @spreads[i] == Spread { ..was, orientation: @spreads[i].orientation }
-      and (@spreads[i].orientation != was.orientation) == (was.id == id)
+      and (@spreads[i].orientation != was.orientation) == (was.id == id and not was.is_pinned)
   }
 
-  index = @spreads.find_where(spread => spread.id == id) else return
+  index = @find_unpinned(id) else return
   @spreads[index].orientation = match @spreads[index].orientation {
     :upright => :sideways
     :sideways => :upright
@@ -113,15 +128,26 @@ pub fn Layout.turn(edit self, id: Int) {
 
 pub fn Layout.remove(edit self, id: Int) {
   claim differs_only_in_spreads(self, old self)
-  claim @spreads == (old @spreads).filter(spread => spread.id != id)
+  claim @spreads == (old @spreads).filter(spread => spread.id != id or spread.is_pinned)
 
-  index = @spreads.find_where(spread => spread.id == id) else return
+  index = @find_unpinned(id) else return
   _ = @spreads.remove(index)
 }
 
 pub fn Layout.clear(edit self) {
   claim differs_only_in_spreads(self, old self)
-  claim @spreads.is_empty()
+  claim @spreads == (old @spreads).filter(spread => spread.is_pinned)
 
-  @spreads.clear()
+  @spreads.retain(spread => spread.is_pinned)
+}
+
+pub fn Layout.set_pinned(edit self, id: Int, is_pinned: Bool) {
+  claim differs_only_in_spreads(self, old self)
+  claim @spreads.size == old @spreads.size
+  claim every i, was in old @spreads {
+    @spreads[i] == if was.id == id { Spread { ..was, is_pinned } } else { was }
+  }
+
+  index = @spreads.find_where(spread => spread.id == id) else return
+  @spreads[index].is_pinned = is_pinned
 }

@@ -43,3 +43,32 @@ test "whatever ids a layout has, spreads can be added to it, and it still reads 
     expect json.try_decode<Layout>(json.encode(layout)) == layout
   }
 }
+
+test "a pinned spread can't be moved, turned or removed until it's unpinned" {
+  var layout = two_spreads()
+  layout.set_pinned(2, true)
+  pinned = copy layout
+  layout.move(2, Point(0, 0))
+  layout.turn(2)
+  layout.remove(2)
+  expect layout == pinned
+
+  layout.set_pinned(2, false)
+  expect layout == two_spreads()
+  layout.remove(2)
+  expect layout.spreads.map(spread => spread.id) == [1]
+}
+
+test "clearing a layout leaves its pinned spreads, and a new one is unpinned" {
+  var layout = two_spreads()
+  layout.set_pinned(2, true)
+  layout.clear()
+  layout.add(Point(7000, 8000), :upright)
+  expect layout.spreads.map(spread => (spread.id, spread.is_pinned)) == [(2, true), (3, false)]
+}
+
+test "a pin is saved" {
+  var layout = two_spreads()
+  layout.set_pinned(1, true)
+  expect json.try_decode<Layout>(json.encode(layout))?.spreads[0].is_pinned == true
+}

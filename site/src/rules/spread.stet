@@ -34,7 +34,9 @@ pub Orientation is Json
 // The first page is the western one of an upright spread, and the northern one of a sideways one.
 pub type Side = first | second
 
-pub data Spread { key id: Int, center: Point, orientation: Orientation } where sheet.has(center)
+pub data Spread { key id: Int, center: Point, orientation: Orientation, is_pinned: Bool = false }
+  where sheet.has(center)
+
 pub Spread is Json
 
 // The ground between two lines that are parallel to the fold, and these distances from it on paper.
