@@ -9,6 +9,8 @@ pub table Command | label: Str                | keys: Str {
   add             | "Add a spread"            | "a"
   turn            | "Turn"                    | "t"
   remove          | "Remove"                  | "delete"
+  pin             | "Pin"                     | "k"
+  unpin           | "Unpin"                   | "k"
   next            | "Next spread"             | "n"
   previous        | "Previous spread"         | "p"
   let_go          | "Put back, or deselect"   | "escape"
@@ -34,7 +36,9 @@ pub live available = (
 pub fn can_run(command: Command) -> Bool {
   match command {
     :add | :lay_out | :restore => true
-    :turn | :remove | :let_go => desk.selected is not none
+    :turn | :remove | :pin => desk.selected?.spread.is_pinned == false
+    :unpin => desk.selected?.spread.is_pinned == true
+    :let_go => desk.selected is not none
     :next | :previous | :clear => not desk.openings.is_empty()
     :fill_gaps => not desk.loses_nothing
     :undo => desk.can_undo
@@ -54,6 +58,8 @@ pub fn run(command: Command) {
     :add => go_to(desk.add())
     :turn => desk.turn_selected()
     :remove => desk.remove_selected()
+    :pin => desk.set_selected_pinned(true)
+    :unpin => desk.set_selected_pinned(false)
     :next => leaf(1)
     :previous => leaf(-1)
     :let_go => desk.select(none)

@@ -152,6 +152,10 @@ pub fn remove_selected() {
   if @selected_id is some(id) { change_spread(id, it => it.remove(id)) }
 }
 
+pub fn set_selected_pinned(is_pinned: Bool) {
+  if @selected_id is some(id) { change_spread(id, it => it.set_pinned(id, is_pinned)) }
+}
+
 // Returns how many spreads it added.
 pub fn fill_gaps() -> Int {
   var added = 0

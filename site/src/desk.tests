@@ -1,9 +1,8 @@
 // The claims cover each change to a layout. This checks that each control makes just its own
 // change, and that the page then shows and saves what a plain model expects.
-import json
 import random
-import test_tabs { BrowserTab, css, role, wait }
-import ./editor { figures, open_saved, rectangle, start_drag }
+import test_tabs { BrowserTab, css, wait }
+import ./editor { choose, figures, open_saved, rectangle, saved_layout, start_drag }
 import ./rules/findings { Kilometers }
 import ./rules/model
 import ./rules/spread { Format, Spread }
@@ -31,15 +30,7 @@ fn plan_of(layout: Layout) -> Plan {
   Plan { format: layout.format, allowance: layout.allowance, spreads: layout.spreads }
 }
 
-fn saved_plan(tab: BrowserTab) -> Plan {
-  text = tab.stored(:unsent, "layout") else panic("nothing is saved")
-  plan_of(json.try_decode<Layout>(text) else panic("the save can't be read"))
-}
-
-fn choose(tab: BrowserTab, item: Str) {
-  tab.click("More")
-  tab.click(role(:menuitem, item))
-}
+fn saved_plan(tab: BrowserTab) -> Plan { plan_of(saved_layout(tab)) }
 
 // Takes a step on the page, and returns the plan that it should leave. The planner may put its
 // spreads anywhere, so those are copied from what's saved.

@@ -1,6 +1,6 @@
 // Steps and questions that the page tests share.
 import json
-import test_tabs { BoundingBox, BrowserTab, css, open_tab }
+import test_tabs { BoundingBox, BrowserTab, css, open_tab, role }
 import ./rules/ground { Area, Point }
 import ./rules/layout { Layout }
 import ./rules/samples { laid }
@@ -13,6 +13,16 @@ pub fn open_saved(layout: Layout) -> BrowserTab {
   tab = open_tab("/")
   tab.store(:unsent, "layout", json.encode(layout))
   tab
+}
+
+pub fn saved_layout(tab: BrowserTab) -> Layout {
+  text = tab.stored(:unsent, "layout") else panic("nothing is saved")
+  json.try_decode<Layout>(text) else panic("the save can't be read")
+}
+
+pub fn choose(tab: BrowserTab, item: Str) {
+  tab.click("More")
+  tab.click(role(:menuitem, item))
 }
 
 // The x, y, width and height of a <rect>.

@@ -19,7 +19,7 @@ var grip: Grip? = none
 var hovered_at: Point? = none
 
 // The spread that a press would pick up.
-pub live hovered_id = if @hovered_at is some(point) { spread_to_pick(point)?.id } else { none }
+pub live hovered = if @hovered_at is some(point) { spread_to_pick(point) } else { none }
 
 fn ground_under(event: PointerEvent) -> Point? {
   drawn = try page.rect("#tracing")

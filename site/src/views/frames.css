@@ -21,3 +21,9 @@ text {
 .continuation text { fill: currentColor; font-size: 9.5px; }
 .over-gap { color: var(--red); }
 .over-gap path { stroke-dasharray: 2.5 1.5; }
+
+.pin circle { fill: currentColor; }
+.pin :global(svg) { color: white; fill: white; }
+
+/* Chromium paints nothing in a group that isn't displayed, but still reports it as visible. */
+@media print { .tags { display: none; visibility: hidden; } }

@@ -1,4 +1,5 @@
 // A spread as it lies on the map, like a piece of tracing paper.
+import icons { Icon }
 import ../desk
 import ../land/labels { Labels }
 import ../rules/arrows { beside_trail }
@@ -11,7 +12,12 @@ pub view Rectangle(area: Area, ...rect) {
 }
 
 pub view Frame(opening: Opening, ...g) {
-  <g class="frame" aria-label="Pages {opening.pages()}, {opening.spread.orientation.name}" ...>
+  <g
+    class="frame"
+    aria-label="Pages {opening.pages()}, {opening.spread.orientation.name}"
+    aria-description={if opening.spread.is_pinned { some("Pinned") } else { none }}
+    ...
+  >
     <Rectangle class="outline" area={opening.spread.frame(desk.format)}/>
     <Rectangle class="strip" area={opening.spread.strip(desk.format)}/>
   </g>
@@ -29,6 +35,27 @@ pub view Folios(labels: Labels) {
       <line x1={-down} y1={-across} x2={down} y2={across}/>
       <text x={-across} y={-down}>{opening.page_number(:first)}</text>
       <text x={across} y={down}>{opening.page_number(:second)}</text>
+    </g>
+  </g>
+}
+
+// A spread's pin is beside its page numbers, further in along the fold.
+pub view Tags(labels: Labels, ...g) {
+  spread = labels.opening.spread
+  Point { x, y } = labels.folios_at
+  (east, south) = match spread.orientation {
+    :upright => (0, if y > spread.center.y { -1 } else { 1 })
+    :sideways => (if x > spread.center.x { -1 } else { 1 }, 0)
+  }
+
+  <g class="tags" transform="translate({x} {y})" aria-hidden="true" ...>
+    <g class="pixels">
+      if spread.is_pinned {
+        <g class="pin" transform="translate({20 * east} {19 * south})">
+          <circle r="9"/>
+          <Icon name={icons.pin} x="-6.5" y="-6.5" width="13" height="13"/>
+        </g>
+      }
     </g>
   </g>
 }

@@ -13,6 +13,9 @@ pub view Help(on.close) {
         <li>
           "An arrow at an edge gives the page that carries on, in red if there’s a gap first. The proofs have them at the binding too."
         </li>
+        <li>
+          "A pin keeps a spread where it is. Nothing moves, turns or removes it until you unpin it, except Undo, Redo and Restore the first draft. Pins aren’t printed."
+        </li>
         <li>"Where spreads overlap, click again to reach the next one."</li>
         <li>"The arrow keys move a spread by a millimeter of paper, or by ten with Shift."</li>
         <li>"Scroll to zoom. Away from the frames, you can also pinch, or drag to pan."</li>

@@ -28,6 +28,7 @@ svg { display: block; width: 100%; }
 
 .frames { cursor: grab; }
 .frames.carrying { cursor: grabbing; }
+.frames.held-fast { cursor: pointer; }
 .frames :global(.frame) { outline: none; }
 .hovered, .frames :global(:focus-visible:not(.selected)) { --tint: 0.13; --edge: 1.8px; }
 .selected { --tint: 0.13; --edge: 2.4px; color: var(--ocher); }

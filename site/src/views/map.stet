@@ -4,7 +4,7 @@ import ../desk
 import ../hand
 import ../land/labels { Labels }
 import ../rules/ground { Area, Point, sheet }
-import ./frames { Continuations, Folios, Frame }
+import ./frames { Continuations, Folios, Frame, Tags }
 import ./margins { Margins }
 import ./places { Gaps, Places }
 
@@ -60,8 +60,13 @@ view Tracing() {
       <Gaps/>
       <Places/>
       if desk.selected_labels is some(labels) { <FrameLabels labels={labels} class="selected"/> }
+      for labels in desk.labeled key labels.opening.spread.id {
+        <Tags labels={labels} class.selected={labels.opening == desk.selected}/>
+      }
     </g>
-    if desk.selected is some(opening) { <TurnHandle frame={opening.spread.frame(desk.format)}/> }
+    if desk.selected is some(opening) and not opening.spread.is_pinned {
+      <TurnHandle frame={opening.spread.frame(desk.format)}/>
+    }
   </svg>
 }
 
@@ -94,6 +99,7 @@ view Frames() {
   <g
     class="frames"
     class.carrying={desk.is_carrying}
+    class.held-fast={hand.hovered?.is_pinned == true}
     on.mousedown={event.prevent_default()}
     on.pointerdown={hand.press(event)}
     on.pointermove={hand.move(event)}
@@ -108,7 +114,7 @@ view Frames() {
         opening={opening}
         id="spread-{id}"
         class.selected={opening == desk.selected}
-        class.hovered={id == hand.hovered_id}
+        class.hovered={id == hand.hovered?.id}
         role="button"
         tabindex="0"
         on.focus={desk.select(id)}

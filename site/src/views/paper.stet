@@ -24,7 +24,8 @@ pub view PaperSettings() {
       <p class="heading muted"><span>"More generous"</span><span>"Less paper"</span></p>
     </div>
     <p class="cost">
-      "Laid out afresh, the trail takes " <strong>"{pages_needed(desk.format)} pages"</strong> "."
+      if desk.layout.has_pins() { "Laid out afresh without pins" } else { "Laid out afresh" }
+      ", the trail takes " <strong>"{pages_needed(desk.format)} pages"</strong> "."
     </p>
     <div class="choices">
       <label>

@@ -47,6 +47,8 @@ figure.selected .proof { outline: 3px solid var(--ocher); outline-offset: 4px; }
 figcaption h2 { margin: 0.9rem 0 0; font: 700 1.05rem var(--font-heading); color: var(--ink); }
 figcaption small { font-weight: 400; }
 figcaption .contents { margin: 0; color: #4a463f; }
+.tags { display: flex; justify-content: center; gap: 0.4rem; margin: 0; }
+.tags .badge { margin-top: 0.3rem; background: var(--paper); color: var(--blue); }
 
 @media print {
   .proofs {
@@ -58,7 +60,7 @@ figcaption .contents { margin: 0; color: #4a463f; }
   }
 
   .fitted { translate: var(--in-print); }
-  header { display: none; }
+  header, .tags { display: none; }
 
   /* The padding keeps a proof's outline off the sheet before. */
   figure { padding-top: 1mm; break-inside: avoid; }

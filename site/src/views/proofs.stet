@@ -97,6 +97,9 @@ pub view SelectedSpread() {
         <h2>"Pages {opening.pages()}"</h2>
         <CommandButton command={:turn} class="small"><Icon name={icons.rotate_cw}/></CommandButton>
         <CommandButton command={:remove} class="small"><Icon name={icons.trash_2}/></CommandButton>
+        <CommandButton command={if opening.spread.is_pinned { :unpin } else { :pin }} class="small">
+          <Icon name={if opening.spread.is_pinned { icons.pin_off } else { icons.pin }}/>
+        </CommandButton>
         <Contents opening={opening}/>
       </div>
     } else {
@@ -104,7 +107,7 @@ pub view SelectedSpread() {
         if desk.openings.is_empty() {
           "The book is empty. Add a spread to begin."
         } else {
-          "Drag the blue spreads until nothing is red. The binding swallows each one’s shaded strip. Click a spread to turn or remove it."
+          "Drag the blue spreads until nothing is red. The binding swallows each one’s shaded strip. Click a spread to turn, pin or remove it."
         }
       </p>
     }
@@ -144,6 +147,11 @@ pub view Proofs(on.choose: Int) {
         <figcaption>
           <h2>"Pages {opening.pages()}" <small>" · {desk.format.ratio()}"</small></h2>
           <Contents opening={opening}/>
+          <p class="tags">
+            if opening.spread.is_pinned {
+              <span class="badge pin"><Icon name={icons.pin}/>"Pinned"</span>
+            }
+          </p>
         </figcaption>
       </figure>
     }
