@@ -28,7 +28,7 @@ pub fn standing(layout: Layout, point: Point) -> Standing {
   :on_no_spread
 }
 
-spec fn prints(spread: Spread, format: Format, trail: Trail, meter: Int) -> Bool {
+pub spec fn prints(spread: Spread, format: Format, trail: Trail, meter: Int) -> Bool {
   is_inside(trail, meter, spread.page(format, :first))
     or is_inside(trail, meter, spread.page(format, :second))
 }
@@ -63,11 +63,18 @@ fn printed_spans(layout: Layout, trail: Trail) -> List<Span> {
         == any earlier in layout.spreads[..done] { prints(earlier, layout.format, trail, meter) }
     }
 
-    printed.extend(trail.within(spread.page(layout.format, :first)))
-    printed.extend(trail.within(spread.page(layout.format, :second)))
+    printed.extend(spans_on(spread, layout.format, trail))
   }
 
   printed
+}
+
+pub fn spans_on(spread: Spread, format: Format, trail: Trail) -> List<Span> {
+  claim every meter in 0..trail.length {
+    is_in(result, meter) == prints(spread, format, trail, meter)
+  }
+
+  trail.within(spread.page(format, :first)) + trail.within(spread.page(format, :second))
 }
 
 pub type Kilometers = Decimal(2)

@@ -148,6 +148,24 @@ fn notes_of(
   notes
 }
 
+// For each spread, how many meters and which places are on its pages and on no other's.
+pub fn only_here(laid: [Spread], format: Format) -> List<(Int, List<Text>)> {
+  var found = laid.map(_ => (0, List<Text>()))
+  walks = laid.map(spread => walk(spread, format))
+  for meter in 0..route.trail.length {
+    if walks.count(seen => seen[meter] is :on_page(_)) != 1 { continue }
+    if walks.find_where(seen => seen[meter] is :on_page(_)) is some(i) { found[i].0 += 1 }
+  }
+
+  for place in route.places.sorted_by(it => it.distance) {
+    seen = laid.map(spread => whereabouts(spread, format, F64(place.point.x), F64(place.point.y)))
+    if seen.count(it => it is :on_page(_)) != 1 { continue }
+    if seen.find_where(it => it is :on_page(_)) is some(i) { found[i].1.push(place.name) }
+  }
+
+  found
+}
+
 pub fn atlas(laid: [Spread], format: Format) -> Atlas {
   in_order = laid
     .map(spread => {
