@@ -12,6 +12,7 @@ import ./rules/ground { Point }
 import ./rules/layout { Allowance, Layout }
 import ./rules/planner
 import ./rules/spread { Binding, Scale }
+import ./rules/worth
 
 // The area `:unsent` outlasts a crash. Until something is saved there, a layout that an earlier
 // version of the page saved stands in.
@@ -46,10 +47,14 @@ pub live lost_places =
 
 pub live loses_nothing = @coverage.missing == 0 and @lost_places.is_empty()
 
+live worths = worth.of_each(@layout, route)
+pub live spare_ids = @worths.filter(it => it.is_spare()).map(it => it.id)
+
 pub live can_undo = @history.can_undo()
 pub live can_redo = @history.can_redo()
 pub live selected = @openings.first_where(opening => opening.spread.id == @selected_id)
 pub live selected_labels = @labeled.first_where(it => it.opening == @selected)
+pub live selected_worth = @worths.first_where(it => it.id == @selected_id)
 pub live is_carrying = @carried is not none
 
 fn with_carried(take saved: Layout, moved: Carried?) -> Layout {

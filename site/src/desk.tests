@@ -19,6 +19,7 @@ type Step =
   | nudge
   | turn
   | remove
+  | pin
   | add
   | fill_gaps
   | lay_out
@@ -48,7 +49,7 @@ fn take_step(tab: BrowserTab, step: Step, take plan: Plan, roll: Size) -> Plan {
       plan.allowance = 2 + 2 * (roll % 24)
       tab.type("Pages allowed", "{plan.allowance}")
     }
-    :drag | :nudge | :turn | :remove =>
+    :drag | :nudge | :turn | :remove | :pin =>
       handle_spread(tab, step, edit plan, roll % plan.spreads.size)
     :add => {
       tab.click("Add a spread")
@@ -60,12 +61,14 @@ fn take_step(tab: BrowserTab, step: Step, take plan: Plan, roll: Size) -> Plan {
     }
     :lay_out => {
       choose(tab, "Lay out afresh")
-      plan.spreads = saved_plan(tab).spreads
-      expect tab.texts(css(".cost strong")) == ["{2 * plan.spreads.size} pages"]
+      plan.spreads.retain(spread => spread.is_pinned)
+      has_pins = not plan.spreads.is_empty()
+      plan.spreads.extend(saved_plan(tab).spreads[plan.spreads.size..])
+      expect has_pins or tab.texts(css(".cost strong")) == ["{2 * plan.spreads.size} pages"]
     }
     :clear => {
       choose(tab, "Remove every spread")
-      plan.spreads.clear()
+      plan.spreads.retain(spread => spread.is_pinned)
     }
     :restore => {
       choose(tab, "Restore the first draft")
@@ -81,7 +84,8 @@ fn take_step(tab: BrowserTab, step: Step, take plan: Plan, roll: Size) -> Plan {
 }
 
 fn handle_spread(tab: BrowserTab, step: Step, edit plan: Plan, index: Int) {
-  Spread { id, center, orientation, is_pinned: _ } = copy plan.spreads[index]
+  Spread { id, center, orientation, is_pinned } = copy plan.spreads[index]
+  before = copy plan
   tab.focus(css("#spread-{id}"))
   match step {
     :drag => {
@@ -98,11 +102,17 @@ fn handle_spread(tab: BrowserTab, step: Step, edit plan: Plan, index: Int) {
       tab.press("t")
       plan.spreads[index].orientation = if orientation == :upright { :sideways } else { :upright }
     }
+    :pin => {
+      tab.press("k")
+      plan.spreads[index].is_pinned = not is_pinned
+    }
     else => {
       tab.press("delete")
       _ = plan.spreads.remove(index)
     }
   }
+
+  if is_pinned and step != :pin { plan = before }
 }
 
 fn expect_shown(tab: BrowserTab, plan: Plan) {
@@ -116,6 +126,10 @@ fn expect_shown(tab: BrowserTab, plan: Plan) {
     expect rectangle(tab, "#spread-{spread.id} .outline")
       == [spread.center.x - width / 2, spread.center.y - height / 2, width, height]
   }
+
+  alone = model.only_here(plan.spreads, plan.format)
+  expect tab.count(css("#tracing .spare")) == alone.count(it => it.0 == 0 and it.1.is_empty())
+  expect tab.count(css("#tracing .pin")) == plan.spreads.count(spread => spread.is_pinned)
 
   expect tab.texts(css("#tracing .lost")) == walked.lost
   expect tab.count(css("#tracing .gap")) == walked.gaps.size

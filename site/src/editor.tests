@@ -25,6 +25,19 @@ pub fn choose(tab: BrowserTab, item: Str) {
   tab.click(role(:menuitem, item))
 }
 
+// The first draft, laid out afresh in another format.
+pub fn open_afresh(scale: Int, binding: Str) -> BrowserTab {
+  tab = open_tab("/")
+  tab.type("Scale", "{scale}")
+  tab.type("Binding", binding)
+  choose(tab, "Lay out afresh")
+  tab
+}
+
+pub fn select_pages(tab: BrowserTab, pages: Str) {
+  tab.focus(css(".frame[aria-label^=\"Pages {pages},\"]"))
+}
+
 // The x, y, width and height of a <rect>.
 pub fn rectangle(tab: BrowserTab, selector: Str) -> List<Int> {
   ["x", "y", "width", "height"].map(

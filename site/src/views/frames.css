@@ -24,6 +24,8 @@ text {
 
 .pin circle { fill: currentColor; }
 .pin :global(svg) { color: white; fill: white; }
+.spare rect { fill: white; stroke: currentColor; }
+.spare text { fill: currentColor; }
 
 /* Chromium paints nothing in a group that isn't displayed, but still reports it as visible. */
 @media print { .tags { display: none; visibility: hidden; } }

@@ -12,10 +12,12 @@ pub view Rectangle(area: Area, ...rect) {
 }
 
 pub view Frame(opening: Opening, ...g) {
+  tags = [(opening.spread.is_pinned, "Pinned"), (desk.spare_ids.has(opening.spread.id), "Spare")]
+
   <g
     class="frame"
     aria-label="Pages {opening.pages()}, {opening.spread.orientation.name}"
-    aria-description={if opening.spread.is_pinned { some("Pinned") } else { none }}
+    aria-description={tags.filter(it => it.0).map(it => it.1).join(", ")}
     ...
   >
     <Rectangle class="outline" area={opening.spread.frame(desk.format)}/>
@@ -39,7 +41,7 @@ pub view Folios(labels: Labels) {
   </g>
 }
 
-// A spread's pin is beside its page numbers, further in along the fold.
+// A spread's pin and its Spare label follow its page numbers, inward along the fold.
 pub view Tags(labels: Labels, ...g) {
   spread = labels.opening.spread
   Point { x, y } = labels.folios_at
@@ -54,6 +56,13 @@ pub view Tags(labels: Labels, ...g) {
         <g class="pin" transform="translate({20 * east} {19 * south})">
           <circle r="9"/>
           <Icon name={icons.pin} x="-6.5" y="-6.5" width="13" height="13"/>
+        </g>
+      }
+      if desk.spare_ids.has(spread.id) {
+        pin_room = if spread.is_pinned { 20 } else { 0 }
+        <g class="spare" transform="translate({(29 + pin_room) * east} {(17 + pin_room) * south})">
+          <rect x="-18" y="-7" width="36" height="14" rx="7"/>
+          <text>"Spare"</text>
         </g>
       }
     </g>

@@ -14,7 +14,10 @@ pub view Help(on.close) {
           "An arrow at an edge gives the page that carries on, in red if there’s a gap first. The proofs have them at the binding too."
         </li>
         <li>
-          "A pin keeps a spread where it is. Nothing moves, turns or removes it until you unpin it, except Undo, Redo and Restore the first draft. Pins aren’t printed."
+          "A pin keeps a spread where it is. Nothing moves, turns or removes it until you unpin it, except Undo, Redo and Restore the first draft. Pins and Spare labels aren’t printed."
+        </li>
+        <li>
+          "“Only here” is what the book would lose without the selected spread. A spread is labeled Spare if that’s nothing. Of two that are the same, both are spare until one goes."
         </li>
         <li>"Where spreads overlap, click again to reach the next one."</li>
         <li>"The arrow keys move a spread by a millimeter of paper, or by ten with Shift."</li>

@@ -28,6 +28,7 @@
 .selection { --length: 11rem; --dot-mm: 0.9; grid-template-columns: 11rem 1fr; }
 .selection .proof { place-self: start center; }
 .details { display: grid; gap: 0.35rem; align-content: start; padding-inline-start: 0.5rem; }
+.selection .worth { grid-column: 1 / -1; font-weight: 600; }
 .selection .hint { grid-column: 1 / -1; font: italic 0.95rem/1.35 var(--font-heading); }
 
 .proofs {

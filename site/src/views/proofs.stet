@@ -102,6 +102,7 @@ pub view SelectedSpread() {
         </CommandButton>
         <Contents opening={opening}/>
       </div>
+      if desk.selected_worth is some(worth) { <p class="worth">{worth.in_words()}</p> }
     } else {
       <p class="hint">
         if desk.openings.is_empty() {
@@ -151,6 +152,7 @@ pub view Proofs(on.choose: Int) {
             if opening.spread.is_pinned {
               <span class="badge pin"><Icon name={icons.pin}/>"Pinned"</span>
             }
+            if desk.spare_ids.has(opening.spread.id) { <span class="badge spare">"Spare"</span> }
           </p>
         </figcaption>
       </figure>
