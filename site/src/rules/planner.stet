@@ -1,7 +1,7 @@
 // Adds spreads to a layout until nothing is lost. It's a beam search along the trail, so it finds a
 // short book, but not always the shortest.
 import ./coverage { Span }
-import ./findings { Route, is_printed, standing, trail_coverage }
+import ./findings { Place, Route, is_printed, standing, trail_coverage }
 import ./ground { Area, Point, nearest_on_sheet, sheet }
 import ./layout { Layout, differs_only_in_spreads, has_largest_id }
 import ./spread { Format, Orientation, Scale, Spread, page_height_mm, page_width_mm }
@@ -21,7 +21,7 @@ const trail_margin_mm = 2
 const place_margin_mm = 6
 
 // Some ground that has to fit on one page, and how far along the trail it is.
-data Target { area: Area, distance: Int }
+pub data Target { area: Area, distance: Int }
 
 // An unfinished book: the spreads so far, and what they leave, in walking order.
 data Draft { spreads: List<Spread>, targets: List<Target> }
@@ -139,16 +139,17 @@ fn targets(layout: Layout, route: Route) -> List<Target> {
 
   for place in route.places {
     if standing(layout, place.point) == :covered { continue }
-    found.push(Target {
-      area: Area.around([place.point], place_margin_mm * scale),
-      distance: place.distance,
-    })
+    found.push(target_at(place, scale))
   }
 
   found.sorted_by(target => target.distance)
 }
 
-fn targets_along(gap: Span, trail: Trail, scale: Scale) -> List<Target> {
+pub fn target_at(place: Place, scale: Scale) -> Target {
+  Target { area: Area.around([place.point], place_margin_mm * scale), distance: place.distance }
+}
+
+pub fn targets_along(gap: Span, trail: Trail, scale: Scale) -> List<Target> {
   claim every meter in gap.from..gap.to { is_targeted(result, trail, meter) }
 
   var found = List<Target>(), distance = gap.from

@@ -1,0 +1,100 @@
+// Fit the book: makes a layout ready for the printer, and keeps as many of its spreads as it can.
+import ./book
+import ./findings { Route, standing, trail_coverage }
+import ./layout { Layout }
+import ./planner
+import ./salvage
+import ./spread { Spread }
+
+// `shortest` is how many pages the shortest book that was found takes.
+pub type Outcome = fitted(Layout) | too_long(shortest: Int)
+
+pub fn fit(layout: Layout, route: Route) -> Outcome {
+  // It may be enough to fill the gaps, or if there are none, to remove some spares.
+  mended = if loses_nothing(layout, route) {
+    shortened(layout, [], route)
+  } else {
+    filled(layout, route)
+  }
+
+  if is_short_enough(mended) { return :fitted(mended) }
+
+  // The search can miss a book that the planner finds, so that one is tried too.
+  salvaged = rebuilt(layout, salvage.search(layout, route), route)
+  fresh = rebuilt(layout, laid_afresh(layout, route).spreads, route)
+  best = if rank(fresh, layout) < rank(salvaged, layout) { fresh } else { salvaged }
+  if is_short_enough(best) { return :fitted(best) }
+  :too_long(min(best.page_count(), mended.page_count()))
+}
+
+pub fn Outcome.in_words(self, was: Layout) -> Text {
+  match self {
+    :fitted(now) => {
+      kept = count_kept(now, was)
+      (removed, added) = (was.spreads.size - kept, now.spreads.size - kept)
+      "Kept {kept.with_noun("spread", "spreads")}, removed {removed} and added {added}."
+    }
+    :too_long(shortest) =>
+      "Found no way to fit {was.allowance} pages. The shortest book found takes {shortest}."
+  }
+}
+
+// Books that fit come first, and of those, the ones that keep most.
+fn rank(now: Layout, was: Layout) -> (Int, Int) {
+  (max(now.page_count(), now.allowance), -count_kept(now, was))
+}
+
+fn count_kept(now: Layout, was: Layout) -> Size {
+  was.spreads.count(spread => now.spreads.has(spread))
+}
+
+fn is_short_enough(layout: Layout) -> Bool { layout.page_count() <= layout.allowance }
+
+fn loses_nothing(layout: Layout, route: Route) -> Bool {
+  trail_coverage(layout, route.trail).gaps.is_empty()
+    and route.places.all(place => standing(layout, place.point) == :covered)
+}
+
+fn filled(take layout: Layout, route: Route) -> Layout {
+  planner.fill_gaps(edit layout, route)
+  layout
+}
+
+fn laid_afresh(take layout: Layout, route: Route) -> Layout {
+  layout.clear()
+  filled(layout, route)
+}
+
+fn are_alike(a: Spread, b: Spread) -> Bool {
+  a.center == b.center and a.orientation == b.orientation
+}
+
+// Adds the wanted spreads that the layout has nothing like, and then makes room for them. In that
+// order, no new spread takes over the id of one that goes.
+fn rebuilt(take layout: Layout, wanted: [Spread], route: Route) -> Layout {
+  for spread in wanted {
+    if not layout.spreads.any(other => are_alike(other, spread)) {
+      layout.add(spread.center, spread.orientation)
+    }
+  }
+
+  // The wanted spreads should leave no gaps, but this way nothing has to be proved of the search.
+  shortened(filled(layout, route), wanted, route)
+}
+
+// Removes spares, starting from the back of the book, until it's short enough. It leaves one like
+// each wanted spread, even if that's spare, since it may be there for the planner's margins.
+fn shortened(take layout: Layout, wanted: [Spread], route: Route) -> Layout {
+  for opening in reverse book.bind(layout, route.trail) {
+    if is_short_enough(layout) { break }
+    spread = opening.spread
+    has_twin = layout.spreads.count(other => are_alike(other, spread)) > 1
+    if not has_twin and wanted.any(other => are_alike(other, spread)) { continue }
+
+    var without = copy layout
+    without.remove(spread.id)
+    if loses_nothing(without, route) { layout = without }
+  }
+
+  layout
+}
