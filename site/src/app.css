@@ -18,8 +18,21 @@ header {
 h1 { margin: 0; font-size: 1.35rem; }
 h1 span { font-style: italic; font-weight: 400; }
 
-main { display: grid; grid-template: minmax(0, 1fr) auto / minmax(0, 1fr); background: var(--desk); }
+main { position: relative; display: grid; grid-template: minmax(0, 1fr) auto / minmax(0, 1fr); background: var(--desk); }
 .panel { height: 100%; margin: 0; padding: 0; overflow-y: auto; }
+.working { position: absolute; inset: 1.5rem 0 auto; display: flex; justify-content: center; pointer-events: none; }
+
+.working p {
+  display: flex;
+  align-items: center;
+  gap: 0.5rem;
+  margin: 0;
+  padding: 0.5rem 1rem;
+  border-radius: var(--radius);
+  background: var(--paper);
+  box-shadow: 0 1px 8px #0005;
+}
+
 aside { overflow-y: auto; border-left: 1px solid var(--border); }
 
 aside :global(section) {
@@ -46,5 +59,5 @@ aside :global(p) { margin: 0; font-size: 0.8rem; }
 
 @media print {
   .planner, main, .panel { display: block; height: auto; overflow: visible; background: none; }
-  header, aside { display: none; }
+  header, aside, .working { display: none; }
 }

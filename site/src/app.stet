@@ -65,6 +65,9 @@ view Page() {
         }
       </tabs.Panel>
       <Ribbon/>
+      <div class="working" role="status">
+        if commands.is_fitting { <p><span class="spinner"></span>"Fitting the book…"</p> }
+      </div>
     </main>
     <aside aria-label="The book">
       <Summary/>

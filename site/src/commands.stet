@@ -1,8 +1,11 @@
 // What the buttons and the keyboard can ask for.
+import worker
 import widgets/shortcuts
 import widgets/toasts
 import ./desk
 import ./hand
+import ./land/marram_way { route }
+import ./rules/fitting
 import ./views/map
 
 pub table Command | label: Str                | keys: Str {
@@ -15,6 +18,7 @@ pub table Command | label: Str                | keys: Str {
   previous        | "Previous spread"         | "p"
   let_go          | "Put back, or deselect"   | "escape"
   fill_gaps       | "Fill the gaps"           | "f"
+  fit             | "Fit the book"            | ""
   lay_out         | "Lay out afresh"          | ""
   clear           | "Remove every spread"     | ""
   restore         | "Restore the first draft" | ""
@@ -33,6 +37,8 @@ pub live available = (
   listed + [shortcuts.Command { ..shortcut(:remove), keys: "backspace" }]
 ).filter(entry => can_run(entry.id))
 
+pub live is_fitting = fit_book.running
+
 pub fn can_run(command: Command) -> Bool {
   match command {
     :add | :lay_out | :restore => true
@@ -41,6 +47,7 @@ pub fn can_run(command: Command) -> Bool {
     :let_go => desk.selected is not none
     :next | :previous | :clear => not desk.openings.is_empty()
     :fill_gaps => not desk.loses_nothing
+    :fit => not desk.is_ready and not @is_fitting
     :undo => desk.can_undo
     :redo => desk.can_redo
   }
@@ -64,6 +71,7 @@ pub fn run(command: Command) {
     :previous => leaf(-1)
     :let_go => desk.select(none)
     :fill_gaps => fill_gaps()
+    :fit => fit_book()
     :lay_out => desk.lay_out_afresh()
     :clear => desk.clear()
     :restore => desk.restore_first_draft()
@@ -75,6 +83,22 @@ pub fn run(command: Command) {
 fn fill_gaps() {
   added = desk.fill_gaps()
   toasts.show("Added {added.with_noun("spread", "spreads")}, and moved none.")
+}
+
+action fit_book() {
+  skip if running
+
+  // If the worker's script can't be loaded, the page does the work itself.
+  was = desk.newest_layout()
+  outcome = await worker.run(() => fitting.fit(was, route)) else fitting.fit(was, route)
+  if desk.newest_layout() != was {
+    toasts.show("The book changed while it was being fitted. Try again.", kind: :warning)
+  } else if outcome is :fitted(now) {
+    desk.replace_layout(now)
+    toasts.show(outcome.in_words(was))
+  } else {
+    toasts.show(outcome.in_words(was), kind: :warning, duration: 15s)
+  }
 }
 
 // Selects the next spread or the one before, and goes round at the ends.

@@ -46,6 +46,7 @@ pub live lost_places =
   route.places.filter(place => findings.standing(@layout, place.point) != :covered)
 
 pub live loses_nothing = @coverage.missing == 0 and @lost_places.is_empty()
+pub live is_ready = @loses_nothing and @layout.page_count() <= @layout.allowance
 
 live worths = worth.of_each(@layout, route)
 pub live spare_ids = @worths.filter(it => it.is_spare()).map(it => it.id)
@@ -171,6 +172,17 @@ pub fn fill_gaps() -> Int {
   })
 
   added
+}
+
+// This has any change of another tab's that hasn't been heard of yet.
+pub fn newest_layout() -> Layout {
+  @store.read_again()
+  @store.value
+}
+
+pub fn replace_layout(fitted: Layout) {
+  put_back()
+  change(it => it = fitted)
 }
 
 pub fn clear() { change(it => it.clear()) }

@@ -150,6 +150,7 @@ fn expect_shown(tab: BrowserTab, plan: Plan) {
   is_whole = walked.gaps.is_empty() and walked.lost.is_empty()
   expect tab.is_disabled("Fill the gaps") == is_whole
   expect tab.is_visible("Ready for the printer") == (is_whole and pages <= plan.allowance)
+  expect tab.is_disabled("Fit the book") == (is_whole and pages <= plan.allowance)
 
   notes = walked.notes.flat_map(it => it)
   expect tab.count(css("#tracing .continuation")) == notes.size

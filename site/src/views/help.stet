@@ -14,7 +14,10 @@ pub view Help(on.close) {
           "An arrow at an edge gives the page that carries on, in red if there’s a gap first. The proofs have them at the binding too."
         </li>
         <li>
-          "A pin keeps a spread where it is. Nothing moves, turns or removes it until you unpin it, except Undo, Redo and Restore the first draft. Pins and Spare labels aren’t printed."
+          "Fit the book makes it ready for the printer in the pages allowed. It keeps as many of your spreads as it can, removes the rest, and adds new ones. If it finds no way, it changes nothing."
+        </li>
+        <li>
+          "Pin keeps a spread where it is, and Unpin frees it. K does both. Only Undo, Redo and Restore the first draft can move, turn or remove a pinned spread. Pins and Spare labels aren’t printed."
         </li>
         <li>
           "“Only here” is what the book would lose without the selected spread. A spread is labeled Spare if that’s nothing. Of two that are the same, both are spare until one goes."

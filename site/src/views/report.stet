@@ -9,11 +9,10 @@ import ../rules/ground { Point }
 pub view Summary() {
   live km = in_kilometers(desk.coverage.covered, desk.coverage.missing)
   live spare_pages = desk.layout.allowance - desk.layout.page_count()
-  live is_ready = desk.loses_nothing and @spare_pages >= 0
 
   <section>
-    <h2 class="verdict" class.ready={@is_ready} aria-live="polite">
-      if @is_ready { <Icon name={icons.book_open_check}/> }
+    <h2 class="verdict" class.ready={desk.is_ready} aria-live="polite">
+      if desk.is_ready { <Icon name={icons.book_open_check}/> }
       {faults.verdict(desk.loses_nothing, @spare_pages)}
     </h2>
     <dl class="figures">
