@@ -1,7 +1,7 @@
 // Fit the book: makes a layout ready for the printer, and keeps as many of its spreads as it can.
 import ./book
-import ./findings { Route, standing, trail_coverage }
-import ./layout { Layout }
+import ./findings { Route, is_printed, standing, trail_coverage }
+import ./layout { Layout, differs_only_in_spreads, keeps_pins }
 import ./planner
 import ./salvage
 import ./spread { Spread }
@@ -9,7 +9,43 @@ import ./spread { Spread }
 // `shortest` is how many pages the shortest book that was found takes.
 pub type Outcome = fitted(Layout) | too_long(shortest: Int)
 
+spec fn is_whole(layout: Layout, route: Route) -> Bool {
+  (every meter in 0..route.trail.length { is_printed(layout, route.trail, meter) })
+    and every place in route.places { standing(layout, place.point) == :covered }
+}
+
+spec fn has_all(now: Layout, was: Layout) -> Bool {
+  every spread in was.spreads { now.spreads.has(spread) }
+}
+
+// Each spread that was there is either just as it was, or gone.
+spec fn alters_none(now: Layout, was: Layout) -> Bool {
+  every spread in now.spreads {
+    every hers in was.spreads { hers.id != spread.id or hers == spread }
+  }
+}
+
 pub fn fit(layout: Layout, route: Route) -> Outcome {
+  claim if result is :fitted(now) {
+    is_whole(now, route) and 2 * now.spreads.size <= now.allowance
+  }
+
+  claim if result is :fitted(now) {
+    differs_only_in_spreads(now, layout) and keeps_pins(now, layout) and alters_none(now, layout)
+  }
+
+  // No spread is given up for a page that's then left blank.
+  claim if result is :fitted(now) {
+    has_all(now, layout) or 2 * now.spreads.size == now.allowance
+  }
+
+  claim if filled(layout, route) returns full {
+    match result {
+      :fitted(now) => has_all(now, layout) or full.page_count() > layout.allowance
+      :too_long(shortest) => layout.allowance < shortest <= full.page_count()
+    }
+  }
+
   // It may be enough to fill the gaps, or if there are none, to remove some spares.
   mended = if loses_nothing(layout, route) {
     shortened(layout, [], route)
@@ -51,11 +87,17 @@ fn count_kept(now: Layout, was: Layout) -> Size {
 fn is_short_enough(layout: Layout) -> Bool { layout.page_count() <= layout.allowance }
 
 fn loses_nothing(layout: Layout, route: Route) -> Bool {
+  claim result == is_whole(layout, route)
+
   trail_coverage(layout, route.trail).gaps.is_empty()
     and route.places.all(place => standing(layout, place.point) == :covered)
 }
 
 fn filled(take layout: Layout, route: Route) -> Layout {
+  claim is_whole(result, route)
+  claim differs_only_in_spreads(result, old layout) and has_all(result, old layout)
+  claim result.spreads.size >= old layout.spreads.size
+
   planner.fill_gaps(edit layout, route)
   layout
 }
@@ -72,6 +114,11 @@ fn are_alike(a: Spread, b: Spread) -> Bool {
 // Adds the wanted spreads that the layout has nothing like, and then makes room for them. In that
 // order, no new spread takes over the id of one that goes.
 fn rebuilt(take layout: Layout, wanted: [Spread], route: Route) -> Layout {
+  claim is_whole(result, route)
+  claim differs_only_in_spreads(result, old layout) and keeps_pins(result, old layout)
+  claim alters_none(result, old layout)
+  claim has_all(result, old layout) or 2 * result.spreads.size >= result.allowance
+
   for spread in wanted {
     if not layout.spreads.any(other => are_alike(other, spread)) {
       layout.add(spread.center, spread.orientation)
@@ -79,12 +126,21 @@ fn rebuilt(take layout: Layout, wanted: [Spread], route: Route) -> Layout {
   }
 
   // The wanted spreads should leave no gaps, but this way nothing has to be proved of the search.
-  shortened(filled(layout, route), wanted, route)
+  full = filled(layout, route)
+  prove has_all(full, old layout)
+  prove alters_none(full, old layout)
+  shortened(full, wanted, route)
 }
 
 // Removes spares, starting from the back of the book, until it's short enough. It leaves one like
 // each wanted spread, even if that's spare, since it may be there for the planner's margins.
 fn shortened(take layout: Layout, wanted: [Spread], route: Route) -> Layout {
+  claim if is_whole(old layout, route) { is_whole(result, route) }
+  claim differs_only_in_spreads(result, old layout) and keeps_pins(result, old layout)
+  claim has_all(old layout, result) and result.spreads.size <= old layout.spreads.size
+  claim result == old layout or 2 * result.spreads.size >= result.allowance
+  claim if is_short_enough(old layout) { result == old layout }
+
   for opening in reverse book.bind(layout, route.trail) {
     if is_short_enough(layout) { break }
     spread = opening.spread
