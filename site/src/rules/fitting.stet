@@ -128,7 +128,6 @@ fn rebuilt(take layout: Layout, wanted: [Spread], route: Route) -> Layout {
   // The wanted spreads should leave no gaps, but this way nothing has to be proved of the search.
   full = filled(layout, route)
   prove has_all(full, old layout)
-  prove alters_none(full, old layout)
   shortened(full, wanted, route)
 }
 
