@@ -73,7 +73,9 @@ These are proved for every layout, in site/src/rules. Each is about what a funct
 | Covered and missing distance add up to the whole trail. A meter counts once, however many pages have it. The gaps are exactly the meters that no page has, in walking order, and none is split in two. | `findings.trail_coverage` |
 | The distances still add up once they're rounded to kilometers with two decimals, and a missing distance never rounds to nothing. | `findings.in_kilometers` |
 | Changing the scale, the binding or the pages allowed changes nothing else, so every spread keeps its center. A frame is centered there, at its paper's size, at every scale. | `Layout.set_scale`, `set_binding`, `set_allowance`, `Spread.frame` |
-| Adding, moving, turning or removing a spread changes no other spread, nor the scale, the binding or the pages allowed. Moving changes only its center, and turning only which way it lies. Removing them all keeps those settings too. `Layout.add` never panics, whatever ids were saved. | `Layout.add`, `move`, `turn`, `remove`, `clear`, `planner.add_one` |
+| Adding, moving, turning or removing a spread changes no other spread, nor the scale, the binding or the pages allowed. Moving changes only its center, and turning only which way it lies. Removing them all keeps those settings too, and leaves just the pinned ones. `Layout.add` never panics, whatever ids were saved. | `Layout.add`, `move`, `turn`, `remove`, `clear`, `planner.add_one` |
+| None of a layout's own changes moves, turns or removes a pinned spread. Pinning and unpinning change only that spread's pin. | `Layout`, `set_pinned` |
+| Removing a spread adds exactly the meters of its worth to the missing distance, and loses exactly the places of its worth. | `worth.of_each`, `removing_loses_its_worth` |
 | Every spread gets one pair of pages, running on from 2–3. They go in the order of the trail's visits, chosen as below, and those that the trail misses come last. | `book.bind`, `first_visit` |
 | Wherever the trail leaves a frame, or runs from a page into its strip, and comes next to another spread's page, there's an arrow for that crossing or one within 20 mm of it, on the same page and on the edge that's crossed. No arrow repeats another in that way. That earlier crossings are taken first is only tested. | `continuations.along` |
 | Every arrow is at a real crossing. It names the page that the trail comes to first, or of several the one that keeps it longest, and is red exactly when no page has the next meter. So a blue arrow never leads to a page that doesn't carry on. | `continuations.along`, `runs`, `wayfinding.no_walker_is_misled` |
@@ -83,6 +85,8 @@ These are proved for every layout, in site/src/rules. Each is about what a funct
 | If a page shows a place, the room for its name is wholly on that page and outside the binding strip, on the screen and in print. It's clear of the page numbers too, if any side of the mark is. | `lettering.bearing_on` |
 | Two pages that have the same meter of trail never share a row of the ribbon. | `shelving.rows` |
 | Filling the gaps leaves no trail missing and no place lost, and keeps the settings and the spreads that were there. | `planner.fill_gaps` |
+| A fitted book has no trail missing and no place lost, and is within its allowance, with the same settings and every pinned spread. Each other spread is as it was, or gone, and if any has gone, the book fills its allowance. | `fitting.fit` |
+| If Fill the gaps would fit, fitting succeeds and removes nothing. If fitting fails, its number is over the allowance, and no more than Fill the gaps would take. | `fitting.fit` |
 
 These are checked as the program runs or is built.
 
@@ -94,7 +98,10 @@ These are only tested.
 - That each control makes just its own change, that it's saved and can be undone, where a step of Undo ends, that the keys wait for the menu, and that the page shows what the rules found. The pages' order, the gaps, the lost places and the arrows are compared with a plain model, rules/model.tests, which walks the trail a meter at a time. That covers which arrows each view has, and that the outer ones come first.
 - The room that the rules allow for an arrow, a mark, a page number and the trail's line, that the browser draws them there, and how far each arrow is from its crossing. These are measured in all 78 fresh books and some random ones, on a wide screen, on a phone and with the print styles.
 - That each name fits the room that the rules allow it, in the test machine's fonts. This is measured beside the strip, along the edges and in the corners.
-- That the planner finishes, and that the chart's costs are what it takes. Both are tried at every scale, in every binding. The planner finds a short book and not always the shortest, so you may beat the chart by hand.
+- That the planner finishes, and that the chart's costs are what it takes. Both are tried at every scale, in every binding. The planner finds a short book and not always the shortest, so you may beat the chart by hand, and so may Fit the book.
+- The rest of Fit the book: that it finishes, that it succeeds if Lay out afresh would fit and gives no larger number, that its number is enough, which spare goes, and the new spreads' margins. In the first draft it keeps as many spreads as trying every choice of five or more with Fill the gaps does. test/fit_time.mjs times it on 24 spreads in the built site, where it takes about half a second on a desktop machine. It hasn't been timed on a phone, and no test has the worker's script fail to load, when the page does the work itself.
+- That the page saves just the fitted book, or nothing, that its message has the true counts, and that each control respects a pin.
+- The words and the order of "Only here", which spreads are labeled, and that pins and labels aren't printed.
 - That Add a spread puts it on the first thing that's lost, and that "Ready for the printer" shows only when nothing is lost and the pages fit.
 - The landscape, and that each leg's length is right to the nearest meter.
 
@@ -113,6 +120,6 @@ Colors are seen only on the first draft's map, where test/colors.mjs reads the p
 
 ## The code
 
-In site/src, rules/ has the geometry, the paging and the planner, and land/ has the invented coast. Neither has vars or views. rules/wayfinding.stet says what makes an arrow right, for the claims alone, and rules/proofs has lemmas for it. desk.stet holds the layout, hand.stet and commands.stet change it, and views/ draws it.
+In site/src, rules/ has the geometry, the paging and the planner, and land/ has the invented coast. Neither has vars or views. rules/salvage.stet is the search behind Fit the book, which only proposes spreads, and rules/fitting.stet makes the book from them. rules/wayfinding.stet says what makes an arrow right, for the claims alone, and rules/proofs has lemmas for it. desk.stet holds the layout, hand.stet and commands.stet change it, and views/ draws it.
 
 It uses Stet's look, icons, extra/zoomable and extra/undo, and the widgets for tabs, menus, dialogs, toasts, tooltips and shortcuts. It leaves extra/data_table, since the list of faults is a few buttons that are always in walking order, and extra/panes, since the side panel gains nothing from being wider and the map has its own zoom.
