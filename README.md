@@ -11,12 +11,24 @@ Lay a pocket atlas's two-page spreads along the Marram Way, an invented coast pa
 
 - **Drag the blue spreads until nothing is red.** Click one to see it as it will be bound, and to turn, pin or remove it. Where several overlap, click again for the next.
 - **Slide the scale** to resize them all. The bars above the slider show how many pages the trail takes at each scale, against the pages that you're allowed.
-- **To mend** lists what's lost, and a click zooms in on it. The ribbon under the map is the trail pulled straight, with each page's share.
+- **To mend** lists what's lost, and a click zooms in on it. It ends with any frames that hang off the sheet. The ribbon under the map is the trail pulled straight, with each page's share.
 - **Fill the gaps** adds spreads without moving yours. The ⋯ menu can lay the book out afresh, and lists the keys. They do nothing while it's open, and Escape only closes it.
 - **Fit the book** makes it ready for the printer in the pages allowed, and keeps as many of your spreads as it can.
 - **Proofs** shows the whole book, and prints it at true size.
 
 The layout is saved in the browser, where it outlasts a crash. The last 1,000 changes can be undone, until the page is reloaded or another tab changes the layout. A run of scale changes, or of one spread's nudges, is one step, which ends after two seconds without a change. A change to a spread is dropped if another tab turns out to have changed that spread first.
+
+## The sheet's edge
+
+There's no map beyond the survey sheet, which is 27,000 by 19,000 m, so a frame that hangs over its edge prints empty paper. One that just touches the edge is on the sheet.
+
+- A drag or a nudge stops when the frame meets the edge. East–west and north–south stop separately, so it slides along the edge. A nudge that moves nothing isn't a step of Undo.
+- Every new spread lies wholly on the sheet, whether it comes from Add a spread, Fill the gaps, Lay out afresh or Fit the book.
+- A frame can still hang over after a turn or a change of scale, since those keep its center, or in a save, which opens just as it was saved.
+- Each frame that hangs over has a line at the end of To mend, in page order, such as "Pages 2–3 hang 66 mm off the sheet". That's millimeters of paper at its worst edge, rounded up. The line keeps up with a drag, and a click on it selects the spread and shows it on the map. While there's one, To mend doesn't say "Nothing."
+- Dragging or nudging such a frame brings it wholly onto the sheet, at the nearest spot to where it would have gone, unless it's pinned. A click only selects it.
+
+The line is only a warning, so it isn't red. The book can still be Ready for the printer, and Fit the book treats that spread like any other of yours.
 
 ## Fit the book
 
@@ -116,7 +128,6 @@ Colors are seen only on the first draft's map, where test/colors.mjs reads the p
 - A spread is numbered by the trail's first visit to its frame, ignoring a visit that's under a third as long as its longest. Spreads that the trail misses come last. Trail in its strip counts, so that the order doesn't depend on overlaps, and a spread may come before one that the walker needs sooner.
 - The planner keeps 2 mm of map beside the trail and 6 mm around a place, since trail on the very edge is hard to follow. So a fresh book may have two pages more than the rules need.
 - A save that can't be read gives way to the first draft, and the page says nothing of it.
-- A spread's center stays on the sheet, though its frame may hang over the edge.
 
 ## The code
 
