@@ -3,6 +3,7 @@ import test_tabs { BrowserTab, css, open_tab }
 import ./editor { figures, open_afresh, open_saved, select_pages, selected_pages, start_drag }
 import ./rules/ground { Point }
 import ./rules/layout { Layout }
+import ./rules/old_books
 import ./rules/spread { Format }
 
 with test_tabs
@@ -59,7 +60,7 @@ test "the worth and the labels follow a drag" {
 }
 
 test "a fresh book's spare is labeled on the map and under Proofs, but not in print" {
-  tab = open_afresh(28, "Sewn, 6 mm")
+  tab = open_saved(old_books.sewn_at_28())
   expect figures(tab)[5] == "Pages 20 of 22"
   select_pages(tab, "20–21")
   expect tab.attribute(css(".frame.selected"), "aria-description") == "Spare"

@@ -2,7 +2,7 @@ import ../land/marram_way { route }
 import ./findings { standing, trail_coverage }
 import ./layout { Layout }
 import ./model
-import ./samples { laid, straight }
+import ./samples { add_saved, laid, straight }
 import ./spread { Orientation }
 
 // Each spread's notes, in words.
@@ -161,7 +161,7 @@ fn placed(format: Format, start: u8, placings: [Placing]) -> Layout {
     along = (if placing.is_at_top { -74 } else { 74 }) * format.scale + placing.nudge.1
     (east, south) = if placing.orientation == :upright { (across, along) } else { (along, across) }
     point = route.trail.point_at(173 * Int(start) + 40 * Int(placing.along_trail))
-    layout.add(point.shifted(-east, -south), placing.orientation)
+    add_saved(edit layout, point.shifted(-east, -south), placing.orientation)
   }
 
   layout

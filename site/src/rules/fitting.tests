@@ -5,7 +5,7 @@ import ../land/marram_way { route }
 import ./ground { Area, Point }
 import ./layout { Allowance }
 import ./model
-import ./samples { laid, straight }
+import ./samples { add_saved, laid, straight }
 import ./spread { Binding, Format, Orientation, Scale, Side }
 
 fn afresh(scale: Scale, binding: Binding) -> Layout {
@@ -148,7 +148,7 @@ test "an empty book fits whenever a fresh one would, and keeps nothing" {
 test "pins that take more pages than can be allowed are still counted" {
   var layout = afresh(25, :glued)
   for _ in 0..15 {
-    layout.set_pinned(layout.add(Point(27_000, 0), :upright), true)
+    layout.set_pinned(add_saved(edit layout, Point(27_000, 0), :upright), true)
   }
 
   expect fit(layout, route) == :too_long(50)
@@ -194,7 +194,9 @@ test "the rules hold for spreads that are scattered anywhere" (
 ) {
   set_time_limit(5m)
   var layout = Layout(format, pages)
-  for (x, y, orientation) in drawn { layout.add(Point(Int(x) * 101, Int(y) * 71), orientation) }
+  for (x, y, orientation) in drawn {
+    add_saved(edit layout, Point(Int(x) * 101, Int(y) * 71), orientation)
+  }
 
   for id in pinned { layout.set_pinned(id % 48, true) }
 

@@ -1,5 +1,5 @@
 import ../land/marram_way { route }
-import ./samples { laid, straight }
+import ./samples { add_saved, laid, straight }
 import ./spread { Binding, closest_scale, widest_scale }
 
 fn loses_nothing(layout: Layout) -> Bool {
@@ -21,7 +21,9 @@ test "any layout can be finished, and then needs no more" (
 ) {
   set_time_limit(120s)
   var layout = Layout(format, 24)
-  for (x, y, orientation) in spreads { layout.add(Point(Int(x) * 101, Int(y) * 71), orientation) }
+  for (x, y, orientation) in spreads {
+    add_saved(edit layout, Point(Int(x) * 101, Int(y) * 71), orientation)
+  }
 
   fill_gaps(edit layout, route)
   expect loses_nothing(layout)

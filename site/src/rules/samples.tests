@@ -1,18 +1,38 @@
 // Trails and layouts that are simple enough to work out by hand.
-import ./ground { Point }
-import ./layout { Layout }
-import ./spread { Format, Orientation }
+import json { Json }
+import ./ground { Point, sheet }
+import ./layout { Allowance, Layout }
+import ./spread { Format, Orientation, Spread }
 import ./trail { Trail }
 
 // Ten kilometers due east, so that a distance along it is also an x.
 pub const straight = Trail.through([Point(0, 5000), Point(4000, 5000), Point(10_000, 5000)])
 
-// Each page runs from 120 m to 2,100 m from its fold, and 1,480 m each way along it.
-pub fn laid(spreads: [(Int, Int, Orientation)]) -> Layout {
-  var layout = Layout(Format { scale: 20, binding: :glued }, 24)
-  for (x, y, orientation) in spreads { layout.add(Point(x, y), orientation) }
+data Save { format: Format, allowance: Allowance, spreads: List<Spread> }
+Save is Json
+
+// Adds a spread as a save may have it: with its center on the sheet, though its frame may hang
+// over.
+pub fn add_saved(edit layout: Layout, near: Point, orientation: Orientation) -> ignorable Int {
+  id = (layout.spreads.last()?.id else 0) + 1
+  center = Point(near.x.clamp(sheet.left, sheet.right), near.y.clamp(sheet.top, sheet.bottom))
+  spreads = layout.spreads + [Spread { id, center, orientation }]
+  text = json.encode(Save { format: layout.format, allowance: layout.allowance, spreads })
+  layout = json.try_decode<Layout>(text) else panic("it's a good save")
+  id
+}
+
+// The spreads' ids count from 1.
+pub fn saved(format: Format, allowance: Allowance, spreads: [(Int, Int, Orientation)]) -> Layout {
+  var layout = Layout(format, allowance)
+  for (x, y, orientation) in spreads { add_saved(edit layout, Point(x, y), orientation) }
 
   layout
+}
+
+// Each page runs from 120 m to 2,100 m from its fold, and 1,480 m each way along it.
+pub fn laid(spreads: [(Int, Int, Orientation)]) -> Layout {
+  saved(Format { scale: 20, binding: :glued }, 24, spreads)
 }
 
 // Walks the trail a meter at a time in floats, and shares no geometry with the rules.

@@ -1,6 +1,6 @@
 import ../land/marram_way { route }
 import ./model
-import ./samples { laid, straight }
+import ./samples { add_saved, laid, straight }
 import ./spread { Format, Orientation }
 
 fn words_for(spreads: [(Int, Int, Orientation)], place: Point) -> List<Text> {
@@ -31,7 +31,7 @@ test "each spread's worth agrees with a walk along the Marram Way" (
   var layout = Layout(format, 24)
   for (along, east, south, orientation) in drawn {
     point = route.trail.point_at(route.trail.length * along / 255)
-    layout.add(point.shifted(Int(east) * 10, Int(south) * 10), orientation)
+    add_saved(edit layout, point.shifted(Int(east) * 10, Int(south) * 10), orientation)
   }
 
   expect of_each(layout, route).map(it => (it.meters, it.places.map(place => place.name)))

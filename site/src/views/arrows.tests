@@ -8,8 +8,9 @@ import ../rules/book
 import ../rules/continuations { Border, Edge }
 import ../rules/ground { Area }
 import ../rules/layout { Layout }
+import ../rules/old_books
 import ../rules/planner
-import ../rules/samples { laid }
+import ../rules/samples { add_saved, laid }
 import ../rules/spread { Binding, Format, Orientation, Scale, Side, closest_scale, widest_scale }
 
 with test_tabs
@@ -199,10 +200,13 @@ test "an arrow is clear of a place's mark" {
   set_time_limit(120s)
 
   // These are beside Ferry Fork and Marram.
-  (scale, binding, page, edge, named) =
-    each((29, Binding.wire, 8, Edge.east, "5"), (20, Binding.sewn, 24, Edge.west, "23"))
+  (layout, page, edge, named) = each(
+    (old_books.wire_at_29(), 8, Edge.east, "5"),
+    (fresh(Format { scale: 20, binding: :sewn }), 24, Edge.west, "23"),
+  )
 
-  tab = fresh_proofs(scale, binding)
+  tab = open_saved(layout)
+  tab.click("Proofs")
   tab.set_printing(each(false, true))
   expect arrows_on(tab, page, edge).has(named)
   expect not has_clash(tab, page, ".mark")
@@ -371,7 +375,8 @@ fn strewn(seed: u64, spreads: Int) -> Layout {
   for _ in 0..spreads {
     (east, south) = (chance.below(200 * scale), chance.below(200 * scale))
     near = route.trail.point_at(chance.below(route.trail.length))
-    layout.add(
+    add_saved(
+      edit layout,
       near.shifted(east - 100 * scale, south - 100 * scale),
       Orientation.all[chance.below(2)],
     )

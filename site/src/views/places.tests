@@ -7,6 +7,7 @@ import ../rules/ground { Point }
 import ../rules/layout { Layout }
 import ../rules/lettering { under_name }
 import ../rules/planner
+import ../rules/samples { add_saved }
 import ../rules/spread { Format, Orientation }
 
 with test_tabs
@@ -36,7 +37,7 @@ fn awkward(format: Format, orientation: Orientation) -> Layout {
         point = route.places[layout.spreads.size % route.places.size].point
         (across, along) = (across_mm * format.scale, along_mm * format.scale)
         (east, south) = if orientation == :upright { (across, along) } else { (along, across) }
-        layout.add(point.shifted(-east, -south), orientation)
+        add_saved(edit layout, point.shifted(-east, -south), orientation)
       }
     }
   }

@@ -1,0 +1,22 @@
+// Books that Lay out afresh made before it kept to the sheet. In each, pages 2–3 hang over.
+import ./layout { Layout }
+import ./samples { saved }
+import ./spread { Format }
+
+// Its last spread is spare.
+pub fn sewn_at_28() -> Layout {
+  saved(Format { scale: 28, binding: :sewn }, 22, [
+    (1922, 4379, :upright), (7012, 8227, :upright), (4788, 11272, :upright),
+    (6976, 12347, :upright), (10779, 9002, :sideways), (11235, 10429, :sideways),
+    (14713, 12374, :sideways), (19128, 10684, :upright), (21590, 9078, :upright),
+    (21805, 5520, :upright),
+  ])
+}
+
+pub fn wire_at_29() -> Layout {
+  saved(Format { scale: 29, binding: :wire }, 24, [
+    (1827, 4435, :upright), (7207, 8403, :upright), (4644, 11251, :upright),
+    (6795, 11281, :upright), (9722, 8262, :upright), (14177, 12853, :sideways),
+    (15149, 11495, :upright), (20849, 9008, :upright), (21771, 8385, :upright),
+  ])
+}
