@@ -70,3 +70,23 @@ test("the first draft's map", { timeout: 60_000 }, async (t) => {
     }
   });
 });
+
+// This runs in the page. At the widest scale, one of the first draft's frames hangs over.
+async function warningColors() {
+  const colorOf = (selector) =>
+    getComputedStyle(document.querySelector(selector)).color.match(/\d+/g).map(Number);
+
+  const lost = colorOf(".faults strong");
+  const slider = document.querySelector("input[type=range]");
+  slider.value = 40;
+  slider.dispatchEvent(new Event("input", { bubbles: true }));
+  while (!document.querySelector(".overhang")) await new Promise(requestAnimationFrame);
+  return [lost, colorOf(".overhang")];
+}
+
+test("in To mend, a loss is red and a warning isn't", { timeout: 60_000 }, async (t) => {
+  const { evaluate } = await openPage(t);
+  const [lost, warning] = await evaluate(`(${warningColors})()`);
+  assert(isRed(lost), `what's lost is ${lost}`);
+  assert(!isRed(warning), `the warning is ${warning}`);
+});

@@ -29,6 +29,11 @@ view Page() {
     @showing = tab
   }
 
+  fn show_spread(id: Int) {
+    show(:map)
+    commands.go_to(id)
+  }
+
   fn press_key(event: KeyEvent) {
     if hand.is_menu_open() {
       if event.key == "Escape" { menus.close_menu() }
@@ -56,12 +61,7 @@ view Page() {
       <tabs.Panel id="views" class="panel">
         match @showing {
           :map => <MapTable/>
-          :proofs => <Proofs
-            on.choose={
-              show(:map)
-              commands.go_to(value)
-            }
-          />
+          :proofs => <Proofs on.choose={show_spread(value)}/>
         }
       </tabs.Panel>
       <Ribbon/>
@@ -78,6 +78,7 @@ view Page() {
           show(:map)
           map.zoom_to(value)
         }
+        on.choose_spread={show_spread(value)}
       />
     </aside>
     <toasts.ToastList/>

@@ -136,6 +136,16 @@ fn expect_shown(tab: BrowserTab, plan: Plan) {
   gaps = walked.gaps.map(gap => "{gap.length().with_commas()} m of trail")
   expect tab.texts(css(".faults strong")).sorted() == (walked.lost + gaps).sorted()
 
+  var warnings = List<Text>()
+  for i, spread in walked.spreads {
+    mm = model.mm_off_sheet(spread, plan.format)
+    if mm > 0 {
+      warnings.push("Pages {2 * i + 2}–{2 * i + 3} hang {mm} mm off the sheet")
+    }
+  }
+
+  expect tab.texts(css(".faults li"))[walked.lost.size + gaps.size..] == warnings
+
   (missing, pages) =
     (Kilometers.units(walked.gaps.sum(gap => gap.length()).ceil_div(10)), 2 * plan.spreads.size)
   expect figures(tab) == [

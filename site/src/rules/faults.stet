@@ -33,6 +33,16 @@ fn nearest_place(route: Route, distance: Int) -> Text {
     else panic("a route has places")
 }
 
+pub fn hanging_over(openings: [Opening], format: Format) -> List<Opening> {
+  claim result == openings.filter(opening => opening.spread.overhang_mm(format) > 0)
+
+  openings.filter(opening => not opening.spread.is_on_sheet(format))
+}
+
+pub fn overhang_warning(opening: Opening, format: Format) -> Text {
+  "Pages {opening.pages()} hang {opening.spread.overhang_mm(format)} mm off the sheet"
+}
+
 // `spare_pages` is negative if the book has too many.
 pub fn verdict(loses_nothing: Bool, spare_pages: Int) -> Text {
   if spare_pages < 0 {

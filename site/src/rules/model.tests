@@ -48,6 +48,19 @@ fn whereabouts(spread: Spread, format: Format, x: F64, y: F64) -> Whereabouts {
   :on_page(if across < 0.0 { 0 } else { 1 })
 }
 
+// Takes a millimeter at a time off every side of the paper, until what's left is on the sheet.
+pub fn mm_off_sheet(spread: Spread, format: Format) -> Int {
+  (wide, tall) = if spread.orientation == :upright { (105, 74) } else { (74, 105) }
+  Point { x, y } = spread.center
+  var mm = 0
+  while (wide - mm) * format.scale > min(x, 27_000 - x)
+      or (tall - mm) * format.scale > min(y, 19_000 - y) {
+    mm += 1
+  }
+
+  mm
+}
+
 // Where each meter of the trail is.
 fn walk(spread: Spread, format: Format) -> List<Whereabouts> {
   var seen = List<Whereabouts>()

@@ -20,3 +20,11 @@ pub fn wire_at_29() -> Layout {
     (15149, 11495, :upright), (20849, 9008, :upright), (21771, 8385, :upright),
   ])
 }
+
+pub fn glued_at_34() -> Layout {
+  saved(Format { scale: 34, binding: :glued }, 14, [
+    (1352, 4715, :upright), (4260, 10032, :sideways), (6174, 9306, :upright),
+    (9183, 8373, :upright), (15597, 13062, :upright), (18454, 12005, :upright),
+    (21120, 8732, :upright),
+  ])
+}

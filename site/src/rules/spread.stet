@@ -60,6 +60,29 @@ pub fn Spread.frame(self, format: Format) -> Area {
   @band(format.scale, -page_width_mm, page_width_mm)
 }
 
+// A frame that just touches the sheet's edge is on it.
+pub fn Spread.is_on_sheet(self, format: Format) -> Bool {
+  // None of its paper is left empty.
+  claim if result {
+    every point: Point { sheet.has(point) or not @frame(format).has(point) }
+  }
+
+  claim result == (@overhang_mm(format) == 0)
+
+  sheet.contains(@frame(format))
+}
+
+// How many millimeters of paper are off the sheet at the frame's worst edge, rounded up.
+pub fn Spread.overhang_mm(self, format: Format) -> Int {
+  claim result >= 0 and sheet.grown(result * format.scale).contains(@frame(format))
+  claim result == 0 or not sheet.grown((result - 1) * format.scale).contains(@frame(format))
+
+  Area { left, top, right, bottom } = @frame(format)
+  east_west = max(sheet.left - left, right - sheet.right)
+  north_south = max(sheet.top - top, bottom - sheet.bottom)
+  max(0, max(east_west, north_south)).ceil_div(format.scale)
+}
+
 // How far east of an upright spread's fold a point is, or how far south of a sideways one's.
 spec fn past_fold(spread: Spread, point: Point) -> Int {
   match spread.orientation {

@@ -19,3 +19,11 @@ test "the edges of the frame and of the strip can be read" {
 test "a meter past an edge can't" {
   expect not upright.shows(format, Point(each(7899, 9881, 10_119, 12_101), 5000))
 }
+
+test "a frame that touches an edge is on the sheet, and each millimeter begun beyond it counts" {
+  (x, y, east, south) =
+    each((2100, 9000, -1, 0), (24_900, 9000, 1, 0), (9000, 1480, 0, -1), (9000, 17_520, 0, 1))
+  (meters, mm) = each((0, 0), (1, 1), (20, 1), (21, 2))
+  spread = Spread { ..upright, center: Point(x + east * meters, y + south * meters) }
+  expect spread.overhang_mm(format) == mm and spread.is_on_sheet(format) == (meters == 0)
+}

@@ -22,6 +22,9 @@ pub view Help(on.close) {
         <li>
           "“Only here” is what the book would lose without the selected spread. A spread is labeled Spare if that’s nothing. Of two that are the same, both are spare until one goes."
         </li>
+        <li>
+          "There’s no map beyond the sheet, so frames stop at its edge. One can still hang over after a turn, a change of scale or in an old save. To mend then says how much of its paper is off the sheet, at the worst edge. That’s only a warning, and the book can still be ready. Drag or nudge the frame to bring it back on."
+        </li>
         <li>"Where spreads overlap, click again to reach the next one."</li>
         <li>"The arrow keys move a spread by a millimeter of paper, or by ten with Shift."</li>
         <li>"Scroll to zoom. Away from the frames, you can also pinch, or drag to pan."</li>

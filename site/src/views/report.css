@@ -24,6 +24,7 @@ dd::before { position: absolute; left: -1.15rem; font-weight: 400; color: var(--
   cursor: zoom-in;
 }
 
+.faults .overhang { cursor: pointer; }
 .faults button:hover { background: var(--muted); }
 .faults strong { color: var(--red); white-space: nowrap; }
 .faults span { font-size: 0.8rem; color: var(--muted-foreground); text-align: end; }

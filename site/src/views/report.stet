@@ -36,14 +36,15 @@ view Figure(label: Str, children: view(), ...div) {
   <div ...><dt>{label}</dt><dd>children()</dd></div>
 }
 
-pub view FaultList(on.choose: Point) {
+pub view FaultList(on.choose: Point, on.choose_spread: Int) {
   live places =
     desk.lost_places.map(place => faults.of_lost_place(place, desk.openings, desk.format))
   live gaps = desk.coverage.gaps.map(gap => faults.of_gap(gap, route))
+  live overhanging = faults.hanging_over(desk.openings, desk.format)
 
   <section>
     <h2>"To mend"</h2>
-    if desk.loses_nothing {
+    if desk.loses_nothing and @overhanging.is_empty() {
       <p class="muted">"Nothing. Every village, junction and meter of trail is on a page."</p>
     }
     <ul class="faults">
@@ -51,6 +52,13 @@ pub view FaultList(on.choose: Point) {
         <li>
           <button class="plain" on.click={on.choose(fault.point)}>
             <strong>{fault.title}</strong>" "<span>{fault.detail}</span>
+          </button>
+        </li>
+      }
+      for opening in @overhanging key opening.spread.id {
+        <li>
+          <button class="plain overhang" on.click={on.choose_spread(opening.spread.id)}>
+            {faults.overhang_warning(opening, desk.format)}
           </button>
         </li>
       }

@@ -1,0 +1,85 @@
+// What the page does at the edge of the sheet.
+import test_tabs { BrowserTab, css, open_tab, role, wait }
+import ./editor {
+  center_of, choose, click_map, figures, open_saved, open_with, saved_layout, select_pages,
+  selected_pages,
+}
+import ./rules/old_books { glued_at_34 }
+import ./rules/samples { saved }
+import ./rules/spread { Format, Orientation, Spread }
+
+with test_tabs
+
+const first_warning = "Pages 2–3 hang 66 mm off the sheet"
+
+fn to_mend(tab: BrowserTab) -> List<Text> { tab.texts(css(".faults li")) }
+
+fn warnings(tab: BrowserTab) -> List<Text> { to_mend(tab).filter(it => it.contains("the sheet")) }
+
+fn says_nothing(tab: BrowserTab) -> Bool { tab.has_text(css("aside"), "Nothing.") }
+
+test "a save with a frame that hangs over opens as it was, with a warning that selects it" {
+  tab = open_saved(glued_at_34())
+  tab.reload()
+  for Spread { id, center, .. } in glued_at_34().spreads {
+    expect center_of(tab, id) == (center.x, center.y)
+  }
+
+  expect tab.is_visible("Ready for the printer") and tab.is_disabled("Fit the book")
+  expect to_mend(tab) == [first_warning] and not says_nothing(tab)
+  tab.click(first_warning)
+  expect selected_pages(tab) == "Pages 2–3, upright"
+
+  tab.press("escape")
+  expect selected_pages(tab) is none
+  click_map(tab, (2000, 3500))
+  expect selected_pages(tab) == "Pages 2–3, upright" and center_of(tab, 1) == (1352, 4715)
+  expect saved_layout(tab) == glued_at_34() and tab.is_disabled("Undo")
+}
+
+test "the warnings come last, in page order, and leave out a frame that only touches the edge" {
+  spreads: List<(Int, Int, Orientation)> = [
+    (2625, 1850, :upright), (2624, 9000, :upright), (26_000, 18_000, :sideways),
+  ]
+  tab = open_saved(
+    saved(Format { scale: 25, binding: :glued }, 22, each(spreads, spreads.reversed()))
+  )
+  expect warnings(tab)
+    == ["Pages 4–5 hang 1 mm off the sheet", "Pages 6–7 hang 65 mm off the sheet"]
+  lines = to_mend(tab)
+  expect lines.size > 2 and lines[lines.size - 2..] == warnings(tab)
+  tab.click("Pages 6–7 hang 65 mm off the sheet")
+  expect selected_pages(tab) == "Pages 6–7, sideways"
+}
+
+test "a turn or a new scale keeps the center, so it can leave a frame hanging over" {
+  tab = open_with([(1480, 9000, :sideways)])
+  expect warnings(tab) == []
+  for key in ["n", "t"] { tab.press(key) }
+
+  expect warnings(tab) == ["Pages 2–3 hang 31 mm off the sheet"]
+  tab.type("Scale", "40")
+  expect warnings(tab) == ["Pages 2–3 hang 68 mm off the sheet"]
+  expect center_of(tab, 1) == (1480, 9000)
+}
+
+test "a warning brings its spread into the window, from either view and at any size" {
+  set_time_limit(5m)
+  (width, height) = each((360, 640), (800, 380), (1280, 800))
+  tab = open_with([(5000, 7000, :upright), (26_000, 18_000, :sideways)])
+  tab.resize(width, height)
+
+  // This zooms in on the far corner.
+  tab.click("Port Ansel on no spread")
+  tab.click(role(:tab, each("Map", "Proofs")))
+  tab.click("Pages 4–5 hang 55 mm off the sheet")
+  wait(1s)
+  (strip, map) = (tab.bounding_box(css(".selected .strip")), tab.bounding_box(css(".map")))
+  expect strip.overlaps(map) and 0.0 < strip.y + strip.height / 2.0 < F64(height)
+}
+
+test "Legend and keys explains the warning" {
+  tab = open_tab("/")
+  choose(tab, "Legend and keys")
+  expect tab.has_text(role(:dialog), "off the sheet, at the worst edge. That’s only a warning")
+}
