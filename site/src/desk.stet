@@ -22,7 +22,9 @@ live store =
   storage.slot("layout", @earlier_store.value, area: :unsent, on.outside_change: follow_other_tab())
 
 // A spread that's being dragged. It isn't saved until it's dropped, so a drag can be called off.
-data Carried { id: Int, center: Point }
+// It has no `center` until the pointer moves, since even a move of nothing would bring a frame that
+// hangs over onto the sheet.
+data Carried { id: Int, center: Point? = none }
 
 // Changes that come in runs. A run of the same one is a single step to undo, until there's a pause.
 type Burst = nudging(id: Int) | scaling
@@ -59,7 +61,7 @@ pub live selected_worth = @worths.first_where(it => it.id == @selected_id)
 pub live is_carrying = @carried is not none
 
 fn with_carried(take saved: Layout, moved: Carried?) -> Layout {
-  if moved is some(Carried { id, center }) { saved.move(id, center) }
+  if moved is some(Carried { id, center: some(center) }) { saved.move(id, center) }
   saved
 }
 
@@ -123,8 +125,7 @@ pub fn set_allowance(pages: Allowance) { change(it => it.set_allowance(pages)) }
 pub fn select(id: Int?) { @selected_id = id }
 
 pub fn pick_up(id: Int) {
-  spread = @store.value.find(id) else return
-  @carried = Carried { id, center: spread.center }
+  if @store.value.find(id) is not none { @carried = Carried { id } }
 }
 
 pub fn carry_to(center: Point) {
@@ -132,8 +133,8 @@ pub fn carry_to(center: Point) {
 }
 
 pub fn drop() {
-  Carried { id, center } = replace(edit @carried, none) else return
-  change_spread(id, it => it.move(id, center))
+  dropped = replace(edit @carried, none) else return
+  change_spread(dropped.id, it => it = with_carried(it, dropped))
 }
 
 pub fn put_back() { @carried = none }

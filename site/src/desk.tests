@@ -86,17 +86,22 @@ fn take_step(tab: BrowserTab, step: Step, take plan: Plan, roll: Size) -> Plan {
 fn handle_spread(tab: BrowserTab, step: Step, edit plan: Plan, index: Int) {
   Spread { id, center, orientation, is_pinned } = copy plan.spreads[index]
   before = copy plan
+  (long, short) = (105 * plan.format.scale, 74 * plan.format.scale)
+  (wide, tall) = if orientation == :upright { (long, short) } else { (short, long) }
   tab.focus(css("#spread-{id}"))
   match step {
     :drag => {
-      // It stops at the sheet's corner, so that's exactly where it ends up.
+      // Its frame stops in the sheet's corner, so that's exactly where it ends up.
       start_drag(tab, (center.x + 500, center.y + 500), (-100, -100))
       tab.pointer_up()
-      plan.spreads[index].center = Point(0, 0)
+      plan.spreads[index].center = Point(wide, tall)
     }
     :nudge => {
       tab.press("shift+right")
-      plan.spreads[index].center = Point(min(center.x + 10 * plan.format.scale, 27_000), center.y)
+      plan.spreads[index].center = Point(
+        (center.x + 10 * plan.format.scale).clamp(wide, 27_000 - wide),
+        center.y.clamp(tall, 19_000 - tall),
+      )
     }
     :turn => {
       tab.press("t")
@@ -209,11 +214,14 @@ test "each control makes just its own change, which is shown, saved and can be u
 test "two seconds without a change end a step of Undo, and nothing shorter does" {
   set_time_limit(120s)
   var start = Layout(Format { scale: 20, binding: :glued }, 24)
-  start.add(Point(0, 7000), :upright)
+  start.add(Point(2100, 7000), :upright)
+
+  // A wider scale leaves the frame hanging over, and then only a pin keeps a key from moving it.
+  is_scaling = each(true, false)
+  start.set_pinned(1, is_scaling)
   tab = open_saved(start)
   tab.press("n")
 
-  is_scaling = each(true, false)
   var steps: List<Plan> = []
   for i in 0..4 {
     pause = if i == 0 { 2s } else { each(1900ms, 2s) }

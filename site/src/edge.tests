@@ -2,8 +2,9 @@
 import test_tabs { BrowserTab, css, open_tab, role, wait }
 import ./editor {
   center_of, choose, click_map, figures, open_saved, open_with, saved_layout, select_pages,
-  selected_pages,
+  selected_pages, start_drag, tracing, is_near,
 }
+import ./land/first_draft { first_draft }
 import ./rules/old_books { glued_at_34 }
 import ./rules/samples { saved }
 import ./rules/spread { Format, Orientation, Spread }
@@ -76,6 +77,88 @@ test "a warning brings its spread into the window, from either view and at any s
   wait(1s)
   (strip, map) = (tab.bounding_box(css(".selected .strip")), tab.bounding_box(css(".map")))
   expect strip.overlaps(map) and 0.0 < strip.y + strip.height / 2.0 < F64(height)
+}
+
+test "a drag stops when the frame meets the edge, and slides along it" {
+  tab = open_tab("/")
+  expect warnings(tab) == []
+  start_drag(tab, (3300, 5250), (-600, 5250))
+  expect center_of(tab, 1) == (1850, 5250)
+  tab.point_at(tracing, -600.0, -300.0)
+  tab.pointer_up()
+  expect center_of(tab, 1) == (1850, 2625) and warnings(tab) == []
+  tab.click("Undo")
+  expect saved_layout(tab) == first_draft() and tab.is_disabled("Undo")
+
+  start_drag(tab, (3900, 12_300), (26_900, 18_900))
+  tab.pointer_up()
+  expect center_of(tab, 3) == (24_375, 17_150) and warnings(tab) == []
+}
+
+test "a nudge stops at the edge, and one that moves nothing isn't a step of Undo" {
+  tab = open_tab("/")
+  select_pages(tab, "2–3")
+  for x in [3050, 2800, 2550, 2300, 2050, 1850] {
+    tab.press("shift+left")
+    expect center_of(tab, 1) == (x, 5250)
+  }
+
+  wait(3s)
+  tab.press("shift+left")
+  expect center_of(tab, 1) == (1850, 5250)
+  tab.press("ctrl+z")
+  expect saved_layout(tab) == first_draft() and tab.is_disabled("Undo")
+  for key in ["ctrl+shift+z", "up"] { tab.press(key) }
+
+  expect center_of(tab, 1) == (1850, 5225)
+}
+
+test "a nudge in any direction brings a frame that hangs over onto the sheet" {
+  tab = open_saved(glued_at_34())
+  select_pages(tab, "2–3")
+  tab.press("down")
+  expect center_of(tab, 1) == (3570, 4749) and warnings(tab) == []
+  tab.press("ctrl+z")
+  expect center_of(tab, 1) == (1352, 4715) and to_mend(tab) == [first_warning]
+  tab.press("left")
+  expect center_of(tab, 1) == (3570, 4715) and figures(tab)[1] == "Missing 1.39 km"
+  expect to_mend(tab)
+    == ["788 m of trail near Wreckers’ Stile", "598 m of trail near Wreckers’ Stile"]
+}
+
+test "the warnings keep up with a drag, which only begins when the pointer moves" {
+  tab = open_with([(500, 4000, :upright), (1000, 12_000, :upright)])
+  before: List<Text> = ["Pages 2–3 hang 55 mm off the sheet", "Pages 4–5 hang 80 mm off the sheet"]
+  start_drag(tab, (1000, 12_000), (1050, 12_000))
+  expect center_of(tab, 2) == (1000, 12_000) and warnings(tab) == before
+  tab.point_at(tracing, 1000.0, 13_000.0)
+  expect is_near(center_of(tab, 2), (2100, 13_000))
+  expect warnings(tab) == ["Pages 4–5 hang 80 mm off the sheet"]
+
+  // It now has none of the trail either, and the other comes first.
+  tab.point_at(tracing, 20_000.0, 2000.0)
+  expect warnings(tab) == ["Pages 2–3 hang 80 mm off the sheet"]
+  tab.press("escape")
+  expect center_of(tab, 2) == (1000, 12_000) and warnings(tab) == before
+}
+
+test "a frame that's turned in the middle of a drag stays on the sheet" {
+  tab = open_with([(5000, 7000, :sideways)])
+  start_drag(tab, (5000, 7000), (100, 100))
+  expect center_of(tab, 1) == (1480, 2100)
+  tab.press("t")
+  expect center_of(tab, 1) == (2100, 1480)
+  tab.pointer_up()
+  expect center_of(tab, 1) == (2100, 1480) and warnings(tab) == []
+}
+
+test "a pinned frame that hangs over is listed, and stays where it is" {
+  tab = open_saved(glued_at_34())
+  for key in ["n", "k", "right"] { tab.press(key) }
+
+  start_drag(tab, (2000, 3500), (9000, 3500))
+  tab.pointer_up()
+  expect center_of(tab, 1) == (1352, 4715) and to_mend(tab) == [first_warning]
 }
 
 test "Legend and keys explains the warning" {

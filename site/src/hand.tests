@@ -36,7 +36,7 @@ test "a spread can't be dragged off the sheet" {
   tab = open_with([(5000, 7000, :upright)])
   start_drag(tab, (5000, 7000), (31_000, -900))
   tab.pointer_up()
-  expect center_of(tab, 1) == (27_000, 0)
+  expect center_of(tab, 1) == (24_900, 1480)
 }
 
 test "an interrupted touch puts the spread back" {

@@ -2,7 +2,7 @@
 // give the whole layout that it leaves, so none can alter something else unnoticed.
 import json { Json }
 import ./ground { Point, nearest_on_sheet }
-import ./spread { Binding, Format, Orientation, Scale, Spread }
+import ./spread { Binding, Format, Orientation, Scale, Spread, nearest_center }
 
 pub const max_allowance = 48
 
@@ -98,17 +98,18 @@ fn Layout.find_unpinned(self, id: Int) -> Size? {
   @spreads.find_where(spread => spread.id == id and not spread.is_pinned)
 }
 
-// The center stops at the edge of the sheet, so that a spread can't be lost.
+// The frame stops at the edge of the sheet, and one that hung over comes back onto it.
 pub fn Layout.move(edit self, id: Int, to: Point) {
   claim differs_only_in_spreads(self, old self)
   claim @spreads.size == old @spreads.size
   claim every i, was in old @spreads {
     is_moved = was.id == id and not was.is_pinned
-    @spreads[i] == if is_moved { Spread { ..was, center: nearest_on_sheet(to) } } else { was }
+    center = nearest_center(to, was.orientation, @format)
+    @spreads[i] == if is_moved { Spread { ..was, center } } else { was }
   }
 
   index = @find_unpinned(id) else return
-  @spreads[index].center = nearest_on_sheet(to)
+  @spreads[index].center = nearest_center(to, @spreads[index].orientation, @format)
 }
 
 pub fn Layout.turn(edit self, id: Int) {

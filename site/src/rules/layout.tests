@@ -5,10 +5,10 @@ fn two_spreads() -> Layout {
   layout
 }
 
-test "a spread that's moved off the sheet stops at its edge" {
+test "a spread that's moved off the sheet stops when its frame meets the edge" {
   var layout = two_spreads()
   layout.move(2, Point(-40, 99_000))
-  expect layout.spreads.map(spread => spread.center) == [Point(1000, 2000), Point(0, 19_000)]
+  expect layout.spreads.map(spread => spread.center) == [Point(1000, 2000), Point(1850, 16_375)]
 }
 
 test "a change to a spread that has gone does nothing" {

@@ -83,6 +83,35 @@ pub fn Spread.overhang_mm(self, format: Format) -> Int {
   max(0, max(east_west, north_south)).ceil_div(format.scale)
 }
 
+// Everywhere that a spread can be centered, if its frame is to be on the sheet.
+pub fn centers_on_sheet(orientation: Orientation, format: Format) -> Area {
+  claim every spread: Spread {
+    if spread.orientation == orientation { result.has(spread.center) == spread.is_on_sheet(format) }
+  }
+
+  reach = Spread { id: 0, center: Point(0, 0), orientation }.frame(format)
+  Area {
+    left: sheet.left - reach.left,
+    top: sheet.top - reach.top,
+    right: sheet.right - reach.right,
+    bottom: sheet.bottom - reach.bottom,
+  }
+}
+
+// The nearest center to `point` that leaves a frame on the sheet. Each axis stops separately.
+pub fn nearest_center(point: Point, orientation: Orientation, format: Format) -> Point {
+  claim sheet.has(result) and Spread { id: 0, center: result, orientation }.is_on_sheet(format)
+  claim every other: Spread {
+    if other.orientation == orientation and other.is_on_sheet(format) {
+      (result.x - point.x).abs() <= (other.center.x - point.x).abs()
+        and (result.y - point.y).abs() <= (other.center.y - point.y).abs()
+    }
+  }
+
+  Area { left, top, right, bottom } = centers_on_sheet(orientation, format)
+  Point(point.x.clamp(left, right), point.y.clamp(top, bottom))
+}
+
 // How far east of an upright spread's fold a point is, or how far south of a sideways one's.
 spec fn past_fold(spread: Spread, point: Point) -> Int {
   match spread.orientation {
