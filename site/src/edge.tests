@@ -161,6 +161,29 @@ test "a pinned frame that hangs over is listed, and stays where it is" {
   expect center_of(tab, 1) == (1352, 4715) and to_mend(tab) == [first_warning]
 }
 
+test "a fresh book at 1:34,000 no longer hangs over, and is no longer than it was" {
+  tab = open_saved(glued_at_34())
+  choose(tab, "Lay out afresh")
+  expect to_mend(tab) == [] and says_nothing(tab)
+  expect figures(tab)[5] == "Pages 14 of 14" and tab.texts(css(".cost strong")) == ["14 pages"]
+}
+
+test "whatever replaces a spread that hung over is on the sheet" {
+  set_time_limit(120s)
+  tab = open_saved(glued_at_34())
+  for key in ["n", "delete"] { tab.press(key) }
+
+  for control in ["Add a spread", "Fill the gaps", "Fit the book"] {
+    expect figures(tab)[4] == "Spreads 6"
+    tab.click(control)
+    wait(1s)
+    expect saved_layout(tab).spreads.size > 6 and warnings(tab) == []
+    if control != "Fit the book" { tab.click("Undo") }
+  }
+
+  expect tab.is_visible("Ready for the printer") and figures(tab)[5] == "Pages 14 of 14"
+}
+
 test "Legend and keys explains the warning" {
   tab = open_tab("/")
   choose(tab, "Legend and keys")

@@ -46,6 +46,7 @@ test "the first draft is fitted in one step of Undo, and with 28 pages loses no 
   set_time_limit(120s)
   tab = open_tab("/")
   expect expect_fitted(tab, first_draft()) >= 6
+  expect tab.count(css(".faults li")) == 0
   first_answer = saved_layout(tab)
   tab.click("Undo")
   expect saved_layout(tab) == first_draft() and tab.is_disabled("Undo")

@@ -2,11 +2,12 @@ import json
 import random
 import ../land/first_draft { first_draft }
 import ../land/marram_way { route }
-import ./ground { Area, Point }
+import ./ground { Point }
 import ./layout { Allowance }
 import ./model
-import ./samples { add_saved, laid, straight }
-import ./spread { Binding, Format, Orientation, Scale, Side }
+import ./old_books
+import ./samples { add_saved, inland, laid }
+import ./spread { Binding, Format, Orientation, Scale }
 
 fn afresh(scale: Scale, binding: Binding) -> Layout {
   laid_afresh(Layout(Format { scale, binding }, 22), route)
@@ -20,11 +21,6 @@ fn allowing(take layout: Layout, pages: Int) -> Layout {
 fn fitted_book(layout: Layout) -> Layout {
   :fitted(now) = fit(layout, route) else panic("it doesn't fit")
   now
-}
-
-fn has_room_around(spreads: [Spread], format: Format, point: Point, meters: Int) -> Bool {
-  area = Area.around([point], meters)
-  spreads.any(spread => Side.all.any(side => spread.page(format, side).contains(area)))
 }
 
 // The ticket's rules for a book that's been fitted, by the plain model where there is one.
@@ -44,17 +40,8 @@ fn expect_well_fitted(was: Layout, now: Layout) {
   expect added.all(spread => was.find(spread.id) is none)
   expect added.all(spread => not removed.any(other => are_alike(other, spread)))
 
-  // A point along the trail may be a meter out, and so may the bends that the margin is taken from.
-  without = model.atlas(kept, format)
-  for gap in without.gaps {
-    for meter in gap.from..gap.to by 10 {
-      expect has_room_around(added, format, route.trail.point_at(meter), 2 * format.scale - 2)
-    }
-  }
-
-  for place in route.places.filter(it => without.lost.has(it.name)) {
-    expect has_room_around(added, format, place.point, 6 * format.scale)
-  }
+  expect added.all(spread => model.mm_off_sheet(spread, format) == 0)
+  expect model.keeps_margins(kept, added, format)
 }
 
 fn expect_rules_kept(layout: Layout) {
@@ -137,9 +124,23 @@ test "a fresh book with one spread astray gets that one back, at every scale" {
   expect count_kept(now, was) >= was.spreads.size - 1
 }
 
+test "a spread that hangs over is kept or removed like any other" {
+  var was = old_books.glued_at_34()
+  hanging = was.spreads[0]
+  was.remove(each(2..=7))
+  was.add(Point(27_000, 0), :upright)
+  now = fitted_book(was)
+  expect_well_fitted(was, now)
+  expect now.spreads.has(hanging) and count_kept(now, was) == 6
+
+  was = old_books.glued_at_34()
+  add_saved(edit was, Point(27_000, 0), :upright)
+  expect fitted_book(was) == old_books.glued_at_34()
+}
+
 test "an empty book fits whenever a fresh one would, and keeps nothing" {
   was = laid([])
-  line = Route { trail: straight, places: [] }
+  line = Route { trail: inland, places: [] }
   expect fit(was, line).in_words(was) == "Kept 0 spreads, removed 0 and added 4."
   expect fit(allowing(was, 2), line).in_words(allowing(was, 2))
     == "Found no way to fit 2 pages. The shortest book found takes 8."

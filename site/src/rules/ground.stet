@@ -77,16 +77,3 @@ pub fn Area.overlaps(self, other: Area) -> Bool {
 
   @left < other.right and other.left < @right and @top < other.bottom and other.top < @bottom
 }
-
-pub fn nearest_on_sheet(point: Point) -> Point {
-  claim sheet.has(result)
-  claim if sheet.has(point) { result == point }
-  claim every other: Point {
-    if sheet.has(other) {
-      (result.x - point.x).abs() <= (other.x - point.x).abs()
-        and (result.y - point.y).abs() <= (other.y - point.y).abs()
-    }
-  }
-
-  Point(point.x.clamp(sheet.left, sheet.right), point.y.clamp(sheet.top, sheet.bottom))
-}

@@ -1,7 +1,7 @@
 // Everything that the editor decides, and each change that she can make to it. Each change's claims
 // give the whole layout that it leaves, so none can alter something else unnoticed.
 import json { Json }
-import ./ground { Point, nearest_on_sheet }
+import ./ground { Point }
 import ./spread { Binding, Format, Orientation, Scale, Spread, nearest_center }
 
 pub const max_allowance = 48
@@ -71,14 +71,15 @@ pub spec fn keeps_pins(now: Layout, was: Layout) -> Bool {
 
 pub spec fn has_largest_id(layout: Layout) -> Bool { layout.spreads.last()?.id == Int.max_value() }
 
-// Returns the new spread's id. It comes after the others if it can, and is otherwise the highest
-// that's free.
-pub fn Layout.add(edit self, center: Point, orientation: Orientation) -> ignorable Int {
+// The new spread is as near to `near` as it can be with its frame on the sheet. Returns its id,
+// which comes after the others if it can, and is otherwise the highest that's free.
+pub fn Layout.add(edit self, near: Point, orientation: Orientation) -> ignorable Int {
   // A saved layout may have any ids.
   claim never panics
   claim differs_only_in_spreads(self, old self)
   claim {
-    wanted = old @spreads + [Spread { id: result, center: nearest_on_sheet(center), orientation }]
+    center = nearest_center(near, orientation, @format)
+    wanted = old @spreads + [Spread { id: result, center, orientation }]
     if has_largest_id(old self) { is_permutation(@spreads, wanted) } else { @spreads == wanted }
   }
 
@@ -90,7 +91,12 @@ pub fn Layout.add(edit self, center: Point, orientation: Orientation) -> ignorab
     at -= 1
   }
 
-  @spreads.insert(at, Spread { id, center: nearest_on_sheet(center), orientation })
+  @spreads.insert(at, Spread {
+    id,
+    center: nearest_center(near, orientation, @format),
+    orientation,
+  })
+
   id
 }
 

@@ -1,6 +1,6 @@
 fn two_spreads() -> Layout {
   var layout = Layout(Format { scale: 25, binding: :glued }, 24)
-  layout.add(Point(1000, 2000), :upright)
+  layout.add(Point(3000, 2000), :upright)
   layout.add(Point(5000, 6000), :sideways)
   layout
 }
@@ -8,7 +8,13 @@ fn two_spreads() -> Layout {
 test "a spread that's moved off the sheet stops when its frame meets the edge" {
   var layout = two_spreads()
   layout.move(2, Point(-40, 99_000))
-  expect layout.spreads.map(spread => spread.center) == [Point(1000, 2000), Point(1850, 16_375)]
+  expect layout.spreads.map(spread => spread.center) == [Point(3000, 2000), Point(1850, 16_375)]
+}
+
+test "a spread that's added over the edge is put on the sheet" {
+  var layout = two_spreads()
+  id = layout.add(Point(26_000, -40), :upright)
+  expect layout.find(id)?.center == Point(24_375, 1850)
 }
 
 test "a change to a spread that has gone does nothing" {
@@ -23,7 +29,7 @@ test "a saved layout reads back, unless it breaks a rule" {
   saved = json.encode(two_spreads())
   expect json.try_decode<Layout>(saved) == two_spreads()
 
-  (good, bad) = each((`"id":2`, `"id":1`), (`"scale":25`, `"scale":0`), (`"x":1000`, `"x":-1`))
+  (good, bad) = each((`"id":2`, `"id":1`), (`"scale":25`, `"scale":0`), (`"x":3000`, `"x":-1`))
   expect json.try_decode<Layout>(saved.replace(good, bad)) is none
 }
 

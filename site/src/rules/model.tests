@@ -1,10 +1,11 @@
 // A slow, plain version of README.md's rules, which walks the Marram Way a meter at a time in
-// floats. Of the real rules it uses only the trail's legs, and `point_at` for where an arrow is.
+// floats. Of the real rules it uses only the trail's legs, `point_at` for where an arrow is, and
+// `page` for the planner's margins.
 import ../land/marram_way { route }
 import ./continuations { Edge }
 import ./coverage { Span }
-import ./ground { Point }
-import ./spread { Binding, Format, Spread }
+import ./ground { Area, Point }
+import ./spread { Binding, Format, Side, Spread }
 
 pub data Note { point: Point, edge: Edge, is_past_fold: Bool, page: Int, is_red: Bool }
 
@@ -204,4 +205,24 @@ pub fn atlas(laid: [Spread], format: Format) -> Atlas {
       notes_of(i, spreads[i], walks, format.scale, at_strip: true).sorted_by(it => it.is_past_fold)
     }),
   }
+}
+
+fn has_room_around(spreads: [Spread], format: Format, point: Point, meters: Int) -> Bool {
+  area = Area.around([point], meters)
+  spreads.any(spread => Side.all.any(side => spread.page(format, side).contains(area)))
+}
+
+// Whether `added` has all that `kept` loses, with the planner's margins around it. A point along
+// the trail may be a meter out, and so may the bends that the margin is taken from.
+pub fn keeps_margins(kept: [Spread], added: [Spread], format: Format) -> Bool {
+  without = atlas(kept, format)
+  for gap in without.gaps {
+    for meter in gap.from..gap.to by 10 {
+      point = route.trail.point_at(meter)
+      if not has_room_around(added, format, point, 2 * format.scale - 2) { return false }
+    }
+  }
+
+  lost = route.places.filter(place => without.lost.has(place.name))
+  lost.all(place => has_room_around(added, format, place.point, 6 * format.scale))
 }

@@ -2,9 +2,11 @@
 // short book, but not always the shortest.
 import ./coverage { Span }
 import ./findings { Place, Route, is_printed, standing, trail_coverage }
-import ./ground { Area, Point, nearest_on_sheet, sheet }
+import ./ground { Area, Point, sheet }
 import ./layout { Layout, differs_only_in_spreads, has_largest_id }
-import ./spread { Format, Orientation, Scale, Spread, page_height_mm, page_width_mm }
+import ./spread {
+  Format, Orientation, Scale, Spread, nearest_center, page_height_mm, page_width_mm,
+}
 import ./trail { Trail, is_inside, is_inside_larger }
 
 // How many unfinished books are kept after each spread.
@@ -227,7 +229,7 @@ fn most_promising(steps: [Step]) -> List<Step> {
   chosen
 }
 
-// Their ids mean nothing until they're added to a layout.
+// They're all on the sheet. Their ids mean nothing until they're added to a layout.
 fn spreads_over(point: Point, format: Format) -> List<Spread> {
   var spreads = List<Spread>()
   for across_mm in -page_width_mm..=page_width_mm by stride_mm {
@@ -235,13 +237,13 @@ fn spreads_over(point: Point, format: Format) -> List<Spread> {
       (across, along) = (across_mm * format.scale, along_mm * format.scale)
       spreads.push(Spread {
         id: 0,
-        center: nearest_on_sheet(point.shifted(across, along)),
+        center: nearest_center(point.shifted(across, along), :upright, format),
         orientation: :upright,
       })
 
       spreads.push(Spread {
         id: 0,
-        center: nearest_on_sheet(point.shifted(along, across)),
+        center: nearest_center(point.shifted(along, across), :sideways, format),
         orientation: :sideways,
       })
     }

@@ -1,5 +1,6 @@
 import ../land/marram_way { route }
-import ./samples { add_saved, laid, straight }
+import ./model
+import ./samples { add_saved, inland, laid }
 import ./spread { Binding, closest_scale, widest_scale }
 
 fn loses_nothing(layout: Layout) -> Bool {
@@ -7,12 +8,17 @@ fn loses_nothing(layout: Layout) -> Bool {
     and route.places.all(place => standing(layout, place.point) == :covered)
 }
 
-test "a fresh layout loses nothing, at every scale and in every binding" {
+fn are_on_sheet(spreads: [Spread], format: Format) -> Bool {
+  spreads.all(spread => model.mm_off_sheet(spread, format) == 0)
+}
+
+test "a fresh layout is on the sheet and loses nothing, at every scale and in every binding" {
   set_time_limit(120s)
   var layout =
     Layout(Format { scale: each(closest_scale..=widest_scale), binding: each(Binding.all) }, 24)
   fill_gaps(edit layout, route)
-  expect loses_nothing(layout)
+  expect loses_nothing(layout) and are_on_sheet(layout.spreads, layout.format)
+  expect model.keeps_margins([], layout.spreads, layout.format)
 }
 
 test "any layout can be finished, and then needs no more" (
@@ -25,13 +31,28 @@ test "any layout can be finished, and then needs no more" (
     add_saved(edit layout, Point(Int(x) * 101, Int(y) * 71), orientation)
   }
 
+  _ = add_one(edit layout, route)
   fill_gaps(edit layout, route)
-  expect loses_nothing(layout)
+  expect loses_nothing(layout) and are_on_sheet(layout.spreads[12..], format)
   expect targets(layout, route).is_empty()
+}
+
+// The searches panic if not. A gap may start anywhere, and the widest strip leaves the least room.
+test "any piece of trail, and any place, fits on a page of a spread that's on the sheet" {
+  set_time_limit(120s)
+  format = Format { scale: each(closest_scale..=widest_scale), binding: :wire }
+  var wanted = route.places.map(place => target_at(place, format.scale))
+  for from in [0, 50, 100] {
+    wanted.extend(targets_along(Span(from, route.trail.length), route.trail, format.scale))
+  }
+
+  for target in wanted {
+    expect spreads_over(target.area.center(), format).any(it => fits(target, pages_of(it, format)))
+  }
 }
 
 test "ten straight kilometers take four spreads, since three can print at most 9,140 m" {
   var layout = laid([])
-  fill_gaps(edit layout, Route { trail: straight, places: [] })
+  fill_gaps(edit layout, Route { trail: inland, places: [] })
   expect layout.spreads.size == 4
 }

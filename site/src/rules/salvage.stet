@@ -4,10 +4,10 @@
 import bitset { BitSet }
 import ./coverage { Span }
 import ./findings { Route, spans_on, standing, trail_coverage }
-import ./ground { Area, Point, sheet }
+import ./ground { Area, Point }
 import ./layout { Layout }
 import ./planner { Target, target_at, targets_along }
-import ./spread { Format, Orientation, Side, Spread, page_width_mm }
+import ./spread { Format, Orientation, Side, Spread, centers_on_sheet, page_width_mm }
 
 // How many unfinished books are kept after each spread, for each number of new spreads in them.
 const beam_width = 16
@@ -100,8 +100,9 @@ fn offers_for(first: Size, needs: [Need], format: Format) -> List<Offer> {
   for orientation in Orientation.all {
     pages =
       Side.all.map(side => Spread { id: 0, center: Point(0, 0), orientation }.page(format, side))
-    rows = stops_along(:y, nearby, pages)
-    for column in stops_along(:x, nearby, pages) {
+    centers = centers_on_sheet(orientation, format)
+    rows = stops_along(:y, nearby, pages, centers)
+    for column in stops_along(:x, nearby, pages, centers) {
       for row in rows {
         var meets = copy column.meets
         meets.retain_all(row.meets)
@@ -126,10 +127,10 @@ table extent(axis: Axis, area: Area) -> (Int, Int) {
 }
 
 // Where to put a center, on one axis, so that a page has the first of the areas. A spread loses
-// nothing by sliding on until a page's edge meets an area's, so only those spots are tried. The
-// pages are those of a spread that's centered on (0, 0).
-fn stops_along(axis: Axis, areas: [(Size, Area)], pages: [Area]) -> List<Stop> {
-  (start, end) = extent(axis, sheet)
+// nothing by sliding on until a page's edge meets an area's, or it runs out of `centers`, so only
+// those spots are tried. The pages are those of a spread that's centered on (0, 0).
+fn stops_along(axis: Axis, areas: [(Size, Area)], pages: [Area], centers: Area) -> List<Stop> {
+  (start, end) = extent(axis, centers)
   windows = pages.map(page => extent(axis, page))
   extents = areas.map(((i, area)) => (i, extent(axis, area)))
   spots = extents.flat_map(((_, (low, _))) => windows.map(it => (low - it.0).clamp(start, end)))

@@ -8,6 +8,9 @@ import ./trail { Trail }
 // Ten kilometers due east, so that a distance along it is also an x.
 pub const straight = Trail.through([Point(0, 5000), Point(4000, 5000), Point(10_000, 5000)])
 
+// The same, but clear of the sheet's edge, so that the planner has room for its margins.
+pub const inland = Trail.through([Point(5000, 5000), Point(9000, 5000), Point(15_000, 5000)])
+
 data Save { format: Format, allowance: Allowance, spreads: List<Spread> }
 Save is Json
 
