@@ -1,7 +1,7 @@
 // Fit the book: makes a layout ready for the printer, and keeps as many of its spreads as it can.
 import ./book
 import ./findings { Route, is_printed, standing, trail_coverage }
-import ./layout { Layout, differs_only_in_spreads, keeps_pins }
+import ./layout { Layout, adds_no_overhang, differs_only_in_spreads, keeps_pins }
 import ./planner
 import ./salvage
 import ./spread { Spread }
@@ -33,6 +33,8 @@ pub fn fit(layout: Layout, route: Route) -> Outcome {
   claim if result is :fitted(now) {
     differs_only_in_spreads(now, layout) and keeps_pins(now, layout) and alters_none(now, layout)
   }
+
+  claim if result is :fitted(now) { adds_no_overhang(now, layout) }
 
   // No spread is given up for a page that's then left blank.
   claim if result is :fitted(now) {
@@ -96,7 +98,7 @@ fn loses_nothing(layout: Layout, route: Route) -> Bool {
 fn filled(take layout: Layout, route: Route) -> Layout {
   claim is_whole(result, route)
   claim differs_only_in_spreads(result, old layout) and has_all(result, old layout)
-  claim result.spreads.size >= old layout.spreads.size
+  claim result.spreads.size >= old layout.spreads.size and adds_no_overhang(result, old layout)
 
   planner.fill_gaps(edit layout, route)
   layout
@@ -116,7 +118,7 @@ fn are_alike(a: Spread, b: Spread) -> Bool {
 fn rebuilt(take layout: Layout, wanted: [Spread], route: Route) -> Layout {
   claim is_whole(result, route)
   claim differs_only_in_spreads(result, old layout) and keeps_pins(result, old layout)
-  claim alters_none(result, old layout)
+  claim alters_none(result, old layout) and adds_no_overhang(result, old layout)
   claim has_all(result, old layout) or 2 * result.spreads.size >= result.allowance
 
   for spread in wanted {

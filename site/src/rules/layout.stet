@@ -21,6 +21,8 @@ pub type Layout {
   }
   // Nothing removes, moves or turns a pinned spread, until it's unpinned.
   claim every method except [set_pinned] { keeps_pins(self, old self) }
+  // Only a turn or a new scale can put a frame over the sheet's edge.
+  claim every method except [turn, set_scale] { adds_no_overhang(self, old self) }
 
 pub Layout is Json
 
@@ -69,6 +71,14 @@ pub spec fn keeps_pins(now: Layout, was: Layout) -> Bool {
   }
 }
 
+// Any frame that hangs over was there already.
+pub spec fn adds_no_overhang(now: Layout, was: Layout) -> Bool {
+  every spread in now.spreads {
+    spread.is_on_sheet(now.format)
+      or any earlier in was.spreads { earlier == Spread { ..spread, is_pinned: earlier.is_pinned } }
+  }
+}
+
 pub spec fn has_largest_id(layout: Layout) -> Bool { layout.spreads.last()?.id == Int.max_value() }
 
 // The new spread is as near to `near` as it can be with its frame on the sheet. Returns its id,
@@ -112,6 +122,10 @@ pub fn Layout.move(edit self, id: Int, to: Point) {
     is_moved = was.id == id and not was.is_pinned
     center = nearest_center(to, was.orientation, @format)
     @spreads[i] == if is_moved { Spread { ..was, center } } else { was }
+  }
+
+  claim every spread in @spreads {
+    if spread.id == id and not spread.is_pinned { spread.is_on_sheet(@format) }
   }
 
   index = @find_unpinned(id) else return

@@ -3,7 +3,7 @@
 import ./coverage { Span }
 import ./findings { Place, Route, is_printed, standing, trail_coverage }
 import ./ground { Area, Point, sheet }
-import ./layout { Layout, differs_only_in_spreads, has_largest_id }
+import ./layout { Layout, adds_no_overhang, differs_only_in_spreads, has_largest_id }
 import ./spread {
   Format, Orientation, Scale, Spread, nearest_center, page_height_mm, page_width_mm,
 }
@@ -35,7 +35,7 @@ data Step { draft: Size, spread: Spread, remaining: Int, reached: Int }
 pub fn fill_gaps(edit layout: Layout, route: Route) {
   claim differs_only_in_spreads(layout, old layout)
   claim layout.spreads.size >= old layout.spreads.size
-  claim keeps_spreads(layout, old layout)
+  claim keeps_spreads(layout, old layout) and adds_no_overhang(layout, old layout)
 
   // Nothing is left red.
   claim every meter in 0..route.trail.length { is_printed(layout, route.trail, meter) }
@@ -55,9 +55,11 @@ pub fn fill_gaps(edit layout: Layout, route: Route) {
 }
 
 fn add_all(edit layout: Layout, spreads: [Spread]) {
+  // Otherwise they'd be moved as they're added.
+  proved require every spread in spreads { spread.is_on_sheet(layout.format) }
   claim differs_only_in_spreads(layout, old layout)
   claim layout.spreads.size == old layout.spreads.size + spreads.size
-  claim keeps_spreads(layout, old layout)
+  claim keeps_spreads(layout, old layout) and adds_no_overhang(layout, old layout)
   claim every spread in spreads {
     any added in layout.spreads {
       added.center == spread.center and added.orientation == spread.orientation
@@ -90,6 +92,7 @@ pub fn add_one(edit layout: Layout, route: Route) -> Int {
   claim differs_only_in_spreads(layout, old layout)
   claim keeps_spreads(layout, old layout) and layout.spreads.size == old layout.spreads.size + 1
   claim layout.find(result) is not none and (old layout).find(result) is none
+  claim adds_no_overhang(layout, old layout)
 
   draft = Draft { spreads: [], targets: targets(layout, route) }
   if draft.targets.is_empty() { return layout.add(sheet.center(), :upright) }
@@ -170,6 +173,7 @@ pub fn targets_along(gap: Span, trail: Trail, scale: Scale) -> List<Target> {
 
 fn cover(targets: List<Target>, format: Format) -> List<Spread> {
   claim every target in targets { is_on_a_page(target.area, result, format) }
+  claim every spread in result { spread.is_on_sheet(format) }
 
   var drafts: List<Draft> = [Draft { spreads: [], targets }]
   loop {
@@ -177,6 +181,10 @@ fn cover(targets: List<Target>, format: Format) -> List<Spread> {
       every target in targets {
         draft.targets.has(target) or is_on_a_page(target.area, draft.spreads, format)
       }
+    }
+
+    invariant every draft in drafts {
+      every spread in draft.spreads { spread.is_on_sheet(format) }
     }
 
     if drafts.first_where(draft => draft.targets.is_empty()) is some(done) { return done.spreads }
@@ -196,6 +204,8 @@ fn cover(targets: List<Target>, format: Format) -> List<Spread> {
 
 // Every step takes in the draft's first target, so the search always ends.
 fn steps_from(draft: Draft, index: Size, format: Format) -> List<Step> {
+  claim every step in result { step.spread.is_on_sheet(format) }
+
   first = draft.targets[0]
   reach = Area.around([first.area.center()], 2 * page_width_mm * format.scale)
   nearby = draft.targets.filter(target => reach.contains(target.area))
@@ -216,6 +226,8 @@ fn steps_from(draft: Draft, index: Size, format: Format) -> List<Step> {
 // Trail that's printed beyond a gap counts, but less, since a later spread has to go back for the
 // gap. Steps that get about as far as a better one are left out, to keep the beam varied.
 fn most_promising(steps: [Step]) -> List<Step> {
+  claim every step in result { steps.has(step) }
+
   var chosen = List<Step>()
   for step in steps.sorted_by(step => 3 * step.remaining * piece_length - step.reached) {
     is_repeat = chosen.any(
@@ -229,8 +241,10 @@ fn most_promising(steps: [Step]) -> List<Step> {
   chosen
 }
 
-// They're all on the sheet. Their ids mean nothing until they're added to a layout.
+// Their ids mean nothing until they're added to a layout.
 fn spreads_over(point: Point, format: Format) -> List<Spread> {
+  claim every spread in result { spread.is_on_sheet(format) }
+
   var spreads = List<Spread>()
   for across_mm in -page_width_mm..=page_width_mm by stride_mm {
     for along_mm in -page_height_mm / 2..=page_height_mm / 2 by stride_mm {
