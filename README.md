@@ -87,6 +87,9 @@ These are proved for every layout, in site/src/rules. Each is about what a funct
 | Changing the scale, the binding or the pages allowed changes nothing else, so every spread keeps its center. A frame is centered there, at its paper's size, at every scale. | `Layout.set_scale`, `set_binding`, `set_allowance`, `Spread.frame` |
 | Adding, moving, turning or removing a spread changes no other spread, nor the scale, the binding or the pages allowed. Moving changes only its center, and turning only which way it lies. Removing them all keeps those settings too, and leaves just the pinned ones. `Layout.add` never panics, whatever ids were saved. | `Layout.add`, `move`, `turn`, `remove`, `clear`, `planner.add_one` |
 | None of a layout's own changes moves, turns or removes a pinned spread. Pinning and unpinning change only that spread's pin. | `Layout`, `set_pinned` |
+| Of a layout's own changes, only a turn or a new scale can put a frame over the sheet's edge. A spread that's moved, unless it's pinned, or added ends up wholly on the sheet, at the nearest spot on each axis to where it was sent. | `Layout`, `move`, `add`, `spread.nearest_center` |
+| Every spread that's added by Add a spread, by filling the gaps or by fitting the book is wholly on the sheet. | `planner.add_one`, `fill_gaps`, `fitting.fit` |
+| The frames that are picked out for a warning are exactly those that hang over, in the book's order. A frame's overhang is the fewest whole millimeters of paper that cover its worst edge. | `faults.hanging_over`, `Spread.overhang_mm` |
 | Removing a spread adds exactly the meters of its worth to the missing distance, and loses exactly the places of its worth. | `worth.of_each`, `removing_loses_its_worth` |
 | Every spread gets one pair of pages, running on from 2–3. They go in the order of the trail's visits, chosen as below, and those that the trail misses come last. | `book.bind`, `first_visit` |
 | Wherever the trail leaves a frame, or runs from a page into its strip, and comes next to another spread's page, there's an arrow for that crossing or one within 20 mm of it, on the same page and on the edge that's crossed. No arrow repeats another in that way. That earlier crossings are taken first is only tested. | `continuations.along` |
@@ -107,17 +110,18 @@ These are checked as the program runs or is built.
 
 These are only tested.
 
-- That each control makes just its own change, that it's saved and can be undone, where a step of Undo ends, that the keys wait for the menu, and that the page shows what the rules found. The pages' order, the gaps, the lost places and the arrows are compared with a plain model, rules/model.tests, which walks the trail a meter at a time. That covers which arrows each view has, and that the outer ones come first.
+- That each control makes just its own change, that it's saved and can be undone, where a step of Undo ends, that the keys wait for the menu, and that the page shows what the rules found. The pages' order, the gaps, the lost places, the frames that hang over and the arrows are compared with a plain model, rules/model.tests, which walks the trail a meter at a time. That covers which arrows each view has, and that the outer ones come first.
 - The room that the rules allow for an arrow, a mark, a page number and the trail's line, that the browser draws them there, and how far each arrow is from its crossing. These are measured in all 78 fresh books and some random ones, on a wide screen, on a phone and with the print styles.
 - That each name fits the room that the rules allow it, in the test machine's fonts. This is measured beside the strip, along the edges and in the corners.
-- That the planner finishes, and that the chart's costs are what it takes. Both are tried at every scale, in every binding. The planner finds a short book and not always the shortest, so you may beat the chart by hand, and so may Fit the book.
+- That the planner finishes and keeps its margins, and that the chart's costs are what it takes. These are tried at every scale, in every binding. The planner finds a short book and not always the shortest, so you may beat the chart by hand, and so may Fit the book.
 - The rest of Fit the book: that it finishes, that it succeeds if Lay out afresh would fit and gives no larger number, that its number is enough, which spare goes, and the new spreads' margins. In the first draft it keeps as many spreads as trying every choice of five or more with Fill the gaps does. test/fit_time.mjs times it on 24 spreads in the built site, where it takes about half a second on a desktop machine. It hasn't been timed on a phone, and no test has the worker's script fail to load, when the page does the work itself.
 - That the page saves just the fitted book, or nothing, that its message has the true counts, and that each control respects a pin.
+- That a click doesn't move a frame that hangs over, and a warning's words, its place in To mend and what a click on it does.
 - The words and the order of "Only here", which spreads are labeled, and that pins and labels aren't printed.
 - That Add a spread puts it on the first thing that's lost, and that "Ready for the printer" shows only when nothing is lost and the pages fit.
 - The landscape, and that each leg's length is right to the nearest meter.
 
-Colors are seen only on the first draft's map, where test/colors.mjs reads the pixels of what's lost and of each strip. No test sees where a printer breaks the pages, and none crashes the browser. They check a proof's size with the print styles, and which area of storage has the layout.
+Colors are seen only by test/colors.mjs, which reads the pixels of what's lost and of each strip on the first draft's map, and the colors of the lines in To mend. No test sees where a printer breaks the pages, and none crashes the browser. They check a proof's size with the print styles, and which area of storage has the layout.
 
 ## Where the brief was silent
 
