@@ -76,32 +76,37 @@ On the map, and on the small proof in the side panel, arrows are drawn too large
 
 ## Its rules
 
-These are proved for every layout, in site/src/rules. Each is about what a function returns, so none says that a call finishes, or what a view draws.
+These are proved for every layout, in site/src/rules. The proofs cover the answers that the page works out. They don't say that it always reaches an answer, or that it draws the answer correctly. Two more limits apply to several of them:
+
+- Undo, Redo and Restore the first draft bring back a whole layout, and no proof covers them. They can move a pinned spread, and Undo and Redo can bring back a frame that hangs over.
+- The rules on where arrows and names go hold under Proofs and when that's printed, but not on the map or the side panel's small proof. They treat each arrow, mark and name as a box. That each is drawn inside its box is only tested.
 
 | Rule | Claimed on |
 |-|-|
 | A place is covered exactly when it's in some spread's frame and outside that spread's binding strip. | `findings.standing` |
-| A trail's legs join up, go through its points in order, and have each of its meters exactly once. | `Trail`, `Trail.through` |
+| The trail's legs, which are its straight pieces, join up in order, and each meter is on exactly one of them. | `Trail`, `Trail.through` |
 | Covered and missing distance add up to the whole trail. A meter counts once, however many pages have it. The gaps are exactly the meters that no page has, in walking order, and none is split in two. | `findings.trail_coverage` |
 | The distances still add up once they're rounded to kilometers with two decimals, and a missing distance never rounds to nothing. | `findings.in_kilometers` |
 | Changing the scale, the binding or the pages allowed changes nothing else, so every spread keeps its center. A frame is centered there, at its paper's size, at every scale. | `Layout.set_scale`, `set_binding`, `set_allowance`, `Spread.frame` |
-| Adding, moving, turning or removing a spread changes no other spread, nor the scale, the binding or the pages allowed. Moving changes only its center, and turning only which way it lies. Removing them all keeps those settings too, and leaves just the pinned ones. `Layout.add` never panics, whatever ids were saved. | `Layout.add`, `move`, `turn`, `remove`, `clear`, `planner.add_one` |
-| None of a layout's own changes moves, turns or removes a pinned spread. Pinning and unpinning change only that spread's pin. | `Layout`, `set_pinned` |
-| Of a layout's own changes, only a turn or a new scale can put a frame over the sheet's edge. A spread that's moved, unless it's pinned, or added ends up wholly on the sheet, at the nearest spot on each axis to where it was sent. | `Layout`, `move`, `add`, `spread.nearest_center` |
+| Adding, moving, turning or removing a spread changes no other spread, nor the scale, the binding or the pages allowed. Moving changes only its center, and turning only which way it lies. | `Layout.add`, `move`, `turn`, `remove`, `planner.add_one` |
+| Remove every spread leaves just the pinned ones, and changes no setting. | `Layout.clear` |
+| A new spread can always be given an id, whatever ids were saved. | `Layout.add` |
+| No edit moves, turns or removes a pinned spread. Pinning and unpinning change only that spread's pin. | `Layout`, `set_pinned` |
+| The only edits that can put a frame over the sheet's edge are a turn and a change of scale. A spread that's moved or added ends up wholly on the sheet, as near as it can be to where it was sent. | `Layout`, `move`, `add`, `spread.nearest_center` |
 | Every spread that's added by Add a spread, by filling the gaps or by fitting the book is wholly on the sheet. | `planner.add_one`, `fill_gaps`, `fitting.fit` |
-| The frames that are picked out for a warning are exactly those that hang over, in the book's order. A frame's overhang is the fewest whole millimeters of paper that cover its worst edge. | `faults.hanging_over`, `Spread.overhang_mm` |
-| Removing a spread adds exactly the meters of its worth to the missing distance, and loses exactly the places of its worth. | `worth.of_each`, `removing_loses_its_worth` |
-| Every spread gets one pair of pages, running on from 2–3. They go in the order of the trail's visits, chosen as below, and those that the trail misses come last. | `book.bind`, `first_visit` |
-| Wherever the trail leaves a frame, or runs from a page into its strip, and comes next to another spread's page, there's an arrow for that crossing or one within 20 mm of it, on the same page and on the edge that's crossed. No arrow repeats another in that way. That earlier crossings are taken first is only tested. | `continuations.along` |
+| A frame gets a warning exactly when it hangs over, and the warnings are in page order. Each gives the millimeters of paper at the worst edge, rounded up. | `faults.hanging_over`, `Spread.overhang_mm` |
+| The meters and places worked out for "Only here" are exactly what removing that spread would lose. | `worth.of_each`, `removing_loses_its_worth` |
+| Every spread gets one pair of pages, running on from 2–3. They go in the order that the trail enters their frames, ignoring a visit that's under a third as long as a frame's longest. Those that the trail misses come last. | `book.bind`, `first_visit` |
+| Where the trail leaves a frame or runs into its strip, and the next page that it reaches is another spread's, that crossing gets an arrow. Crossings within 20 mm on one edge of one page share an arrow, if theirs would say the same. That the earlier crossing keeps it is only tested. | `continuations.along` |
 | Every arrow is at a real crossing. It names the page that the trail comes to first, or of several the one that keeps it longest, and is red exactly when no page has the next meter. So a blue arrow never leads to a page that doesn't carry on. | `continuations.along`, `runs`, `wayfinding.no_walker_is_misled` |
-| Wherever the trail runs off a page, by any of its four edges, and some page has the next meter, a blue arrow on that edge, for a crossing within 20 mm, names a page that has that meter. In a book with no trail missing, that's every such spot. | `wayfinding.no_walker_is_stranded` |
-| Every arrow is given a place on its proof: on its edge, wholly on its crossing's page, outside the binding strip and clear of the page numbers. | `Leaf.place` |
-| If there's room anywhere on its edge, an arrow overlaps no mark, ring or earlier arrow, and slides no further from beside the trail than it needs to. In print it covers the trail only if none of that room is clear of the trail, and otherwise takes the nearest that is. | `Leaf.place`, `marks`, `starts` |
-| If a page shows a place, the room for its name is wholly on that page and outside the binding strip, on the screen and in print. It's clear of the page numbers too, if any side of the mark is. | `lettering.bearing_on` |
+| Wherever the trail runs off a page, even into the binding, a blue arrow on that edge names a page that carries on, so long as one does. The arrow may be shared, and may have slid along the edge. | `wayfinding.no_walker_is_stranded` |
+| Every arrow is on the edge that the trail crosses, wholly on that page, outside the binding strip and clear of the page numbers. | `Leaf.place` |
+| If there's room anywhere on its edge, an arrow overlaps no mark, ring or earlier arrow, and slides no further from beside the trail than it needs to. In print it also keeps off the trail, if any of that room is clear of it. | `Leaf.place`, `marks`, `starts` |
+| If a page shows a place, its name is wholly on that page and outside the binding strip. It's clear of the page numbers too, if any side of the mark has room for that. An arrow may still cover part of it. | `lettering.bearing_on` |
 | Two pages that have the same meter of trail never share a row of the ribbon. | `shelving.rows` |
-| Filling the gaps leaves no trail missing and no place lost, and keeps the settings and the spreads that were there. | `planner.fill_gaps` |
-| A fitted book has no trail missing and no place lost, and is within its allowance, with the same settings and every pinned spread. Each other spread is as it was, or gone, and if any has gone, the book fills its allowance. | `fitting.fit` |
-| If Fill the gaps would fit, fitting succeeds and removes nothing. If fitting fails, its number is over the allowance, and no more than Fill the gaps would take. | `fitting.fit` |
+| Filling the gaps leaves no trail missing and no place lost, and keeps the settings and the spreads that were there. How few spreads it adds is only tested. | `planner.fill_gaps` |
+| A fitted book has no trail missing and no place lost, and is within its allowance, with the same settings and every pinned spread. Your other spreads are each kept as they were or removed, and if any is removed, the book uses every page allowed. How many it keeps is only tested. | `fitting.fit` |
+| If Fill the gaps would fit, fitting succeeds and removes nothing. That it succeeds in any other case is only tested. If it fails, the page count that it quotes is over the allowance, and no more than Fill the gaps would take. | `fitting.fit` |
 
 These are checked as the program runs or is built.
 
@@ -111,10 +116,10 @@ These are checked as the program runs or is built.
 These are only tested.
 
 - That each control makes just its own change, that it's saved and can be undone, where a step of Undo ends, that the keys wait for the menu, and that the page shows what the rules found. The pages' order, the gaps, the lost places, the frames that hang over and the arrows are compared with a plain model, rules/model.tests, which walks the trail a meter at a time. That covers which arrows each view has, and that the outer ones come first.
-- The room that the rules allow for an arrow, a mark, a page number and the trail's line, that the browser draws them there, and how far each arrow is from its crossing. These are measured in all 78 fresh books and some random ones, on a wide screen, on a phone and with the print styles.
-- That each name fits the room that the rules allow it, in the test machine's fonts. This is measured beside the strip, along the edges and in the corners.
+- That each arrow, mark and page number, and the trail's line, is drawn inside its box, and how far each arrow is from its crossing. These are measured in all 78 fresh books and some random ones, on a wide screen, on a phone and with the print styles.
+- That each name fits its box, in the test machine's fonts. This is measured beside the strip, along the edges and in the corners.
 - That the planner finishes and keeps its margins, and that the chart's costs are what it takes. These are tried at every scale, in every binding. The planner finds a short book and not always the shortest, so you may beat the chart by hand, and so may Fit the book.
-- The rest of Fit the book: that it finishes, that it succeeds if Lay out afresh would fit and gives no larger number, that its number is enough, which spare goes, and the new spreads' margins. In the first draft it keeps as many spreads as trying every choice of five or more with Fill the gaps does. test/fit_time.mjs times it on 24 spreads in the built site, where it takes about half a second on a desktop machine. It hasn't been timed on a phone, and no test has the worker's script fail to load, when the page does the work itself.
+- The rest of Fit the book: that it finishes, that it succeeds if Lay out afresh would fit and quotes no more pages than that takes, that allowing the pages it quotes is enough, which spare goes, and the new spreads' margins. In the first draft it keeps as many spreads as trying every choice of five or more with Fill the gaps does. test/fit_time.mjs times it on 24 spreads in the built site, where it takes about half a second on a desktop machine. It hasn't been timed on a phone, and no test has the worker's script fail to load, when the page does the work itself.
 - That the page saves just the fitted book, or nothing, that its message has the true counts, and that each control respects a pin.
 - That a click doesn't move a frame that hangs over, and a warning's words, its place in To mend and what a click on it does.
 - The words and the order of "Only here", which spreads are labeled, and that pins and labels aren't printed.
