@@ -30,3 +30,25 @@ All of it was in the built site, in Chromium.
 - **The 78 fresh books** are ready, are on the sheet and take the pages that the chart says. Two other books, printed to PDF, took one sheet for each spread.
 - **The mouse, keys and touch:** dragging out of the window, a zoom or a right click in the middle of a drag, a double click, and clicking a warning from Proofs, zoomed in and on a phone's screen.
 - **Saved work:** Undo after Lay out afresh and Remove, an empty book after a reload, another tab's change during a drag and during fitting, and killing the browser.
+
+## 2027-01-08, at 98e1326
+
+A second look, where the review above didn't go. I found no new bug, and have four more questions for the owner. The code hasn't changed, so that review's bug and questions are still open.
+
+### For the owner to decide
+
+1. **May a printed name cover the only copy of some trail?** Lay out afresh at 1:29,000, Sewn, and print. On pages 6–7, Saltcote's name lies along the trail east of the village, and hides about 380 m of it, or 13 mm, that no other page has. At 1:37,000, Glued, about 500 m run through the letters of Withy Haven. In 15 of the 78 fresh books, one name lies over 10 mm or more of such trail. No rule forbids it, but you counted it as a fault when arrows hid the trail.
+2. **Should a pinch that touches a frame move that spread?** Open the first draft on a phone's screen, 390 pixels wide. Put one finger on bare map at (8000, 6000), and then another at (11300, 8000), and move each 32 pixels outward, east and west. The map doesn't zoom. Pages 12–13 move 2,361 m east, that's saved, and Missing goes from 4.06 km to 6.55 km. Legend and keys does say to pinch away from the frames, but they cover the trail, which is what she'd zoom in on. Undo brings it back. I used Chromium's emulated touch, and not a real phone.
+3. **Should Tab change which spread is selected?** In the first draft, click pages 2–3, press Tab 17 times to reach Remove, and press Enter. Pages 20–21 go, since each frame on the way is selected in turn. The side panel does name them first. So Tab brings only the last frame to Turn, Remove and Pin, though T, Delete and K work on any.
+4. **May Fit the book give up one of her spreads for a new one that it labels Spare?** This is close to question 4 above. Open a save at 1:33,000, Sewn, with 20 pages allowed and these spreads, in this order: (13362, 14426) sideways, (13034, 10594) and (11202, 8742) upright, (3544, 11955) sideways, (19405, 10407) sideways and pinned, (12342, 7241) upright, (8210, 11536) sideways, (13279, 14467) and (5370, 12569), both sideways and pinned, and (2848, 4673) sideways. It says "Kept 4 spreads, removed 6 and added 6", and the new pages 20–21 are labeled Spare. Any of the six could have stayed in their place, if the planner's margins gave way. I saw this in 1 of 1,000 fitted books.
+
+### What I tried
+
+All of it was in the built site, in Chromium.
+
+- **Long random sessions:** 138 of 70 steps each, by mouse and keys, at four window sizes, with keys pressed in the middle of drags. After each step, the frames, settings and number of warnings matched the save, and no pin had moved. Undoing everything gave the starting layout, redoing it gave the last, and a reload drew just the same page. Of 1,005 changes, exactly 1,000 could be undone.
+- **Fit the book, with only the pages allowed changed,** on 331 layouts and 1,000 fits. More pages never made it fail or keep fewer spreads. It quoted the same number with 2 pages allowed as with two fewer than that number. Its new spreads kept the margins, and it gave the same book after a reload.
+- **Printing to PDF** on A4 and Letter, from a phone's screen, in dark mode and with a message showing. Each spread had one sheet, and was at true size in the five files that I measured.
+- **The browser:** going Back after another tab's change, with and without the page cached, a slow script, and full storage, where the page says that it couldn't save.
+- **Keys** on the slider, in the lists, under Proofs, behind Legend and keys, as capitals and with Alt or Command held.
+- **Screens** from 320 to 2,560 pixels wide, and a processor slowed six times, where nothing that I timed on 24 spreads took much over a second. With forced dark colors the map is readable, but the ribbon loses its bars and gaps, and the chart its line.
