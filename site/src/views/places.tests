@@ -1,6 +1,6 @@
 // Whether the places that count as covered can be read on the proofs.
 import test_tabs { BrowserTab, css }
-import ../editor { on_ground, open_saved, open_with }
+import ../editor { on_ground, open_afresh, open_saved, open_with, saved_layout }
 import ../rules/arrows { Leaf, Medium }
 import ../rules/book
 import ../rules/ground { Point }
@@ -8,7 +8,7 @@ import ../rules/layout { Layout }
 import ../rules/lettering { under_name }
 import ../rules/planner
 import ../rules/samples { add_saved }
-import ../rules/spread { Format, Orientation }
+import ../rules/spread { Binding, Format, Orientation, Side }
 
 with test_tabs
 
@@ -116,4 +116,26 @@ test "nothing is drawn over a mark in any corner of a proof, large or small" {
 
   tab.set_printing(true)
   expect_on_top(tab, "figure {mark}")
+}
+
+test "a printed name keeps off the trail that leaves its village" {
+  set_time_limit(120s)
+  (scale, binding, name, page) =
+    each((29, Binding.sewn, "Saltcote", 7), (37, Binding.glued, "Withy Haven", 6))
+
+  tab = open_afresh(scale, binding.name)
+  tab.click("Proofs")
+  tab.set_printing(true)
+  layout = saved_layout(tab)
+  spread = book.bind(layout, route.trail)[page / 2 - 1].spread
+  proof = "figure:nth-of-type({page / 2}) .proof"
+  printed = on_ground(
+    tab.bounding_box(css("{proof} .place text", text: name)),
+    tab.bounding_box(css(proof)),
+    spread.frame(layout.format),
+  )
+
+  // The line and its bed reach less than a millimeter from the trail's middle.
+  expect spread.page(layout.format, Side.all[page % 2]).contains(printed)
+  expect route.trail.within(printed.grown(scale * 7 / 10)) == []
 }
