@@ -131,7 +131,7 @@ Colors are seen only by test/colors.mjs, which reads the pixels of what's lost a
 ## Where the brief was silent
 
 - Pages are A6, so a spread is 210 by 148 mm. North is always up. Page 1 is the title page, and isn't counted among the pages allowed. You can go over the allowance, and the page says so.
-- A page's number doesn't take its corner out of the map. The trail shows through around its digits, and places are drawn over it.
+- A page's number doesn't take its corner out of the map. The trail shows through around its digits, and a place's mark is drawn over it.
 - Trail in a binding strip is missing, just as a place is, unless another spread prints it.
 - A place is a point. On a proof its name moves around the mark to stay on its page, though the small proof in the side panel may cut it. The edges of a frame and of its strip count as readable. The trail is measured in whole meters, each of which is wherever its middle is.
 - A spread is numbered by the trail's first visit to its frame, ignoring a visit that's under a third as long as its longest. Spreads that the trail misses come last. Trail in its strip counts, so that the order doesn't depend on overlaps, and a spread may come before one that the walker needs sooner.

@@ -8,9 +8,15 @@ import ../rules/coverage { Span }
 
 const trail_path = paths.through(route.trail.points_along(Span(0, route.trail.length)))
 
-// This shows nothing itself. The map and each proof draw it with <use href="#landscape"/>.
+// This shows nothing itself. The map and each proof draw it with <use href="#landscape"/>, and then
+// the trail's line with <use href="#trail"/>.
 pub view Landscape() {
-  <svg width="0" height="0" aria-hidden="true"><defs><Drawing/></defs></svg>
+  <svg width="0" height="0" aria-hidden="true">
+    <defs>
+      <Drawing/>
+      <path id="trail" class="trail" d={trail_path}/>
+    </defs>
+  </svg>
 }
 
 view Drawing() {
@@ -27,6 +33,5 @@ view Drawing() {
       </g>
     }
     <path class="trail-bed" d={trail_path}/>
-    <path class="trail" d={trail_path}/>
   </g>
 }

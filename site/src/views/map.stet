@@ -37,6 +37,7 @@ pub view MapTable() {
     >
       <svg class="land" viewBox="0 0 {sheet.width()} {sheet.height()}" aria-hidden="true">
         <use href="#landscape"/>
+        <use href="#trail"/>
         <Margins/>
       </svg>
       <Tracing/>

@@ -15,35 +15,47 @@ pub view Gaps() {
 
 pub view Places() {
   for place in route.places {
-    <PlaceMark place={place} bearing={usual_bearing(place.name)}/>
+    <AtPlace place={place}>
+      <Mark place={place}/>
+      <Name place={place} bearing={usual_bearing(place.name)}/>
+    </AtPlace>
   }
 }
 
-pub view PlacesOn(spread: Spread) {
+pub view MarksOn(spread: Spread) {
   for place in route.places if spread.frame(desk.format).has(place.point) {
-    <PlaceMark
-      place={place}
-      bearing={bearing_on(spread, desk.format, place.point, usual_bearing(place.name))}
-    />
+    <AtPlace place={place}><Mark place={place}/></AtPlace>
   }
 }
 
-// rules/arrows has the sizes of the mark and its ring, and rules/lettering the room for the name.
-view PlaceMark(place: Place, bearing: Bearing) {
-  standing = findings.standing(desk.layout, place.point)
+pub view NamesOn(spread: Spread) {
+  for place in route.places if spread.frame(desk.format).has(place.point) {
+    bearing = bearing_on(spread, desk.format, place.point, usual_bearing(place.name))
+    <AtPlace place={place}><Name place={place} bearing={bearing}/></AtPlace>
+  }
+}
 
+// Its children are measured in dots from the place.
+view AtPlace(place: Place, children: view()) {
   <g
     class="place {place.kind.name}"
-    class.lost={standing != :covered}
+    class.lost={desk.lost_places.has(place)}
     transform="translate({place.point.x} {place.point.y})"
   >
-    <g class="pixels">
-      if standing != :covered { <circle class="alarm" r="11"/> }
-      match place.kind {
-        :village => <circle class="mark" r="3.6"/>
-        :junction => <path class="mark" d="M0 -4.2L4.2 0L0 4.2L-4.2 0Z"/>
-      }
-      <text class="haloed name-{bearing.name}">{place.name}</text>
-    </g>
+    <g class="pixels">children()</g>
   </g>
+}
+
+// rules/arrows has the sizes of the mark and its ring.
+view Mark(place: Place) {
+  if desk.lost_places.has(place) { <circle class="alarm" r="11"/> }
+  match place.kind {
+    :village => <circle class="mark" r="3.6"/>
+    :junction => <path class="mark" d="M0 -4.2L4.2 0L0 4.2L-4.2 0Z"/>
+  }
+}
+
+// rules/lettering has the room for it.
+view Name(place: Place, bearing: Bearing) {
+  <text class="haloed name-{bearing.name}">{place.name}</text>
 }

@@ -8,7 +8,7 @@ import ../rules/book { Opening }
 import ../rules/ground { Point, sheet }
 import ../rules/spread { Side }
 import ./frames { Continuation, Continuations, Rectangle }
-import ./places { Gaps, PlacesOn }
+import ./places { Gaps, MarksOn, NamesOn }
 import ./toolbar { CommandButton }
 
 // Its children are the arrows.
@@ -22,9 +22,12 @@ view Proof(opening: Opening, children: view()) {
       aria-label="Proof of pages {opening.pages()}"
     >
       <svg width={sheet.width()} height={sheet.height()}><use href="#landscape"/></svg>
+      // The line is drawn over the names, so that none can hide it.
+      <NamesOn spread={opening.spread}/>
+      <use href="#trail"/>
       for side in Side.all { <Folio opening={opening} side={side}/> }
       <Gaps/>
-      <PlacesOn spread={opening.spread}/>
+      <MarksOn spread={opening.spread}/>
       <Rectangle class="swallowed" area={opening.spread.strip(desk.format)}/>
       children()
     </svg>
@@ -32,7 +35,7 @@ view Proof(opening: Opening, children: view()) {
 }
 
 // A page's number, in the corner that rules/arrows leaves it. The trail shows through its plate,
-// and places are drawn over it.
+// and places' marks are drawn over it.
 view Folio(opening: Opening, side: Side) {
   frame = opening.spread.frame(desk.format)
   (corner, x, y) = match (side, opening.spread.orientation) {

@@ -39,9 +39,13 @@ fn expect_proof(
   notes: [model.Note],
 ) {
   names = route.places.filter(place => frame.has(place.point)).map(place => place.name)
-  expect tab.attribute(css("{proof} use"), "href") == "#landscape"
-  expect tab.texts(css("{proof} .place")) == names
-  expect tab.texts(css("{proof} .lost")) == names.filter(name => walked.lost.has(name))
+  lost = names.filter(name => walked.lost.has(name))
+  for part in ["#landscape", "#trail"] { expect tab.count(css("{proof} use[href='{part}']")) == 1 }
+
+  expect tab.texts(css("{proof} .place text")) == names
+  expect tab.texts(css("{proof} .lost text")) == lost
+  expect tab.count(css("{proof} .mark")) == names.size
+  expect tab.count(css("{proof} .lost .mark")) == lost.size
   expect tab.count(css("{proof} .gap")) == walked.gaps.size
   expect tab.texts(css("{proof} .continuation")) == notes.map(note => "{note.page}")
   expect tab.texts(css("{proof} .over-gap"))
