@@ -74,6 +74,14 @@ If a layout made by hand leaves an edge too crowded for all that, the arrow may 
 
 On the map, and on the small proof in the side panel, arrows are drawn too large for this, and simply sit beside the trail, even if that's in the strip or on a page number.
 
+## Names on a proof
+
+No printed name of a village or junction hides any trail. A name goes on one of eight sides of its mark, where there's room for it on its page, outside the binding strip and clear of the page numbers. It keeps the side that it has on the map if that has room and is clear of the trail's line, and otherwise takes one that is.
+
+**If no side with room is clear, the name lies on the trail, and the line shows through it.** That's mostly beside an edge or the strip. In the 78 fresh books, fewer than one name in twenty touches the line. An arrow may cover part of a name, though in those books every place has a copy of its name that's at least nine tenths clear.
+
+A name takes more paper on the screen, so under Proofs it may be on another side than in print. Names on the map always keep their sides, and may hide trail, even if the map itself is printed.
+
 ## Its rules
 
 These are proved for every layout, in site/src/rules. The proofs cover the answers that the page works out. They don't say that it always reaches an answer, or that it draws the answer correctly. Two more limits apply to several of them:
@@ -103,6 +111,7 @@ These are proved for every layout, in site/src/rules. The proofs cover the answe
 | Every arrow is on the edge that the trail crosses, wholly on that page, outside the binding strip and clear of the page numbers. | `Leaf.place` |
 | If there's room anywhere on its edge, an arrow overlaps no mark, ring or earlier arrow, and slides no further from beside the trail than it needs to. In print it also keeps off the trail, if any of that room is clear of it. | `Leaf.place`, `marks`, `starts` |
 | If a page shows a place, its name is wholly on that page and outside the binding strip. It's clear of the page numbers too, if any side of the mark has room for that. An arrow may still cover part of it. | `lettering.bearing_on` |
+| If a page shows a place, its name is clear of the trail's line, so long as one of the sides that have room is. It leaves a side that has room only to get off the trail. That the line shows through it otherwise is only tested. | `lettering.bearing_on` |
 | Two pages that have the same meter of trail never share a row of the ribbon. | `shelving.rows` |
 | Filling the gaps leaves no trail missing and no place lost, and keeps the settings and the spreads that were there. How few spreads it adds is only tested. | `planner.fill_gaps` |
 | A fitted book has no trail missing and no place lost, and is within its allowance, with the same settings and every pinned spread. Your other spreads are each kept as they were or removed, and if any is removed, the book uses every page allowed. How many it keeps is only tested. | `fitting.fit` |
@@ -118,6 +127,7 @@ These are only tested.
 - That each control makes just its own change, that it's saved and can be undone, where a step of Undo ends, that the keys wait for the menu, and that the page shows what the rules found. The pages' order, the gaps, the lost places, the frames that hang over and the arrows are compared with a plain model, rules/model.tests, which walks the trail a meter at a time. That covers which arrows each view has, and that the outer ones come first.
 - That each arrow, mark and page number, and the trail's line, is drawn inside its box, and how far each arrow is from its crossing. These are measured in all 78 fresh books and some random ones, on a wide screen, on a phone and with the print styles.
 - That each name fits its box, in the test machine's fonts. This is measured beside the strip, along the edges and in the corners.
+- That no printed name hides any of the line, which test/names.mjs checks pixel by pixel in the 78 fresh books and in 26 that have something lost. It also counts the names that touch the line, and measures how much of each is under arrows.
 - That the planner finishes and keeps its margins, and that the chart's costs are what it takes. These are tried at every scale, in every binding. The planner finds a short book and not always the shortest, so you may beat the chart by hand, and so may Fit the book.
 - The rest of Fit the book: that it finishes, that it succeeds if Lay out afresh would fit and quotes no more pages than that takes, that allowing the pages it quotes is enough, which spare goes, and the new spreads' margins. In the first draft it keeps as many spreads as trying every choice of five or more with Fill the gaps does. test/fit_time.mjs times it on 24 spreads in the built site, where it takes about half a second on a desktop machine. It hasn't been timed on a phone, and no test has the worker's script fail to load, when the page does the work itself.
 - That the page saves just the fitted book, or nothing, that its message has the true counts, and that each control respects a pin.
@@ -126,7 +136,7 @@ These are only tested.
 - That Add a spread puts it on the first thing that's lost, and that "Ready for the printer" shows only when nothing is lost and the pages fit.
 - The landscape, and that each leg's length is right to the nearest meter.
 
-Colors are seen only by test/colors.mjs, which reads the pixels of what's lost and of each strip on the first draft's map, and the colors of the lines in To mend. No test sees where a printer breaks the pages, and none crashes the browser. They check a proof's size with the print styles, and which area of storage has the layout.
+The page's own colors are seen only by test/colors.mjs, which reads the pixels of what's lost and of each strip on the first draft's map, and the colors of the lines in To mend. No test sees where a printer breaks the pages, and none crashes the browser. They check a proof's size with the print styles, and which area of storage has the layout.
 
 ## Where the brief was silent
 

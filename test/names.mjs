@@ -86,6 +86,10 @@ async function openPrinter(t) {
   const call = (f, ...values) => evaluate(`(${f})(...${JSON.stringify(values)})`);
   await send("Emulation.setEmulatedMedia", { media: "print" });
 
+  // A small window is quicker to paint.
+  const screen = { width: 900, height: 200, deviceScaleFactor: 2, mobile: false };
+  await send("Emulation.setDeviceMetricsOverride", screen);
+
   async function linePixels({ around }, showsNames) {
     await call(dyeLine, showsNames);
     await call((y) => scrollTo(0, y - 100), around.y);
@@ -109,7 +113,7 @@ async function openPrinter(t) {
   };
 }
 
-test("the names in the 78 fresh books", { timeout: 400_000 }, async (t) => {
+test("the names in the 78 fresh books", { timeout: 300_000 }, async (t) => {
   const print = await openPrinter(t);
   const all = [];
   for (const scale of scales) {

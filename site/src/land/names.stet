@@ -1,5 +1,6 @@
 // The lettering on the map.
-import ../rules/lettering { Bearing }
+import ../rules/findings { Place }
+import ../rules/lettering { Bearing, Caption, NameWidth }
 import ./curves { Mark }
 
 pub type Lettering = sea | water | land
@@ -32,4 +33,21 @@ pub table usual_bearing(place: Str) -> Bearing {
   "Ferry Fork" or "Gallows Cross" or "Keeper’s Turn" or "Mussel Hythe" => :west
   "Saltcote" or "Pedlar’s Gate" or "Withy Haven" => :south
   else => :east
+}
+
+// These leave room for a font that's a fifth wider than Times, as far as there's room to give.
+table width_of(place: Str) -> NameWidth {
+  "Saltcote"                           => 57
+  "St Orrin" or "Marram"               => 61
+  "Kittering"                          => 65
+  "Ferry Fork" or "Three Stiles"       => 71
+  "Port Ansel" or "Monk’s Post"        => 75
+  "Pedlar’s Gate" or "Keeper’s Turn"   => 85
+  "Gallows Cross" or "Wreckers’ Stile" => 88
+  "Withy Haven"                        => 91
+  else                                 => 96
+}
+
+pub fn caption_of(place: Place) -> Caption {
+  Caption { point: place.point, width: width_of(place.name) }
 }

@@ -1,91 +1,141 @@
-// Which side of its mark a place's name goes on a proof, so that it can be read in the bound book.
-import ./arrows { Leaf, Medium }
+// Which side of its mark a place's name goes on a proof, so that it can be read in the bound book,
+// and so can the trail.
+import ./arrows { Leaf }
 import ./ground { Area, Point }
-import ./spread { Format, Spread }
+import ./trail { Trail, passes_through }
 
-// The room for the longest name, in dots, with a little at each end for an italic to lean out.
-const name_width = 96
+// These are in dots. A name's room has a little extra at each end, for an italic to lean out.
+pub type NameWidth = Int where 2 * lean < it <= 96
+const lean = 3
 const name_height = 18
+const above_baseline = 13
 
-// `left` and `top` are where that room starts, in dots from the mark. The earlier ones look better.
-pub table Bearing | left: Int | top: Int {
-  east            | 12        | -9
-  west            | -106      | -13
-  north           | -48       | -27
-  south           | -48       | 9
-  north_east      | 0         | -27
-  north_west      | -96       | -27
-  south_east      | 0         | 9
-  south_west      | -96       | 9
+pub type Anchor = start | middle | end
+
+// `x` and `y` are where the name's baseline is anchored, in dots from the mark. The earlier ones
+// look better.
+pub table Bearing | x: Int | y: Int | anchor: Anchor {
+  east            | 15     | 4      | :start
+  west            | -13    | 0      | :end
+  north           | 0      | -14    | :middle
+  south           | 0      | 22     | :middle
+  north_east      | 3      | -14    | :start
+  north_west      | -3     | -14    | :end
+  south_east      | 3      | 22     | :start
+  south_west      | -3     | 22     | :end
 }
 
-pub fn under_name(leaf: Leaf, point: Point, bearing: Bearing) -> Area {
+// The name of the place at `point`.
+pub data Caption { point: Point, width: NameWidth }
+
+pub fn under_name(leaf: Leaf, caption: Caption, bearing: Bearing) -> Area {
+  Caption { point, width } = caption
+  top = bearing.y - above_baseline
+  left = match bearing.anchor {
+    :start => bearing.x - lean
+    :middle => bearing.x - width / 2
+    :end => bearing.x + lean - width
+  }
+
   Area {
-    left: point.x + leaf.meters(bearing.left),
-    right: point.x + leaf.meters(bearing.left + name_width),
-    top: point.y + leaf.meters(bearing.top),
-    bottom: point.y + leaf.meters(bearing.top + name_height),
+    left: point.x + leaf.meters(left),
+    right: point.x + leaf.meters(left + width),
+    top: point.y + leaf.meters(top),
+    bottom: point.y + leaf.meters(top + name_height),
   }
 }
 
-// A name has the same bearing on the screen and in print.
-pub fn bearing_on(spread: Spread, format: Format, point: Point, usual: Bearing) -> Bearing {
-  require spread.frame(format).has(point)
+// The trail's middle keeps out of here, which leaves a dot of air between its line and the letters.
+// That takes all of the room's height, and all but a dot at each end.
+fn near_name(leaf: Leaf, caption: Caption, bearing: Bearing) -> Area {
+  room = under_name(leaf, caption, bearing)
+  Area { ..room, left: room.left + leaf.meters(1), right: room.right - leaf.meters(1) }
+}
+
+pub fn bearing_on(leaf: Leaf, caption: Caption, preferred: Bearing, trail: Trail) -> Bearing {
+  require leaf.spread.frame(leaf.format).has(caption.point)
 
   // If a page shows the place, none of its name is in the binding or off that page.
-  claim every medium: Medium {
-    name = under_name(Leaf { spread, format, medium }, point, result)
-    if spread.shows(format, point) {
-      spread.page(format, spread.side_of(point)).contains(name)
-        and not name.overlaps(spread.strip(format))
+  claim if leaf.spread.shows(leaf.format, caption.point) {
+    name = under_name(leaf, caption, result)
+    leaf.spread.page(leaf.format, leaf.spread.side_of(caption.point)).contains(name)
+      and not name.overlaps(leaf.spread.strip(leaf.format))
+  }
+
+  // It's clear of the page numbers if it can be, and then of the trail if it can be.
+  claim every bearing: Bearing {
+    if is_readable(leaf, caption, bearing) { is_readable(leaf, caption, result) }
+  }
+
+  claim every bearing: Bearing {
+    if is_readable(leaf, caption, bearing) and not is_on_trail(leaf, caption, bearing, trail) {
+      not is_on_trail(leaf, caption, result, trail)
     }
   }
 
-  // It's clear of the page numbers if it can be, and it changes sides only if it has to.
-  claim every bearing: Bearing {
-    if is_readable(spread, format, point, bearing) { is_readable(spread, format, point, result) }
+  // It leaves a side that has room only to get off the trail.
+  claim if is_readable(leaf, caption, preferred) and result != preferred {
+    is_on_trail(leaf, caption, preferred, trail) and not is_on_trail(leaf, caption, result, trail)
   }
 
-  claim if is_readable(spread, format, point, usual) { result == usual }
+  if is_clear(leaf, caption, preferred, trail) { return preferred }
+  if Bearing.all.first_where(it => is_clear(leaf, caption, it, trail)) is some(clear) {
+    return clear
+  }
 
-  if is_clear(spread, format, point, usual) { return usual }
-  Bearing.all.first_where(bearing => is_clear(spread, format, point, bearing))
-    else toward_middle(room_for(spread, format, point), point)
+  if has_room(leaf, caption, preferred) { return preferred }
+  Bearing.all.first_where(bearing => has_room(leaf, caption, bearing))
+    else toward_middle(leaf, caption)
 }
 
-spec fn is_readable(spread: Spread, format: Format, point: Point, bearing: Bearing) -> Bool {
-  spread.shows(format, point) and every medium: Medium {
-    leaf = Leaf { spread, format, medium }
-    name = under_name(leaf, point, bearing)
-    spread.page(format, spread.side_of(point)).contains(name)
-      and not name.overlaps(leaf.under_folio(:first))
-      and not name.overlaps(leaf.under_folio(:second))
-  }
+spec fn is_readable(leaf: Leaf, caption: Caption, bearing: Bearing) -> Bool {
+  name = under_name(leaf, caption, bearing)
+  leaf.spread.shows(leaf.format, caption.point)
+    and leaf.spread.page(leaf.format, leaf.spread.side_of(caption.point)).contains(name)
+    and not name.overlaps(leaf.under_folio(:first))
+    and not name.overlaps(leaf.under_folio(:second))
+}
+
+spec fn is_on_trail(leaf: Leaf, caption: Caption, bearing: Bearing, trail: Trail) -> Bool {
+  opaque
+  any leg in trail.legs { passes_through(leg, near_name(leaf, caption, bearing)) }
 }
 
 // A place that's in the strip has no page, and its name just stays in the frame.
-fn room_for(spread: Spread, format: Format, point: Point) -> Area {
-  if spread.shows(format, point) {
-    spread.page(format, spread.side_of(point))
+fn room_for(leaf: Leaf, point: Point) -> Area {
+  if leaf.spread.shows(leaf.format, point) {
+    leaf.spread.page(leaf.format, leaf.spread.side_of(point))
   } else {
-    spread.frame(format)
+    leaf.spread.frame(leaf.format)
   }
 }
 
-fn is_clear(spread: Spread, format: Format, point: Point, bearing: Bearing) -> Bool {
-  claim is_readable(spread, format, point, bearing) == (result and spread.shows(format, point))
+fn has_room(leaf: Leaf, caption: Caption, bearing: Bearing) -> Bool {
+  claim is_readable(leaf, caption, bearing)
+    == (result and leaf.spread.shows(leaf.format, caption.point))
 
-  Medium.all.all(medium => {
-    leaf = Leaf { spread, format, medium }
-    name = under_name(leaf, point, bearing)
-    room_for(spread, format, point).contains(name)
-      and not (name.overlaps(leaf.under_folio(:first)) or name.overlaps(leaf.under_folio(:second)))
-  })
+  name = under_name(leaf, caption, bearing)
+  room_for(leaf, caption.point).contains(name)
+    and not (name.overlaps(leaf.under_folio(:first)) or name.overlaps(leaf.under_folio(:second)))
+}
+
+fn is_clear(leaf: Leaf, caption: Caption, bearing: Bearing, trail: Trail) -> Bool {
+  claim result
+    == (has_room(leaf, caption, bearing) and not is_on_trail(leaf, caption, bearing, trail))
+
+  near = near_name(leaf, caption, bearing)
+  has_room(leaf, caption, bearing) and not trail.legs.any(leg => leg.enters(near))
 }
 
 // A name is under half as wide as a page, so there's always room for it this way.
-fn toward_middle(room: Area, point: Point) -> Bearing {
-  match (point.x < room.center().x, point.y < room.center().y) {
+fn toward_middle(leaf: Leaf, caption: Caption) -> Bearing {
+  spec page = leaf.spread.page(leaf.format, leaf.spread.side_of(caption.point))
+  claim if leaf.spread.shows(leaf.format, caption.point) {
+    page.contains(under_name(leaf, caption, result))
+  }
+
+  middle = room_for(leaf, caption.point).center()
+  match (caption.point.x < middle.x, caption.point.y < middle.y) {
     (true, true) => :south_east
     (true, false) => :north_east
     (false, true) => :south_west

@@ -17,11 +17,5 @@
 .junction text { font-size: 11.5px; font-style: italic; }
 .lost text { font-weight: 700; }
 
-.name-north { translate: 0 -14px; text-anchor: middle; }
-.name-east { translate: 15px 4px; }
-.name-south { translate: 0 22px; text-anchor: middle; }
-.name-west { translate: -13px 0; text-anchor: end; }
-.name-north_east { translate: 3px -14px; }
-.name-north_west { translate: -3px -14px; text-anchor: end; }
-.name-south_east { translate: 3px 22px; }
-.name-south_west { translate: -3px 22px; text-anchor: end; }
+text { translate: var(--on-screen); text-anchor: var(--anchor-on-screen); }
+@media print { text { translate: var(--in-print); text-anchor: var(--anchor-in-print); } }

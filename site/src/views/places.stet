@@ -1,8 +1,9 @@
 // What turns red when it can't be read: the villages, the junctions and the trail.
 import ../desk
 import ../land/marram_way { route }
-import ../land/names { usual_bearing }
+import ../land/names { caption_of, usual_bearing }
 import ../paths
+import ../rules/arrows { Leaf }
 import ../rules/findings { Place }
 import ../rules/lettering { Bearing, bearing_on }
 import ../rules/spread { Spread }
@@ -15,9 +16,10 @@ pub view Gaps() {
 
 pub view Places() {
   for place in route.places {
+    usual = usual_bearing(place.name)
     <AtPlace place={place}>
       <Mark place={place}/>
-      <Name place={place} bearing={usual_bearing(place.name)}/>
+      <Name place={place} on_screen={usual} in_print={usual}/>
     </AtPlace>
   }
 }
@@ -28,10 +30,25 @@ pub view MarksOn(spread: Spread) {
   }
 }
 
+// A name takes more paper on the screen, so it can't always keep the side that it has in print.
+fn bearing_of(place: Place, leaf: Leaf) -> Bearing {
+  preferred = match leaf.medium {
+    :print => usual_bearing(place.name)
+    :screen => bearing_of(place, Leaf { ..leaf, medium: :print })
+  }
+
+  bearing_on(leaf, caption_of(place), preferred, route.trail)
+}
+
 pub view NamesOn(spread: Spread) {
   for place in route.places if spread.frame(desk.format).has(place.point) {
-    bearing = bearing_on(spread, desk.format, place.point, usual_bearing(place.name))
-    <AtPlace place={place}><Name place={place} bearing={bearing}/></AtPlace>
+    <AtPlace place={place}>
+      <Name
+        place={place}
+        on_screen={bearing_of(place, Leaf { spread, format: desk.format, medium: :screen })}
+        in_print={bearing_of(place, Leaf { spread, format: desk.format, medium: :print })}
+      />
+    </AtPlace>
   }
 }
 
@@ -55,7 +72,15 @@ view Mark(place: Place) {
   }
 }
 
-// rules/lettering has the room for it.
-view Name(place: Place, bearing: Bearing) {
-  <text class="haloed name-{bearing.name}">{place.name}</text>
+// It's given its side in both media, and the style sheet picks one. rules/lettering has its room.
+view Name(place: Place, on_screen: Bearing, in_print: Bearing) {
+  <text
+    class="haloed"
+    style.--on-screen="{on_screen.x}px {on_screen.y}px"
+    style.--in-print="{in_print.x}px {in_print.y}px"
+    style.--anchor-on-screen={on_screen.anchor.name}
+    style.--anchor-in-print={in_print.anchor.name}
+  >
+    {place.name}
+  </text>
 }

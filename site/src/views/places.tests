@@ -1,7 +1,7 @@
 // Whether the places that count as covered can be read on the proofs.
 import test_tabs { BrowserTab, css }
 import ../editor { on_ground, open_afresh, open_saved, open_with, saved_layout }
-import ../rules/arrows { Leaf, Medium }
+import ../rules/arrows { Medium }
 import ../rules/book
 import ../rules/ground { Point }
 import ../rules/layout { Layout }
@@ -58,8 +58,8 @@ fn unreadable_names(tab: BrowserTab, layout: Layout, medium: Medium) -> List<Tex
         faults.push("{place.name} on {opening.pages()} isn't wholly on its page")
       }
 
-      bearing = bearing_on(spread, layout.format, place.point, usual_bearing(place.name))
-      room = under_name(Leaf { spread, format: layout.format, medium }, place.point, bearing)
+      leaf = Leaf { spread, format: layout.format, medium }
+      room = under_name(leaf, caption_of(place), bearing_of(place, leaf))
       if not room.contains(name) {
         faults.push("{place.name} on {opening.pages()} spills out of its room")
       }
