@@ -1,8 +1,9 @@
 // What fingers do on a phone's screen.
-import test_tabs { BrowserTab, css, wait }
-import ./editor { center_of, figures, open_saved, saved_layout, tracing }
+import test_tabs { BrowserTab, css, role, wait }
+import ./editor { center_of, figures, is_near, open_saved, saved_layout, select_pages, tracing }
 import ./land/first_draft { first_draft }
 import ./rules/layout { Layout }
+import ./rules/samples { laid }
 
 with test_tabs
 
@@ -70,4 +71,115 @@ test "a pinch with both fingers on frames does too" {
   wait(1s)
   expect zoom(tab).is_near(1.5, 0.05)
   expect_untouched(tab, first_draft())
+}
+
+// Everything that a finger can land on, in `sampler` with pages 2–3 selected.
+table Landing  | x: Int | y: Int {
+  selected     | 4500   | 8000
+  turn_handle  | 7100   | 5520
+  frame        | 12_000 | 9000
+  pinned       | 20_000 | 10_000
+  bare_map     | 15_000 | 15_000
+  beside_sheet | 13_000 | -1500
+}
+
+fn sampler() -> Layout {
+  var layout = laid([(5000, 7000, :upright), (12_000, 9000, :upright), (20_000, 10_000, :upright)])
+  layout.set_pinned(3, true)
+  layout
+}
+
+test "two fingers pinch wherever they land, and whichever goes on alone" {
+  set_time_limit(5m)
+  first = each(Landing.all)
+  tab = open_phone(sampler())
+  for i, second in Landing.all {
+    select_pages(tab, "2–3")
+    start = spot_of(tab, first.x, first.y)
+    end = if second == first {
+      spot_of(tab, 12_000, 1000)
+    } else {
+      spot_of(tab, second.x, second.y)
+    }
+
+    land(tab, 1, start)
+    land(tab, 2, end)
+    (east, south) = ((end.0 - start.0) / 4.0, (end.1 - start.1) / 4.0)
+    slide(tab, 1, start, -east, south: -south)
+    slide(tab, 2, end, east, south: south)
+
+    (early, late) = if i % 2 == 0 { (1, 2) } else { (2, 1) }
+    tab.finger_up(finger: early)
+    slide(tab, late, (200.0, 200.0), 0.0)
+    tab.finger_up(finger: late)
+    wait(1s)
+    expect zoom(tab).is_near(1.5, 0.02)
+    expect_untouched(tab, sampler())
+    tab.click("Show all")
+    wait(1s)
+  }
+}
+
+test "once a finger is dragging a spread, a second is ignored wherever it lands" {
+  set_time_limit(5m)
+  second = each(Landing.all)
+  tab = open_phone(sampler())
+  (whole, start) = (tab.bounding_box(tracing), spot_of(tab, 4000, 7000))
+  land(tab, 1, start)
+  slide(tab, 1, start, 12.0)
+
+  // The handle has moved with its frame.
+  other = spot_of(tab, second.x + 885, second.y)
+  land(tab, 2, other)
+  slide(tab, 2, other, 40.0, south: 40.0)
+  slide(tab, 1, start, -12.0)
+  expect tab.bounding_box(tracing) == whole
+  for finger in [1, 2] { tab.finger_up(finger: finger) }
+
+  wait(1s)
+  expect is_near(center_of(tab, 1), (4115, 7000)) and tab.bounding_box(tracing) == whole
+  tab.click("Undo")
+  expect_untouched(tab, sampler())
+}
+
+test "one finger pans or zooms the map only from bare map" {
+  set_time_limit(5m)
+  on = each(Landing.all)
+  tab = open_phone(sampler())
+  for _ in 0..2 {
+    select_pages(tab, "2–3")
+    land(tab, 1, spot_of(tab, on.x, on.y))
+    tab.finger_up()
+    if tab.is_enabled("Undo") { tab.press("ctrl+z") }
+  }
+
+  wait(1s)
+  expect (zoom(tab) > 1.0) == (on is :bare_map | :beside_sheet)
+
+  // Zoomed in, there's nowhere beside the sheet.
+  if on == :beside_sheet { return }
+  tab.click("Show all")
+  select_pages(tab, "2–3")
+  tab.point_at(tracing, F64(on.x), F64(on.y))
+  tab.scroll_by(tracing, 0.0, -200.0)
+  wait(1s)
+  (before, start) = (tab.bounding_box(tracing), spot_of(tab, on.x, on.y))
+  land(tab, 1, start)
+  slide(tab, 1, start, -30.0)
+  tab.finger_up()
+  wait(1s)
+  expect zoom(tab) > 1.0 and (tab.bounding_box(tracing) != before) == (on == :bare_map)
+}
+
+test "a finger that was on the map when it went doesn't make the next one a pinch" {
+  tab = open_phone(sampler())
+  start = spot_of(tab, 4000, 7000)
+  land(tab, 1, start)
+  tab.press_in(role(:tab, "Map"), "right")
+  tab.finger_up()
+  tab.press("left")
+  land(tab, 2, start)
+  slide(tab, 2, start, 12.0)
+  tab.finger_up(finger: 2)
+  expect is_near(center_of(tab, 1), (5885, 7000))
 }
