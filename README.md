@@ -18,6 +18,10 @@ Lay a pocket atlas's two-page spreads along the Marram Way, an invented coast pa
 
 The layout is saved in the browser, where it outlasts a crash. The last 1,000 changes can be undone, until the page is reloaded or another tab changes the layout. A run of scale changes, or of one spread's nudges, is one step, which ends after two seconds without a change. A change to a spread is dropped if another tab turns out to have changed that spread first.
 
+## Fingers and keys
+
+- Two fingers pinch the map wherever they land, in either order. A pinch moves no spread and isn't a step of Undo, even if one finger lifts early and the other goes on. It may change the selection. Once a finger is dragging a spread, a second is ignored.
+
 ## The sheet's edge
 
 There's no map beyond the survey sheet, which is 27,000 by 19,000 m, so a frame that hangs over its edge prints empty paper. One that just touches the edge is on the sheet.
@@ -126,6 +130,7 @@ These are only tested.
 
 - That each control makes just its own change, that it's saved and can be undone, where a step of Undo ends, that the keys wait for the menu, and that the page shows what the rules found. The pages' order, the gaps, the lost places, the frames that hang over and the arrows are compared with a plain model, rules/model.tests, which walks the trail a meter at a time. That covers which arrows each view has, and that the outer ones come first.
 - That each arrow, mark and page number, and the trail's line, is drawn inside its box, and how far each arrow is from its crossing. These are measured in all 78 fresh books and some random ones, on a wide screen, on a phone and with the print styles.
+- Everything under Fingers and keys. The fingers are Chromium's emulated ones, and not a real phone's. They pinch from every pair of things that they can land on.
 - That each name fits its box, in the test machine's fonts. This is measured beside the strip, along the edges and in the corners.
 - That no printed name hides any of the line, which test/names.mjs checks pixel by pixel in the 78 fresh books and in 26 that have something lost. It also counts the names that touch the line, and measures how much of each is under arrows.
 - That the planner finishes and keeps its margins, and that the chart's costs are what it takes. These are tried at every scale, in every binding. The planner finds a short book and not always the shortest, so you may beat the chart by hand, and so may Fit the book.

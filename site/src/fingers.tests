@@ -183,3 +183,43 @@ test "a finger that was on the map when it went doesn't make the next one a pinc
   tab.finger_up(finger: 2)
   expect is_near(center_of(tab, 1), (5885, 7000))
 }
+
+test "a finger that has slid over a pinned frame isn't dragging it, so it can still pinch" {
+  tab = open_phone(sampler())
+  (start, end) = (spot_of(tab, 20_000, 10_000), spot_of(tab, 12_000, 10_000))
+  land(tab, 1, start)
+  slide(tab, 1, start, 20.0)
+  land(tab, 2, end)
+  slide(tab, 2, end, -(start.0 + 20.0 - end.0) / 2.0)
+  expect zoom(tab).is_near(1.5, 0.02)
+}
+
+test "the map's buttons can be tapped or clicked, and a finger still drags afterward" {
+  set_time_limit(120s)
+  (tab, is_tap) = (open_phone(sampler()), each(true, false))
+  for (button, wanted) in [("Zoom in", 2.0), ("Zoom out", 1.0)] {
+    if is_tap { tab.tap(button) } else { tab.click(button) }
+    wait(1s)
+    expect zoom(tab) == wanted
+  }
+
+  // This one is disabled.
+  land(tab, 1, (365.0, 325.0))
+  tab.finger_up()
+  start = spot_of(tab, 4000, 7000)
+  land(tab, 1, start)
+  slide(tab, 1, start, 12.0)
+  expect is_near(center_of(tab, 1), (5885, 7000))
+}
+
+test "a finger's drag is true to the ground when the map is zoomed in" {
+  tab = open_phone(sampler())
+  tab.click("Zoom in")
+  wait(1s)
+  (before, start) = (tab.bounding_box(tracing), spot_of(tab, 12_000, 9000))
+  land(tab, 1, start)
+  slide(tab, 1, start, 122.0, south: 61.0)
+  tab.finger_up()
+  wait(1s)
+  expect center_of(tab, 2) == (16_500, 11_250) and tab.bounding_box(tracing) == before
+}

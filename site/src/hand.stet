@@ -42,8 +42,6 @@ pub fn focus(id: Int) {
 }
 
 pub fn press(event: PointerEvent) {
-  // The map would otherwise pan, even for a second finger in the middle of a drag.
-  event.stop_propagation()
   if event.button != 0 or desk.is_carrying { return }
 
   pressed_at = ground_under(event) else return
@@ -59,12 +57,12 @@ pub fn press(event: PointerEvent) {
   focus(spread.id)
 }
 
-pub fn move(event: PointerEvent) {
-  point = ground_under(event) else return
-  @hovered_at = point
+pub fn hover(event: PointerEvent) { @hovered_at = ground_under(event) }
 
+pub fn move(event: PointerEvent) {
   held = @grip else return
   if event.id != held.press.id { return }
+  point = ground_under(event) else return
   pixels = (event.client_x - held.press.client_x).hypot(event.client_y - held.press.client_y)
   if pixels < click_slack and not held.has_moved { return }
 
@@ -88,6 +86,17 @@ pub fn release(event: PointerEvent) {
 
 pub fn cancel(event: PointerEvent) {
   if let_go(event) is not none { desk.put_back() }
+}
+
+// Lets go for a second finger, and returns true, unless a spread is being dragged.
+pub fn give_way_to_pinch() -> Bool {
+  if desk.is_carrying and @grip is some(held) and held.has_moved and not held.spread.is_pinned {
+    return false
+  }
+
+  @grip = none
+  desk.put_back()
+  true
 }
 
 pub fn leave() { @hovered_at = none }

@@ -51,10 +51,12 @@ test "an interrupted touch puts the spread back" {
 test "a second finger neither takes over a drag nor ends it" {
   tab = open_with([(5000, 7000, :upright), (20_000, 7000, :upright)])
   tab.finger_down(tracing, 5000.0, 7000.0)
+  tab.finger_move(tracing, 6000.0, 7000.0)
+  dragged_to = center_of(tab, 1)
   tab.finger_down(tracing, 20_000.0, 7000.0, finger: 2)
   tab.finger_move(tracing, 20_000.0, 12_000.0, finger: 2)
   tab.finger_up(finger: 2)
-  expect center_of(tab, 1) == (5000, 7000)
+  expect center_of(tab, 1) == dragged_to and is_near(dragged_to, (6000, 7000))
   tab.finger_move(tracing, 9000.0, 9000.0)
   tab.finger_up()
   expect is_near(center_of(tab, 1), (9000, 9000))

@@ -27,7 +27,7 @@ pub view Help(on.close) {
         </li>
         <li>"Where spreads overlap, click again to reach the next one."</li>
         <li>"The arrow keys move a spread by a millimeter of paper, or by ten with Shift."</li>
-        <li>"Scroll to zoom. Away from the frames, you can also pinch, or drag to pan."</li>
+        <li>"Scroll to zoom, or pinch anywhere on the map. Away from the frames, drag to pan."</li>
       </ul>
       <shortcuts.Sheet commands={commands.listed}/>
       <button on.click={on.close()}>"Close"</button>

@@ -10,6 +10,11 @@ import ./places { Gaps, Places }
 
 var zoom = Zoom()
 
+// Any finger may become half of a pinch, so Zoomable has to hear them all. While they belong to a
+// spread, `held_at` is the view to go back to after each event that it hears.
+var fingers = Set<Int>()
+var held_at: Zoom? = none
+
 // It stops at the sheet's edges, so nothing moves while the whole sheet shows.
 pub fn pan_to(point: Point) {
   half_view = 0.5 / @zoom.scale
@@ -26,23 +31,68 @@ pub fn zoom_to(point: Point) {
   Window.scroll_into_view("map")
 }
 
+// This press is for a spread, so it mustn't pan or zoom the map.
+fn hold_map(event: PointerEvent) {
+  if event.touch { @held_at = @zoom } else { event.stop_propagation() }
+}
+
+fn keep_still() {
+  if @held_at is some(held) { @zoom = held }
+}
+
+fn land(event: PointerEvent) {
+  if not event.touch { return }
+  @fingers.add(event.id)
+  if @fingers.size > 1 and hand.give_way_to_pinch() { @held_at = none }
+}
+
+fn lift(event: PointerEvent) {
+  keep_still()
+  _ = @fingers.swap_remove(event.id)
+  if @fingers.size == 0 { @held_at = none }
+}
+
+// A finger that was on the map when it last went was never heard to lift.
+fn forget_fingers() {
+  @fingers = Set()
+  @held_at = none
+}
+
 pub view MapTable() {
-  // Lines and lettering grow less than the land does, so zooming in makes room between them.
-  <Zoomable id="map" label="Map" class="map" zoom={edit @zoom} most={6.0} fills wheel_zooms>
-    <div
-      class="sheet"
-      class.whole={@zoom.scale < 1.5}
-      style.--shrink={@zoom.scale.pow(-0.7)}
-      on.pointerdown={if not desk.is_carrying { desk.select(none) }}
+  // An element that heard both presses and moves would take the pointer away from Zoomable.
+  <div class="table" on.mount={forget_fingers()} on.pointerdown={land(event)}>
+    <Zoomable
+      id="map"
+      label="Map"
+      class="map"
+      zoom={edit @zoom}
+      most={6.0}
+      fills
+      wheel_zooms
+      on.pointermove={
+        keep_still()
+        hand.move(event)
+      }
+      on.pointerup={
+        lift(event)
+        hand.release(event)
+      }
+      on.pointercancel={
+        lift(event)
+        hand.cancel(event)
+      }
     >
-      <svg class="land" viewBox="0 0 {sheet.width()} {sheet.height()}" aria-hidden="true">
-        <use href="#landscape"/>
-        <use href="#trail"/>
-        <Margins/>
-      </svg>
-      <Tracing/>
-    </div>
-  </Zoomable>
+      // Lines and lettering grow less than the land does, so zooming in makes room between them.
+      <div class="sheet" class.whole={@zoom.scale < 1.5} style.--shrink={@zoom.scale.pow(-0.7)}>
+        <svg class="land" viewBox="0 0 {sheet.width()} {sheet.height()}" aria-hidden="true">
+          <use href="#landscape"/>
+          <use href="#trail"/>
+          <Margins/>
+        </svg>
+        <Tracing/>
+      </div>
+    </Zoomable>
+  </div>
 }
 
 // This is apart from the landscape, so that a drag doesn't repaint all those lines.
@@ -52,6 +102,7 @@ view Tracing() {
     viewBox="0 0 {sheet.width()} {sheet.height()}"
     role="group"
     aria-label="Spreads"
+    on.pointerdown={if event.target_is_self and not desk.is_carrying { desk.select(none) }}
   >
     <Frames/>
     <g class="markings">
@@ -87,7 +138,7 @@ view TurnHandle(frame: Area) {
     role="presentation"
     data-tip="Turn"
     on.mousedown={event.prevent_default()}
-    on.pointerdown={event.stop_propagation()}
+    on.pointerdown={hold_map(event)}
     on.click={desk.turn_selected()}
   >
     <circle class="pixels" r="12"/>
@@ -102,10 +153,11 @@ view Frames() {
     class.carrying={desk.is_carrying}
     class.held-fast={hand.hovered?.is_pinned == true}
     on.mousedown={event.prevent_default()}
-    on.pointerdown={hand.press(event)}
-    on.pointermove={hand.move(event)}
-    on.pointerup={hand.release(event)}
-    on.pointercancel={hand.cancel(event)}
+    on.pointerdown={
+      hold_map(event)
+      hand.press(event)
+    }
+    on.pointermove={hand.hover(event)}
     on.pointerleave={hand.leave()}
   >
     // These stay in one order as they're renumbered, since a frame that's moved loses the focus.
