@@ -1,8 +1,11 @@
 // What fingers do on a phone's screen.
 import test_tabs { BrowserTab, css, role, wait }
-import ./editor { center_of, figures, is_near, open_saved, saved_layout, select_pages, tracing }
+import ./editor {
+  center_of, figures, is_near, open_saved, saved_layout, select_pages, selected_pages, tracing,
+}
 import ./land/first_draft { first_draft }
 import ./rules/layout { Layout }
+import ./rules/old_books { glued_at_34 }
 import ./rules/samples { laid }
 
 with test_tabs
@@ -222,4 +225,44 @@ test "a finger's drag is true to the ground when the map is zoomed in" {
   tab.finger_up()
   wait(1s)
   expect center_of(tab, 2) == (16_500, 11_250) and tab.bounding_box(tracing) == before
+}
+
+// Touches a spot, slides to each of these offsets from it, and lifts.
+fn stroke(tab: BrowserTab, start: Spot, offsets: [(F64, F64)]) {
+  land(tab, 1, start)
+  for (east, south) in offsets { slide(tab, 1, start, east, south: south) }
+
+  tab.finger_up()
+}
+
+test "a finger that slips 9 pixels only selects, and one that goes 12 drags the whole way" {
+  set_time_limit(120s)
+  tab = open_phone(first_draft())
+  start = spot_of(tab, 3300, 4000)
+  stroke(tab, start, [(9.0, 0.0)])
+  expect selected_pages(tab) == "Pages 2–3, sideways"
+  expect_untouched(tab, first_draft())
+
+  stroke(tab, start, [(12.0, 0.0)])
+  expect center_of(tab, 1) == (4185, 5250)
+  tab.click("Undo")
+  stroke(tab, start, [(12.0, 0.0), (4.0, 0.0)])
+  expect center_of(tab, 1) == (3595, 5250)
+}
+
+test "a mouse still drags from 3 pixels" {
+  tab = open_phone(first_draft())
+  (start, pixels) = (spot_of(tab, 3300, 4000), each(2, 3, 4))
+  tab.point_at(map, start.0, start.1)
+  tab.pointer_down()
+  tab.point_at(map, start.0 + F64(pixels), start.1)
+  tab.pointer_up()
+  expect is_near(center_of(tab, 1), (if pixels < 3 { 3300 } else { 3300 + 74 * pixels }, 5250))
+}
+
+test "a tap that slips doesn't bring a frame that hangs over onto the sheet" {
+  tab = open_phone(glued_at_34())
+  stroke(tab, spot_of(tab, 1500, 4000), [(0.0, 8.0)])
+  expect selected_pages(tab) == "Pages 2–3, upright" and tab.is_visible("Ready for the printer")
+  expect_untouched(tab, glued_at_34())
 }
