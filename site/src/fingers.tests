@@ -4,6 +4,7 @@ import ./editor {
   center_of, figures, is_near, open_saved, saved_layout, select_pages, selected_pages, tracing,
 }
 import ./land/first_draft { first_draft }
+import ./rules/ground { Area, Point }
 import ./rules/layout { Layout }
 import ./rules/old_books { glued_at_34 }
 import ./rules/samples { laid }
@@ -265,4 +266,62 @@ test "a tap that slips doesn't bring a frame that hangs over onto the sheet" {
   stroke(tab, spot_of(tab, 1500, 4000), [(0.0, 8.0)])
   expect selected_pages(tab) == "Pages 2–3, upright" and tab.is_visible("Ready for the printer")
   expect_untouched(tab, glued_at_34())
+}
+
+test "anywhere on a frame, a tap does just what a click does, whichever way it slips" {
+  set_time_limit(5m)
+
+  // The first two make a pile, the third hangs over, and the last is pinned.
+  var layout = laid([
+    (8000, 7000, :upright), (8000, 8000, :sideways), (26_000, 4000, :upright),
+    (16_000, 12_000, :sideways),
+  ])
+
+  layout.set_pinned(4, true)
+  slip = each((0.0, 0.0), (9.9, 0.0), (0.0, -9.9), (-7.0, 7.0))
+  tab = open_phone(layout)
+
+  // Each is a run of taps, from nothing selected.
+  var runs: List<List<Point>> = [List.filled(3, Point(8500, 7200))]
+  for spread in layout.spreads {
+    Area { left, top, right, bottom } = spread.frame(layout.format).grown(-150)
+    runs.push([spread.center, spread.center])
+    runs.extend([[Point(left, bottom)], [Point(min(right, 26_800), top)]])
+  }
+
+  for run in runs {
+    spots = run.map(point => spot_of(tab, point.x, point.y))
+    tab.press("escape")
+    clicked = spots.map(spot => {
+      tab.point_at(map, spot.0, spot.1)
+      tab.pointer_down()
+      tab.pointer_up()
+      selected_pages(tab)
+    })
+
+    tab.press("escape")
+    tapped = spots.map(spot => {
+      stroke(tab, spot, [slip])
+      selected_pages(tab)
+    })
+
+    expect tapped == clicked and not tapped.has(none) and tab.is_focused(css(".frame.selected"))
+    expect saved_layout(tab) == layout and tab.is_disabled("Undo")
+  }
+
+  wait(1s)
+  expect zoom(tab) == 1.0
+}
+
+test "a finger drags from exactly 10 pixels" {
+  tab = open_phone(sampler())
+  stroke(tab, spot_of(tab, 4000, 7000), [each((10.0, 0.0), (-6.0, 8.0))])
+  expect center_of(tab, 1) != (5000, 7000)
+}
+
+test "a tap on the turn handle turns its spread" {
+  tab = open_phone(sampler())
+  select_pages(tab, "2–3")
+  stroke(tab, spot_of(tab, Landing.turn_handle.x, Landing.turn_handle.y), [(each(0.0, 9.0), 0.0)])
+  expect selected_pages(tab) == "Pages 2–3, sideways" and center_of(tab, 1) == (5000, 7000)
 }
