@@ -21,6 +21,7 @@ The layout is saved in the browser, where it outlasts a crash. The last 1,000 ch
 ## Fingers and keys
 
 - Two fingers pinch the map wherever they land, in either order. A pinch moves no spread and isn't a step of Undo, even if one finger lifts early and the other goes on. It may change the selection. Once a finger is dragging a spread, a second is ignored.
+- A finger that stays less than 10 pixels from where it landed is a tap, and does just what a click does. From 10 pixels it's a drag, and the frame follows it the whole way, even back to a smaller move. A mouse or a pen drags from 3 pixels.
 
 ## The sheet's edge
 
@@ -130,7 +131,7 @@ These are only tested.
 
 - That each control makes just its own change, that it's saved and can be undone, where a step of Undo ends, that the keys wait for the menu, and that the page shows what the rules found. The pages' order, the gaps, the lost places, the frames that hang over and the arrows are compared with a plain model, rules/model.tests, which walks the trail a meter at a time. That covers which arrows each view has, and that the outer ones come first.
 - That each arrow, mark and page number, and the trail's line, is drawn inside its box, and how far each arrow is from its crossing. These are measured in all 78 fresh books and some random ones, on a wide screen, on a phone and with the print styles.
-- Everything under Fingers and keys. The fingers are Chromium's emulated ones, and not a real phone's. They pinch from every pair of things that they can land on.
+- Everything under Fingers and keys. The fingers are Chromium's emulated ones, and not a real phone's. They pinch from every pair of things that they can land on, and their taps are compared with clicks.
 - That each name fits its box, in the test machine's fonts. This is measured beside the strip, along the edges and in the corners.
 - That no printed name hides any of the line, which test/names.mjs checks pixel by pixel in the 78 fresh books and in 26 that have something lost. It also counts the names that touch the line, and measures how much of each is under arrows.
 - That the planner finishes and keeps its margins, and that the chart's costs are what it takes. These are tried at every scale, in every binding. The planner finds a short book and not always the shortest, so you may beat the chart by hand, and so may Fit the book.

@@ -5,7 +5,7 @@ import ./rules/ground { Point, sheet }
 import ./rules/spread { Spread }
 
 // A press that moves fewer pixels than this is a click, and leaves its spread where it is.
-const click_slack = 3.0
+fn click_slack(pressed: PointerEvent) -> F64 { if pressed.touch { 10.0 } else { 3.0 } }
 
 data Grip {
   press: PointerEvent,
@@ -64,7 +64,7 @@ pub fn move(event: PointerEvent) {
   if event.id != held.press.id { return }
   point = ground_under(event) else return
   pixels = (event.client_x - held.press.client_x).hypot(event.client_y - held.press.client_y)
-  if pixels < click_slack and not held.has_moved { return }
+  if pixels < click_slack(held.press) and not held.has_moved { return }
 
   desk.carry_to(
     held.spread.center.shifted(point.x - held.pressed_at.x, point.y - held.pressed_at.y)

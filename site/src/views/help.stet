@@ -26,6 +26,7 @@ pub view Help(on.close) {
           "There’s no map beyond the sheet, so frames stop at its edge. One can still hang over after a turn, a change of scale or in an old save. To mend then says how much of its paper is off the sheet, at the worst edge. That’s only a warning, and the book can still be ready. Drag or nudge the frame to bring it back on."
         </li>
         <li>"Where spreads overlap, click again to reach the next one."</li>
+        <li>"A tap is the same as a click. A finger drags a spread once it has gone 10 pixels."</li>
         <li>"The arrow keys move a spread by a millimeter of paper, or by ten with Shift."</li>
         <li>"Scroll to zoom, or pinch anywhere on the map. Away from the frames, drag to pan."</li>
       </ul>

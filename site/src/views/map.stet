@@ -148,11 +148,13 @@ view TurnHandle(frame: Area) {
 
 view Frames() {
   // The browser would give the focus to the frame on top, which may not be the one that's picked.
+  // After a tap it would click whatever is then under the finger, which may be the turn handle.
   <g
     class="frames"
     class.carrying={desk.is_carrying}
     class.held-fast={hand.hovered?.is_pinned == true}
     on.mousedown={event.prevent_default()}
+    on.touchend={event.prevent_default()}
     on.pointerdown={
       hold_map(event)
       hand.press(event)
