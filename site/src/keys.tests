@@ -1,6 +1,6 @@
 // Where Tab goes, and what the arrow keys do there.
 import test_tabs { BrowserTab, css, open_tab, role }
-import ./editor { click_map, saved_layout, selected_pages }
+import ./editor { click_map, open_with, saved_layout, selected_pages }
 import ./land/first_draft { first_draft }
 
 with test_tabs
@@ -39,4 +39,29 @@ test "tabbing to Remove removes the spread that was clicked" {
   tab.focus("More")
   expect tab_to(tab, "Scale") == ["Pages 2–3, sideways"]
   expect selected_pages(tab) == "Pages 2–3, sideways"
+}
+
+test "tabbing all round the page keeps the selection, and stops on one frame at most" {
+  set_time_limit(120s)
+
+  // They were added in another order than their pages have.
+  tab = open_with([(20_000, 10_000, :upright), (5000, 7000, :upright), (12_000, 7000, :upright)])
+  for _ in 0..each(0..=3) { tab.press("n") }
+
+  (view, key) = (each("Map", "Proofs"), each("tab", "shift+tab"))
+  tab.click(role(:tab, view))
+  var selected = tab.texts(css(".selection h2")), stops = 0
+  for _ in 0..60 {
+    tab.press(key)
+    if tab.count(focused_frame) > 0 {
+      stops += 1
+      if selected == [] { selected = ["Pages 2–3"] }
+      expect [tab.name_of(focused_frame)] == selected.map(pages => "{pages}, upright")
+    }
+
+    expect tab.texts(css(".selection h2")) == selected
+    if tab.is_focused(role(:tab, view)) { break }
+  }
+
+  expect tab.is_focused(role(:tab, view)) and stops == if view == "Map" { 1 } else { 0 }
 }
