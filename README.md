@@ -22,6 +22,7 @@ The layout is saved in the browser, where it outlasts a crash. The last 1,000 ch
 
 - Two fingers pinch the map wherever they land, in either order. A pinch moves no spread and isn't a step of Undo, even if one finger lifts early and the other goes on. It may change the selection. Once a finger is dragging a spread, a second is ignored.
 - A finger that stays less than 10 pixels from where it landed is a tap, and does just what a click does. From 10 pixels it's a drag, and the frame follows it the whole way, even back to a smaller move. A mouse or a pen drags from 3 pixels.
+- Tab and Shift+Tab never change which spread is selected. The frames are one stop, which is the selected spread. If none is selected, the stop is pages 2–3, and reaching it selects them. N and P go from spread to spread.
 
 ## The sheet's edge
 

@@ -27,6 +27,9 @@ pub view Help(on.close) {
         </li>
         <li>"Where spreads overlap, click again to reach the next one."</li>
         <li>"A tap is the same as a click. A finger drags a spread once it has gone 10 pixels."</li>
+        <li>
+          "Tab stops on one frame, which is the selected spread, or else pages 2–3. N and P go from spread to spread."
+        </li>
         <li>"The arrow keys move a spread by a millimeter of paper, or by ten with Shift."</li>
         <li>"Scroll to zoom, or pinch anywhere on the map. Away from the frames, drag to pan."</li>
       </ul>

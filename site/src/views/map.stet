@@ -147,6 +147,9 @@ view TurnHandle(frame: Area) {
 }
 
 view Frames() {
+  // A frame is selected when it gets the focus, so Tab stops at just this one.
+  live tab_stop = desk.selected else desk.openings.first()
+
   // The browser would give the focus to the frame on top, which may not be the one that's picked.
   // After a tap it would click whatever is then under the finger, which may be the turn handle.
   <g
@@ -171,7 +174,7 @@ view Frames() {
         class.selected={opening == desk.selected}
         class.hovered={id == hand.hovered?.id}
         role="button"
-        tabindex="0"
+        tabindex={if opening == @tab_stop { 0 } else { -1 }}
         on.focus={desk.select(id)}
         on.keydown={hand.press_key(event, id)}
         on.keyup={if event.key == "Tab" { pan_to(opening.spread.center) }}
