@@ -1,7 +1,8 @@
 // Where Tab goes, and what the arrow keys do there.
 import test_tabs { BrowserTab, css, open_tab, role }
-import ./editor { click_map, open_with, saved_layout, selected_pages }
+import ./editor { center_of, click_map, open_with, saved_layout, selected_pages }
 import ./land/first_draft { first_draft }
+import ./rules/ground { Point }
 
 with test_tabs
 
@@ -64,4 +65,38 @@ test "tabbing all round the page keeps the selection, and stops on one frame at 
   }
 
   expect tab.is_focused(role(:tab, view)) and stops == if view == "Map" { 1 } else { 0 }
+}
+
+test "the arrows still nudge after a click on Undo, Redo or Zoom in" {
+  tab = open_tab("/")
+  click_map(tab, (3300, 4000))
+  for _ in 0..6 { tab.press("shift+left") }
+
+  expect center_of(tab, 1) == (1850, 5250)
+  for button in ["Undo", "Redo"] { tab.click(button) }
+
+  tab.press("up")
+  expect center_of(tab, 1) == (1850, 5225)
+  tab.click("Zoom in")
+  tab.press("up")
+  expect center_of(tab, 1) == (1850, 5200)
+}
+
+fn centers(tab: BrowserTab) -> List<Point> { saved_layout(tab).spreads.map(it => it.center) }
+
+test "the arrows still nudge after Turn or Unpin, but not on the slider or under Proofs" {
+  tab = open_tab("/")
+  click_map(tab, (3300, 4000))
+  for (button, x) in [("Turn", 3325), ("Pin", 3325), ("Unpin", 3350)] {
+    tab.click(button)
+    tab.press("right")
+    expect center_of(tab, 1) == (x, 5250) and selected_pages(tab) == "Pages 2–3, upright"
+  }
+
+  before = centers(tab)
+  tab.press_in("Scale", "right")
+  expect tab.is_visible("Scale 1:26,000") and centers(tab) == before
+  tab.click("Proofs")
+  tab.press("down")
+  expect centers(tab) == before
 }
