@@ -1,6 +1,8 @@
 // Where Tab goes, and what the arrow keys do there.
-import test_tabs { BrowserTab, css, open_tab, role }
-import ./editor { center_of, click_map, open_with, saved_layout, selected_pages }
+import test_tabs { BrowserTab, becomes_true, css, open_tab, role, wait }
+import ./editor {
+  center_of, choose, click_map, open_saved, open_with, saved_layout, selected_pages, tracing,
+}
 import ./land/first_draft { first_draft }
 import ./rules/ground { Point }
 
@@ -99,4 +101,106 @@ test "the arrows still nudge after Turn or Unpin, but not on the slider or under
   tab.click("Proofs")
   tab.press("down")
   expect centers(tab) == before
+}
+
+// Everything that can be clicked without losing the selection, and leaves Right with no other job.
+const clickable: List<List<Text>> = [
+  ["Add a spread"],
+  ["Fill the gaps"],
+  ["Fit the book"],
+  ["Undo"],
+  ["Undo", "Redo"],
+  ["Turn"],
+  ["Pin", "Unpin"],
+  ["Zoom in"],
+  ["Zoom in", "Zoom out"],
+  ["Zoom in", "Show all"],
+  ["More", "Legend and keys", "Close"],
+  ["Proofs", "Find pages 6–7 on the map"],
+  ["Proofs", css(".faults li:first-child button")],
+  [css(".faults li:first-child button")],
+  [css(".turn-handle")],
+  [css(".run:first-child")],
+  [css(".bar:nth-of-type(12)")],
+  [css("h1")],
+  ["Fill the gaps", css("[data-kind] button")],
+]
+
+test "whatever was last clicked, an arrow moves the selected spread and no other" {
+  set_time_limit(120s)
+  tab = open_tab("/")
+  for key in ["n", "down"] { tab.press(key) }
+
+  // A click has to take the arrows back from a control that had them.
+  tab.focus("Scale")
+  for target in each(clickable) { tab.click(target) }
+
+  wait(1s)
+  var wanted = saved_layout(tab)
+  id = tab.attribute(css(".frame.selected"), "id")?.cut('-').1?.to_int() else panic("no selection")
+  center = wanted.find(id)?.center else panic("it isn't saved")
+  wanted.move(id, center.shifted(9 * wanted.format.scale, 0))
+  for key in ["shift+right", "left", "alt+down", "ctrl+up"] { tab.press(key) }
+
+  expect saved_layout(tab) == wanted and wanted.find(id)?.center != center
+}
+
+test "with nothing selected the arrows move nothing, even if a frame still has the focus" {
+  tab = open_saved(first_draft())
+  for key in ["n", "escape", "right"] { tab.press(key) }
+
+  expect saved_layout(tab) == first_draft() and selected_pages(tab) is none
+}
+
+test "where the arrows have another job, they do only that" {
+  set_time_limit(120s)
+  tab = open_saved(first_draft())
+  tab.press("n")
+  tab.click("Zoom in")
+  wait(1s)
+  (before, view) = (centers(tab), tab.bounding_box(tracing))
+  match each("Scale", "Binding", "Pages allowed", "tabs", "menu", "map", "proofs", "legend") {
+    "tabs" => for (key, shown) in [("up", "Map"), ("right", "Proofs"), ("left", "Map")] {
+      tab.press_in(css("[role=tab][aria-selected=true]"), key)
+      expect tab.texts(css("[role=tab][aria-selected=true]")) == [shown]
+    }
+    "menu" => {
+      tab.press_in("More", each("up", "down"))
+      for key in ["down", "up", "left", "right"] { tab.press(key) }
+
+      expect tab.count(role(:menu)) == 1
+    }
+    "map" => {
+      tab.press_in(css(".zoomable-frame"), each("right", "shift+down"))
+      wait(1s)
+      expect tab.bounding_box(tracing) != view
+    }
+    "proofs" => {
+      tab.click("Proofs")
+      tab.press_in("Print", "down")
+      expect becomes_true(5s, () => tab.bounding_box(role(:button, "Print")).y < 60.0)
+    }
+    "legend" => {
+      choose(tab, "Legend and keys")
+      if each(false, true) { tab.click(css("dialog li:first-child")) }
+      for key in ["down", "right"] { tab.press(key) }
+    }
+    field => {
+      was = tab.value(field)
+      tab.press_in(field, "down")
+      expect tab.value(field) != was
+    }
+  }
+
+  expect centers(tab) == before
+}
+
+test "after a nudge, Enter and Space still press the button that has the focus" {
+  tab = open_tab("/")
+  tab.press("n")
+  tab.focus("Pin")
+  for key in ["right", each("enter", "space")] { tab.press(key) }
+
+  expect center_of(tab, 1) == (3325, 5250) and tab.is_focused("Unpin")
+  expect selected_pages(tab) == "Pages 2–3, sideways"
 }
