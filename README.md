@@ -23,6 +23,9 @@ The layout is saved in the browser, where it outlasts a crash. The last 1,000 ch
 - Two fingers pinch the map wherever they land, in either order. A pinch moves no spread and isn't a step of Undo, even if one finger lifts early and the other goes on. It may change the selection. Once a finger is dragging a spread, a second is ignored.
 - A finger that stays less than 10 pixels from where it landed is a tap, and does just what a click does. From 10 pixels it's a drag, and the frame follows it the whole way, even back to a smaller move. A mouse or a pen drags from 3 pixels.
 - Tab and Shift+Tab never change which spread is selected. The frames are one stop, which is the selected spread. If none is selected, the stop is pages 2–3, and reaching it selects them. N and P go from spread to spread.
+- While the map shows, the arrow keys nudge the selected spread and no other, whatever was last clicked. Where they have another job, they do only that: on the slider, the two lists and the tabs, in the menu, on the map itself, which they pan, and under Proofs or in Legend and keys, which they scroll. So no arrow nudges from the tabs, or from the map when the whole sheet shows. On the ⋯ button, Up and Down open the menu, and Left and Right nudge.
+- Enter and Space press the button that has the focus, or turn the frame that has it.
+- Escape calls off a drag, but doesn't take back a turn that was made during it.
 
 ## The sheet's edge
 

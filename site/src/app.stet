@@ -39,6 +39,8 @@ view Page() {
       if event.key == "Escape" { menus.close_menu() }
     } else if @keyboard.press(event, commands.available) is some(command) {
       commands.run(command)
+    } else if @showing == :map {
+      hand.press_arrow(event)
     }
   }
 

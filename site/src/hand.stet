@@ -117,18 +117,28 @@ table heading_of(key: Str) -> (Int, Int)? {
   else         => none
 }
 
-// Enter or Space turns a spread. An arrow moves it by a millimeter of paper, or by ten with Shift.
-pub fn press_key(event: KeyEvent, id: Int) {
-  if event.ctrl or event.alt or event.meta or desk.is_carrying or is_menu_open() { return }
+fn is_for_spreads(event: KeyEvent) -> Bool {
+  not (event.ctrl or event.alt or event.meta or desk.is_carrying or is_menu_open())
+}
 
-  if event.key is "Enter" | " " {
-    event.prevent_default()
-    desk.select(id)
-    desk.turn_selected()
-  } else if heading_of(event.key) is some((east, south)) {
-    event.prevent_default()
-    meters = desk.format.scale * (if event.shift { 10 } else { 1 })
-    desk.select(id)
-    desk.nudge(id, east * meters, south * meters)
-  }
+// Enter or Space on a frame turns its spread.
+pub fn press_on_frame(event: KeyEvent, id: Int) {
+  if event.key is not "Enter" | " " or not is_for_spreads(event) { return }
+  event.prevent_default()
+  desk.select(id)
+  desk.turn_selected()
+}
+
+// The slider, the two lists, the tabs and the map have their own jobs for the arrows.
+const keeps_arrows = ":is(input, select, [role=tab], .zoomable-frame):focus"
+
+// An arrow moves the selected spread by a millimeter of paper, or by ten with Shift.
+pub fn press_arrow(event: KeyEvent) {
+  (east, south) = heading_of(event.key) else return
+  id = desk.selected?.spread.id else return
+  if not is_for_spreads(event) or page.exists(keeps_arrows) { return }
+
+  event.prevent_default()
+  meters = desk.format.scale * (if event.shift { 10 } else { 1 })
+  desk.nudge(id, east * meters, south * meters)
 }

@@ -30,7 +30,9 @@ pub view Help(on.close) {
         <li>
           "Tab stops on one frame, which is the selected spread, or else pages 2–3. N and P go from spread to spread."
         </li>
-        <li>"The arrow keys move a spread by a millimeter of paper, or by ten with Shift."</li>
+        <li>
+          "While the map shows, the arrow keys move the selected spread by a millimeter of paper, or by ten with Shift, whatever you last clicked. On the slider, the two lists, the tabs, the menu or the map itself, they work that control instead."
+        </li>
         <li>"Scroll to zoom, or pinch anywhere on the map. Away from the frames, drag to pan."</li>
       </ul>
       <shortcuts.Sheet commands={commands.listed}/>

@@ -3,7 +3,8 @@ import extra/zoomable { Zoom, Zoomable }
 import ../desk
 import ../hand
 import ../land/labels { Labels }
-import ../rules/ground { Area, Point, sheet }
+import ../rules/ground { Point, sheet }
+import ../rules/spread { Spread }
 import ./frames { Continuations, Folios, Frame, Tags }
 import ./margins { Margins }
 import ./places { Gaps, Places }
@@ -117,7 +118,7 @@ view Tracing() {
       }
     </g>
     if desk.selected is some(opening) and not opening.spread.is_pinned {
-      <TurnHandle frame={opening.spread.frame(desk.format)}/>
+      <TurnHandle spread={opening.spread}/>
     }
   </svg>
 }
@@ -130,7 +131,9 @@ view FrameLabels(labels: Labels, ...g) {
 }
 
 // This is for the pointer. The keyboard has T, and the button in the side panel.
-view TurnHandle(frame: Area) {
+view TurnHandle(spread: Spread) {
+  frame = spread.frame(desk.format)
+
   <g
     class="turn-handle selected"
     transform="translate({frame.right} {frame.top})"
@@ -139,7 +142,10 @@ view TurnHandle(frame: Area) {
     data-tip="Turn"
     on.mousedown={event.prevent_default()}
     on.pointerdown={hold_map(event)}
-    on.click={desk.turn_selected()}
+    on.click={
+      hand.focus(spread.id)
+      desk.turn_selected()
+    }
   >
     <circle class="pixels" r="12"/>
     <path class="pixels" d="M5.6 1.5A5.8 5.8 0 1 1 4.6 -3.5M5.6 -6.5v4h-4"/>
@@ -176,7 +182,7 @@ view Frames() {
         role="button"
         tabindex={if opening == @tab_stop { 0 } else { -1 }}
         on.focus={desk.select(id)}
-        on.keydown={hand.press_key(event, id)}
+        on.keydown={hand.press_on_frame(event, id)}
         on.keyup={if event.key == "Tab" { pan_to(opening.spread.center) }}
       />
     }
