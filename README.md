@@ -61,7 +61,7 @@ Fit the book and Remove every spread leave it, and Lay out afresh fills the gaps
 
 ## What a spread is worth
 
-The side panel says what only the selected spread prints, which is exactly what removing it would lose: whole meters of trail, and then places in walking order. Anything in another spread's binding strip isn't printed there. A spread with neither is spare, even if it's pinned. Two identical spreads are both spare, until one goes. A fresh book may have a spare, because of the planner's margins.
+The side panel says what only the selected spread prints, which is exactly what removing it would lose: whole meters of trail, and then places in walking order. Anything in another spread's binding strip isn't printed there. A spread with neither is spare, even if it's pinned. Two identical spreads are both spare, until one goes. A fresh book may have a spare, because of the planner's margins, and one of Fit the book's new spreads may be spare too.
 
 The map and Proofs show pins and label spares, but neither is printed.
 

@@ -1,5 +1,7 @@
 # Reviews
 
+Nothing below is still open. The bug is fixed, the owner has answered the questions, and README.md has the rules that came of them.
+
 ## 2027-01-08, at c9c0e6a
 
 One small bug, and five questions for the owner. I saw no wrong figure, lost layout or panic.

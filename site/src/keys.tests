@@ -204,3 +204,14 @@ test "after a nudge, Enter and Space still press the button that has the focus" 
   expect center_of(tab, 1) == (3325, 5250) and tab.is_focused("Unpin")
   expect selected_pages(tab) == "Pages 2–3, sideways"
 }
+
+test "Legend and keys explains names, fingers, Tab and the arrows" {
+  tab = open_tab("/")
+  choose(tab, "Legend and keys")
+  for words in [
+    "the line shows through the name", "pinch anywhere on the map", "once it has gone 10 pixels",
+    "Tab stops on one frame", "whatever you last clicked",
+  ] {
+    expect tab.has_text(role(:dialog), words)
+  }
+}

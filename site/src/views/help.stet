@@ -14,6 +14,9 @@ pub view Help(on.close) {
           "An arrow at an edge gives the page that carries on, in red if there’s a gap first. The proofs have them at the binding too."
         </li>
         <li>
+          "A printed name keeps off the trail if a side of its mark has room. If none has, the line shows through the name."
+        </li>
+        <li>
           "Fit the book makes it ready for the printer in the pages allowed. It keeps as many of your spreads as it can, removes the rest, and adds new ones. If it finds no way, it changes nothing."
         </li>
         <li>
