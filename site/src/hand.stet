@@ -5,7 +5,9 @@ import ./rules/ground { Point, sheet }
 import ./rules/spread { Spread }
 
 // A press that moves fewer pixels than this is a click, and leaves its spread where it is.
-fn click_slack(pressed: PointerEvent) -> F64 { if pressed.touch { 10.0 } else { 3.0 } }
+fn click_slack(pressed: PointerEvent) -> F64 {
+  if pressed.touch { 10.0 } else { 3.0 }
+}
 
 data Grip {
   press: PointerEvent,

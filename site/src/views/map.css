@@ -1,4 +1,4 @@
-.table { display: contents; }
+.around-map { display: contents; }
 .map { container-type: size; }
 .map :global(.zoomable-frame) { background: var(--desk); border: 0; border-radius: 0; }
 .map :global(button) { border: 1px solid var(--border); background: var(--paper); }

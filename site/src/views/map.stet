@@ -61,7 +61,7 @@ fn forget_fingers() {
 
 pub view MapTable() {
   // An element that heard both presses and moves would take the pointer away from Zoomable.
-  <div class="table" on.mount={forget_fingers()} on.pointerdown={land(event)}>
+  <div class="around-map" on.mount={forget_fingers()} on.pointerdown={land(event)}>
     <Zoomable
       id="map"
       label="Map"
