@@ -78,6 +78,13 @@ pub fn bearing_on(leaf: Leaf, caption: Caption, preferred: Bearing, trail: Trail
     is_on_trail(leaf, caption, preferred, trail) and not is_on_trail(leaf, caption, result, trail)
   }
 
+  // Whatever is on a page is out of the strip.
+  prove every name: Area {
+    if leaf.spread.page(leaf.format, leaf.spread.side_of(caption.point)).contains(name) {
+      not name.overlaps(leaf.spread.strip(leaf.format))
+    }
+  }
+
   if is_clear(leaf, caption, preferred, trail) { return preferred }
   if Bearing.all.first_where(it => is_clear(leaf, caption, it, trail)) is some(clear) {
     return clear
