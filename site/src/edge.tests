@@ -152,6 +152,24 @@ test "a frame that's turned in the middle of a drag stays on the sheet" {
   expect center_of(tab, 1) == (2100, 1480) and warnings(tab) == []
 }
 
+test "Escape calls off a drag but not its turn, which can leave the frame hanging over" {
+  tab = open_tab("/")
+  start_drag(tab, (23_900, 6300), (26_900, 6300))
+  tab.pointer_up()
+  expect center_of(tab, 10) == (25_150, 6300) and warnings(tab) == []
+
+  start_drag(tab, (25_150, 6300), (21_150, 6300))
+  expect is_near(center_of(tab, 10), (21_150, 6300))
+  for key in ["t", "escape"] { tab.press(key) }
+
+  tab.pointer_up()
+  expect center_of(tab, 10) == (25_150, 6300) and selected_pages(tab) == "Pages 20–21, upright"
+  expect to_mend(tab).last() == "Pages 20–21 hang 31 mm off the sheet"
+  tab.click("Undo")
+  expect center_of(tab, 10) == (25_150, 6300) and selected_pages(tab) == "Pages 20–21, sideways"
+  expect warnings(tab) == []
+}
+
 test "a pinned frame that hangs over is listed, and stays where it is" {
   tab = open_saved(glued_at_34())
   for key in ["n", "k", "right"] { tab.press(key) }

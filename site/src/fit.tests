@@ -2,7 +2,8 @@
 import json
 import test_tabs { BrowserTab, css, open_tab, role, wait }
 import ./editor {
-  choose, figures, open_afresh, open_saved, saved_layout, select_pages, selected_pages, start_drag,
+  center_of, choose, figures, open_afresh, open_saved, saved_layout, select_pages, selected_pages,
+  start_drag,
 }
 import ./land/first_draft { first_draft }
 import ./rules/layout { Layout }
@@ -42,6 +43,29 @@ fn expect_fitted(tab: BrowserTab, was: Layout) -> Int {
   kept
 }
 
+// README.md shows this one.
+test "the first draft becomes a book that can be printed, with five new spreads" {
+  set_time_limit(120s)
+  tab = open_tab("/")
+  expect tab.is_visible("Not ready to print")
+  expect (figures(tab)[1], figures(tab)[3]) == ("Missing 4.06 km", "Places 14 of 16")
+  expect fit(tab) == "Kept 6 spreads, removed 4 and added 5."
+  expect tab.is_visible("Ready for the printer") and figures(tab)[5] == "Pages 22 of 22"
+
+  added = saved_layout(tab).spreads.filter(spread => not first_draft().spreads.has(spread))
+  expect added.map(spread => (tab.name_of(css("#spread-{spread.id}")), center_of(tab, spread.id)))
+    == [
+      ("Pages 4–5, sideways", (4950, 7674)),
+      ("Pages 6–7, upright", (5134, 11_956)),
+      ("Pages 18–19, sideways", (16_350, 12_672)),
+      ("Pages 20–21, upright", (20_690, 9821)),
+      ("Pages 22–23, upright", (22_497, 9012)),
+    ]
+
+  tab.click("Proofs")
+  expect tab.count(css("figure .proof")) == 11 and tab.is_enabled("Print")
+}
+
 test "the first draft is fitted in one step of Undo, and with 28 pages loses no spread" {
   set_time_limit(120s)
   tab = open_tab("/")
@@ -78,6 +102,25 @@ test "when a spare is all that's over, only that goes" {
   expect tab.count(css("#tracing .selected .spare")) == 1
   expect fit(tab) == "Kept 9 spreads, removed 1 and added 0."
   expect selected_pages(tab) is none and tab.is_visible("Ready for the printer")
+}
+
+test "of two spares that put a fresh book over, one goes and the other is still spare" {
+  set_time_limit(120s)
+  tab = open_tab("/")
+  choose(tab, "Lay out afresh")
+  for _ in 0..2 { tab.click("Add a spread") }
+
+  spares = css(".frame[aria-description=Spare]")
+  for (id, pages) in [(11, "14–15"), (12, "16–17")] {
+    expect tab.name_of(css("#spread-{id}[aria-description=Spare]")) == "Pages {pages}, upright"
+    expect center_of(tab, id) == (13_500, 9500)
+  }
+
+  expect tab.texts(css("#tracing .spare")) == ["Spare", "Spare"]
+  expect tab.is_visible("All there, but 2 pages over")
+  expect fit(tab) == "Kept 11 spreads, removed 1 and added 0."
+  expect tab.is_visible("Ready for the printer") and tab.name_of(spares) == "Pages 14–15, upright"
+  expect tab.texts(css("#tracing .spare")) == ["Spare"]
 }
 
 test "a failure changes nothing, not even Undo, and the number that it gives is enough" {

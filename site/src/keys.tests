@@ -152,6 +152,19 @@ test "with nothing selected the arrows move nothing, even if a frame still has t
   expect saved_layout(tab) == first_draft() and selected_pages(tab) is none
 }
 
+test "Enter turns the frame that has the focus, and on the ⋯ button only Left and Right nudge" {
+  tab = open_saved(first_draft())
+  for key in ["n", "escape", "right"] { tab.press(key) }
+
+  expect saved_layout(tab) == first_draft() and selected_pages(tab) is none
+  tab.press("enter")
+  expect center_of(tab, 1) == (3300, 5250) and selected_pages(tab) == "Pages 2–3, upright"
+  tab.press_in("More", "right")
+  expect center_of(tab, 1) == (3325, 5250) and tab.count(role(:menu)) == 0
+  tab.press("down")
+  expect center_of(tab, 1) == (3325, 5250) and tab.count(role(:menu)) == 1
+}
+
 test "where the arrows have another job, they do only that" {
   set_time_limit(120s)
   tab = open_saved(first_draft())

@@ -1,5 +1,5 @@
 // Whether the places that count as covered can be read on the proofs.
-import test_tabs { BrowserTab, css }
+import test_tabs { BrowserTab, css, open_tab }
 import ../editor { on_ground, open_afresh, open_saved, open_with, saved_layout }
 import ../rules/arrows { Medium }
 import ../rules/book
@@ -11,6 +11,52 @@ import ../rules/samples { add_saved }
 import ../rules/spread { Binding, Format, Orientation, Side }
 
 with test_tabs
+
+// Which way a place's name is drawn from its mark, in one map or proof.
+fn side_of_name(tab: BrowserTab, drawing: Str, place: Str) -> Text {
+  Point { x, y } = route.places.first_where(it => it.name == place)?.point else panic("no {place}")
+  at_place = "{drawing} .place[transform=\"translate({x} {y})\"]"
+  name = tab.bounding_box(css("{at_place} text", text: place))
+  mark = tab.bounding_box(css("{at_place} .mark"))
+  (east, south) = (mark.x + mark.width / 2.0 - name.x, mark.y + mark.height / 2.0 - name.y)
+  match (0.0 < east < name.width, 0.0 < south < name.height) {
+    (false, true) => if east <= 0.0 { "east" } else { "west" }
+    (true, false) if east.is_near(name.width / 2.0, name.width / 10.0) => if south <= 0.0 {
+      "south"
+    } else {
+      "north"
+    }
+    else => "at a corner"
+  }
+}
+
+test "on the map, each name is on its usual side" {
+  tab = open_tab("/")
+  var names = Map<Text, List<Text>>()
+  for place in route.places {
+    names.get_or_insert(side_of_name(tab, "#tracing", place.name), []).push(place.name)
+  }
+
+  expect names["north"] == ["Ebbing Bridge", "Marram", "Farthing Quay"]
+  expect names["west"] == ["Keeper’s Turn", "Gallows Cross", "Ferry Fork", "Mussel Hythe"]
+  expect names["south"] == ["Saltcote", "Withy Haven", "Pedlar’s Gate"]
+  expect names["east"].size == 6
+}
+
+test "on a proof, a name may have one side on the screen and another in print" {
+  tab = open_tab("/")
+  tab.click("Proofs")
+  (page, name, on_screen, in_print) = each(
+    (4, "Kittering", "west", "east"),
+    (10, "Ferry Fork", "east", "west"),
+    (12, "Ebbing Bridge", "north", "north"),
+  )
+
+  proof = "figure:nth-of-type({page / 2}) .proof"
+  expect side_of_name(tab, proof, name) == on_screen
+  tab.set_printing(true)
+  expect side_of_name(tab, proof, name) == in_print
+}
 
 test "in a book that's ready for the printer, a junction's name isn't in the binding" {
   set_time_limit(120s)
