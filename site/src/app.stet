@@ -13,6 +13,7 @@ import ./views/proofs { Proofs, SelectedSpread }
 import ./views/report { FaultList, Summary }
 import ./views/ribbon { Ribbon }
 import ./views/toolbar { Toolbar }
+import ./views/viewport
 
 table Tab | label: Str {
   map     | "Map"
@@ -78,7 +79,7 @@ view Page() {
       <FaultList
         on.choose={
           show(:map)
-          map.zoom_to(value)
+          viewport.zoom_to(value)
         }
         on.choose_spread={show_spread(value)}
       />

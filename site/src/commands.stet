@@ -6,7 +6,7 @@ import ./desk
 import ./hand
 import ./land/marram_way { route }
 import ./rules/fitting
-import ./views/map
+import ./views/viewport
 
 pub table Command | label: Str                | keys: Str {
   add             | "Add a spread"            | "a"
@@ -110,6 +110,6 @@ fn leaf(step: Int) {
 
 pub fn go_to(id: Int) {
   spread = desk.layout.find(id) else return
-  map.pan_to(spread.center)
+  viewport.pan_to(spread.center)
   hand.focus(id)
 }

@@ -1,41 +1,83 @@
-// What the pointer and the arrow keys do to the spreads on the map.
+// What the mouse, a pen and fingers do on the map. Every gesture is decided here:
+// - A press on a frame grips its spread. That's a tap, or a click, until it goes far enough to be a
+//   drag.
+// - A second finger makes a pinch, wherever it lands, unless a spread is being dragged.
+// - The viewport pans and zooms by itself, with the presses that aren't kept from it.
 import page
+import extra/zoomable { Zoom }
 import ./desk
 import ./rules/ground { Point, sheet }
 import ./rules/spread { Spread }
+import ./views/viewport
 
-// A press that moves fewer pixels than this is a click, and leaves its spread where it is.
-fn click_slack(pressed: PointerEvent) -> F64 {
-  if pressed.touch { 10.0 } else { 3.0 }
-}
+// What a press has landed on. It's also reported as `:anywhere`, which by then changes nothing.
+pub type Target = frame | turn_handle | bare_sheet | anywhere
+
+type Gesture = tap | drag
 
 data Grip {
   press: PointerEvent,
   pressed_at: Point,
   spread: Spread,
   was_selected: Bool,
-  has_moved: Bool = false,
+  gesture: Gesture = :tap,
 }
 
 var grip: Grip? = none
+var fingers = Set<Int>()
 var hovered_at: Point? = none
+
+// The view to go back to after each event, while the fingers belong to a spread.
+var held_view: Zoom? = none
 
 // The spread that a press would pick up.
 pub live hovered = if @hovered_at is some(point) { spread_to_pick(point) } else { none }
 
-fn ground_under(event: PointerEvent) -> Point? {
-  drawn = try page.rect("#tracing")
-  meters_a_pixel = F64(sheet.width()) / drawn.width
-  x = try ((event.client_x - drawn.x) * meters_a_pixel).round().to_int()
-  y = try ((event.client_y - drawn.y) * meters_a_pixel).round().to_int()
-  Point(x, y)
+pub fn press(event: PointerEvent, target: Target) {
+  if event.touch { @fingers.add(event.id) }
+  if target == :frame { take_grip(event) }
+  if target == :bare_sheet and not desk.is_carrying { desk.select(none) }
+
+  if event.touch and @fingers.size > 1 and not is_dragging() {
+    begin_pinch()
+  } else if target is :frame | :turn_handle {
+    keep_from_viewport(event)
+  }
 }
 
-// Spreads overlap a lot, so none is on top. The selected one wins, and then the nearest center.
-fn spread_to_pick(point: Point) -> Spread? {
-  desk.layout.spreads_at(point)
-    .min_by(spread => (spread.id != desk.selected?.spread.id, spread.center.distance_to(point)))
+pub fn move(event: PointerEvent) {
+  hold_view()
+  held = @grip else return
+  if event.id != held.press.id { return }
+  point = ground_under(event) else return
+  if held.gesture == :tap and not is_far_enough_to_drag(held.press, event) { return }
+
+  desk.carry_to(
+    held.spread.center.shifted(point.x - held.pressed_at.x, point.y - held.pressed_at.y)
+  )
+  @grip = Grip { ..held, gesture: :drag }
 }
+
+pub fn release(event: PointerEvent) {
+  held = lift(event) else return
+  if not desk.is_carrying { return }
+  desk.drop()
+  if held.gesture == :tap and held.was_selected { focus_next_in_pile(held) }
+}
+
+pub fn cancel(event: PointerEvent) {
+  if lift(event) is not none { desk.put_back() }
+}
+
+// A finger that was on the map when it last went was never heard to lift.
+pub fn forget_fingers() {
+  @fingers = Set()
+  @held_view = none
+}
+
+pub fn hover(event: PointerEvent) { @hovered_at = ground_under(event) }
+
+pub fn leave() { @hovered_at = none }
 
 // Selects a spread, and gives it the keyboard.
 pub fn focus(id: Int) {
@@ -43,7 +85,12 @@ pub fn focus(id: Int) {
   Window.focus("spread-{id}")
 }
 
-pub fn press(event: PointerEvent) {
+pub fn turn(id: Int) {
+  focus(id)
+  desk.turn_selected()
+}
+
+fn take_grip(event: PointerEvent) {
   if event.button != 0 or desk.is_carrying { return }
 
   pressed_at = ground_under(event) else return
@@ -59,53 +106,57 @@ pub fn press(event: PointerEvent) {
   focus(spread.id)
 }
 
-pub fn hover(event: PointerEvent) { @hovered_at = ground_under(event) }
-
-pub fn move(event: PointerEvent) {
-  held = @grip else return
-  if event.id != held.press.id { return }
-  point = ground_under(event) else return
-  pixels = (event.client_x - held.press.client_x).hypot(event.client_y - held.press.client_y)
-  if pixels < click_slack(held.press) and not held.has_moved { return }
-
-  desk.carry_to(
-    held.spread.center.shifted(point.x - held.pressed_at.x, point.y - held.pressed_at.y)
-  )
-  @grip = Grip { ..held, has_moved: true }
+fn is_far_enough_to_drag(pressed: PointerEvent, now: PointerEvent) -> Bool {
+  pixels = (now.client_x - pressed.client_x).hypot(now.client_y - pressed.client_y)
+  pixels >= if pressed.touch { 10.0 } else { 3.0 }
 }
 
-pub fn release(event: PointerEvent) {
-  held = let_go(event) else return
-  if not desk.is_carrying { return }
-  desk.drop()
-
-  // A second click reaches the next spread in a pile.
-  pile = desk.layout.spreads_at(held.pressed_at).map(spread => spread.id)
-  if held.was_selected and not held.has_moved and pile.find(held.spread.id) is some(index) {
-    focus(pile[(index + 1) % pile.size])
-  }
+// A grip outlasts a drag that's called off, and drags nothing if its spread is pinned.
+fn is_dragging() -> Bool {
+  desk.is_carrying and @grip is some(held) and held.gesture == :drag and not held.spread.is_pinned
 }
 
-pub fn cancel(event: PointerEvent) {
-  if let_go(event) is not none { desk.put_back() }
-}
-
-// Lets go for a second finger, and returns true, unless a spread is being dragged.
-pub fn give_way_to_pinch() -> Bool {
-  if desk.is_carrying and @grip is some(held) and held.has_moved and not held.spread.is_pinned {
-    return false
-  }
-
+fn begin_pinch() {
   @grip = none
+  @held_view = none
   desk.put_back()
-  true
 }
 
-pub fn leave() { @hovered_at = none }
+// Any finger may become half of a pinch, so the viewport has to hear them all. What it does with
+// this one is taken back instead.
+fn keep_from_viewport(event: PointerEvent) {
+  if event.touch { @held_view = viewport.zoom } else { event.stop_propagation() }
+}
 
-// Ends the grip and returns it, if it's this pointer's.
-fn let_go(event: PointerEvent) -> Grip? {
+fn hold_view() {
+  if @held_view is some(held) { viewport.go_back_to(held) }
+}
+
+// Forgets a pointer, and returns its grip if it had one.
+fn lift(event: PointerEvent) -> Grip? {
+  hold_view()
+  _ = @fingers.swap_remove(event.id)
+  if @fingers.size == 0 { @held_view = none }
   if @grip?.press.id == event.id { replace(edit @grip, none) } else { none }
+}
+
+fn focus_next_in_pile(held: Grip) {
+  pile = desk.layout.spreads_at(held.pressed_at).map(spread => spread.id)
+  if pile.find(held.spread.id) is some(index) { focus(pile[(index + 1) % pile.size]) }
+}
+
+fn ground_under(event: PointerEvent) -> Point? {
+  drawn = try page.rect("#tracing")
+  meters_a_pixel = F64(sheet.width()) / drawn.width
+  x = try ((event.client_x - drawn.x) * meters_a_pixel).round().to_int()
+  y = try ((event.client_y - drawn.y) * meters_a_pixel).round().to_int()
+  Point(x, y)
+}
+
+// Spreads overlap a lot, so none is on top. The selected one wins, and then the nearest center.
+fn spread_to_pick(point: Point) -> Spread? {
+  desk.layout.spreads_at(point)
+    .min_by(spread => (spread.id != desk.selected?.spread.id, spread.center.distance_to(point)))
 }
 
 // An open menu has the keyboard to itself, even if it doesn't have the focus.

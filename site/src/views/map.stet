@@ -1,90 +1,31 @@
 // The survey sheet, with the spreads on it.
-import extra/zoomable { Zoom, Zoomable }
 import ../desk
 import ../hand
 import ../land/labels { Labels }
-import ../rules/ground { Point, sheet }
+import ../rules/ground { sheet }
 import ../rules/spread { Spread }
 import ./frames { Continuations, Folios, Frame, Tags }
 import ./margins { Margins }
 import ./places { Gaps, Places }
-
-var zoom = Zoom()
-
-// Any finger may become half of a pinch, so Zoomable has to hear them all. While they belong to a
-// spread, `held_at` is the view to go back to after each event that it hears.
-var fingers = Set<Int>()
-var held_at: Zoom? = none
-
-// It stops at the sheet's edges, so nothing moves while the whole sheet shows.
-pub fn pan_to(point: Point) {
-  half_view = 0.5 / @zoom.scale
-  x = (F64(point.x) / F64(sheet.width())).clamp(half_view, 1.0 - half_view)
-  y = (F64(point.y) / F64(sheet.height())).clamp(half_view, 1.0 - half_view)
-  @zoom = Zoom(scale: @zoom.scale, x: x, y: y)
-}
-
-pub fn zoom_to(point: Point) {
-  @zoom = Zoom(scale: max(@zoom.scale, 2.0))
-  pan_to(point)
-
-  // On a phone, the map may have been scrolled away.
-  Window.scroll_into_view("map")
-}
-
-// This press is for a spread, so it mustn't pan or zoom the map.
-fn hold_map(event: PointerEvent) {
-  if event.touch { @held_at = @zoom } else { event.stop_propagation() }
-}
-
-fn keep_still() {
-  if @held_at is some(held) { @zoom = held }
-}
-
-fn land(event: PointerEvent) {
-  if not event.touch { return }
-  @fingers.add(event.id)
-  if @fingers.size > 1 and hand.give_way_to_pinch() { @held_at = none }
-}
-
-fn lift(event: PointerEvent) {
-  keep_still()
-  _ = @fingers.swap_remove(event.id)
-  if @fingers.size == 0 { @held_at = none }
-}
-
-// A finger that was on the map when it last went was never heard to lift.
-fn forget_fingers() {
-  @fingers = Set()
-  @held_at = none
-}
+import ./viewport { Viewport }
 
 pub view MapTable() {
-  // An element that heard both presses and moves would take the pointer away from Zoomable.
-  <div class="around-map" on.mount={forget_fingers()} on.pointerdown={land(event)}>
-    <Zoomable
-      id="map"
-      label="Map"
+  live scale = viewport.zoom.scale
+
+  // An element that heard both presses and moves would take the pointer away from the viewport.
+  <div
+    class="around-map"
+    on.mount={hand.forget_fingers()}
+    on.pointerdown={hand.press(event, :anywhere)}
+  >
+    <Viewport
       class="map"
-      zoom={edit @zoom}
-      most={6.0}
-      fills
-      wheel_zooms
-      on.pointermove={
-        keep_still()
-        hand.move(event)
-      }
-      on.pointerup={
-        lift(event)
-        hand.release(event)
-      }
-      on.pointercancel={
-        lift(event)
-        hand.cancel(event)
-      }
+      on.pointermove={hand.move(event)}
+      on.pointerup={hand.release(event)}
+      on.pointercancel={hand.cancel(event)}
     >
       // Lines and lettering grow less than the land does, so zooming in makes room between them.
-      <div class="sheet" class.whole={@zoom.scale < 1.5} style.--shrink={@zoom.scale.pow(-0.7)}>
+      <div class="sheet" class.whole={@scale < 1.5} style.--shrink={@scale.pow(-0.7)}>
         <svg class="land" viewBox="0 0 {sheet.width()} {sheet.height()}" aria-hidden="true">
           <use href="#landscape"/>
           <use href="#trail"/>
@@ -92,7 +33,7 @@ pub view MapTable() {
         </svg>
         <Tracing/>
       </div>
-    </Zoomable>
+    </Viewport>
   </div>
 }
 
@@ -103,7 +44,7 @@ view Tracing() {
     viewBox="0 0 {sheet.width()} {sheet.height()}"
     role="group"
     aria-label="Spreads"
-    on.pointerdown={if event.target_is_self and not desk.is_carrying { desk.select(none) }}
+    on.pointerdown={if event.target_is_self { hand.press(event, :bare_sheet) }}
   >
     <Frames/>
     <g class="markings">
@@ -141,11 +82,8 @@ view TurnHandle(spread: Spread) {
     role="presentation"
     data-tip="Turn"
     on.mousedown={event.prevent_default()}
-    on.pointerdown={hold_map(event)}
-    on.click={
-      hand.focus(spread.id)
-      desk.turn_selected()
-    }
+    on.pointerdown={hand.press(event, :turn_handle)}
+    on.click={hand.turn(spread.id)}
   >
     <circle class="pixels" r="12"/>
     <path class="pixels" d="M5.6 1.5A5.8 5.8 0 1 1 4.6 -3.5M5.6 -6.5v4h-4"/>
@@ -164,10 +102,7 @@ view Frames() {
     class.held-fast={hand.hovered?.is_pinned == true}
     on.mousedown={event.prevent_default()}
     on.touchend={event.prevent_default()}
-    on.pointerdown={
-      hold_map(event)
-      hand.press(event)
-    }
+    on.pointerdown={hand.press(event, :frame)}
     on.pointermove={hand.hover(event)}
     on.pointerleave={hand.leave()}
   >
@@ -183,7 +118,7 @@ view Frames() {
         tabindex={if opening == @tab_stop { 0 } else { -1 }}
         on.focus={desk.select(id)}
         on.keydown={hand.press_on_frame(event, id)}
-        on.keyup={if event.key == "Tab" { pan_to(opening.spread.center) }}
+        on.keyup={if event.key == "Tab" { viewport.pan_to(opening.spread.center) }}
       />
     }
   </g>
