@@ -1,11 +1,9 @@
-import widgets/menus
-import widgets/shortcuts
 import widgets/tabs
 import widgets/toasts
 import widgets/tooltips
 import ./commands
 import ./desk
-import ./hand
+import ./keys
 import ./views/landscape { Landscape }
 import ./views/map { MapTable }
 import ./views/paper { PaperSettings }
@@ -22,7 +20,6 @@ table Tab | label: Str {
 
 view Page() {
   var showing = Tab.map
-  var keyboard = shortcuts.Listener()
 
   // A finger that's still on the map when it goes is never heard from again.
   fn show(tab: Tab) {
@@ -35,17 +32,7 @@ view Page() {
     commands.go_to(id)
   }
 
-  fn press_key(event: KeyEvent) {
-    if hand.is_menu_open() {
-      if event.key == "Escape" { menus.close_menu() }
-    } else if @keyboard.press(event, commands.available) is some(command) {
-      commands.run(command)
-    } else if @showing == :map {
-      hand.press_arrow(event)
-    }
-  }
-
-  <div class="planner light" on.keydown={press_key(event)}>
+  <div class="planner light" on.keydown={keys.press(event, @showing == :map)}>
     <header>
       <h1>"Trail Atlas " <span>"Page Planner"</span></h1>
       <tabs.Tabs

@@ -158,40 +158,3 @@ fn spread_to_pick(point: Point) -> Spread? {
   desk.layout.spreads_at(point)
     .min_by(spread => (spread.id != desk.selected?.spread.id, spread.center.distance_to(point)))
 }
-
-// An open menu has the keyboard to itself, even if it doesn't have the focus.
-pub fn is_menu_open() -> Bool { page.exists("[role=menu]") }
-
-table heading_of(key: Str) -> (Int, Int)? {
-  "ArrowLeft"  => (-1, 0)
-  "ArrowRight" => (1, 0)
-  "ArrowUp"    => (0, -1)
-  "ArrowDown"  => (0, 1)
-  else         => none
-}
-
-fn is_for_spreads(event: KeyEvent) -> Bool {
-  not (event.ctrl or event.alt or event.meta or desk.is_carrying or is_menu_open())
-}
-
-// Enter or Space on a frame turns its spread.
-pub fn press_on_frame(event: KeyEvent, id: Int) {
-  if event.key is not "Enter" | " " or not is_for_spreads(event) { return }
-  event.prevent_default()
-  desk.select(id)
-  desk.turn_selected()
-}
-
-// The slider, the two lists, the tabs and the map have their own jobs for the arrows.
-const keeps_arrows = ":is(input, select, [role=tab], .zoomable-frame):focus"
-
-// An arrow moves the selected spread by a millimeter of paper, or by ten with Shift.
-pub fn press_arrow(event: KeyEvent) {
-  (east, south) = heading_of(event.key) else return
-  id = desk.selected?.spread.id else return
-  if not is_for_spreads(event) or page.exists(keeps_arrows) { return }
-
-  event.prevent_default()
-  meters = desk.format.scale * (if event.shift { 10 } else { 1 })
-  desk.nudge(id, east * meters, south * meters)
-}

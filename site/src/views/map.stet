@@ -1,6 +1,7 @@
 // The survey sheet, with the spreads on it.
 import ../desk
 import ../hand
+import ../keys
 import ../land/labels { Labels }
 import ../rules/ground { sheet }
 import ../rules/spread { Spread }
@@ -117,8 +118,7 @@ view Frames() {
         role="button"
         tabindex={if opening == @tab_stop { 0 } else { -1 }}
         on.focus={desk.select(id)}
-        on.keydown={hand.press_on_frame(event, id)}
-        on.keyup={if event.key == "Tab" { viewport.pan_to(opening.spread.center) }}
+        on.keyup={keys.release_on_frame(event, opening.spread)}
       />
     }
   </g>
