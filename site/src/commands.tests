@@ -1,14 +1,13 @@
 import json
 import test_tabs { css, open_tab, role, wait }
 import ./editor {
-  center_of, click_map, is_near, tracing, open_with, rectangle, selected_pages, start_drag,
+  center_of, click_map, frames, is_near, tracing, open_with, rectangle, selected_pages, start_drag,
 }
 import ./rules/samples { laid }
 import ./rules/spread { Orientation }
 
 with test_tabs
 
-const frames = css("#tracing .frame")
 const anything_red = css("#tracing :is(.gap, .lost, .over-gap)")
 
 test "a new spread goes on the first thing that's lost, and takes the keyboard" {
@@ -143,50 +142,6 @@ test "nothing erases another tab's save that this one hasn't heard of yet" {
   tab.press(each("t", "ctrl+z", "ctrl+shift+z"))
   tab.reload()
   expect center_of(tab, 2) == (12_000, 7000)
-}
-
-test "the keys do nothing behind the help" {
-  tab = open_with([])
-  tab.click("More")
-  tab.click("Legend and keys")
-  tab.press("a")
-  tab.click("Close")
-  tab.press("a")
-  expect tab.count(frames) == 1
-}
-
-test "Delete does nothing behind the menu, and Escape only closes it" {
-  tab = open_tab("/")
-  tab.press("n")
-  tab.click("More")
-  tab.press("delete")
-  expect tab.count(frames) == 10
-  tab.press("escape")
-  expect tab.count(role(:menu)) == 0 and selected_pages(tab) == "Pages 2–3, sideways"
-  tab.press("delete")
-  expect tab.count(frames) == 9
-}
-
-test "no key changes the layout or the selection while the menu is open, wherever the focus is" {
-  set_time_limit(120s)
-
-  // This leaves something for every command to do.
-  tab = open_with([(5000, 7000, :upright), (12_000, 7000, :upright)])
-  for key in ["n", "t", "right", "ctrl+z"] { tab.press(key) }
-
-  before = (tab.stored(:unsent, "layout"), selected_pages(tab))
-  tab.click("More")
-  tab.focus(each(role(:menu), role(:button, "More"), css("#spread-1")))
-  shortcut_keys = listed.map(it => it.keys.replace("mod", "ctrl")).filter(it => it != "escape")
-  for key in shortcut_keys.filter(it => it != "") + ["backspace", "left", "shift+right"] {
-    tab.press(key)
-    expect (tab.stored(:unsent, "layout"), selected_pages(tab)) == before
-    expect tab.count(role(:menu)) == 1
-  }
-
-  tab.press("escape")
-  expect (tab.stored(:unsent, "layout"), selected_pages(tab)) == before
-  expect tab.count(role(:menu)) == 0
 }
 
 test "an arrow key doesn't take back a move that this tab hasn't heard of yet" {

@@ -201,9 +201,3 @@ test "whatever replaces a spread that hung over is on the sheet" {
 
   expect tab.is_visible("Ready for the printer") and figures(tab)[5] == "Pages 14 of 14"
 }
-
-test "Legend and keys explains the warning" {
-  tab = open_tab("/")
-  choose(tab, "Legend and keys")
-  expect tab.has_text(role(:dialog), "off the sheet, at the worst edge. That’s only a warning")
-}

@@ -55,6 +55,7 @@ pub fn on_ground(box: BoundingBox, paper: BoundingBox, frame: Area) -> Area {
 }
 
 pub const tracing = css("#tracing")
+pub const frames = css("#tracing .frame")
 
 // Where a spread's frame is drawn.
 pub fn center_of(tab: BrowserTab, id: Int) -> (Int, Int) {

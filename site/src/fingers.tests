@@ -1,7 +1,8 @@
-// What fingers do on a phone's screen.
-import test_tabs { BrowserTab, css, role, wait }
+// What fingers do. hand.tests has the mouse.
+import test_tabs { BrowserTab, css, open_tab, role, wait }
 import ./editor {
-  center_of, figures, is_near, open_saved, saved_layout, select_pages, selected_pages, tracing,
+  center_of, figures, is_near, open_saved, open_with, saved_layout, select_pages, selected_pages,
+  tracing,
 }
 import ./land/first_draft { first_draft }
 import ./rules/ground { Area, Point }
@@ -144,6 +145,30 @@ test "once a finger is dragging a spread, a second is ignored wherever it lands"
   expect is_near(center_of(tab, 1), (4115, 7000)) and tab.bounding_box(tracing) == whole
   tab.click("Undo")
   expect_untouched(tab, sampler())
+}
+
+test "a second finger neither takes over a drag nor ends it" {
+  tab = open_with([(5000, 7000, :upright), (20_000, 7000, :upright)])
+  tab.finger_down(tracing, 5000.0, 7000.0)
+  tab.finger_move(tracing, 6000.0, 7000.0)
+  dragged_to = center_of(tab, 1)
+  tab.finger_down(tracing, 20_000.0, 7000.0, finger: 2)
+  tab.finger_move(tracing, 20_000.0, 12_000.0, finger: 2)
+  tab.finger_up(finger: 2)
+  expect center_of(tab, 1) == dragged_to and is_near(dragged_to, (6000, 7000))
+  tab.finger_move(tracing, 9000.0, 9000.0)
+  tab.finger_up()
+  expect is_near(center_of(tab, 1), (9000, 9000))
+  expect center_of(tab, 2) == (20_000, 7000)
+}
+
+test "an interrupted touch puts the spread back" {
+  tab = open_with([(5000, 7000, :upright)])
+  tab.finger_down(tracing, 5000.0, 7000.0)
+  tab.finger_move(tracing, 9000.0, 9000.0)
+  expect is_near(center_of(tab, 1), (9000, 9000))
+  tab.cancel_touch()
+  expect center_of(tab, 1) == (5000, 7000)
 }
 
 test "one finger pans or zooms the map only from bare map" {
@@ -324,4 +349,19 @@ test "a tap on the turn handle turns its spread" {
   select_pages(tab, "2–3")
   stroke(tab, spot_of(tab, Landing.turn_handle.x, Landing.turn_handle.y), [(each(0.0, 9.0), 0.0)])
   expect selected_pages(tab) == "Pages 2–3, sideways" and center_of(tab, 1) == (5000, 7000)
+}
+
+test "on a phone, a finger can pin a spread, read its worth and fit the book" {
+  set_time_limit(120s)
+  tab = open_tab("/")
+  tab.resize(each(320, 360, 430, 560), 800)
+  tab.finger_down(css("#tracing"), 3300.0, 4000.0)
+  tab.finger_up()
+  expect tab.is_visible("Only here: 3,938 m of trail, Port Ansel")
+  tab.tap("Pin")
+  expect tab.is_visible(css("#tracing .pin"))
+  tab.tap("Fit the book")
+  expect not tab.overflows_horizontally(css("html"))
+  wait(1s)
+  expect tab.is_visible("Ready for the printer") and not tab.overflows_horizontally(css("html"))
 }

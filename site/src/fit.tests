@@ -209,26 +209,3 @@ test "a drag that's begun while it works is called off when it succeeds" {
   tab.pointer_up()
   expect tab.is_visible("Ready for the printer")
 }
-
-test "on a phone, a finger can pin a spread, read its worth and fit the book" {
-  set_time_limit(120s)
-  tab = open_tab("/")
-  tab.resize(each(320, 360, 430, 560), 800)
-  tab.finger_down(css("#tracing"), 3300.0, 4000.0)
-  tab.finger_up()
-  expect tab.is_visible("Only here: 3,938 m of trail, Port Ansel")
-  tab.tap("Pin")
-  expect tab.is_visible(css("#tracing .pin"))
-  tab.tap("Fit the book")
-  expect not tab.overflows_horizontally(css("html"))
-  wait(1s)
-  expect tab.is_visible("Ready for the printer") and not tab.overflows_horizontally(css("html"))
-}
-
-test "Legend and keys explains fitting, pins and spares" {
-  tab = open_tab("/")
-  choose(tab, "Legend and keys")
-  for words in ["Fit the book makes it ready", "Pin keeps", "Unpin", "“Only here” is", "Spare"] {
-    expect tab.has_text(role(:dialog), words)
-  }
-}

@@ -1,3 +1,4 @@
+// What the mouse does on the map. fingers.tests has the touches.
 import test_tabs { css, role, wait }
 import ./editor { center_of, click_map, is_near, tracing, open_with, selected_pages, start_drag }
 
@@ -39,30 +40,6 @@ test "a spread can't be dragged off the sheet" {
   expect center_of(tab, 1) == (24_900, 1480)
 }
 
-test "an interrupted touch puts the spread back" {
-  tab = open_with([(5000, 7000, :upright)])
-  tab.finger_down(tracing, 5000.0, 7000.0)
-  tab.finger_move(tracing, 9000.0, 9000.0)
-  expect is_near(center_of(tab, 1), (9000, 9000))
-  tab.cancel_touch()
-  expect center_of(tab, 1) == (5000, 7000)
-}
-
-test "a second finger neither takes over a drag nor ends it" {
-  tab = open_with([(5000, 7000, :upright), (20_000, 7000, :upright)])
-  tab.finger_down(tracing, 5000.0, 7000.0)
-  tab.finger_move(tracing, 6000.0, 7000.0)
-  dragged_to = center_of(tab, 1)
-  tab.finger_down(tracing, 20_000.0, 7000.0, finger: 2)
-  tab.finger_move(tracing, 20_000.0, 12_000.0, finger: 2)
-  tab.finger_up(finger: 2)
-  expect center_of(tab, 1) == dragged_to and is_near(dragged_to, (6000, 7000))
-  tab.finger_move(tracing, 9000.0, 9000.0)
-  tab.finger_up()
-  expect is_near(center_of(tab, 1), (9000, 9000))
-  expect center_of(tab, 2) == (20_000, 7000)
-}
-
 test "clicks go through a pile from the nearest center, and one on bare map lets go" {
   tab = open_with([(5000, 7000, :upright), (5000, 8000, :sideways)])
   for pages in ["Pages 2–3, upright", "Pages 4–5, sideways", "Pages 2–3, upright"] {
@@ -81,25 +58,6 @@ test "a shaky click doesn't move a spread" {
   expect center_of(tab, 1) == (5000, 7000)
 }
 
-test "after a click, the arrows move a spread by a millimeter of paper, or ten with Shift" {
-  tab = open_with([(5000, 7000, :upright), (5000, 8000, :sideways)])
-  click_map(tab, (5500, 7200))
-  for key in ["right", "right", "left", "shift+down", "up"] { tab.press(key) }
-
-  expect center_of(tab, 1) == (5020, 7180)
-}
-
-test "the arrows do nothing during a drag, and belong to its spread once it's called off" {
-  tab = open_with([(5000, 7000, :upright), (20_000, 7000, :upright)])
-  click_map(tab, (5000, 7000))
-  start_drag(tab, (20_000, 7000), (20_000, 9000))
-  for key in ["down", "escape"] { tab.press(key) }
-
-  tab.pointer_up()
-  tab.press("right")
-  expect (center_of(tab, 1), center_of(tab, 2)) == ((5000, 7000), (20_020, 7000))
-}
-
 test "picking a spread that's half out of view doesn't shift the map" {
   tab = open_with([(20_500, 14_500, :upright)])
   tab.click("Zoom in")
@@ -108,21 +66,6 @@ test "picking a spread that's half out of view doesn't shift the map" {
   click_map(tab, (18_600, 13_200))
   wait(1s)
   expect selected_pages(tab) is not none and tab.bounding_box(tracing) == before
-}
-
-test "tabbing to a spread brings it into view, and Enter turns it" {
-  tab = open_with([(24_000, 17_000, :upright)])
-  whole = tab.bounding_box(tracing)
-  tab.press_in(css(".zoomable-frame"), "+")
-  tab.press("+")
-  tab.press("tab")
-  tab.press("enter")
-  wait(1s)
-  expect selected_pages(tab) == "Pages 2–3, sideways"
-  expect tab.bounding_box(css(".strip")).overlaps(whole)
-  tab.click("Show all")
-  wait(1s)
-  expect tab.bounding_box(tracing) == whole
 }
 
 test "a spread can be dragged by its page numbers" {

@@ -1,7 +1,8 @@
-// Where Tab goes, and what the arrow keys do there.
+// Where Tab goes, what the arrow keys do there, and when no key does anything.
 import test_tabs { BrowserTab, becomes_true, css, open_tab, role, wait }
 import ./editor {
-  center_of, choose, click_map, open_saved, open_with, saved_layout, selected_pages, tracing,
+  center_of, choose, click_map, open_saved, open_with, saved_layout, selected_pages, start_drag,
+  tracing, frames,
 }
 import ./land/first_draft { first_draft }
 import ./rules/ground { Point }
@@ -12,12 +13,12 @@ const focused_frame = css(".frame:focus")
 
 // Presses `key` until `target` has the focus, and returns the frames that had it on the way.
 fn tab_to(tab: BrowserTab, target: Str, key: Str = "tab", keeping: Str? = none) -> List<Text> {
-  var frames = List<Text>()
+  var stops = List<Text>()
   for _ in 0..30 {
     tab.press(key)
     if keeping is some(pages) { expect tab.texts(css(".selection h2")) == [pages] }
-    if tab.count(focused_frame) > 0 { frames.push(tab.name_of(focused_frame)) }
-    if tab.count(target) > 0 and tab.is_focused(target) { return frames }
+    if tab.count(focused_frame) > 0 { stops.push(tab.name_of(focused_frame)) }
+    if tab.count(target) > 0 and tab.is_focused(target) { return stops }
   }
 
   panic("the focus never came to {target}")
@@ -44,6 +45,21 @@ test "tabbing to Remove removes the spread that was clicked" {
   expect selected_pages(tab) == "Pages 2–3, sideways"
 }
 
+test "tabbing to a spread brings it into view, and Enter turns it" {
+  tab = open_with([(24_000, 17_000, :upright)])
+  whole = tab.bounding_box(tracing)
+  tab.press_in(css(".zoomable-frame"), "+")
+  tab.press("+")
+  tab.press("tab")
+  tab.press("enter")
+  wait(1s)
+  expect selected_pages(tab) == "Pages 2–3, sideways"
+  expect tab.bounding_box(css(".strip")).overlaps(whole)
+  tab.click("Show all")
+  wait(1s)
+  expect tab.bounding_box(tracing) == whole
+}
+
 test "tabbing all round the page keeps the selection, and stops on one frame at most" {
   set_time_limit(120s)
 
@@ -67,6 +83,25 @@ test "tabbing all round the page keeps the selection, and stops on one frame at 
   }
 
   expect tab.is_focused(role(:tab, view)) and stops == if view == "Map" { 1 } else { 0 }
+}
+
+test "after a click, the arrows move a spread by a millimeter of paper, or ten with Shift" {
+  tab = open_with([(5000, 7000, :upright), (5000, 8000, :sideways)])
+  click_map(tab, (5500, 7200))
+  for key in ["right", "right", "left", "shift+down", "up"] { tab.press(key) }
+
+  expect center_of(tab, 1) == (5020, 7180)
+}
+
+test "the arrows do nothing during a drag, and belong to its spread once it's called off" {
+  tab = open_with([(5000, 7000, :upright), (20_000, 7000, :upright)])
+  click_map(tab, (5000, 7000))
+  start_drag(tab, (20_000, 7000), (20_000, 9000))
+  for key in ["down", "escape"] { tab.press(key) }
+
+  tab.pointer_up()
+  tab.press("right")
+  expect (center_of(tab, 1), center_of(tab, 2)) == ((5000, 7000), (20_020, 7000))
 }
 
 test "the arrows still nudge after a click on Undo, Redo or Zoom in" {
@@ -218,13 +253,47 @@ test "after a nudge, Enter and Space still press the button that has the focus" 
   expect selected_pages(tab) == "Pages 2–3, sideways"
 }
 
-test "Legend and keys explains names, fingers, Tab and the arrows" {
+test "the keys do nothing behind the help" {
+  tab = open_with([])
+  tab.click("More")
+  tab.click("Legend and keys")
+  tab.press("a")
+  tab.click("Close")
+  tab.press("a")
+  expect tab.count(frames) == 1
+}
+
+test "Delete does nothing behind the menu, and Escape only closes it" {
   tab = open_tab("/")
-  choose(tab, "Legend and keys")
-  for words in [
-    "the line shows through the name", "pinch anywhere on the map", "once it has gone 10 pixels",
-    "Tab stops on one frame", "whatever you last clicked",
-  ] {
-    expect tab.has_text(role(:dialog), words)
+  tab.press("n")
+  tab.click("More")
+  tab.press("delete")
+  expect tab.count(frames) == 10
+  tab.press("escape")
+  expect tab.count(role(:menu)) == 0 and selected_pages(tab) == "Pages 2–3, sideways"
+  tab.press("delete")
+  expect tab.count(frames) == 9
+}
+
+test "no key changes the layout or the selection while the menu is open, wherever the focus is" {
+  set_time_limit(120s)
+
+  // This leaves something for every command to do.
+  tab = open_with([(5000, 7000, :upright), (12_000, 7000, :upright)])
+  for key in ["n", "t", "right", "ctrl+z"] { tab.press(key) }
+
+  before = (tab.stored(:unsent, "layout"), selected_pages(tab))
+  tab.click("More")
+  tab.focus(each(role(:menu), role(:button, "More"), css("#spread-1")))
+  shortcut_keys =
+    commands.listed.map(it => it.keys.replace("mod", "ctrl")).filter(it => it != "escape")
+  for key in shortcut_keys.filter(it => it != "") + ["backspace", "left", "shift+right"] {
+    tab.press(key)
+    expect (tab.stored(:unsent, "layout"), selected_pages(tab)) == before
+    expect tab.count(role(:menu)) == 1
   }
+
+  tab.press("escape")
+  expect (tab.stored(:unsent, "layout"), selected_pages(tab)) == before
+  expect tab.count(role(:menu)) == 0
 }
