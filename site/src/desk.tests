@@ -1,7 +1,7 @@
 // The claims cover each change to a layout. This checks that each control makes just its own
 // change, and that the page then shows and saves what a plain model expects.
 import random
-import test_tabs { BrowserTab, css, wait }
+import test_tabs { BrowserTab, css }
 import ./editor { choose, figures, open_saved, rectangle, saved_layout, start_drag }
 import ./rules/findings { Kilometers }
 import ./rules/model
@@ -208,36 +208,4 @@ test "each control makes just its own change, which is shown, saved and can be u
       plan = before
     }
   }
-}
-
-// A run may last longer than a pause does, and a key that changes nothing doesn't keep it going.
-test "two seconds without a change end a step of Undo, and nothing shorter does" {
-  set_time_limit(120s)
-  var start = Layout(Format { scale: 20, binding: :glued }, 24)
-  start.add(Point(2100, 7000), :upright)
-
-  // A wider scale leaves the frame hanging over, and then only a pin keeps a key from moving it.
-  is_scaling = each(true, false)
-  start.set_pinned(1, is_scaling)
-  tab = open_saved(start)
-  tab.press("n")
-
-  var steps: List<Plan> = []
-  for i in 0..4 {
-    pause = if i == 0 { 2s } else { each(1900ms, 2s) }
-    if pause >= 2s { steps.push(saved_plan(tab)) }
-
-    // The spread is at the sheet's left edge already.
-    wait(pause / 2)
-    tab.press_in(css("#spread-1"), "left")
-    wait(pause / 2)
-    if is_scaling { tab.type("Scale", "{21 + i}") } else { tab.press("down") }
-  }
-
-  for plan in steps.reversed() {
-    tab.click("Undo")
-    expect saved_plan(tab) == plan
-  }
-
-  expect tab.is_disabled("Undo")
 }

@@ -1,6 +1,6 @@
 // Fit the book, on the page. rules/fitting.tests has what it chooses.
 import json
-import test_tabs { BrowserTab, css, open_tab, role, wait }
+import test_tabs { BrowserTab, css, open_tab, wait }
 import ./editor {
   center_of, choose, figures, open_afresh, open_saved, saved_layout, select_pages, selected_pages,
   start_drag,

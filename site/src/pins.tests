@@ -2,8 +2,8 @@
 import json
 import test_tabs { BrowserTab, css, open_tab }
 import ./editor {
-  center_of, choose, click_map, figures, open_saved, open_with, saved_layout, selected_pages,
-  start_drag, tracing,
+  center_of, choose, click_map, figures, open_with, saved_layout, selected_pages, start_drag,
+  tracing,
 }
 import ./land/first_draft { first_draft }
 import ./rules/ground { Point }

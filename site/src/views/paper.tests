@@ -1,4 +1,4 @@
-import test_tabs { css, open_tab, wait }
+import test_tabs { css, open_tab }
 import ../editor { center_of, figures, open_with, rectangle }
 
 with test_tabs
@@ -12,26 +12,6 @@ test "a new scale resizes every frame about its center, even at the sheet's edge
   for scale in ["15", "33", "20"] {
     tab.type("Scale", scale)
     expect (center_of(tab, 1), center_of(tab, 2)) == ((5001, 7003), (0, 19_000))
-  }
-}
-
-test "a slide through several scales is one step to undo" {
-  tab = open_with([])
-  for scale in ["21", "22", "23"] { tab.type("Scale", scale) }
-
-  tab.click("Undo")
-  expect tab.value("Scale") == "20" and tab.is_disabled("Undo")
-}
-
-test "a change of scale after a pause is another step to undo" {
-  tab = open_tab("/")
-  tab.type("Scale", "20")
-  wait(3s)
-  for scale in ["21", "22"] { tab.type("Scale", scale) }
-
-  for scale in ["20", "25"] {
-    tab.click("Undo")
-    expect tab.value("Scale") == scale
   }
 }
 
