@@ -1,6 +1,6 @@
-import test_tabs { css, open_tab, role }
+import test_tabs { css, open_tab }
 import ./editor {
-  center_of, frames, is_near, tracing, open_with, rectangle, selected_pages, start_drag,
+  center_of, choose, frames, is_near, open_with, rectangle, selected_pages, start_drag, tracing,
 }
 
 with test_tabs
@@ -83,8 +83,7 @@ test "a spread can be turned or removed in the middle of a drag" {
 test "the map can be cleared, and the first draft brought back" {
   tab = open_tab("/")
   for (item, count) in [("Remove every spread", 0), ("Restore the first draft", 10)] {
-    tab.click("More")
-    tab.click(role(:menuitem, item))
+    choose(tab, item)
     expect tab.count(frames) == count
   }
 }

@@ -1,8 +1,8 @@
 // What the page does at the edge of the sheet.
 import test_tabs { BrowserTab, css, open_tab, role, wait }
 import ./editor {
-  center_of, choose, click_map, figures, open_saved, open_with, saved_layout, select_pages,
-  selected_pages, start_drag, tracing, is_near,
+  center_of, choose, click_map, figures, is_near, open_saved, open_with, saved_layout, select_pages,
+  selected_pages, start_drag, tracing,
 }
 import ./land/first_draft { first_draft }
 import ./rules/old_books { glued_at_34 }

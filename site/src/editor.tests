@@ -4,7 +4,7 @@ import test_tabs { BoundingBox, BrowserTab, css, open_tab, role }
 import ./rules/ground { Area, Point }
 import ./rules/layout { Layout }
 import ./rules/samples { laid }
-import ./rules/spread { Orientation }
+import ./rules/spread { Binding, Orientation, Scale }
 
 // Opens the page with these spreads saved, at 1:20,000. Their ids count from 1.
 pub fn open_with(spreads: [(Int, Int, Orientation)]) -> BrowserTab { open_saved(laid(spreads)) }
@@ -26,10 +26,10 @@ pub fn choose(tab: BrowserTab, item: Str) {
 }
 
 // The first draft, laid out afresh in another format.
-pub fn open_afresh(scale: Int, binding: Str) -> BrowserTab {
+pub fn open_afresh(scale: Scale, binding: Binding) -> BrowserTab {
   tab = open_tab("/")
   tab.type("Scale", "{scale}")
-  tab.type("Binding", binding)
+  tab.type("Binding", "{binding.label}, {2 * binding.lost_mm} mm")
   choose(tab, "Lay out afresh")
   tab
 }
@@ -37,6 +37,11 @@ pub fn open_afresh(scale: Int, binding: Str) -> BrowserTab {
 pub fn select_pages(tab: BrowserTab, pages: Str) {
   tab.focus(css(".frame[aria-label^=\"Pages {pages},\"]"))
 }
+
+// The selector of the proof that has this page, with its caption.
+pub fn figure_of(page: Int) -> Text { "figure:nth-of-type({page / 2})" }
+
+pub fn proof_of(page: Int) -> Text { "{figure_of(page)} .proof" }
 
 // The x, y, width and height of a <rect>.
 pub fn rectangle(tab: BrowserTab, selector: Str) -> List<Int> {

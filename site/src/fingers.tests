@@ -355,7 +355,7 @@ test "on a phone, a finger can pin a spread, read its worth and fit the book" {
   set_time_limit(120s)
   tab = open_tab("/")
   tab.resize(each(320, 360, 430, 560), 800)
-  tab.finger_down(css("#tracing"), 3300.0, 4000.0)
+  tab.finger_down(tracing, 3300.0, 4000.0)
   tab.finger_up()
   expect tab.is_visible("Only here: 3,938 m of trail, Port Ansel")
   tab.tap("Pin")

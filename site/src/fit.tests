@@ -85,7 +85,7 @@ test "the first draft is fitted in one step of Undo, and with 28 pages loses no 
 test "a fresh book is fitted after a slide to another scale" {
   (scale, pages, verdict) =
     each((23, 24, "Not ready to print"), (35, 16, "All there, but 4 pages over"))
-  tab = open_afresh(25, "Glued, 12 mm")
+  tab = open_afresh(25, :glued)
   tab.type("Scale", "{scale}")
   tab.type("Pages allowed", "{pages}")
   expect tab.is_visible(verdict)
@@ -106,8 +106,7 @@ test "when a spare is all that's over, only that goes" {
 
 test "of two spares that put a fresh book over, one goes and the other is still spare" {
   set_time_limit(120s)
-  tab = open_tab("/")
-  choose(tab, "Lay out afresh")
+  tab = open_afresh(25, :glued)
   for _ in 0..2 { tab.click("Add a spread") }
 
   spares = css(".frame[aria-description=Spare]")

@@ -1,6 +1,6 @@
 // What the mouse does on the map. fingers.tests has the touches.
 import test_tabs { css, role, wait }
-import ./editor { center_of, click_map, is_near, tracing, open_with, selected_pages, start_drag }
+import ./editor { center_of, click_map, is_near, open_with, selected_pages, start_drag, tracing }
 
 with test_tabs
 

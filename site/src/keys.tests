@@ -1,8 +1,8 @@
 // Where Tab goes, what the arrow keys do there, and when no key does anything.
 import test_tabs { BrowserTab, becomes_true, css, open_tab, role, wait }
 import ./editor {
-  center_of, choose, click_map, open_saved, open_with, saved_layout, selected_pages, start_drag,
-  tracing, frames,
+  center_of, choose, click_map, frames, open_saved, open_with, saved_layout, selected_pages,
+  start_drag, tracing,
 }
 import ./land/first_draft { first_draft }
 import ./rules/ground { Point }
@@ -255,8 +255,7 @@ test "after a nudge, Enter and Space still press the button that has the focus" 
 
 test "the keys do nothing behind the help" {
   tab = open_with([])
-  tab.click("More")
-  tab.click("Legend and keys")
+  choose(tab, "Legend and keys")
   tab.press("a")
   tab.click("Close")
   tab.press("a")

@@ -2,8 +2,8 @@
 import json
 import test_tabs { BrowserTab, css, open_tab }
 import ./editor {
-  center_of, choose, click_map, figures, open_with, saved_layout, selected_pages, start_drag,
-  tracing,
+  center_of, choose, click_map, figure_of, figures, open_with, saved_layout, selected_pages,
+  start_drag, tracing,
 }
 import ./land/first_draft { first_draft }
 import ./rules/ground { Point }
@@ -121,7 +121,7 @@ test "a pin that another tab has put in unheard is respected" {
 
 test "a pin shows on the map and under Proofs, but not in print" {
   tab = open_with_ninth_pinned()
-  (view, pin) = each(("Map", pins), ("Proofs", css("figure:nth-of-type(9) .pin")))
+  (view, pin) = each(("Map", pins), ("Proofs", css("{figure_of(18)} .pin")))
   tab.click(view)
   expect tab.is_visible(pin) and tab.count(css(".pin")) == 1
   tab.set_printing(true)

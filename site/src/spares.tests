@@ -1,6 +1,8 @@
 // What the page says that a spread is worth.
 import test_tabs { BrowserTab, css, open_tab }
-import ./editor { figures, open_afresh, open_saved, select_pages, selected_pages, start_drag }
+import ./editor {
+  figure_of, figures, open_afresh, open_saved, select_pages, selected_pages, start_drag, tracing,
+}
 import ./rules/ground { Point }
 import ./rules/layout { Layout }
 import ./rules/old_books
@@ -33,7 +35,7 @@ test "removing a spread of the first draft loses what it said" {
 }
 
 test "a spread that's added to a whole book is spare, and its neighbor is worth less" {
-  tab = open_afresh(25, "Glued, 12 mm")
+  tab = open_afresh(25, :glued)
   expect worth_of(tab, "6–7") == "Only here: 6,023 m of trail, Keeper’s Turn, Saltcote"
   expect worth_of(tab, "10–11") == "Only here: 1,857 m of trail"
   tab.click("Add a spread")
@@ -55,7 +57,7 @@ test "the worth and the labels follow a drag" {
   tab = open_twins()
   start_drag(tab, (3300, 5250), (11_000, 10_700))
   expect tab.count(spares) == 0 and tab.has_text(css(".worth"), "m of trail, Ferry Fork")
-  tab.point_at(css("#tracing"), 20_000.0, 2000.0)
+  tab.point_at(tracing, 20_000.0, 2000.0)
   expect tab.count(spares) == 1 and tab.is_visible("Spare: nothing is lost without it")
 }
 
@@ -64,10 +66,8 @@ test "a fresh book's spare is labeled on the map and under Proofs, but not in pr
   expect figures(tab)[5] == "Pages 20 of 22"
   select_pages(tab, "20–21")
   expect tab.attribute(css(".frame.selected"), "aria-description") == "Spare"
-  (view, label) = each(
-    ("Map", css("#tracing .selected .spare")),
-    ("Proofs", css("figure:nth-of-type(10) .spare")),
-  )
+  (view, label) =
+    each(("Map", css("#tracing .selected .spare")), ("Proofs", css("{figure_of(20)} .spare")))
   tab.click(view)
   expect tab.is_visible(label) and tab.texts(css(".spare")) == ["Spare"]
   tab.set_printing(true)

@@ -1,5 +1,5 @@
 import ../land/marram_way { route }
-import ./samples { laid, meters_missing, straight }
+import ./samples { laid, meters_missing, near_trail, straight }
 import ./spread { Orientation }
 
 test "a place in one spread's binding is saved by another spread's page" {
@@ -31,12 +31,7 @@ test "one missing meter still shows" {
   expect in_kilometers(9999, 1) == Totals { covered: 9.99, missing: 0.01, whole: 10.00 }
 }
 
-// Each spread is centered somewhere near the trail.
 test "the Marram Way's gaps agree with a walk along it" (drawn: List<(u8, i8, i8, Orientation)>) {
-  spreads = drawn.map(((along, east, south, orientation)) => {
-    point = route.trail.point_at(route.trail.length * along / 255)
-    (point.x + Int(east) * 10, point.y + Int(south) * 10, orientation)
-  })
-
+  spreads = near_trail(drawn)
   expect trail_coverage(laid(spreads), route.trail).missing == meters_missing(route.trail, spreads)
 }

@@ -6,12 +6,8 @@ import ./ground { Point }
 import ./layout { Allowance }
 import ./model
 import ./old_books
-import ./samples { add_saved, inland, laid }
-import ./spread { Binding, Format, Orientation, Scale }
-
-fn afresh(scale: Scale, binding: Binding) -> Layout {
-  laid_afresh(Layout(Format { scale, binding }, 22), route)
-}
+import ./samples { add_saved, fresh_book, inland, laid, saved, scattered }
+import ./spread { Binding, Format, Orientation }
 
 fn allowing(take layout: Layout, pages: Int) -> Layout {
   layout.set_allowance(Allowance.of(pages) else panic("{pages} pages can't be allowed"))
@@ -23,7 +19,7 @@ fn fitted_book(layout: Layout) -> Layout {
   now
 }
 
-// The ticket's rules for a book that's been fitted, by the plain model where there is one.
+// What has to be true of a fitted book, by the plain model where there is one.
 fn expect_well_fitted(was: Layout, now: Layout) {
   format = was.format
   walked = model.atlas(now.spreads, format)
@@ -72,7 +68,7 @@ test "the first draft fits 22 pages with six of its spreads, and 28 with all ten
 
 test "a fresh book that's slid to another scale keeps at least four spreads" {
   (scale, pages, by_filling) = each((23, 24, 32), (35, 16, 20))
-  var was = allowing(afresh(25, :glued), pages)
+  var was = allowing(fresh_book(first_draft().format), pages)
   was.set_scale(scale)
   expect filled(was, route).page_count() == by_filling
   now = fitted_book(was)
@@ -102,7 +98,7 @@ test "it keeps as many of the first draft's spreads as trying every choice of th
 
 test "of several spares, the highest-numbered unpinned one goes" {
   // Each of the first three spreads gets a twin, so the last to be added is on the lowest pages.
-  var was = afresh(25, :glued)
+  var was = fresh_book(first_draft().format)
   originals = book.bind(was, route.trail)[..3].map(opening => opening.spread)
   twins = originals.reversed().map(spread => was.add(spread.center, spread.orientation))
   was = allowing(was, was.page_count() - 2)
@@ -116,7 +112,7 @@ test "of several spares, the highest-numbered unpinned one goes" {
 test "a fresh book with one spread astray gets that one back, at every scale" {
   set_time_limit(5m)
   scale = each(15..=40)
-  var was = afresh(scale, Binding.all[scale % 3])
+  var was = fresh_book(Format { scale, binding: Binding.all[scale % 3] })
   was = allowing(was, was.page_count())
   was.move(3, Point(27_000, 0))
   now = fitted_book(was)
@@ -147,7 +143,7 @@ test "an empty book fits whenever a fresh one would, and keeps nothing" {
 }
 
 test "pins that take more pages than can be allowed are still counted" {
-  var layout = afresh(25, :glued)
+  var layout = fresh_book(first_draft().format)
   for _ in 0..15 {
     layout.set_pinned(add_saved(edit layout, Point(27_000, 0), :upright), true)
   }
@@ -157,8 +153,8 @@ test "pins that take more pages than can be allowed are still counted" {
 
 test "a layout with the largest id can be fitted" {
   var was = first_draft()
-  saved = json.encode(was).replace(`"id":10`, `"id":9223372036854775807`)
-  was = json.try_decode<Layout>(saved) else panic("it's a good save")
+  text = json.encode(was).replace(`"id":10`, `"id":9223372036854775807`)
+  was = json.try_decode<Layout>(text) else panic("it's a good save")
   expect_well_fitted(was, fitted_book(was))
 }
 
@@ -168,7 +164,7 @@ test "the rules hold for a fresh book that's been rescaled, jostled, doubled and
 ) {
   set_time_limit(5m)
   var chance = random.new(seed)
-  var layout = afresh(format.scale, format.binding)
+  var layout = fresh_book(format)
   for spread in copy layout.spreads {
     match chance.below(8) {
       0 => layout.move(
@@ -194,11 +190,7 @@ test "the rules hold for spreads that are scattered anywhere" (
   pinned: [u8; 3],
 ) {
   set_time_limit(5m)
-  var layout = Layout(format, pages)
-  for (x, y, orientation) in drawn {
-    add_saved(edit layout, Point(Int(x) * 101, Int(y) * 71), orientation)
-  }
-
+  var layout = saved(format, pages, scattered(drawn))
   for id in pinned { layout.set_pinned(id % 48, true) }
 
   expect_rules_kept(layout)

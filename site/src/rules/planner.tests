@@ -1,6 +1,6 @@
 import ../land/marram_way { route }
 import ./model
-import ./samples { add_saved, inland, laid }
+import ./samples { fresh_book, inland, laid, saved, scattered }
 import ./spread { Binding, closest_scale, widest_scale }
 
 fn loses_nothing(layout: Layout) -> Bool {
@@ -14,9 +14,8 @@ fn are_on_sheet(spreads: [Spread], format: Format) -> Bool {
 
 test "a fresh layout is on the sheet and loses nothing, at every scale and in every binding" {
   set_time_limit(120s)
-  var layout =
-    Layout(Format { scale: each(closest_scale..=widest_scale), binding: each(Binding.all) }, 24)
-  fill_gaps(edit layout, route)
+  layout =
+    fresh_book(Format { scale: each(closest_scale..=widest_scale), binding: each(Binding.all) })
   expect loses_nothing(layout) and are_on_sheet(layout.spreads, layout.format)
   expect model.keeps_margins([], layout.spreads, layout.format)
 }
@@ -26,11 +25,7 @@ test "any layout can be finished, and then needs no more" (
   spreads: [(u8, u8, Orientation); 12],
 ) {
   set_time_limit(120s)
-  var layout = Layout(format, 24)
-  for (x, y, orientation) in spreads {
-    add_saved(edit layout, Point(Int(x) * 101, Int(y) * 71), orientation)
-  }
-
+  var layout = saved(format, 24, scattered(spreads))
   _ = add_one(edit layout, route)
   fill_gaps(edit layout, route)
   expect loses_nothing(layout) and are_on_sheet(layout.spreads[12..], format)

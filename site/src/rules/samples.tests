@@ -1,7 +1,9 @@
-// Trails and layouts that are simple enough to work out by hand.
+// Trails and layouts that the tests share.
 import json { Json }
+import ../land/marram_way { route }
 import ./ground { Point, sheet }
 import ./layout { Allowance, Layout }
+import ./planner
 import ./spread { Format, Orientation, Spread }
 import ./trail { Trail }
 
@@ -36,6 +38,26 @@ pub fn saved(format: Format, allowance: Allowance, spreads: [(Int, Int, Orientat
 // Each page runs from 120 m to 2,100 m from its fold, and 1,480 m each way along it.
 pub fn laid(spreads: [(Int, Int, Orientation)]) -> Layout {
   saved(Format { scale: 20, binding: :glued }, 24, spreads)
+}
+
+// What Lay out afresh makes in this format.
+pub fn fresh_book(format: Format) -> Layout {
+  var layout = Layout(format, 22)
+  planner.fill_gaps(edit layout, route)
+  layout
+}
+
+// Turns generated numbers into spreads that are anywhere on the sheet.
+pub fn scattered(drawn: [(u8, u8, Orientation)]) -> List<(Int, Int, Orientation)> {
+  drawn.map(((x, y, orientation)) => (Int(x) * 101, Int(y) * 71, orientation))
+}
+
+// Turns generated numbers into spreads that are centered somewhere near the Marram Way.
+pub fn near_trail(drawn: [(u8, i8, i8, Orientation)]) -> List<(Int, Int, Orientation)> {
+  drawn.map(((along, east, south, orientation)) => {
+    point = route.trail.point_at(route.trail.length * along / 255)
+    (point.x + Int(east) * 10, point.y + Int(south) * 10, orientation)
+  })
 }
 
 // Walks the trail a meter at a time in floats, and shares no geometry with the rules.

@@ -1,6 +1,6 @@
 import ../land/marram_way { route }
 import ./model
-import ./samples { add_saved, laid, straight }
+import ./samples { laid, near_trail, saved, straight }
 import ./spread { Format, Orientation }
 
 fn words_for(spreads: [(Int, Int, Orientation)], place: Point) -> List<Text> {
@@ -22,18 +22,12 @@ test "a spread with only a place isn't spare, and one with neither trail nor pla
 
 test "an empty book has no worths" { expect words_for([], Point(0, 0)) == [] }
 
-// Each spread is centered somewhere near the trail.
 test "each spread's worth agrees with a walk along the Marram Way" (
   format: Format,
   drawn: [(u8, i8, i8, Orientation); 8],
 ) {
   set_time_limit(120s)
-  var layout = Layout(format, 24)
-  for (along, east, south, orientation) in drawn {
-    point = route.trail.point_at(route.trail.length * along / 255)
-    add_saved(edit layout, point.shifted(Int(east) * 10, Int(south) * 10), orientation)
-  }
-
+  layout = saved(format, 24, near_trail(drawn))
   expect of_each(layout, route).map(it => (it.meters, it.places.map(place => place.name)))
     == model.only_here(layout.spreads, format)
 }

@@ -1,7 +1,7 @@
 // Where the continuation arrows are drawn on the proofs.
 import random
 import test_tabs { BoundingBox, BrowserTab, css, open_tab }
-import ../editor { on_ground, open_saved, open_with }
+import ../editor { on_ground, open_afresh, open_saved, proof_of }
 import ../land/marram_way { route }
 import ../rules/arrows { Medium }
 import ../rules/book
@@ -9,24 +9,10 @@ import ../rules/continuations { Border, Edge }
 import ../rules/ground { Area }
 import ../rules/layout { Layout }
 import ../rules/old_books
-import ../rules/planner
-import ../rules/samples { add_saved, laid }
+import ../rules/samples { add_saved, fresh_book, laid }
 import ../rules/spread { Binding, Format, Orientation, Scale, Side, closest_scale, widest_scale }
 
 with test_tabs
-
-// Lays the book out afresh, as its editor would, and opens its proofs.
-fn fresh_proofs(scale: Scale, binding: Binding) -> BrowserTab {
-  tab = open_with([])
-  tab.type("Scale", "{scale}")
-  tab.type("Binding", "{binding.label}, {2 * binding.lost_mm} mm")
-  for control in ["More", "Lay out afresh", "Proofs"] { tab.click(control) }
-
-  tab
-}
-
-// The selector of the proof that has this page.
-fn proof_of(page: Int) -> Text { "figure:nth-of-type({page / 2}) .proof" }
 
 // The selector of the arrows that point out through an edge.
 table pointing(edge: Edge) -> Str {
@@ -49,7 +35,8 @@ test "crossings that are far apart on one edge each get an arrow, on the map too
   set_time_limit(120s)
 
   // They're 27 and then 46 mm apart.
-  tab = fresh_proofs(20, :sewn)
+  tab = open_afresh(20, :sewn)
+  tab.click("Proofs")
   expect arrows_on(tab, 24, :east) == ["27", "27", "27", "26"]
   expect arrows_at_strip(tab, 24) == ["26"]
 
@@ -67,14 +54,17 @@ test "crossings that are far apart on one edge each get an arrow, on the map too
 
 test "crossings within 20 mm share an arrow, whether the trail is coming or going" {
   set_time_limit(120s)
-  tab = fresh_proofs(24, :wire)
+  tab = open_afresh(24, :wire)
+  tab.click("Proofs")
   expect arrows(tab, 10) == ["9", "12", "13", "14"]
   expect arrows_at_strip(tab, 10) + arrows_at_strip(tab, 11) == ["13", "14"]
 }
 
 test "an arrow whose crossing is in the binding is printed on that crossing's page" {
   set_time_limit(120s)
-  (tab, is_printing) = (fresh_proofs(25, :wire), each(false, true))
+  is_printing = each(false, true)
+  tab = open_afresh(25, :wire)
+  tab.click("Proofs")
   tab.set_printing(is_printing)
 
   // The trail crosses 3 mm left of the fold. Its arrow clears the strip by under a millimeter, and
@@ -83,7 +73,7 @@ test "an arrow whose crossing is in the binding is printed on that crossing's pa
   five = tab.bounding_box(css("{proof_of(6)} {pointing(:north)}"))
   wire = tab.bounding_box(css("{proof_of(6)} .swallowed"))
   if is_printing {
-    layout = fresh(Format { scale: 25, binding: :wire })
+    layout = fresh_book(Format { scale: 25, binding: :wire })
     frame = book.bind(layout, route.trail)[2].spread.frame(layout.format)
     under = on_ground(five, tab.bounding_box(css(proof_of(6))), frame)
     expect five.x + five.width < wire.x and not covers_trail(under, 25)
@@ -121,7 +111,8 @@ fn arrows_at_strip(tab: BrowserTab, page: Int) -> List<Text> {
 
 test "where the trail sinks into the binding, each page has an arrow, but not on the map" {
   set_time_limit(120s)
-  tab = fresh_proofs(25, :glued)
+  tab = open_afresh(25, :glued)
+  tab.click("Proofs")
   tab.set_printing(each(false, true))
   expect [2, 3].map(page => arrows_at_strip(tab, page)) == [["4"], ["4"]]
   expect arrows(tab, 2) == ["5", "4", "4"] and arrows_on(tab, 2, :south) == ["5", "4"]
@@ -139,7 +130,8 @@ test "crossings into the binding share an arrow only within 20 mm" {
   set_time_limit(120s)
 
   // They're 4 mm apart on page 16, and 42 mm apart on page 17.
-  tab = fresh_proofs(21, :glued)
+  tab = open_afresh(21, :glued)
+  tab.click("Proofs")
   tab.set_printing(each(false, true))
   expect [16, 17].map(page => arrows_at_strip(tab, page)) == [["14"], ["14", "14"]]
 }
@@ -169,7 +161,8 @@ fn has_clash(tab: BrowserTab, page: Int, part: Str) -> Bool {
 
 test "an arrow at the top right corner is clear of the page number" {
   set_time_limit(120s)
-  tab = fresh_proofs(20, :glued)
+  tab = open_afresh(20, :glued)
+  tab.click("Proofs")
   tab.set_printing(each(false, true))
   expect arrows(tab, 20) == ["18", "19", "19", "23"]
   expect not has_clash(tab, 20, ".folio")
@@ -177,7 +170,8 @@ test "an arrow at the top right corner is clear of the page number" {
 
 test "an arrow at a sideways spread's bottom left corner is clear of the page number" {
   set_time_limit(120s)
-  tab = fresh_proofs(21, :glued)
+  tab = open_afresh(21, :glued)
+  tab.click("Proofs")
   (width, is_printing) = each((320, false), (1280, false), (1280, true))
   tab.resize(width, 800)
   tab.set_printing(is_printing)
@@ -189,7 +183,8 @@ test "of four crossings along one edge, two get arrows, and no arrows touch" {
   set_time_limit(120s)
 
   // The later three are 11, 16 and 26 mm from the first.
-  tab = fresh_proofs(22, :glued)
+  tab = open_afresh(22, :glued)
+  tab.click("Proofs")
   tab.set_printing(each(false, true))
   expect arrows(tab, 6) == ["5", "8", "8", "9", "8", "8"]
   expect arrows_at_strip(tab, 6) + arrows_at_strip(tab, 7) == ["8", "8"]
@@ -202,7 +197,7 @@ test "an arrow is clear of a place's mark" {
   // These are beside Ferry Fork and Marram.
   (layout, page, edge, named) = each(
     (old_books.wire_at_29(), 8, Edge.east, "5"),
-    (fresh(Format { scale: 20, binding: :sewn }), 24, Edge.west, "23"),
+    (fresh_book(Format { scale: 20, binding: :sewn }), 24, Edge.west, "23"),
   )
 
   tab = open_saved(layout)
@@ -221,12 +216,6 @@ fn ground_under(boxes: [BoundingBox], paper: BoundingBox, frame: Area) -> List<A
   boxes.filter(box => box.overlaps(paper)).map(box => on_ground(box, paper, frame))
 }
 
-fn fresh(format: Format) -> Layout {
-  var layout = Layout(format, 24)
-  planner.fill_gaps(edit layout, route)
-  layout
-}
-
 // In print the trail's line is 1.35 mm wide, with its white bed or where it's red. An arrow's box
 // leaves out 0.15 mm of its outline, and is rounded to a meter.
 fn covers_trail(arrow: Area, scale: Scale) -> Bool {
@@ -240,10 +229,11 @@ test "a printed arrow doesn't hide the trail" {
   (scale, binding, page, named) =
     each((20, Binding.wire, 21, "19"), (23, Binding.glued, 8, "5"), (23, Binding.glued, 9, "7"))
 
-  tab = fresh_proofs(scale, binding)
+  tab = open_afresh(scale, binding)
+  tab.click("Proofs")
   tab.set_printing(true)
   format = Format { scale, binding }
-  spread = book.bind(fresh(format), route.trail)[page / 2 - 1].spread
+  spread = book.bind(fresh_book(format), route.trail)[page / 2 - 1].spread
   drawn = ground_under(
     tab.bounding_boxes(css("{proof_of(page)} .continuation", text: named)),
     tab.bounding_box(css(proof_of(page))),
@@ -365,7 +355,7 @@ test "an arrow is clear of the ring around a lost place" {
 test "every arrow can be read, in every fresh book" {
   set_time_limit(10m)
   format = Format { scale: each(closest_scale..=widest_scale), binding: each(Binding.all) }
-  expect_well_placed(fresh(format), is_fresh: true)
+  expect_well_placed(fresh_book(format), is_fresh: true)
 }
 
 fn strewn(seed: u64, spreads: Int) -> Layout {

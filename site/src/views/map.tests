@@ -1,5 +1,5 @@
 import test_tabs { css, wait }
-import ../editor { open_with, rectangle }
+import ../editor { open_with, rectangle, tracing }
 
 with test_tabs
 
@@ -39,10 +39,10 @@ test "a continuation is red if trail is missing before its page" {
 
 test "going to a spread pans the map only if it's zoomed in" {
   tab = open_with([(3000, 3000, :upright)])
-  whole = tab.bounding_box(css("#tracing"))
+  whole = tab.bounding_box(tracing)
   tab.press("n")
   wait(1s)
-  expect tab.bounding_box(css("#tracing")) == whole
+  expect tab.bounding_box(tracing) == whole
 
   tab.click("Zoom in")
   wait(1s)
@@ -63,7 +63,7 @@ test "the handle on the selected frame turns it, and two quick clicks don't zoom
   }
 
   wait(1s)
-  expect tab.bounding_box(css("#tracing")).width < tab.bounding_box(css(".map")).width
+  expect tab.bounding_box(tracing).width < tab.bounding_box(css(".map")).width
 }
 
 test "each red line starts where the trail leaves a page" {

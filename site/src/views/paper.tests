@@ -1,5 +1,5 @@
 import test_tabs { css, open_tab }
-import ../editor { center_of, figures, open_with, rectangle }
+import ../editor { center_of, choose, figures, frames, open_with, rectangle }
 
 with test_tabs
 
@@ -34,9 +34,8 @@ test "the cost that's quoted is what a fresh layout takes" {
   tab.type("Scale", scale)
   tab.type("Binding", binding)
   quoted = tab.texts(css(".cost strong"))
-  tab.click("More")
-  tab.click("Lay out afresh")
-  expect quoted == ["{2 * tab.count(css("#tracing .frame"))} pages"]
+  choose(tab, "Lay out afresh")
+  expect quoted == ["{2 * tab.count(frames)} pages"]
   expect quoted == [tab.name_of(css(".bar.current"))]
   expect figures(tab)[1] == "Missing 0.00 km"
 }

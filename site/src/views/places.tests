@@ -1,13 +1,12 @@
 // Whether the places that count as covered can be read on the proofs.
 import test_tabs { BrowserTab, css, open_tab }
-import ../editor { on_ground, open_afresh, open_saved, open_with, saved_layout }
+import ../editor { on_ground, open_afresh, open_saved, open_with, proof_of, saved_layout }
 import ../rules/arrows { Medium }
 import ../rules/book
 import ../rules/ground { Point }
 import ../rules/layout { Layout }
 import ../rules/lettering { under_name }
-import ../rules/planner
-import ../rules/samples { add_saved }
+import ../rules/samples { add_saved, fresh_book }
 import ../rules/spread { Binding, Format, Orientation, Side }
 
 with test_tabs
@@ -52,7 +51,7 @@ test "on a proof, a name may have one side on the screen and another in print" {
     (12, "Ebbing Bridge", "north", "north"),
   )
 
-  proof = "figure:nth-of-type({page / 2}) .proof"
+  proof = proof_of(page)
   expect side_of_name(tab, proof, name) == on_screen
   tab.set_printing(true)
   expect side_of_name(tab, proof, name) == in_print
@@ -60,16 +59,14 @@ test "on a proof, a name may have one side on the screen and another in print" {
 
 test "in a book that's ready for the printer, a junction's name isn't in the binding" {
   set_time_limit(120s)
-  var layout = Layout(Format { scale: 40, binding: :wire }, 24)
-  planner.fill_gaps(edit layout, route)
-  tab = open_saved(layout)
+  tab = open_saved(fresh_book(Format { scale: 40, binding: :wire }))
   tab.click("Proofs")
   expect tab.is_visible("Ready for the printer")
   tab.set_printing(each(true, false))
 
   // Only pages 10–11 have it.
   name = tab.bounding_box(css("figure .place text", text: "Three Stiles"))
-  expect not name.overlaps(tab.bounding_box(css("figure:nth-of-type(5) .swallowed")))
+  expect not name.overlaps(tab.bounding_box(css("{proof_of(10)} .swallowed")))
 }
 
 // Spreads that have one place after another beside the strip, along the edges, in the corners and
@@ -169,12 +166,12 @@ test "a printed name keeps off the trail that leaves its village" {
   (scale, binding, name, page) =
     each((29, Binding.sewn, "Saltcote", 7), (37, Binding.glued, "Withy Haven", 6))
 
-  tab = open_afresh(scale, binding.name)
+  tab = open_afresh(scale, binding)
   tab.click("Proofs")
   tab.set_printing(true)
   layout = saved_layout(tab)
   spread = book.bind(layout, route.trail)[page / 2 - 1].spread
-  proof = "figure:nth-of-type({page / 2}) .proof"
+  proof = proof_of(page)
   printed = on_ground(
     tab.bounding_box(css("{proof} .place text", text: name)),
     tab.bounding_box(css(proof)),

@@ -1,5 +1,5 @@
 import test_tabs { BrowserTab, css, open_tab }
-import ../editor { open_with, rectangle, selected_pages }
+import ../editor { open_with, proof_of, rectangle, selected_pages }
 import ../land/first_draft { first_draft }
 import ../rules/ground { Area }
 import ../rules/model
@@ -64,7 +64,7 @@ test "each proof, large or small, has its places and arrows, and is red where th
   for index, spread in walked.spreads {
     tab.press("n")
     (frame, outer) = (spread.frame(format), walked.notes[index])
-    large = "figure:nth-of-type({index + 1}) .proof"
+    large = proof_of(2 * index + 2)
     expect_proof(tab, large, walked, frame, outer + walked.strip_notes[index])
     expect_proof(tab, ".selection .proof", walked, frame, outer)
   }

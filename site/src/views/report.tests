@@ -1,5 +1,5 @@
 import test_tabs { BrowserTab, css, open_tab, role, wait }
-import ../editor { figures, open_with }
+import ../editor { choose, figures, open_with }
 import ../land/first_draft { first_draft }
 import ../rules/model
 import ../rules/samples { meters_missing }
@@ -84,8 +84,7 @@ test "the book is ready only when nothing is lost and it fits its pages" {
   verdict = css(".verdict")
   expect tab.texts(verdict) == ["Not ready to print"]
   expect tab.texts(css(".bad dt")) == ["Missing", "Places"]
-  tab.click("More")
-  tab.click("Lay out afresh")
+  choose(tab, "Lay out afresh")
   tab.click("Add a spread")
   expect figures(tab) == [
     "Covered 54.55 km",

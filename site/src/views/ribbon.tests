@@ -1,9 +1,7 @@
 import test_tabs { BrowserTab, css }
 import ../editor { open_saved, open_with, selected_pages }
-import ../rules/layout { Layout }
 import ../rules/model
-import ../rules/planner
-import ../rules/samples { laid, meters_missing }
+import ../rules/samples { fresh_book, laid, meters_missing }
 import ../rules/spread { Format, Orientation }
 
 with test_tabs
@@ -50,9 +48,7 @@ test "a page lies over the places that it has, and a click selects its spread" {
 }
 
 test "page 3's piece of the estuary isn't hidden under page 8's" {
-  var layout = Layout(Format { scale: 40, binding: :glued }, 24)
-  planner.fill_gaps(edit layout, route)
-  tab = open_saved(layout)
+  tab = open_saved(fresh_book(Format { scale: 40, binding: :glued }))
   threes = tab.bounding_boxes(css(`.run[data-tip="Page 3"]`))
   eights = tab.bounding_boxes(css(`.run[data-tip="Page 8"]`))
   expect not threes.any(three => eights.any(eight => eight.overlaps(three)))
