@@ -6,25 +6,24 @@ import { openPage } from "./support/chromium.mjs";
 
 // This runs in the page. It gives the usual color of each part of the map, in a picture of it.
 async function colorsIn(png) {
-  const bytes = Uint8Array.from(atob(png), (letter) => letter.charCodeAt(0));
-  const picture = await createImageBitmap(new Blob([bytes]));
-  const canvas = new OffscreenCanvas(picture.width, picture.height).getContext("2d");
-  canvas.drawImage(picture, 0, 0);
+  const picture = await readPicture(png);
 
   // A box's pixels, from the darkest to the lightest.
   function pixels({ x, y, width, height }) {
-    const { data } = canvas.getImageData(...[x, y, width, height].map((n) => n * devicePixelRatio));
+    const box = [x, y, width, height].map((n) => n * devicePixelRatio);
+    const { data } = picture.getImageData(...box);
     return Array.from({ length: data.length / 4 }, (_, i) => [...data.slice(4 * i, 4 * i + 3)])
       .sort((a, b) => a[0] + a[1] + a[2] - b[0] - b[1] - b[2]);
   }
 
   const ink = (box) => pixels(box).at(0);
   const ground = (box) => pixels(box).find((_, i, all) => 2 * i >= all.length);
-  const all = (selector) => [...document.querySelectorAll(`#tracing ${selector}`)];
+  const onMap = (selector) => all(`#tracing ${selector}`);
   const boxOf = (selector, text, part) =>
-    all(selector).find((it) => it.textContent === text).querySelector(part).getBoundingClientRect();
+    onMap(selector).find((it) => it.textContent === text)
+      .querySelector(part).getBoundingClientRect();
 
-  const gap = all(".gap").at(-1);
+  const gap = onMap(".gap").at(-1);
   const onGap = gap.getPointAtLength(gap.getTotalLength() / 2);
   const { x, y } = new DOMPoint(onGap.x, onGap.y).matrixTransform(gap.getScreenCTM());
   return {
@@ -33,7 +32,7 @@ async function colorsIn(png) {
     gap: ground({ x: x - 1, y: y - 1, width: 2, height: 2 }),
     arrow21: ink(boxOf(".continuation", "21", "text")),
     arrow5: ink(boxOf(".continuation", "5", "text")),
-    frames: all(".strip").map((strip) => {
+    frames: onMap(".strip").map((strip) => {
       const { x, y, width, height } = strip.getBoundingClientRect();
       const [east, south] = width < height ? [width, 0] : [0, height];
       return [-1, 0, 1].map((n) => ground({ x: x + n * east, y: y + n * south, width, height }));
@@ -45,9 +44,9 @@ const isRed = ([red, green, blue]) => red > 150 && green < 80 && blue < 80;
 const lightness = ([red, green, blue]) => (red + green + blue) / 3;
 
 test("the first draft's map", { timeout: 60_000 }, async (t) => {
-  const { send, evaluate } = await openPage(t);
+  const { send, run } = await openPage(t);
   const { data } = await send("Page.captureScreenshot");
-  const seen = await evaluate(`(${colorsIn})("${data}")`);
+  const seen = await run(colorsIn, data);
 
   await t.test("a lost village is red, and a covered one isn't", () => {
     assert(isRed(seen.saltcote), `Saltcote is ${seen.saltcote}`);
@@ -77,16 +76,14 @@ async function warningColors() {
     getComputedStyle(document.querySelector(selector)).color.match(/\d+/g).map(Number);
 
   const lost = colorOf(".faults strong");
-  const slider = document.querySelector("input[type=range]");
-  slider.value = 40;
-  slider.dispatchEvent(new Event("input", { bubbles: true }));
+  await setField("Scale", 40);
   while (!document.querySelector(".overhang")) await new Promise(requestAnimationFrame);
   return [lost, colorOf(".overhang")];
 }
 
 test("in To mend, a loss is red and a warning isn't", { timeout: 60_000 }, async (t) => {
-  const { evaluate } = await openPage(t);
-  const [lost, warning] = await evaluate(`(${warningColors})()`);
+  const { run } = await openPage(t);
+  const [lost, warning] = await run(warningColors);
   assert(isRed(lost), `what's lost is ${lost}`);
   assert(!isRed(warning), `the warning is ${warning}`);
 });

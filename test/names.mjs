@@ -8,19 +8,9 @@ const scales = Array.from({ length: 26 }, (_, i) => 15 + i);
 
 // This runs in the page. It sets the format, and then presses some buttons.
 async function makeBook(scale, binding, buttons) {
-  const pause = () => new Promise((resolve) => setTimeout(resolve));
-  for (const [selector, value] of [["input[type=range]", scale], ["select", binding]]) {
-    const field = document.querySelector(selector);
-    field.value = value;
-    for (const name of ["input", "change"]) field.dispatchEvent(new Event(name, { bubbles: true }));
-    await pause();
-  }
-
-  for (const label of buttons) {
-    const all = [...document.querySelectorAll("button")];
-    all.find((it) => (it.ariaLabel ?? it.textContent.trim()) === label).click();
-    await pause();
-  }
+  await setField("Scale", scale);
+  await setField("Binding", binding);
+  for (const label of buttons) await click(label);
 }
 
 // This runs in the page. It measures each name on each proof.
@@ -35,11 +25,10 @@ function measureNames() {
     Math.max(0, Math.min(a.right, b.right) - Math.max(a.left, b.left)) *
     Math.max(0, Math.min(a.bottom, b.bottom) - Math.max(a.top, b.top));
 
-  return [...document.querySelectorAll("figure")].flatMap((figure) => {
-    const all = (selector) => [...figure.querySelectorAll(selector)];
+  return all("figure").flatMap((figure) => {
     const { a: zoom, e: left, f: top } = figure.querySelector(".proof > svg").getScreenCTM();
-    const arrows = all(".continuation path").map((arrow) => arrow.getBoundingClientRect());
-    return all(".place text").map((text) => {
+    const arrows = all(".continuation path", figure).map((it) => it.getBoundingClientRect());
+    return all(".place text", figure).map((text) => {
       const box = text.getBoundingClientRect();
       const [x, y] = [box.x - reach, box.y - reach];
       const [width, height] = [box.width + 2 * reach, box.height + 2 * reach];
@@ -71,19 +60,15 @@ function dyeLine(showsNames) {
 
 // This runs in the page.
 async function countDyed(png) {
-  const bytes = Uint8Array.from(atob(png), (letter) => letter.charCodeAt(0));
-  const picture = await createImageBitmap(new Blob([bytes]));
-  const canvas = new OffscreenCanvas(picture.width, picture.height).getContext("2d");
-  canvas.drawImage(picture, 0, 0);
-  const { data } = canvas.getImageData(0, 0, picture.width, picture.height);
+  const picture = await readPicture(png);
+  const { data } = picture.getImageData(0, 0, picture.canvas.width, picture.canvas.height);
   return new Uint32Array(data.buffer).filter((pixel) => pixel === 0xffff00ff).length;
 }
 
 // Returns a function that prints a book, checks that no name hides any of the line, and returns
 // the names.
 async function openPrinter(t) {
-  const { send, evaluate } = await openPage(t);
-  const call = (f, ...values) => evaluate(`(${f})(...${JSON.stringify(values)})`);
+  const { send, run } = await openPage(t);
   await send("Emulation.setEmulatedMedia", { media: "print" });
 
   // A small window is quicker to paint.
@@ -91,17 +76,17 @@ async function openPrinter(t) {
   await send("Emulation.setDeviceMetricsOverride", screen);
 
   async function linePixels({ around }, showsNames) {
-    await call(dyeLine, showsNames);
-    await call((y) => scrollTo(0, y - 100), around.y);
+    await run(dyeLine, showsNames);
+    await run((y) => scrollTo(0, y - 100), around.y);
     const { data } = await send("Page.captureScreenshot", { clip: { ...around, scale: 1 } });
-    return call(countDyed, data);
+    return run(countDyed, data);
   }
 
   let pixelsSeen = 0;
   t.after(() => assert(pixelsSeen > 0, "the line was never seen beside a name"));
   return async (scale, binding, buttons) => {
-    await call(makeBook, scale, binding, buttons);
-    const names = await call(measureNames);
+    await run(makeBook, scale, binding, buttons);
+    const names = await run(measureNames);
     for (const name of names.filter((it) => it.touchesLine)) {
       const whole = await linePixels(name, false);
       const hidden = whole - (await linePixels(name, true));
@@ -115,7 +100,7 @@ async function openPrinter(t) {
 
 test("the names in the 78 fresh books", { timeout: 300_000 }, async (t) => {
   const print = await openPrinter(t);
-  const all = [];
+  const seen = [];
   for (const scale of scales) {
     for (const binding of ["sewn", "glued", "wire"]) {
       const names = await print(scale, binding, ["More", "Lay out afresh", "Proofs"]);
@@ -123,13 +108,13 @@ test("the names in the 78 fresh books", { timeout: 300_000 }, async (t) => {
       const unclear = names.filter((name) => !clear.some((it) => it.place === name.place));
       assert.equal(new Set(names.map((it) => it.place)).size, 16);
       assert.deepEqual(unclear, [], `arrows cover every copy of a name, ${binding}`);
-      all.push(...names);
+      seen.push(...names);
     }
   }
 
-  const touching = all.filter((it) => it.touchesLine).length;
-  t.diagnostic(`${touching} of ${all.length} names touch the line`);
-  assert(20 * touching <= all.length, "over one name in twenty touches the line");
+  const touching = seen.filter((it) => it.touchesLine).length;
+  t.diagnostic(`${touching} of ${seen.length} names touch the line`);
+  assert(20 * touching <= seen.length, "over one name in twenty touches the line");
 });
 
 test("the names in a book that has red names and red trail", { timeout: 180_000 }, async (t) => {

@@ -9,7 +9,7 @@ async function arrowsDrawn() {
   for (let frame = 0; frame < 3; frame++) await new Promise(requestAnimationFrame);
   await Promise.allSettled(document.getAnimations().map((it) => it.finished));
   const map = document.querySelector("#map").getBoundingClientRect();
-  return [...document.querySelectorAll("#tracing .continuation")]
+  return all("#tracing .continuation")
     .map((arrow) => [arrow.textContent, arrow.getBoundingClientRect()])
     .filter(([, box]) => box.width > 0)
     .map(([page, { left, right, top, bottom }]) => ({
@@ -26,19 +26,19 @@ function pixelOf(east, south) {
 }
 
 test("a phone's map has few arrows until it's zoomed in", { timeout: 60_000 }, async (t) => {
-  const { send, evaluate } = await openPage(t);
+  const { send, run } = await openPage(t);
   const screen = { width: 390, height: 800, deviceScaleFactor: 2, mobile: true };
   await send("Emulation.setDeviceMetricsOverride", screen);
   await send("Emulation.setTouchEmulationEnabled", { enabled: true });
-  assert.deepEqual(await evaluate(`(${arrowsDrawn})()`), []);
+  assert.deepEqual(await run(arrowsDrawn), []);
 
-  const touchPoints = [await evaluate(`(${pixelOf})(3300, 4000)`)];
+  const touchPoints = [await run(pixelOf, 3300, 4000)];
   await send("Input.dispatchTouchEvent", { type: "touchStart", touchPoints });
   await send("Input.dispatchTouchEvent", { type: "touchEnd", touchPoints: [] });
-  assert.deepEqual(await evaluate(`(${arrowsDrawn})()`), [{ page: "4", isInView: true }]);
+  assert.deepEqual(await run(arrowsDrawn), [{ page: "4", isInView: true }]);
 
-  await evaluate(`document.querySelector("[aria-label='Zoom in']").click()`);
-  const zoomedIn = await evaluate(`(${arrowsDrawn})()`);
+  await run(() => click("Zoom in"));
+  const zoomedIn = await run(arrowsDrawn);
   assert.equal(zoomedIn.length, 20);
   assert(zoomedIn.some((it) => it.isInView) && zoomedIn.some((it) => !it.isInView));
 });

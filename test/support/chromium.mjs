@@ -6,6 +6,7 @@ import { mkdtemp, readFile, rm } from "node:fs/promises";
 import { createServer } from "node:http";
 import { tmpdir } from "node:os";
 import { extname, join } from "node:path";
+import * as inPage from "./in_page.mjs";
 
 const types = { ".html": "text/html", ".css": "text/css", ".js": "text/javascript" };
 
@@ -36,7 +37,8 @@ function connect(chromium) {
   };
 }
 
-// Waits until the first draft is drawn. Chromium is closed when the test `t` ends.
+// Waits until the first draft is drawn. Chromium is closed when the test `t` ends. `send` makes a
+// call of the DevTools protocol, and `run` calls a function in the page.
 export async function openPage(t) {
   const profile = await mkdtemp(join(tmpdir(), "atlas-"));
   const server = createServer(serve).listen(0, "127.0.0.1");
@@ -67,5 +69,6 @@ export async function openPage(t) {
   const isDrawn = `document.readyState === "complete" && !!document.querySelector("#tracing .gap")`;
   while (!(await evaluate(isDrawn))) await new Promise((resolve) => setTimeout(resolve, 100));
 
-  return { send, evaluate };
+  await evaluate(Object.values(inPage).join("\n"));
+  return { send, run: (f, ...values) => evaluate(`(${f})(...${JSON.stringify(values)})`) };
 }
