@@ -5,7 +5,7 @@ import ./editor {
   selected_pages, start_drag, tracing,
 }
 import ./land/first_draft { first_draft }
-import ./rules/old_books { glued_at_34 }
+import ./rules/overhanging { glued_at_34 }
 import ./rules/samples { saved }
 import ./rules/spread { Format, Orientation, Spread }
 
@@ -179,7 +179,7 @@ test "a pinned frame that hangs over is listed, and stays where it is" {
   expect center_of(tab, 1) == (1352, 4715) and to_mend(tab) == [first_warning]
 }
 
-test "a fresh book at 1:34,000 no longer hangs over, and is no longer than it was" {
+test "a book that hangs over is laid out afresh on the sheet, in no more pages" {
   tab = open_saved(glued_at_34())
   choose(tab, "Lay out afresh")
   expect to_mend(tab) == [] and says_nothing(tab)

@@ -7,7 +7,7 @@ import ./editor {
 import ./land/first_draft { first_draft }
 import ./rules/ground { Area, Point }
 import ./rules/layout { Layout }
-import ./rules/old_books { glued_at_34 }
+import ./rules/overhanging { glued_at_34 }
 import ./rules/samples { laid }
 
 with test_tabs
@@ -63,7 +63,7 @@ test "a pinch with a finger on a frame zooms the map, and moves no spread" {
   expect_untouched(tab, first_draft())
 }
 
-test "a pinch with both fingers on frames does too" {
+test "a pinch with both fingers on frames zooms the map, and moves no spread" {
   set_time_limit(120s)
   tab = open_phone(first_draft())
   (west, east) = (spot_of(tab, 11_300, 8000), spot_of(tab, 20_700, 8900))
@@ -276,7 +276,7 @@ test "a finger that slips 9 pixels only selects, and one that goes 12 drags the 
   expect center_of(tab, 1) == (3595, 5250)
 }
 
-test "a mouse still drags from 3 pixels" {
+test "a mouse drags from 3 pixels" {
   tab = open_phone(first_draft())
   (start, pixels) = (spot_of(tab, 3300, 4000), each(2, 3, 4))
   tab.point_at(map, start.0, start.1)

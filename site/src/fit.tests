@@ -7,7 +7,7 @@ import ./editor {
 }
 import ./land/first_draft { first_draft }
 import ./rules/layout { Layout }
-import ./rules/old_books
+import ./rules/overhanging
 
 with test_tabs
 
@@ -93,7 +93,7 @@ test "a fresh book is fitted after a slide to another scale" {
 }
 
 test "when a spare is all that's over, only that goes" {
-  tab = open_saved(old_books.sewn_at_28())
+  tab = open_saved(overhanging.sewn_at_28())
   expect tab.is_disabled("Fit the book")
   select_pages(tab, "2–3")
   tab.click("Pin")

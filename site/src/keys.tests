@@ -85,7 +85,7 @@ test "tabbing all round the page keeps the selection, and stops on one frame at 
   expect tab.is_focused(role(:tab, view)) and stops == if view == "Map" { 1 } else { 0 }
 }
 
-test "after a click, the arrows move a spread by a millimeter of paper, or ten with Shift" {
+test "after a click, the arrow keys move a spread by a millimeter of paper, or ten with Shift" {
   tab = open_with([(5000, 7000, :upright), (5000, 8000, :sideways)])
   click_map(tab, (5500, 7200))
   for key in ["right", "right", "left", "shift+down", "up"] { tab.press(key) }
@@ -93,7 +93,7 @@ test "after a click, the arrows move a spread by a millimeter of paper, or ten w
   expect center_of(tab, 1) == (5020, 7180)
 }
 
-test "the arrows do nothing during a drag, and belong to its spread once it's called off" {
+test "the arrow keys do nothing during a drag, and belong to its spread once it's called off" {
   tab = open_with([(5000, 7000, :upright), (20_000, 7000, :upright)])
   click_map(tab, (5000, 7000))
   start_drag(tab, (20_000, 7000), (20_000, 9000))
@@ -104,7 +104,7 @@ test "the arrows do nothing during a drag, and belong to its spread once it's ca
   expect (center_of(tab, 1), center_of(tab, 2)) == ((5000, 7000), (20_020, 7000))
 }
 
-test "the arrows still nudge after a click on Undo, Redo or Zoom in" {
+test "the arrow keys nudge after a click on Undo, Redo or Zoom in" {
   tab = open_tab("/")
   click_map(tab, (3300, 4000))
   for _ in 0..6 { tab.press("shift+left") }
@@ -121,7 +121,7 @@ test "the arrows still nudge after a click on Undo, Redo or Zoom in" {
 
 fn centers(tab: BrowserTab) -> List<Point> { saved_layout(tab).spreads.map(it => it.center) }
 
-test "the arrows still nudge after Turn or Unpin, but not on the slider or under Proofs" {
+test "the arrow keys nudge after Turn or Unpin, but not on the slider or under Proofs" {
   tab = open_tab("/")
   click_map(tab, (3300, 4000))
   for (button, x) in [("Turn", 3325), ("Pin", 3325), ("Unpin", 3350)] {
@@ -161,12 +161,12 @@ const clickable: List<List<Text>> = [
   ["Fill the gaps", css("[data-kind] button")],
 ]
 
-test "whatever was last clicked, an arrow moves the selected spread and no other" {
+test "whatever was last clicked, an arrow key moves the selected spread and no other" {
   set_time_limit(120s)
   tab = open_tab("/")
   for key in ["n", "down"] { tab.press(key) }
 
-  // A click has to take the arrows back from a control that had them.
+  // A click has to take the arrow keys back from a control that had them.
   tab.focus("Scale")
   for target in each(clickable) { tab.click(target) }
 
@@ -180,7 +180,7 @@ test "whatever was last clicked, an arrow moves the selected spread and no other
   expect saved_layout(tab) == wanted and wanted.find(id)?.center != center
 }
 
-test "with nothing selected the arrows move nothing, even if a frame still has the focus" {
+test "with nothing selected the arrow keys move nothing, even if a frame has the focus" {
   tab = open_saved(first_draft())
   for key in ["n", "escape", "right"] { tab.press(key) }
 
@@ -200,7 +200,7 @@ test "Enter turns the frame that has the focus, and on the ⋯ button only Left 
   expect center_of(tab, 1) == (3325, 5250) and tab.count(role(:menu)) == 1
 }
 
-test "where the arrows have another job, they do only that" {
+test "where the arrow keys have another job, they do only that" {
   set_time_limit(120s)
   tab = open_saved(first_draft())
   tab.press("n")

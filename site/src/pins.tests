@@ -85,7 +85,7 @@ test "a pin outlasts Remove every spread, a new scale and a reload, but not Unpi
   expect saved_layout(tab).spreads == []
 }
 
-test "clicks still go through a pile of pinned spreads" {
+test "clicks go through a pile of pinned spreads" {
   tab = open_with([(5000, 7000, :upright), (5000, 8000, :sideways)])
   for key in ["n", "k", "n", "k", "escape"] { tab.press(key) }
 
@@ -128,7 +128,7 @@ test "a pin shows on the map and under Proofs, but not in print" {
   expect not tab.is_visible(pin)
 }
 
-test "a save from before there were pins opens as it was, with none" {
+test "a save that says nothing of pins opens as it was, with none" {
   tab = open_tab("/")
   tab.store(
     :unsent,

@@ -18,7 +18,7 @@ test "the layout is saved in the area that outlasts a crash" {
   expect json.try_decode<Layout>(saved)?.spreads.size == 11
 }
 
-test "a layout that an earlier version saved is opened, and changes to it are kept" {
+test "a layout that's only in local storage is opened, and changes to it are kept" {
   tab = open_blank_tab()
   tab.store(:local, "layout", json.encode(laid([(5000, 7000, :upright)])))
   tab.visit("/")

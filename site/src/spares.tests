@@ -5,7 +5,7 @@ import ./editor {
 }
 import ./rules/ground { Point }
 import ./rules/layout { Layout }
-import ./rules/old_books
+import ./rules/overhanging
 import ./rules/spread { Format }
 
 with test_tabs
@@ -61,8 +61,8 @@ test "the worth and the labels follow a drag" {
   expect tab.count(spares) == 1 and tab.is_visible("Spare: nothing is lost without it")
 }
 
-test "a fresh book's spare is labeled on the map and under Proofs, but not in print" {
-  tab = open_saved(old_books.sewn_at_28())
+test "a spare is labeled on the map and under Proofs, but not in print" {
+  tab = open_saved(overhanging.sewn_at_28())
   expect figures(tab)[5] == "Pages 20 of 22"
   select_pages(tab, "20–21")
   expect tab.attribute(css(".frame.selected"), "aria-description") == "Spare"

@@ -5,7 +5,7 @@ import ../land/marram_way { route }
 import ./ground { Point }
 import ./layout { Allowance }
 import ./model
-import ./old_books
+import ./overhanging
 import ./samples { add_saved, fresh_book, inland, laid, saved, scattered }
 import ./spread { Binding, Format, Orientation }
 
@@ -85,7 +85,7 @@ test "it keeps as many of the first draft's spreads as trying every choice of th
       if (choice >> i) & 1 == 0 { layout.remove(i + 1) }
     }
 
-    // The other test has four spreads kept in the fewest pages.
+    // The first draft's own test has four spreads kept in the fewest pages.
     if layout.spreads.size <= 4 { continue }
     edit most = best.get_or_insert(filled(layout, route).page_count(), 0)
     most = max(most, layout.spreads.size)
@@ -121,7 +121,7 @@ test "a fresh book with one spread astray gets that one back, at every scale" {
 }
 
 test "a spread that hangs over is kept or removed like any other" {
-  var was = old_books.glued_at_34()
+  var was = overhanging.glued_at_34()
   hanging = was.spreads[0]
   was.remove(each(2..=7))
   was.add(Point(27_000, 0), :upright)
@@ -129,9 +129,9 @@ test "a spread that hangs over is kept or removed like any other" {
   expect_well_fitted(was, now)
   expect now.spreads.has(hanging) and count_kept(now, was) == 6
 
-  was = old_books.glued_at_34()
+  was = overhanging.glued_at_34()
   add_saved(edit was, Point(27_000, 0), :upright)
-  expect fitted_book(was) == old_books.glued_at_34()
+  expect fitted_book(was) == overhanging.glued_at_34()
 }
 
 test "an empty book fits whenever a fresh one would, and keeps nothing" {

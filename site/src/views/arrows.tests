@@ -8,7 +8,7 @@ import ../rules/book
 import ../rules/continuations { Border, Edge }
 import ../rules/ground { Area }
 import ../rules/layout { Layout }
-import ../rules/old_books
+import ../rules/overhanging
 import ../rules/samples { add_saved, fresh_book, laid }
 import ../rules/spread { Binding, Format, Orientation, Scale, Side, closest_scale, widest_scale }
 
@@ -196,7 +196,7 @@ test "an arrow is clear of a place's mark" {
 
   // These are beside Ferry Fork and Marram.
   (layout, page, edge, named) = each(
-    (old_books.wire_at_29(), 8, Edge.east, "5"),
+    (overhanging.wire_at_29(), 8, Edge.east, "5"),
     (fresh_book(Format { scale: 20, binding: :sewn }), 24, Edge.west, "23"),
   )
 

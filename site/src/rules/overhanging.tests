@@ -1,4 +1,4 @@
-// Books that Lay out afresh made before it kept to the sheet. In each, pages 2–3 hang over.
+// Saved books that lose nothing. In each, pages 2–3 hang over the sheet's edge.
 import ./layout { Layout }
 import ./samples { saved }
 import ./spread { Format }
