@@ -46,8 +46,8 @@ pub fn can_run(command: Command) -> Bool {
     :unpin => desk.selected?.spread.is_pinned == true
     :let_go => desk.selected is not none
     :next | :previous | :clear => not desk.openings.is_empty()
-    :fill_gaps => not desk.loses_nothing
-    :fit => not desk.is_ready and not @is_fitting
+    :fill_gaps => not desk.readiness.loses_nothing()
+    :fit => not desk.readiness.is_ready() and not @is_fitting
     :undo => desk.can_undo
     :redo => desk.can_redo
   }

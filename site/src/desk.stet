@@ -7,10 +7,10 @@ import ./land/labels
 import ./land/marram_way { route }
 import ./rules/book
 import ./rules/continuations
-import ./rules/findings
 import ./rules/ground { Point }
 import ./rules/layout { Allowance, Layout }
 import ./rules/planner
+import ./rules/readiness
 import ./rules/spread { Binding, Scale }
 import ./rules/worth
 
@@ -42,13 +42,9 @@ pub live format = @store.value.format
 pub live openings = book.bind(@layout, route.trail)
 pub live runs = continuations.runs(@openings, @format, route.trail)
 pub live labeled = labels.place_all(@openings, @runs, @format)
-pub live coverage = findings.trail_coverage(@layout, route.trail)
-
-pub live lost_places =
-  route.places.filter(place => findings.standing(@layout, place.point) != :covered)
-
-pub live loses_nothing = @coverage.missing == 0 and @lost_places.is_empty()
-pub live is_ready = @loses_nothing and @layout.page_count() <= @layout.allowance
+pub live readiness = readiness.of(@layout, route)
+pub live coverage = @readiness.coverage
+pub live lost_places = @readiness.lost_places
 
 live worths = worth.of_each(@layout, route)
 pub live spare_ids = @worths.filter(it => it.is_spare()).map(it => it.id)

@@ -42,16 +42,3 @@ pub fn hanging_over(openings: [Opening], format: Format) -> List<Opening> {
 pub fn overhang_warning(opening: Opening, format: Format) -> Text {
   "Pages {opening.pages()} hang {opening.spread.overhang_mm(format)} mm off the sheet"
 }
-
-// `spare_pages` is negative if the book has too many.
-pub fn verdict(loses_nothing: Bool, spare_pages: Int) -> Text {
-  if spare_pages < 0 {
-    if loses_nothing {
-      "All there, but {-spare_pages} pages over"
-    } else {
-      "Gaps, and {-spare_pages} pages over"
-    }
-  } else {
-    if loses_nothing { "Ready for the printer" } else { "Not ready to print" }
-  }
-}

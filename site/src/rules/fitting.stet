@@ -1,18 +1,14 @@
 // Fit the book: makes a layout ready for the printer, and keeps as many of its spreads as it can.
 import ./book
-import ./findings { Route, is_printed, standing, trail_coverage }
+import ./findings { Route }
 import ./layout { Layout, adds_no_overhang, differs_only_in_spreads, keeps_pins }
 import ./planner
+import ./readiness { is_whole }
 import ./salvage
 import ./spread { Spread }
 
 // `shortest` is how many pages the shortest book that was found takes.
 pub type Outcome = fitted(Layout) | too_long(shortest: Int)
-
-spec fn is_whole(layout: Layout, route: Route) -> Bool {
-  (every meter in 0..route.trail.length { is_printed(layout, route.trail, meter) })
-    and every place in route.places { standing(layout, place.point) == :covered }
-}
 
 spec fn has_all(now: Layout, was: Layout) -> Bool {
   every spread in was.spreads { now.spreads.has(spread) }
@@ -49,19 +45,19 @@ pub fn fit(layout: Layout, route: Route) -> Outcome {
   }
 
   // It may be enough to fill the gaps, or if there are none, to remove some spares.
-  mended = if loses_nothing(layout, route) {
+  mended = if readiness.of(layout, route).loses_nothing() {
     shortened(layout, [], route)
   } else {
     filled(layout, route)
   }
 
-  if is_short_enough(mended) { return :fitted(mended) }
+  if mended.pages_over() == 0 { return :fitted(mended) }
 
   // The search can miss a book that the planner finds, so that one is tried too.
   salvaged = rebuilt(layout, salvage.search(layout, route), route)
   fresh = rebuilt(layout, laid_afresh(layout, route).spreads, route)
   best = if rank(fresh, layout) < rank(salvaged, layout) { fresh } else { salvaged }
-  if is_short_enough(best) { return :fitted(best) }
+  if best.pages_over() == 0 { return :fitted(best) }
   :too_long(min(best.page_count(), mended.page_count()))
 }
 
@@ -84,15 +80,6 @@ fn rank(now: Layout, was: Layout) -> (Int, Int) {
 
 fn count_kept(now: Layout, was: Layout) -> Size {
   was.spreads.count(spread => now.spreads.has(spread))
-}
-
-fn is_short_enough(layout: Layout) -> Bool { layout.page_count() <= layout.allowance }
-
-fn loses_nothing(layout: Layout, route: Route) -> Bool {
-  claim result == is_whole(layout, route)
-
-  trail_coverage(layout, route.trail).gaps.is_empty()
-    and route.places.all(place => standing(layout, place.point) == :covered)
 }
 
 fn filled(take layout: Layout, route: Route) -> Layout {
@@ -140,17 +127,17 @@ fn shortened(take layout: Layout, wanted: [Spread], route: Route) -> Layout {
   claim differs_only_in_spreads(result, old layout) and keeps_pins(result, old layout)
   claim has_all(old layout, result) and result.spreads.size <= old layout.spreads.size
   claim result == old layout or 2 * result.spreads.size >= result.allowance
-  claim if is_short_enough(old layout) { result == old layout }
+  claim if 2 * old layout.spreads.size <= old layout.allowance { result == old layout }
 
   for opening in reverse book.bind(layout, route.trail) {
-    if is_short_enough(layout) { break }
+    if layout.pages_over() == 0 { break }
     spread = opening.spread
     has_twin = layout.spreads.count(other => are_alike(other, spread)) > 1
     if not has_twin and wanted.any(other => are_alike(other, spread)) { continue }
 
     var without = copy layout
     without.remove(spread.id)
-    if loses_nothing(without, route) { layout = without }
+    if readiness.of(without, route).loses_nothing() { layout = without }
   }
 
   layout

@@ -34,6 +34,8 @@ pub fn Layout.new(format: Format, allowance: Allowance) -> Layout {
 
 pub fn Layout.page_count(self) -> Int { 2 * @spreads.size }
 
+pub fn Layout.pages_over(self) -> Int { max(@page_count() - @allowance, 0) }
+
 pub fn Layout.find(self, id: Int) -> Spread? { @spreads.first_where(spread => spread.id == id) }
 
 pub fn Layout.has_pins(self) -> Bool { @spreads.any(spread => spread.is_pinned) }

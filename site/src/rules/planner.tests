@@ -1,12 +1,8 @@
 import ../land/marram_way { route }
 import ./model
+import ./readiness
 import ./samples { fresh_book, inland, laid, saved, scattered }
 import ./spread { Binding, closest_scale, widest_scale }
-
-fn loses_nothing(layout: Layout) -> Bool {
-  trail_coverage(layout, route.trail).missing == 0
-    and route.places.all(place => standing(layout, place.point) == :covered)
-}
 
 fn are_on_sheet(spreads: [Spread], format: Format) -> Bool {
   spreads.all(spread => model.mm_off_sheet(spread, format) == 0)
@@ -16,7 +12,7 @@ test "a fresh layout is on the sheet and loses nothing, at every scale and in ev
   set_time_limit(120s)
   layout =
     fresh_book(Format { scale: each(closest_scale..=widest_scale), binding: each(Binding.all) })
-  expect loses_nothing(layout) and are_on_sheet(layout.spreads, layout.format)
+  expect readiness.of(layout, route).loses_nothing() and are_on_sheet(layout.spreads, layout.format)
   expect model.keeps_margins([], layout.spreads, layout.format)
 }
 
@@ -28,7 +24,7 @@ test "any layout can be finished, and then needs no more" (
   var layout = saved(format, 24, scattered(spreads))
   _ = add_one(edit layout, route)
   fill_gaps(edit layout, route)
-  expect loses_nothing(layout) and are_on_sheet(layout.spreads[12..], format)
+  expect readiness.of(layout, route).loses_nothing() and are_on_sheet(layout.spreads[12..], format)
   expect targets(layout, route).is_empty()
 }
 

@@ -8,12 +8,11 @@ import ../rules/ground { Point }
 
 pub view Summary() {
   live km = in_kilometers(desk.coverage.covered, desk.coverage.missing)
-  live spare_pages = desk.layout.allowance - desk.layout.page_count()
 
   <section>
-    <h2 class="verdict" class.ready={desk.is_ready} aria-live="polite">
-      if desk.is_ready { <Icon name={icons.book_open_check}/> }
-      {faults.verdict(desk.loses_nothing, @spare_pages)}
+    <h2 class="verdict" class.ready={desk.readiness.is_ready()} aria-live="polite">
+      if desk.readiness.is_ready() { <Icon name={icons.book_open_check}/> }
+      {desk.readiness.in_words()}
     </h2>
     <dl class="figures">
       <Figure label="Covered">"{@km.covered} km"</Figure>
@@ -25,7 +24,7 @@ pub view Summary() {
         "{route.places.size - desk.lost_places.size} of {route.places.size}"
       </Figure>
       <Figure label="Spreads">"{desk.openings.size}"</Figure>
-      <Figure label="Pages" class.bad={@spare_pages < 0}>
+      <Figure label="Pages" class.bad={desk.readiness.pages_over > 0}>
         "{desk.layout.page_count()} of {desk.layout.allowance}"
       </Figure>
     </dl>
@@ -44,7 +43,7 @@ pub view FaultList(on.choose: Point, on.choose_spread: Int) {
 
   <section>
     <h2>"To mend"</h2>
-    if desk.loses_nothing and @overhanging.is_empty() {
+    if desk.readiness.loses_nothing() and @overhanging.is_empty() {
       <p class="muted">"Nothing. Every village, junction and meter of trail is on a page."</p>
     }
     <ul class="faults">

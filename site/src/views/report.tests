@@ -81,8 +81,8 @@ test "choosing a fault zooms in on it, from either view" {
 
 test "the book is ready only when nothing is lost and it fits its pages" {
   tab = open_tab("/")
-  verdict = css(".verdict")
-  expect tab.texts(verdict) == ["Not ready to print"]
+  (verdict, green) = (css(".verdict"), css(".verdict.ready"))
+  expect tab.texts(verdict) == ["Not ready to print"] and tab.count(green) == 0
   expect tab.texts(css(".bad dt")) == ["Missing", "Places"]
   choose(tab, "Lay out afresh")
   tab.click("Add a spread")
@@ -94,9 +94,10 @@ test "the book is ready only when nothing is lost and it fits its pages" {
     "Spreads 11",
     "Pages 22 of 22",
   ]
-  expect tab.texts(verdict) == ["Ready for the printer"] and tab.count(css(".faults li")) == 0
+  expect tab.texts(verdict) == ["Ready for the printer"] and tab.count(green) == 1
+  expect tab.count(css(".faults li")) == 0
   tab.click("Add a spread")
-  expect tab.texts(verdict) == ["All there, but 2 pages over"]
+  expect tab.texts(verdict) == ["All there, but 2 pages over"] and tab.count(green) == 0
   expect tab.texts(css(".bad dt")) == ["Pages"]
 }
 
