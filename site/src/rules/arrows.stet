@@ -2,18 +2,12 @@
 import ./continuations { Continuation, Edge }
 import ./findings { Place }
 import ./ground { Area, Point }
-import ./spread { Format, Side, Spread }
+import ./leaf { Leaf }
 import ./trail { Leg, Trail, passes_through }
 import ./wayfinding { depth }
 
 // `is_on_right` is the side of the trail that suits it, as seen by someone who's leaving the frame.
 pub data Arrow { note: Continuation, is_on_right: Bool }
-
-// Symbols are measured in dots. A dot takes more paper on the screen, where a proof is shrunk.
-pub table Medium | dot_microns: Int {
-  screen         | 480
-  print          | 300
-}
 
 // These are in dots. The sizes include outlines, and leave a little air around an arrow.
 pub const beside_trail = 15
@@ -21,23 +15,12 @@ const arrow_length = 23
 const arrow_half_width = 8
 const mark_radius = 5
 const ring_radius = 12
-pub const folio_width = 24
-pub const folio_height = 19
 
 // This is half the width of the trail's line and its bed, less the air that an arrow has already.
 const trail_clearance_quarter_dots = 7
 
-// A spread's proof, as it's drawn in one medium.
-pub data Leaf { spread: Spread, format: Format, medium: Medium }
-
-pub fn Leaf.meters(self, dots: Int) -> Int {
-  claim 0 <= 1000 * result - dots * @medium.dot_microns * @format.scale < 1000
-
-  (dots * @medium.dot_microns * @format.scale).ceil_div(1000)
-}
-
-fn Leaf.under_arrow(self, tip: Point, edge: Edge) -> Area {
-  (length, half) = (@meters(arrow_length), @meters(arrow_half_width))
+fn under_arrow(leaf: Leaf, tip: Point, edge: Edge) -> Area {
+  (length, half) = (leaf.meters(arrow_length), leaf.meters(arrow_half_width))
   Point { x, y } = tip
   match edge {
     :north => Area { left: x - half, right: x + half, top: y, bottom: y + length }
@@ -48,89 +31,78 @@ fn Leaf.under_arrow(self, tip: Point, edge: Edge) -> Area {
 }
 
 // The trail's line would touch the arrow if its middle came in here.
-fn Leaf.near_arrow(self, tip: Point, edge: Edge) -> Area {
-  @under_arrow(tip, edge).grown(@meters(trail_clearance_quarter_dots).ceil_div(4))
-}
-
-// The first page's number is at the top left, and the second's is in the corner across the fold.
-pub fn Leaf.under_folio(self, side: Side) -> Area {
-  page = @spread.page(@format, side)
-  (width, height) = (@meters(folio_width), @meters(folio_height))
-  match (side, @spread.orientation) {
-    (:first, _) => Area { ..page, right: page.left + width, bottom: page.top + height }
-    (:second, :upright) => Area { ..page, left: page.right - width, bottom: page.top + height }
-    (:second, :sideways) => Area { ..page, right: page.left + width, top: page.bottom - height }
-  }
+fn near_arrow(leaf: Leaf, tip: Point, edge: Edge) -> Area {
+  under_arrow(leaf, tip, edge).grown(leaf.meters(trail_clearance_quarter_dots).ceil_div(4))
 }
 
 // The marks that are drawn on this proof. Those of the `lost` places have a ring around them.
-pub fn Leaf.marks(self, places: [Place], lost: [Place]) -> List<Area> {
-  spec drawn = places.filter(place => @spread.frame(@format).has(place.point))
+pub fn under_marks(leaf: Leaf, places: [Place], lost: [Place]) -> List<Area> {
+  spec drawn = places.filter(place => leaf.spread.frame(leaf.format).has(place.point))
   claim result.size == drawn.size
   claim every i, place in drawn {
-    radius = if lost.has(place) { @meters(ring_radius) } else { @meters(mark_radius) }
+    radius = if lost.has(place) { leaf.meters(ring_radius) } else { leaf.meters(mark_radius) }
     every edge: Edge { depth(result[i], edge, place.point) == radius }
   }
 
-  places.filter(place => @spread.frame(@format).has(place.point)).map(place => {
-    Area.around([place.point], @meters(if lost.has(place) { ring_radius } else { mark_radius }))
+  places.filter(place => leaf.spread.frame(leaf.format).has(place.point)).map(place => {
+    Area.around([place.point], leaf.meters(if lost.has(place) { ring_radius } else { mark_radius }))
   })
 }
 
 // Returns the tip of each arrow. Each keeps clear of the marks and the arrows before it, and in
 // print of the trail too.
-pub fn Leaf.place(self, arrows: [Arrow], marks: [Area], trail: Trail) -> List<Point> {
+pub fn place_arrows(leaf: Leaf, arrows: [Arrow], marks: [Area], trail: Trail) -> List<Point> {
   claim result.size == arrows.size
 
   // Each is on its crossing's edge, with its tip outward.
   claim every i, arrow in arrows {
     edge = arrow.note.edge
-    depth(@spread.page(@format, arrow.note.side), edge, result[i]) == 0
-      and depth(@under_arrow(result[i], edge), edge, result[i]) == 0
+    depth(leaf.spread.page(leaf.format, arrow.note.side), edge, result[i]) == 0
+      and depth(under_arrow(leaf, result[i], edge), edge, result[i]) == 0
   }
 
   // However crowded it is, no arrow is in the binding strip, off its page or under a page number.
   claim every i, arrow in arrows {
-    under = @under_arrow(result[i], arrow.note.edge)
-    @spread.page(@format, arrow.note.side).contains(under)
-      and not under.overlaps(@spread.strip(@format))
-      and not under.overlaps(@under_folio(:first))
-      and not under.overlaps(@under_folio(:second))
+    under = under_arrow(leaf, result[i], arrow.note.edge)
+    leaf.spread.page(leaf.format, arrow.note.side).contains(under)
+      and not under.overlaps(leaf.spread.strip(leaf.format))
+      and not under.overlaps(leaf.under_folio(:first))
+      and not under.overlaps(leaf.under_folio(:second))
   }
 
   claim every i, arrow in arrows {
     is_best_position(
-      self,
+      leaf,
       arrow,
       arrow.note.edge.position_of(result[i]),
-      marks + under_arrows(self, arrows, result[..i]),
+      marks + under_arrows(leaf, arrows, result[..i]),
       trail,
     )
   }
 
   var tips = List<Point>(), taken: List<Area> = marks
   for done, arrow in arrows {
-    invariant tips.size == done and taken == marks + under_arrows(self, arrows, tips)
+    invariant tips.size == done and taken == marks + under_arrows(leaf, arrows, tips)
     invariant every i in 0..done {
-      under = @under_arrow(tips[i], arrows[i].note.edge)
-      @spread.page(@format, arrows[i].note.side).contains(under)
-        and not under.overlaps(@under_folio(arrows[i].note.side))
+      under = under_arrow(leaf, tips[i], arrows[i].note.edge)
+      leaf.spread.page(leaf.format, arrows[i].note.side).contains(under)
+        and not under.overlaps(leaf.under_folio(arrows[i].note.side))
     }
 
     // Each arrow so far had the best spot that was left for it.
     invariant every i in 0..done {
       is_best_position(
-        self,
+        leaf,
         arrows[i],
         arrows[i].note.edge.position_of(tips[i]),
-        marks + under_arrows(self, arrows, tips[..i]),
+        marks + under_arrows(leaf, arrows, tips[..i]),
         trail,
       )
     }
 
-    tip = @tip_at(arrow.note, @position_for(arrow, taken, trail))
+    tip = tip_at(leaf, arrow.note, position_for(leaf, arrow, taken, trail))
     tips.push(tip)
-    taken.push(@under_arrow(tip, arrow.note.edge))
+    taken.push(under_arrow(leaf, tip, arrow.note.edge))
   }
 
   tips
@@ -140,7 +112,7 @@ pub fn Leaf.place(self, arrows: [Arrow], marks: [Area], trail: Trail) -> List<Po
 spec fn under_arrows(leaf: Leaf, arrows: [Arrow], tips: [Point]) -> [Area] {
   last = tips.size - 1
   arrow = arrows.get(last) else return []
-  under_arrows(leaf, arrows, tips[..last]) + [leaf.under_arrow(tips[last], arrow.note.edge)]
+  under_arrows(leaf, arrows, tips[..last]) + [under_arrow(leaf, tips[last], arrow.note.edge)]
 }
 
 // In print it covers the trail only if its edge has no room that's clear of it, and it's then
@@ -153,7 +125,7 @@ spec fn is_best_position(
   trail: Trail,
 ) -> Bool {
   opaque
-  (starts, legs) = (leaf.starts(arrow), avoided(leaf, trail))
+  (starts, legs) = (starts_for(leaf, arrow), avoided(leaf, trail))
   is_nearest_room(leaf, arrow.note, starts, chosen, taken, legs)
     and (is_clear(leaf, arrow.note, chosen, taken, legs)
       or is_nearest_room(leaf, arrow.note, starts, chosen, taken, []))
@@ -174,7 +146,7 @@ spec fn is_nearest_room(
   legs: [Leg],
 ) -> Bool {
   opaque
-  ends = leaf.ends(note)
+  ends = ends_of(leaf, note)
   every position in ends.0..=ends.1 {
     if is_clear(leaf, note, position, taken, legs) {
       is_clear(leaf, note, chosen, taken, legs)
@@ -190,7 +162,7 @@ spec fn is_clear(
   taken: [Area],
   legs: [Leg],
 ) -> Bool {
-  under = leaf.under_arrow(leaf.tip_at(note, position), note.edge)
+  under = under_arrow(leaf, tip_at(leaf, note, position), note.edge)
   leaf.spread.page(leaf.format, note.side).contains(under)
     and not under.overlaps(leaf.under_folio(note.side))
     and (every area in taken { not under.overlaps(area) })
@@ -203,72 +175,74 @@ spec fn covers(leaf: Leaf, note: Continuation, position: Int, legs: [Leg]) -> Bo
   claim if legs.is_empty() { not result }
 
   any leg in legs {
-    passes_through(leg, leaf.near_arrow(leaf.tip_at(note, position), note.edge))
+    passes_through(leg, near_arrow(leaf, tip_at(leaf, note, position), note.edge))
   }
 }
 
-fn Leaf.position_for(self, arrow: Arrow, taken: [Area], trail: Trail) -> Int {
-  spec ends = @ends(arrow.note)
-  spec all_legs = avoided(self, trail)
-  claim is_clear(self, arrow.note, result, [], [])
-  claim is_best_position(self, arrow, result, taken, trail)
+fn position_for(leaf: Leaf, arrow: Arrow, taken: [Area], trail: Trail) -> Int {
+  spec ends = ends_of(leaf, arrow.note)
+  spec all_legs = avoided(leaf, trail)
+  claim is_clear(leaf, arrow.note, result, [], [])
+  claim is_best_position(leaf, arrow, result, taken, trail)
 
   // Where there's room on the side of the trail that suits it, it goes there.
-  claim if @has_room(arrow.note, @starts(arrow).0, taken, all_legs) { result == @starts(arrow).0 }
+  claim if has_room(leaf, arrow.note, starts_for(leaf, arrow).0, taken, all_legs) {
+    result == starts_for(leaf, arrow).0
+  }
 
   // This is why the last search can't fail.
-  prove is_clear(self, arrow.note, (ends.0 + ends.1) / 2, [], [])
+  prove is_clear(leaf, arrow.note, (ends.0 + ends.1) / 2, [], [])
 
-  (starts, legs) = (@starts(arrow), @legs_to_avoid(arrow.note, trail))
+  (starts, legs) = (starts_for(leaf, arrow), legs_to_avoid(leaf, arrow.note, trail))
   prove every position in ends.0..=ends.1 {
-    is_clear(self, arrow.note, position, taken, legs)
-      == is_clear(self, arrow.note, position, taken, all_legs)
+    is_clear(leaf, arrow.note, position, taken, legs)
+      == is_clear(leaf, arrow.note, position, taken, all_legs)
   }
 
-  if @nearest_room(arrow.note, starts, taken, legs) is some(found) {
-    prove ends.0 <= found <= ends.1 and is_clear(self, arrow.note, found, taken, all_legs)
-    prove is_nearest_room(self, arrow.note, starts, found, taken, all_legs)
-    prove is_best_position(self, arrow, found, taken, trail)
+  if nearest_room(leaf, arrow.note, starts, taken, legs) is some(found) {
+    prove ends.0 <= found <= ends.1 and is_clear(leaf, arrow.note, found, taken, all_legs)
+    prove is_nearest_room(leaf, arrow.note, starts, found, taken, all_legs)
+    prove is_best_position(leaf, arrow, found, taken, trail)
     return found
   }
 
   prove every position in ends.0..=ends.1 {
-    not is_clear(self, arrow.note, position, taken, all_legs)
+    not is_clear(leaf, arrow.note, position, taken, all_legs)
   }
 
-  if @nearest_room(arrow.note, starts, taken, []) is some(found) {
-    prove is_nearest_room(self, arrow.note, starts, found, taken, all_legs)
+  if nearest_room(leaf, arrow.note, starts, taken, []) is some(found) {
+    prove is_nearest_room(leaf, arrow.note, starts, found, taken, all_legs)
     return found
   }
 
-  prove every position in ends.0..=ends.1 { not is_clear(self, arrow.note, position, taken, []) }
+  prove every position in ends.0..=ends.1 { not is_clear(leaf, arrow.note, position, taken, []) }
 
-  found = @nearest_room(arrow.note, starts, [], [])
+  found = nearest_room(leaf, arrow.note, starts, [], [])
     else panic("the middle of an edge is clear of the page number")
 
-  prove is_nearest_room(self, arrow.note, starts, found, taken, all_legs)
-  prove is_nearest_room(self, arrow.note, starts, found, taken, [])
+  prove is_nearest_room(leaf, arrow.note, starts, found, taken, all_legs)
+  prove is_nearest_room(leaf, arrow.note, starts, found, taken, [])
   found
 }
 
 // In print, the few legs that an arrow on this note's edge could touch.
-fn Leaf.legs_to_avoid(self, note: Continuation, trail: Trail) -> List<Leg> {
-  claim every position in @ends(note).0..=@ends(note).1 {
-    covers(self, note, position, result) == covers(self, note, position, avoided(self, trail))
+fn legs_to_avoid(leaf: Leaf, note: Continuation, trail: Trail) -> List<Leg> {
+  claim every position in ends_of(leaf, note).0..=ends_of(leaf, note).1 {
+    covers(leaf, note, position, result) == covers(leaf, note, position, avoided(leaf, trail))
   }
 
-  if @medium == :screen { return [] }
+  if leaf.medium == :screen { return [] }
 
-  (low, high) = @ends(note)
-  first = @near_arrow(@tip_at(note, low), note.edge)
-  last = @near_arrow(@tip_at(note, high), note.edge)
+  (low, high) = ends_of(leaf, note)
+  first = near_arrow(leaf, tip_at(leaf, note, low), note.edge)
+  last = near_arrow(leaf, tip_at(leaf, note, high), note.edge)
   swept = Area { ..first, right: last.right, bottom: last.bottom }
   legs = trail.legs_through(swept)
 
   prove every position in low..=high {
-    covers(self, note, position, legs) == covers(self, note, position, trail.legs)
+    covers(leaf, note, position, legs) == covers(leaf, note, position, trail.legs)
   } by {
-    near = @near_arrow(@tip_at(note, position), note.edge)
+    near = near_arrow(leaf, tip_at(leaf, note, position), note.edge)
     prove swept.contains(near)
     prove (any leg in legs { passes_through(leg, near) })
       == any leg in trail.legs { passes_through(leg, near) }
@@ -278,35 +252,35 @@ fn Leaf.legs_to_avoid(self, note: Continuation, trail: Trail) -> List<Leg> {
 }
 
 // An arrow starts beside the trail, on either side, and slides until there's room for it.
-fn Leaf.nearest_room(
-  self,
+fn nearest_room(
+  leaf: Leaf,
   note: Continuation,
   starts: (Int, Int),
   taken: [Area],
   legs: [Leg],
 ) -> Int? {
-  spec ends = @ends(note)
+  spec ends = ends_of(leaf, note)
   claim if result is some(found) {
-    ends.0 <= found <= ends.1 and is_clear(self, note, found, taken, legs)
+    ends.0 <= found <= ends.1 and is_clear(leaf, note, found, taken, legs)
   }
 
-  claim if result is some(found) { is_nearest_room(self, note, starts, found, taken, legs) }
-  claim if is_clear(self, note, starts.0, taken, legs) { result == starts.0 }
+  claim if result is some(found) { is_nearest_room(leaf, note, starts, found, taken, legs) }
+  claim if is_clear(leaf, note, starts.0, taken, legs) { result == starts.0 }
   claim every position in ends.0..=ends.1 {
-    if is_clear(self, note, position, taken, legs) {
+    if is_clear(leaf, note, position, taken, legs) {
       result is some(found) and slide_to(found, starts) <= slide_to(position, starts)
     }
   }
 
   (best, other) = starts
-  (low, high) = @ends(note)
+  (low, high) = ends_of(leaf, note)
   for slide in 0..=max(best - low, high - best) {
     invariant every tried in low..=high {
-      slide_to(tried, (best, other)) >= slide or not is_clear(self, note, tried, taken, legs)
+      slide_to(tried, (best, other)) >= slide or not is_clear(leaf, note, tried, taken, legs)
     }
 
     for position in [best - slide, best + slide, other - slide, other + slide] {
-      if @has_room(note, position, taken, legs) { return position }
+      if has_room(leaf, note, position, taken, legs) { return position }
     }
   }
 
@@ -317,23 +291,28 @@ spec fn slide_to(position: Int, starts: (Int, Int)) -> Int {
   min((position - starts.0).abs(), (position - starts.1).abs())
 }
 
-fn Leaf.has_room(self, note: Continuation, position: Int, taken: [Area], legs: [Leg]) -> Bool {
-  claim result == is_clear(self, note, position, taken, legs)
+fn has_room(leaf: Leaf, note: Continuation, position: Int, taken: [Area], legs: [Leg]) -> Bool {
+  claim result == is_clear(leaf, note, position, taken, legs)
 
   // So a search between the ends misses no room.
-  claim if result { @ends(note).0 <= position <= @ends(note).1 }
+  claim if result { ends_of(leaf, note).0 <= position <= ends_of(leaf, note).1 }
 
-  tip = @tip_at(note, position)
-  (under, near) = (@under_arrow(tip, note.edge), @near_arrow(tip, note.edge))
-  @spread.page(@format, note.side).contains(under)
-    and not under.overlaps(@under_folio(note.side))
+  tip = tip_at(leaf, note, position)
+  (under, near) = (under_arrow(leaf, tip, note.edge), near_arrow(leaf, tip, note.edge))
+  leaf.spread.page(leaf.format, note.side).contains(under)
+    and not under.overlaps(leaf.under_folio(note.side))
     and not taken.any(area => under.overlaps(area))
     and not legs.any(leg => leg.enters(near))
 }
 
 // The positions on each side of the trail, with the one that suits the arrow first.
-fn Leaf.starts(self, arrow: Arrow) -> (Int, Int) {
-  spec aside = if arrow.is_on_right { @meters(beside_trail) } else { -@meters(beside_trail) }
+fn starts_for(leaf: Leaf, arrow: Arrow) -> (Int, Int) {
+  spec aside = if arrow.is_on_right {
+    leaf.meters(beside_trail)
+  } else {
+    -leaf.meters(beside_trail)
+  }
+
   spec point = arrow.note.point
   claim result == match arrow.note.edge {
     :north => (point.x + aside, point.x - aside)
@@ -343,19 +322,19 @@ fn Leaf.starts(self, arrow: Arrow) -> (Int, Int) {
   }
 
   crossing = arrow.note.edge.position_of(arrow.note.point)
-  (before, after) = (crossing - @meters(beside_trail), crossing + @meters(beside_trail))
+  (before, after) = (crossing - leaf.meters(beside_trail), crossing + leaf.meters(beside_trail))
   is_right_after = arrow.note.edge is :north | :east
   if arrow.is_on_right == is_right_after { (after, before) } else { (before, after) }
 }
 
 // The lowest and highest positions on the edge of the page that a note is for.
-fn Leaf.ends(self, note: Continuation) -> (Int, Int) {
-  page = @spread.page(@format, note.side)
+fn ends_of(leaf: Leaf, note: Continuation) -> (Int, Int) {
+  page = leaf.spread.page(leaf.format, note.side)
   if note.edge is :north | :south { (page.left, page.right) } else { (page.top, page.bottom) }
 }
 
-fn Leaf.tip_at(self, note: Continuation, position: Int) -> Point {
-  page = @spread.page(@format, note.side)
+fn tip_at(leaf: Leaf, note: Continuation, position: Int) -> Point {
+  page = leaf.spread.page(leaf.format, note.side)
   match note.edge {
     :north => Point(position, page.top)
     :south => Point(position, page.bottom)

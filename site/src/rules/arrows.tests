@@ -1,15 +1,17 @@
+import ./leaf { Medium }
 import ./samples { laid }
+import ./spread { Spread }
 
 // The frame runs from (2900, 3520) to (7100, 6480), and the strip from x = 4,880 to 5,120. A dot is
 // 6 m, so an arrow is 96 m wide, and starts 90 m from the trail.
-const leaf = Leaf {
+const printed = Leaf {
   spread: Spread { id: 1, center: Point(5000, 5000), orientation: :upright },
   format: laid([]).format,
   medium: :print,
 }
 
 fn crossing(edge: Edge, point: Point, is_on_right: Bool = true) -> Arrow {
-  side = leaf.spread.side_of(point)
+  side = printed.spread.side_of(point)
   note = Continuation { point, edge, side, direction: :onward, page: 4, has_gap: false }
   Arrow { note, is_on_right }
 }
@@ -21,7 +23,8 @@ fn along_top(
   trail: [Point] = [],
   medium: Medium = :print,
 ) -> List<Int> {
-  Leaf { ..leaf, medium }.place(
+  place_arrows(
+    Leaf { ..printed, medium },
     xs.map(x => crossing(:north, Point(x, 3520))),
     marks,
     Trail.through(trail),
@@ -37,7 +40,7 @@ test "where there's room, an arrow is beside the trail, on the side that suits i
   )
 
   arrows = [crossing(edge, point), crossing(edge, point, is_on_right: false)]
-  expect leaf.place(arrows, [], Trail.through([])) == [right, left]
+  expect place_arrows(printed, arrows, [], Trail.through([])) == [right, left]
 }
 
 test "an arrow changes sides before it slides" { expect along_top([4800]) == [4710] }
@@ -50,14 +53,16 @@ test "an arrow slides just clear of the strip, the page number or another arrow"
 
 test "arrows on two edges keep apart at the corner" {
   arrows = [crossing(:east, Point(7100, 6330)), crossing(:south, Point(7090, 6480))]
-  expect leaf.place(arrows, [], Trail.through([])) == [Point(7100, 6420), Point(6914, 6480)]
+  expect place_arrows(printed, arrows, [], Trail.through([]))
+    == [Point(7100, 6420), Point(6914, 6480)]
 }
 
 test "an arrow clears a mark, and a lost place's ring, but not a place that isn't drawn" {
   place = Place { name: "Stile", kind: :junction, point: Point(4890, 3530), distance: 0 }
-  expect along_top([5000], leaf.marks([place], [])) == [4812]
-  expect along_top([5000], leaf.marks([place], [place])) == [4770]
-  expect along_top([5000], leaf.marks([Place { ..place, point: Point(4890, 3510) }], [])) == [4832]
+  expect along_top([5000], under_marks(printed, [place], [])) == [4812]
+  expect along_top([5000], under_marks(printed, [place], [place])) == [4770]
+  expect along_top([5000], under_marks(printed, [Place { ..place, point: Point(4890, 3510) }], []))
+    == [4832]
 }
 
 test "on an edge that's too crowded, every arrow is still between the page number and the strip" {

@@ -1,7 +1,7 @@
 // Which side of its mark a place's name goes on a proof, so that it can be read in the bound book,
 // and so can the trail.
-import ./arrows { Leaf }
 import ./ground { Area, Point }
+import ./leaf { Leaf }
 import ./trail { Trail, passes_through }
 
 // These are in dots. A name's room has a little extra at each end, for an italic to lean out.

@@ -1,4 +1,4 @@
-import ./arrows { Medium }
+import ./leaf { Medium }
 import ./samples { laid, straight }
 
 // The frame runs from (2900, 3520) to (7100, 6480), and the strip from x = 4,880 to 5,120. On the

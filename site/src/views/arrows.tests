@@ -3,11 +3,11 @@ import random
 import test_tabs { BoundingBox, BrowserTab, css, open_tab }
 import ../editor { on_ground, open_afresh, open_saved, proof_of }
 import ../land/marram_way { route }
-import ../rules/arrows { Medium }
 import ../rules/book
 import ../rules/continuations { Border, Edge }
 import ../rules/ground { Area }
 import ../rules/layout { Layout }
+import ../rules/leaf { Medium }
 import ../rules/overhanging
 import ../rules/samples { add_saved, fresh_book, laid }
 import ../rules/spread { Binding, Format, Orientation, Scale, Side, closest_scale, widest_scale }

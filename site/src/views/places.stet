@@ -3,8 +3,8 @@ import ../desk
 import ../land/marram_way { route }
 import ../land/names { caption_of, usual_bearing }
 import ../paths
-import ../rules/arrows { Leaf }
 import ../rules/findings { Place }
+import ../rules/leaf { Leaf }
 import ../rules/lettering { Bearing, bearing_on }
 import ../rules/spread { Spread }
 

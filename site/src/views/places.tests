@@ -1,10 +1,10 @@
 // Whether the places that count as covered can be read on the proofs.
 import test_tabs { BrowserTab, css, open_tab }
 import ../editor { on_ground, open_afresh, open_saved, open_with, proof_of, saved_layout }
-import ../rules/arrows { Medium }
 import ../rules/book
 import ../rules/ground { Point }
 import ../rules/layout { Layout }
+import ../rules/leaf { Medium }
 import ../rules/lettering { under_name }
 import ../rules/samples { add_saved, fresh_book }
 import ../rules/spread { Binding, Format, Orientation, Side }

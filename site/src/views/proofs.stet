@@ -3,9 +3,10 @@ import icons { Icon }
 import ../desk
 import ../land/labels { Labels, binding_arrows }
 import ../land/marram_way { route }
-import ../rules/arrows { Arrow, Leaf, Medium, folio_height, folio_width }
+import ../rules/arrows { Arrow, place_arrows, under_marks }
 import ../rules/book { Opening }
 import ../rules/ground { Point, sheet }
+import ../rules/leaf { Leaf, Medium, folio_height, folio_width }
 import ../rules/spread { Side }
 import ./frames { Continuation, Continuations, Rectangle }
 import ./places { Gaps, MarksOn, NamesOn }
@@ -34,7 +35,7 @@ view Proof(opening: Opening, children: view()) {
   </div>
 }
 
-// A page's number, in the corner that rules/arrows leaves it. The trail shows through its plate,
+// A page's number, in the corner that rules/leaf gives it. The trail shows through its plate,
 // and places' marks are drawn over it.
 view Folio(opening: Opening, side: Side) {
   frame = opening.spread.frame(desk.format)
@@ -56,7 +57,7 @@ view Folio(opening: Opening, side: Side) {
 
 fn arrow_tips(opening: Opening, fitted: [Arrow], medium: Medium) -> List<Point> {
   leaf = Leaf { spread: opening.spread, format: desk.format, medium }
-  leaf.place(fitted, leaf.marks(route.places, desk.lost_places), route.trail)
+  place_arrows(leaf, fitted, under_marks(leaf, route.places, desk.lost_places), route.trail)
 }
 
 // Each arrow is given its shift from its crossing in both media, and the style sheet picks one.
