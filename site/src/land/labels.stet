@@ -3,11 +3,10 @@
 import ../rules/arrows { Arrow }
 import ../rules/book { Opening }
 import ../rules/continuations { Continuation, Run }
-import ../rules/findings { Place }
 import ../rules/ground { Area, Point }
+import ../rules/lettering { Caption }
 import ../rules/spread { Format, Side, Spread }
-import ./marram_way { route }
-import ./names { usual_bearing }
+import ./marram_way { captions, route }
 
 pub data Labels { opening: Opening, folios_at: Point, arrows: List<Arrow> }
 
@@ -18,7 +17,7 @@ const arrow_offset = 450
 const folio_setback = 260
 
 const always_busy =
-  route.trail.legs.chunks(4).map(legs => legs[0].start) + route.places.flat_map(under_name)
+  route.trail.legs.chunks(4).map(legs => legs[0].start) + captions.flat_map(busy_points)
 
 pub fn place_all(openings: [Opening], runs: [Run], format: Format) -> List<Labels> {
   var busy = copy always_busy, placed = List<Labels>()
@@ -87,13 +86,13 @@ fn room_at(point: Point, busy: [Point]) -> Int {
 }
 
 // A few of the points that a place and its name cover.
-fn under_name(place: Place) -> List<Point> {
-  offsets = match usual_bearing(place.name) {
+fn busy_points(caption: Caption) -> List<Point> {
+  offsets = match caption.usual {
     :north => [(0, 0), (-700, -550), (0, -550), (700, -550)]
     :south => [(0, 0), (-700, 550), (0, 550), (700, 550)]
     :east | :north_east | :south_east => [(0, 0), (700, 0), (1300, 0), (1900, 0)]
     :west | :north_west | :south_west => [(0, 0), (-700, -100), (-1300, -100), (-1900, -100)]
   }
 
-  offsets.map(((east, south)) => place.point.shifted(east, south))
+  offsets.map(((east, south)) => caption.place.point.shifted(east, south))
 }

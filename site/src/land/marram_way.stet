@@ -1,5 +1,6 @@
 // The Marram Way, an invented coast path, with its villages and junctions.
 import ../rules/findings { Place, PlaceKind, Route }
+import ../rules/lettering { Bearing, Caption, NameWidth }
 import ../rules/trail { Trail }
 import ./curves { Mark, line_through, rounded, spot_of, strayed }
 
@@ -12,35 +13,45 @@ const course: List<Mark> = [
   (229, 89), (236, 79), (244, 73),
 ]
 
-const stops: List<(Text, PlaceKind, Mark)> = [
-  ("Port Ansel", :village, (46, 27)),
-  ("Wreckers’ Stile", :junction, (32, 53)),
-  ("Kittering", :village, (49, 76)),
-  ("Keeper’s Turn", :junction, (31, 106)),
-  ("Saltcote", :village, (39, 133)),
-  ("Gallows Cross", :junction, (55, 120)),
-  ("Withy Haven", :village, (79, 114)),
-  ("Ferry Fork", :junction, (98, 95)),
-  ("Ebbing Bridge", :village, (120, 63)),
-  ("Monk’s Post", :junction, (124, 88)),
-  ("Mussel Hythe", :village, (124, 123)),
-  ("St Orrin", :village, (152, 141)),
-  ("Three Stiles", :junction, (166, 120)),
-  ("Marram", :village, (190, 100)),
-  ("Pedlar’s Gate", :junction, (216, 105)),
-  ("Farthing Quay", :village, (244, 73)),
-]
+// The villages and junctions, in walking order. On the map a name goes on its `usual` side, to keep
+// clear of the trail. Its `width` leaves room for a font that's a fifth wider than Times, as far as
+// there's room to give.
+table Stop       | label: Str        | kind: PlaceKind | mark: Mark | usual: Bearing | width: NameWidth {
+  port_ansel     | "Port Ansel"      | :village        | (46, 27)   | :east          | 75
+  wreckers_stile | "Wreckers’ Stile" | :junction       | (32, 53)   | :east          | 88
+  kittering      | "Kittering"       | :village        | (49, 76)   | :east          | 65
+  keepers_turn   | "Keeper’s Turn"   | :junction       | (31, 106)  | :west          | 85
+  saltcote       | "Saltcote"        | :village        | (39, 133)  | :south         | 57
+  gallows_cross  | "Gallows Cross"   | :junction       | (55, 120)  | :west          | 88
+  withy_haven    | "Withy Haven"     | :village        | (79, 114)  | :south         | 91
+  ferry_fork     | "Ferry Fork"      | :junction       | (98, 95)   | :west          | 71
+  ebbing_bridge  | "Ebbing Bridge"   | :village        | (120, 63)  | :north         | 96
+  monks_post     | "Monk’s Post"     | :junction       | (124, 88)  | :east          | 75
+  mussel_hythe   | "Mussel Hythe"    | :village        | (124, 123) | :west          | 96
+  st_orrin       | "St Orrin"        | :village        | (152, 141) | :east          | 61
+  three_stiles   | "Three Stiles"    | :junction       | (166, 120) | :east          | 71
+  marram         | "Marram"          | :village        | (190, 100) | :north         | 61
+  pedlars_gate   | "Pedlar’s Gate"   | :junction       | (216, 105) | :south         | 85
+  farthing_quay  | "Farthing Quay"   | :village        | (244, 73)  | :north         | 96
+}
 
 pub const route = survey()
 
+// Each of the route's places, with how its name is lettered.
+pub const captions = Stop.all.map(stop => Caption {
+  place: route.places[Int(stop)],
+  usual: stop.usual,
+  width: stop.width,
+})
+
 fn survey() -> Route {
   trail = Trail.through(line_through(course, :winding).map(rounded))
-  places = stops.map(((name, kind, mark)) => {
-    point = rounded(strayed(spot_of(mark), :winding))
+  places = Stop.all.map(stop => {
+    point = rounded(strayed(spot_of(stop.mark), :winding))
 
     // No leg starts at the last village.
     distance = trail.legs.first_where(leg => leg.start == point)?.span.from else trail.length
-    Place { name, kind, point, distance }
+    Place { name: stop.label, kind: stop.kind, point, distance }
   })
 
   Route { trail, places }

@@ -1,6 +1,4 @@
-// The lettering on the map.
-import ../rules/findings { Place }
-import ../rules/lettering { Bearing, Caption, NameWidth }
+// The names of the seas, shores and woods. marram_way.stet has the villages and junctions.
 import ./curves { Mark }
 
 pub type Lettering = sea | water | land
@@ -26,28 +24,3 @@ pub const scenery: List<Name> = [
   Name { text: "Snipe Moss", mark: (181, 74), lettering: :land },
   Name { text: "River Ebb", mark: (133, 40), lettering: :land, slant: -72 },
 ]
-
-// Which side of a place its name goes on, to keep clear of the trail.
-pub table usual_bearing(place: Str) -> Bearing {
-  "Ebbing Bridge" or "Farthing Quay" or "Marram" => :north
-  "Ferry Fork" or "Gallows Cross" or "Keeper’s Turn" or "Mussel Hythe" => :west
-  "Saltcote" or "Pedlar’s Gate" or "Withy Haven" => :south
-  else => :east
-}
-
-// These leave room for a font that's a fifth wider than Times, as far as there's room to give.
-table width_of(place: Str) -> NameWidth {
-  "Saltcote"                           => 57
-  "St Orrin" or "Marram"               => 61
-  "Kittering"                          => 65
-  "Ferry Fork" or "Three Stiles"       => 71
-  "Port Ansel" or "Monk’s Post"        => 75
-  "Pedlar’s Gate" or "Keeper’s Turn"   => 85
-  "Gallows Cross" or "Wreckers’ Stile" => 88
-  "Withy Haven"                        => 91
-  else                                 => 96
-}
-
-pub fn caption_of(place: Place) -> Caption {
-  Caption { point: place.point, width: width_of(place.name) }
-}

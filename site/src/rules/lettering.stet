@@ -1,5 +1,6 @@
 // Which side of its mark a place's name goes on a proof, so that it can be read in the bound book,
 // and so can the trail.
+import ./findings { Place }
 import ./ground { Area, Point }
 import ./leaf { Leaf }
 import ./trail { Trail, passes_through }
@@ -25,11 +26,11 @@ pub table Bearing | x: Int | y: Int | anchor: Anchor {
   south_west      | -3     | 22     | :end
 }
 
-// The name of the place at `point`.
-pub data Caption { point: Point, width: NameWidth }
+// How a place's name is lettered. `usual` is the side that it has on the map.
+pub data Caption { place: Place, usual: Bearing, width: NameWidth }
 
 pub fn under_name(leaf: Leaf, caption: Caption, bearing: Bearing) -> Area {
-  Caption { point, width } = caption
+  (point, width) = (caption.place.point, caption.width)
   top = bearing.y - above_baseline
   left = match bearing.anchor {
     :start => bearing.x - lean
@@ -52,13 +53,24 @@ fn near_name(leaf: Leaf, caption: Caption, bearing: Bearing) -> Area {
   Area { ..room, left: room.left + leaf.meters(1), right: room.right - leaf.meters(1) }
 }
 
-pub fn bearing_on(leaf: Leaf, caption: Caption, preferred: Bearing, trail: Trail) -> Bearing {
-  require leaf.spread.frame(leaf.format).has(caption.point)
+// A name keeps its usual side in print if it can, and its printed side on the screen. It takes more
+// paper there, so it can't always.
+pub fn bearing_on(leaf: Leaf, caption: Caption, trail: Trail) -> Bearing {
+  preferred = match leaf.medium {
+    :print => caption.usual
+    :screen => bearing_on(Leaf { ..leaf, medium: :print }, caption, trail)
+  }
+
+  best_bearing(leaf, caption, preferred, trail)
+}
+
+fn best_bearing(leaf: Leaf, caption: Caption, preferred: Bearing, trail: Trail) -> Bearing {
+  require leaf.spread.frame(leaf.format).has(caption.place.point)
 
   // If a page shows the place, none of its name is in the binding or off that page.
-  claim if leaf.spread.shows(leaf.format, caption.point) {
+  claim if leaf.spread.shows(leaf.format, caption.place.point) {
     name = under_name(leaf, caption, result)
-    leaf.spread.page(leaf.format, leaf.spread.side_of(caption.point)).contains(name)
+    leaf.spread.page(leaf.format, leaf.spread.side_of(caption.place.point)).contains(name)
       and not name.overlaps(leaf.spread.strip(leaf.format))
   }
 
@@ -80,7 +92,7 @@ pub fn bearing_on(leaf: Leaf, caption: Caption, preferred: Bearing, trail: Trail
 
   // Whatever is on a page is out of the strip.
   prove every name: Area {
-    if leaf.spread.page(leaf.format, leaf.spread.side_of(caption.point)).contains(name) {
+    if leaf.spread.page(leaf.format, leaf.spread.side_of(caption.place.point)).contains(name) {
       not name.overlaps(leaf.spread.strip(leaf.format))
     }
   }
@@ -97,8 +109,8 @@ pub fn bearing_on(leaf: Leaf, caption: Caption, preferred: Bearing, trail: Trail
 
 spec fn is_readable(leaf: Leaf, caption: Caption, bearing: Bearing) -> Bool {
   name = under_name(leaf, caption, bearing)
-  leaf.spread.shows(leaf.format, caption.point)
-    and leaf.spread.page(leaf.format, leaf.spread.side_of(caption.point)).contains(name)
+  leaf.spread.shows(leaf.format, caption.place.point)
+    and leaf.spread.page(leaf.format, leaf.spread.side_of(caption.place.point)).contains(name)
     and not name.overlaps(leaf.under_folio(:first))
     and not name.overlaps(leaf.under_folio(:second))
 }
@@ -119,10 +131,10 @@ fn room_for(leaf: Leaf, point: Point) -> Area {
 
 fn has_room(leaf: Leaf, caption: Caption, bearing: Bearing) -> Bool {
   claim is_readable(leaf, caption, bearing)
-    == (result and leaf.spread.shows(leaf.format, caption.point))
+    == (result and leaf.spread.shows(leaf.format, caption.place.point))
 
   name = under_name(leaf, caption, bearing)
-  room_for(leaf, caption.point).contains(name)
+  room_for(leaf, caption.place.point).contains(name)
     and not (name.overlaps(leaf.under_folio(:first)) or name.overlaps(leaf.under_folio(:second)))
 }
 
@@ -136,13 +148,13 @@ fn is_clear(leaf: Leaf, caption: Caption, bearing: Bearing, trail: Trail) -> Boo
 
 // A name is under half as wide as a page, so there's always room for it this way.
 fn toward_middle(leaf: Leaf, caption: Caption) -> Bearing {
-  spec page = leaf.spread.page(leaf.format, leaf.spread.side_of(caption.point))
-  claim if leaf.spread.shows(leaf.format, caption.point) {
+  spec page = leaf.spread.page(leaf.format, leaf.spread.side_of(caption.place.point))
+  claim if leaf.spread.shows(leaf.format, caption.place.point) {
     page.contains(under_name(leaf, caption, result))
   }
 
-  middle = room_for(leaf, caption.point).center()
-  match (caption.point.x < middle.x, caption.point.y < middle.y) {
+  middle = room_for(leaf, caption.place.point).center()
+  match (caption.place.point.x < middle.x, caption.place.point.y < middle.y) {
     (true, true) => :south_east
     (true, false) => :north_east
     (false, true) => :south_west

@@ -13,7 +13,8 @@ fn bearing_at(
 ) -> Bearing {
   layout = laid([(5000, 5000, :upright)])
   leaf = Leaf { spread: layout.spreads[0], format: layout.format, medium }
-  bearing_on(leaf, Caption { point: Point(x, y), width }, :north, trail)
+  place = Place { name: "Ford", kind: :junction, point: Point(x, y), distance: 0 }
+  best_bearing(leaf, Caption { place, usual: :north, width }, :north, trail)
 }
 
 test "a name keeps its usual side where there's room" { expect bearing_at(4000, 5000) == :north }

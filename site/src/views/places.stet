@@ -1,11 +1,10 @@
 // What turns red when it can't be read: the villages, the junctions and the trail.
 import ../desk
-import ../land/marram_way { route }
-import ../land/names { caption_of, usual_bearing }
+import ../land/marram_way { captions, route }
 import ../paths
 import ../rules/findings { Place }
 import ../rules/leaf { Leaf }
-import ../rules/lettering { Bearing, bearing_on }
+import ../rules/lettering { Bearing, Caption, bearing_on }
 import ../rules/spread { Spread }
 
 pub view Gaps() {
@@ -15,8 +14,7 @@ pub view Gaps() {
 }
 
 pub view Places() {
-  for place in route.places {
-    usual = usual_bearing(place.name)
+  for Caption { place, usual, .. } in captions key place.name {
     <AtPlace place={place}>
       <Mark place={place}/>
       <Name place={place} on_screen={usual} in_print={usual}/>
@@ -30,23 +28,18 @@ pub view MarksOn(spread: Spread) {
   }
 }
 
-// A name takes more paper on the screen, so it can't always keep the side that it has in print.
-fn bearing_of(place: Place, leaf: Leaf) -> Bearing {
-  preferred = match leaf.medium {
-    :print => usual_bearing(place.name)
-    :screen => bearing_of(place, Leaf { ..leaf, medium: :print })
-  }
-
-  bearing_on(leaf, caption_of(place), preferred, route.trail)
-}
-
 pub view NamesOn(spread: Spread) {
-  for place in route.places if spread.frame(desk.format).has(place.point) {
-    <AtPlace place={place}>
+  on_screen = Leaf { spread, format: desk.format, medium: :screen }
+  in_print = Leaf { ..on_screen, medium: :print }
+
+  for caption in captions
+      if spread.frame(desk.format).has(caption.place.point)
+      key caption.place.name {
+    <AtPlace place={caption.place}>
       <Name
-        place={place}
-        on_screen={bearing_of(place, Leaf { spread, format: desk.format, medium: :screen })}
-        in_print={bearing_of(place, Leaf { spread, format: desk.format, medium: :print })}
+        place={caption.place}
+        on_screen={bearing_on(on_screen, caption, route.trail)}
+        in_print={bearing_on(in_print, caption, route.trail)}
       />
     </AtPlace>
   }

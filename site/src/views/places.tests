@@ -94,7 +94,8 @@ fn unreadable_names(tab: BrowserTab, layout: Layout, medium: Medium) -> List<Tex
   var names = tab.bounding_boxes(css("figure .place text")).reversed(), faults = List<Text>()
   for i, opening in book.bind(layout, route.trail) {
     (spread, frame) = (opening.spread, opening.spread.frame(layout.format))
-    for place in route.places.filter(it => frame.has(it.point)) {
+    for caption in captions.filter(it => frame.has(it.place.point)) {
+      place = caption.place
       name = on_ground(names.pop() else panic("a name is missing"), papers[i], frame)
       if not spread.shows(layout.format, place.point) { continue }
       if not spread.page(layout.format, spread.side_of(place.point)).contains(name) {
@@ -102,7 +103,7 @@ fn unreadable_names(tab: BrowserTab, layout: Layout, medium: Medium) -> List<Tex
       }
 
       leaf = Leaf { spread, format: layout.format, medium }
-      room = under_name(leaf, caption_of(place), bearing_of(place, leaf))
+      room = under_name(leaf, caption, bearing_on(leaf, caption, route.trail))
       if not room.contains(name) {
         faults.push("{place.name} on {opening.pages()} spills out of its room")
       }
