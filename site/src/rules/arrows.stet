@@ -127,7 +127,7 @@ spec fn is_best_position(
   opaque
   (starts, legs) = (starts_for(leaf, arrow), avoided(leaf, trail))
   is_nearest_room(leaf, arrow.note, starts, chosen, taken, legs)
-    and (is_clear(leaf, arrow.note, chosen, taken, legs)
+    and (counts_as_clear(leaf, arrow.note, chosen, taken, legs)
       or is_nearest_room(leaf, arrow.note, starts, chosen, taken, []))
 }
 
@@ -148,14 +148,15 @@ spec fn is_nearest_room(
   opaque
   ends = ends_of(leaf, note)
   every position in ends.0..=ends.1 {
-    if is_clear(leaf, note, position, taken, legs) {
-      is_clear(leaf, note, chosen, taken, legs)
+    if counts_as_clear(leaf, note, position, taken, legs) {
+      counts_as_clear(leaf, note, chosen, taken, legs)
         and slide_to(chosen, starts) <= slide_to(position, starts)
     }
   }
 }
 
-spec fn is_clear(
+// The arrow is on its page, and off the page number, what's taken and the legs.
+spec fn counts_as_clear(
   leaf: Leaf,
   note: Continuation,
   position: Int,
@@ -182,32 +183,32 @@ spec fn covers(leaf: Leaf, note: Continuation, position: Int, legs: [Leg]) -> Bo
 fn position_for(leaf: Leaf, arrow: Arrow, taken: [Area], trail: Trail) -> Int {
   spec ends = ends_of(leaf, arrow.note)
   spec all_legs = avoided(leaf, trail)
-  claim is_clear(leaf, arrow.note, result, [], [])
+  claim counts_as_clear(leaf, arrow.note, result, [], [])
   claim is_best_position(leaf, arrow, result, taken, trail)
 
   // Where there's room on the side of the trail that suits it, it goes there.
-  claim if has_room(leaf, arrow.note, starts_for(leaf, arrow).0, taken, all_legs) {
+  claim if is_clear(leaf, arrow.note, starts_for(leaf, arrow).0, taken, all_legs) {
     result == starts_for(leaf, arrow).0
   }
 
   // This is why the last search can't fail.
-  prove is_clear(leaf, arrow.note, (ends.0 + ends.1) / 2, [], [])
+  prove counts_as_clear(leaf, arrow.note, (ends.0 + ends.1) / 2, [], [])
 
   (starts, legs) = (starts_for(leaf, arrow), legs_to_avoid(leaf, arrow.note, trail))
   prove every position in ends.0..=ends.1 {
-    is_clear(leaf, arrow.note, position, taken, legs)
-      == is_clear(leaf, arrow.note, position, taken, all_legs)
+    counts_as_clear(leaf, arrow.note, position, taken, legs)
+      == counts_as_clear(leaf, arrow.note, position, taken, all_legs)
   }
 
   if nearest_room(leaf, arrow.note, starts, taken, legs) is some(found) {
-    prove ends.0 <= found <= ends.1 and is_clear(leaf, arrow.note, found, taken, all_legs)
+    prove ends.0 <= found <= ends.1 and counts_as_clear(leaf, arrow.note, found, taken, all_legs)
     prove is_nearest_room(leaf, arrow.note, starts, found, taken, all_legs)
     prove is_best_position(leaf, arrow, found, taken, trail)
     return found
   }
 
   prove every position in ends.0..=ends.1 {
-    not is_clear(leaf, arrow.note, position, taken, all_legs)
+    not counts_as_clear(leaf, arrow.note, position, taken, all_legs)
   }
 
   if nearest_room(leaf, arrow.note, starts, taken, []) is some(found) {
@@ -215,7 +216,9 @@ fn position_for(leaf: Leaf, arrow: Arrow, taken: [Area], trail: Trail) -> Int {
     return found
   }
 
-  prove every position in ends.0..=ends.1 { not is_clear(leaf, arrow.note, position, taken, []) }
+  prove every position in ends.0..=ends.1 {
+    not counts_as_clear(leaf, arrow.note, position, taken, [])
+  }
 
   found = nearest_room(leaf, arrow.note, starts, [], [])
     else panic("the middle of an edge is clear of the page number")
@@ -261,13 +264,13 @@ fn nearest_room(
 ) -> Int? {
   spec ends = ends_of(leaf, note)
   claim if result is some(found) {
-    ends.0 <= found <= ends.1 and is_clear(leaf, note, found, taken, legs)
+    ends.0 <= found <= ends.1 and counts_as_clear(leaf, note, found, taken, legs)
   }
 
   claim if result is some(found) { is_nearest_room(leaf, note, starts, found, taken, legs) }
-  claim if is_clear(leaf, note, starts.0, taken, legs) { result == starts.0 }
+  claim if counts_as_clear(leaf, note, starts.0, taken, legs) { result == starts.0 }
   claim every position in ends.0..=ends.1 {
-    if is_clear(leaf, note, position, taken, legs) {
+    if counts_as_clear(leaf, note, position, taken, legs) {
       result is some(found) and slide_to(found, starts) <= slide_to(position, starts)
     }
   }
@@ -276,11 +279,11 @@ fn nearest_room(
   (low, high) = ends_of(leaf, note)
   for slide in 0..=max(best - low, high - best) {
     invariant every tried in low..=high {
-      slide_to(tried, (best, other)) >= slide or not is_clear(leaf, note, tried, taken, legs)
+      slide_to(tried, (best, other)) >= slide or not counts_as_clear(leaf, note, tried, taken, legs)
     }
 
     for position in [best - slide, best + slide, other - slide, other + slide] {
-      if has_room(leaf, note, position, taken, legs) { return position }
+      if is_clear(leaf, note, position, taken, legs) { return position }
     }
   }
 
@@ -291,8 +294,8 @@ spec fn slide_to(position: Int, starts: (Int, Int)) -> Int {
   min((position - starts.0).abs(), (position - starts.1).abs())
 }
 
-fn has_room(leaf: Leaf, note: Continuation, position: Int, taken: [Area], legs: [Leg]) -> Bool {
-  claim result == is_clear(leaf, note, position, taken, legs)
+fn is_clear(leaf: Leaf, note: Continuation, position: Int, taken: [Area], legs: [Leg]) -> Bool {
+  claim result == counts_as_clear(leaf, note, position, taken, legs)
 
   // So a search between the ends misses no room.
   claim if result { ends_of(leaf, note).0 <= position <= ends_of(leaf, note).1 }

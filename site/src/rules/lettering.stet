@@ -129,6 +129,7 @@ fn room_for(leaf: Leaf, point: Point) -> Area {
   }
 }
 
+// The name is on its page, and off the page numbers.
 fn has_room(leaf: Leaf, caption: Caption, bearing: Bearing) -> Bool {
   claim is_readable(leaf, caption, bearing)
     == (result and leaf.spread.shows(leaf.format, caption.place.point))
@@ -138,6 +139,7 @@ fn has_room(leaf: Leaf, caption: Caption, bearing: Bearing) -> Bool {
     and not (name.overlaps(leaf.under_folio(:first)) or name.overlaps(leaf.under_folio(:second)))
 }
 
+// It has room, and the trail isn't in its way either.
 fn is_clear(leaf: Leaf, caption: Caption, bearing: Bearing, trail: Trail) -> Bool {
   claim result
     == (has_room(leaf, caption, bearing) and not is_on_trail(leaf, caption, bearing, trail))
