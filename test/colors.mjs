@@ -30,8 +30,8 @@ async function colorsIn(png) {
     saltcote: ground(boxOf(".place", "Saltcote", ".mark")),
     portAnsel: pixels(boxOf(".place", "Port Ansel", ".mark")),
     gap: ground({ x: x - 1, y: y - 1, width: 2, height: 2 }),
-    arrow21: ink(boxOf(".continuation", "21", "text")),
-    arrow5: ink(boxOf(".continuation", "5", "text")),
+    arrow21: ink(boxOf(".arrow", "21", "text")),
+    arrow5: ink(boxOf(".arrow", "5", "text")),
     frames: onMap(".strip").map((strip) => {
       const { x, y, width, height } = strip.getBoundingClientRect();
       const [east, south] = width < height ? [width, 0] : [0, height];

@@ -27,7 +27,7 @@ function measureNames() {
 
   return all("figure").flatMap((figure) => {
     const { a: zoom, e: left, f: top } = figure.querySelector(".proof > svg").getScreenCTM();
-    const arrows = all(".continuation path", figure).map((it) => it.getBoundingClientRect());
+    const arrows = all(".arrow path", figure).map((it) => it.getBoundingClientRect());
     return all(".place text", figure).map((text) => {
       const box = text.getBoundingClientRect();
       const [x, y] = [box.x - reach, box.y - reach];

@@ -9,7 +9,7 @@ async function arrowsDrawn() {
   for (let frame = 0; frame < 3; frame++) await new Promise(requestAnimationFrame);
   await Promise.allSettled(document.getAnimations().map((it) => it.finished));
   const map = document.querySelector("#map").getBoundingClientRect();
-  return all("#tracing .continuation")
+  return all("#tracing .arrow")
     .map((arrow) => [arrow.textContent, arrow.getBoundingClientRect()])
     .filter(([, box]) => box.width > 0)
     .map(([page, { left, right, top, bottom }]) => ({

@@ -167,12 +167,13 @@ fn expect_shown(tab: BrowserTab, plan: Plan) {
   expect tab.is_visible("Ready for the printer") == (is_whole and pages <= plan.allowance)
   expect tab.is_disabled("Fit the book") == (is_whole and pages <= plan.allowance)
 
-  notes = walked.notes.flat_map(it => it)
-  expect tab.count(css("#tracing .continuation")) == notes.size
-  for note in notes {
-    color = if note.is_red { ".over-gap" } else { ":not(.over-gap)" }
-    place = "translate({note.point.x} {note.point.y}) rotate({[270, 0, 90, 180][Int(note.edge)]})"
-    expect tab.texts(css("#tracing .continuation{color}[transform=\"{place}\"]")).has("{note.page}")
+  arrows = walked.arrows.flat_map(it => it)
+  expect tab.count(css("#tracing .arrow")) == arrows.size
+  for arrow in arrows {
+    color = if arrow.is_red { ".over-gap" } else { ":not(.over-gap)" }
+    place =
+      "translate({arrow.point.x} {arrow.point.y}) rotate({[270, 0, 90, 180][Int(arrow.edge)]})"
+    expect tab.texts(css("#tracing .arrow{color}[transform=\"{place}\"]")).has("{arrow.page}")
   }
 }
 

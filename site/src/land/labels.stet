@@ -1,14 +1,14 @@
 // Places each spread's page numbers and continuation arrows, so that they hide as little as they
 // can of the trail, the place names and each other.
-import ../rules/arrows { Arrow }
+import ../rules/arrow_placement { SidedArrow }
 import ../rules/book { Opening }
-import ../rules/continuations { Continuation, Run }
+import ../rules/continuations { Arrow, Run }
 import ../rules/ground { Area, Point }
 import ../rules/lettering { Caption }
 import ../rules/spread { Format, Side, Spread }
 import ./marram_way { captions, route }
 
-pub data Labels { opening: Opening, folios_at: Point, arrows: List<Arrow> }
+pub data Labels { opening: Opening, folios_at: Point, arrows: List<SidedArrow> }
 
 // The lengths here are meters, and suit the size that labels have while the whole sheet shows.
 const ample_room = 900
@@ -24,8 +24,8 @@ pub fn place_all(openings: [Opening], runs: [Run], format: Format) -> List<Label
 
   // The arrows go first, since they have less choice.
   for opening in openings {
-    notes = continuations.along(:outer, opening, runs, format, route.trail)
-    arrows = notes.map(note => place_arrow(edit busy, note, opening.spread.frame(format)))
+    arrows = continuations.along(:outer, opening, runs, format, route.trail)
+      .map(arrow => choose_side(edit busy, arrow, opening.spread.frame(format)))
     placed.push(Labels { opening, folios_at: opening.spread.center, arrows })
   }
 
@@ -37,27 +37,27 @@ pub fn place_all(openings: [Opening], runs: [Run], format: Format) -> List<Label
 }
 
 // Only the full-size proofs have these, so they take no room from the labels on the map.
-pub fn binding_arrows(opening: Opening, runs: [Run], format: Format) -> List<Arrow> {
+pub fn binding_arrows(opening: Opening, runs: [Run], format: Format) -> List<SidedArrow> {
   var busy = copy always_busy
   Side.all
     .flat_map(side => continuations.along(:binding(side), opening, runs, format, route.trail))
-    .map(note => place_arrow(edit busy, note, opening.spread.frame(format)))
+    .map(arrow => choose_side(edit busy, arrow, opening.spread.frame(format)))
 }
 
 // An arrow stays inside its frame, and otherwise takes the side of the trail that has more room.
-fn place_arrow(edit busy: List<Point>, note: Continuation, frame: Area) -> Arrow {
-  (left, right) = (beside(note, -arrow_offset), beside(note, arrow_offset))
+fn choose_side(edit busy: List<Point>, arrow: Arrow, frame: Area) -> SidedArrow {
+  (left, right) = (beside(arrow, -arrow_offset), beside(arrow, arrow_offset))
   is_on_right = (frame.has(right), room_at(right, busy)) >= (frame.has(left), room_at(left, busy))
   busy.push(if is_on_right { right } else { left })
-  Arrow { note, is_on_right }
+  SidedArrow { arrow, is_on_right }
 }
 
-fn beside(note: Continuation, right: Int) -> Point {
-  match note.edge {
-    :east => note.point.shifted(-arrow_setback, right)
-    :south => note.point.shifted(-right, -arrow_setback)
-    :west => note.point.shifted(arrow_setback, -right)
-    :north => note.point.shifted(right, arrow_setback)
+fn beside(arrow: Arrow, right: Int) -> Point {
+  match arrow.edge {
+    :east => arrow.point.shifted(-arrow_setback, right)
+    :south => arrow.point.shifted(-right, -arrow_setback)
+    :west => arrow.point.shifted(arrow_setback, -right)
+    :north => arrow.point.shifted(right, arrow_setback)
   }
 }
 

@@ -1,15 +1,15 @@
-// The notes at a spread's edges that say which page has the next piece of trail.
+// The arrows at a spread's edges that say which page has the next piece of trail.
 import ./book { Opening }
 import ./coverage { Span }
 import ./ground { Area, Point }
 import ./spread { Format, Scale, Side, Spread }
 import ./trail { Trail, is_inside, is_reached_at }
 import ./wayfinding {
-  are_runs_of, comes_next, depth, is_beyond, is_right, leaves, meters_to_pass, needs_note,
+  are_runs_of, comes_next, depth, is_beyond, is_right, leaves, meters_to_pass, needs_arrow,
   next_meter, stands_for,
 }
 
-// How far apart on paper two crossings can be, and still share a note.
+// How far apart on paper two crossings can be, and still share an arrow.
 const shared_within_mm = 20
 
 pub type Edge = north | east | south | west
@@ -34,7 +34,7 @@ pub fn Border.area(self, spread: Spread, format: Format) -> Area {
 
 // The trail crosses `edge` of the page on `side` of the fold, and carries on at `page`. `has_gap`
 // means that some trail is missing in between.
-pub data Continuation {
+pub data Arrow {
   point: Point,
   edge: Edge,
   side: Side,
@@ -43,14 +43,14 @@ pub data Continuation {
   has_gap: Bool,
 }
 
-// Whether this note tells a walker at `crossing` what she needs. Notes look alike in both
+// Whether this arrow tells a walker at `crossing` what she needs. Arrows look alike in both
 // directions.
-fn serves(note: Continuation, crossing: Continuation, scale: Scale) -> Bool {
-  claim result == stands_for(note, crossing, scale)
+fn serves(arrow: Arrow, crossing: Arrow, scale: Scale) -> Bool {
+  claim result == stands_for(arrow, crossing, scale)
 
-  apart = note.edge.position_of(note.point) - note.edge.position_of(crossing.point)
-  (note.edge, note.side) == (crossing.edge, crossing.side)
-    and (note.page, note.has_gap) == (crossing.page, crossing.has_gap)
+  apart = arrow.edge.position_of(arrow.point) - arrow.edge.position_of(crossing.point)
+  (arrow.edge, arrow.side) == (crossing.edge, crossing.side)
+    and (arrow.page, arrow.has_gap) == (crossing.page, crossing.has_gap)
     and -shared_within_mm * scale <= apart <= shared_within_mm * scale
 }
 
@@ -94,20 +94,20 @@ pub fn along(
   runs: [Run],
   format: Format,
   trail: Trail,
-) -> List<Continuation> {
-  claim every note in result {
+) -> List<Arrow> {
+  claim every arrow in result {
     any crossing in 0..=trail.length {
-      is_right(note, crossing, border, opening, runs, format, trail)
+      is_right(arrow, crossing, border, opening, runs, format, trail)
     }
   }
 
-  // A crossing gets its own note, or else one that stands for it.
+  // A crossing gets its own arrow, or else one that stands for it.
   claim every crossing in 0..=trail.length {
     every direction: Direction {
-      if needs_note(crossing, direction, border, opening, runs, format, trail) {
-        any own: Continuation {
+      if needs_arrow(crossing, direction, border, opening, runs, format, trail) {
+        any own: Arrow {
           is_right(own, crossing, border, opening, runs, format, trail)
-            and any note in result { stands_for(note, own, format.scale) }
+            and any arrow in result { stands_for(arrow, own, format.scale) }
         }
       }
     }
@@ -120,26 +120,26 @@ pub fn along(
   without_repeats(crossings_of(border, opening, runs, format, trail), format.scale)
 }
 
-// A trail that wanders along an edge would otherwise repeat one note many times.
-fn without_repeats(crossings: [Continuation], scale: Scale) -> List<Continuation> {
-  // No walker reaches an edge without a note nearby, for her crossing or an earlier one.
+// A trail that wanders along an edge would otherwise repeat one arrow many times.
+fn without_repeats(crossings: [Arrow], scale: Scale) -> List<Arrow> {
+  // No walker reaches an edge without an arrow nearby, for her crossing or an earlier one.
   claim every i, crossing in crossings {
     any j in 0..=i {
       result.has(crossings[j]) and stands_for(crossings[j], crossing, scale)
     }
   }
 
-  claim every note in result { crossings.has(note) }
+  claim every arrow in result { crossings.has(arrow) }
   claim every later in 0..result.size {
     every earlier in 0..later { not stands_for(result[earlier], result[later], scale) }
   }
 
-  var notes = List<Continuation>()
+  var arrows = List<Arrow>()
   for crossing in crossings {
-    if not notes.any(note => serves(note, crossing, scale)) { notes.push(crossing) }
+    if not arrows.any(arrow => serves(arrow, crossing, scale)) { arrows.push(crossing) }
   }
 
-  notes
+  arrows
 }
 
 // Wherever the trail crosses the border, in walking order, unless no other spread takes it up
@@ -150,34 +150,36 @@ fn crossings_of(
   runs: [Run],
   format: Format,
   trail: Trail,
-) -> List<Continuation> {
-  claim every note in result {
+) -> List<Arrow> {
+  claim every arrow in result {
     any crossing in 0..=trail.length {
-      is_right(note, crossing, border, opening, runs, format, trail)
+      is_right(arrow, crossing, border, opening, runs, format, trail)
     }
   }
 
   claim every crossing in 0..=trail.length {
     every direction: Direction {
-      if needs_note(crossing, direction, border, opening, runs, format, trail) {
-        any note in result {
-          is_right(note, crossing, border, opening, runs, format, trail)
+      if needs_arrow(crossing, direction, border, opening, runs, format, trail) {
+        any arrow in result {
+          is_right(arrow, crossing, border, opening, runs, format, trail)
         }
       }
     }
   }
 
   ways_out = exits(trail, border.area(opening.spread, format))
-  var found = List<Continuation>()
+  var found = List<Arrow>()
   for done, (crossing, direction) in ways_out {
     invariant every exit in ways_out[..done] {
-      if needs_note(exit.0, exit.1, border, opening, runs, format, trail) {
-        any note in found { is_right(note, exit.0, border, opening, runs, format, trail) }
+      if needs_arrow(exit.0, exit.1, border, opening, runs, format, trail) {
+        any arrow in found {
+          is_right(arrow, exit.0, border, opening, runs, format, trail)
+        }
       }
     }
 
-    if note_at(crossing, direction, border, opening, runs, format, trail) is some(note) {
-      found.push(note)
+    if arrow_at(crossing, direction, border, opening, runs, format, trail) is some(arrow) {
+      found.push(arrow)
     }
   }
 
@@ -210,7 +212,7 @@ fn exits(trail: Trail, area: Area) -> List<(Int, Direction)> {
   found
 }
 
-fn note_at(
+fn arrow_at(
   crossing: Int,
   direction: Direction,
   border: Border,
@@ -218,17 +220,17 @@ fn note_at(
   runs: [Run],
   format: Format,
   trail: Trail,
-) -> Continuation? {
+) -> Arrow? {
   proved require leaves(trail, border.area(opening.spread, format), crossing, direction)
   claim match result {
-    some(note) => is_right(note, crossing, border, opening, runs, format, trail)
-    none => not needs_note(crossing, direction, border, opening, runs, format, trail)
+    some(arrow) => is_right(arrow, crossing, border, opening, runs, format, trail)
+    none => not needs_arrow(crossing, direction, border, opening, runs, format, trail)
   }
 
-  // At the outer border, a note's edge is never the one that its page has in the binding.
-  claim if border == :outer and result is some(note) {
-    depth(opening.spread.page(format, note.side), note.edge, note.point)
-      == depth(opening.spread.frame(format), note.edge, note.point)
+  // At the outer border, an arrow's edge is never the one that its page has in the binding.
+  claim if border == :outer and result is some(arrow) {
+    depth(opening.spread.page(format, arrow.side), arrow.edge, arrow.point)
+      == depth(opening.spread.frame(format), arrow.edge, arrow.point)
   }
 
   run = try next_run(runs, crossing, direction)
@@ -239,7 +241,7 @@ fn note_at(
   if border != :outer and not opening.spread.strip(format).contains(next) { return none }
 
   point = trail.point_at(crossing)
-  Continuation {
+  Arrow {
     point,
     edge: edge_crossed(trail, border.area(opening.spread, format), crossing, direction),
     side: opening.spread.side_of(point),

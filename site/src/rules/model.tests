@@ -7,16 +7,16 @@ import ./coverage { Span }
 import ./ground { Area, Point }
 import ./spread { Binding, Format, Side, Spread }
 
-pub data Note { point: Point, edge: Edge, is_past_fold: Bool, page: Int, is_red: Bool }
+pub data Arrow { point: Point, edge: Edge, is_past_fold: Bool, page: Int, is_red: Bool }
 
-// `spreads` are in walking order. Each has a list of `notes` at its outer edges, and one of
-// `strip_notes` at its binding, with the first page's first.
+// `spreads` are in walking order. Each has a list of `arrows` at its outer edges, and one of
+// `strip_arrows` at its binding, with the first page's first.
 pub data Atlas {
   spreads: List<Spread>,
   gaps: List<Span>,
   lost: List<Text>,
-  notes: List<List<Note>>,
-  strip_notes: List<List<Note>>,
+  arrows: List<List<Arrow>>,
+  strip_arrows: List<List<Arrow>>,
 }
 
 // Where a spot is, as one spread sees it. Its pages are 0 and 1.
@@ -116,20 +116,20 @@ fn page_ahead(walks: [List<Whereabouts>], start: Int, step: Int) -> (Int, Bool)?
   none
 }
 
-fn notes_of(
+fn arrows_of(
   index: Int,
   spread: Spread,
   walks: [List<Whereabouts>],
   scale: Int,
   at_strip: Bool = false,
-) -> List<Note> {
+) -> List<Arrow> {
   into_strip = if spread.orientation == :upright {
     [Edge.east, :west]
   } else {
     [Edge.south, :north]
   }
 
-  var notes = List<Note>()
+  var arrows = List<Arrow>()
   for meter in 1..route.trail.length {
     (edge, start, step) = match (at_strip, walks[index][meter - 1], walks[index][meter]) {
       (_, :beyond(_), :beyond(_)) => continue
@@ -150,16 +150,23 @@ fn notes_of(
       point.y > spread.center.y
     }
 
-    is_repeat = notes.any(note => {
-      apart = if edge is :north | :south { note.point.x - point.x } else { note.point.y - point.y }
+    is_repeat = arrows.any(arrow => {
+      apart = if edge is :north | :south {
+        arrow.point.x - point.x
+      } else {
+        arrow.point.y - point.y
+      }
+
       apart.abs() <= 20 * scale
-        and note == Note { point: note.point, edge, is_past_fold, page, is_red }
+        and arrow == Arrow { point: arrow.point, edge, is_past_fold, page, is_red }
     })
 
-    if not is_repeat { notes.push(Note { point, edge, is_past_fold, page, is_red }) }
+    if not is_repeat {
+      arrows.push(Arrow { point, edge, is_past_fold, page, is_red })
+    }
   }
 
-  notes
+  arrows
 }
 
 // For each spread, how many meters and which places are on its pages and on no other's.
@@ -200,9 +207,9 @@ pub fn atlas(laid: [Spread], format: Format) -> Atlas {
     spreads,
     gaps: stretches(meter => walks.all(seen => seen[meter] is not :on_page(_))),
     lost: lost.map(place => place.name),
-    notes: List.filled_by(spreads.size, i => notes_of(i, spreads[i], walks, format.scale)),
-    strip_notes: List.filled_by(spreads.size, i => {
-      notes_of(i, spreads[i], walks, format.scale, at_strip: true).sorted_by(it => it.is_past_fold)
+    arrows: List.filled_by(spreads.size, i => arrows_of(i, spreads[i], walks, format.scale)),
+    strip_arrows: List.filled_by(spreads.size, i => {
+      arrows_of(i, spreads[i], walks, format.scale, at_strip: true).sorted_by(it => it.is_past_fold)
     }),
   }
 }

@@ -1,7 +1,7 @@
-// What a walker needs of the continuation notes. This is never run: continuations.stet is proved to
-// meet it.
+// What a walker needs of the continuation arrows. This is never run: continuations.stet is proved
+// to meet it.
 import ./book { Opening }
-import ./continuations { Border, Continuation, Direction, Edge, Run, along }
+import ./continuations { Border, Arrow, Direction, Edge, Run, along }
 import ./ground { Area, Point }
 import ./spread { Format, Scale, Side, Spread }
 import ./trail {
@@ -10,7 +10,7 @@ import ./trail {
 import ./coverage { Span }
 
 // A walker crosses this opening's border, and the page that she comes to next is another spread's.
-pub spec fn needs_note(
+pub spec fn needs_arrow(
   crossing: Int,
   direction: Direction,
   border: Border,
@@ -26,9 +26,9 @@ pub spec fn needs_note(
     }
 }
 
-// All that the note says is true, for a walker who crosses this opening's border at `crossing`.
+// All that the arrow says is true, for a walker who crosses this opening's border at `crossing`.
 pub spec fn is_right(
-  note: Continuation,
+  arrow: Arrow,
   crossing: Int,
   border: Border,
   opening: Opening,
@@ -37,28 +37,28 @@ pub spec fn is_right(
   trail: Trail,
 ) -> Bool {
   opaque
-  next = next_meter(crossing, note.direction)
-  crosses(crossing, note.direction, border, opening.spread, format, trail)
-    and is_reached_at(trail, crossing, note.point)
-    and is_beyond(trail, next, border.area(opening.spread, format), note.edge)
-    and note.side == opening.spread.side_of(note.point)
-    and note.has_gap != (any run in runs { run.span.from <= next < run.span.to })
+  next = next_meter(crossing, arrow.direction)
+  crosses(crossing, arrow.direction, border, opening.spread, format, trail)
+    and is_reached_at(trail, crossing, arrow.point)
+    and is_beyond(trail, next, border.area(opening.spread, format), arrow.edge)
+    and arrow.side == opening.spread.side_of(arrow.point)
+    and arrow.has_gap != (any run in runs { run.span.from <= next < run.span.to })
     and any run in runs {
-      comes_next(run, runs, crossing, note.direction)
+      comes_next(run, runs, crossing, arrow.direction)
         and run.opening != opening
-        and note.page == 2 * run.opening.number + Int(run.side)
+        and arrow.page == 2 * run.opening.number + Int(run.side)
     }
 }
 
 // They're within 20 mm along one edge of one page, and say the same.
-pub spec fn stands_for(note: Continuation, crossing: Continuation, scale: Scale) -> Bool {
+pub spec fn stands_for(arrow: Arrow, crossing: Arrow, scale: Scale) -> Bool {
   meters_apart = match crossing.edge {
-    :north | :south => (note.point.x - crossing.point.x).abs()
-    :east | :west => (note.point.y - crossing.point.y).abs()
+    :north | :south => (arrow.point.x - crossing.point.x).abs()
+    :east | :west => (arrow.point.y - crossing.point.y).abs()
   }
 
   meters_apart <= 20 * scale
-    and note == Continuation { ..crossing, point: note.point, direction: note.direction }
+    and arrow == Arrow { ..crossing, point: arrow.point, direction: arrow.direction }
 }
 
 // She leaves the frame, or she leaves a page and its own strip has her next meter.
@@ -173,10 +173,10 @@ spec fn is_on_page(
   }
 }
 
-// A walker who crosses a border gets a note if any page has her next meter, and it's blue. A blue
-// note never sends her to a page that doesn't have that meter.
+// A walker who crosses a border gets an arrow if any page has her next meter, and it's blue. A blue
+// arrow never sends her to a page that doesn't have that meter.
 pub proof fn no_walker_is_misled(
-  note: Continuation,
+  arrow: Arrow,
   crossing: Int,
   border: Border,
   opening: Opening,
@@ -187,22 +187,26 @@ pub proof fn no_walker_is_misled(
 ) {
   require are_runs_of(runs, openings, format, trail)
   require 0 < crossing < trail.length
-    and crosses(crossing, note.direction, border, opening.spread, format, trail)
+    and crosses(crossing, arrow.direction, border, opening.spread, format, trail)
 
-  spec next = next_meter(crossing, note.direction)
+  spec next = next_meter(crossing, arrow.direction)
   spec is_printed = any page: Int { is_on_page(next, page, openings, format, trail) }
   claim if is_printed {
-    needs_note(crossing, note.direction, border, opening, runs, format, trail)
+    needs_arrow(crossing, arrow.direction, border, opening, runs, format, trail)
   }
 
-  claim if is_right(note, crossing, border, opening, runs, format, trail) {
-    if note.has_gap { not is_printed } else { is_on_page(next, note.page, openings, format, trail) }
+  claim if is_right(arrow, crossing, border, opening, runs, format, trail) {
+    if arrow.has_gap {
+      not is_printed
+    } else {
+      is_on_page(next, arrow.page, openings, format, trail)
+    }
   }
 
   is_inside_larger(trail, opening.spread.page(format, :first), opening.spread.frame(format))
   is_inside_larger(trail, opening.spread.page(format, :second), opening.spread.frame(format))
   if border is :binding(side) {
-    steps_off_page(crossing, note.direction, opening.spread, side, format, trail)
+    steps_off_page(crossing, arrow.direction, opening.spread, side, format, trail)
   }
 
   prove not is_inside(trail, next, opening.spread.page(format, :first))
@@ -261,10 +265,10 @@ proof fn steps_off_page(
   )
 }
 
-// A blue note that's on the edge by which she leaves her page, within 20 mm of her, and names a
+// A blue arrow that's on the edge by which she leaves her page, within 20 mm of her, and names a
 // page that has her next meter.
 spec fn leads_on(
-  note: Continuation,
+  arrow: Arrow,
   crossing: Int,
   direction: Direction,
   page: Area,
@@ -273,16 +277,16 @@ spec fn leads_on(
   trail: Trail,
 ) -> Bool {
   next = next_meter(crossing, direction)
-  not note.has_gap
-    and is_on_page(next, note.page, openings, format, trail)
-    and is_beyond(trail, next, page, note.edge)
+  not arrow.has_gap
+    and is_on_page(next, arrow.page, openings, format, trail)
+    and is_beyond(trail, next, page, arrow.edge)
     and any point: Point {
       is_reached_at(trail, crossing, point)
-        and stands_for(note, Continuation { ..note, point }, format.scale)
+        and stands_for(arrow, Arrow { ..arrow, point }, format.scale)
     }
 }
 
-// Wherever the trail runs off a page, by any of its four edges, a note on that page leads her on,
+// Wherever the trail runs off a page, by any of its four edges, an arrow on that page leads her on,
 // so long as some page has her next meter.
 pub proof fn no_walker_is_stranded(
   crossing: Int,
@@ -304,31 +308,24 @@ pub proof fn no_walker_is_stranded(
 
   spec is_outer = leaves(trail, opening.spread.frame(format), crossing, direction)
   spec border = if is_outer { Border.outer } else { :binding(side) }
-  claim if along(border, opening, runs, format, trail) returns notes {
-    any note in notes {
-      note.side == side and leads_on(note, crossing, direction, page, openings, format, trail)
+  claim if along(border, opening, runs, format, trail) returns arrows {
+    any arrow in arrows {
+      arrow.side == side and leads_on(arrow, crossing, direction, page, openings, format, trail)
     }
   }
 
   steps_off_page(crossing, direction, opening.spread, side, format, trail)
 
-  // Whether a note is needed depends only on this one's direction.
-  sample = Continuation {
-    point: Point(0, 0),
-    edge: :north,
-    side,
-    direction,
-    page: 0,
-    has_gap: false,
-  }
+  // Whether an arrow is needed depends only on this one's direction.
+  sample = Arrow { point: Point(0, 0), edge: :north, side, direction, page: 0, has_gap: false }
 
   no_walker_is_misled(sample, crossing, border, opening, openings, runs, format, trail)
-  prove needs_note(crossing, direction, border, opening, runs, format, trail)
-  prove every own: Continuation {
+  prove needs_arrow(crossing, direction, border, opening, runs, format, trail)
+  prove every own: Arrow {
     if is_right(own, crossing, border, opening, runs, format, trail) {
-      own.side == side and every note: Continuation {
-        if stands_for(note, own, format.scale) {
-          note.side == side and leads_on(note, crossing, direction, page, openings, format, trail)
+      own.side == side and every arrow: Arrow {
+        if stands_for(arrow, own, format.scale) {
+          arrow.side == side and leads_on(arrow, crossing, direction, page, openings, format, trail)
         }
       }
     }

@@ -16,16 +16,14 @@ with test_tabs
 
 // The selector of the arrows that point out through an edge.
 table pointing(edge: Edge) -> Str {
-  :east  => `.continuation[transform$="rotate(0)"]`
-  :south => `.continuation[transform$="rotate(90)"]`
-  :west  => `.continuation[transform$="rotate(180)"]`
-  :north => `.continuation[transform$="rotate(270)"]`
+  :east  => `.arrow[transform$="rotate(0)"]`
+  :south => `.arrow[transform$="rotate(90)"]`
+  :west  => `.arrow[transform$="rotate(180)"]`
+  :north => `.arrow[transform$="rotate(270)"]`
 }
 
 // The arrows of the spread that has this page, in walking order.
-fn arrows(tab: BrowserTab, page: Int) -> List<Text> {
-  tab.texts(css("{proof_of(page)} .continuation"))
-}
+fn arrows(tab: BrowserTab, page: Int) -> List<Text> { tab.texts(css("{proof_of(page)} .arrow")) }
 
 fn arrows_on(tab: BrowserTab, page: Int, edge: Edge) -> List<Text> {
   tab.texts(css("{proof_of(page)} {pointing(edge)}"))
@@ -49,7 +47,7 @@ test "crossings that are far apart on one edge each get an arrow, on the map too
   })
 
   tab.click("Map")
-  expect tab.texts(css("#tracing .continuation")) == on_proofs.flat_map(it => it)
+  expect tab.texts(css("#tracing .arrow")) == on_proofs.flat_map(it => it)
 }
 
 test "crossings within 20 mm share an arrow, whether the trail is coming or going" {
@@ -122,8 +120,8 @@ test "where the trail sinks into the binding, each page has an arrow, but not on
 
   tab.set_printing(false)
   tab.click("Find pages 2–3 on the map")
-  expect tab.texts(css(".labels.selected .continuation")) == ["5"]
-  expect tab.texts(css(".selection .continuation")) == ["5"]
+  expect tab.texts(css(".labels.selected .arrow")) == ["5"]
+  expect tab.texts(css(".selection .arrow")) == ["5"]
 }
 
 test "crossings into the binding share an arrow only within 20 mm" {
@@ -154,7 +152,7 @@ test "at the binding, there's no arrow to the facing page, and a red one over a 
 
 // Whether any arrow touches another, or a `part`, on the spread that has this page.
 fn has_clash(tab: BrowserTab, page: Int, part: Str) -> Bool {
-  drawn = tab.bounding_boxes(css("{proof_of(page)} .continuation"))
+  drawn = tab.bounding_boxes(css("{proof_of(page)} .arrow"))
   everything = drawn + tab.bounding_boxes(css("{proof_of(page)} {part}"))
   drawn.any(arrow => everything.count(box => box.overlaps(arrow)) > 1)
 }
@@ -235,7 +233,7 @@ test "a printed arrow doesn't hide the trail" {
   format = Format { scale, binding }
   spread = book.bind(fresh_book(format), route.trail)[page / 2 - 1].spread
   drawn = ground_under(
-    tab.bounding_boxes(css("{proof_of(page)} .continuation", text: named)),
+    tab.bounding_boxes(css("{proof_of(page)} .arrow", text: named)),
     tab.bounding_box(css(proof_of(page))),
     spread.frame(format),
   ).filter(arrow => spread.page(format, Side.all[page % 2]).contains(arrow))
@@ -292,41 +290,41 @@ fn misplaced(
 ) -> List<Text> {
   (format, openings) = (layout.format, book.bind(layout, route.trail))
   runs = continuations.runs(openings, format, route.trail)
-  (papers, arrow_boxes) = (boxes_of(tab, ".proof"), boxes_of(tab, ".continuation"))
+  (papers, arrow_boxes) = (boxes_of(tab, ".proof"), boxes_of(tab, ".arrow"))
   (folios, marks) = (boxes_of(tab, ".folio"), boxes_of(tab, ":is(.mark, .alarm)"))
-  outlines = boxes_of(tab, ".continuation path")
+  outlines = boxes_of(tab, ".arrow path")
   reach = format.scale * (if medium == :print { 55 } else { 30 })
   var faults = List<Text>()
   for opening in openings {
     (frame, paper) = (opening.spread.frame(format), papers[opening.number - 1])
     drawn = ground_under(arrow_boxes, paper, frame)
-    notes = [Border.outer, :binding(:first), :binding(:second)].flat_map(
+    wanted = [Border.outer, :binding(:first), :binding(:second)].flat_map(
       border => continuations.along(border, opening, runs, format, route.trail)
     )
 
-    expect drawn.size == notes.size
-    for i, note in notes {
-      (arrow, page) = (drawn[i], opening.spread.page(format, note.side))
-      nearby = Area.around([note.point], reach)
+    expect drawn.size == wanted.size
+    for i, arrow in wanted {
+      (under, page) = (drawn[i], opening.spread.page(format, arrow.side))
+      nearby = Area.around([arrow.point], reach)
       taken = ground_under(folios + marks, paper, frame) + drawn[..i]
       is_excused = medium == :print and not is_fresh
-      is_near = nearby.contains(arrow)
-        or (is_excused and not has_room(arrow, note.edge, [page, nearby], taken, format.scale))
+      is_near = nearby.contains(under)
+        or (is_excused and not has_room(under, arrow.edge, [page, nearby], taken, format.scale))
       spares_trail = medium == :screen
-        or not covers_trail(arrow, format.scale)
-        or (is_excused and not has_room(arrow, note.edge, [page], taken, format.scale))
+        or not covers_trail(under, format.scale)
+        or (is_excused and not has_room(under, arrow.edge, [page], taken, format.scale))
 
       for (is_right, fault) in [
-        (page.contains(arrow), "isn't wholly on its page"),
-        (gap_to(note.edge, arrow, page) <= format.scale, "isn't at its edge"),
+        (page.contains(under), "isn't wholly on its page"),
+        (gap_to(arrow.edge, under, page) <= format.scale, "isn't at its edge"),
         (is_near, "is far from its crossing"),
         (spares_trail, "covers the trail"),
-        (ground_under(outlines, paper, frame)[i].grown(1).contains(arrow), "spills its number"),
-        (is_clear(arrow, ground_under(folios, paper, frame)), "touches a page number"),
-        (is_clear(arrow, ground_under(marks, paper, frame)), "touches a mark"),
-        (is_clear(arrow, drawn[..i]), "touches another arrow"),
+        (ground_under(outlines, paper, frame)[i].grown(1).contains(under), "spills its number"),
+        (is_clear(under, ground_under(folios, paper, frame)), "touches a page number"),
+        (is_clear(under, ground_under(marks, paper, frame)), "touches a mark"),
+        (is_clear(under, drawn[..i]), "touches another arrow"),
       ] {
-        if not is_right { faults.push("{note.page} on {opening.pages()} {fault}") }
+        if not is_right { faults.push("{arrow.page} on {opening.pages()} {fault}") }
       }
     }
   }

@@ -17,8 +17,8 @@ text {
   dominant-baseline: central;
 }
 
-.continuation path { fill: white; stroke: currentColor; stroke-linejoin: round; }
-.continuation text { fill: currentColor; font-size: 9.5px; }
+.arrow path { fill: white; stroke: currentColor; stroke-linejoin: round; }
+.arrow text { fill: currentColor; font-size: 9.5px; }
 .over-gap { color: var(--red); }
 .over-gap path { stroke-dasharray: 2.5 1.5; }
 

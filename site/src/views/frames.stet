@@ -2,9 +2,9 @@
 import icons { Icon }
 import ../desk
 import ../land/labels { Labels }
-import ../rules/arrows { beside_trail }
+import ../rules/arrow_placement { beside_trail }
 import ../rules/book { Opening }
-import ../rules/continuations { Edge }
+import ../rules/continuations { Arrow, Edge }
 import ../rules/ground { Area, Point }
 
 pub view Rectangle(area: Area, ...rect) {
@@ -69,12 +69,12 @@ pub view Tags(labels: Labels, ...g) {
   </g>
 }
 
-// These are too large to be fitted to their pages, so they stay beside the trail.
-pub view Continuations(labels: Labels) {
-  for i, arrow in labels.arrows key i {
-    <Continuation
-      note={arrow.note}
-      aside={if arrow.is_on_right { beside_trail } else { -beside_trail }}
+// These are too large to find room on their pages, so they stay beside the trail.
+pub view ArrowsBesideTrail(labels: Labels) {
+  for i, sided in labels.arrows key i {
+    <ArrowSymbol
+      arrow={sided.arrow}
+      aside={if sided.is_on_right { beside_trail } else { -beside_trail }}
     />
   }
 }
@@ -86,24 +86,25 @@ table degrees_from_east(edge: Edge) -> Int {
   :north => 270
 }
 
-// `aside` is how many dots it's drawn to the right of its crossing. rules/arrows has its size.
-pub view Continuation(note: continuations.Continuation, aside: Int = 0) {
-  turn = degrees_from_east(note.edge)
+// `aside` is how many dots it's drawn to the right of its crossing.
+// rules/arrow_placement has its size.
+pub view ArrowSymbol(arrow: Arrow, aside: Int = 0) {
+  turn = degrees_from_east(arrow.edge)
 
   <g
-    class="continuation"
-    class.over-gap={note.has_gap}
-    transform="translate({note.point.x} {note.point.y}) rotate({turn})"
+    class="arrow"
+    class.over-gap={arrow.has_gap}
+    transform="translate({arrow.point.x} {arrow.point.y}) rotate({turn})"
   >
     <g class="pixels">
       <path d="M-1 {aside}l-6 -7h-15v14h15z"/>
       // A longer number is squeezed to the width of two digits.
       <text
         transform="translate(-13.5 {aside}) rotate({-turn})"
-        textLength={if note.page > 99 { some(11) } else { none }}
+        textLength={if arrow.page > 99 { some(11) } else { none }}
         lengthAdjust="spacingAndGlyphs"
       >
-        {note.page}
+        {arrow.page}
       </text>
     </g>
   </g>

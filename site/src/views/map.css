@@ -18,7 +18,7 @@
 /* A phone has no room for every arrow until it's zoomed in. */
 @container (max-width: 480px) {
   .sheet { --unzoomed-dot: 44; }
-  .whole .labels:not(.selected) :global(.continuation) { display: none; }
+  .whole .labels:not(.selected) :global(.arrow) { display: none; }
 }
 
 svg { display: block; width: 100%; }

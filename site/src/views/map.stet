@@ -5,7 +5,7 @@ import ../keys
 import ../land/labels { Labels }
 import ../rules/ground { sheet }
 import ../rules/spread { Spread }
-import ./frames { Continuations, Folios, Frame, Tags }
+import ./frames { ArrowsBesideTrail, Folios, Frame, Tags }
 import ./margins { Margins }
 import ./places { Gaps, Places }
 import ./viewport { Viewport }
@@ -67,7 +67,7 @@ view Tracing() {
 
 view FrameLabels(labels: Labels, ...g) {
   <g class="labels" aria-hidden="true" ...>
-    <Continuations labels={labels}/>
+    <ArrowsBesideTrail labels={labels}/>
     <Folios labels={labels}/>
   </g>
 }

@@ -27,12 +27,12 @@ test "frames show their page numbers, and where the trail goes on" {
   tab = open_with([(5200, 6800, :upright), (5000, 4000, :upright)])
   expect tab.texts(css(".folios text")) == ["2", "3", "4", "5"]
   expect tab.texts(css(`.folios[transform="translate(5200 6190)"] text`)) == ["4", "5"]
-  expect tab.texts(css(`.continuation[transform$=" 5480) rotate(90)"]`)) == ["4"]
-  expect tab.texts(css(`.continuation[transform$="rotate(270)"]`)) == ["2"]
+  expect tab.texts(css(`.arrow[transform$=" 5480) rotate(90)"]`)) == ["4"]
+  expect tab.texts(css(`.arrow[transform$="rotate(270)"]`)) == ["2"]
   expect tab.count(css(".over-gap")) == 0
 }
 
-test "a continuation is red if trail is missing before its page" {
+test "an arrow is red if trail is missing before its page" {
   tab = open_with([(5200, 7200, :upright), (5000, 4000, :upright)])
   expect tab.texts(css(".over-gap")) == ["4", "2"]
 }

@@ -56,7 +56,7 @@ view AtPlace(place: Place, children: view()) {
   </g>
 }
 
-// rules/arrows has the sizes of the mark and its ring.
+// rules/arrow_placement has the sizes of the mark and its ring.
 view Mark(place: Place) {
   if desk.lost_places.has(place) { <circle class="alarm" r="11"/> }
   match place.kind {

@@ -11,7 +11,7 @@
 .sideways { --across: to bottom; width: calc(var(--length) * 148 / 210); }
 .proof > svg { display: block; width: 100%; height: auto; }
 .proof .swallowed { fill: #4a4031; opacity: 0.38; }
-.fitted { translate: var(--on-screen); }
+.placed { translate: var(--on-screen); }
 
 /* The pages curve down into the binding. */
 .proof::after {
@@ -60,7 +60,7 @@ figcaption .contents { margin: 0; color: #4a463f; }
     print-color-adjust: exact;
   }
 
-  .fitted { translate: var(--in-print); }
+  .placed { translate: var(--in-print); }
   header, .tags { display: none; }
 
   /* The padding keeps a proof's outline off the sheet before. */

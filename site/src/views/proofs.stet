@@ -3,12 +3,12 @@ import icons { Icon }
 import ../desk
 import ../land/labels { Labels, binding_arrows }
 import ../land/marram_way { route }
-import ../rules/arrows { Arrow, place_arrows, under_marks }
+import ../rules/arrow_placement { SidedArrow, place_arrows, under_marks }
 import ../rules/book { Opening }
 import ../rules/ground { Point, sheet }
 import ../rules/leaf { Leaf, Medium, folio_height, folio_width }
 import ../rules/spread { Side }
-import ./frames { Continuation, Continuations, Rectangle }
+import ./frames { ArrowSymbol, ArrowsBesideTrail, Rectangle }
 import ./places { Gaps, MarksOn, NamesOn }
 import ./toolbar { CommandButton }
 
@@ -55,28 +55,28 @@ view Folio(opening: Opening, side: Side) {
   </g>
 }
 
-fn arrow_tips(opening: Opening, fitted: [Arrow], medium: Medium) -> List<Point> {
+fn arrow_tips(opening: Opening, arrows: [SidedArrow], medium: Medium) -> List<Point> {
   leaf = Leaf { spread: opening.spread, format: desk.format, medium }
-  place_arrows(leaf, fitted, under_marks(leaf, route.places, desk.lost_places), route.trail)
+  place_arrows(leaf, arrows, under_marks(leaf, route.places, desk.lost_places), route.trail)
 }
 
 // Each arrow is given its shift from its crossing in both media, and the style sheet picks one.
-view FittedArrows(labels: Labels) {
+view PlacedArrows(labels: Labels) {
   opening = labels.opening
 
   // Those at the outer edges choose their spots first.
-  fitted = labels.arrows + binding_arrows(opening, desk.runs, desk.format)
+  arrows = labels.arrows + binding_arrows(opening, desk.runs, desk.format)
   (on_screen, in_print) =
-    (arrow_tips(opening, fitted, :screen), arrow_tips(opening, fitted, :print))
+    (arrow_tips(opening, arrows, :screen), arrow_tips(opening, arrows, :print))
 
-  for i, arrow in fitted key i {
-    Point { x, y } = arrow.note.point
+  for i, sided in arrows key i {
+    Point { x, y } = sided.arrow.point
     <g
-      class="fitted"
+      class="placed"
       style.--on-screen="{on_screen[i].x - x}px {on_screen[i].y - y}px"
       style.--in-print="{in_print[i].x - x}px {in_print[i].y - y}px"
     >
-      <Continuation note={arrow.note}/>
+      <ArrowSymbol arrow={sided.arrow}/>
     </g>
   }
 }
@@ -96,7 +96,7 @@ pub view SelectedSpread() {
   <section class="selection">
     if desk.selected_labels is some(labels) {
       opening = labels.opening
-      <Proof opening={opening}><Continuations labels={labels}/></Proof>
+      <Proof opening={opening}><ArrowsBesideTrail labels={labels}/></Proof>
       <div class="details">
         <h2>"Pages {opening.pages()}"</h2>
         <CommandButton command={:turn} class="small"><Icon name={icons.rotate_cw}/></CommandButton>
@@ -147,7 +147,7 @@ pub view Proofs(on.choose: Int) {
           aria-label="Find pages {opening.pages()} on the map"
           on.click={on.choose(opening.spread.id)}
         >
-          <Proof opening={opening}><FittedArrows labels={labels}/></Proof>
+          <Proof opening={opening}><PlacedArrows labels={labels}/></Proof>
         </button>
         <figcaption>
           <h2>"Pages {opening.pages()}" <small>" · {desk.format.ratio()}"</small></h2>

@@ -25,7 +25,7 @@ test "the proofs are in walking order, and each leads back to its frame" {
   tab = open_with([(5200, 6800, :upright), (5000, 4000, :upright)])
   tab.click("Proofs")
   expect tab.texts(css("figure .folio")) == ["2", "3", "4", "5"]
-  expect tab.texts(css("figure .continuation")) == ["4", "2"]
+  expect tab.texts(css("figure .arrow")) == ["4", "2"]
   expect tab.texts(css("figure .contents")) == ["Port Ansel, Wreckers’ Stile", "Kittering"]
   tab.click("Find pages 4–5 on the map")
   expect selected_pages(tab) == "Pages 4–5, upright" and tab.is_focused(css("#spread-1"))
@@ -36,7 +36,7 @@ fn expect_proof(
   proof: Str,
   walked: model.Atlas,
   frame: Area,
-  notes: [model.Note],
+  arrows: [model.Arrow],
 ) {
   names = route.places.filter(place => frame.has(place.point)).map(place => place.name)
   lost = names.filter(name => walked.lost.has(name))
@@ -47,25 +47,25 @@ fn expect_proof(
   expect tab.count(css("{proof} .mark")) == names.size
   expect tab.count(css("{proof} .lost .mark")) == lost.size
   expect tab.count(css("{proof} .gap")) == walked.gaps.size
-  expect tab.texts(css("{proof} .continuation")) == notes.map(note => "{note.page}")
+  expect tab.texts(css("{proof} .arrow")) == arrows.map(arrow => "{arrow.page}")
   expect tab.texts(css("{proof} .over-gap"))
-    == notes.filter(note => note.is_red).map(note => "{note.page}")
+    == arrows.filter(arrow => arrow.is_red).map(arrow => "{arrow.page}")
 }
 
 test "each proof, large or small, has its places and arrows, and is red where the map is" {
   set_time_limit(120s)
   format = Format { ..first_draft().format, scale: each(25, 29) }
   walked = model.atlas(first_draft().spreads, format)
-  expect walked.notes.any(notes => notes.any(note => note.is_red))
+  expect walked.arrows.any(arrows => arrows.any(arrow => arrow.is_red))
 
   tab = open_tab("/")
   tab.type("Scale", "{format.scale}")
   tab.click("Proofs")
   for index, spread in walked.spreads {
     tab.press("n")
-    (frame, outer) = (spread.frame(format), walked.notes[index])
+    (frame, outer) = (spread.frame(format), walked.arrows[index])
     large = proof_of(2 * index + 2)
-    expect_proof(tab, large, walked, frame, outer + walked.strip_notes[index])
+    expect_proof(tab, large, walked, frame, outer + walked.strip_arrows[index])
     expect_proof(tab, ".selection .proof", walked, frame, outer)
   }
 }

@@ -10,10 +10,10 @@ const printed = Leaf {
   medium: :print,
 }
 
-fn crossing(edge: Edge, point: Point, is_on_right: Bool = true) -> Arrow {
+fn crossing(edge: Edge, point: Point, is_on_right: Bool = true) -> SidedArrow {
   side = printed.spread.side_of(point)
-  note = Continuation { point, edge, side, direction: :onward, page: 4, has_gap: false }
-  Arrow { note, is_on_right }
+  arrow = Arrow { point, edge, side, direction: :onward, page: 4, has_gap: false }
+  SidedArrow { arrow, is_on_right }
 }
 
 // Where the arrows go for crossings of the top edge, if each would rather be east of the trail.
