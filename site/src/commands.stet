@@ -67,8 +67,8 @@ pub fn run(command: Command) {
     :remove => desk.remove_selected()
     :pin => desk.set_selected_pinned(true)
     :unpin => desk.set_selected_pinned(false)
-    :next => leaf(1)
-    :previous => leaf(-1)
+    :next => select_neighbor(1)
+    :previous => select_neighbor(-1)
     :let_go => desk.select(none)
     :fill_gaps => fill_gaps()
     :fit => fit_book()
@@ -102,7 +102,7 @@ action fit_book() {
 }
 
 // Selects the next spread or the one before, and goes round at the ends.
-fn leaf(step: Int) {
+fn select_neighbor(step: Int) {
   count = desk.openings.size
   from = desk.selected?.number else (if step > 0 { 0 } else { count + 1 })
   go_to(desk.openings[(from - 1 + step).floor_mod(count)].spread.id)

@@ -31,7 +31,7 @@ test "removing a spread renumbers the rest, and a second press removes no more" 
   expect tab.name_of(frames) == "Pages 2–3, sideways"
 }
 
-test "N and P leaf through the spreads in walking order" {
+test "N and P go through the spreads in walking order" {
   tab = open_with([(20_000, 10_000, :sideways), (5000, 7000, :upright), (12_000, 7000, :upright)])
   for (key, pages) in [
     ("p", "6–7, sideways"), ("n", "2–3, upright"), ("n", "4–5, upright"), ("p", "2–3, upright"),

@@ -3,12 +3,12 @@ import math { tau }
 import random { Rng }
 import vectors { vec2 }
 import extra/perlin { Noise }
-import ./curves { Mark, Spot, line_through, spot_of }
+import ./curves { GridRef, Spot, line_through, spot_of }
 import ./grid { Line }
 import ./marram_way { route }
 import ./terrain { Terrain }
 
-const lane_courses: List<List<Mark>> = [
+const lane_courses: List<List<GridRef>> = [
   [(46, 27), (56, 27), (68, 22), (84, 12), (96, -4)],
   [(46, 27), (54, 42), (56, 58), (49, 76)],
   [(49, 76), (64, 72), (82, 68), (102, 62), (120, 63), (138, 68), (160, 84), (176, 90), (190, 100)],
@@ -20,7 +20,7 @@ const lane_courses: List<List<Mark>> = [
 ]
 
 // One of these leaves the trail at each junction.
-const path_courses: List<List<Mark>> = [
+const path_courses: List<List<GridRef>> = [
   [(32, 53), (44, 51), (54, 42), (70, 44), (82, 40)],
   [(31, 106), (40, 109), (50, 104)],
   [(55, 120), (60, 106), (71, 90), (88, 82)],
@@ -31,7 +31,7 @@ const path_courses: List<List<Mark>> = [
 ]
 
 // A rough ellipse, whose radii are in hundreds of meters.
-data Patch { center: Mark, radii: Mark }
+data Patch { center: GridRef, radii: (Int, Int) }
 
 const woods: List<Patch> = [
   Patch { center: (108, 48), radii: (9, 12) },

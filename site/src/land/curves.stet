@@ -6,17 +6,17 @@ import ../rules/ground { Point }
 // A position in meters that needn't be whole.
 pub type Spot = Vec2<F64>
 
-// A position in hundreds of meters, which is handier to write.
-pub type Mark = (Int, Int)
+// A grid reference, which is in hundreds of meters, and handier to write.
+pub type GridRef = (Int, Int)
 
 // How far a line strays from its smooth course, over what distance, and how finely it's drawn. Two
-// lines of one grain stray alike, so they still meet wherever they share a mark.
+// lines of one grain stray alike, so they still meet wherever they share a grid reference.
 pub table Grain | sway: F64 | wavelength: F64 | step: F64 {
   rocky         | 260.0     | 1500.0          | 35.0
   winding       | 170.0     | 1300.0          | 70.0
 }
 
-pub fn spot_of(mark: Mark) -> Spot { vec2(F64(mark.0), F64(mark.1)) * 100.0 }
+pub fn spot_of(at: GridRef) -> Spot { vec2(F64(at.0), F64(at.1)) * 100.0 }
 
 pub fn rounded(spot: Spot) -> Point {
   Point(spot.x.round().to_int_clamped(), spot.y.round().to_int_clamped())
@@ -28,8 +28,8 @@ pub fn strayed(spot: Spot, grain: Grain) -> Spot {
   spot + vec2(east.sample(spot.x, spot.y), south.sample(spot.x, spot.y)) * grain.sway
 }
 
-pub fn line_through(marks: [Mark], grain: Grain) -> List<Spot> {
-  spots = marks.map(spot_of)
+pub fn line_through(course: [GridRef], grain: Grain) -> List<Spot> {
+  spots = course.map(spot_of)
   last = spots.size - 1
   var line = List<Spot>()
   for i in 0..last {

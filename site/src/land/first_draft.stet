@@ -1,4 +1,4 @@
-// The layout that the page opens with. It has a few faults to mend, and two pages to spare.
+// The layout that the page opens with. It has a few faults to mend, and two pages left.
 import ../rules/ground { Point }
 import ../rules/layout { Layout }
 import ../rules/spread { Format }

@@ -13,6 +13,5 @@ test "a contour that crosses the sheet is traced in one piece" {
 test "only what's inside an outline stays positive" {
   var grid = Grid.of(_ => 1.0)
   grid.negate_outside([[(10, 10), (50, 10), (10, 50), (10, 10)].map(curves.spot_of)])
-  expect [(20, 20), (5, 20), (45, 45)].map(mark => grid.at(curves.spot_of(mark)))
-    == [1.0, -1.0, -1.0]
+  expect [(20, 20), (5, 20), (45, 45)].map(at => grid.at(curves.spot_of(at))) == [1.0, -1.0, -1.0]
 }

@@ -1,10 +1,10 @@
 // The lie of the invented land: its shores, rivers and hills.
 import extra/perlin { Noise }
-import ./curves { Mark, Spot, line_through, spot_of }
+import ./curves { GridRef, Spot, line_through, spot_of }
 import ./grid { Grid, Line }
 
 // The mainland's outline closes beyond the sheet's north-east corner.
-const mainland: List<Mark> = [
+const mainland: List<GridRef> = [
   (38, -10), (40, 6), (34, 15), (35, 23), (41, 28), (38, 35), (30, 42), (26, 52), (30, 61),
   (39, 67), (44, 76), (42, 86), (34, 94), (25, 101), (21, 112), (15, 121), (13, 131), (20, 137),
   (30, 134), (38, 139), (49, 135), (57, 126), (67, 120), (78, 119), (88, 122), (97, 118),
@@ -15,7 +15,7 @@ const mainland: List<Mark> = [
   (285, 52), (290, -20), (38, -10),
 ]
 
-const islands: List<List<Mark>> = [
+const islands: List<List<GridRef>> = [
   [(92, 146), (99, 141), (107, 145), (108, 153), (100, 158), (94, 154), (92, 146)],
   [(112, 160), (115, 159), (116, 163), (112, 163), (112, 160)],
   [(15, 72), (20, 70), (22, 76), (17, 80), (15, 72)],
@@ -23,7 +23,7 @@ const islands: List<List<Mark>> = [
   [(246, 118), (251, 115), (253, 120), (248, 123), (246, 118)],
 ]
 
-const river_courses: List<List<Mark>> = [
+const river_courses: List<List<GridRef>> = [
   [(150, -5), (141, 12), (129, 24), (128, 40), (120, 52), (120, 63), (118, 73)],
   [(98, 20), (110, 30), (118, 33), (128, 40)],
   [(193, 32), (199, 50), (193, 66), (199, 82), (196, 95), (197, 108)],
@@ -34,15 +34,15 @@ const river_courses: List<List<Mark>> = [
 ]
 
 // `rise` is how far the hill stands above the land around it, and `reach` is about its radius.
-pub data Hill { key name: Text, mark: Mark, rise: F64, reach: F64 }
+pub data Hill { key name: Text, at: GridRef, rise: F64, reach: F64 }
 
 pub const hills: List<Hill> = [
-  Hill { name: "Ansel Beacon", mark: (82, 40), rise: 270.0, reach: 2300.0 },
-  Hill { name: "Hare Down", mark: (71, 90), rise: 190.0, reach: 1500.0 },
-  Hill { name: "Great Hollin", mark: (165, 46), rise: 350.0, reach: 2300.0 },
-  Hill { name: "Corbie Fell", mark: (224, 24), rise: 300.0, reach: 2200.0 },
-  Hill { name: "Orrin’s Seat", mark: (145, 113), rise: 180.0, reach: 1300.0 },
-  Hill { name: "The Loaf", mark: (214, 72), rise: 140.0, reach: 1000.0 },
+  Hill { name: "Ansel Beacon", at: (82, 40), rise: 270.0, reach: 2300.0 },
+  Hill { name: "Hare Down", at: (71, 90), rise: 190.0, reach: 1500.0 },
+  Hill { name: "Great Hollin", at: (165, 46), rise: 350.0, reach: 2300.0 },
+  Hill { name: "Corbie Fell", at: (224, 24), rise: 300.0, reach: 2200.0 },
+  Hill { name: "Orrin’s Seat", at: (145, 113), rise: 180.0, reach: 1300.0 },
+  Hill { name: "The Loaf", at: (214, 72), rise: 140.0, reach: 1000.0 },
 ]
 
 // The land is shaped by water that's within this many meters of it.
@@ -69,7 +69,7 @@ fn upland(spot: Spot) -> F64 {
   roughness = Noise { grid_spacing: 4200.0, seed: 3, octaves: 4, gain: 0.42 }.sample(spot.x, spot.y)
   var height = 75.0
   for hill in hills {
-    height += hill.rise * (-(spot - spot_of(hill.mark)).length_squared() / hill.reach.powi(2)).exp()
+    height += hill.rise * (-(spot - spot_of(hill.at)).length_squared() / hill.reach.powi(2)).exp()
   }
 
   height + 70.0 * roughness

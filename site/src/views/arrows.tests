@@ -310,7 +310,7 @@ fn misplaced(
       is_excused = medium == :print and not is_fresh
       is_near = nearby.contains(under)
         or (is_excused and not has_room(under, arrow.edge, [page, nearby], taken, format.scale))
-      spares_trail = medium == :screen
+      is_off_trail = medium == :screen
         or not covers_trail(under, format.scale)
         or (is_excused and not has_room(under, arrow.edge, [page], taken, format.scale))
 
@@ -318,7 +318,7 @@ fn misplaced(
         (page.contains(under), "isn't wholly on its page"),
         (gap_to(arrow.edge, under, page) <= format.scale, "isn't at its edge"),
         (is_near, "is far from its crossing"),
-        (spares_trail, "covers the trail"),
+        (is_off_trail, "covers the trail"),
         (ground_under(outlines, paper, frame)[i].grown(1).contains(under), "spills its number"),
         (is_clear(under, ground_under(folios, paper, frame)), "touches a page number"),
         (is_clear(under, ground_under(marks, paper, frame)), "touches a mark"),

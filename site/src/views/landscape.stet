@@ -23,12 +23,12 @@ view Drawing() {
   <g id="landscape">
     for layer in engraving.layers { <path class="ink-{layer.ink.name}" d={layer.path}/> }
     for name in names.scenery {
-      <g transform="translate({name.mark.0 * 100} {name.mark.1 * 100}) rotate({name.slant})">
+      <g transform="translate({name.at.0 * 100} {name.at.1 * 100}) rotate({name.slant})">
         <text class="pixels lettering-{name.lettering.name}">{name.text}</text>
       </g>
     }
     for hill in hills {
-      <g transform="translate({hill.mark.0 * 100} {hill.mark.1 * 100})">
+      <g transform="translate({hill.at.0 * 100} {hill.at.1 * 100})">
         <text class="pixels haloed lettering-hill">{hill.name}</text>
       </g>
     }
