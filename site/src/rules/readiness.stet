@@ -1,5 +1,5 @@
 // Whether a book is ready for the printer. The verdict, the buttons and Fit the book all ask here.
-import ./coverage { Coverage }
+import ./coverage { Coverage, is_in }
 import ./findings { Place, Route, is_printed, standing, trail_coverage }
 import ./layout { Layout }
 
@@ -12,6 +12,14 @@ pub spec fn is_whole(layout: Layout, route: Route) -> Bool {
 }
 
 pub fn of(layout: Layout, route: Route) -> Readiness {
+  claim every meter in 0..route.trail.length {
+    is_in(result.coverage.gaps, meter) != is_printed(layout, route.trail, meter)
+  }
+
+  claim every place in route.places {
+    result.lost_places.has(place) == (standing(layout, place.point) != :covered)
+  }
+
   claim result.loses_nothing() == is_whole(layout, route)
   claim result.is_ready()
     == (is_whole(layout, route) and 2 * layout.spreads.size <= layout.allowance)
